@@ -1,0 +1,26 @@
+// What the clause book holds.
+
+// A form shows the message that follows each `where`.
+pub type Title = Text
+  where not it.is_blank() and it.char_count() <= 100, "Enter a title of up to 100 characters."
+
+pub type Guidance = Text where it.char_count() <= 1_000, "Keep the guidance to 1,000 characters."
+
+pub type WordingText = Text
+  where not it.is_blank() and it.char_count() <= 10_000,
+    "Enter a wording of up to 10,000 characters."
+
+// The id only tells a form's rows apart.
+pub data Alternative { key id: Int, text: WordingText }
+
+pub type Alternatives = List<Alternative> where it.size <= 30, "An entry can have 30 alternatives."
+
+// One subject, such as payment, as a lawyer typed it. `preferred` is the wording that the company
+// would like, and the alternatives are just as acceptable.
+pub data Entry {
+  title: Title,
+  is_mandatory: Bool,
+  preferred: WordingText,
+  alternatives: Alternatives = [],
+  guidance: Guidance = "",
+}
