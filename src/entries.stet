@@ -1,4 +1,5 @@
 // What the clause book holds.
+import ../share/clauses
 
 // A form shows the message that follows each `where`.
 pub type Title = Text
@@ -6,9 +7,10 @@ pub type Title = Text
 
 pub type Guidance = Text where it.char_count() <= 1_000, "Keep the guidance to 1,000 characters."
 
+// A contract is split at blank lines, so a wording that had one could never be matched.
 pub type WordingText = Text
-  where not it.is_blank() and it.char_count() <= 10_000,
-    "Enter a wording of up to 10,000 characters."
+  where it.char_count() <= 10_000 and clauses.split(it).size == 1,
+    "Enter one clause of up to 10,000 characters, with no blank lines in it."
 
 // The id only tells a form's rows apart.
 pub data Alternative { key id: Int, text: WordingText }
