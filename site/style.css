@@ -15,6 +15,9 @@
 /* The words of a contract are set as they would be on paper, to tell them from the app's own. */
 .wording { font: 1.0625rem/1.6 var(--font-serif); overflow-wrap: anywhere }
 
+.caption { font-size: .75rem; font-weight: 600; letter-spacing: .04em; text-transform: uppercase; color: var(--muted-foreground) }
+.note { white-space: pre-line; overflow-wrap: anywhere }
+
 /* Signing in */
 .welcome { display: grid; grid-template-columns: repeat(auto-fit, minmax(min(20rem, 100%), 1fr)); gap: 3rem; place-content: center; align-items: center; max-width: 60rem; min-height: 100dvh; margin-inline: auto; padding: 1.5rem }
 .welcome h1 { font-size: 2.4rem; line-height: 1.15 }
@@ -28,3 +31,5 @@
 .sign-in-again > .row { order: -1 }
 .sign-in-again::backdrop { background: var(--background) }
 fieldset[name=code] { display: contents }
+
+dialog.roomy { width: 46rem; max-width: calc(100vw - 2rem) }

@@ -1,6 +1,7 @@
 // The clause book, which everyone reads and the lawyers keep.
+import calls { Edit, Seen }
 import unicode
-import server/backend { User }
+import server/backend { Staff, Tx, User }
 import ./account
 import ./entries { Entry }
 import ./state { SavedEntry, State }
@@ -14,4 +15,54 @@ export query list(_: User, db: State) -> List<ListedEntry> {
   })
 
   listed.sorted_by(it => unicode.name_key(it.entry.title))
+}
+
+export mutation add(_: Staff, edit db: State, edit tx: Tx, entry: Entry) -> Text {
+  id = tx.new_id()
+  save(edit db, tx, id, entry)
+  id
+}
+
+export mutation update(
+  _: Staff,
+  edit db: State,
+  edit tx: Tx,
+  id: Text,
+  change: Edit<Entry>,
+) -> Entry {
+  saved = find(db, id)
+  entry = change.over(saved)
+  if entry != saved { save(edit db, tx, id, entry) }
+  entry
+}
+
+export mutation remove(_: Staff, edit db: State, id: Text, seen: Seen<Entry>) {
+  seen.check_unchanged(find(db, id))
+  db.book.remove(id)
+}
+
+fn find(db: State, id: Str) -> Entry {
+  db.book.get(id)?.entry else fail calls.not_found("That entry has been removed from the book.")
+}
+
+// A title or a wording belongs to one entry, so there's no doubt which one a clause has matched.
+fn save(edit db: State, tx: Tx, id: Str, entry: Entry) {
+  wordings = entry.wordings()
+  if Set.of(wordings).size < wordings.size {
+    fail calls.invalid("Two of these wordings are the same.")
+  }
+
+  for row in db.book.all() {
+    if row.key() == id { continue }
+    other = row.value().entry
+    if unicode.name_key(other.title) == unicode.name_key(entry.title) {
+      fail calls.invalid("The book already has an entry called “{other.title}”.")
+    }
+
+    if other.wordings().any(words => wordings.has(words)) {
+      fail calls.invalid("That wording is already in the book, under “{other.title}”.")
+    }
+  }
+
+  db.book.put(id, SavedEntry { entry, editor_id: tx.user_id, edited_at: tx.now })
 }

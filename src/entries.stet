@@ -26,3 +26,8 @@ pub data Entry {
   alternatives: Alternatives = [],
   guidance: Guidance = "",
 }
+
+// The words of each approved wording, beginning with the preferred one.
+pub fn Entry.wordings(self) -> List<Text> {
+  [clauses.words_of(@preferred)] + @alternatives.map(it => clauses.words_of(it.text))
+}

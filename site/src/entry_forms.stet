@@ -1,0 +1,93 @@
+// The dialogs in which a lawyer adds an entry to the book, or edits one.
+import editing { Draft }
+import icons { Icon }
+import widgets/dialog
+import ../../src/book { ListedEntry }
+import ../../src/entries { Entry }
+import ./layout { Field }
+
+pub view NewEntryDialog(on.close) {
+  var draft = Draft<Entry>.blank()
+
+  <dialog.AlertDialog aria-label="Add an entry" class="roomy" on.close={on.close()}>
+    <form
+      edits={edit @draft}
+      key={1}
+      on.submit={
+        _ = await Server.book.add(form)
+        on.close()
+      }
+    >
+      <h2>"Add an entry"</h2>
+      <EntryFields entry={edit @draft} on.cancel={on.close()}/>
+    </form>
+  </dialog.AlertDialog>
+}
+
+pub view EditEntryDialog(listed: ListedEntry, on.close) {
+  var draft = Draft.of(listed.entry)
+
+  <dialog.AlertDialog aria-label="Edit an entry" class="roomy" on.close={on.close()}>
+    <form
+      edits={edit @draft}
+      key={listed.id}
+      on.submit={
+        await Server.book.update(listed.id, form)
+        on.close()
+      }
+    >
+      <hgroup>
+        <h2>"Edit an entry"</h2>
+        <p>"Your change applies at once to every contract that isn't signed yet."</p>
+      </hgroup>
+      <EntryFields entry={edit @draft} on.cancel={on.close()}/>
+    </form>
+  </dialog.AlertDialog>
+}
+
+view EntryFields(edit entry: Draft<Entry>, on.cancel) {
+  <Field label="Title" value={edit @entry.title} placeholder="Limit of liability" required/>
+  <label>
+    <input type="checkbox" checked={edit @entry.is_mandatory}/>
+    "Mandatory in every contract"
+  </label>
+  <div>
+    <label>
+      "Preferred wording"
+      <textarea class="wording" value={edit @entry.preferred} required></textarea>
+    </label>
+  </div>
+  for i, alternative in @entry.alternatives {
+    <div>
+      <label>
+        "Alternative {i + 1}"
+        <textarea class="wording" value={edit @entry.alternatives[i].text} required></textarea>
+      </label>
+      <button type="button" class="link small" on.click={_ = @entry.alternatives.remove(i)}>
+        "Remove alternative {i + 1}"
+      </button>
+    </div>
+  }
+  <div>
+    <button
+      type="button"
+      class="small"
+      on.click={@entry.alternatives.add().id.set(Random.below(1 << 50))}
+    >
+      <Icon name={icons.plus}/>"Add an alternative"
+    </button>
+  </div>
+  <div>
+    <label>
+      "Guidance for negotiators"
+      <textarea
+        value={edit @entry.guidance}
+        placeholder="Optional. Why it matters, and how far we'll go."
+      ></textarea>
+    </label>
+  </div>
+  <footer>
+    <button type="button" on.click={on.cancel()}>"Cancel"</button>
+    <button class="primary">"Save"</button>
+  </footer>
+}

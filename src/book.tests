@@ -1,0 +1,88 @@
+import test_tabs { css }
+import server/scenarios
+import ./fixtures {
+  Office, edit_entry, english_law, entry_called, open_office, pay_in_30, pay_in_45, pay_in_90,
+}
+import ./main { play }
+
+with scenarios
+
+test "the book is listed by title, and can be searched" with test_tabs {
+  play(() => {
+    tab = open_office().sam.open_tab("/")
+    expect tab.is_visible("3 entries, 2 mandatory")
+    expect tab.texts(css(".entry h2")) == ["Governing law", "Payment", "Publicity"]
+    expect tab.count(css(".entry .badge")) == 2
+    tab.type("Search the book", "45 days")
+    expect tab.texts(css(".entry .wording")) == ["3. {pay_in_30}", pay_in_45]
+    tab.type("Search the book", "escrow")
+    expect tab.is_visible("Nothing in the book has those words.")
+  })
+}
+
+test "a lawyer adds an entry, edits it and removes it" with test_tabs {
+  play(() => {
+    lena = open_office().lena
+    tab = lena.open_tab("/")
+    tab.click("New entry")
+    tab.type("Title", "Notices")
+    tab.type("Preferred wording", "Notices must be written.\n\nEmail will do.")
+    tab.click("Save")
+    expect tab.has_text(css("dialog"), "with no blank lines in it")
+    tab.type("Preferred wording", "Notices must be written.")
+    tab.click("Save")
+    expect tab.is_visible("4 entries, 2 mandatory")
+
+    tab.click("Edit Notices")
+    tab.click("Mandatory in every contract")
+    tab.click("Add an alternative")
+    tab.type("Alternative 1", "Email will do.")
+    tab.click("Save")
+    expect tab.is_visible("4 entries, 3 mandatory") and tab.is_visible("Email will do.")
+
+    tab.click("Remove Notices")
+    tab.click("Remove it")
+    expect tab.is_visible("3 entries, 2 mandatory")
+  })
+}
+
+test "a salesperson can't change the book, with the page or without it" with test_tabs {
+  play(() => {
+    sam = open_office().sam
+    expect sam.open_tab("/").count(css("main button")) == 0
+    ListedEntry { id, entry, .. } = entry_called(sam, "Payment")
+    lax = Entry { title: "Late payment", is_mandatory: false, preferred: pay_in_90 }
+    expect sam.send(Server.book.add(lax)) fails e and e.kind is :forbidden
+    expect sam.send(Server.book.update(id, Edit.of(entry, lax))) fails e and e.kind is :forbidden
+    expect sam.send(Server.book.remove(id, Seen.of(entry))) fails e and e.kind is :forbidden
+  })
+}
+
+test "a title or a wording is only in the book once" {
+  play(() => {
+    lena = open_office().lena
+    same_title = Entry { title: "payment", is_mandatory: false, preferred: pay_in_90 }
+    expect lena.send(Server.book.add(same_title)) fails e
+      and e.message == "The book already has an entry called “Payment”."
+    same_words = Entry { title: "Law", is_mandatory: false, preferred: "9.  {english_law}" }
+    expect lena.send(Server.book.add(same_words)) fails e
+      and e.message == "That wording is already in the book, under “Governing law”."
+    ListedEntry { id, entry, .. } = entry_called(lena, "Payment")
+    twice = Edit.of(entry, Entry { ..entry, preferred: pay_in_45 })
+    expect lena.send(Server.book.update(id, twice)) fails e
+      and e.message == "Two of these wordings are the same."
+  })
+}
+
+test "an entry isn't overwritten or removed from a screen that's out of date" {
+  play(() => {
+    Office { lena, .. } = open_office()
+    ListedEntry { id, entry, .. } = entry_called(lena, "Publicity")
+    edit_entry(lena, "Publicity", it => { it.is_mandatory = true })
+    renaming = Edit.of(entry, Entry { ..entry, title: "Press" })
+    expect lena.send(Server.book.update(id, renaming)) fails e and e.code == "changed_elsewhere"
+    expect lena.send(Server.book.remove(id, Seen.of(entry))) fails e
+      and e.code == "changed_elsewhere"
+    expect entry_called(lena, "Publicity").entry.is_mandatory
+  })
+}
