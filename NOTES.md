@@ -41,3 +41,8 @@ Nobody joins without an invitation, and someone who isn't signed in sees nothing
 ### The book
 - An entry has a preferred wording and up to 30 alternatives, all equally approved. Each is one clause of up to 10,000 characters.
 - No two entries share a title or a wording.
+
+### Decisions
+- A lawyer can change a decision until the contract is signed, and the last one stands.
+- A refusal lasts through revised drafts, and outranks the book if the same words are added to it later.
+- If a mandatory entry's preferred wording changes, its omission or replacement is reviewed again.

@@ -31,3 +31,27 @@ pub data Entry {
 pub fn Entry.wordings(self) -> List<Text> {
   [clauses.words_of(@preferred)] + @alternatives.map(it => clauses.words_of(it.text))
 }
+
+// An entry as contracts are compared with it, with the numbering and spacing taken out.
+pub data Standard {
+  id: Text,
+  title: Text,
+  is_mandatory: Bool,
+  wordings: List<Text>,
+  guidance: Text = "",
+} where not wordings.is_empty()
+
+pub fn Standard.new(id: Str, entry: Entry) -> Standard {
+  Entry { title, is_mandatory, guidance, .. } = entry
+  Standard { id, title, is_mandatory, wordings: entry.wordings(), guidance }
+}
+
+// A mandatory entry, with the preferred wording that a lawyer is shown when it's missing. If that
+// wording changes, this is a new requirement, which earlier decisions don't cover.
+pub data Requirement { entry_id: Text, words: Text }
+
+pub fn Standard.requirement(self) -> Requirement {
+  claim result.entry_id == @id and result.words == @wordings[0]
+
+  Requirement { entry_id: @id, words: @wordings[0] }
+}

@@ -1,0 +1,167 @@
+// The rules of a review: which clauses pass, which are missing, and when a draft may be signed.
+// Nothing here asks how alike two wordings are, so a poor pairing can't let anything through.
+import codec
+import sha256
+import ./entries { Requirement, Standard }
+
+pub type Verdict = accepted | refused
+
+// A clause is known by its words alone, so a decision follows it wherever it moves.
+pub type Subject = clause(words: Text) | omission(Requirement)
+
+pub data Decision {
+  subject: Subject,
+  verdict: Verdict,
+  in_place_of: Requirement? = none,  // the mandatory clause that the lawyer let this one replace
+  fingerprint: Text = "",            // of the draft that the lawyer saw
+}
+
+// `standard` is a clause that's in the book, and so needs no lawyer.
+pub type Standing = standard | accepted | waiting | refused
+
+// All that a draft is judged by. The decisions are the contract's own, oldest first.
+pub data Facts { clauses: List<Text>, book: [Standard], decisions: List<Decision> }
+
+// Two drafts have the same fingerprint if they have the same clauses, in any order.
+pub fn Facts.fingerprint(self) -> Text { codec.hex(sha256.sha256(@clauses.sorted().join("\n"))) }
+
+// Returns the position of the decision that stands, which is the last one on its subject.
+pub fn Facts.find_latest(self, subject: Subject) -> Size? {
+  claim if result is some(at) {
+    is_last_on(@decisions, at, subject)
+  } else {
+    every other in @decisions { other.subject != subject }
+  }
+
+  @decisions.find_last_where(decision => decision.subject == subject)
+}
+
+fn Facts.latest(self, subject: Subject) -> read Decision? {
+  from self
+
+  @decisions[try @find_latest(subject)]
+}
+
+pub fn Facts.clause_standing(self, words: Text) -> Standing {
+  spec is_refused = has_verdict(self, :clause(words), :refused)
+  spec is_listed = is_in_book(self, words)
+  claim (result is :refused) == is_refused
+  claim (result is :standard) == (is_listed and not is_refused)
+  claim (result is :accepted) == (not is_listed and has_verdict(self, :clause(words), :accepted))
+
+  verdict = @latest(:clause(words))?.verdict
+  if verdict == :refused { return :refused }
+  if @book.any(entry => entry.wordings.has(words)) { return :standard }
+  if verdict == :accepted { :accepted } else { :waiting }
+}
+
+pub fn Facts.is_missing(self, entry: Standard) -> Bool {
+  claim result == (entry.is_mandatory and not is_supplied(self, entry))
+
+  entry.is_mandatory
+    and not @clauses.any(words => entry.wordings.has(words))
+    and not @clauses.any(words => @replaces(words, entry))
+}
+
+// Whether a lawyer has accepted these words in place of this entry's.
+pub fn Facts.replaces(self, words: Text, entry: Standard) -> Bool {
+  claim result == is_replacement(self, words, entry)
+
+  decision = @latest(:clause(words)) else return false
+  decision.verdict is :accepted and decision.in_place_of == entry.requirement()
+}
+
+// A refusal lasts through revisions. An acceptance doesn't, since the lawyer may have let the
+// clause go because of something else that the draft said.
+pub fn Facts.omission_standing(self, entry: Standard) -> Standing {
+  claim result is not :standard
+  claim (result is :accepted) == is_waived(self, entry)
+
+  decision = @latest(:omission(entry.requirement())) else return :waiting
+  if decision.verdict is :refused { return :refused }
+  if decision.fingerprint == @fingerprint() { :accepted } else { :waiting }
+}
+
+pub fn Facts.may_sign(self) -> Bool {
+  claim result
+    == (not @clauses.is_empty()
+      and (every words in @clauses { is_cleared(self, words) })
+      and (every entry in @book {
+        not entry.is_mandatory or is_supplied(self, entry) or is_waived(self, entry)
+      }))
+
+  // The company never signs words that no lawyer has approved.
+  claim if result {
+    every words in @clauses {
+      is_in_book(self, words)
+        or (any decision in @decisions {
+          decision.subject == :clause(words) and decision.verdict is :accepted
+        })
+    }
+  }
+
+  // Until a lawyer has decided something, each mandatory clause has to be there word for word.
+  claim if result and @decisions.is_empty() {
+    every entry in @book {
+      if entry.is_mandatory {
+        any words in @clauses { entry.wordings.has(words) }
+      }
+    }
+  }
+
+  not @clauses.is_empty()
+    and @clauses.all(words => @clause_standing(words) is :standard | :accepted)
+    and @book.all(entry => not @is_missing(entry) or @omission_standing(entry) is :accepted)
+}
+
+// A clause keeps its standing wherever it moves, and whatever happens to the clauses around it.
+pub proof fn survives_a_move(facts: Facts, revised: List<Text>, words: Text) {
+  claim Facts { ..facts, clauses: revised }.clause_standing(words) == facts.clause_standing(words)
+}
+
+// ## What the claims mean
+
+spec fn is_last_on(decisions: [Decision], at: Int, subject: Subject) -> Bool {
+  0 <= at < decisions.size
+    and decisions[at].subject == subject
+    and (every later in at + 1..decisions.size { decisions[later].subject != subject })
+}
+
+spec fn has_verdict(facts: Facts, subject: Subject, verdict: Verdict) -> Bool {
+  any at, decision in facts.decisions {
+    is_last_on(facts.decisions, at, subject) and decision.verdict == verdict
+  }
+}
+
+spec fn is_in_book(facts: Facts, words: Text) -> Bool {
+  any entry in facts.book {
+    any wording in entry.wordings { wording == words }
+  }
+}
+
+spec fn is_cleared(facts: Facts, words: Text) -> Bool {
+  has_verdict(facts, :clause(words), :accepted)
+    or (is_in_book(facts, words) and not has_verdict(facts, :clause(words), :refused))
+}
+
+spec fn is_replacement(facts: Facts, words: Text, entry: Standard) -> Bool {
+  any at, decision in facts.decisions {
+    is_last_on(facts.decisions, at, :clause(words))
+      and decision.verdict is :accepted
+      and decision.in_place_of == entry.requirement()
+  }
+}
+
+spec fn is_supplied(facts: Facts, entry: Standard) -> Bool {
+  any words in facts.clauses {
+    entry.wordings.has(words) or is_replacement(facts, words, entry)
+  }
+}
+
+spec fn is_waived(facts: Facts, entry: Standard) -> Bool {
+  any at, decision in facts.decisions {
+    is_last_on(facts.decisions, at, :omission(entry.requirement()))
+      and decision.verdict is :accepted
+      and decision.fingerprint == facts.fingerprint()
+  }
+}

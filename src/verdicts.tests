@@ -1,0 +1,68 @@
+const payment = Standard {
+  id: "pay",
+  title: "Payment",
+  is_mandatory: true,
+  wordings: ["Pay in 30.", "Pay in 45."],
+}
+
+const press = Standard { id: "press", title: "Press", is_mandatory: false, wordings: ["No press."] }
+const book: List<Standard> = [payment, press]
+
+fn facts(clauses: List<Text>, decisions: List<Decision> = []) -> Facts {
+  Facts { clauses, book, decisions }
+}
+
+fn on_clause(words: Text, verdict: Verdict) -> Decision {
+  Decision { subject: :clause(words), verdict }
+}
+
+fn on_omission(verdict: Verdict, draft: List<Text>) -> Decision {
+  Decision {
+    subject: :omission(payment.requirement()),
+    verdict,
+    fingerprint: facts(draft).fingerprint(),
+  }
+}
+
+test "only an exact wording passes by itself" {
+  expect facts([each("Pay in 30.", "Pay in 45.")]).may_sign()
+  near = each("Pay in 90.", "pay in 30.", "Pay in 30", "Pay in 30. Or not.", "P\u{430}y in 30.")
+  expect facts([near]).clause_standing(near) is :waiting
+}
+
+test "the last decision on a clause stands, and a refusal outranks the book" {
+  (yes, no) = (on_clause("Odd.", :accepted), on_clause("Odd.", :refused))
+  expect facts(["Pay in 30.", "Odd."], decisions: [no, yes]).may_sign()
+  expect not facts(["Pay in 30.", "Odd."], decisions: [yes, no]).may_sign()
+  expect not facts(["Pay in 30."], decisions: [on_clause("Pay in 30.", :refused)]).may_sign()
+}
+
+test "an accepted clause only replaces a mandatory one if the lawyer said so" {
+  plain = on_clause("Pay in 90.", :accepted)
+  replacing = Decision { ..plain, in_place_of: payment.requirement() }
+  expect facts(["Pay in 90."], decisions: [plain]).is_missing(payment)
+  expect facts(["Pay in 90."], decisions: [replacing]).may_sign()
+  expect facts(["No press."], decisions: [replacing]).is_missing(payment)
+}
+
+test "an accepted omission survives a new order, but not new words" {
+  decisions: List<Decision> = [on_omission(:accepted, ["A.", "B."])]
+  expect facts(["B.", "A."], decisions: decisions).omission_standing(payment) is :accepted
+  revised: List<Text> = each(["A."], ["A.", "C."], ["A.", "B.", "C."], ["A. B."])
+  expect facts(revised, decisions: decisions).omission_standing(payment) is :waiting
+}
+
+test "a refused omission stays refused in a revised draft" {
+  expect facts(["B."], decisions: [on_omission(:refused, ["A."])]).omission_standing(payment)
+    is :refused
+}
+
+test "rewording a mandatory entry brings its omission back for review" {
+  waived = facts(["No press."], decisions: [on_omission(:accepted, ["No press."])])
+  expect waived.may_sign()
+  expect waived.omission_standing(Standard { ..payment, wordings: ["Pay now."] }) is :waiting
+}
+
+test "an empty draft can't be signed, even with an empty book" {
+  expect not Facts { clauses: [], book: [], decisions: [] }.may_sign()
+}
