@@ -46,3 +46,9 @@ Nobody joins without an invitation, and someone who isn't signed in sees nothing
 - A lawyer can change a decision until the contract is signed, and the last one stands.
 - A refusal lasts through revised drafts, and outranks the book if the same words are added to it later.
 - If a mandatory entry's preferred wording changes, its omission or replacement is reviewed again.
+- While the customer's version of a mandatory clause is waiting or refused, the omission isn't listed as well.
+
+### Contracts
+- A draft can have up to 1,000 clauses and 300,000 characters.
+- Until it's signed, a contract is checked against the book as it is now.
+- A clause is paired with the wording that shares the most keywords with it, or with none if that's under 30%.

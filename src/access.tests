@@ -2,8 +2,10 @@ import server/access_test { Customer }
 import server/scenarios { anonymous }
 import server/two_worlds
 import ./account { joined, signed_in }
+import ./fixtures { open_office, pay_in_30, pay_in_90 }
 import ./main { play }
 import ./people { invited }
+import ./contracts
 
 // This fails if a user can see or change what's another's, or use what's only for staff. It finds
 // each export by itself, so keep it when you replace the example. If the app is meant to share
@@ -29,6 +31,19 @@ test "only staff can tell what a member's email address is" with scenarios {
       outsiders: [bo, anonymous()],
       () => admin.post_call(Server.people.invite("Ann", "ann@example.com", :salesperson)),
       () => admin.post_call(Server.people.invite("Ann", "amy@example.com", :salesperson)),
+    )
+  })
+}
+
+test "a salesperson can't tell what's in another's contract" with scenarios {
+  set_time_limit(5m)
+  two_worlds.run(play, worlds => {
+    (sam, tess) = (open_office().sam, joined("tess"))
+    _ = worlds.secretly_either(
+      owner: sam,
+      outsiders: [tess, anonymous()],
+      () => sam.post_call(Server.contracts.add("Acme", "Order", pay_in_30, "Urgent")),
+      () => sam.post_call(Server.contracts.add("Zenith", "Renewal", pay_in_90, "")),
     )
   })
 }

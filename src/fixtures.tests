@@ -2,6 +2,7 @@
 import calls
 import server/scenarios { TestClient }
 import ./book
+import ./contracts
 import ./entries { Alternative, Entry }
 import ./people { invited }
 
@@ -9,6 +10,7 @@ pub const pay_in_30 = "The Customer shall pay each invoice within 30 days."
 pub const pay_in_45 = "The Customer shall pay each invoice within 45 days."
 pub const pay_in_90 = "The Customer shall pay each invoice within 90 days."
 pub const english_law = "This Agreement is governed by English law."
+pub const audit = "The Customer may inspect the Supplier's premises at any time."
 pub const publicity = "Neither party may issue a press release without consent."
 
 // Lena is a lawyer, and Sam is a salesperson.
@@ -39,4 +41,19 @@ pub fn edit_entry(lawyer: TestClient, title: Str, change: fn(edit Entry)) {
   var edited = copy listed.entry
   change(edit edited)
   _ = lawyer.send(Server.book.update(listed.id, calls.Edit.of(listed.entry, edited)))
+}
+
+pub fn numbered(clauses: [Str]) -> Text {
+  List.filled_by(clauses.size, at => "{at + 1}. {clauses[at]}").join("\n\n")
+}
+
+// Returns the new contract's id.
+pub fn paste(owner: TestClient, clauses: [Str], customer: Str = "Acme") -> Text {
+  owner.send(Server.contracts.add(customer, "Services agreement", numbered(clauses), ""))
+}
+
+// Describes each point of a review, as in "Clause 2, Payment: waiting".
+pub fn standings(reader: TestClient, id: Str) -> List<Text> {
+  points = reader.send(Server.contracts.get(id)).points
+  points.map(point => "{point.name}, {point.ours?.title else "new"}: {point.standing.name}")
 }

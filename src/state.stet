@@ -1,9 +1,11 @@
 // What the server saves, and the rules that it follows. Rows are held in memory, and each change is
 // synced to a log on disk before the reply is sent.
 import server/members
+import server/private_rows { Private, Reader }
 import server/saved_state
 import server/store
-import ./entries { Entry }
+import ./entries { Entry, Standard }
+import ./records { Contract, Draft, Matter }
 import ./roles { Role }
 
 // A form shows the message that follows each `where`.
@@ -16,9 +18,30 @@ pub type State {
   // By user id. Show these to others, and not email addresses.
   pub names: store.Table<Text, UserName> = store.Table(),
   pub book: store.Table<Text, SavedEntry> = store.Table(),  // by id
+
+  // These rows belong to whoever first pasted the contract in. A key starts with the contract's id,
+  // and any number after that counts from 1.
+  pub contracts: store.Table<Text, Private<Contract>> = store.Table(),
+  pub drafts: store.Table<(Text, Int), Private<Draft>> = store.Table(),
 }
 
 pub State is store.Tables
+
+pub fn State.standards(self) -> List<Standard> {
+  @book.all().map(row => Standard(row.key(), row.value().entry))
+}
+
+// Returns none if there's no such contract, or if it isn't the reader's.
+pub fn State.matter(self, id: Str, reader: Reader) -> Matter? {
+  draft_number = @drafts.count_under(id)
+  Matter {
+    id,
+    owner_id: reader.owner,
+    contract: try (try @contracts.get(id)).read(reader),
+    draft_number,
+    draft: try (try @drafts.get((id, draft_number))).read(reader),
+  }
+}
 
 pub const database = saved_state.Database<State>.new()
 
@@ -42,7 +65,7 @@ pub State is saved_state.Stored {
   // nothing is saved. A rule with a `proved require` is also proved of every mutation.
   fn rules(before: State, after: State, edit tx: saved_state.Tx) {
     // A new table won't compile until it's listed here.
-    State { names, book } = after
+    State { names, book, contracts, drafts } = after
     is_lawyer = tx.role >= Role.lawyer.rank()
 
     only_own_name = names.all_changes(before.names, (member_id, _, _) => member_id == tx.user_id)
@@ -51,5 +74,19 @@ pub State is saved_state.Stored {
     is_book_unchanged = book.all_changes(before.book, (_, _, _) => false)
     kept_book = tx.keeps_rule("only a lawyer changes the book", is_lawyer or is_book_unchanged)
     proved require kept_book
+
+    is_owner = contracts.all_old_rows(before.contracts, row => row.owner == tx.user_id)
+      and contracts.all_new_values(before.contracts, row => row.owner, id => id == tx.user_id)
+      and drafts.all_changes(
+        before.drafts,
+        (key, _, _) => contracts.get(key.0)?.owner == tx.user_id,
+      )
+    kept_owners =
+      tx.keeps_rule("a salesperson only changes their own contracts", is_lawyer or is_owner)
+    proved require kept_owners
+
+    is_only_adding = drafts.all_old_rows(before.drafts, _ => false)
+    kept_history = tx.keeps_rule("the history is never edited or removed", is_only_adding)
+    proved require kept_history
   }
 }

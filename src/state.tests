@@ -3,6 +3,14 @@
 
 const payment = Entry { title: "Payment", is_mandatory: true, preferred: "Pay in 30 days." }
 
+const acme = Contract { customer: "Acme", title: "Order" }
+
+fn stamp(user_id: Str) -> records.Stamp { records.Stamp { user_id, at: Moment.epoch() } }
+
+fn draft(text: records.DraftText) -> Private<Draft> {
+  Private("sam", Draft { text, note: "", pasted: stamp("sam") })
+}
+
 // Returns whether the rules let `user_id` make this edit. Lena is the only lawyer.
 fn is_allowed(user_id: Str, make_edit: fn(edit State)) -> Bool {
   before = sample_state()
@@ -20,6 +28,8 @@ fn saved(entry: Entry) -> SavedEntry {
 fn sample_state() -> State {
   var sample = State {}
   sample.book.insert("payment", saved(payment))
+  sample.contracts.insert("acme", Private("sam", acme))
+  sample.drafts.insert(("acme", 1), draft("Pay in 90 days."))
   sample
 }
 
@@ -33,4 +43,16 @@ test "only a lawyer changes the book" {
   expect is_allowed("lena", db => db.book.put("payment", optional))
   expect not is_allowed("sam", db => db.book.put(each("payment", "new"), optional))
   expect not is_allowed("sam", db => db.book.remove("payment"))
+}
+
+test "a salesperson only changes their own contracts" {
+  expect is_allowed(each("sam", "lena"), db => db.drafts.put(("acme", 2), draft("New.")))
+  expect not is_allowed("tess", db => db.drafts.put(("acme", 2), draft("New.")))
+  expect not is_allowed("tess", db => db.contracts.put("acme", Private("tess", acme)))
+  expect not is_allowed("tess", db => db.contracts.put("new", Private("sam", acme)))
+}
+
+test "a draft is never edited or removed" {
+  expect not is_allowed(each("sam", "lena"), db => db.drafts.put(("acme", 1), draft("New.")))
+  expect not is_allowed("lena", db => db.drafts.remove(("acme", 1)))
 }

@@ -1,0 +1,40 @@
+// Who may see a contract. Whoever may see one may also revise it, drop it or mark it as signed.
+// What only lawyers may do is in exports that take `Staff`, and in `State.rules`.
+import calls
+import server/backend { User }
+import server/private_rows { Reader }
+import ./records { Matter }
+import ./roles { Role }
+import ./state { State }
+
+// This is the only way for a query or a mutation to look inside a contract's rows.
+pub fn reader_for(user: User, owner_id: Str) -> Reader? {
+  claim (result is not none) == (user.id == owner_id or user.role >= Role.lawyer.rank())
+  claim if result is some(reader) { reader.owner == owner_id }
+
+  if is_lawyer(user) or user.id == owner_id { private_rows.read_as(owner_id) } else { none }
+}
+
+fn is_lawyer(user: User) -> Bool { user.role >= Role.lawyer.rank() }
+
+// Someone else's contract gets the same answer as one that doesn't exist.
+fn no_such_contract() -> calls.CallError {
+  calls.not_found("That contract doesn't exist, or isn't yours.")
+}
+
+fn contract_reader(db: State, user: User, id: Str) -> Reader? {
+  reader_for(user, (try db.contracts.get(id)).owner)
+}
+
+fn find_matter(db: State, user: User, id: Str) -> Matter? {
+  db.matter(id, try contract_reader(db, user, id))
+}
+
+pub fn matter(db: State, user: User, id: Str) -> Matter {
+  find_matter(db, user, id) else fail no_such_contract()
+}
+
+// Every contract that the user may see, oldest first.
+pub fn matters(db: State, user: User) -> List<Matter> {
+  db.contracts.all().keys().filter_map(id => find_matter(db, user, id))
+}

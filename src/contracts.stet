@@ -1,0 +1,55 @@
+// Pasting in contracts, and reading their reviews.
+import server/backend { Tx, User }
+import server/private_rows { Private }
+import ./access
+import ./account
+import ./pairing { Index }
+import ./records { Contract, Draft, DraftText, Name, Note, Stamp }
+import ./review { Point }
+import ./state { State }
+
+pub data Heading { customer: Name, title: Name }
+
+pub data Reviewed {
+  id: Text,
+  heading: Heading,
+  owner: Text,
+  draft_number: Int,
+  pasted_by: Text,
+  pasted_at: Moment,
+  note: Text,
+  points: List<Point>,
+  may_sign: Bool,
+}
+
+export query get(user: User, db: State, id: Text) -> Reviewed {
+  (matter, book) = (access.matter(db, user, id), db.standards())
+  facts = matter.facts(book)
+  Reviewed {
+    id,
+    heading: Heading { customer: matter.contract.customer, title: matter.contract.title },
+    owner: account.name_of(db, matter.owner_id),
+    draft_number: matter.draft_number,
+    pasted_by: account.name_of(db, matter.draft.pasted.user_id),
+    pasted_at: matter.draft.pasted.at,
+    note: matter.draft.note,
+    points: review.points(matter, facts, Index(book)),
+    may_sign: facts.may_sign(),
+  }
+}
+
+export mutation add(
+  user: User,
+  edit db: State,
+  edit tx: Tx,
+  customer: Name,
+  title: Name,
+  text: DraftText,
+  note: Note,
+) -> Text {
+  id = tx.new_id()
+  pasted = Stamp { user_id: user.id, at: tx.now }
+  db.contracts.insert(id, Private(user.id, Contract { customer, title }))
+  db.drafts.insert((id, 1), Private(user.id, Draft { text, note, pasted }))
+  id
+}
