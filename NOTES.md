@@ -37,6 +37,7 @@ Nobody joins without an invitation, and someone who isn't signed in sees nothing
 - Spacing is how much white space there is between words, so "not able" still differs from "notable". Capitals, punctuation and the style of quotation marks all count as wording.
 - Numbering is a label at the start of a clause, such as "4.", "4.2", "(a)", "iv)" or "Section 4:", and the numbers that carry on from it at the start of later lines, such as "4.1" and "4.2" in clause 4.
 - These are wording: a bare number ("30 days"), a decimal before a unit or a small letter ("2.5 GB", "1.5 times"), an initial ("J. Smith"), a cross-reference, and the letters of a list inside a clause.
+- Invisible characters are wording too, and a review spells them out, as in ⟨U+200B⟩.
 
 ### The book
 - An entry has a preferred wording and up to 30 alternatives, all equally approved. Each is one clause of up to 10,000 characters.

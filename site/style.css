@@ -18,6 +18,11 @@
 .caption { font-size: .75rem; font-weight: 600; letter-spacing: .04em; text-transform: uppercase; color: var(--muted-foreground) }
 .note { white-space: pre-line; overflow-wrap: anywhere }
 
+.is-standard { --standing: var(--success-mark) }
+.is-accepted { --standing: var(--primary-text) }
+.is-waiting { --standing: var(--warning-mark) }
+.is-refused { --standing: var(--destructive) }
+
 /* Signing in */
 .welcome { display: grid; grid-template-columns: repeat(auto-fit, minmax(min(20rem, 100%), 1fr)); gap: 3rem; place-content: center; align-items: center; max-width: 60rem; min-height: 100dvh; margin-inline: auto; padding: 1.5rem }
 .welcome h1 { font-size: 2.4rem; line-height: 1.15 }

@@ -1,0 +1,66 @@
+// One contract's review.
+import widgets/relative_time { RelativeTime }
+import widgets/tabs
+import ../../src/contracts { Reviewed }
+import ../../src/review { Point }
+import ./blockers { Blockers }
+import ./layout { Shell }
+import ./point_card { PointCard }
+
+table Part | label: Str {
+  review   | "For review"
+  whole    | "Whole contract"
+}
+
+view ContractScreen(id: Text, edit part: Part = :review) at "/contracts/{id}" in Shell {
+  live contract = await Server.contracts.get(id)
+
+  fn go_to(point: Point) {
+    if @part is not :whole { @part = :review }
+    Window.focus("point-{point.anchor}")
+  }
+
+  <title>"{@contract.heading.customer}: {@contract.heading.title}"</title>
+  <ContractHeader contract={@contract}/>
+  <div class="review">
+    <div class="summary"><Blockers contract={@contract} on.pick={go_to(value)}/></div>
+    <div class="stack">
+      <tabs.Tabs
+        id="parts"
+        aria-label="Parts of the review"
+        items={Part.all}
+        selected={@part}
+        on.select={@part = value}
+      >
+        view label(item) { {item.label} }
+      </tabs.Tabs>
+      <tabs.Panel id="parts" class="stack">
+        <Points contract={@contract} shows_standard={@part is :whole}/>
+      </tabs.Panel>
+    </div>
+  </div>
+}
+
+view ContractHeader(contract: Reviewed) {
+  <header>
+    <hgroup>
+      <h1>{contract.heading.customer}</h1>
+      <p>
+        "{contract.heading.title} · {contract.owner} · Draft {contract.draft_number}, pasted "
+        <RelativeTime at={contract.pasted_at} is_past={true}/>
+      </p>
+    </hgroup>
+  </header>
+}
+
+view Points(contract: Reviewed, shows_standard: Bool) {
+  live shown = contract.points.filter(point => shows_standard or point.standing is not :standard)
+
+  if not contract.note.is_blank() {
+    <p class="cover-note note"><strong>"{contract.pasted_by}: "</strong> {contract.note}</p>
+  }
+  if @shown.is_empty() {
+    <p class="empty">"Every clause has an approved wording, and nothing mandatory is missing."</p>
+  }
+  for point in @shown { <PointCard point={point}/> }
+}

@@ -1,0 +1,67 @@
+// One clause or omission, beside the book's wording.
+import ../../src/review { Ours, Point }
+import ./standings
+import ./wording { Redline, Wording }
+
+pub view PointCard(point: Point) {
+  <article
+    id="point-{point.anchor}"
+    class="point is-{point.standing.name}"
+    aria-label={standings.full_name(point)}
+    tabindex="-1"
+  >
+    <div class="row">
+      <h3><span class="muted">"{point.name} "</span> {standings.topic(point)}</h3>
+      if point.ours?.is_mandatory == true { <span class="badge">"Mandatory"</span> }
+      <span class="end status {standings.tone(point.standing)}">
+        {standings.label(point.standing)}
+      </span>
+    </div>
+    match (point.words, point.ours) {
+      (some(words), some(ours)) if words != ours.wording => <Comparison words={words} ours={ours}/>
+      (some(words), _) => <Wording words={words}/>
+      (none, some(ours)) => <Omission ours={ours}/>
+      (none, none) => {}
+    }
+    if point.standing is :waiting | :refused
+        and point.ours is some(ours)
+        and not ours.guidance.is_blank() {
+      <p class="muted note"><strong>"Guidance: "</strong> {ours.guidance}</p>
+    }
+  </article>
+}
+
+table Side | label: Str {
+  both     | "Differences"
+  theirs   | "Theirs"
+  ours     | "Ours"
+}
+
+view Comparison(words: Str, ours: Ours) {
+  var shown = Side.both
+
+  match @shown {
+    :both => <Redline ours={ours.wording} theirs={words}/>
+    :theirs => <Wording words={words}/>
+    :ours => <Wording words={ours.wording}/>
+  }
+  <div class="row">
+    <div class="segmented" role="group" aria-label="Which wording to show">
+      for side in Side.all {
+        <button class="small" aria-pressed={side == @shown} on.click={@shown = side}>
+          {side.label}
+        </button>
+      }
+    </div>
+    if @shown is :both {
+      <small class="muted">"Struck out: only in ours. Underlined: only in theirs."</small>
+    }
+  </div>
+}
+
+view Omission(ours: Ours) {
+  <p class="muted">
+    "No clause in this draft has this wording, or has been accepted in its place."
+  </p>
+  <div class="absent"><Wording words={ours.wording}/></div>
+}
