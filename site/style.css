@@ -10,6 +10,8 @@
 
 .wordmark { display: flex; align-items: center; gap: .5rem; font: 700 1.2rem var(--font-serif); color: var(--primary-text) }
 .account-link { display: flex; align-items: center; gap: .5rem; color: inherit; text-decoration: none }
+.subject { display: grid; overflow-wrap: anywhere }
+.subject > :first-child { font-weight: 600 }
 .short-form { max-width: 28rem }
 
 /* The words of a contract are set as they would be on paper, to tell them from the app's own. */

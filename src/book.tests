@@ -9,7 +9,7 @@ with scenarios
 
 test "the book is listed by title, and can be searched" with test_tabs {
   play(() => {
-    tab = open_office().sam.open_tab("/")
+    tab = open_office().sam.open_tab("/book")
     expect tab.is_visible("3 entries, 2 mandatory")
     expect tab.texts(css(".entry h2")) == ["Governing law", "Payment", "Publicity"]
     expect tab.count(css(".entry .badge")) == 2
@@ -23,7 +23,7 @@ test "the book is listed by title, and can be searched" with test_tabs {
 test "a lawyer adds an entry, edits it and removes it" with test_tabs {
   play(() => {
     lena = open_office().lena
-    tab = lena.open_tab("/")
+    tab = lena.open_tab("/book")
     tab.click("New entry")
     tab.type("Title", "Notices")
     tab.type("Preferred wording", "Notices must be written.\n\nEmail will do.")
@@ -49,7 +49,7 @@ test "a lawyer adds an entry, edits it and removes it" with test_tabs {
 test "a salesperson can't change the book, with the page or without it" with test_tabs {
   play(() => {
     sam = open_office().sam
-    expect sam.open_tab("/").count(css("main button")) == 0
+    expect sam.open_tab("/book").count(css("main button")) == 0
     ListedEntry { id, entry, .. } = entry_called(sam, "Payment")
     lax = Entry { title: "Late payment", is_mandatory: false, preferred: pay_in_90 }
     expect sam.send(Server.book.add(lax)) fails e and e.kind is :forbidden

@@ -6,6 +6,8 @@ import ./layout { Layout }
 import ./account_screen
 import ./book_screen
 import ./contract_screen
+import ./contracts_screen
+import ./paste_screens
 import ./people_screen
 import ./reset_screens
 import ./sign_in { Welcome }

@@ -9,7 +9,7 @@ import ../../src/book { ListedEntry }
 import ./entry_forms { EditEntryDialog, NewEntryDialog }
 import ./layout { Shell }
 
-view BookScreen(edit search: Text = "") at "/" in Shell {
+view BookScreen(edit search: Text = "") at "/book" in Shell {
   live entries = await Server.book.list()
   live is_lawyer = await Server.account.is_lawyer()
   live found = @entries.filter(it => text_search.contains(searched_text(it), @search))

@@ -37,7 +37,8 @@ pub view Shell(children: view()) in Layout {
     <header>
       <a class="brand wordmark" href="/"><Icon name={icons.scale}/>"Clausebook"</a>
       <nav>
-        <NavLink section="" href="/"><Icon name={icons.book_open}/>"Clause book"</NavLink>
+        <NavLink section="contracts" href="/"><Icon name={icons.file_text}/>"Contracts"</NavLink>
+        <NavLink section="book" href="/book"><Icon name={icons.book_open}/>"Clause book"</NavLink>
         if @is_lawyer {
           <NavLink section="people" href="/people"><Icon name={icons.users}/>"People"</NavLink>
         }
@@ -55,7 +56,7 @@ pub view Shell(children: view()) in Layout {
 
 // `section` is the first segment of the addresses at which this link is the current one.
 view NavLink(section: Str, children: view(), ...a) {
-  live is_current = (router.segments().first() else "") == section
+  live is_current = (router.segments().first() else "contracts") == section
 
   <a aria-current={if @is_current { "page" }} ...>
     children()

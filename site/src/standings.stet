@@ -1,4 +1,5 @@
-// The words and colors for where a point stands.
+// The words and colors for where a point or a contract stands.
+import ../../src/overview { Status }
 import ../../src/review { Point }
 import ../../src/verdicts { Standing }
 
@@ -14,6 +15,18 @@ pub table tone(standing: Standing) -> Literal {
   :accepted => "primary"
   :waiting  => "warning"
   :refused  => "danger"
+}
+
+pub table status_label(status: Status) -> Str {
+  :changes_needed => "Changes needed"
+  :with_legal     => "With legal"
+  :ready          => "Ready to sign"
+}
+
+pub table status_tone(status: Status) -> Literal {
+  :changes_needed => "danger"
+  :with_legal     => "warning"
+  :ready          => "success"
 }
 
 pub fn topic(point: Point) -> Text { point.ours?.title else "Not in the book" }
