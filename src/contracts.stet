@@ -33,7 +33,7 @@ export query get(user: User, db: State, id: Text) -> Reviewed {
     pasted_by: account.name_of(db, matter.draft.pasted.user_id),
     pasted_at: matter.draft.pasted.at,
     note: matter.draft.note,
-    points: review.points(matter, facts, Index(book)),
+    points: review.points(db, matter, facts, Index(book)),
     may_sign: facts.may_sign(),
   }
 }

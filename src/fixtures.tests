@@ -3,6 +3,7 @@ import calls
 import server/scenarios { TestClient }
 import ./book
 import ./contracts
+import ./deciding { Answer }
 import ./entries { Alternative, Entry }
 import ./people { invited }
 
@@ -56,4 +57,21 @@ pub fn paste(owner: TestClient, clauses: [Str], customer: Str = "Acme") -> Text 
 pub fn standings(reader: TestClient, id: Str) -> List<Text> {
   points = reader.send(Server.contracts.get(id)).points
   points.map(point => "{point.name}, {point.ours?.title else "new"}: {point.standing.name}")
+}
+
+// The call that a page would make now, for the first point that has this name.
+pub fn decision_call(
+  reader: TestClient,
+  id: Str,
+  name: Str,
+  answer: Answer,
+) -> calls.ExportCall<()> {
+  shown = reader.send(Server.contracts.get(id))
+  point = shown.points.first_where(it => it.name == name) else panic("there's no such point")
+  note = if answer is :refuse { "Too risky." } else { "" }
+  Server.deciding.decide(id, shown.draft_number, calls.Seen.of(point.question), answer, note)
+}
+
+pub fn settle(lawyer: TestClient, id: Str, name: Str, answer: Answer) {
+  lawyer.send(decision_call(lawyer, id, name, answer))
 }

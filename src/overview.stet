@@ -28,7 +28,7 @@ export query list(user: User, db: State) -> List<Summary> {
   index = Index(book)
   access.matters(db, user).map(matter => {
     facts = matter.facts(book)
-    points = review.points(matter, facts, index)
+    points = review.points(db, matter, facts, index)
     refused = points.count(point => point.standing is :refused)
     Summary {
       id: matter.id,

@@ -2,10 +2,12 @@
 // the mandatory clauses that are missing. verdicts.stet says where each of them stands.
 import ../share/clauses { Clause }
 import ../share/numbering
-import ./entries { Standard }
+import ./account
+import ./entries { Requirement, Standard }
 import ./pairing { Index, Pairing }
-import ./records { Matter }
-import ./verdicts { Facts, Standing }
+import ./records { Matter, Ruling }
+import ./state { State }
+import ./verdicts { Facts, Standing, Subject, Verdict }
 
 // The entry that a point is about. `wording` is the one of its wordings to compare with.
 pub data Ours {
@@ -17,24 +19,53 @@ pub data Ours {
   guidance: Text,
 }
 
-// Something that a lawyer may have to decide, which is a clause or else an omission.
-pub data Point {
-  key anchor: Text,
-  name: Text,    // such as "Clause 4.2"
-  words: Text?,  // none for an omission
-  ours: Ours?,
-  standing: Standing,
+// All that a lawyer's answer depends on. The page sends it back with that answer.
+pub data Question {
+  subject: Subject,
+  may_replace: Requirement? = none,  // the mandatory clause that this one could stand for
+  last_ruling: Size? = none,         // its position among the contract's rulings
 }
 
-pub fn points(matter: Matter, facts: Facts, index: Index) -> List<Point> {
+// The last decision on a point.
+pub data Opinion {
+  verdict: Verdict,
+  is_replacement: Bool,
+  lawyer: Text,
+  at: Moment,
+  draft_number: Int,
+  note: Text,
+}
+
+// A clause or an omission, which a lawyer may have to decide.
+pub data Point {
+  key anchor: Text,
+  name: Text,   // such as "Clause 4.2"
+  topic: Text,  // such as "Payment"
+  ours: Ours?,
+  standing: Standing,
+  question: Question,
+  opinion: Opinion? = none,
+}
+
+pub fn points(db: State, matter: Matter, facts: Facts, index: Index) -> List<Point> {
   var found = List<Point>()
   for at, clause in clauses.split(matter.draft.text) {
     found.push(clause_point(facts, clause, at + 1, index.closest(clause.words)))
   }
 
-  omissions =
-    facts.book.filter(entry => facts.is_missing(entry)).map(entry => omission_point(facts, entry))
-  found + omissions.filter(omission => not is_argued_elsewhere(omission, found))
+  for entry in facts.book {
+    if not facts.is_missing(entry) { continue }
+    omission = omission_point(facts, entry)
+    if not is_argued_elsewhere(omission, found) { found.push(omission) }
+  }
+
+  for edit point in found {
+    at = facts.find_latest(point.question.subject) else continue
+    point.question.last_ruling = at
+    point.opinion = Opinion(db, matter.rulings[at])
+  }
+
+  found
 }
 
 // While the customer's own version of a mandatory clause is blocking, that's the thing to settle,
@@ -44,15 +75,22 @@ fn is_argued_elsewhere(omission: Point, others: [Point]) -> Bool {
     and others.any(other => blocks(other) and other.ours?.entry_id == omission.ours?.entry_id)
 }
 
-pub fn blocks(point: Point) -> Bool { point.standing is :waiting | :refused }
+fn blocks(point: Point) -> Bool { point.standing is :waiting | :refused }
 
 fn clause_point(facts: Facts, clause: Clause, position: Int, closest: Pairing?) -> Point {
+  var question = Question { subject: :clause(clause.words) }
+  if closest is some(Pairing { entry, .. })
+      and (facts.is_missing(entry) or facts.replaces(clause.words, entry)) {
+    question.may_replace = entry.requirement()
+  }
+
   Point {
     anchor: "clause-{position}",
     name: clause_name(clause.label, position),
-    words: clause.words,
+    topic: closest?.entry.title else "Not in the book",
     ours: closest.map(it => Ours(it.entry, it.wording)),
     standing: facts.clause_standing(clause.words),
+    question,
   }
 }
 
@@ -60,9 +98,21 @@ fn omission_point(facts: Facts, entry: Standard) -> Point {
   Point {
     anchor: "missing-{entry.id}",
     name: "Missing",
-    words: none,
+    topic: entry.title,
     ours: Ours(entry, entry.wordings[0]),
     standing: facts.omission_standing(entry),
+    question: Question { subject: :omission(entry.requirement()) },
+  }
+}
+
+fn Opinion.new(db: State, ruling: Ruling) -> Opinion {
+  Opinion {
+    verdict: ruling.decision.verdict,
+    is_replacement: ruling.decision.in_place_of is not none,
+    lawyer: account.name_of(db, ruling.made.user_id),
+    at: ruling.made.at,
+    draft_number: ruling.draft_number,
+    note: ruling.note,
   }
 }
 

@@ -5,6 +5,7 @@ import ./account
 import ./account_mail
 import ./book
 import ./contracts
+import ./deciding
 import ./overview
 import ./people
 import ./reset
@@ -22,6 +23,7 @@ pub fn add(edit router: backend.Router) {
   account.add_routes(edit router)
   book.add_routes(edit router)
   contracts.add_routes(edit router)
+  deciding.add_routes(edit router)
   overview.add_routes(edit router)
   people.add_routes(edit router)
   reset.add_routes(edit router)

@@ -5,7 +5,7 @@ import server/private_rows { Private, Reader }
 import server/saved_state
 import server/store
 import ./entries { Entry, Standard }
-import ./records { Contract, Draft, Matter }
+import ./records { Contract, Draft, Matter, Ruling }
 import ./roles { Role }
 
 // A form shows the message that follows each `where`.
@@ -23,6 +23,7 @@ pub type State {
   // and any number after that counts from 1.
   pub contracts: store.Table<Text, Private<Contract>> = store.Table(),
   pub drafts: store.Table<(Text, Int), Private<Draft>> = store.Table(),
+  pub rulings: store.Table<(Text, Int), Private<Ruling>> = store.Table(),
 }
 
 pub State is store.Tables
@@ -40,7 +41,12 @@ pub fn State.matter(self, id: Str, reader: Reader) -> Matter? {
     contract: try (try @contracts.get(id)).read(reader),
     draft_number,
     draft: try (try @drafts.get((id, draft_number))).read(reader),
+    rulings: opened(@rulings.all().under(id).values(), reader),
   }
+}
+
+fn opened<T: Copy + Owned>(rows: [Private<T>], reader: Reader) -> List<T> {
+  rows.map(row => copy (row.read(reader) else panic("a contract's rows all have its owner")))
 }
 
 pub const database = saved_state.Database<State>.new()
@@ -65,7 +71,7 @@ pub State is saved_state.Stored {
   // nothing is saved. A rule with a `proved require` is also proved of every mutation.
   fn rules(before: State, after: State, edit tx: saved_state.Tx) {
     // A new table won't compile until it's listed here.
-    State { names, book, contracts, drafts } = after
+    State { names, book, contracts, drafts, rulings } = after
     is_lawyer = tx.role >= Role.lawyer.rank()
 
     only_own_name = names.all_changes(before.names, (member_id, _, _) => member_id == tx.user_id)
@@ -86,7 +92,16 @@ pub State is saved_state.Stored {
     proved require kept_owners
 
     is_only_adding = drafts.all_old_rows(before.drafts, _ => false)
+      and rulings.all_old_rows(before.rulings, _ => false)
     kept_history = tx.keeps_rule("the history is never edited or removed", is_only_adding)
     proved require kept_history
+
+    is_own_ruling = rulings.all_changes(before.rulings, (_, _, new_row) => {
+      row = new_row else return true
+      is_lawyer and row.read(private_rows.read_as(row.owner))?.made.user_id == tx.user_id
+    })
+
+    kept_rulings = tx.keeps_rule("only a lawyer decides, and in their own name", is_own_ruling)
+    proved require kept_rulings
   }
 }

@@ -1,5 +1,6 @@
 // These tests break each rule in `State.rules` on purpose. The mutations never do, so nothing else
 // would notice if a rule were weakened or removed.
+import ./verdicts
 
 const payment = Entry { title: "Payment", is_mandatory: true, preferred: "Pay in 30 days." }
 
@@ -9,6 +10,17 @@ fn stamp(user_id: Str) -> records.Stamp { records.Stamp { user_id, at: Moment.ep
 
 fn draft(text: records.DraftText) -> Private<Draft> {
   Private("sam", Draft { text, note: "", pasted: stamp("sam") })
+}
+
+fn acceptance_by(user_id: Str) -> Private<Ruling> {
+  decision = verdicts.Decision { subject: :clause("Odd."), verdict: :accepted }
+  Private("sam", Ruling {
+    decision,
+    point_name: "Clause 1",
+    draft_number: 1,
+    note: "",
+    made: stamp(user_id),
+  })
 }
 
 // Returns whether the rules let `user_id` make this edit. Lena is the only lawyer.
@@ -30,6 +42,7 @@ fn sample_state() -> State {
   sample.book.insert("payment", saved(payment))
   sample.contracts.insert("acme", Private("sam", acme))
   sample.drafts.insert(("acme", 1), draft("Pay in 90 days."))
+  sample.rulings.insert(("acme", 1), acceptance_by("lena"))
   sample
 }
 
@@ -52,7 +65,17 @@ test "a salesperson only changes their own contracts" {
   expect not is_allowed("tess", db => db.contracts.put("new", Private("sam", acme)))
 }
 
-test "a draft is never edited or removed" {
+test "the history is never edited or removed" {
+  expect not is_allowed("lena", db => db.rulings.remove(("acme", 1)))
   expect not is_allowed(each("sam", "lena"), db => db.drafts.put(("acme", 1), draft("New.")))
   expect not is_allowed("lena", db => db.drafts.remove(("acme", 1)))
+}
+
+test "only a lawyer decides, and in their own name" {
+  expect is_allowed("lena", db => db.rulings.put(("acme", 2), acceptance_by("lena")))
+  expect not is_allowed("lena", db => db.rulings.put(("acme", 2), acceptance_by("omar")))
+  expect not is_allowed(
+    "sam",
+    db => db.rulings.put(("acme", 2), acceptance_by(each("sam", "lena"))),
+  )
 }

@@ -11,17 +11,19 @@ pub view PointCard(point: Point) {
     tabindex="-1"
   >
     <div class="row">
-      <h3><span class="muted">"{point.name} "</span> {standings.topic(point)}</h3>
+      <h3><span class="muted">"{point.name} "</span> {point.topic}</h3>
       if point.ours?.is_mandatory == true { <span class="badge">"Mandatory"</span> }
       <span class="end status {standings.tone(point.standing)}">
         {standings.label(point.standing)}
       </span>
     </div>
-    match (point.words, point.ours) {
-      (some(words), some(ours)) if words != ours.wording => <Comparison words={words} ours={ours}/>
-      (some(words), _) => <Wording words={words}/>
-      (none, some(ours)) => <Omission ours={ours}/>
-      (none, none) => {}
+    match (point.question.subject, point.ours) {
+      (:clause(words), some(ours)) if words != ours.wording => <Comparison
+        words={words}
+        ours={ours}
+      />
+      (:clause(words), _) => <Wording words={words}/>
+      (:omission(required), _) => <Omission words={required.words}/>
     }
     if point.standing is :waiting | :refused
         and point.ours is some(ours)
@@ -59,9 +61,9 @@ view Comparison(words: Str, ours: Ours) {
   </div>
 }
 
-view Omission(ours: Ours) {
+view Omission(words: Str) {
   <p class="muted">
     "No clause in this draft has this wording, or has been accepted in its place."
   </p>
-  <div class="absent"><Wording words={ours.wording}/></div>
+  <div class="absent"><Wording words={words}/></div>
 }

@@ -29,7 +29,5 @@ pub table status_tone(status: Status) -> Literal {
   :ready          => "success"
 }
 
-pub fn topic(point: Point) -> Text { point.ours?.title else "Not in the book" }
-
 // Tells a point from the others on its screen.
-pub fn full_name(point: Point) -> Text { "{point.name}: {topic(point)}" }
+pub fn full_name(point: Point) -> Text { "{point.name}: {point.topic}" }

@@ -1,0 +1,75 @@
+// A lawyer accepts or refuses a clause or an omission.
+import calls { Seen }
+import server/backend { Staff, Tx, User }
+import server/private_rows { Private }
+import ./access
+import ./pairing { Index }
+import ./records { Note, Ruling, Stamp }
+import ./review { Question }
+import ./state { State }
+import ./verdicts { Decision }
+
+// `accept_in_place` also lets the clause stand for the mandatory one that it resembles.
+pub type Answer = accept | accept_in_place | refuse
+
+// `draft_number` and `seen` say what was on the lawyer's screen. They're only compared, and what's
+// saved comes from the server's own review.
+export mutation decide(
+  lawyer: Staff,
+  edit db: State,
+  edit tx: Tx,
+  id: Text,
+  draft_number: Int,
+  seen: Seen<Question>,
+  answer: Answer,
+  note: Note,
+) {
+  matter = access.matter(db, User.of_staff(lawyer), id)
+  matter.check_is_current(draft_number)
+
+  book = db.standards()
+  facts = matter.facts(book)
+  points = review.points(db, matter, facts, Index(book))
+  point = points.first_where(
+    it => it.question.subject == seen.value.subject and it.standing is not :standard
+  ) else fail calls.invalid("That point no longer needs a decision.")
+  seen.check_unchanged(
+    point.question,
+    message: "Someone has just decided this point, or changed its entry in the book. Look at it again.",
+  )
+
+  if answer is :refuse and note.is_blank() {
+    fail calls.invalid("Say why, so that sales knows what to ask for.", field: "note")
+  }
+
+  ruling = Ruling {
+    decision: decision_on(point.question, answer, facts.fingerprint()),
+    point_name: "{point.name}: {point.topic}",
+    draft_number,
+    note,
+    made: Stamp { user_id: tx.user_id, at: tx.now },
+  }
+
+  db.rulings.insert((id, db.rulings.count_under(id) + 1), Private(matter.owner_id, ruling))
+}
+
+fn decision_on(question: Question, answer: Answer, fingerprint: Str) -> Decision {
+  claim if succeeds {
+    result.subject == question.subject and (result.verdict is :refused) == (answer is :refuse)
+  }
+
+  claim if succeeds {
+    (result.in_place_of is not none) == (answer is :accept_in_place)
+  }
+
+  accepted = Decision { subject: question.subject, verdict: :accepted, fingerprint }
+  match answer {
+    :accept => accepted
+    :refuse => Decision { ..accepted, verdict: :refused }
+    :accept_in_place => {
+      replaced = question.may_replace
+        else fail calls.invalid("There's no missing mandatory clause for this to replace.")
+      Decision { ..accepted, in_place_of: replaced }
+    }
+  }
+}

@@ -1,0 +1,105 @@
+import tasks
+import server/scenarios { kill, start }
+import ./contracts
+import ./fixtures {
+  Office, audit, decision_call, edit_entry, english_law, open_office, paste, pay_in_30, pay_in_90,
+  publicity, settle, standings,
+}
+import ./main { play }
+import ./people { invited }
+
+with scenarios
+
+test "a contract may be signed once every point is accepted, even after a restart" {
+  play(() => {
+    Office { lena, sam } = open_office()
+    id = paste(sam, [pay_in_90, audit])
+    settle(lena, id, "Clause 1", :accept_in_place)
+    settle(lena, id, "Clause 2", :accept)
+    expect not sam.send(Server.contracts.get(id)).may_sign
+    settle(lena, id, "Missing", :accept)
+    kill()
+    start([])
+    expect sam.send(Server.contracts.get(id)).may_sign
+    settle(lena, id, "Clause 2", :refuse)
+    expect not sam.send(Server.contracts.get(id)).may_sign
+  })
+}
+
+test "accepting a clause that resembles a mandatory one leaves that missing" {
+  play(() => {
+    Office { lena, sam } = open_office()
+    id = paste(sam, [english_law, pay_in_90])
+    settle(lena, id, "Clause 2", :accept)
+    expect standings(sam, id)[1..] == ["Clause 2, Payment: accepted", "Missing, Payment: waiting"]
+  })
+}
+
+test "an entry that's made mandatory later isn't covered by an earlier acceptance" {
+  play(() => {
+    Office { lena, sam } = open_office()
+    id = paste(sam, [english_law, pay_in_30, publicity.replace("Neither", "Either")])
+    expect settle(lena, id, "Clause 3", :accept_in_place) fails e
+      and e.message.contains("no missing mandatory clause")
+    settle(lena, id, "Clause 3", :accept)
+    edit_entry(lena, "Publicity", it => { it.is_mandatory = true })
+    expect standings(sam, id)[2..]
+      == ["Clause 3, Publicity: accepted", "Missing, Publicity: waiting"]
+  })
+}
+
+test "an acceptance covers a repeat of the clause, but not another contract" {
+  play(() => {
+    Office { lena, sam } = open_office()
+    (first, second) = (paste(sam, [audit, audit]), paste(sam, [audit]))
+    settle(lena, first, "Clause 1", :accept)
+    expect standings(sam, first)[1] == "Clause 2, new: accepted"
+    expect standings(sam, second)[0] == "Clause 1, new: waiting"
+  })
+}
+
+test "a salesperson can't decide, even on their own contract" {
+  play(() => {
+    sam = open_office().sam
+    expect settle(sam, paste(sam, [audit]), "Clause 1", :accept) fails e and e.kind is :forbidden
+  })
+}
+
+test "a lawyer can't decide on words that aren't in the draft, or that are in the book" {
+  play(() => {
+    Office { lena, sam } = open_office()
+    id = paste(sam, [pay_in_30])
+    question = Seen.of(Question { subject: :clause(each(pay_in_90, pay_in_30)) })
+    expect lena.send(Server.deciding.decide(id, 1, question, :accept, "")) fails e
+      and e.message == "That point no longer needs a decision."
+  })
+}
+
+test "of two lawyers who decide at once, one succeeds and the other is told" {
+  play(() => {
+    simulate(only: [], () => {
+      Office { lena, sam } = open_office()
+      (lawyers, id) = ([lena, invited("omar", :lawyer).0], paste(sam, [audit]))
+      answers = [
+        decision_call(sam, id, "Clause 1", :accept),
+        decision_call(sam, id, "Clause 1", :refuse),
+      ]
+      replies = tasks.map_index(2, i => lawyers[i].post_call(answers[i]))
+      told = replies.map(reply => reply.contains("Someone has just decided this point"))
+      expect told[0] != told[1]
+      expect standings(sam, id)[0].ends_with(if told[0] { "refused" } else { "accepted" })
+    })
+  })
+}
+
+test "a decision is saved once, even if the server crashes or its disk fails" {
+  play(() => {
+    Office { lena, sam } = open_office()
+    id = paste(sam, [audit])
+    (same_call, accepting) =
+      (lena.with_header("idempotency-key", "k1"), decision_call(lena, id, "Clause 1", :accept))
+    _ = simulate(() => same_call.post_call(accepting))
+    same_call.send(accepting)
+    expect sam.send(Server.contracts.get(id)).points[0].question.last_ruling == 0
+  })
+}
