@@ -15,7 +15,7 @@ pub fn reader_for(user: User, owner_id: Str) -> Reader? {
   if is_lawyer(user) or user.id == owner_id { private_rows.read_as(owner_id) } else { none }
 }
 
-fn is_lawyer(user: User) -> Bool { user.role >= Role.lawyer.rank() }
+pub fn is_lawyer(user: User) -> Bool { user.role >= Role.lawyer.rank() }
 
 // Someone else's contract gets the same answer as one that doesn't exist.
 fn no_such_contract() -> calls.CallError {

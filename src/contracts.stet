@@ -20,6 +20,7 @@ pub data Reviewed {
   note: Text,
   points: List<Point>,
   may_sign: Bool,
+  may_decide: Bool,
 }
 
 export query get(user: User, db: State, id: Text) -> Reviewed {
@@ -35,6 +36,7 @@ export query get(user: User, db: State, id: Text) -> Reviewed {
     note: matter.draft.note,
     points: review.points(db, matter, facts, Index(book)),
     may_sign: facts.may_sign(),
+    may_decide: access.is_lawyer(user),
   }
 }
 

@@ -1,5 +1,6 @@
 import tasks
-import server/scenarios { kill, start }
+import test_tabs { css }
+import server/scenarios { becomes_true, kill, start, wait }
 import ./contracts
 import ./fixtures {
   Office, audit, decision_call, edit_entry, english_law, open_office, paste, pay_in_30, pay_in_90,
@@ -100,6 +101,63 @@ test "a decision is saved once, even if the server crashes or its disk fails" {
       (lena.with_header("idempotency-key", "k1"), decision_call(lena, id, "Clause 1", :accept))
     _ = simulate(() => same_call.post_call(accepting))
     same_call.send(accepting)
+    expect sam.send(Server.contracts.get(id)).points[0].question.last_ruling == 0
+  })
+}
+
+// ## Through the page
+
+test "a lawyer decides, and the salesperson sees what's left" with test_tabs {
+  play(() => {
+    Office { lena, sam } = open_office()
+    address = "/contracts/{paste(sam, [pay_in_90, audit])}"
+    (legal, sales) = (lena.open_tab(address), sam.open_tab(address))
+    expect legal.count(css(".point form")) == 3 and sales.count(css(".point form")) == 0
+
+    legal.click("Accept in place of ours: Clause 1: Payment")
+    legal.click("Refuse: Clause 2: Not in the book")
+    expect legal.has_text(css("#point-clause-2"), "Say why, so that sales knows what to ask for.")
+    legal.type("Note on Clause 2: Not in the book", "No visits.")
+    legal.click("Refuse: Clause 2: Not in the book")
+
+    expect becomes_true(5s, () => sales.is_visible("No visits."))
+    expect sales.is_visible("2 points block signing")
+    expect sales.texts(css(".opinion strong"))
+      == ["Accepted in place of ours by lena", "Refused by lena"]
+    expect sales.texts(css(".blockers > *")) == [
+      "Take back to the customer",
+      "Clause 2: Not in the book",
+      "Waiting for a lawyer",
+      "Missing: Governing law",
+    ]
+    sales.click("Contracts")
+    expect sales.texts(css("td .badge, .blocking")) == ["Changes needed", "1 refused, 1 waiting"]
+
+    legal.click("Accept without it: Missing: Governing law")
+    legal.click("Change the decision on Clause 2: Not in the book")
+    legal.click("Accept: Clause 2: Not in the book")
+    expect legal.is_visible("Ready to sign") and legal.count(css(".point form")) == 0
+  })
+}
+
+test "a lawyer can accept a clause and still require ours" with test_tabs {
+  play(() => {
+    Office { lena, sam } = open_office()
+    tab = lena.open_tab("/contracts/{paste(sam, [pay_in_90, english_law])}")
+    tab.click("Accept, but still require ours: Clause 1: Payment")
+    expect tab.texts(css(".blockers button")) == ["Missing: Payment"]
+  })
+}
+
+test "a decision is made once, whatever the network does" with test_tabs {
+  play(() => {
+    Office { lena, sam } = open_office()
+    id = paste(sam, [audit])
+    tab = lena.open_tab("/contracts/{id}")
+    tab.set_network(each(:lost_request(1), :lost_reply(1), :repeat(5s)))
+    tab.click("Accept: Clause 1: Not in the book")
+    wait(45s)
+    expect tab.texts(css(".opinion strong")) == ["Accepted by lena"]
     expect sam.send(Server.contracts.get(id)).points[0].question.last_ruling == 0
   })
 }

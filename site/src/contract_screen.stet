@@ -4,6 +4,7 @@ import widgets/tabs
 import ../../src/contracts { Reviewed }
 import ../../src/review { Point }
 import ./blockers { Blockers }
+import ./decisions { Decision, Shown }
 import ./layout { Shell }
 import ./point_card { PointCard }
 
@@ -15,15 +16,32 @@ table Part | label: Str {
 view ContractScreen(id: Text, edit part: Part = :review) at "/contracts/{id}" in Shell {
   live contract = await Server.contracts.get(id)
 
+  // A new draft waits to be asked for, so that no words change under someone who is deciding.
+  var opened_draft = @contract.draft_number
+
+  <title>"{@contract.heading.customer}: {@contract.heading.title}"</title>
+  if @opened_draft == @contract.draft_number {
+    <ContractHeader contract={@contract}/>
+    <Review contract={@contract} part={edit @part}/>
+  } else {
+    <h1>{@contract.heading.customer}</h1>
+    <div class="empty" role="status">
+      <p>"{@contract.pasted_by} pasted in a new draft while you were reading."</p>
+      <button class="primary" on.click={@opened_draft = @contract.draft_number}>
+        "Open draft {@contract.draft_number}"
+      </button>
+    </div>
+  }
+}
+
+view Review(contract: Reviewed, edit part: Part) {
   fn go_to(point: Point) {
     if @part is not :whole { @part = :review }
     Window.focus("point-{point.anchor}")
   }
 
-  <title>"{@contract.heading.customer}: {@contract.heading.title}"</title>
-  <ContractHeader contract={@contract}/>
   <div class="review">
-    <div class="summary"><Blockers contract={@contract} on.pick={go_to(value)}/></div>
+    <div class="summary"><Blockers contract={contract} on.pick={go_to(value)}/></div>
     <div class="stack">
       <tabs.Tabs
         id="parts"
@@ -35,7 +53,7 @@ view ContractScreen(id: Text, edit part: Part = :review) at "/contracts/{id}" in
         view label(item) { {item.label} }
       </tabs.Tabs>
       <tabs.Panel id="parts" class="stack">
-        <Points contract={@contract} shows_standard={@part is :whole}/>
+        <Points contract={contract} shows_standard={@part is :whole}/>
       </tabs.Panel>
     </div>
   </div>
@@ -62,5 +80,15 @@ view Points(contract: Reviewed, shows_standard: Bool) {
   if @shown.is_empty() {
     <p class="empty">"Every clause has an approved wording, and nothing mandatory is missing."</p>
   }
-  for point in @shown { <PointCard point={point}/> }
+  for point in @shown {
+    <PointCard point={point}>
+      if point.standing is not :standard {
+        <Decision
+          point={point}
+          shown={Shown { contract_id: contract.id, draft_number: contract.draft_number }}
+          may_decide={contract.may_decide}
+        />
+      }
+    </PointCard>
+  }
 }

@@ -3,7 +3,7 @@ import ../../src/review { Ours, Point }
 import ./standings
 import ./wording { Redline, Wording }
 
-pub view PointCard(point: Point) {
+pub view PointCard(point: Point, children: view()) {
   <article
     id="point-{point.anchor}"
     class="point is-{point.standing.name}"
@@ -30,6 +30,7 @@ pub view PointCard(point: Point) {
         and not ours.guidance.is_blank() {
       <p class="muted note"><strong>"Guidance: "</strong> {ours.guidance}</p>
     }
+    children()
   </article>
 }
 
