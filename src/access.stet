@@ -3,7 +3,7 @@
 import calls
 import server/backend { User }
 import server/private_rows { Reader }
-import ./records { Matter }
+import ./records { Draft, Matter }
 import ./roles { Role }
 import ./state { State }
 
@@ -37,4 +37,10 @@ pub fn matter(db: State, user: User, id: Str) -> Matter {
 // Every contract that the user may see, oldest first.
 pub fn matters(db: State, user: User) -> List<Matter> {
   db.contracts.all().keys().filter_map(id => find_matter(db, user, id))
+}
+
+pub fn draft(db: State, user: User, id: Str, number: Int) -> Draft {
+  reader = contract_reader(db, user, id) else fail no_such_contract()
+  row = db.drafts.get((id, number)) else fail calls.not_found("There's no such draft.")
+  row.read(reader) else fail no_such_contract()
 }

@@ -2,7 +2,7 @@ import server/access_test { Customer }
 import server/scenarios { anonymous }
 import server/two_worlds
 import ./account { joined, signed_in }
-import ./fixtures { open_office, pay_in_30, pay_in_90 }
+import ./fixtures { open_office, paste, pay_in_30, pay_in_90, revise, settle }
 import ./main { play }
 import ./people { invited }
 import ./contracts
@@ -61,6 +61,11 @@ fn set_up_users(name: Str) -> Customer {
   expect signed_out.post("/_calls/sign_out", "").status() == 204
   ((clerk, _), (leaver, leaver_id)) =
     (invited("clerk-{name}", :lawyer), invited("left-{name}", :lawyer))
+
+  id = paste(user, ["Only {name} may use it."], customer: name)
+  settle(leaver, id, "Clause 1", :refuse)
+  revise(user, id, ["Anyone at {name} may use it."])
+
   Customer {
     people: [user],
     staff: [copy admin, copy clerk],  // They may see every user's data.

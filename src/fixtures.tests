@@ -4,6 +4,7 @@ import server/scenarios { TestClient }
 import ./book
 import ./contracts
 import ./deciding { Answer }
+import ./drafts
 import ./entries { Alternative, Entry }
 import ./people { invited }
 
@@ -51,6 +52,11 @@ pub fn numbered(clauses: [Str]) -> Text {
 // Returns the new contract's id.
 pub fn paste(owner: TestClient, clauses: [Str], customer: Str = "Acme") -> Text {
   owner.send(Server.contracts.add(customer, "Services agreement", numbered(clauses), ""))
+}
+
+pub fn revise(owner: TestClient, id: Str, clauses: [Str]) {
+  seen = calls.Seen.of(owner.send(Server.contracts.get(id)).draft_number)
+  owner.send(Server.drafts.add(id, seen, numbered(clauses), ""))
 }
 
 // Describes each point of a review, as in "Clause 2, Payment: waiting".

@@ -6,6 +6,7 @@ import ./account_mail
 import ./book
 import ./contracts
 import ./deciding
+import ./drafts
 import ./overview
 import ./people
 import ./reset
@@ -24,6 +25,7 @@ pub fn add(edit router: backend.Router) {
   book.add_routes(edit router)
   contracts.add_routes(edit router)
   deciding.add_routes(edit router)
+  drafts.add_routes(edit router)
   overview.add_routes(edit router)
   people.add_routes(edit router)
   reset.add_routes(edit router)

@@ -1,4 +1,5 @@
 // One contract's review.
+import icons { Icon }
 import widgets/relative_time { RelativeTime }
 import widgets/tabs
 import ../../src/contracts { Reviewed }
@@ -68,6 +69,9 @@ view ContractHeader(contract: Reviewed) {
         <RelativeTime at={contract.pasted_at} is_past={true}/>
       </p>
     </hgroup>
+    <a class="button" href="/contracts/{contract.id}/revise">
+      <Icon name={icons.clipboard_paste}/>"Paste a revised draft"
+    </a>
   </header>
 }
 

@@ -1,7 +1,9 @@
 // Where a contract is pasted in.
+import calls
 import router
 import ../../share/clauses
 import ../../src/contracts
+import ../../src/drafts
 import ./layout { Field, Shell }
 
 view NewContractScreen() at "/new" in Shell {
@@ -26,6 +28,42 @@ view NewContractScreen() at "/new" in Shell {
     <DraftFields text={edit @text}/>
     <footer>
       <button type="button" on.click={router.push("/")}>"Cancel"</button>
+      <button class="primary">"Check it"</button>
+    </footer>
+  </form>
+}
+
+view ReviseScreen(id: Text) at "/contracts/{id}/revise" in Shell {
+  live contract = await Server.contracts.get(id)
+  live latest = @contract.draft_number
+  live replacing = calls.deciding_on(@latest)
+  var text = ""
+
+  <title>"Revise the contract with {@contract.heading.customer}"</title>
+  <header>
+    <hgroup>
+      <h1>"Draft {@latest + 1} for {@contract.heading.customer}"</h1>
+      <p>
+        "A clause that has only moved keeps its decision. One whose words have changed is checked afresh."
+      </p>
+    </hgroup>
+    <button
+      disabled={not @text.is_blank()}
+      on.click={@text = await Server.drafts.text_of(id, @latest)}
+    >
+      "Start from draft {@latest}"
+    </button>
+  </header>
+  <form
+    key={id}
+    on.submit={
+      await Server.drafts.add(id, @replacing.seen, form)
+      router.push("/contracts/{id}")
+    }
+  >
+    <DraftFields text={edit @text}/>
+    <footer>
+      <button type="button" on.click={router.push("/contracts/{id}")}>"Cancel"</button>
       <button class="primary">"Check it"</button>
     </footer>
   </form>
