@@ -53,3 +53,4 @@ Nobody joins without an invitation, and someone who isn't signed in sees nothing
 - A draft can have up to 1,000 clauses and 300,000 characters.
 - Until it's signed, a contract is checked against the book as it is now.
 - A clause is paired with the wording that shares the most keywords with it, or with none if that's under 30%.
+- A dropped contract takes no drafts or decisions until it's reopened. Nothing is ever deleted.

@@ -3,6 +3,7 @@
 import calls
 import server/backend { User }
 import server/private_rows { Reader }
+import ./entries { Standard }
 import ./records { Draft, Matter }
 import ./roles { Role }
 import ./state { State }
@@ -42,5 +43,12 @@ pub fn matters(db: State, user: User) -> List<Matter> {
 pub fn draft(db: State, user: User, id: Str, number: Int) -> Draft {
   reader = contract_reader(db, user, id) else fail no_such_contract()
   row = db.drafts.get((id, number)) else fail calls.not_found("There's no such draft.")
+  row.read(reader) else fail no_such_contract()
+}
+
+// The book that a contract is judged by, which is today's until it's signed.
+pub fn book_for(db: State, user: User, id: Str) -> List<Standard> {
+  reader = contract_reader(db, user, id) else fail no_such_contract()
+  row = db.signed_books.get(id) else return db.standards()
   row.read(reader) else fail no_such_contract()
 }

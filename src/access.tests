@@ -1,18 +1,21 @@
 import server/access_test { Customer }
-import server/scenarios { anonymous }
+import server/scenarios { TestClient, anonymous }
 import server/two_worlds
 import ./account { joined, signed_in }
-import ./fixtures { open_office, paste, pay_in_30, pay_in_90, revise, settle }
+import ./entries { Entry }
+import ./fixtures { decision_call, open_office, paste, pay_in_30, pay_in_90, revise, settle }
 import ./main { play }
 import ./people { invited }
 import ./contracts
+import ./book
+import ./closing
 
 // This fails if a user can see or change what's another's, or use what's only for staff. It finds
 // each export by itself, so keep it when you replace the example. If the app is meant to share
 // something, list that here.
 test "each route keeps users apart" with scenarios {
   set_time_limit(5m)
-  access_test.run(play, set_up_users, [
+  access_test.run(play_with_a_book, set_up_users, [
     :shared("/_calls/account/join"),
     :shared("/_calls/reset/*"),
     :shared("/_calls/book/list"),
@@ -62,10 +65,7 @@ fn set_up_users(name: Str) -> Customer {
   ((clerk, _), (leaver, leaver_id)) =
     (invited("clerk-{name}", :lawyer), invited("left-{name}", :lawyer))
 
-  id = paste(user, ["Only {name} may use it."], customer: name)
-  settle(leaver, id, "Clause 1", :refuse)
-  revise(user, id, ["Anyone at {name} may use it."])
-
+  add_contracts(name, user, leaver)
   Customer {
     people: [user],
     staff: [copy admin, copy clerk],  // They may see every user's data.
@@ -76,4 +76,25 @@ fn set_up_users(name: Str) -> Customer {
     refused: [(signed_out, "/_calls/account/my_name"), (clerk, only_for_admins)],
     leavers: [(leaver, admin.new_call(Server.people.set_disabled(leaver_id, true)))],
   }
+}
+
+// Leaves the user with a contract that's signed, and one that's in its second draft.
+fn add_contracts(name: Str, user: TestClient, lawyer: TestClient) {
+  // In some runs the test's lawyers edit the book first, and the server then rightly refuses these.
+  // The test reports any route that never works.
+  signed = paste(user, [pay_in_90], customer: name)
+  _ = lawyer.post_call(decision_call(lawyer, signed, "Clause 1", :accept_in_place))
+  _ = user.post_call(Server.closing.sign(signed, 1))
+
+  open = paste(user, ["Only {name} may use it."], customer: name)
+  settle(lawyer, open, "Clause 1", :refuse)
+  revise(user, open, ["Anyone at {name} may use it."])
+}
+
+fn play_with_a_book(scene: fn()) {
+  play(() => {
+    payment = Entry { title: "Payment", is_mandatory: true, preferred: pay_in_30 }
+    _ = signed_in("admin").send(Server.book.add(payment))
+    scene()
+  })
 }

@@ -4,11 +4,13 @@ import server/private_rows { Private }
 import ./access
 import ./account
 import ./pairing { Index }
-import ./records { Contract, Draft, DraftText, Name, Note, Stamp }
+import ./records { Contract, Draft, DraftText, Name, Note, Stage, Stamp }
 import ./review { Point }
 import ./state { State }
 
 pub data Heading { customer: Name, title: Name }
+
+pub data Ending { is_signed: Bool, person: Text, at: Moment }
 
 pub data Reviewed {
   id: Text,
@@ -19,13 +21,14 @@ pub data Reviewed {
   pasted_at: Moment,
   note: Text,
   points: List<Point>,
+  ending: Ending?,
   may_sign: Bool,
   may_decide: Bool,
 }
 
 export query get(user: User, db: State, id: Text) -> Reviewed {
-  (matter, book) = (access.matter(db, user, id), db.standards())
-  facts = matter.facts(book)
+  (matter, book) = (access.matter(db, user, id), access.book_for(db, user, id))
+  (facts, stage) = (matter.facts(book), matter.contract.stage)
   Reviewed {
     id,
     heading: Heading { customer: matter.contract.customer, title: matter.contract.title },
@@ -35,8 +38,20 @@ export query get(user: User, db: State, id: Text) -> Reviewed {
     pasted_at: matter.draft.pasted.at,
     note: matter.draft.note,
     points: review.points(db, matter, facts, Index(book)),
-    may_sign: facts.may_sign(),
-    may_decide: access.is_lawyer(user),
+    ending: ending_of(db, stage),
+    may_sign: stage is :open and facts.may_sign(),
+    may_decide: stage is :open and access.is_lawyer(user),
+  }
+}
+
+fn ending_of(db: State, stage: Stage) -> Ending? {
+  match stage {
+    :open => none
+    :signed(stamp) | :dropped(stamp) => Ending {
+      is_signed: stage is :signed(_),
+      person: account.name_of(db, stamp.user_id),
+      at: stamp.at,
+    }
   }
 }
 

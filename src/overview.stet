@@ -4,10 +4,11 @@ import server/backend { User }
 import ./access
 import ./account
 import ./pairing { Index }
-import ./review
+import ./records { Matter }
+import ./review { Point }
 import ./state { State }
 
-pub type Status = changes_needed | with_legal | ready
+pub type Status = changes_needed | with_legal | ready | signed | dropped
 
 pub data Summary {
   id: Text,
@@ -26,26 +27,32 @@ pub Summary is fields.Fields
 export query list(user: User, db: State) -> List<Summary> {
   book = db.standards()
   index = Index(book)
-  access.matters(db, user).map(matter => {
-    facts = matter.facts(book)
-    points = review.points(db, matter, facts, index)
-    refused = points.count(point => point.standing is :refused)
-    Summary {
-      id: matter.id,
-      customer: matter.contract.customer,
-      title: matter.contract.title,
-      owner: account.name_of(db, matter.owner_id),
-      status: if facts.may_sign() {
-        :ready
-      } else if refused > 0 {
-        :changes_needed
-      } else {
-        :with_legal
-      },
-      waiting: points.count(point => point.standing is :waiting),
-      refused,
-      draft_number: matter.draft_number,
-      pasted_at: matter.draft.pasted.at,
+  access.matters(db, user).map(matter => match matter.contract.stage {
+    :signed(_) => Summary(db, matter, :signed, [])
+    :dropped(_) => Summary(db, matter, :dropped, [])
+    :open => {
+      points = review.points(db, matter, matter.facts(book), index)
+      Summary(db, matter, status_of(points), points)
     }
   })
+}
+
+// A refusal comes first, since the salesperson can work on it while the lawyers do the rest.
+fn status_of(points: [Point]) -> Status {
+  if points.any(point => point.standing is :refused) { return :changes_needed }
+  if points.any(point => point.standing is :waiting) { :with_legal } else { :ready }
+}
+
+fn Summary.new(db: State, matter: Matter, status: Status, points: [Point]) -> Summary {
+  Summary {
+    id: matter.id,
+    customer: matter.contract.customer,
+    title: matter.contract.title,
+    owner: account.name_of(db, matter.owner_id),
+    status,
+    waiting: points.count(point => point.standing is :waiting),
+    refused: points.count(point => point.standing is :refused),
+    draft_number: matter.draft_number,
+    pasted_at: matter.draft.pasted.at,
+  }
 }

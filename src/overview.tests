@@ -36,10 +36,10 @@ test "a salesperson's list has their own contracts, and a lawyer's has all"
     expect own.texts(css(".row-link")) == ["Birch", "Acme"]
     expect own.texts(css("td .badge")) == ["With legal", "Ready to sign"]
     expect own.texts(css(".blocking")) == ["3 waiting", "—"]
-    expect own.texts(css(".stats dd")) == ["0", "1", "1"]
+    expect own.texts(css(".stats dd")) == ["0", "1", "1", "0"]
 
     everyone = lena.open_tab("/")
     expect everyone.texts(css(".row-link")) == ["Cobalt", "Birch", "Acme"]
-    expect everyone.texts(css(".stats dd")) == ["0", "2", "1"]
+    expect everyone.texts(css(".stats dd")) == ["0", "2", "1", "0"]
   })
 }

@@ -16,7 +16,9 @@ pub type DraftText = Text
 // Who did something, and when.
 pub data Stamp { user_id: Text, at: Moment }
 
-pub data Contract { customer: Name, title: Name }
+pub type Stage = open | signed(Stamp) | dropped(Stamp)
+
+pub data Contract { customer: Name, title: Name, stage: Stage = :open }
 
 // `text` is just as it was pasted, and `note` is for the lawyers.
 pub data Draft { text: DraftText, note: Note, pasted: Stamp }
@@ -44,8 +46,19 @@ pub fn Matter.facts(self, book: [Standard]) -> Facts {
   }
 }
 
-// Refuses someone whose screen was showing an earlier draft.
+pub fn Matter.check_is_unsigned(self) {
+  if @contract.stage is :signed(_) {
+    fail calls.invalid("This contract has been signed, so it can't be changed.")
+  }
+}
+
+// Refuses someone whose screen was showing a draft that's no longer under review.
 pub fn Matter.check_is_current(self, seen_draft: Int) {
+  @check_is_unsigned()
+  if @contract.stage is :dropped(_) {
+    fail calls.invalid("This contract has been dropped. Reopen it first.")
+  }
+
   if seen_draft != @draft_number {
     fail calls.invalid(
       "Draft {@draft_number} has been pasted in meanwhile. Look at that one first."

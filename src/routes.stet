@@ -4,6 +4,7 @@ import server/http
 import ./account
 import ./account_mail
 import ./book
+import ./closing
 import ./contracts
 import ./deciding
 import ./drafts
@@ -23,6 +24,7 @@ pub fn config() -> http.Config {
 pub fn add(edit router: backend.Router) {
   account.add_routes(edit router)
   book.add_routes(edit router)
+  closing.add_routes(edit router)
   contracts.add_routes(edit router)
   deciding.add_routes(edit router)
   drafts.add_routes(edit router)

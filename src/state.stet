@@ -1,5 +1,7 @@
 // What the server saves, and the rules that it follows. Rows are held in memory, and each change is
 // synced to a log on disk before the reply is sent.
+part rules
+
 import server/members
 import server/private_rows { Private, Reader }
 import server/saved_state
@@ -24,12 +26,20 @@ pub type State {
   pub contracts: store.Table<Text, Private<Contract>> = store.Table(),
   pub drafts: store.Table<(Text, Int), Private<Draft>> = store.Table(),
   pub rulings: store.Table<(Text, Int), Private<Ruling>> = store.Table(),
+
+  // The entries that a signed contract was judged by, so that its review outlasts the book.
+  pub signed_books: store.Table<Text, Private<List<Standard>>> = store.Table(),
 }
 
 pub State is store.Tables
 
-pub fn State.standards(self) -> List<Standard> {
-  @book.all().map(row => Standard(row.key(), row.value().entry))
+pub fn State.standards(self) -> List<Standard> { standards_of(@book.all().to_list()) }
+
+// This takes a list and not the table, so that a proof can tell that two calls agree.
+fn standards_of(rows: [(Text, SavedEntry)]) -> List<Standard> {
+  var standards = List<Standard>()
+  for (id, saved) in rows { standards.push(Standard(id, saved.entry)) }
+  standards
 }
 
 // Returns none if there's no such contract, or if it isn't the reader's.
@@ -41,12 +51,22 @@ pub fn State.matter(self, id: Str, reader: Reader) -> Matter? {
     contract: try (try @contracts.get(id)).read(reader),
     draft_number,
     draft: try (try @drafts.get((id, draft_number))).read(reader),
-    rulings: opened(@rulings.all().under(id).values(), reader),
+    rulings: numbered_rows(@rulings, id, reader),
   }
 }
 
-fn opened<T: Copy + Owned>(rows: [Private<T>], reader: Reader) -> List<T> {
-  rows.map(row => copy (row.read(reader) else panic("a contract's rows all have its owner")))
+pub fn State.may_sign(self, matter: Matter) -> Bool { matter.facts(@standards()).may_sign() }
+
+// All of a contract's drafts or rulings, in order.
+pub fn numbered_rows<T: Copy + Owned + store.Row>(
+  rows: store.Table<(Text, Int), Private<T>>,
+  id: Str,
+  reader: Reader,
+) -> List<T> {
+  List.filled_by(rows.count_under(id), at => {
+    row = rows.get((id, at + 1)) else panic("a contract's rows are numbered with no gaps")
+    copy (row.read(reader) else panic("a contract's rows all have its owner"))
+  })
 }
 
 pub const database = saved_state.Database<State>.new()
@@ -70,38 +90,46 @@ pub State is saved_state.Stored {
   // This runs after every change, whichever mutation, job or sign-up made it. If a rule is broken,
   // nothing is saved. A rule with a `proved require` is also proved of every mutation.
   fn rules(before: State, after: State, edit tx: saved_state.Tx) {
-    // A new table won't compile until it's listed here.
-    State { names, book, contracts, drafts, rulings } = after
-    is_lawyer = tx.role >= Role.lawyer.rank()
+    // A new table won't compile until it's listed here, as a reminder to give it a rule.
+    State { names: _, book: _, contracts: _, drafts: _, rulings: _, signed_books: _ } = after
+    (user_id, is_lawyer) = (copy tx.user_id, tx.role >= Role.lawyer.rank())
 
-    only_own_name = names.all_changes(before.names, (member_id, _, _) => member_id == tx.user_id)
-    tx.guard_rule("only a lawyer can set someone else's name", is_lawyer or only_own_name)
+    is_own_name = after.names.all_changes(before.names, (id, _, _) => id == user_id)
+    tx.guard_rule("only a lawyer can set someone else's name", is_lawyer or is_own_name)
 
-    is_book_unchanged = book.all_changes(before.book, (_, _, _) => false)
+    is_book_unchanged = after.book.all_changes(before.book, (_, _, _) => false)
     kept_book = tx.keeps_rule("only a lawyer changes the book", is_lawyer or is_book_unchanged)
     proved require kept_book
 
-    is_owner = contracts.all_old_rows(before.contracts, row => row.owner == tx.user_id)
-      and contracts.all_new_values(before.contracts, row => row.owner, id => id == tx.user_id)
-      and drafts.all_changes(
-        before.drafts,
-        (key, _, _) => contracts.get(key.0)?.owner == tx.user_id,
-      )
-    kept_owners =
-      tx.keeps_rule("a salesperson only changes their own contracts", is_lawyer or is_owner)
+    kept_owners = tx.keeps_rule(
+      "a salesperson only changes their own contracts",
+      is_lawyer or changes_only_own(before, after, user_id),
+    )
     proved require kept_owners
 
-    is_only_adding = drafts.all_old_rows(before.drafts, _ => false)
-      and rulings.all_old_rows(before.rulings, _ => false)
-    kept_history = tx.keeps_rule("the history is never edited or removed", is_only_adding)
+    kept_rulings = tx.keeps_rule(
+      "only a lawyer decides, and in their own name",
+      decides_as_lawyer(before, after, user_id, is_lawyer),
+    )
+    proved require kept_rulings
+
+    kept_history =
+      tx.keeps_rule("the history is never edited or removed", keeps_history(before, after))
     proved require kept_history
 
-    is_own_ruling = rulings.all_changes(before.rulings, (_, _, new_row) => {
-      row = new_row else return true
-      is_lawyer and row.read(private_rows.read_as(row.owner))?.made.user_id == tx.user_id
-    })
+    kept_open = tx.keeps_rule(
+      "only an open contract gets drafts and decisions",
+      adds_only_to_open(before, after),
+    )
+    proved require kept_open
 
-    kept_rulings = tx.keeps_rule("only a lawyer decides, and in their own name", is_own_ruling)
-    proved require kept_rulings
+    kept_clear = tx.keeps_rule(
+      "a contract is only signed when nothing blocks it",
+      signs_only_clear(before, after),
+    )
+    proved require kept_clear
+
+    kept_signed = tx.keeps_rule("a signed contract never changes", keeps_signed(before, after))
+    proved require kept_signed
   }
 }

@@ -5,6 +5,7 @@ import ./verdicts
 const payment = Entry { title: "Payment", is_mandatory: true, preferred: "Pay in 30 days." }
 
 const acme = Contract { customer: "Acme", title: "Order" }
+const signed = Contract { ..acme, stage: :signed(stamp("sam")) }
 
 fn stamp(user_id: Str) -> records.Stamp { records.Stamp { user_id, at: Moment.epoch() } }
 
@@ -43,6 +44,12 @@ fn sample_state() -> State {
   sample.contracts.insert("acme", Private("sam", acme))
   sample.drafts.insert(("acme", 1), draft("Pay in 90 days."))
   sample.rulings.insert(("acme", 1), acceptance_by("lena"))
+  for (id, contract) in [("clear", acme), ("signed", signed)] {
+    sample.contracts.insert(id, Private("sam", contract))
+    sample.drafts.insert((id, 1), draft("Pay in 30 days."))
+  }
+
+  sample.signed_books.insert("signed", Private("sam", sample.standards()))
   sample
 }
 
@@ -66,6 +73,7 @@ test "a salesperson only changes their own contracts" {
 }
 
 test "the history is never edited or removed" {
+  expect not is_allowed("lena", db => db.signed_books.remove("signed"))
   expect not is_allowed("lena", db => db.rulings.remove(("acme", 1)))
   expect not is_allowed(each("sam", "lena"), db => db.drafts.put(("acme", 1), draft("New.")))
   expect not is_allowed("lena", db => db.drafts.remove(("acme", 1)))
@@ -78,4 +86,20 @@ test "only a lawyer decides, and in their own name" {
     "sam",
     db => db.rulings.put(("acme", 2), acceptance_by(each("sam", "lena"))),
   )
+}
+
+test "a contract is only signed when nothing blocks it" {
+  expect is_allowed("sam", db => db.contracts.put("clear", Private("sam", signed)))
+  expect not is_allowed("lena", db => db.contracts.put(each("acme", "new"), Private("sam", signed)))
+  expect not is_allowed("sam", db => {
+    db.drafts.put(("clear", 2), draft("Slipped in."))
+    db.contracts.put("clear", Private("sam", signed))
+  })
+}
+
+test "a signed contract never changes, and gets no drafts or decisions" {
+  expect not is_allowed("lena", db => db.contracts.put("signed", Private("sam", acme)))
+  expect not is_allowed("lena", db => db.contracts.remove("signed"))
+  expect not is_allowed("lena", db => db.drafts.put(("signed", 2), draft("New.")))
+  expect not is_allowed("lena", db => db.rulings.put(("signed", 1), acceptance_by("lena")))
 }

@@ -2,6 +2,7 @@
 import ../../src/contracts { Reviewed }
 import ../../src/review { Point }
 import ../../src/verdicts { Standing }
+import ./stages { SignButton }
 import ./standings
 
 pub view Blockers(contract: Reviewed, on.pick: Point) {
@@ -20,6 +21,7 @@ pub view Blockers(contract: Reviewed, on.pick: Point) {
     <Tally points={contract.points}/>
     <BlockerList title="Take back to the customer" points={@refused} on.pick={on.pick(value)}/>
     <BlockerList title="Waiting for a lawyer" points={@waiting} on.pick={on.pick(value)}/>
+    if contract.may_sign { <SignButton contract={contract}/> }
   </aside>
 }
 

@@ -8,6 +8,7 @@ import ./blockers { Blockers }
 import ./decisions { Decision, Shown }
 import ./layout { Shell }
 import ./point_card { PointCard }
+import ./stages { DropButton, EndingCard }
 
 table Part | label: Str {
   review   | "For review"
@@ -42,7 +43,13 @@ view Review(contract: Reviewed, edit part: Part) {
   }
 
   <div class="review">
-    <div class="summary"><Blockers contract={contract} on.pick={go_to(value)}/></div>
+    <div class="summary">
+      if contract.ending is some(ending) {
+        <EndingCard contract={contract} ending={ending}/>
+      } else {
+        <Blockers contract={contract} on.pick={go_to(value)}/>
+      }
+    </div>
     <div class="stack">
       <tabs.Tabs
         id="parts"
@@ -69,9 +76,12 @@ view ContractHeader(contract: Reviewed) {
         <RelativeTime at={contract.pasted_at} is_past={true}/>
       </p>
     </hgroup>
-    <a class="button" href="/contracts/{contract.id}/revise">
-      <Icon name={icons.clipboard_paste}/>"Paste a revised draft"
-    </a>
+    if contract.ending is none {
+      <DropButton contract={contract}/>
+      <a class="button" href="/contracts/{contract.id}/revise">
+        <Icon name={icons.clipboard_paste}/>"Paste a revised draft"
+      </a>
+    }
   </header>
 }
 

@@ -25,7 +25,7 @@ view ContractsScreen() at "/" in Shell {
     </div>
   } else {
     <dl class="stats">
-      for status in [Status.changes_needed, Status.with_legal, Status.ready] {
+      for status in Status.all if status is not :dropped {
         <div>
           <dt>{status_label(status)}</dt>
           <dd>"{@contracts.count(it => it.status == status)}"</dd>

@@ -21,12 +21,16 @@ pub table status_label(status: Status) -> Str {
   :changes_needed => "Changes needed"
   :with_legal     => "With legal"
   :ready          => "Ready to sign"
+  :signed         => "Signed"
+  :dropped        => "Dropped"
 }
 
 pub table status_tone(status: Status) -> Literal {
   :changes_needed => "danger"
   :with_legal     => "warning"
   :ready          => "success"
+  :signed         => "primary"
+  :dropped        => "muted"
 }
 
 // Tells a point from the others on its screen.

@@ -1,0 +1,55 @@
+// The tests that `State.rules` puts each change to. They compare the State before and after it.
+part of state
+
+fn changes_only_own(before: State, after: State, user_id: Str) -> Bool {
+  State { contracts, drafts, .. } = after
+  contracts.all_old_rows(before.contracts, row => row.owner == user_id)
+    and contracts.all_new_values(before.contracts, row => row.owner, owner => owner == user_id)
+    and drafts.all_changes(before.drafts, (key, _, _) => contracts.get(key.0)?.owner == user_id)
+}
+
+fn decides_as_lawyer(before: State, after: State, user_id: Str, is_lawyer: Bool) -> Bool {
+  after.rulings.all_changes(before.rulings, (_, _, new_row) => {
+    row = new_row else return true
+    is_lawyer and row.read(reader_of(row))?.made.user_id == user_id
+  })
+}
+
+fn keeps_history(before: State, after: State) -> Bool {
+  after.drafts.all_old_rows(before.drafts, _ => false)
+    and after.rulings.all_old_rows(before.rulings, _ => false)
+    and after.signed_books.all_old_rows(before.signed_books, _ => false)
+}
+
+fn adds_only_to_open(before: State, after: State) -> Bool {
+  after.drafts.all_changes(before.drafts, (key, _, row) => is_in_open_contract(after, key.0, row))
+    and after.rulings.all_changes(
+      before.rulings,
+      (key, _, row) => is_in_open_contract(after, key.0, row),
+    )
+}
+
+// This is also false if the row and the contract have different owners.
+fn is_in_open_contract<T>(db: State, id: Str, new_row: Private<T>?) -> Bool {
+  row = new_row else return true
+  db.contracts.get(id) is some(contract) and contract.read(reader_of(row))?.stage is some(:open)
+}
+
+// The change that signs can't add a draft too, since the contract isn't open after it.
+fn signs_only_clear(before: State, after: State) -> Bool {
+  after.contracts.all_changes(before.contracts, (id, _, new_row) => {
+    row = new_row else return true
+    if not is_signed(row) { return true }
+    matter = before.matter(id, reader_of(row)) else return false
+    before.may_sign(matter)
+  })
+}
+
+fn keeps_signed(before: State, after: State) -> Bool {
+  after.contracts.all_old_rows(before.contracts, row => not is_signed(row))
+}
+
+fn is_signed(row: Private<Contract>) -> Bool { row.read(reader_of(row))?.stage is some(:signed(_)) }
+
+// The claim in main.stet keeps any query or mutation from reaching this.
+fn reader_of<T>(row: Private<T>) -> Reader { private_rows.read_as(row.owner) }
