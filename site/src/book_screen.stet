@@ -1,11 +1,13 @@
 // The clause book. Everyone can read it, and lawyers also get the buttons that change it.
 import calls
 import icons { Icon }
+import router
 import text_search
 import widgets/dialog
 import widgets/relative_time { RelativeTime }
 import ../../src/account
 import ../../src/book { ListedEntry }
+import ../../src/sample
 import ./entry_forms { EditEntryDialog, NewEntryDialog }
 import ./layout { Shell }
 
@@ -38,6 +40,16 @@ view BookScreen(edit search: Text = "") at "/book" in Shell {
     <div class="empty">
       <Icon name={icons.book_open}/>
       <p>"The book is empty, so every clause goes to a lawyer."</p>
+      if @is_lawyer {
+        <button
+          on.click={
+            id = await Server.sample.load()
+            router.push("/contracts/{id}")
+          }
+        >
+          "Load a sample book and contract"
+        </button>
+      }
     </div>
   } else if @found.is_empty() {
     <p class="empty">"Nothing in the book has those words."</p>

@@ -1,0 +1,20 @@
+import test_tabs { css }
+import server/scenarios
+import ./account { joined, signed_in }
+import ./main { play }
+
+test "only a lawyer loads the sample, and only into an empty book" with scenarios, test_tabs {
+  play(() => {
+    expect joined("sam").send(Server.sample.load()) fails e and e.kind is :forbidden
+    admin = signed_in("admin")
+    tab = admin.open_tab("/book")
+    tab.click("Load a sample book and contract")
+    expect tab.texts(css(".blockers button")) == [
+      "Clause 2: Payment",
+      "Clause 5: Limit of liability",
+      "Clause 6: Not in the book",
+      "Missing: Data protection",
+    ]
+    expect admin.send(Server.sample.load()) fails e and e.kind is :invalid
+  })
+}
