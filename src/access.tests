@@ -9,6 +9,7 @@ import ./people { invited }
 import ./contracts
 import ./book
 import ./closing
+import ./sample
 
 // This fails if a user can see or change what's another's, or use what's only for staff. It finds
 // each export by itself, so keep it when you replace the example. If the app is meant to share
@@ -35,6 +36,7 @@ test "only staff can tell what a member's email address is" with scenarios {
       () => admin.post_call(Server.people.invite("Ann", "ann@example.com", :salesperson)),
       () => admin.post_call(Server.people.invite("Ann", "amy@example.com", :salesperson)),
     )
+    for outsider in [bo, anonymous()] { _ = outsider.post_call(Server.sample.load()) }
   })
 }
 
@@ -48,6 +50,7 @@ test "a salesperson can't tell what's in another's contract" with scenarios {
       () => sam.post_call(Server.contracts.add("Acme", "Order", pay_in_30, "Urgent")),
       () => sam.post_call(Server.contracts.add("Zenith", "Renewal", pay_in_90, "")),
     )
+    for outsider in [tess, anonymous()] { _ = outsider.post_call(Server.sample.load()) }
   })
 }
 
@@ -71,7 +74,7 @@ fn set_up_users(name: Str) -> Customer {
     staff: [copy admin, copy clerk],  // They may see every user's data.
     staff_only: [
       "/_calls/people/*", "/_calls/book/add", "/_calls/book/update", "/_calls/book/remove",
-      "/_calls/deciding/*", "/_calls/sample/*",
+      "/_calls/deciding/*", "/_calls/queue/*", "/_calls/sample/*",
     ],
     refused: [(signed_out, "/_calls/account/my_name"), (clerk, only_for_admins)],
     leavers: [(leaver, admin.new_call(Server.people.set_disabled(leaver_id, true)))],

@@ -10,6 +10,7 @@ import ./deciding
 import ./drafts
 import ./overview
 import ./people
+import ./queue
 import ./reset
 import ./sample
 import ./state { database }
@@ -31,6 +32,7 @@ pub fn add(edit router: backend.Router) {
   drafts.add_routes(edit router)
   overview.add_routes(edit router)
   people.add_routes(edit router)
+  queue.add_routes(edit router)
   reset.add_routes(edit router)
   sample.add_routes(edit router)
   backend.add_sign_out(edit router, database)

@@ -9,6 +9,7 @@ import ./contract_screen
 import ./contracts_screen
 import ./paste_screens
 import ./people_screen
+import ./queue_screen
 import ./reset_screens
 import ./sign_in { Welcome }
 

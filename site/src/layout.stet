@@ -5,6 +5,7 @@ import router
 import widgets/dialog
 import widgets/toasts
 import ../../src/account
+import ../../src/queue
 import ./sign_in { SignInAgain }
 
 // Goes around every screen.
@@ -38,6 +39,7 @@ pub view Shell(children: view()) in Layout {
       <a class="brand wordmark" href="/"><Icon name={icons.scale}/>"Clausebook"</a>
       <nav>
         <NavLink section="contracts" href="/"><Icon name={icons.file_text}/>"Contracts"</NavLink>
+        if @is_lawyer { <QueueLink/> }
         <NavLink section="book" href="/book"><Icon name={icons.book_open}/>"Clause book"</NavLink>
         if @is_lawyer {
           <NavLink section="people" href="/people"><Icon name={icons.users}/>"People"</NavLink>
@@ -52,6 +54,17 @@ pub view Shell(children: view()) in Layout {
     </header>
     <main class="flow">children()</main>
   </div>
+}
+
+view QueueLink() {
+  live requests = Server.queue.list()
+
+  <NavLink section="queue" href="/queue">
+    <Icon name={icons.inbox}/>"To review"
+    if @requests is some(waiting) and not waiting.is_empty() {
+      <span class="badge warning">"{waiting.size}"</span>
+    }
+  </NavLink>
 }
 
 // `section` is the first segment of the addresses at which this link is the current one.
