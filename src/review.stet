@@ -105,7 +105,7 @@ fn omission_point(facts: Facts, entry: Standard) -> Point {
   }
 }
 
-fn Opinion.new(db: State, ruling: Ruling) -> Opinion {
+pub fn Opinion.new(db: State, ruling: Ruling) -> Opinion {
   Opinion {
     verdict: ruling.decision.verdict,
     is_replacement: ruling.decision.in_place_of is not none,

@@ -8,6 +8,7 @@ import ./closing
 import ./contracts
 import ./deciding
 import ./drafts
+import ./history
 import ./overview
 import ./people
 import ./queue
@@ -30,6 +31,7 @@ pub fn add(edit router: backend.Router) {
   contracts.add_routes(edit router)
   deciding.add_routes(edit router)
   drafts.add_routes(edit router)
+  history.add_routes(edit router)
   overview.add_routes(edit router)
   people.add_routes(edit router)
   queue.add_routes(edit router)

@@ -6,6 +6,7 @@ import ../../src/contracts { Reviewed }
 import ../../src/review { Point }
 import ./blockers { Blockers }
 import ./decisions { Decision, Shown }
+import ./history { Changes, History }
 import ./layout { Shell }
 import ./point_card { PointCard }
 import ./stages { DropButton, EndingCard }
@@ -13,6 +14,8 @@ import ./stages { DropButton, EndingCard }
 table Part | label: Str {
   review   | "For review"
   whole    | "Whole contract"
+  changes  | "Changes"
+  history  | "History"
 }
 
 view ContractScreen(id: Text, edit part: Part = :review) at "/contracts/{id}" in Shell {
@@ -37,6 +40,8 @@ view ContractScreen(id: Text, edit part: Part = :review) at "/contracts/{id}" in
 }
 
 view Review(contract: Reviewed, edit part: Part) {
+  live parts = Part.all.filter(it => it is not :changes or contract.draft_number > 1)
+
   fn go_to(point: Point) {
     if @part is not :whole { @part = :review }
     Window.focus("point-{point.anchor}")
@@ -54,14 +59,18 @@ view Review(contract: Reviewed, edit part: Part) {
       <tabs.Tabs
         id="parts"
         aria-label="Parts of the review"
-        items={Part.all}
+        items={@parts}
         selected={@part}
         on.select={@part = value}
       >
         view label(item) { {item.label} }
       </tabs.Tabs>
       <tabs.Panel id="parts" class="stack">
-        <Points contract={contract} shows_standard={@part is :whole}/>
+        match @part {
+          :review | :whole => <Points contract={contract} shows_standard={@part is :whole}/>
+          :changes => <Changes id={contract.id} latest={contract.draft_number}/>
+          :history => <History id={contract.id}/>
+        }
       </tabs.Panel>
     </div>
   </div>

@@ -1,0 +1,5 @@
+.since { display: flex; align-items: center; gap: .75rem }
+.since select { width: auto }
+.record { display: grid; gap: .2rem; padding-inline-start: .9rem; border-inline-start: 3px solid var(--standing) }
+.verdict { color: var(--standing) }
+.pasted { white-space: pre-wrap }
