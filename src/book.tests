@@ -1,7 +1,8 @@
 import test_tabs { css }
 import server/scenarios
 import ./fixtures {
-  Office, edit_entry, english_law, entry_called, open_office, pay_in_30, pay_in_45, pay_in_90,
+  Office, edit_entry, english_law, entry_called, audit, open_office, paste, settle, standings,
+  pay_in_30, pay_in_45, pay_in_90,
 }
 import ./main { play }
 
@@ -84,5 +85,26 @@ test "an entry isn't overwritten or removed from a screen that's out of date" {
     expect lena.send(Server.book.remove(id, Seen.of(entry))) fails e
       and e.code == "changed_elsewhere"
     expect entry_called(lena, "Publicity").entry.is_mandatory
+  })
+}
+
+test "an accepted clause that's added to the book passes in other contracts" with test_tabs {
+  play(() => {
+    Office { lena, sam } = open_office()
+    (id, other) = (paste(sam, [pay_in_90, audit]), paste(sam, [audit, pay_in_90]))
+    settle(lena, id, "Clause 1", :accept_in_place)
+    settle(lena, id, "Clause 2", :accept)
+
+    tab = lena.open_tab("/contracts/{id}")
+    tab.click("Add to the book: Clause 1: Payment")
+    tab.click("As an alternative for “Payment”")
+    expect tab.value("Alternative 2") == pay_in_90
+    tab.click("Save")
+    tab.click("Add to the book: Clause 2: Not in the book")
+    tab.click("As a new entry")
+    tab.type("Title", "Audit")
+    tab.click("Save")
+    expect standings(sam, other)[..2]
+      == ["Clause 1, Audit: standard", "Clause 2, Payment: standard"]
   })
 }

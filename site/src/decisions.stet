@@ -3,6 +3,7 @@ import calls
 import widgets/relative_time { RelativeTime }
 import ../../src/deciding { Answer }
 import ../../src/review { Opinion, Point }
+import ./add_to_book { AddToBook }
 import ./standings
 
 // The draft that's on the screen.
@@ -14,6 +15,9 @@ pub view Decision(point: Point, shown: Shown, may_decide: Bool) {
   if point.opinion is some(opinion) {
     <div class="opinion row">
       <OpinionText point={point} opinion={opinion}/>
+      if may_decide and point.standing is :accepted and point.question.subject is :clause(words) {
+        <AddToBook point={point} words={words}/>
+      }
       if may_decide and point.standing is not :waiting {
         <button
           class="ghost small"

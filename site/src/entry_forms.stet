@@ -6,8 +6,9 @@ import ../../src/book { ListedEntry }
 import ../../src/entries { Entry }
 import ./layout { Field }
 
-pub view NewEntryDialog(on.close) {
-  var draft = Draft<Entry>.blank()
+pub view NewEntryDialog(wording: Str = "", on.close) {
+  var draft =
+    Draft<Entry>.blank().preset((edit entry) => editing.enter(edit entry.preferred, wording))
 
   <dialog.AlertDialog aria-label="Add an entry" class="roomy" on.close={on.close()}>
     <form
@@ -18,14 +19,20 @@ pub view NewEntryDialog(on.close) {
         on.close()
       }
     >
-      <h2>"Add an entry"</h2>
+      <hgroup>
+        <h2>"Add an entry"</h2>
+        <p>"Everyone can read the book, and its wordings pass in every contract."</p>
+      </hgroup>
       <EntryFields entry={edit @draft} on.cancel={on.close()}/>
     </form>
   </dialog.AlertDialog>
 }
 
-pub view EditEntryDialog(listed: ListedEntry, on.close) {
-  var draft = Draft.of(listed.entry)
+pub view EditEntryDialog(listed: ListedEntry, new_wording: Text? = none, on.close) {
+  var new_id = random_id()
+  var draft = Draft.of(listed.entry).preset((edit entry) => {
+    if new_wording is some(wording) { add_alternative(edit entry, @new_id, wording) }
+  })
 
   <dialog.AlertDialog aria-label="Edit an entry" class="roomy" on.close={on.close()}>
     <form
@@ -43,6 +50,14 @@ pub view EditEntryDialog(listed: ListedEntry, on.close) {
       <EntryFields entry={edit @draft} on.cancel={on.close()}/>
     </form>
   </dialog.AlertDialog>
+}
+
+fn random_id() -> Int { Random.below(1 << 50) }
+
+fn add_alternative(edit entry: Draft<Entry>, id: Int, wording: Str) {
+  edit added = entry.alternatives.add()
+  added.id.set(id)
+  editing.enter(edit added.text, wording)
 }
 
 view EntryFields(edit entry: Draft<Entry>, on.cancel) {
@@ -69,11 +84,7 @@ view EntryFields(edit entry: Draft<Entry>, on.cancel) {
     </div>
   }
   <div>
-    <button
-      type="button"
-      class="small"
-      on.click={@entry.alternatives.add().id.set(Random.below(1 << 50))}
-    >
+    <button type="button" class="small" on.click={add_alternative(edit @entry, random_id(), "")}>
       <Icon name={icons.plus}/>"Add an alternative"
     </button>
   </div>
