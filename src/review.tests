@@ -1,6 +1,9 @@
 import test_tabs { css }
 import server/scenarios
-import ./fixtures { audit, english_law, open_office, paste, pay_in_30, pay_in_90, publicity }
+import ./fixtures {
+  Office, audit, english_law, open_office, paste, pay_in_30, pay_in_45, pay_in_90, publicity,
+  settle,
+}
 import ./main { play }
 
 test "the page counts and lists what blocks signing" with scenarios, test_tabs {
@@ -40,5 +43,30 @@ test "a hidden character stops a match, and is spelled out" with scenarios, test
     )
     expect tab.is_visible("1 point blocks signing")
     expect tab.has_text(css(".point ins"), "⟨U+202E⟩")
+  })
+}
+
+test "a reply asks for each refused point, and gives away no note or alternative"
+    with scenarios, test_tabs {
+  play(() => {
+    Office { lena, sam } = open_office()
+    id = paste(sam, [pay_in_45.replace("shall", "may"), audit, "This is still waiting."])
+    for name in ["Clause 1", "Clause 2", "Missing"] { settle(lena, id, name, :refuse) }
+    tab = sam.open_tab("/contracts/{id}")
+    tab.click("Draft a reply")
+    expected = """
+      Thank you for your draft. We need these changes before we can sign.
+
+      Clause 1: please use this wording instead.
+      “{pay_in_30}”
+
+      Clause 2: please remove this.
+
+      Governing law: please add this clause.
+      “{english_law}”
+      """
+    expect tab.value("Message") == expected
+    tab.click("Copy")
+    expect tab.is_visible("Copied. Paste it into your email.")
   })
 }

@@ -2,6 +2,7 @@
 import ../../src/contracts { Reviewed }
 import ../../src/review { Point }
 import ../../src/verdicts { Standing }
+import ./reply { ReplyButton }
 import ./stages { SignButton }
 import ./standings
 
@@ -20,6 +21,7 @@ pub view Blockers(contract: Reviewed, on.pick: Point) {
     </h2>
     <Tally points={contract.points}/>
     <BlockerList title="Take back to the customer" points={@refused} on.pick={on.pick(value)}/>
+    if not @refused.is_empty() { <ReplyButton refused={@refused}/> }
     <BlockerList title="Waiting for a lawyer" points={@waiting} on.pick={on.pick(value)}/>
     if contract.may_sign { <SignButton contract={contract}/> }
   </aside>

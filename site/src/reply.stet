@@ -1,0 +1,54 @@
+// A message that asks the customer for the changes that the lawyers want.
+import icons { Icon }
+import widgets/dialog
+import widgets/toasts
+import ../../src/review { Point }
+
+pub view ReplyButton(refused: [Point]) {
+  var is_open = false
+
+  <button on.click={@is_open = true}><Icon name={icons.mail}/>"Draft a reply"</button>
+  if @is_open {
+    <ReplyDialog refused={refused} on.close={@is_open = false}/>
+  }
+}
+
+view ReplyDialog(refused: [Point], on.close) {
+  var message = reply_to(refused)
+
+  <dialog.AlertDialog aria-label="Reply to the customer" class="roomy" on.close={on.close()}>
+    <form
+      on.submit={
+        if await Clipboard.write(@message) {
+          toasts.show("Copied. Paste it into your email.", kind: :success)
+          await on.close()
+        } else {
+          toasts.show("Your browser wouldn't copy it. Select the text and copy that.", kind: :error)
+        }
+      }
+    >
+      <hgroup>
+        <h2>"Reply to the customer"</h2>
+        <p>"This leaves out the lawyers' notes, and the alternatives that we'd settle for."</p>
+      </hgroup>
+      <textarea aria-label="Message" value={edit @message}></textarea>
+      <footer>
+        <button type="button" on.click={on.close()}>"Close"</button>
+        <button class="primary"><Icon name={icons.clipboard}/>"Copy"</button>
+      </footer>
+    </form>
+  </dialog.AlertDialog>
+}
+
+fn reply_to(refused: [Point]) -> Text {
+  requests = refused.map(request_for).join("\n\n")
+  "Thank you for your draft. We need these changes before we can sign.\n\n{requests}"
+}
+
+fn request_for(point: Point) -> Text {
+  ours = point.ours else return "{point.name}: please remove this."
+  match point.question.subject {
+    :clause(_) => "{point.name}: please use this wording instead.\n“{ours.preferred}”"
+    :omission(_) => "{ours.title}: please add this clause.\n“{ours.preferred}”"
+  }
+}
