@@ -54,3 +54,4 @@ Nobody joins without an invitation, and someone who isn't signed in sees nothing
 - Until it's signed, a contract is checked against the book as it is now.
 - A clause is paired with the wording that shares the most keywords with it, or with none if that's under 30%.
 - A dropped contract takes no drafts or decisions until it's reopened. Nothing is ever deleted.
+- Once a lawyer has decided anything in a contract, only a lawyer can rename it, so that its acceptances aren't reused for another customer.

@@ -18,6 +18,11 @@ pub fn reader_for(user: User, owner_id: Str) -> Reader? {
 
 pub fn is_lawyer(user: User) -> Bool { user.role >= Role.lawyer.rank() }
 
+// Otherwise a salesperson could hand one customer's concessions to another.
+pub fn may_rename(user: User, matter: Matter) -> Bool {
+  is_lawyer(user) or matter.rulings.is_empty()
+}
+
 // Someone else's contract gets the same answer as one that doesn't exist.
 fn no_such_contract() -> calls.CallError {
   calls.not_found("That contract doesn't exist, or isn't yours.")

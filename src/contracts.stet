@@ -1,4 +1,5 @@
 // Pasting in contracts, and reading their reviews.
+import calls { Edit }
 import server/backend { Tx, User }
 import server/private_rows { Private }
 import ./access
@@ -9,6 +10,10 @@ import ./review { Point }
 import ./state { State }
 
 pub data Heading { customer: Name, title: Name }
+
+fn Heading.new(contract: Contract) -> Heading {
+  Heading { customer: contract.customer, title: contract.title }
+}
 
 pub data Ending { is_signed: Bool, person: Text, at: Moment }
 
@@ -24,6 +29,7 @@ pub data Reviewed {
   ending: Ending?,
   may_sign: Bool,
   may_decide: Bool,
+  may_rename: Bool,
 }
 
 export query get(user: User, db: State, id: Text) -> Reviewed {
@@ -31,7 +37,7 @@ export query get(user: User, db: State, id: Text) -> Reviewed {
   (facts, stage) = (matter.facts(book), matter.contract.stage)
   Reviewed {
     id,
-    heading: Heading { customer: matter.contract.customer, title: matter.contract.title },
+    heading: Heading(matter.contract),
     owner: account.name_of(db, matter.owner_id),
     draft_number: matter.draft_number,
     pasted_by: account.name_of(db, matter.draft.pasted.user_id),
@@ -41,6 +47,7 @@ export query get(user: User, db: State, id: Text) -> Reviewed {
     ending: ending_of(db, stage),
     may_sign: stage is :open and facts.may_sign(),
     may_decide: stage is :open and access.is_lawyer(user),
+    may_rename: access.may_rename(user, matter),
   }
 }
 
@@ -69,4 +76,19 @@ export mutation add(
   db.contracts.insert(id, Private(user.id, Contract { customer, title }))
   db.drafts.insert((id, 1), Private(user.id, Draft { text, note, pasted }))
   id
+}
+
+export mutation rename(user: User, edit db: State, id: Text, change: Edit<Heading>) -> Heading {
+  matter = access.matter(db, user, id)
+  matter.check_is_unsigned()
+  if not access.may_rename(user, matter) {
+    fail calls.forbidden(
+      "A lawyer has made decisions for this customer, so only a lawyer can rename it."
+    )
+  }
+
+  heading = change.over(Heading(matter.contract))
+  renamed = Contract { ..matter.contract, customer: heading.customer, title: heading.title }
+  db.contracts.put(id, Private(matter.owner_id, renamed))
+  heading
 }

@@ -1,8 +1,9 @@
+import test_tabs { css }
 import server/scenarios { anonymous, kill, start }
 import ./account { joined }
 import ./fixtures {
   Office, audit, edit_entry, english_law, open_office, paste, pay_in_30, pay_in_45, pay_in_90,
-  standings,
+  settle, standings,
 }
 import ./main { play }
 
@@ -68,5 +69,26 @@ test "a contract is added once, even if it's sent again after the server is kill
     kill()
     start([])
     expect paste(same_call, [audit]) == id
+  })
+}
+
+test "a salesperson can rename a contract until a lawyer has decided something" with test_tabs {
+  play(() => {
+    Office { lena, sam } = open_office()
+    id = paste(sam, [audit], customer: "Acne")
+    tab = sam.open_tab("/contracts/{id}")
+    tab.click("Rename")
+    tab.type("Customer", "Acme")
+    tab.click("Save")
+    expect tab.texts(css("h1")) == ["Acme"]
+
+    settle(lena, id, "Clause 1", :accept)
+    tab.reload()
+    expect not tab.is_visible("Rename")
+    heading = sam.send(Server.contracts.get(id)).heading
+    renaming =
+      Server.contracts.rename(id, Edit.of(heading, Heading { ..heading, customer: "Zenith" }))
+    expect sam.send(renaming) fails e and e.kind is :forbidden
+    expect lena.send(renaming).customer == "Zenith"
   })
 }

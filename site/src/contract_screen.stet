@@ -9,6 +9,7 @@ import ./decisions { Decision, Shown }
 import ./history { Changes, History }
 import ./layout { Shell }
 import ./point_card { PointCard }
+import ./rename { RenameButton }
 import ./stages { DropButton, EndingCard }
 
 table Part | label: Str {
@@ -86,6 +87,7 @@ view ContractHeader(contract: Reviewed) {
       </p>
     </hgroup>
     if contract.ending is none {
+      if contract.may_rename { <RenameButton contract={contract}/> }
       <DropButton contract={contract}/>
       <a class="button" href="/contracts/{contract.id}/revise">
         <Icon name={icons.clipboard_paste}/>"Paste a revised draft"
