@@ -110,7 +110,7 @@ test "an accepted omission survives a move, and is asked again after a change" w
 
     revise(sam, id, [pay_in_30])
     tab = lena.open_tab("/contracts/{id}")
-    expect tab.is_visible("lena accepted this for draft 1, which had other words")
+    expect tab.is_visible("The contract has changed since lena accepted this in draft 1")
     tab.click("Accept without it: Missing: Governing law")
     expect tab.is_visible("Ready to sign")
   })

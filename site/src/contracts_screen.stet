@@ -27,7 +27,7 @@ view ContractsScreen() at "/" in Shell {
     <dl class="stats">
       for status in Status.all if status is not :dropped {
         <div>
-          <dt>{status_label(status)}</dt>
+          <dt><span class="status {status_tone(status)}">{status_label(status)}</span></dt>
           <dd>"{@contracts.count(it => it.status == status)}"</dd>
         </div>
       }

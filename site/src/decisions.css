@@ -1,5 +1,6 @@
-.opinion { align-items: start; padding: .6rem .8rem; border-radius: var(--radius); background: color-mix(in oklab, var(--standing) 9%, transparent) }
-.opinion > div { flex: 1; min-width: 0 }
+.opinion { align-items: baseline; padding: .6rem .8rem; border-radius: var(--radius); background: color-mix(in oklab, var(--standing) 9%, transparent) }
+.opinion > div { flex: 1 1 14rem; min-width: 0 }
+.opinion p + p { margin-top: .2rem }
 form { gap: .6rem; padding-top: .9rem; border-top: 1px solid var(--border) }
 textarea { width: 100%; min-height: 0 }
 .accept:first-child { border-color: var(--success); background: var(--success-soft); color: var(--success) }

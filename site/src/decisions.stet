@@ -48,7 +48,7 @@ view OpinionText(point: Point, opinion: Opinion) {
 fn headline(point: Point, opinion: Opinion) -> Text {
   if opinion.verdict is :refused { return "Refused by {opinion.lawyer}" }
   if point.standing is :waiting {
-    return "{opinion.lawyer} accepted this for draft {opinion.draft_number}, which had other words"
+    return "The contract has changed since {opinion.lawyer} accepted this in draft {opinion.draft_number}"
   }
 
   if opinion.is_replacement {

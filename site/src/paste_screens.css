@@ -1,3 +1,4 @@
+form { max-width: none }
 .paste { display: grid; grid-template-columns: minmax(0, 1fr); gap: 1rem }
 .paste textarea { field-sizing: fixed; height: 22rem; max-height: none }
 .preview { display: flex; flex-direction: column; gap: .55rem }

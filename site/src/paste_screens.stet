@@ -108,6 +108,7 @@ view SplitPreview(text: Str) {
       </p>
     }
     <ol>
+      if @found.is_empty() { <li class="muted">"Each clause will be listed here."</li> }
       for i, clause in @found key i {
         <li><strong>"{clause.label} "</strong> {clause.words.first_bytes(120)}</li>
       }

@@ -21,7 +21,7 @@ view PeopleScreen() at "/people" in Shell {
     </p>
   </hgroup>
   <div class="columns">
-    <div class="wide"><PeopleTable everyone={@everyone} is_admin={@is_admin}/></div>
+    <div class="wide stack"><PeopleTable everyone={@everyone} is_admin={@is_admin}/></div>
     <div><InviteForm is_admin={@is_admin}/></div>
   </div>
 }
@@ -32,10 +32,9 @@ view PeopleTable(everyone: List<Person>, is_admin: Bool) {
     data_table.column("role", "Role"),
     data_table.actions_column("Changes"),
   ]
-  live table =
-    data_table.table(everyone, person => person.id, @columns, default_sort: "name", is_paged: false)
+  live table = data_table.table(everyone, person => person.id, @columns, default_sort: "name")
 
-  <data_table.Table table={@table} label="People" style.max-height="75vh">
+  <data_table.Table table={@table} label="People">
     view cell(person, field) {
       match field {
         "name" => <div class="row">
@@ -53,6 +52,7 @@ view PeopleTable(everyone: List<Person>, is_admin: Bool) {
       }
     }
   </data_table.Table>
+  <data_table.Footer table={@table}/>
 }
 
 view PersonMenu(person: Person, is_admin: Bool) {

@@ -26,7 +26,7 @@ pub view Wording(words: Str) { <p class="wording">{spelled_out(words)}</p> }
 pub view Redline(ours: Str, theirs: Str) {
   live rows = [Row { change: :edited, kind: :paragraph, pieces: pieces(ours, theirs) }]
 
-  <diff_view.ProseRows class="wording" rows={@rows} whole_text={true}/>
+  <diff_view.ProseRows class="wording redline" rows={@rows} whole_text={true}/>
 }
 
 fn pieces(ours: Str, theirs: Str) -> List<Piece> {
