@@ -1,0 +1,80 @@
+#!/usr/bin/env python3
+"""Runs the built server with a large book, a busy team's contracts and the largest draft allowed."""
+import http.cookiejar, json, os, random, subprocess, tempfile, time, urllib.error, urllib.request, uuid
+
+URL = os.environ["URL"].rstrip("/")
+browser = urllib.request.build_opener(urllib.request.HTTPCookieProcessor(http.cookiejar.CookieJar()))
+rng = random.Random(1)
+VOCABULARY = ["".join(rng.choices("abcdefghilmnoprstu", k=rng.randint(3, 8))) for _ in range(1500)]
+FREQUENCIES = [1 / (rank + 20) for rank in range(len(VOCABULARY))]
+
+
+def call(path, **arguments):
+    headers = {"Content-Type": "application/json", "Idempotency-Key": uuid.uuid4().hex, "Origin": URL}
+    request = urllib.request.Request(f"{URL}/_calls/{path}", json.dumps(arguments).encode(), headers)
+    with browser.open(request, timeout=60) as reply:
+        return json.loads(reply.read() or "null")
+
+
+def timed(path, **arguments):
+    started = time.monotonic()
+    result = call(path, **arguments)
+    print(f"{path}: {time.monotonic() - started:.3f} s")
+    return result
+
+
+def clause(word_count):
+    return "The " + " ".join(rng.choices(VOCABULARY, FREQUENCIES, k=word_count)) + "."
+
+
+def numbered(clauses):
+    return "\n\n".join(f"{at // 10 + 1}.{at % 10 + 1} {words}" for at, words in enumerate(clauses))
+
+
+def paste(text):
+    return call("contracts/add", customer="Acme", title="Order", text=text, note="")
+
+
+def is_refused(text):
+    try:
+        paste(text)
+    except urllib.error.HTTPError as refusal:
+        return "up to 1,000 clauses" in refusal.read().decode()
+    return False
+
+
+def wait_for_server():
+    for _ in range(300):
+        try:
+            return urllib.request.urlopen(f"{URL}/healthz").close()
+        except OSError:
+            time.sleep(0.1)
+    raise SystemExit("The server didn't start.")
+
+
+def check():
+    call("account/sign_in", email="admin@example.com", password="a-long-test-password")
+    wordings = [clause(80) for _ in range(200)]
+    for at, words in enumerate(wordings):
+        entry = dict(title=f"Entry {at}", is_mandatory=at < 20, preferred=words, alternatives=[], guidance="")
+        call("book/add", entry=entry)
+
+    for _ in range(100):
+        paste(numbered(wordings[:40] + [clause(80) for _ in range(30)]))
+    assert [row["waiting"] for row in timed("overview/list")] == [30] * 100
+
+    largest = numbered([clause(40) for _ in range(1000)]).ljust(300_000, "x")
+    assert len(timed("contracts/get", id=paste(largest))["points"]) == 1000 + 20
+    assert len(timed("queue/list")) == 101
+    assert is_refused(largest + "x") and is_refused(numbered(["Short."] * 1001))
+
+
+with tempfile.TemporaryDirectory() as folder:
+    settings = dict(DATA=f"{folder}/data", ADMIN_EMAIL="admin@example.com", ADMIN_PASSWORD="a-long-test-password")
+    server = subprocess.Popen([os.environ["PROGRAM"]], env=os.environ | settings, stderr=subprocess.DEVNULL)
+    try:
+        wait_for_server()
+        check()
+    finally:
+        server.terminate()
+        server.wait()
