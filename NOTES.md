@@ -2,7 +2,7 @@
 
 ## Open questions for the owner
 - **Does an accepted omission carry over to a revised draft?** The brief says that a missing mandatory clause "always needs review", and that an acceptance "covers only the words they saw". A lawyer may have let a clause go because of what the rest of the draft said. So we took the safer reading: it carries over if clauses only moved, and otherwise the lawyer is asked again.
-- **What counts as numbering?** A number at the start of a clause can be a term of the deal, as in "30 days' notice". Where it could be either, we take it as wording, and a lawyer sees it. The details are under "Reading a contract". One gap is left: a decimal before a capitalized word that isn't a known unit, as in "2.5 Widgets are included", is taken for a clause number.
+- **What counts as numbering?** A number at the start of a clause can be a term of the deal, as in "30 days' notice". Where it could be either, we take it as wording, and a lawyer sees it. The cost is that a clause numbered like "4 Payment" or "4.2 VAT is due" goes back to a lawyer if it's renumbered. The details are under "Reading a contract". One gap is left: a decimal before a capitalized word that isn't a known unit, as in "2.5 Widgets are included", is taken for a clause number.
 - **Is the admin a lawyer?** We assumed that the head of the legal team runs the app, so an admin can do all that a lawyer can.
 - **May a lawyer decide on a contract that they pasted in themselves?** We allow it, since a small team may have only one lawyer.
 

@@ -37,7 +37,13 @@ test "a label is kept apart from the words" {
 }
 
 test "a decimal is a label before capitals or a defined term too" {
-  words = each("THE SUPPLIER DISCLAIMS IT.", "WARRANTIES", "“Fees” means the price.", "Échéance")
+  words = each(
+    "THE SUPPLIER DISCLAIMS IT.",
+    "WARRANTIES",
+    "“Fees” means the price.",
+    "Échéance",
+    "Time is of the essence.",
+  )
   expect words_of("9.2 {words}") == words
 }
 

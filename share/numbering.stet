@@ -56,14 +56,14 @@ fn is_label(word: Str, next: Str) -> Bool {
 }
 
 // Reads "4.2" or "4.2." as [4, 2]. Amounts such as "0.5", "2.05" and "1.000" give none.
-fn levels(word: Str) -> List<Int>? {
-  var found = List<Int>()
+fn levels(word: Str) -> List<Size>? {
+  var found = List<Size>()
   for digits in (word.strip_suffix(".") else word).split('.') {
     if digits.size > (if found.is_empty() { 3 } else { 2 }) or digits.starts_with("0") {
       return none
     }
 
-    found.push(try digits.parse_digits(10))
+    found.push(try Size.of(try digits.parse_digits(10)))
   }
 
   found
@@ -93,7 +93,7 @@ fn is_capitalized(word: Str) -> Bool {
 }
 
 const units = """
-  percent per time hundred thousand million billion minute hour day week month year business
+  percent per times hundred thousand million billion minute hour day week month year business
   calendar working euro dollar pound cent gigabyte terabyte mbps gbps
   """
 
@@ -108,7 +108,7 @@ fn is_unit(word: Str) -> Bool {
   letters = letters_of(word)
   lower = letters.lower_ascii()
   is_abbreviation = letters.size <= 4 and letters == letters.upper_ascii() and not is_opener(word)
-  is_abbreviation or is_among(lower.strip_suffix("s") else lower, units)
+  is_abbreviation or is_among(lower, units) or is_among(lower.strip_suffix("s") else lower, units)
 }
 
 fn is_among(word: Str, known: Str) -> Bool { known.words().any(it => it == word) }
