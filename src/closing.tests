@@ -75,6 +75,14 @@ test "a signed contract never changes, even if the book does" {
   })
 }
 
+test "another salesperson can't drop or reopen a contract" {
+  play(() => {
+    (id, tess) = (paste(open_office().sam, [audit]), joined("tess"))
+    expect tess.send(Server.closing.drop(id, 1)) fails e and e.kind is :not_found
+    expect tess.send(Server.closing.reopen(id)) fails e and e.kind is :not_found
+  })
+}
+
 // ## Through the page
 
 test "a salesperson marks a clear contract as signed" with test_tabs {

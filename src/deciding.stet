@@ -32,7 +32,7 @@ export mutation decide(
   points = review.points(db, matter, facts, Index(book))
   point = points.first_where(
     it => it.question.subject == seen.value.subject and it.standing is not :standard
-  ) else fail calls.invalid("That point no longer needs a decision.")
+  ) else fail calls.invalid("That point has changed, or no longer needs a decision.")
   seen.check_unchanged(
     point.question,
     message: "Someone has just decided this point, or changed its entry in the book. Look at it again.",

@@ -72,7 +72,21 @@ test "a lawyer can't decide on words that aren't in the draft, or that are in th
     id = paste(sam, [pay_in_30])
     question = Seen.of(Question { subject: :clause(each(pay_in_90, pay_in_30)) })
     expect lena.send(Server.deciding.decide(id, 1, question, :accept, "")) fails e
-      and e.message == "That point no longer needs a decision."
+      and e.message == "That point has changed, or no longer needs a decision."
+  })
+}
+
+test "a mandatory clause isn't given up if its wording has changed since the lawyer saw it" {
+  play(() => {
+    Office { lena, sam } = open_office()
+    id = paste(sam, [pay_in_90])
+    replacing = decision_call(lena, id, "Clause 1", :accept_in_place)
+    waiving = decision_call(lena, id, "Missing", :accept)
+    edit_entry(lena, "Payment", it => { it.preferred = pay_in_30.replace("30", "7") })
+    edit_entry(lena, "Governing law", it => { it.preferred = "Irish law applies." })
+    expect lena.send(replacing) fails e and e.message.contains("changed its entry in the book")
+    expect lena.send(waiving) fails e and e.message.contains("That point has changed")
+    expect standings(sam, id) == ["Clause 1, Payment: waiting", "Missing, Governing law: waiting"]
   })
 }
 

@@ -70,3 +70,52 @@ test "a reply asks for each refused point, and gives away no note or alternative
     expect tab.is_visible("Copied. Paste it into your email.")
   })
 }
+
+// ## Without the page
+
+const small_book: List<Standard> = [
+  Standard { id: "pay", title: "Payment", is_mandatory: true, wordings: [pay_in_30] },
+  Standard { id: "law", title: "Law", is_mandatory: true, wordings: [english_law] },
+]
+
+const possible_clauses: List<Text> = [pay_in_30, pay_in_45, pay_in_90, english_law, audit]
+
+// The lists go by a review's points, and signing goes by `may_sign`, so the two have to agree.
+test "the points show a blocker exactly when signing would be refused" (
+  first: u8,
+  others: List<u8>,
+  answers: List<(u8, Verdict, Bool)>,
+) {
+  picks = [first] + others[..min(others.size, 3)]
+  text = picks.map(pick => possible_clauses[pick % possible_clauses.size]).join("\n\n")
+  stamp = records.Stamp { user_id: "lena", at: Moment.epoch() }
+  var matter = Matter {
+    id: "acme",
+    owner_id: "sam",
+    contract: records.Contract { customer: "Acme", title: "Order" },
+    draft_number: 1,
+    draft: records.Draft { text, note: "", pasted: stamp },
+    rulings: [],
+  }
+
+  var shown = checked_points(matter)
+  for (pick, verdict, is_replacing) in answers {
+    question = shown[pick % shown.size].question
+    decision = verdicts.Decision {
+      subject: question.subject,
+      verdict,
+      in_place_of: if is_replacing { question.may_replace } else { none },
+      fingerprint: matter.facts(small_book).fingerprint(),
+    }
+
+    matter.rulings.push(Ruling { decision, point_name: "", draft_number: 1, note: "", made: stamp })
+    shown = checked_points(matter)
+  }
+}
+
+fn checked_points(matter: Matter) -> List<Point> {
+  facts = matter.facts(small_book)
+  shown = points(State {}, matter, facts, Index(small_book))
+  expect shown.any(blocks) != facts.may_sign()
+  shown
+}
