@@ -12,7 +12,7 @@ test "the history has each decision under its draft, with the words that were se
     id = paste(sam, [audit, pay_in_90])
     settle(lena, id, "Clause 1", :refuse)
     settle(lena, id, "Clause 2", :accept_in_place)
-    revise(sam, id, [pay_in_45])
+    revise(lena, id, [pay_in_45])
     settle(lena, id, "Missing", :accept)
 
     tab = sam.open_tab("/contracts/{id}")
@@ -30,6 +30,8 @@ test "the history has each decision under its draft, with the words that were se
       "lena accepted these words in place of ours",
       pay_in_90,
     ]
+    expect tab.texts(css(".round .subject small"))
+      == ["Pasted by lena on Mar 1, 2027, 9:00 AM", "Pasted by sam on Mar 1, 2027, 9:00 AM"]
     tab.click("Read draft 1 as pasted")
     expect tab.has_text(css("dialog"), "2. {pay_in_90}")
   })

@@ -1,7 +1,9 @@
 import test_tabs { css }
 import server/scenarios
 import ./account { joined }
-import ./fixtures { Office, audit, english_law, numbered, open_office, paste, pay_in_30, pay_in_90 }
+import ./fixtures {
+  Office, audit, english_law, numbered, open_office, paste, pay_in_30, pay_in_90, revise,
+}
 import ./main { play }
 
 test "a salesperson pastes in a contract, and sees how it splits first" with scenarios, test_tabs {
@@ -29,7 +31,7 @@ test "a salesperson's list has their own contracts, and a lawyer's has all"
   play(() => {
     Office { lena, sam } = open_office()
     _ = paste(sam, [pay_in_30, english_law], customer: "Acme")
-    _ = paste(sam, [pay_in_90, audit], customer: "Birch")
+    revise(sam, paste(sam, [audit], customer: "Birch"), [pay_in_90, audit])
     _ = paste(joined("tess"), [pay_in_30], customer: "Cobalt")
 
     own = sam.open_tab("/")
@@ -40,6 +42,9 @@ test "a salesperson's list has their own contracts, and a lawyer's has all"
 
     everyone = lena.open_tab("/")
     expect everyone.texts(css(".row-link")) == ["Cobalt", "Birch", "Acme"]
+    expect everyone.texts(css("td:nth-child(4)")) == ["tess", "sam", "sam"]
+    expect everyone.texts(css("td:nth-child(5)"))
+      == ["Draft 1, now", "Draft 2, now", "Draft 1, now"]
     expect everyone.texts(css(".stats dd")) == ["0", "2", "1", "0"]
   })
 }

@@ -1,8 +1,8 @@
 import test_tabs { css }
 import server/scenarios
 import ./fixtures {
-  Office, audit, english_law, open_office, paste, pay_in_30, pay_in_45, pay_in_90, publicity,
-  settle,
+  Office, audit, edit_entry, english_law, open_office, paste, pay_in_30, pay_in_45, pay_in_90,
+  publicity, settle,
 }
 import ./main { play }
 
@@ -20,6 +20,24 @@ test "the page counts and lists what blocks signing" with scenarios, test_tabs {
     expect tab.count(css(".point")) == 4 and tab.is_visible(publicity)
     tab.click(css(".blockers button", text: "Clause 3: Not in the book"))
     expect tab.is_focused(css("#point-clause-3"))
+  })
+}
+
+test "each card has its point's standing, words and guidance" with scenarios, test_tabs {
+  play(() => {
+    Office { lena, sam } = open_office()
+    edit_entry(lena, "Governing law", it => { it.guidance = "Never Texas." })
+    id = paste(sam, [publicity, pay_in_90, audit])
+    settle(lena, id, "Clause 2", :accept_in_place)
+    settle(lena, id, "Clause 3", :refuse)
+
+    tab = sam.open_tab("/contracts/{id}?part=whole")
+    expect tab.texts(css(".point h3, .point .badge, .point .status")) == [
+      "Clause 1 Publicity", "Approved wording", "Clause 2 Payment", "Mandatory", "Accepted",
+      "Clause 3 Not in the book", "Refused", "Missing Governing law", "Mandatory", "Needs a lawyer",
+    ]
+    expect tab.texts(css(".point p.wording")) == [publicity, audit, english_law]
+    expect tab.is_visible("Guidance: Never Texas.")
   })
 }
 
