@@ -45,6 +45,7 @@ Nobody joins without an invitation, and someone who isn't signed in sees nothing
 
 ### Decisions
 - A lawyer can change a decision until the contract is signed, and the last one stands.
+- A decision still stands if its lawyer leaves or changes roles.
 - A refusal needs a reason. It lasts through revised drafts, and outranks the book if the same words are added to it later.
 - If a mandatory entry's preferred wording changes, its omission or replacement is reviewed again.
 - While the customer's version of a mandatory clause is waiting or refused, the omission isn't listed as well.
