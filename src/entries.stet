@@ -1,4 +1,5 @@
 // What the clause book holds.
+import json { Json }
 import ../share/clauses
 
 // A form shows the message that follows each `where`.
@@ -26,6 +27,8 @@ pub data Entry {
   alternatives: Alternatives = [],
   guidance: Guidance = "",
 }
+
+pub Entry is Json
 
 // The words of each approved wording, beginning with the preferred one.
 pub fn Entry.wordings(self) -> List<Text> {

@@ -1,9 +1,10 @@
 // A book and a contract to try the app with.
 import calls
+import json
 import server/backend { Staff, Tx, User }
 import ./book
 import ./contracts
-import ./entries { Alternative, Entry }
+import ./entries { Entry }
 import ./state { State }
 
 // Returns the contract's id.
@@ -12,7 +13,8 @@ export mutation load(lawyer: Staff, edit db: State, edit tx: Tx) -> Text {
     fail calls.invalid("The sample can only be loaded into an empty book.")
   }
 
-  for entry in sample_book { _ = book.add(lawyer, edit db, edit tx, entry) }
+  sample = json.decode<List<Entry>>(sample_book) catch _ { panic("the sample book is valid") }
+  for entry in sample { _ = book.add(lawyer, edit db, edit tx, entry) }
   note = "They'd like to sign by the end of the month."
   contracts.add(
     User.of_staff(lawyer),
@@ -26,60 +28,4 @@ export mutation load(lawyer: Staff, edit db: State, edit tx: Tx) -> Text {
 }
 
 const sample_contract: Str = embed "sample_contract.txt"
-
-const sample_book: List<Entry> = [
-  Entry {
-    title: "Services",
-    is_mandatory: false,
-    preferred: "The Supplier shall provide the Services with reasonable skill and care, and in accordance with the Order Form.",
-  },
-  Entry {
-    title: "Payment",
-    is_mandatory: true,
-    preferred: "The Customer shall pay each invoice within 30 days of receiving it. Overdue amounts bear interest at 1% a month.",
-    alternatives: [
-      Alternative {
-        id: 1,
-        text: "The Customer shall pay each invoice within 45 days of receiving it. Overdue amounts bear interest at 1% a month.",
-      },
-    ],
-    guidance: "Offer 45 days only if they ask. Anything longer needs Finance to agree.",
-  },
-  Entry {
-    title: "Confidentiality",
-    is_mandatory: true,
-    preferred: "Each party shall keep the other's Confidential Information secret, use it only to perform this Agreement, and disclose it only to staff and advisers who need to know it.",
-  },
-  Entry {
-    title: "Intellectual property",
-    is_mandatory: true,
-    preferred: "The Supplier owns the Services and all intellectual property in them. The Customer owns its data.",
-  },
-  Entry {
-    title: "Limit of liability",
-    is_mandatory: true,
-    preferred: "Each party's total liability under this Agreement is limited to the fees paid in the 12 months before the claim arose. Neither party is liable for indirect or consequential loss.",
-    guidance: "Our insurance covers up to twice a year's fees. The limit has to apply to both sides.",
-  },
-  Entry {
-    title: "Data protection",
-    is_mandatory: true,
-    preferred: "The Supplier shall process personal data only on the Customer's written instructions, as set out in the Data Processing Addendum.",
-  },
-  Entry {
-    title: "Termination",
-    is_mandatory: false,
-    preferred: "Either party may terminate this Agreement by written notice if the other commits a material breach and does not remedy it within 30 days.",
-  },
-  Entry {
-    title: "Governing law",
-    is_mandatory: true,
-    preferred: "This Agreement is governed by the laws of England and Wales, whose courts have exclusive jurisdiction.",
-    alternatives: [
-      Alternative {
-        id: 1,
-        text: "This Agreement is governed by the laws of the State of New York, whose courts have exclusive jurisdiction.",
-      },
-    ],
-  },
-]
+const sample_book: Str = embed "sample_book.json"
