@@ -2,10 +2,14 @@
 part of state
 
 fn changes_only_own(before: State, after: State, user_id: Str) -> Bool {
-  State { contracts, drafts, .. } = after
+  State { contracts, drafts, signed_books, .. } = after
   contracts.all_old_rows(before.contracts, row => row.owner == user_id)
     and contracts.all_new_values(before.contracts, row => row.owner, owner => owner == user_id)
     and drafts.all_changes(before.drafts, (key, _, _) => contracts.get(key.0)?.owner == user_id)
+    and signed_books.all_changes(
+      before.signed_books,
+      (id, _, _) => contracts.get(id)?.owner == user_id,
+    )
 }
 
 fn decides_as_lawyer(before: State, after: State, user_id: Str, is_lawyer: Bool) -> Bool {

@@ -67,6 +67,7 @@ test "only a lawyer changes the book" {
 
 test "a salesperson only changes their own contracts" {
   expect is_allowed(each("sam", "lena"), db => db.drafts.put(("acme", 2), draft("New.")))
+  expect not is_allowed("tess", db => db.signed_books.put("acme", Private("sam", List<Standard>())))
   expect not is_allowed("tess", db => db.drafts.put(("acme", 2), draft("New.")))
   expect not is_allowed("tess", db => db.contracts.put("acme", Private("tess", acme)))
   expect not is_allowed("tess", db => db.contracts.put("new", Private("sam", acme)))
