@@ -1,4 +1,4 @@
-.opinion { align-items: baseline; padding: .6rem .8rem; border-radius: var(--radius); background: color-mix(in oklab, var(--standing) 9%, transparent) }
+.opinion { padding: .6rem .8rem; border-radius: var(--radius); background: color-mix(in oklab, var(--standing) 9%, transparent) }
 .opinion > div { flex: 1 1 14rem; min-width: 0 }
 .opinion p + p { margin-top: .2rem }
 form { gap: .6rem; padding-top: .9rem; border-top: 1px solid var(--border) }
