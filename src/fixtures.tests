@@ -55,8 +55,17 @@ pub fn paste(owner: TestClient, clauses: [Str], customer: Str = "Acme") -> Text 
 }
 
 pub fn revise(owner: TestClient, id: Str, clauses: [Str]) {
+  revise_as_written(owner, id, [numbered(clauses)])
+}
+
+// These two add no numbers of their own.
+pub fn paste_as_written(owner: TestClient, paragraphs: [Str]) -> Text {
+  owner.send(Server.contracts.add("Acme", "Services agreement", paragraphs.join("\n\n"), ""))
+}
+
+pub fn revise_as_written(owner: TestClient, id: Str, paragraphs: [Str]) {
   seen = calls.Seen.of(owner.send(Server.contracts.get(id)).draft_number)
-  owner.send(Server.drafts.add(id, seen, numbered(clauses), ""))
+  owner.send(Server.drafts.add(id, seen, paragraphs.join("\n\n"), ""))
 }
 
 // Describes each point of a review, as in "Clause 2, Payment: waiting".

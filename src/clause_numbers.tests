@@ -1,0 +1,118 @@
+// What passes, and which decisions last, when a clause starts with a number.
+import test_tabs { css }
+import server/scenarios { TestClient }
+import ./book
+import ./contracts
+import ./entries { Entry }
+import ./fixtures {
+  Office, english_law, open_office, paste_as_written, pay_in_30, revise_as_written, settle,
+  standings,
+}
+import ./main { play }
+import ./people { invited }
+import ./sample
+
+with scenarios
+
+fn is_ready(reader: TestClient, id: Str) -> Bool { reader.send(Server.contracts.get(id)).may_sign }
+
+fn accept_all(lawyer: TestClient, id: Str) {
+  for point in lawyer.send(Server.contracts.get(id)).points {
+    if point.standing is :waiting { settle(lawyer, id, point.name, :accept) }
+  }
+
+  expect is_ready(lawyer, id)
+}
+
+test "an approved wording waits if its opening amount has changed" with test_tabs {
+  play(() => {
+    Office { lena, sam } = open_office()
+    credits = "Service Credits are due for each hour of downtime."
+    entry = Entry { title: "Credits", is_mandatory: false, preferred: "1.5 {credits}" }
+    _ = lena.send(Server.book.add(entry))
+    (a, b) = ("1. {pay_in_30}", "2. {english_law}")
+    expect is_ready(sam, paste_as_written(sam, [a, b, "1.5 {credits}"]))
+
+    id = paste_as_written(sam, [a, b, "7.5 {credits}"])
+    expect standings(sam, id)[2..] == ["Paragraph 3, Credits: waiting"]
+    tab = sam.open_tab("/contracts/{id}")
+    expect tab.texts(css(".point del")) == ["1.5"] and tab.texts(css(".point ins")) == ["7.5"]
+  })
+}
+
+test "an acceptance lapses when an opening amount or reference changes" {
+  play(() => {
+    Office { lena, sam } = open_office()
+    (a, b) = ("1. {pay_in_30}", "2. {english_law}")
+    (users, limit) = ("Users are included.", "Limitation of Liability does not apply to fees.")
+    id = paste_as_written(sam, [a, b, "(5) {users}", "Section 9.2 {limit}"])
+    accept_all(lena, id)
+    revise_as_written(sam, id, [a, b, "(500) {users}", "Section 9.3 {limit}"])
+    expect standings(sam, id)[2..] == ["Paragraph 3, new: waiting", "Paragraph 4, new: waiting"]
+  })
+}
+
+test "open numbers that are out of sequence are marked as differences" with test_tabs {
+  play(() => {
+    sam = open_office().sam
+    expect is_ready(sam, paste_as_written(sam, ["4.2. {pay_in_30}", "9.7. {english_law}"]))
+    id = paste_as_written(sam, ["4.2 {pay_in_30}", "9.7 {english_law}"])
+    expect standings(sam, id)
+      == ["Paragraph 1, Payment: waiting", "Paragraph 2, Governing law: waiting"]
+    tab = sam.open_tab("/contracts/{id}")
+    expect tab.texts(css(".point ins")) == ["4.2", "9.7"] and tab.count(css(".point del")) == 0
+  })
+}
+
+test "approved wordings pass under everyday numbering" {
+  play(() => {
+    sam = open_office().sam
+    for (first, second) in [
+      ("Section 2.01.", "Section 2.02."), ("1.01", "1.02"), ("1.0", "2.0"), ("1", "2"),
+      ("(1)", "(2)"), ("4.2", "5.1"),
+    ] {
+      for gap in [" ", "\t"] {
+        id = paste_as_written(sam, ["{first}{gap}{pay_in_30}", "{second}{gap}{english_law}"])
+        expect is_ready(sam, id)
+      }
+    }
+  })
+}
+
+test "the sample book's wordings pass under everyday numbering" {
+  play(() => {
+    lena = invited("lena", :lawyer).0
+    _ = lena.send(Server.sample.load())
+    wordings = lena.send(Server.book.list()).map(it => it.entry.preferred)
+    for style in ["Section 1.0#.", "1.0#", "#.0", "#"] {
+      paragraphs = List.filled_by(8, at => style.replace("#", "{at + 1}") + " " + wordings[at])
+      expect is_ready(lena, paste_as_written(lena, [paragraphs.join("\n\n")]))
+    }
+  })
+}
+
+test "an acceptance survives renumbering, whatever word follows the number" {
+  play(() => {
+    Office { lena, sam } = open_office()
+    (a, b) = ("1.1 {pay_in_30}", "2.1 {english_law}")
+    day = "“Business Day” means a weekday."
+    (plan, provide) = ("Business Continuity. We keep a plan.", "provide the Services;")
+    id = paste_as_written(sam, [a, "1.2 {day}", "1.3 {plan}", "1.3.1 {provide}", b])
+    accept_all(lena, id)
+    revise_as_written(sam, id, [a, b, "2.2 {day}", "2.3 {plan}", "2.3.1 {provide}"])
+    expect standings(sam, id)[2..]
+      == ["Clause 2.2, new: accepted", "Clause 2.3, new: accepted", "Clause 2.3.1, new: accepted"]
+    expect is_ready(sam, id)
+  })
+}
+
+test "an acceptance survives the renumbering of a clause's later lines" {
+  play(() => {
+    Office { lena, sam } = open_office()
+    duties = "#.1 The Supplier shall:\n#.1.1 host it;\n#.1.2 back it up."
+    id = paste_as_written(sam, ["1. {pay_in_30}", "2. {english_law}", duties.replace("#", "3")])
+    accept_all(lena, id)
+    revise_as_written(sam, id, [duties.replace("#", "1"), "2. {pay_in_30}", "3. {english_law}"])
+    expect standings(sam, id)[0] == "Clause 1.1, new: accepted" and is_ready(sam, id)
+  })
+}
