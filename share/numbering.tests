@@ -1,0 +1,127 @@
+// These draw whole contracts, since a number's meaning depends on its neighbors. They build each
+// number from its parts, and share no helper with the code that reads it.
+import ./clauses { Clause }
+
+// Words that look as if they follow an amount, and words that don't. It must make no difference.
+table Body | words: Str {
+  sentence | "The fee is due."
+  term     | "Service Credits are due."
+  unit     | "Days are counted."
+  quoted   | "“Business Day” means a weekday."
+  small    | "provide the Services;"
+  initials | "VAT is due."
+  amount   | "30 Users are included."
+}
+
+table Style   | pattern: Str | is_closed: Bool {
+  bare        | "#"          | false
+  named       | "Section #"  | false
+  sign        | "§ #"        | false
+  bracketed   | "(#)"        | false
+  stop        | "#."         | true
+  half        | "#)"         | true
+  named_stop  | "Article #." | true
+  named_colon | "SECTION #:" | true
+}
+
+data Paragraph { parts: List<Int>, style: Style, is_padded: Bool, body: Body }
+
+fn Paragraph.label(self) -> Text {
+  later = @parts[1..].map(part => ".{part.zero_pad(if @is_padded { 2 } else { 1 })}")
+  @style.pattern.replace("#", "{@parts[0]}{later.join("")}")
+}
+
+fn Paragraph.text(self) -> Text { "{@label()} {@body.words}" }
+fn Paragraph.as_numbered(self) -> Clause { Clause { label: @label(), words: @body.words } }
+fn Paragraph.as_wording(self) -> Clause { Clause { label: "", words: @text() } }
+
+// A clause with no number stands after each paragraph, and is left out of the result.
+fn read_all(paragraphs: [Paragraph]) -> List<Clause> {
+  contract = paragraphs.map(it => "{it.text()}\n\n(a) Unnumbered.").join("\n\n")
+  clauses.split(contract).filter(clause => clause.words != "Unnumbered.")
+}
+
+// Every number of up to four parts that can come next.
+fn next_numbers(parts: [Int]) -> List<List<Int>> {
+  var found = extended(parts)
+  for at, part in parts {
+    raised = parts[..at] + [part + 1]
+    found += [raised] + extended(raised)
+  }
+
+  found
+}
+
+fn extended(parts: [Int]) -> List<List<Int>> {
+  if parts.size >= 4 { return [] }
+  (zero, one) = (parts + [0], parts + [1])
+  [zero, one] + extended(zero) + extended(one)
+}
+
+type Steps = List<(u8, Body)> where 2 <= it.size <= 30
+
+fn sequence(steps: Steps, style: Style, is_padded: Bool) -> List<Paragraph> {
+  var paragraphs = List<Paragraph>(), parts: List<Int> = [1]
+  for (pick, body) in steps {
+    choices = next_numbers(parts)
+    parts = choices[pick % choices.size]
+    paragraphs.push(Paragraph { parts, style, is_padded, body })
+  }
+
+  paragraphs
+}
+
+test "however a sequence is numbered, its words are the same" (
+  steps: Steps,
+  style: Style,
+  is_padded: Bool,
+) {
+  paragraphs = sequence(steps, style, is_padded)
+  expect read_all(paragraphs) == paragraphs.map(it => it.as_numbered())
+}
+
+test "an opening amount that's far from the clause numbers stays in the words" (
+  steps: Steps,
+  style: Style,
+  amount: (u8, u8?),
+  body: Body,
+  place: u8,
+) {
+  var parts: List<Int> = [Int(amount.0) + 40]
+  if amount.1 is some(fraction) { parts.push(fraction % 100) }
+  for amount_style in Style.all.filter(it => not it.is_closed) {
+    term = Paragraph { parts, style: amount_style, is_padded: false, body }
+    var paragraphs = sequence(steps, style, false)
+    at = place % (paragraphs.size + 1)
+    paragraphs.insert(at, term)
+    expect read_all(paragraphs)[at] == term.as_wording()
+  }
+}
+
+// With so few numbers, many neighbors are in sequence, and many just miss.
+type SmallPart = Int where 0 <= it <= 3
+type SmallNumber = List<SmallPart> where 1 <= it.size <= 3
+
+test "an open number is numbering exactly when it's in sequence with a neighbor of its kind" (
+  drawn: List<(SmallNumber, Style, Bool, Body)>,
+) {
+  paragraphs = drawn.map(((parts, style, is_padded, body)) => {
+    Paragraph { parts: parts.map(it => Int(it)), style, is_padded, body }
+  })
+
+  var expected =
+    paragraphs.map(it => if it.style.is_closed { it.as_numbered() } else { it.as_wording() })
+  var last_of_kind = Map<Bool, Size>()
+  for at, paragraph in paragraphs {
+    kind = paragraph.style is :bracketed
+    if last_of_kind.get(kind) is some(above)
+        and next_numbers(paragraphs[above].parts).has(paragraph.parts) {
+      expected[above] = paragraphs[above].as_numbered()
+      expected[at] = paragraph.as_numbered()
+    }
+
+    last_of_kind[kind] = at
+  }
+
+  expect read_all(paragraphs) == expected
+}
