@@ -1,11 +1,5 @@
 # Notes
 
-## Open questions for the owner
-- **Does an accepted omission carry over to a revised draft?** The brief says that a missing mandatory clause "always needs review", and that an acceptance "covers only the words they saw". A lawyer may have let a clause go because of what the rest of the draft said. So we took the safer reading: it carries over if clauses only moved, and otherwise the lawyer is asked again.
-- **What counts as numbering?** A number at the start of a clause can be a term of the deal, as in "30 days' notice". Where it could be either, we take it as wording, and a lawyer sees it. The cost is that a clause numbered like "4 Payment" or "4.2 VAT is due" goes back to a lawyer if it's renumbered. The details are under "Reading a contract". One gap is left: a decimal before a capitalized word that isn't a known unit, as in "2.5 Widgets are included", is taken for a clause number.
-- **Is the admin a lawyer?** We assumed that the head of the legal team runs the app, so an admin can do all that a lawyer can.
-- **May a lawyer decide on a contract that they pasted in themselves?** We allow it, since a small team may have only one lawyer.
-
 ## Rules that must always hold
 
 ### Who may see and do what
@@ -22,10 +16,10 @@
 Nobody joins without an invitation, and someone who isn't signed in sees nothing. A salesperson is shown nothing of another's contracts.
 
 ### The review
-1. A clause passes without a lawyer only if it has exactly the words of a wording in the book, apart from spacing and numbering.
+1. A clause passes without a lawyer only if it has exactly the words of a wording in the book, apart from spacing and numbering as they're defined below.
 2. A mandatory clause that's missing blocks signing until a lawyer accepts that. A clause that merely resembles it doesn't count, unless a lawyer accepted it in its place.
-3. An acceptance covers only the words that the lawyer saw, in that one contract.
-4. An acceptance survives if the clause is only moved, renumbered or respaced.
+3. An acceptance covers only the words that the lawyer saw, an opening amount included, in that one contract.
+4. Moving or respacing clauses without changing their text, or renumbering a sequence, undoes no decision.
 5. A contract is marked as signed only when nothing blocks its latest draft.
 6. Every decision is in the name of the lawyer who made it. Nobody overrules a decision that they haven't seen.
 7. No draft or decision is ever edited or removed, and a signed contract never changes.
@@ -35,16 +29,27 @@ Nobody joins without an invitation, and someone who isn't signed in sees nothing
 ### Reading a contract
 - A line with nothing but spaces counts as blank. Titles, headings and signature blocks are clauses like any other.
 - Spacing is how much white space there is between words, so "not able" still differs from "notable". Capitals, punctuation and the style of quotation marks all count as wording.
-- Numbering is a label at the start of a clause, such as "4.", "4.2", "(a)", "iv)" or "Section 4:", and the numbers that carry on from it at the start of later lines, such as "4.1" and "4.2" in clause 4.
-- These are wording: a bare number ("30 days"), a decimal before a unit or a small letter ("2.5 GB", "1.5 times"), an initial ("J. Smith"), a cross-reference, and the letters of a list inside a clause.
 - Invisible characters are wording too, and a review spells them out, as in ⟨U+200B⟩.
+
+### Numbering
+- A closed label at the start of a clause is always numbering: "4.", "4.2.", "4)", "Section 4:" or "Section 2.01.". So is a letter or a Roman numeral, as in "(a)" or "iv)".
+- An open number is one like 4, 4.2, 1.0, 2.01, 3.1.2 or (4), with or without "Article", "Clause", "Paragraph", "Section" or "§" before it. At the start of a clause, it's numbering only if it's in sequence with the nearest clause above or below that starts with a number, open or closed. The word after it makes no difference.
+- A sequence runs down the page. Its next number raises one part by one and drops those after it, or adds parts of 0 or 1, or does both. 2.01 counts as 2.1.
+- Numbers in brackets form a sequence of their own, and each kind skips the other. "4)" isn't in brackets.
+- A number has up to three digits in its first part and two in each other, so a year or "1.000" is wording. A sequence skips those, and letters and Roman numerals too.
+- A paragraph that's only a number, such as "Article 4", is wording, but counts as a neighbor.
+- A number at the start of a later line is numbering if it carries on from the clause's label, as 4.1 and 4.2 do in clause 4. An open one with two parts is still wording before a unit or a small letter ("4.2 GB", "4.2 times").
+- These are wording: an initial ("J. Smith"), a cross-reference inside a clause, and the letters of a list inside a clause.
 
 ### The book
 - An entry has a preferred wording and up to 30 alternatives, all equally approved. Each is one clause of up to 10,000 characters.
+- A wording has no neighbors, so an open number at its start is wording.
 - No two entries share a title or a wording.
 
 ### Decisions
 - A lawyer can change a decision until the contract is signed, and the last one stands.
+- A lawyer may decide on a contract that they pasted in.
+- An accepted omission carries over to a revised draft if its clauses only moved or were renumbered. It's asked again when the draft's words change.
 - A decision still stands if its lawyer leaves or changes roles.
 - A refusal needs a reason. It lasts through revised drafts, and outranks the book if the same words are added to it later.
 - If a mandatory entry's preferred wording changes, its omission or replacement is reviewed again.

@@ -8,37 +8,61 @@ pub data Clause { label: Text, words: Text }
 
 // Splits a contract at its blank lines.
 pub fn split(contract: Str) -> List<Clause> {
-  var clauses = List<Clause>(), paragraph = List<Text>()
-  for line in lines_of(contract) + [""] {
-    if not unicode.trim(line).is_empty() {
-      paragraph.push(line)
-    } else if not paragraph.is_empty() {
-      clauses.push(read_clause(paragraph))
-      paragraph.clear()
-    }
-  }
-
-  clauses
+  lines = lines_of(contract)
+  read_clauses(paragraphs_of(lines))
 }
 
-// The words of a text that's a single clause, such as a wording in the book.
-pub fn words_of(text: Str) -> Text { read_clause(lines_of(text)).words }
+pub fn count(contract: Str) -> Size {
+  lines = lines_of(contract)
+  paragraphs_of(lines).size
+}
+
+// The words of a text that's a single clause, such as a wording in the book. It has no neighbors,
+// so an open number at its start is wording.
+pub fn words_of(text: Str) -> Text { split(text).map(clause => clause.words).join(" ") }
 
 // Word processors and PDF readers each end their lines in their own way.
 fn lines_of(text: Str) -> List<Text> {
   unified = text.replace("\r\n", "\n")
-  unicode
-    .split_where(unified, c => c is '\n'..='\r' | '\u{85}' | '\u{2028}' | '\u{2029}')
-    .map(line => Text(line))
+  unicode.split_where(unified, ends_a_line).map(line => Text(line))
 }
 
-fn read_clause(lines: [Text]) -> Clause {
-  var words = List<Str>(), line_starts = Set<Int>()
+fn ends_a_line(c: Char) -> Bool { c is '\n'..='\r' | '\u{85}' | '\u{2028}' | '\u{2029}' }
+
+// A clause before its numbering is taken out. `line_starts` are positions among its words.
+data Paragraph { words: List<Str> = [], line_starts: Set<Int> = Set() }
+
+fn paragraphs_of(lines: [Text]) -> List<Paragraph> {
+  from lines
+
+  var paragraphs = List<Paragraph>(), current = Paragraph {}
   for line in lines {
-    _ = line_starts.add(words.size)
-    words.extend(unicode.words(line))
+    words = unicode.words(line)
+    if not words.is_empty() {
+      _ = current.line_starts.add(current.words.size)
+      current.words.extend(words)
+    } else if not current.words.is_empty() {
+      paragraphs.push(replace(edit current, Paragraph {}))
+    }
   }
 
+  if not current.words.is_empty() { paragraphs.push(current) }
+  paragraphs
+}
+
+fn read_clauses(paragraphs: [Paragraph]) -> List<Clause> {
+  numbers = paragraphs.map(paragraph => numbering.opening_number(paragraph.words))
+  List.filled_by(paragraphs.size, at => {
+    if numbering.is_wording(numbers, at) {
+      Clause { label: "", words: paragraphs[at].words.join(" ") }
+    } else {
+      without_numbering(paragraphs[at])
+    }
+  })
+}
+
+fn without_numbering(paragraph: Paragraph) -> Clause {
+  Paragraph { words, line_starts } = paragraph
   label = words[..numbering.label_size(words)]
   var kept = List<Str>(), last_number = label.last() else ""
   for at in label.size..words.size {

@@ -15,25 +15,58 @@ test "a label is kept apart from the words" {
   label = each(
     "4.",
     "120.",
-    "4.2",
     "4.2.",
-    "4.2.10",
     "4)",
-    "(4)",
     "(a)",
     "b)",
     "c.",
     "A.",
     "(iv)",
     "XII.",
-    "4.2 (a)",
+    "4.2. (a)",
     "Section 4.",
-    "Section 4.2",
+    "Section 2.01.",
     "ARTICLE IV:",
     "Clause 12:",
     "§ 3.",
   )
   expect split("{label}\tThe fee is due.") == [Clause { label, words: "The fee is due." }]
+}
+
+test "an open number is a label beside its neighbor, and wording when it's alone" {
+  (above, label) = each(
+    ("4.1", "4.2"),
+    ("4.2.9", "4.2.10"),
+    ("1.09", "1.10"),
+    ("(3)", "(4)"),
+    ("4.1", "4.2 (a)"),
+    ("3)", "4 (a)"),
+    ("4.1", "Section 4.2"),
+  )
+  expect split("{above} Fees\n\n{label}\tThe fee is due.")[1]
+    == Clause { label, words: "The fee is due." }
+  expect words_of("{label}\tThe fee is due.") == "{label} The fee is due."
+}
+
+test "only the next number is in sequence, and only down the page" {
+  for next in ["4.3", "4.2.1", "5", "5.0", "5.1", "4.03"] {
+    expect wordings("4.2 One\n\n{next} Two") == ["One", "Two"]
+  }
+
+  for other in ["4.2", "4.02", "4.1", "4", "4.4", "4.2.2", "5.2", "6", "(5)", "4.30", "5.000"] {
+    expect wordings("4.2 One\n\n{other} Two") == ["4.2 One", "{other} Two"]
+  }
+}
+
+test "a sequence skips what isn't a number of its kind, but not an amount that is" {
+  between = each("(7) Users", "(a) Fees", "II. Fees", "2027. That is the year.", "1.5% is added.")
+  expect split("1.1 One\n\n{between}\n\n1.2 Two")[2].label == "1.2"
+  expect wordings("1.1 One\n\n30 days\n\n1.2 Two") == ["1.1 One", "30 days", "1.2 Two"]
+  expect wordings("2026 One\n\n2027 Two") == ["2026 One", "2027 Two"]
+}
+
+test "a heading that's only a number is wording, and still counts as a neighbor" {
+  expect wordings("Article 4\n\n4.1 Pay us.") == ["Article 4", "Pay us."]
 }
 
 test "a decimal is a label before capitals or a defined term too" {
@@ -44,7 +77,7 @@ test "a decimal is a label before capitals or a defined term too" {
     "Échéance",
     "Time is of the essence.",
   )
-  expect words_of("9.2 {words}") == words
+  expect wordings("9.1 Fees\n\n9.2 {words}") == ["Fees", words]
 }
 
 test "an amount, a reference or an initial is never taken for numbering" {
@@ -52,6 +85,7 @@ test "an amount, a reference or an initial is never taken for numbering" {
     "30 days' notice is needed.",
     "30 Users are included.",
     "(30) days is the limit.",
+    "(xxx) days is the limit.",
     "1.5 times the fees is the cap.",
     "1.5% is added each month.",
     "2.5 Million Euros is the cap.",
@@ -79,13 +113,27 @@ test "numbers that carry on from the label are numbering too" {
   expect words_of(clause) == "Fees Pay us. Pay in euros. Pay on time."
 }
 
+// The words of a clause that stands below one with this label.
+fn words_after(label: Str, clause: Str) -> Text { wordings("{label} Fees\n\n{clause}")[1] }
+
+test "a later line's number carries on with a leading zero, or with three parts before any word" {
+  expect words_after("1.", "2.01 Pay us.\n2.02 Pay on time.") == "Pay us. Pay on time."
+  expect words_after("1.", "2.1 We give:\n2.1.1 help;\n2.1.2 GB of space;\n2.1.4 more.")
+    == "We give: help; GB of space; 2.1.4 more."
+}
+
+test "nothing carries on from a number that's wording" {
+  expect words_of("1.5 Credits are due.\n1.6 Credits are due later.")
+    == "1.5 Credits are due. 1.6 Credits are due later."
+}
+
 test "a number that has only wrapped onto a new line is wording" {
   expect words_of("4. Pay within thirty\n(30) days.") == "Pay within thirty (30) days."
   expect words_of("4. The fee in euros is\n5. It is fixed.")
     == "The fee in euros is 5. It is fixed."
-  expect words_of("4.1 See clause\n4.7. It prevails.") == "See clause 4.7. It prevails."
-  expect words_of("4.1 See clause\n4.2. It prevails.") == "See clause 4.2. It prevails."
-  expect words_of("4.1 The rate is\n4.2 percent.") == "The rate is 4.2 percent."
+  expect words_after("4.", "4.1 See clause\n4.7. It prevails.") == "See clause 4.7. It prevails."
+  expect words_after("4.", "4.1 See clause\n4.2. It prevails.") == "See clause 4.2. It prevails."
+  expect words_after("4.", "4.1 The rate is\n4.2 percent.") == "The rate is 4.2 percent."
 }
 
 const pieces: List<Text> = [
@@ -113,4 +161,17 @@ test "respacing a line never changes its words" (choices: List<(u8, u8)>) {
 
 test "every clause of any text has words" (text: Text) {
   expect wordings(text).all(words => not words.is_blank())
+}
+
+// Saved drafts and wordings have to pass `count` each time that they're read back.
+test "there's a clause for each run of lines that aren't blank" (parts: List<(Text, u8)>) {
+  breaks = ["\n", "\n\n", "\r\n", "\n\u{feff}\n", "\n\u{a0}\n", "\n\u{200b}\n"]
+  text = parts.map(((part, pick)) => part + breaks[pick % breaks.size]).join("")
+  blanks = [true] + lines_of(text).map(line => unicode.trim(line).is_empty())
+  var runs = 0
+  for at in 1..blanks.size {
+    if blanks[at - 1] and not blanks[at] { runs += 1 }
+  }
+
+  expect count(text) == runs and split(text).size == runs
 }

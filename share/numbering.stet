@@ -1,8 +1,83 @@
 // Tells a clause's numbering from its wording. Numbering is ignored when clauses are compared, so
-// taking an amount for it would let a changed amount pass. Whatever could be either is wording.
+// taking an amount for it would let a changed amount pass. One clause can't settle whether an open
+// number such as "1.5" is an amount, so that's left to its neighbors.
 import unicode
 
-// Returns how many of the words at the start of a clause are its label, as "4.2 (a)" is.
+// As in "4.", "4" and "(4)". A bracketed number is open too, but is in a sequence of its own.
+pub type Form = closed | open | bracketed
+
+pub data Number { written: Text, parts: List<Size>, form: Form }
+
+// The number that a clause starts with, after any word such as "Section". Letters, Roman numerals
+// and years give none.
+pub fn opening_number(words: [Str]) -> Number? {
+  is_named = names_a_clause(try words.first())
+  written = try words.get(if is_named { 1 } else { 0 })
+  (digits, form) = if written.strip_suffix(")") is some(opened) {
+    if opened.strip_prefix("(") is some(mark) {
+      (mark, Form.bracketed)
+    } else {
+      (opened, Form.closed)
+    }
+  } else if is_named and written.strip_suffix(":") is some(mark) {
+    (mark, Form.closed)
+  } else {
+    (written, if written.ends_with(".") { Form.closed } else { Form.open })
+  }
+
+  Number { written, parts: try levels(digits), form }
+}
+
+// Whether the clause at `at` starts with a number that's part of its wording. `numbers` has each
+// clause's opening number, down the page.
+pub fn is_wording(numbers: [Number?], at: Size) -> Bool {
+  require at < numbers.size
+  claim result
+    == (numbers[at] is some(number)
+      and number.form is not :closed
+      and not (any above in 0..at { are_in_sequence(numbers, above, at) })
+      and not (any below in at + 1..numbers.size { are_in_sequence(numbers, at, below) }))
+
+  number = numbers[at] else return false
+  if number.form is :closed { return false }
+  if numbers[..at].find_last_where(it => is_same_kind(it, number)) is some(above)
+      and numbers[above] is some(earlier)
+      and follows(earlier.parts, number.parts) {
+    return false
+  }
+
+  below = numbers[at + 1..].find_where(it => is_same_kind(it, number)) else return true
+  not (numbers[at + 1 + below] is some(later) and follows(number.parts, later.parts))
+}
+
+fn is_same_kind(other: Number?, number: Number) -> Bool {
+  other is some(it) and (it.form is :bracketed) == (number.form is :bracketed)
+}
+
+// Two numbers of one kind, with no other of that kind between them, and the lower one comes next.
+spec fn are_in_sequence(numbers: [Number?], above: Int, below: Int) -> Bool {
+  numbers.get(above) is some(some(earlier))
+    and numbers.get(below) is some(some(later))
+    and is_same_kind(numbers[above], later)
+    and (every between in above + 1..below { not is_same_kind(numbers[between], later) })
+    and follows(earlier.parts, later.parts)
+}
+
+// The next number raises one part by one and drops those after it, or adds parts of 0 or 1, or does
+// both. So 4.3, 4.2.1, 5, 5.0 and 5.1 can each follow 4.2.
+fn follows(earlier: [Size], later: [Size]) -> Bool {
+  for at, part in later {
+    if at == earlier.size { return later[at..].all(added => added <= 1) }
+    if part != earlier[at] {
+      return part == earlier[at] + 1 and later[at + 1..].all(added => added <= 1)
+    }
+  }
+
+  false
+}
+
+// Returns how many of the words at the start of a clause are its label, as "4.2 (a)" is. This takes
+// any open number for a label, so ask `is_wording` first.
 pub fn label_size(words: [Str]) -> Size {
   // A label is short, and is never the whole clause.
   claim result <= 2 and (result == 0 or result < words.size)
@@ -14,8 +89,8 @@ pub fn label_size(words: [Str]) -> Size {
   }
 }
 
-// Whether a line that begins with `word` and `next` carries on the numbering from `previous`, as
-// 4.1 does from 4, and 4.2 does from 4.1 or 4.1.3.
+// Whether a later line that begins with `word` and `next` carries on the numbering from `previous`,
+// as 4.1 does from 4, and 4.2 does from 4.1 or 4.1.3.
 pub fn continues(previous: Str, word: Str, next: Str) -> Bool {
   earlier = levels(previous) else return false
   later = levels(word) else return false
@@ -23,7 +98,7 @@ pub fn continues(previous: Str, word: Str, next: Str) -> Bool {
   1 <= depth <= earlier.size
     and later[..depth] == earlier[..depth]
     and later[depth] == (earlier.get(depth) else 0) + 1
-    and is_label(word, next)
+    and (later.size >= 3 or word.ends_with(".") or (is_capitalized(next) and not is_unit(next)))
 }
 
 // Whether a number after this word is that of a clause, in a label or in a cross-reference.
@@ -33,10 +108,9 @@ pub fn names_a_clause(word: Str) -> Bool {
 
 fn is_two_word_label(first: Str, second: Str, next: Str) -> Bool {
   if names_a_clause(first) {
-    // With no full stop or colon, "Article 28 GDPR applies" is a reference.
     is_label(second, next) or (second.strip_suffix(":") is some(number) and is_number(number))
   } else {
-    is_decimal(first)
+    levels(first) is not none
       and second.starts_with("(")
       and is_label(second, next)
       and not second.bytes.any(c => c.is_digit())
@@ -46,23 +120,20 @@ fn is_two_word_label(first: Str, second: Str, next: Str) -> Bool {
 fn is_label(word: Str, next: Str) -> Bool {
   if word.strip_suffix(")") is some(opened) {
     mark = opened.strip_prefix("(") else opened
-    is_letter(mark) or (is_number(mark) and not is_unit(next))
+    is_letter(mark) or levels(mark) is not none or (is_roman(mark) and not is_unit(next))
   } else if word.strip_suffix(".") is some(mark) {
     // A capital may be someone's initial.
     is_number(mark) or (is_letter(mark) and (not is_capitalized(mark) or is_opener(next)))
   } else {
-    is_decimal(word) and is_capitalized(next) and not is_unit(next)
+    levels(word) is not none
   }
 }
 
-// Reads "4.2" or "4.2." as [4, 2]. Amounts such as "0.5", "2.05" and "1.000" give none.
+// Reads "4.2", "4.02" or "4.2." as [4, 2]. A year, or an amount such as "1.000", gives none.
 fn levels(word: Str) -> List<Size>? {
   var found = List<Size>()
   for digits in (word.strip_suffix(".") else word).split('.') {
-    if digits.size > (if found.is_empty() { 3 } else { 2 }) or digits.starts_with("0") {
-      return none
-    }
-
+    if digits.size > (if found.is_empty() { 3 } else { 2 }) { return none }
     found.push(try Size.of(try digits.parse_digits(10)))
   }
 
@@ -70,7 +141,6 @@ fn levels(word: Str) -> List<Size>? {
 }
 
 fn is_number(mark: Str) -> Bool { levels(mark) is not none or is_roman(mark) }
-fn is_decimal(word: Str) -> Bool { word.has('.') and levels(word) is not none }
 fn is_letter(mark: Str) -> Bool { mark.size == 1 and mark[0] is 'a'..='z' | 'A'..='Z' }
 
 const roman_ones: List<Text> = ["", "i", "ii", "iii", "iv", "v", "vi", "vii", "viii", "ix"]

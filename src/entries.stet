@@ -10,7 +10,7 @@ pub type Guidance = Text where it.char_count() <= 1_000, "Keep the guidance to 1
 
 // A contract is split at blank lines, so a wording that had one could never be matched.
 pub type WordingText = Text
-  where it.char_count() <= 10_000 and clauses.split(it).size == 1,
+  where it.char_count() <= 10_000 and clauses.count(it) == 1,
     "Enter one clause of up to 10,000 characters, with no blank lines in it."
 
 // The id only tells a form's rows apart.

@@ -10,7 +10,7 @@ pub type Name = Text
 pub type Note = Text where it.char_count() <= 2_000, "Keep the note to 2,000 characters."
 
 pub type DraftText = Text
-  where it.char_count() <= 300_000 and 1 <= clauses.split(it).size <= 1_000,
+  where it.char_count() <= 300_000 and 1 <= clauses.count(it) <= 1_000,
     "Paste in the contract, which can have up to 1,000 clauses and 300,000 characters."
 
 // Who did something, and when.
