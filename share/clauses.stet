@@ -6,10 +6,34 @@ import ./numbering
 // between each word and the next. Two clauses say the same thing only if their `words` are equal.
 pub data Clause { label: Text, words: Text }
 
-// Splits a contract at its blank lines.
+// A draft's text, and the clause that each of its paragraphs was read as.
+pub data Reading { text: Text = "", clauses: List<Clause> = [] }
+
+// Splits a first draft at its blank lines.
 pub fn split(contract: Str) -> List<Clause> {
   lines = lines_of(contract)
   read_clauses(paragraphs_of(lines))
+}
+
+// Splits a revised draft. A paragraph that's unchanged apart from spacing is read as it was before,
+// so that moving it, or changing its neighbors, undoes no decision.
+pub fn split_revision(contract: Str, before: Reading) -> List<Clause> {
+  (lines, earlier_lines) = (lines_of(contract), lines_of(before.text))
+  (paragraphs, earlier_places) =
+    (paragraphs_of(lines), places_by_text(paragraphs_of(earlier_lines)))
+  var clauses = read_clauses(paragraphs)
+  for text, places in places_by_text(paragraphs) {
+    earlier = earlier_places.get(text) else continue
+
+    // Copies of a paragraph may have been read differently. If one has come or gone, there's no
+    // telling which is which, so each gets the reading that leaves out least.
+    fullest = earlier.max_by(at => before.clauses[at].words.size) else panic("a text has a place")
+    for nth, at in places {
+      clauses[at] = before.clauses[if places.size == earlier.size { earlier[nth] } else { fullest }]
+    }
+  }
+
+  clauses
 }
 
 pub fn count(contract: Str) -> Size {
@@ -48,6 +72,12 @@ fn paragraphs_of(lines: [Text]) -> List<Paragraph> {
 
   if not current.words.is_empty() { paragraphs.push(current) }
   paragraphs
+}
+
+fn places_by_text(paragraphs: [Paragraph]) -> Map<Text, List<Size>> {
+  var places = Map<Text, List<Size>>()
+  for at, paragraph in paragraphs { places.get_or_insert(paragraph.words.join(" "), []).push(at) }
+  places
 }
 
 fn read_clauses(paragraphs: [Paragraph]) -> List<Clause> {

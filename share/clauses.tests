@@ -1,3 +1,5 @@
+import random
+
 fn wordings(contract: Str) -> List<Text> { split(contract).map(clause => clause.words) }
 
 test "a contract is split at blank lines, however they're written" {
@@ -174,4 +176,48 @@ test "there's a clause for each run of lines that aren't blank" (parts: List<(Te
   }
 
   expect count(text) == runs and split(text).size == runs
+}
+
+// ## Revised drafts
+
+fn revised_wordings(first: Str, second: Str) -> List<Text> {
+  split_revision(second, Reading { text: first, clauses: split(first) }).map(clause => clause.words)
+}
+
+test "moving and respacing paragraphs changes no clause, draft after draft" (
+  drawn: List<List<(u8, u8)>>,
+  seeds: [u8; 3],
+) {
+  var paragraphs = drawn.map(choices => written(choices[..min(choices.size, 4)], 5))
+  text = paragraphs.join("\n\n")
+  var before = Reading { text, clauses: split(text) }
+  for seed in seeds {
+    var rng = random.new(seed)
+    rng.shuffle(edit paragraphs)
+    moved = paragraphs.map(it => unicode.words(it).join(gaps[seed % 5])).join("\n\n")
+    before = Reading { text: moved, clauses: split_revision(moved, before) }
+    expect before.clauses.map(clause => clause.words).sorted() == wordings(text).sorted()
+  }
+}
+
+test "a revised draft's clauses have its own ordinary words" (
+  first: List<(u8, u8)>,
+  added: List<(u8, u8)>,
+  place: u8,
+) {
+  at = place % (first.size + 1)
+  second = written(first[at..] + added + first[..at], gaps.size)
+  revised = revised_wordings(written(first, gaps.size), second)
+  expect ordinary_words(revised.join(" ")) == ordinary_words(second)
+}
+
+test "an unchanged paragraph keeps its reading when its neighbor changes, and is still a neighbor" {
+  expect revised_wordings("4.2 One\n\n4.3 Two", "4.2 One\n\n9.7 Two") == ["One", "9.7 Two"]
+  expect revised_wordings("4.2 One\n\n9.7 Two", "4.2 One\n\n4.3 Two") == ["4.2 One", "Two"]
+}
+
+test "an amount doesn't take the reading of a copy that was in sequence" {
+  first = "1. One\n\n2 Users\n\n7. Two\n\n2 Users"
+  expect revised_wordings(first, "7. Two\n\n2 Users\n\n2 Users") == ["Two", "Users", "2 Users"]
+  expect revised_wordings(first, "7. Two\n\n2 Users") == ["Two", "2 Users"]
 }

@@ -2,11 +2,12 @@
 import test_tabs { css }
 import server/scenarios { TestClient }
 import ./book
+import ./closing
 import ./contracts
 import ./entries { Entry }
 import ./fixtures {
-  Office, english_law, open_office, paste_as_written, pay_in_30, revise_as_written, settle,
-  standings,
+  Office, english_law, open_office, paste_as_written, pay_in_30, publicity, revise_as_written,
+  settle, standings,
 }
 import ./main { play }
 import ./people { invited }
@@ -114,5 +115,34 @@ test "an acceptance survives the renumbering of a clause's later lines" {
     accept_all(lena, id)
     revise_as_written(sam, id, [duties.replace("#", "1"), "2. {pay_in_30}", "3. {english_law}"])
     expect standings(sam, id)[0] == "Clause 1.1, new: accepted" and is_ready(sam, id)
+  })
+}
+
+test "moving clauses out of sequence undoes no decision, in that draft or the next" {
+  play(() => {
+    Office { lena, sam } = open_office()
+    (a, audit, b) = ("1.1 {pay_in_30}", "1.2 The Customer may audit us.", "1.3 {english_law}")
+    id = paste_as_written(sam, [a, audit, b])
+    accept_all(lena, id)
+    revise_as_written(sam, id, [a, b, audit])
+    expect is_ready(sam, id)
+
+    settle(lena, id, "Clause 1.2", :refuse)
+    revise_as_written(sam, id, [b, audit, a])
+    expect standings(sam, id)[1] == "Clause 1.2, new: refused"
+    revise_as_written(sam, id, [b, a])
+    sam.send(Server.closing.sign(id, 4))
+  })
+}
+
+test "an accepted omission survives a move out of sequence, and renumbering" {
+  play(() => {
+    Office { lena, sam } = open_office()
+    id = paste_as_written(sam, ["1 {pay_in_30}", "2 {publicity}"])
+    accept_all(lena, id)
+    revise_as_written(sam, id, ["2 {publicity}", "1 {pay_in_30}"])
+    expect is_ready(sam, id)
+    revise_as_written(sam, id, ["1.01 {publicity}", "1.02 {pay_in_30}"])
+    expect is_ready(sam, id)
   })
 }

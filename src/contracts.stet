@@ -2,6 +2,7 @@
 import calls { Edit }
 import server/backend { Tx, User }
 import server/private_rows { Private }
+import ../share/clauses
 import ./access
 import ./account
 import ./pairing { Index }
@@ -74,7 +75,8 @@ export mutation add(
   id = tx.new_id()
   pasted = Stamp { user_id: user.id, at: tx.now }
   db.contracts.insert(id, Private(user.id, Contract { customer, title }))
-  db.drafts.insert((id, 1), Private(user.id, Draft { text, note, pasted }))
+  draft = Draft { text, note, pasted, clauses: clauses.split(text) }
+  db.drafts.insert((id, 1), Private(user.id, draft))
   id
 }
 

@@ -2,6 +2,7 @@
 import calls { Seen }
 import server/backend { Tx, User }
 import server/private_rows { Private }
+import ../share/clauses
 import ./access
 import ./records { Draft, DraftText, Note, Stamp }
 import ./state { State }
@@ -26,6 +27,7 @@ export mutation add(
     fail calls.invalid("This is the same as draft {matter.draft_number}.", field: "text")
   }
 
-  draft = Draft { text, note, pasted: Stamp { user_id: user.id, at: tx.now } }
+  pasted = Stamp { user_id: user.id, at: tx.now }
+  draft = Draft { text, note, pasted, clauses: clauses.split_revision(text, matter.reading) }
   db.drafts.insert((id, matter.draft_number + 1), Private(matter.owner_id, draft))
 }

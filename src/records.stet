@@ -1,6 +1,6 @@
 // What's saved about each contract.
 import calls
-import ../share/clauses
+import ../share/clauses { Clause, Reading }
 import ./entries { Standard }
 import ./verdicts { Decision, Facts }
 
@@ -21,7 +21,24 @@ pub type Stage = open | signed(Stamp) | dropped(Stamp)
 pub data Contract { customer: Name, title: Name, stage: Stage = :open }
 
 // `text` is just as it was pasted, and `note` is for the lawyers.
-pub data Draft { text: DraftText, note: Note, pasted: Stamp }
+pub data Draft {
+  text: DraftText,
+  note: Note,
+  pasted: Stamp,
+
+  // These depend on every earlier draft, so they're saved. Early releases' drafts have none.
+  clauses: List<Clause>? = none,
+}
+
+// Reads a contract's drafts in turn, beginning with its first, and returns the last one's reading.
+pub fn read_in_turn(drafts: [Draft]) -> Reading {
+  var reading = Reading {}
+  for draft in drafts {
+    reading = Reading { text: draft.text, clauses: clauses.split_revision(draft.text, reading) }
+  }
+
+  reading
+}
 
 // A decision, and how it came to be made. `point_name` is what its point was called in that draft.
 pub data Ruling { decision: Decision, point_name: Text, draft_number: Int, note: Note, made: Stamp }
@@ -33,6 +50,7 @@ pub data Matter {
   contract: Contract,
   draft_number: Int,
   draft: Draft,
+  reading: Reading,
   rulings: List<Ruling>,
 }
 
@@ -40,7 +58,7 @@ pub fn Matter.facts(self, book: [Standard]) -> Facts {
   from book
 
   Facts {
-    clauses: clauses.split(@draft.text).map(clause => clause.words),
+    clauses: @reading.clauses.map(clause => clause.words),
     book,
     decisions: @rulings.map(ruling => ruling.decision),
   }

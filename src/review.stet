@@ -49,7 +49,7 @@ pub data Point {
 
 pub fn points(db: State, matter: Matter, facts: Facts, index: Index) -> List<Point> {
   var found = List<Point>()
-  for at, clause in clauses.split(matter.draft.text) {
+  for at, clause in matter.reading.clauses {
     found.push(clause_point(facts, clause, at + 1, index.closest(clause.words)))
   }
 

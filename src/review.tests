@@ -113,6 +113,7 @@ test "the points show a blocker exactly when signing would be refused" (
     contract: records.Contract { customer: "Acme", title: "Order" },
     draft_number: 1,
     draft: records.Draft { text, note: "", pasted: stamp },
+    reading: clauses.Reading { text, clauses: clauses.split(text) },
     rulings: [],
   }
 

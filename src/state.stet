@@ -6,6 +6,7 @@ import server/members
 import server/private_rows { Private, Reader }
 import server/saved_state
 import server/store
+import ../share/clauses { Reading }
 import ./entries { Entry, Standard }
 import ./records { Contract, Draft, Matter, Ruling }
 import ./roles { Role }
@@ -45,14 +46,23 @@ fn standards_of(rows: [(Text, SavedEntry)]) -> List<Standard> {
 // Returns none if there's no such contract, or if it isn't the reader's.
 pub fn State.matter(self, id: Str, reader: Reader) -> Matter? {
   draft_number = @drafts.count_under(id)
+  row = try @drafts.get((id, draft_number))
+  draft = try row.read(reader)
   Matter {
     id,
     owner_id: reader.owner,
     contract: try (try @contracts.get(id)).read(reader),
     draft_number,
-    draft: try (try @drafts.get((id, draft_number))).read(reader),
+    draft,
+    reading: @reading(id, draft_number, draft, reader),
     rulings: numbered_rows(@rulings, id, reader),
   }
+}
+
+// How `draft`, which has this number in this contract, is read.
+pub fn State.reading(self, id: Str, number: Int, draft: Draft, reader: Reader) -> Reading {
+  if draft.clauses is some(saved) { return Reading { text: draft.text, clauses: saved } }
+  records.read_in_turn(numbered_rows(@drafts, id, reader)[..number])
 }
 
 pub fn State.may_sign(self, matter: Matter) -> Bool { matter.facts(@standards()).may_sign() }
