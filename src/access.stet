@@ -3,6 +3,7 @@
 import calls
 import server/backend { User }
 import server/private_rows { Reader }
+import ../share/clauses { Reading }
 import ./entries { Standard }
 import ./records { Draft, Matter }
 import ./roles { Role }
@@ -49,6 +50,11 @@ pub fn draft(db: State, user: User, id: Str, number: Int) -> Draft {
   reader = contract_reader(db, user, id) else fail no_such_contract()
   row = db.drafts.get((id, number)) else fail calls.not_found("There's no such draft.")
   row.read(reader) else fail no_such_contract()
+}
+
+pub fn reading(db: State, user: User, id: Str, number: Int) -> Reading {
+  reader = contract_reader(db, user, id) else fail no_such_contract()
+  db.reading(id, number, draft(db, user, id, number), reader)
 }
 
 // The book that a contract is judged by, which is today's until it's signed.

@@ -146,3 +146,20 @@ test "an accepted omission survives a move out of sequence, and renumbering" {
     expect is_ready(sam, id)
   })
 }
+
+test "the preview and the changes read a revised draft as its review does" with test_tabs {
+  play(() => {
+    sam = open_office().sam
+    (a, b) = ("1.1 {pay_in_30}", "1.2 {english_law}")
+    id = paste_as_written(sam, [a, b, "(5) Users are included."])
+    tab = sam.open_tab("/contracts/{id}/revise")
+    tab.type("The customer's wording", "{b}\n\n{a}\n\n(500) Users are included.")
+    expect tab.texts(css(".preview strong")) == ["1.2", "1.1", ""]
+    tab.click("Check it")
+    tab.click("Changes")
+
+    // The clause that moved is struck out where it was, and its number isn't among its words.
+    expect tab.texts(css("del")) == [english_law, "5"]
+    expect tab.texts(css("ins")) == ["500"]
+  })
+}

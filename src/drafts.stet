@@ -2,13 +2,17 @@
 import calls { Seen }
 import server/backend { Tx, User }
 import server/private_rows { Private }
-import ../share/clauses
+import ../share/clauses { Reading }
 import ./access
 import ./records { Draft, DraftText, Note, Stamp }
 import ./state { State }
 
 export query text_of(user: User, db: State, id: Text, number: Int) -> Text {
   access.draft(db, user, id, number).text
+}
+
+export query reading_of(user: User, db: State, id: Text, number: Int) -> Reading {
+  access.reading(db, user, id, number)
 }
 
 // `seen` is the number of the draft that this one is meant to replace.

@@ -3,7 +3,7 @@ import locale
 import extra/diff_view
 import extra/prose_diff { Paragraph, Span }
 import widgets/dialog
-import ../../share/clauses
+import ../../share/clauses { Reading }
 import ../../src/drafts
 import ../../src/history { PastDecision, Round }
 import ./wording { Wording, spelled_out }
@@ -11,8 +11,8 @@ import ./wording { Wording, spelled_out }
 // Compares the latest draft with an earlier one.
 pub view Changes(id: Text, latest: Int) {
   var earlier = max(1, latest - 1)
-  live before = Server.drafts.text_of(id, @earlier)
-  live after = Server.drafts.text_of(id, latest)
+  live before = Server.drafts.reading_of(id, @earlier)
+  live after = Server.drafts.reading_of(id, latest)
 
   <label class="since">
     "Changes since"
@@ -20,17 +20,17 @@ pub view Changes(id: Text, latest: Int) {
       for number in 1..latest { <option value={number}>"Draft {number}"</option> }
     </select>
   </label>
-  if @before is some(old_text) and @after is some(new_text) {
+  if @before is some(old_draft) and @after is some(new_draft) {
     <diff_view.Prose
       class="wording card"
-      before={paragraphs(old_text)}
-      after={paragraphs(new_text)}
+      before={paragraphs(old_draft)}
+      after={paragraphs(new_draft)}
     />
   }
 }
 
-fn paragraphs(text: Str) -> List<Paragraph> {
-  clauses.split(text).map(clause => Paragraph {
+fn paragraphs(draft: Reading) -> List<Paragraph> {
+  draft.clauses.map(clause => Paragraph {
     spans: [Span { text: spelled_out(clause.words) }],
     label: clause.label,
   })

@@ -1,7 +1,7 @@
 // Where a contract is pasted in.
 import calls
 import router
-import ../../share/clauses
+import ../../share/clauses { Reading }
 import ../../src/contracts
 import ../../src/drafts
 import ./layout { Field, Shell }
@@ -25,7 +25,7 @@ view NewContractScreen() at "/new" in Shell {
       <Field label="Customer" name="customer" required autocomplete="off" autofocus/>
       <Field label="Contract title" name="title" placeholder="Master services agreement" required/>
     </div>
-    <DraftFields text={edit @text}/>
+    <DraftFields text={edit @text} before={Reading {}}/>
     <footer>
       <button type="button" on.click={router.push("/")}>"Cancel"</button>
       <button class="primary">"Check it"</button>
@@ -37,6 +37,7 @@ view ReviseScreen(id: Text) at "/contracts/{id}/revise" in Shell {
   live contract = await Server.contracts.get(id)
   live latest = @contract.draft_number
   live replacing = calls.deciding_on(@latest)
+  live before = Server.drafts.reading_of(id, @latest)
   var text = ""
 
   <title>"Revise the contract with {@contract.heading.customer}"</title>
@@ -61,7 +62,7 @@ view ReviseScreen(id: Text) at "/contracts/{id}/revise" in Shell {
       router.push("/contracts/{id}")
     }
   >
-    <DraftFields text={edit @text}/>
+    <DraftFields text={edit @text} before={@before else Reading {}}/>
     <footer>
       <button type="button" on.click={router.push("/contracts/{id}")}>"Cancel"</button>
       <button class="primary">"Check it"</button>
@@ -69,7 +70,7 @@ view ReviseScreen(id: Text) at "/contracts/{id}/revise" in Shell {
   </form>
 }
 
-view DraftFields(edit text: Text) {
+view DraftFields(edit text: Text, before: Reading) {
   <div class="paste">
     <div>
       <label>
@@ -83,7 +84,7 @@ view DraftFields(edit text: Text) {
         ></textarea>
       </label>
     </div>
-    <SplitPreview text={@text}/>
+    <SplitPreview text={@text} before={before}/>
   </div>
   <div>
     <label>
@@ -97,8 +98,8 @@ view DraftFields(edit text: Text) {
 }
 
 // Text that's copied from a PDF often loses its blank lines, which is best found before it's sent.
-view SplitPreview(text: Str) {
-  live found = clauses.split(text)
+view SplitPreview(text: Str, before: Reading) {
+  live found = clauses.split_revision(text, before)
 
   <div class="preview">
     <p class="caption" role="status">{@found.size.with_noun("clause", "clauses")}</p>
