@@ -44,7 +44,7 @@ Nobody joins without an invitation, and someone who isn't signed in sees nothing
 
 ### The book
 - An entry has a preferred wording and up to 30 alternatives, all equally approved. Each is one clause of up to 10,000 characters.
-- A wording has no neighbors, so an open number at its start is wording.
+- A wording has no neighbors, so an open number at its start is wording. The form says so before it's saved, and says to remove the number if it's only a clause number.
 - No two entries share a title or a wording.
 
 ### Decisions

@@ -45,6 +45,12 @@ pub fn count(contract: Str) -> Size {
 // so an open number at its start is wording.
 pub fn words_of(text: Str) -> Text { split(text).map(clause => clause.words).join(" ") }
 
+// The open number that such a text starts with, as it's written.
+pub fn number_in_wording(text: Str) -> Text? {
+  number = try numbering.opening_number(unicode.words(text))
+  if numbering.is_wording([some(number)], 0) { number.written } else { none }
+}
+
 // Word processors and PDF readers each end their lines in their own way.
 fn lines_of(text: Str) -> List<Text> {
   unified = text.replace("\r\n", "\n")

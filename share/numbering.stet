@@ -12,20 +12,21 @@ pub data Number { written: Text, parts: List<Size>, form: Form }
 // and years give none.
 pub fn opening_number(words: [Str]) -> Number? {
   is_named = names_a_clause(try words.first())
-  written = try words.get(if is_named { 1 } else { 0 })
-  (digits, form) = if written.strip_suffix(")") is some(opened) {
+  at = if is_named { 1 } else { 0 }
+  word = try words.get(at)
+  (digits, form) = if word.strip_suffix(")") is some(opened) {
     if opened.strip_prefix("(") is some(mark) {
       (mark, Form.bracketed)
     } else {
       (opened, Form.closed)
     }
-  } else if is_named and written.strip_suffix(":") is some(mark) {
+  } else if is_named and word.strip_suffix(":") is some(mark) {
     (mark, Form.closed)
   } else {
-    (written, if written.ends_with(".") { Form.closed } else { Form.open })
+    (word, if word.ends_with(".") { Form.closed } else { Form.open })
   }
 
-  Number { written, parts: try levels(digits), form }
+  Number { written: words[..at + 1].join(" "), parts: try levels(digits), form }
 }
 
 // Whether the clause at `at` starts with a number that's part of its wording. `numbers` has each

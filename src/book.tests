@@ -47,6 +47,30 @@ test "a lawyer adds an entry, edits it and removes it" with test_tabs {
   })
 }
 
+test "the form says when a wording's opening number will count as wording" with test_tabs {
+  play(() => {
+    tab = open_office().lena.open_tab("/book")
+    advice = "will count as wording. Remove it if it's only a clause number."
+    tab.click("New entry")
+    tab.type("Title", "Fee")
+    for label in ["4.", "4.2.", "4)", "Section 4:", "(a)", ""] {
+      tab.type("Preferred wording", "{label} The fee is due.")
+      expect tab.count(css("dialog .warning")) == 0
+    }
+
+    for number in ["(4)", "Section 4", "4.2"] {
+      tab.type("Preferred wording", "{number} The fee is due.")
+      expect tab.texts(css("dialog .warning")) == ["{number} {advice}"]
+    }
+
+    tab.click("Save")
+    tab.click("Edit Fee")
+    tab.click("Add an alternative")
+    tab.type("Alternative 1", "30 days are allowed.")
+    expect tab.texts(css("dialog .warning")) == ["4.2 {advice}", "30 {advice}"]
+  })
+}
+
 test "a salesperson can't change the book, with the page or without it" with test_tabs {
   play(() => {
     sam = open_office().sam

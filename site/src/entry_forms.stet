@@ -2,6 +2,7 @@
 import editing { Draft }
 import icons { Icon }
 import widgets/dialog
+import ../../share/clauses
 import ../../src/book { ListedEntry }
 import ../../src/entries { Entry }
 import ./layout { Field }
@@ -71,6 +72,7 @@ view EntryFields(edit entry: Draft<Entry>, on.cancel) {
       "Preferred wording"
       <textarea class="wording" value={edit @entry.preferred} required></textarea>
     </label>
+    <NumberWarning wording={@entry.preferred.text()}/>
   </div>
   for i, alternative in @entry.alternatives {
     <div>
@@ -78,6 +80,7 @@ view EntryFields(edit entry: Draft<Entry>, on.cancel) {
         "Alternative {i + 1}"
         <textarea class="wording" value={edit @entry.alternatives[i].text} required></textarea>
       </label>
+      <NumberWarning wording={alternative.text.text()}/>
       <button type="button" class="link small" on.click={_ = @entry.alternatives.remove(i)}>
         "Remove alternative {i + 1}"
       </button>
@@ -101,4 +104,12 @@ view EntryFields(edit entry: Draft<Entry>, on.cancel) {
     <button type="button" on.click={on.cancel()}>"Cancel"</button>
     <button class="primary">"Save"</button>
   </footer>
+}
+
+view NumberWarning(wording: Str) {
+  number = clauses.number_in_wording(wording) else return
+
+  <p class="alert warning" role="status">
+    "{number} will count as wording. Remove it if it's only a clause number."
+  </p>
 }
