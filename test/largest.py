@@ -64,7 +64,13 @@ def check():
     assert [row["waiting"] for row in timed("overview/list")] == [30] * 100
 
     largest = numbered([clause(40) for _ in range(1000)]).ljust(300_000, "x")
-    assert len(timed("contracts/get", id=paste(largest))["points"]) == 1000 + 20
+    largest_id = paste(largest)
+    assert len(timed("contracts/get", id=largest_id)["points"]) == 1000 + 20
+
+    # Upside down, no number is in sequence, so each clause has to keep its earlier reading.
+    timed("drafts/add", id=largest_id, seen=1, text="\n\n".join(largest.split("\n\n")[::-1]), note="")
+    first, second = (timed("drafts/reading_of", id=largest_id, number=n)["clauses"] for n in (1, 2))
+    assert second == first[::-1] and all(it["label"] for it in second)
     assert len(timed("queue/list")) == 101
     assert is_refused(largest + "x") and is_refused(numbered(["Short."] * 1001))
 
