@@ -36,9 +36,16 @@ pub fn split_revision(contract: Str, before: Reading) -> List<Clause> {
   clauses
 }
 
-pub fn count(contract: Str) -> Size {
-  lines = lines_of(contract)
-  paragraphs_of(lines).size
+// How many clauses `split` finds. Saved types use this, so it looks at nothing but blank lines.
+pub fn count(contract: Str) -> Int {
+  var found = 0, is_after_blank = true
+  for line in lines_of(contract) {
+    is_blank = unicode.trim(line).is_empty()
+    if is_after_blank and not is_blank { found += 1 }
+    is_after_blank = is_blank
+  }
+
+  found
 }
 
 // The words of a text that's a single clause, such as a wording in the book. It has no neighbors,
