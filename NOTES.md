@@ -1,5 +1,8 @@
 # Notes
 
+## Open questions for the owner
+- **Is a paragraph that's only a number, such as the heading "Article 4", numbering?** That would leave a lawyer no words to decide on, so we take it as wording. The cost is that renumbering such a heading changes the draft's words, so it's asked again, along with any accepted omission.
+
 ## Rules that must always hold
 
 ### Who may see and do what

@@ -5,7 +5,14 @@ Clausebook compares a customer's contract with the company's approved clauses, a
 - **Lawyers** keep a book of approved wordings, and mark some entries as mandatory. Their queue has each unfamiliar clause beside the closest entry, with the differing words marked, and each omission. They accept or refuse it, and can add what they've accepted to the book.
 - **Salespeople** paste in a contract, and see what blocks signing as the lawyers decide. They can draft a reply to the customer, paste in revised drafts, compare those, and mark a clear contract as signed.
 
-NOTES.md has the rules, and some questions for the owner.
+NOTES.md has the rules, and a question for the owner.
+
+## Clause numbers, and their limits
+Numbering is ignored when clauses are compared. A closed label such as "4." or "Section 4:" is always numbering. An open number such as 4, 4.2 or (4) is numbering only if it's in sequence with the nearest numbered clause above or below. So:
+- **An amount that happens to fall in sequence is taken for a clause number.** Below clause 2, "3 Users are included." is read as "Users are included."
+- **A clause number out of sequence goes to a lawyer,** as 4.2 and 9.7 do in a contract that has only those two. A paragraph that a revision leaves unchanged is read as before, so correcting its neighbor doesn't clear it. Writing "4.2." does.
+
+A wording in the book has no neighbors, so an open number at its start is wording.
 
 ## Starting it
 
@@ -19,6 +26,8 @@ That needs Node 22.15 or later. Sign in at http://127.0.0.1:8081, open the claus
 - Any other clause passes exactly when the last decision on those very words accepted them, wherever it is in the draft.
 - A draft may be signed exactly when it has clauses, they all pass, and each mandatory entry is there word for word, has been replaced by a lawyer, or has had its omission accepted.
 
+Given the number that each clause starts with, an open one counts as wording exactly when it's in sequence with neither its nearest neighbor of the same kind above nor the one below (share/numbering.stet). Which number may follow which is only tested.
+
 It also shows that no mutation can break these, which are checked on every save as well (src/state.stet):
 - A contract is only marked as signed if its latest draft may be signed. After that it doesn't change, and gets no drafts or decisions.
 - Only a lawyer changes the book or decides, and each decision is in their own name.
@@ -29,7 +38,8 @@ A query or a mutation can only look inside a contract for its owner or a lawyer 
 
 ## What's only tested
 `stet test --thorough --scripts` covers the rest:
-- Splitting a contract, and telling numbering and spacing from wording. The proofs above rely on this.
+- Splitting a contract, finding its numbers, taking out numbering and spacing, and saving those clauses with the draft. The proofs above rely on this.
+- Reading an unchanged paragraph as it was in the draft before.
 - Telling that a draft's clauses have only moved, so that an accepted omission still holds.
 - Fetching a contract's latest draft, its decisions and the book for a review, and keeping a signed one's book.
 - That a decision is saved for the words and the draft that were on the lawyer's screen.
@@ -37,7 +47,9 @@ A query or a mutation can only look inside a contract for its owner or a lawyer 
 - Screens that are out of date, people acting at once, lost replies, crashes and the largest draft.
 
 ## The code
-Start at src/verdicts.stet. share/clauses.stet splits a contract for it, and src/review.stet lays out its answers for the screens in site/src/. Reviews aren't saved, but are worked out for each request. Listing 100 open contracts of 70 clauses each took 0.14 seconds.
+Start at src/verdicts.stet. share/clauses.stet splits a contract for it, and src/review.stet lays out its answers for the screens in site/src/. A draft's clauses are saved with it, and its review is worked out for each request. Listing 100 open contracts, each with five drafts of 70 clauses, took 0.07 seconds.
+
+Drafts from before clauses were saved are read in turn by today's rules on each request, which made that list take 0.35 seconds. A signed one stays signed, even if its review now shows a point that needs a lawyer.
 
 The page uses Stet's look, data tables, diff view, dialogs, tabs, menus, toasts and icons. It leaves out these parts:
 - uploads, since a contract is pasted, and nothing here reads Word files or PDFs.
