@@ -23,7 +23,9 @@ pub type Standing = standard | accepted | waiting | refused
 pub data Facts { clauses: List<Text>, book: [Standard], decisions: List<Decision> }
 
 // Two drafts have the same fingerprint if they have the same clauses, in any order.
-pub fn Facts.fingerprint(self) -> Text { codec.hex(sha256.sha256(@clauses.sorted().join("\n"))) }
+pub fn Facts.fingerprint(self) -> Text { codec.hex(sha256.sha256(listing(@clauses))) }
+
+fn listing(clauses: [Text]) -> Text { clauses.sorted().join("\n") }
 
 // Returns the position of the decision that stands, which is the last one on its subject.
 pub fn Facts.find_latest(self, subject: Subject) -> Size? {
@@ -76,6 +78,7 @@ pub fn Facts.replaces(self, words: Text, entry: Standard) -> Bool {
 pub fn Facts.omission_standing(self, entry: Standard) -> Standing {
   claim result is not :standard
   claim (result is :accepted) == is_waived(self, entry)
+  claim (result is :refused) == has_verdict(self, :omission(entry.requirement()), :refused)
 
   decision = @latest(:omission(entry.requirement())) else return :waiting
   if decision.verdict is :refused { return :refused }
@@ -119,7 +122,56 @@ pub proof fn survives_a_move(facts: Facts, revised: List<Text>, words: Text) {
   claim Facts { ..facts, clauses: revised }.clause_standing(words) == facts.clause_standing(words)
 }
 
+// A refused omission stays refused in any revision, and blocks each one that lacks the clause.
+pub proof fn refused_omission_lasts(facts: Facts, revised: List<Text>, entry: Standard) {
+  require facts.omission_standing(entry) is :refused
+
+  spec later = Facts { ..facts, clauses: revised }
+  claim later.omission_standing(entry) is :refused
+  claim if facts.book.has(entry) and later.is_missing(entry) { not later.may_sign() }
+}
+
+// Putting the clauses in another order changes neither the fingerprint nor what blocks signing.
+pub proof fn order_is_ignored(facts: Facts, moved: List<Text>, entry: Standard) {
+  require is_permutation(moved, facts.clauses)
+
+  spec later = Facts { ..facts, clauses: moved }
+  claim later.fingerprint() == facts.fingerprint()
+  claim later.is_missing(entry) == facts.is_missing(entry)
+  claim later.omission_standing(entry) == facts.omission_standing(entry)
+  claim later.may_sign() == facts.may_sign()
+}
+
+// Two drafts with one fingerprint have the same clauses, each as often, unless SHA-256 collides.
+pub proof fn fingerprint_tells_drafts_apart(one: Facts, other: Facts) {
+  require are_lines(one.clauses), are_lines(other.clauses)
+  require one.fingerprint() == other.fingerprint()
+  claim is_permutation(one.clauses, other.clauses)
+    or is_collision(listing(one.clauses), listing(other.clauses))
+
+  lines_read_back(one.clauses.sorted())
+  lines_read_back(other.clauses.sorted())
+}
+
+proof fn lines_read_back(lines: [Text]) {
+  require are_lines(lines)
+  claim lines.join("\n").parts('\n') == lines
+
+  if lines.size > 1 {
+    lines_read_back(lines[..lines.size - 1])
+    parts_join(lines[..lines.size - 1].join("\n"), '\n', lines[lines.size - 1])
+  }
+}
+
 // ## What the claims mean
+
+spec fn are_lines(clauses: [Text]) -> Bool {
+  clauses.size > 0 and (every words in clauses { not words.bytes.has('\n') })
+}
+
+spec fn is_collision(one: Str, other: Str) -> Bool {
+  one != other and sha256.sha256(one) == sha256.sha256(other)
+}
 
 spec fn is_last_on(decisions: [Decision], at: Int, subject: Subject) -> Bool {
   0 <= at < decisions.size

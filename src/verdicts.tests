@@ -48,8 +48,15 @@ test "an accepted clause only replaces a mandatory one if the lawyer said so" {
 test "an accepted omission survives a new order, but not new words" {
   decisions: List<Decision> = [on_omission(:accepted, ["A.", "B."])]
   expect facts(["B.", "A."], decisions: decisions).omission_standing(payment) is :accepted
-  revised: List<Text> = each(["A."], ["A.", "C."], ["A.", "B.", "C."], ["A. B."])
+  revised: List<Text> =
+    each(["A."], ["A.", "C."], ["A.", "B.", "C."], ["A. B."], ["A.", "B.", "B."])
   expect facts(revised, decisions: decisions).omission_standing(payment) is :waiting
+}
+
+// Saved decisions hold fingerprints, so a new formula would undo every accepted omission.
+test "a fingerprint is the one that earlier releases saved" {
+  expect facts(["B.", "A."]).fingerprint()
+    == "5388612c1cb755ff662e3b0ca315a31297d204245a7a64fa4e606449140f2e55"
 }
 
 test "a refused omission stays refused in a revised draft" {
