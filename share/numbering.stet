@@ -11,6 +11,19 @@ pub data Number { written: Text, parts: List<Size>, form: Form }
 // The number that a clause starts with, after any word such as "Section". Letters, Roman numerals
 // and years give none.
 pub fn opening_number(words: [Str]) -> Number? {
+  // No open number is overlooked or taken for a closed one, which would skip the test of sequence.
+  claim if opening_word(words) is some(first) and is_numeral(first) {
+    result is some(number)
+      and number.parts == parts_of(first)
+      and number.form == (if first.ends_with(".") { Form.closed } else { Form.open })
+  }
+
+  claim if opening_word(words) is some(first)
+      and in_brackets(first) is some(inner)
+      and is_numeral(inner) {
+    result is some(number) and number.parts == parts_of(inner) and number.form is :bracketed
+  }
+
   is_named = names_a_clause(try words.first())
   at = if is_named { 1 } else { 0 }
   word = try words.get(at)
@@ -55,18 +68,12 @@ fn is_same_kind(other: Number?, number: Number) -> Bool {
   other is some(it) and (it.form is :bracketed) == (number.form is :bracketed)
 }
 
-// Two numbers of one kind, with no other of that kind between them, and the lower one comes next.
-spec fn are_in_sequence(numbers: [Number?], above: Int, below: Int) -> Bool {
-  numbers.get(above) is some(some(earlier))
-    and numbers.get(below) is some(some(later))
-    and is_same_kind(numbers[above], later)
-    and (every between in above + 1..below { not is_same_kind(numbers[between], later) })
-    and follows(earlier.parts, later.parts)
-}
-
-// The next number raises one part by one and drops those after it, or adds parts of 0 or 1, or does
-// both. So 4.3, 4.2.1, 5, 5.0 and 5.1 can each follow 4.2.
 fn follows(earlier: [Size], later: [Size]) -> Bool {
+  claim result == is_next(earlier, later)
+
+  // A number that repeats or goes back is never in sequence.
+  claim if result { earlier < later }
+
   for at, part in later {
     if at == earlier.size { return later[at..].all(added => added <= 1) }
     if part != earlier[at] {
@@ -82,6 +89,8 @@ fn follows(earlier: [Size], later: [Size]) -> Bool {
 pub fn label_size(words: [Str]) -> Size {
   // A label is short, and is never the whole clause.
   claim result <= 2 and (result == 0 or result < words.size)
+  claim looks_like_a_label(words[..result])
+  claim if words.size > 1 and is_numeral(words[0]) { result > 0 }
 
   match words {
     [first, second, third, ..] if is_two_word_label(first, second, third) => 2
@@ -93,6 +102,10 @@ pub fn label_size(words: [Str]) -> Size {
 // Whether a later line that begins with `word` and `next` carries on the numbering from `previous`,
 // as 4.1 does from 4, and 4.2 does from 4.1 or 4.1.3.
 pub fn continues(previous: Str, word: Str, next: Str) -> Bool {
+  claim if result {
+    is_under(previous, word) and is_next(parts_of(previous), parts_of(word))
+  }
+
   earlier = levels(previous) else return false
   later = levels(word) else return false
   depth = later.size - 1
@@ -119,6 +132,8 @@ fn is_two_word_label(first: Str, second: Str, next: Str) -> Bool {
 }
 
 fn is_label(word: Str, next: Str) -> Bool {
+  claim if result { is_marker(word) }
+
   if word.strip_suffix(")") is some(opened) {
     mark = opened.strip_prefix("(") else opened
     is_letter(mark) or levels(mark) is not none or (is_roman(mark) and not is_unit(next))
@@ -132,6 +147,9 @@ fn is_label(word: Str, next: Str) -> Bool {
 
 // Reads "4.2", "4.02" or "4.2." as [4, 2]. A year, or an amount such as "1.000", gives none.
 fn levels(word: Str) -> List<Size>? {
+  claim (result is not none) == is_numeral(word)
+  claim if result is some(parts) { parts == parts_of(word) }
+
   var found = List<Size>()
   for digits in (word.strip_suffix(".") else word).split('.') {
     if digits.size > (if found.is_empty() { 3 } else { 2 }) { return none }
@@ -148,6 +166,8 @@ const roman_ones: List<Text> = ["", "i", "ii", "iii", "iv", "v", "vi", "vii", "v
 
 // Knows the numerals from i to xxxix.
 fn is_roman(mark: Str) -> Bool {
+  claim if result { is_mark(mark) }
+
   lower = mark.lower_ascii()
   (tens, ones) = unicode.split_prefix_where(lower, c => c == 'x')
   not mark.is_empty() and tens.size <= 3 and roman_ones.any(it => it == ones)
@@ -183,3 +203,75 @@ fn is_unit(word: Str) -> Bool {
 }
 
 fn is_among(word: Str, known: Str) -> Bool { known.words().any(it => it == word) }
+
+// ## What the claims mean
+
+// Two numbers of one kind, with no other of that kind between them, and the lower one comes next.
+spec fn are_in_sequence(numbers: [Number?], above: Int, below: Int) -> Bool {
+  numbers.get(above) is some(some(earlier))
+    and numbers.get(below) is some(some(later))
+    and is_same_kind(numbers[above], later)
+    and (every between in above + 1..below { not is_same_kind(numbers[between], later) })
+    and is_next(earlier.parts, later.parts)
+}
+
+// The next number raises one part by one and drops those after it, or adds parts of 0 or 1, or does
+// both. So 4.3, 4.2.1, 5, 5.0 and 5.1 can each follow 4.2.
+spec fn is_next(earlier: [Int], later: [Int]) -> Bool {
+  (earlier.size < later.size and earlier.is_prefix_of(later) and are_added(later[earlier.size..]))
+    or (any raised in 0..min(earlier.size, later.size) {
+      later[..raised] == earlier[..raised]
+        and later[raised] == earlier[raised] + 1
+        and are_added(later[raised + 1..])
+    })
+}
+
+spec fn are_added(parts: [Int]) -> Bool {
+  every part in parts { part == 0 or part == 1 }
+}
+
+// Digits and stops alone, with up to three digits in the first part and two in each other.
+spec fn is_numeral(word: [u8]) -> Bool {
+  every at, digits in groups_of(word) {
+    1 <= digits.size <= (if at == 0 { 3 } else { 2 }) and (every c in digits { c is '0'..='9' })
+  }
+}
+
+spec fn groups_of(word: [u8]) -> [[u8]] { (word.strip_suffix(".") else word).parts('.') }
+spec fn parts_of(word: [u8]) -> [Int] { groups_of(word).map(digits => value_of_digits(digits, 10)) }
+
+spec fn in_brackets(word: [u8]) -> [u8]? { (try word.strip_suffix(")")).strip_prefix("(") }
+
+spec fn opening_word(words: [Str]) -> Str? {
+  words.get(if names_a_clause(try words.first()) { 1 } else { 0 })
+}
+
+// A numeral, or else a number, a letter or a Roman numeral that's closed, as in "(a)" or "IV:".
+spec fn is_marker(word: [u8]) -> Bool {
+  is_numeral(word)
+    or (in_brackets(word) is some(mark) and is_mark(mark))
+    or (word.last() is some(')' | '.' | ':') and is_mark(word[..word.size - 1]))
+}
+
+spec fn is_mark(mark: [u8]) -> Bool {
+  is_numeral(mark)
+    or (mark.size == 1 and mark[0] is 'a'..='z' | 'A'..='Z')
+    or (mark.size > 0 and (every c in mark { c is 'i' | 'v' | 'x' | 'I' | 'V' | 'X' }))
+}
+
+pub spec fn looks_like_a_label(words: [Str]) -> Bool {
+  match words {
+    [] => true
+    [marker] => is_marker(marker)
+    [first, marker] => (names_a_clause(first) or is_numeral(first)) and is_marker(marker)
+    else => false
+  }
+}
+
+// Whether `word` numbers a part of the same clause as `label` does, as 4.2 does for 4 or 4.1.
+pub spec fn is_under(label: Str, word: Str) -> Bool {
+  is_numeral(label)
+    and is_numeral(word)
+    and parts_of(word).size >= 2
+    and parts_of(word)[0] == parts_of(label)[0]
+}
