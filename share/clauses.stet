@@ -11,6 +11,8 @@ pub data Reading { text: Text = "", clauses: List<Clause> = [] }
 
 // Splits a first draft at its blank lines.
 pub fn split(contract: Str) -> List<Clause> {
+  claim are_clauses_of(result, contract)
+
   lines = lines_of(contract)
   read_clauses(paragraphs_of(lines))
 }
@@ -72,8 +74,16 @@ data Paragraph { words: List<Str> = [], line_starts: Set<Int> = Set() }
 fn paragraphs_of(lines: [Text]) -> List<Paragraph> {
   from lines
 
+  claim result.map(paragraph => paragraph.words) == runs_in(lines.map(line => unicode.words(line)))
+
   var paragraphs = List<Paragraph>(), current = Paragraph {}
-  for line in lines {
+  spec all_words = lines.map(line => unicode.words(line))
+  for at, line in lines {
+    invariant current.words.is_empty() == (at == 0 or all_words[at - 1].is_empty())
+    invariant runs_in(all_words[..at])
+      == paragraphs.map(paragraph => paragraph.words)
+        + (if current.words.is_empty() { [] } else { [current.words] })
+
     words = unicode.words(line)
     if not words.is_empty() {
       _ = current.line_starts.add(current.words.size)
@@ -94,6 +104,19 @@ fn places_by_text(paragraphs: [Paragraph]) -> Map<Text, List<Size>> {
 }
 
 fn read_clauses(paragraphs: [Paragraph]) -> List<Clause> {
+  claim result.size == paragraphs.size
+  claim every at, paragraph in paragraphs { is_reading_of(result[at], paragraph) }
+
+  // An open number that's out of sequence stays in the words, and any other label is taken off.
+  spec openings = paragraphs.map(paragraph => numbering.opening_number(paragraph.words))
+  claim every at, paragraph in paragraphs {
+    if numbering.is_wording(openings, at) {
+      result[at] == Clause { label: "", words: paragraph.words.join(" ") }
+    } else {
+      result[at].label == paragraph.words[..numbering.label_size(paragraph.words)].join(" ")
+    }
+  }
+
   numbers = paragraphs.map(paragraph => numbering.opening_number(paragraph.words))
   List.filled_by(paragraphs.size, at => {
     if numbering.is_wording(numbers, at) {
@@ -105,10 +128,17 @@ fn read_clauses(paragraphs: [Paragraph]) -> List<Clause> {
 }
 
 fn without_numbering(paragraph: Paragraph) -> Clause {
+  claim is_reading_of(result, paragraph)
+  claim result.label == paragraph.words[..numbering.label_size(paragraph.words)].join(" ")
+
   Paragraph { words, line_starts } = paragraph
   label = words[..numbering.label_size(words)]
   var kept = List<Str>(), last_number = label.last() else ""
   for at in label.size..words.size {
+    invariant is_left_of(kept, paragraph, label.size, at)
+    invariant last_number == (label.last() else "")
+      or (label.last() is some(number) and numbering.is_under(number, last_number))
+
     if line_starts.has(at)
         and not numbering.names_a_clause(kept.last() else "")
         and words.get(at + 1) is some(next)
@@ -120,4 +150,61 @@ fn without_numbering(paragraph: Paragraph) -> Clause {
   }
 
   Clause { label: label.join(" "), words: kept.join(" ") }
+}
+
+// ## What the claims mean
+
+// There's a clause for each paragraph, in order, and it has lost nothing but spacing and numbering.
+pub spec fn are_clauses_of(clauses: [Clause], contract: Str) -> Bool {
+  texts = paragraph_texts(contract)
+  clauses.size == texts.size and (every at, text in texts { is_clause_of(clauses[at], text) })
+}
+
+// Each paragraph, number included, with one space between each word and the next.
+pub spec fn paragraph_texts(contract: Str) -> [[u8]] {
+  runs_in(lines_of(contract).map(line => unicode.words(line))).map(words => words.join(" "))
+}
+
+// The words of each run of lines that aren't blank.
+spec fn runs_in(lines: [[Str]]) -> [[Str]] {
+  last = lines.last() else return []
+  runs = runs_in(lines[..lines.size - 1])
+  if last.is_empty() { return runs }
+  if lines.size > 1 and not lines[lines.size - 2].is_empty() and runs.last() is some(open) {
+    runs[..runs.size - 1] + [open + last]
+  } else {
+    runs + [last]
+  }
+}
+
+// A revision may break a paragraph's lines elsewhere and keep its reading, so any breaks will do.
+spec fn is_clause_of(clause: Clause, text: [u8]) -> Bool {
+  any paragraph: Paragraph {
+    paragraph.words.join(" ") == text and is_reading_of(clause, paragraph)
+  }
+}
+
+spec fn is_reading_of(clause: Clause, paragraph: Paragraph) -> Bool {
+  any label_size in 0..=min(2, paragraph.words.size) {
+    numbering.looks_like_a_label(paragraph.words[..label_size])
+      and clause.label == paragraph.words[..label_size].join(" ")
+      and (any kept: List<Str> {
+        clause.words == kept.join(" ")
+          and is_left_of(kept, paragraph, label_size, paragraph.words.size)
+      })
+  }
+}
+
+// `kept` is the words after the label and before `end`, in order. Any that it lacks begins a line,
+// and is a number under the label's.
+spec fn is_left_of(kept: [Str], paragraph: Paragraph, label_size: Int, end: Int) -> Bool {
+  decreases end - label_size
+
+  if end <= label_size { return kept.is_empty() }
+  word = paragraph.words.get(end - 1) else return false
+  (kept.last() == word and is_left_of(kept[..kept.size - 1], paragraph, label_size, end - 1))
+    or (paragraph.line_starts.has(end - 1)
+      and paragraph.words.get(label_size - 1) is some(number)
+      and numbering.is_under(number, word)
+      and is_left_of(kept, paragraph, label_size, end - 1))
 }

@@ -161,8 +161,9 @@ test "respacing a line never changes its words" (choices: List<(u8, u8)>) {
   expect words_of(written(choices, 4)) == words_of(written(choices, 1))
 }
 
-test "every clause of any text has words" (text: Text) {
-  expect wordings(text).all(words => not words.is_blank())
+// A fingerprint relies on this, since it puts each clause on a line.
+test "every clause of any text has words, and no line break" (text: Text) {
+  expect wordings(text).all(words => not words.is_blank() and not words.has('\n'))
 }
 
 // Saved drafts and wordings have to pass `count` each time that they're read back.
@@ -176,6 +177,31 @@ test "there's a clause for each run of lines that aren't blank" (parts: List<(Te
   }
 
   expect count(text) == runs and split(text).size == runs
+}
+
+const line_ends: Str = "\n\u{b}\u{c}\r\u{85}\u{2028}\u{2029}"
+const spaces: Str = " \t\u{a0}\u{2003}\u{202f}\u{3000}\u{feff}"
+const inks: Str = "q%é“語😀\u{0}\u{1f}\u{ad}\u{200b}\u{202e}\u{2060}"
+
+// The proofs start from a text's lines and words, so this finds them again, a character at a time.
+test "nothing but spacing is lost in finding lines and words" (picks: List<u8>) {
+  alphabet = (line_ends + spaces + inks).chars.list()
+  var text = "", expected = List<Text>(), breaks = 2, is_spaced = false
+  for pick in picks {
+    c = alphabet[pick % alphabet.size]
+    if inks.contains("{c}") {
+      if breaks >= 2 { expected.push("") }
+      expected[expected.size - 1].add(if is_spaced and breaks < 2 { " {c}" } else { "{c}" })
+      (breaks, is_spaced) = (0, false)
+    } else {
+      is_spaced = true
+      if line_ends.contains("{c}") and not (c == '\n' and text.ends_with("\r")) { breaks += 1 }
+    }
+
+    text.push_char(c)
+  }
+
+  expect wordings(text) == expected and count(text) == expected.size
 }
 
 // ## Revised drafts
