@@ -1,4 +1,6 @@
 // Splits a contract into clauses, and finds the words by which each is compared.
+part proofs/moves
+
 import unicode
 import ./numbering
 
@@ -20,22 +22,75 @@ pub fn split(contract: Str) -> List<Clause> {
 // Splits a revised draft. A paragraph that's unchanged apart from spacing is read as it was before,
 // so that moving it, or changing its neighbors, undoes no decision.
 pub fn split_revision(contract: Str, before: Reading) -> List<Clause> {
+  spec texts = paragraph_texts(contract)
+  spec earlier_texts = paragraph_texts(before.text)
+  claim result.size == texts.size
+  claim if are_clauses_of(before.clauses, before.text) { are_clauses_of(result, contract) }
+  claim every at, text in texts {
+    if earlier_texts.has(text) {
+      is_carried_over(result[at], at, texts, before.clauses, earlier_texts)
+    } else {
+      result[at] == split(contract)[at]
+    }
+  }
+
+  // If the paragraphs have only been moved or respaced, the clauses have only been moved.
+  claim if before.clauses.size == earlier_texts.size and is_permutation(texts, earlier_texts) {
+    is_permutation(result, before.clauses)
+  }
+
   (lines, earlier_lines) = (lines_of(contract), lines_of(before.text))
-  (paragraphs, earlier_places) =
-    (paragraphs_of(lines), places_by_text(paragraphs_of(earlier_lines)))
+  (paragraphs, earlier_paragraphs) = (paragraphs_of(lines), paragraphs_of(earlier_lines))
+  (found, found_earlier) = (texts_of(paragraphs), texts_of(earlier_paragraphs))
+  prove found == texts and found_earlier == earlier_texts
   var clauses = read_clauses(paragraphs)
-  for text, places in places_by_text(paragraphs) {
+  carry_over(edit clauses, found, before.clauses, found_earlier)
+  proof clauses_move_with_texts(clauses, texts, before.clauses, earlier_texts)
+  clauses
+}
+
+// `texts` has the paragraph that each clause was read from, and so does `earlier_texts`.
+fn carry_over(edit clauses: List<Clause>, texts: [Text], before: [Clause], earlier_texts: [Text]) {
+  require clauses.size == texts.size
+  claim clauses.size == texts.size
+  claim every at, text in texts {
+    if earlier_texts.has(text) {
+      is_carried_over(clauses[at], at, texts, before, earlier_texts)
+    } else {
+      clauses[at] == (old clauses)[at]
+    }
+  }
+
+  (new_places, earlier_places) = (places_by_text(texts), places_by_text(earlier_texts))
+  for text, places in new_places {
+    invariant clauses.size == texts.size
+    invariant every i, other in texts {
+      if earlier_texts.has(other) and not _rest.has(other) {
+        is_carried_over(clauses[i], i, texts, before, earlier_texts)
+      } else {
+        clauses[i] == (old clauses)[i]
+      }
+    }
+
     earlier = earlier_places.get(text) else continue
 
     // Copies of a paragraph may have been read differently. If one has come or gone, there's no
     // telling which is which, so each gets the reading that leaves out least.
-    fullest = earlier.max_by(at => before.clauses[at].words.size) else panic("a text has a place")
+    fullest = earlier.max_by(at => before[at].words.size) else panic("a text has a place")
+    spec so_far = clauses
     for nth, at in places {
-      clauses[at] = before.clauses[if places.size == earlier.size { earlier[nth] } else { fullest }]
+      invariant clauses.size == texts.size
+      invariant every i, other in texts {
+        if other == text and copies_above(texts, i) < nth {
+          is_carried_over(clauses[i], i, texts, before, earlier_texts)
+        } else {
+          clauses[i] == so_far[i]
+        }
+      }
+
+      clauses[at] = before[if places.size == earlier.size { earlier[nth] } else { fullest }]
     }
   }
-
-  clauses
 }
 
 // How many clauses `split` finds. Saved types use this, so it looks at nothing but blank lines.
@@ -97,9 +152,20 @@ fn paragraphs_of(lines: [Text]) -> List<Paragraph> {
   paragraphs
 }
 
-fn places_by_text(paragraphs: [Paragraph]) -> Map<Text, List<Size>> {
+fn texts_of(paragraphs: [Paragraph]) -> List<Text> {
+  paragraphs.map(paragraph => paragraph.words.join(" "))
+}
+
+fn places_by_text(texts: [Text]) -> Map<Text, List<Size>> {
+  claim are_places_of(result, texts, texts.size)
+
   var places = Map<Text, List<Size>>()
-  for at, paragraph in paragraphs { places.get_or_insert(paragraph.words.join(" "), []).push(at) }
+  for at, text in texts {
+    invariant are_places_of(places, texts, at)
+
+    places.get_or_insert(text, []).push(at)
+  }
+
   places
 }
 
@@ -207,4 +273,46 @@ spec fn is_left_of(kept: [Str], paragraph: Paragraph, label_size: Int, end: Int)
       and paragraph.words.get(label_size - 1) is some(number)
       and numbering.is_under(number, word)
       and is_left_of(kept, paragraph, label_size, end - 1))
+}
+
+// The paragraph at `at` is read as a copy of it was before. That's the same copy, counting down the
+// page, or if there are now more or fewer, the one whose reading left out least.
+spec fn is_carried_over(
+  clause: Clause,
+  at: Int,
+  texts: [[u8]],
+  before: [Clause],
+  earlier_texts: [[u8]],
+) -> Bool {
+  text = texts.get(at) else return false
+  any source, earlier in earlier_texts {
+    earlier == text
+      and before.get(source) == clause
+      and (if texts.count_of(text) == earlier_texts.count_of(text) {
+        copies_above(earlier_texts, source) == copies_above(texts, at)
+      } else {
+        every i, other in before {
+          earlier_texts.get(i) != text or other.words.size <= clause.words.size
+        }
+      })
+  }
+}
+
+spec fn copies_above(texts: [[u8]], at: Int) -> Int {
+  if texts.get(at) is some(text) { texts[..at].count_of(text) } else { 0 }
+}
+
+// `places` lists where each of the texts before `end` stands, in order.
+spec fn are_places_of(places: Map<Text, List<Size>>, texts: [Text], end: Int) -> Bool {
+  0 <= end <= texts.size
+    and (every at in 0..end {
+      places.get(texts[at]) is some(found) and found.get(copies_above(texts, at)) == at
+    })
+    and (every text, found in places {
+      found.size == texts[..end].count_of(text)
+        and found.size > 0
+        and (every nth, at in found {
+          at < end and texts[at] == text and copies_above(texts, at) == nth
+        })
+    })
 }
