@@ -25,7 +25,10 @@ pub fn split_revision(contract: Str, before: Reading) -> List<Clause> {
   spec texts = paragraph_texts(contract)
   spec earlier_texts = paragraph_texts(before.text)
   claim result.size == texts.size
-  claim if are_clauses_of(before.clauses, before.text) { are_clauses_of(result, contract) }
+  claim if before.clauses.is_empty() or are_clauses_of(before.clauses, before.text) {
+    are_clauses_of(result, contract)
+  }
+
   claim every at, text in texts {
     if earlier_texts.has(text) {
       is_carried_over(result[at], at, texts, before.clauses, earlier_texts)
@@ -107,7 +110,11 @@ pub fn count(contract: Str) -> Int {
 
 // The words of a text that's a single clause, such as a wording in the book. It has no neighbors,
 // so an open number at its start is wording.
-pub fn words_of(text: Str) -> Text { split(text).map(clause => clause.words).join(" ") }
+pub fn words_of(text: Str) -> Text {
+  claim if split(text) is [clause] { result == clause.words }
+
+  split(text).map(clause => clause.words).join(" ")
+}
 
 // The open number that such a text starts with, as it's written.
 pub fn number_in_wording(text: Str) -> Text? {

@@ -32,6 +32,9 @@ pub Entry is Json
 
 // The words of each approved wording, beginning with the preferred one.
 pub fn Entry.wordings(self) -> List<Text> {
+  claim result.size == 1 + @alternatives.size and result[0] == clauses.words_of(@preferred)
+  claim every at, other in @alternatives { result.get(at + 1) == clauses.words_of(other.text) }
+
   [clauses.words_of(@preferred)] + @alternatives.map(it => clauses.words_of(it.text))
 }
 
@@ -45,8 +48,16 @@ pub data Standard {
 } where not wordings.is_empty()
 
 pub fn Standard.new(id: Str, entry: Entry) -> Standard {
+  claim is_standard_for(result, id, entry)
+
   Entry { title, is_mandatory, guidance, .. } = entry
   Standard { id, title, is_mandatory, wordings: entry.wordings(), guidance }
+}
+
+pub spec fn is_standard_for(standard: Standard, id: Str, entry: Entry) -> Bool {
+  standard.id == id
+    and standard.is_mandatory == entry.is_mandatory
+    and standard.wordings == entry.wordings()
 }
 
 // A mandatory entry, with the preferred wording that a lawyer is shown when it's missing. If that

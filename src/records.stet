@@ -32,8 +32,18 @@ pub data Draft {
 
 // Reads a contract's drafts in turn, beginning with its first, and returns the last one's reading.
 pub fn read_in_turn(drafts: [Draft]) -> Reading {
+  claim if drafts.last() is some(last) {
+    result.text == last.text and clauses.are_clauses_of(result.clauses, last.text)
+  }
+
   var reading = Reading {}
-  for draft in drafts {
+  for at, draft in drafts {
+    invariant if at == 0 {
+      reading.clauses.is_empty()
+    } else {
+      reading.text == drafts[at - 1].text and clauses.are_clauses_of(reading.clauses, reading.text)
+    }
+
     reading = Reading { text: draft.text, clauses: clauses.split_revision(draft.text, reading) }
   }
 
@@ -56,6 +66,10 @@ pub data Matter {
 
 pub fn Matter.facts(self, book: [Standard]) -> Facts {
   from book
+
+  claim result.book == book
+  claim result.clauses == @reading.clauses.map(clause => clause.words)
+  claim result.decisions == @rulings.map(ruling => ruling.decision)
 
   Facts {
     clauses: @reading.clauses.map(clause => clause.words),

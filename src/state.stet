@@ -34,10 +34,16 @@ pub type State {
 
 pub State is store.Tables
 
-pub fn State.standards(self) -> List<Standard> { standards_of(@book.all().to_list()) }
+pub fn State.standards(self) -> List<Standard> {
+  claim is_whole_book(result, @book.entries())
+
+  standards_of(@book.all().to_list())
+}
 
 // This takes a list and not the table, so that a proof can tell that two calls agree.
 fn standards_of(rows: [(Text, SavedEntry)]) -> List<Standard> {
+  claim is_whole_book(result, rows)
+
   var standards = List<Standard>()
   for (id, saved) in rows { standards.push(Standard(id, saved.entry)) }
   standards
@@ -45,6 +51,19 @@ fn standards_of(rows: [(Text, SavedEntry)]) -> List<Standard> {
 
 // Returns none if there's no such contract, or if it isn't the reader's.
 pub fn State.matter(self, id: Str, reader: Reader) -> Matter? {
+  spec latest = row_of(@drafts, id, @drafts.count_under(id), reader)
+  spec contract = @contracts.row(id)?.read(reader)
+  claim (result is none) == (contract is none or latest is none)
+  claim if result is some(found) {
+    found.id == id
+      and found.owner_id == reader.owner
+      and found.contract == contract
+      and found.draft_number == @drafts.count_under(id)
+      and found.draft == latest
+      and (found.draft_number == 0 or is_reading_of(found.reading, found.draft))
+      and are_all_rows(found.rulings, @rulings, id, reader)
+  }
+
   draft_number = @drafts.count_under(id)
   row = try @drafts.get((id, draft_number))
   draft = try row.read(reader)
@@ -61,6 +80,10 @@ pub fn State.matter(self, id: Str, reader: Reader) -> Matter? {
 
 // How `draft`, which has this number in this contract, is read.
 pub fn State.reading(self, id: Str, number: Int, draft: Draft, reader: Reader) -> Reading {
+  claim if row_of(@drafts, id, number, reader) == draft and number >= 1 {
+    is_reading_of(result, draft)
+  }
+
   if draft.clauses is some(saved) { return Reading { text: draft.text, clauses: saved } }
   records.read_in_turn(numbered_rows(@drafts, id, reader)[..number])
 }
@@ -73,6 +96,8 @@ pub fn numbered_rows<T: Copy + Owned + store.Row>(
   id: Str,
   reader: Reader,
 ) -> List<T> {
+  claim are_all_rows(result, rows, id, reader)
+
   List.filled_by(rows.count_under(id), at => {
     row = rows.get((id, at + 1)) else panic("a contract's rows are numbered with no gaps")
     copy (row.read(reader) else panic("a contract's rows all have its owner"))
@@ -142,4 +167,39 @@ pub State is saved_state.Stored {
     kept_signed = tx.keeps_rule("a signed contract never changes", keeps_signed(before, after))
     proved require kept_signed
   }
+}
+
+// ## What the claims mean
+
+spec fn is_whole_book(standards: [Standard], rows: [(Text, SavedEntry)]) -> Bool {
+  standards.size == rows.size
+    and (every at, row in rows { entries.is_standard_for(standards[at], row.0, row.1.entry) })
+}
+
+spec fn is_reading_of(reading: Reading, draft: Draft) -> Bool {
+  reading.text == draft.text
+    and (if draft.clauses is some(saved) {
+      reading.clauses == saved
+    } else {
+      clauses.are_clauses_of(reading.clauses, draft.text)
+    })
+}
+
+spec fn are_all_rows<T: Copy + Owned + store.Row>(
+  found: [T],
+  rows: store.Table<(Text, Int), Private<T>>,
+  id: Str,
+  reader: Reader,
+) -> Bool {
+  found.size == rows.count_under(id)
+    and (every at, item in found { identical(row_of(rows, id, at + 1, reader), some(item)) })
+}
+
+spec fn row_of<T: Copy + Owned + store.Row>(
+  rows: store.Table<(Text, Int), Private<T>>,
+  id: Str,
+  number: Int,
+  reader: Reader,
+) -> T? {
+  (try rows.row((id, number))).read(reader)
 }
