@@ -229,6 +229,8 @@ fn without_numbering(paragraph: Paragraph) -> Clause {
 
 // There's a clause for each paragraph, in order, and it has lost nothing but spacing and numbering.
 pub spec fn are_clauses_of(clauses: [Clause], contract: Str) -> Bool {
+  opaque
+
   texts = paragraph_texts(contract)
   clauses.size == texts.size and (every at, text in texts { is_clause_of(clauses[at], text) })
 }

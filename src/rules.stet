@@ -53,6 +53,40 @@ fn keeps_signed(before: State, after: State) -> Bool {
   after.contracts.all_old_rows(before.contracts, row => not is_signed(row))
 }
 
+fn splits_new_drafts(before: State, after: State) -> Bool {
+  after.drafts.all_changes(before.drafts, (key, _, new_row) => {
+    row = new_row else return true
+    draft = row.read(reader_of(row)) else return false
+    is_read_in_turn(before, key, draft, reader_of(row))
+  })
+}
+
+// A revision comes next after the latest draft, and is read in the light of that one.
+fn is_read_in_turn(before: State, key: (Text, Int), draft: Draft, reader: Reader) -> Bool {
+  claim if result and before.has_true_clauses() {
+    draft.clauses is some(saved) and clauses.are_clauses_of(saved, draft.text)
+  }
+
+  if key.1 == 1 { return draft.clauses == clauses.split(draft.text) }
+  matter = before.matter(key.0, reader) else return false
+  prove if before.has_true_clauses() {
+    clauses.are_clauses_of(matter.reading.clauses, matter.reading.text)
+  }
+
+  key.1 == matter.draft_number + 1
+    and draft.clauses == clauses.split_revision(draft.text, matter.reading)
+}
+
+fn has_no_gaps<T: Copy + Owned + Equal + store.Row>(
+  before: store.Table<(Text, Int), Private<T>>,
+  after: store.Table<(Text, Int), Private<T>>,
+) -> Bool {
+  after.all_changes(
+    before,
+    (key, _, row) => row is not none and 1 <= key.1 <= after.count_under(key.0),
+  )
+}
+
 fn is_signed(row: Private<Contract>) -> Bool { row.read(reader_of(row))?.stage is some(:signed(_)) }
 
 // The claim in main.stet keeps any query or mutation from reaching this.

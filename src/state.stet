@@ -53,18 +53,19 @@ fn standards_of(rows: [(Text, SavedEntry)]) -> List<Standard> {
 pub fn State.matter(self, id: Str, reader: Reader) -> Matter? {
   spec latest = row_of(@drafts, id, @drafts.count_under(id), reader)
   spec contract = @contracts.row(id)?.read(reader)
-  claim (result is none) == (contract is none or latest is none)
+  claim (result is none) == (contract is none or latest is none or @drafts.count_under(id) == 0)
   claim if result is some(found) {
     found.id == id
       and found.owner_id == reader.owner
       and found.contract == contract
       and found.draft_number == @drafts.count_under(id)
       and found.draft == latest
-      and (found.draft_number == 0 or is_reading_of(found.reading, found.draft))
+      and is_reading_of(found.reading, found.draft)
       and are_all_rows(found.rulings, @rulings, id, reader)
   }
 
   draft_number = @drafts.count_under(id)
+  if draft_number == 0 { return none }
   row = try @drafts.get((id, draft_number))
   draft = try row.read(reader)
   Matter {
@@ -166,10 +167,53 @@ pub State is saved_state.Stored {
 
     kept_signed = tx.keeps_rule("a signed contract never changes", keeps_signed(before, after))
     proved require kept_signed
+
+    kept_clauses = tx.keeps_rule(
+      "a new draft is saved with the clauses of its text",
+      splits_new_drafts(before, after),
+    )
+    proved require kept_clauses
+
+    // `invariants` checks this one as the server runs.
+    if not tx.skips_proof {
+      proved require if before.is_numbered() { after.is_numbered() }
+    }
+  }
+
+  // This is also tested of all the rows when a release starts on data that another has saved.
+  fn invariants(before: State, after: State, edit checks: saved_state.Checks) {
+    checks.guard_rule(
+      "drafts and decisions are numbered from 1 with no gaps",
+      has_no_gaps(before.drafts, after.drafts) and has_no_gaps(before.rulings, after.rulings),
+    )
   }
 }
 
+pub proof fn new_state_is_valid() { claim State {}.is_numbered() and State {}.has_true_clauses() }
+
 // ## What the claims mean
+
+// No draft or decision is numbered past its contract's count, so `matter` overlooks none.
+pub spec fn State.is_numbered(self) -> Bool { are_numbered(@drafts) and are_numbered(@rulings) }
+
+spec fn are_numbered<T: Copy + Owned + store.Row>(
+  rows: store.Table<(Text, Int), Private<T>>,
+) -> Bool {
+  every key: (Text, Int) {
+    rows.row(key) is none or 1 <= key.1 <= rows.count_in(:under(key.0))
+  }
+}
+
+// The clauses that are saved with each draft are all of its text, but for spacing and numbering.
+spec fn State.has_true_clauses(self) -> Bool {
+  every key: (Text, Int) {
+    if @drafts.row(key) is some(row)
+        and row.read(reader_of(row)) is some(draft)
+        and draft.clauses is some(saved) {
+      clauses.are_clauses_of(saved, draft.text)
+    }
+  }
+}
 
 spec fn is_whole_book(standards: [Standard], rows: [(Text, SavedEntry)]) -> Bool {
   standards.size == rows.size

@@ -1,5 +1,6 @@
 // These tests break each rule in `State.rules` on purpose. The mutations never do, so nothing else
 // would notice if a rule were weakened or removed.
+import ../share/clauses { Clause }
 import ./verdicts
 
 const payment = Entry { title: "Payment", is_mandatory: true, preferred: "Pay in 30 days." }
@@ -9,8 +10,10 @@ const signed = Contract { ..acme, stage: :signed(stamp("sam")) }
 
 fn stamp(user_id: Str) -> records.Stamp { records.Stamp { user_id, at: Moment.epoch() } }
 
-fn draft(text: records.DraftText) -> Private<Draft> {
-  Private("sam", Draft { text, note: "", pasted: stamp("sam") })
+fn draft(text: records.DraftText) -> Private<Draft> { draft_read_as(text, clauses.split(text)) }
+
+fn draft_read_as(text: records.DraftText, found: List<Clause>?) -> Private<Draft> {
+  Private("sam", Draft { text, note: "", pasted: stamp("sam"), clauses: found })
 }
 
 fn acceptance_by(user_id: Str) -> Private<Ruling> {
@@ -24,14 +27,18 @@ fn acceptance_by(user_id: Str) -> Private<Ruling> {
   })
 }
 
-// Returns whether the rules let `user_id` make this edit. Lena is the only lawyer.
 fn is_allowed(user_id: Str, make_edit: fn(edit State)) -> Bool {
+  rule_broken_by(user_id, make_edit) is none
+}
+
+// Returns the first rule that stops `user_id` from making this edit. Lena is the only lawyer.
+fn rule_broken_by(user_id: Str, make_edit: fn(edit State)) -> Text? {
   before = sample_state()
   role = if user_id == "lena" { Role.lawyer } else { Role.salesperson }
   var after = copy before, tx = saved_state.fake_tx(user_id, Moment.epoch(), role.rank())
   make_edit(edit after)
   saved_state.run_rules(before, after, edit tx)
-  tx.broken_rule is none
+  Text((try tx.broken_rule).text())
 }
 
 fn saved(entry: Entry) -> SavedEntry {
@@ -49,6 +56,8 @@ fn sample_state() -> State {
     sample.drafts.insert((id, 1), draft("Pay in 30 days."))
   }
 
+  sample.contracts.insert("numbered", Private("sam", acme))
+  sample.drafts.insert(("numbered", 1), draft("1.1 One\n\n1.2 Two"))
   sample.signed_books.insert("signed", Private("sam", sample.standards()))
   sample
 }
@@ -103,4 +112,36 @@ test "a signed contract never changes, and gets no drafts or decisions" {
   expect not is_allowed("lena", db => db.contracts.remove("signed"))
   expect not is_allowed("lena", db => db.drafts.put(("signed", 2), draft("New.")))
   expect not is_allowed("lena", db => db.rulings.put(("signed", 1), acceptance_by("lena")))
+}
+
+test "a new draft is saved with the clauses of its text" {
+  text = "1. Pay in 30 days.\n\n2. Odd."
+  expect is_allowed("sam", db => db.drafts.put(("acme", 2), draft(text)))
+  wrong: List<Clause>? = each(
+    none,
+    clauses.split("1. Pay in 30 days."),
+    clauses.split("1. Pay in 30 days.\n\n2. Even."),
+    clauses.split("2. Odd.\n\n1. Pay in 30 days."),
+    clauses.split("{text}\n\n3. More."),
+  )
+  broken = rule_broken_by("sam", db => {
+    db.contracts.put("new", Private("sam", acme))
+    db.drafts.put(each(("acme", 2), ("new", 1)), draft_read_as(text, wrong))
+  })
+
+  expect broken == "a new draft is saved with the clauses of its text"
+}
+
+test "a revision isn't read as if it were a first draft" {
+  moved = "1.2 Two\n\n1.1 One"
+  kept = clauses.split("1.1 One\n\n1.2 Two").reversed()
+  expect is_allowed("sam", db => db.drafts.put(("numbered", 2), draft_read_as(moved, kept)))
+  expect not is_allowed("sam", db => db.drafts.put(("numbered", 2), draft(moved)))
+}
+
+test "drafts and decisions are numbered from 1 with no gaps" {
+  number = each(-1, 0, 3)
+  expect not is_allowed("sam", db => db.drafts.put(("acme", number), draft("New.")))
+  expect rule_broken_by("lena", db => db.rulings.put(("acme", number), acceptance_by("lena")))
+    == "drafts and decisions are numbered from 1 with no gaps"
 }
