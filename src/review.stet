@@ -48,12 +48,37 @@ pub data Point {
 }
 
 pub fn points(db: State, matter: Matter, facts: Facts, index: Index) -> List<Point> {
+  proved require facts.clauses == matter.reading.clauses.map(clause => clause.words)
+  claim are_points_of(result, facts)
+  claim every point in result {
+    point.question.last_ruling == facts.find_latest(point.question.subject)
+  }
+
+  // The screens show something that blocks signing exactly when something does.
+  claim facts.clauses.is_empty()
+    or facts.may_sign() == (every point in result { point.standing is :standard | :accepted })
+
   var found = List<Point>()
   for at, clause in matter.reading.clauses {
+    invariant found.size == at
+      and (every i, point in found {
+        is_point_at(point, i, facts) and point.question.last_ruling is none
+      })
+
     found.push(clause_point(facts, clause, at + 1, index.closest(clause.words)))
   }
 
-  for entry in facts.book {
+  for done, entry in facts.book {
+    invariant every i in 0..done {
+      if facts.is_missing(facts.book[i])
+          and facts.omission_standing(facts.book[i]) is not :accepted {
+        found.any(blocks)
+      }
+    }
+
+    invariant are_points_of(found, facts)
+      and (every point in found { point.question.last_ruling is none })
+
     if not facts.is_missing(entry) { continue }
     omission = omission_point(facts, entry)
     if not is_argued_elsewhere(omission, found) { found.push(omission) }
@@ -126,4 +151,24 @@ fn clause_name(label: Str, position: Int) -> Text {
   if label.is_empty() { return "Paragraph {position}" }
   bare = label.strip_suffix(".") else label.strip_suffix(":") else label
   if numbering.names_a_clause(bare.cut(' ').0) { bare } else { "Clause {bare}" }
+}
+
+// ## What the claims mean
+
+// Each clause in order, and then only missing entries, each with the standing that it really has.
+spec fn are_points_of(shown: [Point], facts: Facts) -> Bool {
+  shown.size >= facts.clauses.size and (every at, point in shown { is_point_at(point, at, facts) })
+}
+
+spec fn is_point_at(point: Point, at: Int, facts: Facts) -> Bool {
+  if facts.clauses.get(at) is some(words) {
+    return point.question.subject == :clause(words)
+      and point.standing == facts.clause_standing(words)
+  }
+
+  any entry in facts.book {
+    facts.is_missing(entry)
+      and point.question.subject == :omission(entry.requirement())
+      and point.standing == facts.omission_standing(entry)
+  }
 }
