@@ -24,6 +24,31 @@ export mutation decide(
   answer: Answer,
   note: Note,
 ) {
+  // What's saved is this answer, to the question that was on the screen, for the latest draft.
+  spec count = (old db).rulings.count_under(id)
+  claim if succeeds {
+    draft_number == db.drafts.count_under(id)
+      and db.rulings.differs_only_at((old db).rulings, (id, count + 1))
+      and db.stored_ruling(id, count + 1) is some(saved)
+      and saved.draft_number == draft_number
+      and saved.note == note
+      and saved.decision.subject == seen.value.subject
+      and (saved.decision.verdict is :refused) == (answer is :refuse)
+      and saved.decision.in_place_of
+        == (if answer is :accept_in_place { seen.value.may_replace } else { none })
+  }
+
+  // Nobody overrules a decision that they haven't seen.
+  claim if succeeds {
+    every at in 0..count {
+      if (old db).stored_ruling(id, at + 1)?.decision.subject == seen.value.subject {
+        seen.value.last_ruling is some(last_seen) and at <= last_seen
+      }
+    }
+  }
+
+  claim if succeeds and answer is :refuse { not note.is_blank() }
+
   matter = access.matter(db, User.of_staff(lawyer), id)
   matter.check_is_current(draft_number)
 
@@ -43,11 +68,16 @@ export mutation decide(
   }
 
   ruling = Ruling {
-    decision: decision_on(point.question, answer, facts.fingerprint()),
+    decision: decision_on(point.question, answer, matter.fingerprint()),
     point_name: "{point.name}: {point.topic}",
     draft_number,
     note,
     made: Stamp { user_id: tx.user_id, at: tx.now },
+  }
+
+  prove match ruling.decision.subject {
+    :clause(words) => matter.wordings().has(words)
+    :omission(required) => db.book.row(required.entry_id)?.entry.is_mandatory == true
   }
 
   db.rulings.insert((id, db.rulings.count_under(id) + 1), Private(matter.owner_id, ruling))
@@ -61,6 +91,8 @@ fn decision_on(question: Question, answer: Answer, fingerprint: Str) -> Decision
   claim if succeeds {
     (result.in_place_of is not none) == (answer is :accept_in_place)
   }
+
+  claim if succeeds { result.fingerprint == fingerprint }
 
   accepted = Decision { subject: question.subject, verdict: :accepted, fingerprint }
   match answer {

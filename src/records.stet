@@ -64,6 +64,15 @@ pub data Matter {
   rulings: List<Ruling>,
 }
 
+pub fn Matter.wordings(self) -> List<Text> { @reading.clauses.map(clause => clause.words) }
+
+pub fn Matter.fingerprint(self) -> Text {
+  // This lets a proof tell that two calls agree. verdicts.stet says what a fingerprint means.
+  claim result == verdicts.fingerprint_of(@wordings())
+
+  verdicts.fingerprint_of(@wordings())
+}
+
 pub fn Matter.facts(self, book: [Standard]) -> Facts {
   from book
 
@@ -72,7 +81,7 @@ pub fn Matter.facts(self, book: [Standard]) -> Facts {
   claim result.decisions == @rulings.map(ruling => ruling.decision)
 
   Facts {
-    clauses: @reading.clauses.map(clause => clause.words),
+    clauses: @wordings(),
     book,
     decisions: @rulings.map(ruling => ruling.decision),
   }

@@ -77,6 +77,20 @@ fn is_read_in_turn(before: State, key: (Text, Int), draft: Draft, reader: Reader
     and draft.clauses == clauses.split_revision(draft.text, matter.reading)
 }
 
+fn decides_on_latest(before: State, after: State) -> Bool {
+  after.rulings.all_changes(before.rulings, (key, _, new_row) => {
+    row = new_row else return true
+    ruling = row.read(reader_of(row)) else return false
+    matter = before.matter(key.0, reader_of(row)) else return false
+    ruling.draft_number == matter.draft_number
+      and ruling.decision.fingerprint == matter.fingerprint()
+      and match ruling.decision.subject {
+        :clause(words) => matter.wordings().has(words)
+        :omission(required) => before.book.get(required.entry_id)?.entry.is_mandatory == true
+      }
+  })
+}
+
 fn has_no_gaps<T: Copy + Owned + Equal + store.Row>(
   before: store.Table<(Text, Int), Private<T>>,
   after: store.Table<(Text, Int), Private<T>>,

@@ -174,6 +174,12 @@ pub State is saved_state.Stored {
     )
     proved require kept_clauses
 
+    kept_subjects = tx.keeps_rule(
+      "a decision is about the latest draft and its words",
+      decides_on_latest(before, after),
+    )
+    proved require kept_subjects
+
     // `invariants` checks this one as the server runs.
     if not tx.skips_proof {
       proved require if before.is_numbered() { after.is_numbered() }
@@ -213,6 +219,11 @@ spec fn State.has_true_clauses(self) -> Bool {
       clauses.are_clauses_of(saved, draft.text)
     }
   }
+}
+
+pub spec fn State.stored_ruling(self, id: Str, number: Int) -> Ruling? {
+  row = try @rulings.row((id, number))
+  row.read(reader_of(row))
 }
 
 spec fn is_whole_book(standards: [Standard], rows: [(Text, SavedEntry)]) -> Bool {

@@ -17,14 +17,14 @@ fn draft_read_as(text: records.DraftText, found: List<Clause>?) -> Private<Draft
 }
 
 fn acceptance_by(user_id: Str) -> Private<Ruling> {
-  decision = verdicts.Decision { subject: :clause("Odd."), verdict: :accepted }
-  Private("sam", Ruling {
-    decision,
-    point_name: "Clause 1",
-    draft_number: 1,
-    note: "",
-    made: stamp(user_id),
-  })
+  Private("sam", acceptance_of("Pay in 90 days.", user_id))
+}
+
+// For a first draft that has only these words.
+fn acceptance_of(words: Text, user_id: Str) -> Ruling {
+  fingerprint = verdicts.fingerprint_of([words])
+  decision = verdicts.Decision { subject: :clause(words), verdict: :accepted, fingerprint }
+  Ruling { decision, point_name: "Clause 1", draft_number: 1, note: "", made: stamp(user_id) }
 }
 
 fn is_allowed(user_id: Str, make_edit: fn(edit State)) -> Bool {
@@ -82,11 +82,16 @@ test "a salesperson only changes their own contracts" {
   expect not is_allowed("tess", db => db.contracts.put("new", Private("sam", acme)))
 }
 
+// Other rules stop some of these too, so this asks which one did.
 test "the history is never edited or removed" {
-  expect not is_allowed("lena", db => db.signed_books.remove("signed"))
-  expect not is_allowed("lena", db => db.rulings.remove(("acme", 1)))
-  expect not is_allowed(each("sam", "lena"), db => db.drafts.put(("acme", 1), draft("New.")))
-  expect not is_allowed("lena", db => db.drafts.remove(("acme", 1)))
+  rule = "the history is never edited or removed"
+  expect rule_broken_by("lena", db => db.signed_books.remove("signed")) == rule
+  expect rule_broken_by("lena", db => db.rulings.remove(("acme", 1))) == rule
+  expect rule_broken_by(each("sam", "lena"), db => db.drafts.put(("acme", 1), draft("New.")))
+    == rule
+  expect rule_broken_by("lena", db => db.drafts.remove(("acme", 1))) == rule
+  edited = Private("sam", Ruling { ..acceptance_of("Pay in 90 days.", "lena"), note: "Edited." })
+  expect rule_broken_by("lena", db => db.rulings.put(("acme", 1), edited)) == rule
 }
 
 test "only a lawyer decides, and in their own name" {
@@ -111,7 +116,9 @@ test "a signed contract never changes, and gets no drafts or decisions" {
   expect not is_allowed("lena", db => db.contracts.put("signed", Private("sam", acme)))
   expect not is_allowed("lena", db => db.contracts.remove("signed"))
   expect not is_allowed("lena", db => db.drafts.put(("signed", 2), draft("New.")))
-  expect not is_allowed("lena", db => db.rulings.put(("signed", 1), acceptance_by("lena")))
+  late = Private("sam", acceptance_of("Pay in 30 days.", "lena"))
+  expect is_allowed("lena", db => db.rulings.put(("clear", 1), late))
+  expect not is_allowed("lena", db => db.rulings.put(("signed", 1), late))
 }
 
 test "a new draft is saved with the clauses of its text" {
@@ -144,4 +151,24 @@ test "drafts and decisions are numbered from 1 with no gaps" {
   expect not is_allowed("sam", db => db.drafts.put(("acme", number), draft("New.")))
   expect rule_broken_by("lena", db => db.rulings.put(("acme", number), acceptance_by("lena")))
     == "drafts and decisions are numbered from 1 with no gaps"
+}
+
+fn may_save_decision(change: fn(edit Ruling)) -> Bool {
+  var ruling = acceptance_of("Pay in 90 days.", "lena")
+  change(edit ruling)
+  is_allowed("lena", db => db.rulings.put(("acme", 2), Private("sam", ruling)))
+}
+
+fn omission_of(entry_id: Str) -> verdicts.Subject {
+  :omission(Standard(entry_id, payment).requirement())
+}
+
+test "a decision is about the latest draft and its words" {
+  expect may_save_decision(it => { it.decision.subject = omission_of("payment") })
+  expect not may_save_decision(it => { it.decision.subject = omission_of("unknown") })
+  expect not may_save_decision(it => { it.decision.subject = :clause("Pay in 900 days.") })
+  expect not may_save_decision(it => { it.draft_number = each(0, 2) })
+  expect not may_save_decision(it => {
+    it.decision.fingerprint = verdicts.fingerprint_of(["Odd."])
+  })
 }

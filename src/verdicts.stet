@@ -22,8 +22,10 @@ pub type Standing = standard | accepted | waiting | refused
 // All that a draft is judged by. The decisions are the contract's own, oldest first.
 pub data Facts { clauses: List<Text>, book: [Standard], decisions: List<Decision> }
 
+pub fn Facts.fingerprint(self) -> Text { fingerprint_of(@clauses) }
+
 // Two drafts have the same fingerprint if they have the same clauses, in any order.
-pub fn Facts.fingerprint(self) -> Text { codec.hex(sha256.sha256(listing(@clauses))) }
+pub fn fingerprint_of(clauses: [Text]) -> Text { codec.hex(sha256.sha256(listing(clauses))) }
 
 fn listing(clauses: [Text]) -> Text { clauses.sorted().join("\n") }
 
