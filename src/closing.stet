@@ -1,4 +1,6 @@
 // A contract ends by being signed, or by being dropped.
+part proofs/signing
+
 import calls
 import server/backend { Tx, User }
 import server/private_rows { Private }
@@ -7,13 +9,52 @@ import ./entries { Standard }
 import ./pairing { Index }
 import ./records { Contract, Matter, Stage, Stamp }
 import ./state { State }
+import ./verdicts { Decision, Facts, Verdict }
 
 // `draft_number` is the draft that was on the screen, and so is the one that's being signed.
 export mutation sign(user: User, edit db: State, edit tx: Tx, id: Text, draft_number: Int) {
+  claim succeeds
+    == ((old db).stored_matter(id) is some(stored)
+      and (user.id == stored.owner_id or access.is_lawyer(user))
+      and stored.contract.stage is :open
+      and stored.draft_number == draft_number
+      and (old db).may_sign(stored))
+
+  // These read the tables themselves, and share nothing with the code that fetches or judges.
+  claim if succeeds and (old db).is_numbered() {
+    every number: Int {
+      number <= draft_number or (old db).drafts.row((id, number)) is none
+    }
+  }
+
+  claim if succeeds
+      and (old db).stored_draft(id, draft_number) is some(draft)
+      and draft.clauses is some(saved) {
+    (every clause in saved { is_approved(old db, id, clause.words) })
+      and (every row in (old db).book.entries() {
+        not row.1.entry.is_mandatory
+          or (any clause in saved { row.1.entry.wordings().has(clause.words) })
+          or is_given_up(old db, id, row.0)
+      })
+  }
+
   matter = access.matter(db, user, id)
   matter.check_is_current(draft_number)
   if not db.may_sign(matter) {
     fail calls.invalid("Something blocks signing now. The review shows what it is.")
+  }
+
+  spec facts = matter.facts(db.standards())
+  prove every words in facts.clauses { is_approved(db, id, words) } by {
+    passing_words_are_approved(db, id, facts, words)
+  }
+
+  prove every entry in facts.book {
+    not entry.is_mandatory
+      or (any words in facts.clauses { entry.wordings.has(words) })
+      or is_given_up(db, id, entry.id)
+  } by {
+    settled_entry_is_given_up(db, id, facts, entry)
   }
 
   db.signed_books.insert(id, Private(matter.owner_id, entries_used_by(matter, db.standards())))
@@ -38,7 +79,47 @@ fn set_stage(edit db: State, matter: Matter, stage: Stage) {
 
 // The rest of the book makes no difference to this contract's review.
 fn entries_used_by(matter: Matter, book: [Standard]) -> List<Standard> {
-  index = Index(book)
-  paired = matter.facts(book).clauses.filter_map(words => index.closest(words)?.entry.id)
-  book.filter(entry => entry.is_mandatory or paired.has(entry.id))
+  claim every words in matter.wordings() {
+    matter.facts(result).clause_standing(words) == matter.facts(book).clause_standing(words)
+  }
+
+  claim every entry in book { result.has(entry) or not entry.is_mandatory }
+  claim every entry in result { book.has(entry) }
+
+  (index, wordings) = (Index(book), matter.wordings())
+  paired = wordings.filter_map(words => index.closest(words)?.entry.id)
+  used = Set.of(wordings)
+  book.filter(
+    entry => entry.is_mandatory
+      or paired.has(entry.id)
+      or entry.wordings.any(words => used.has(words))
+  )
+}
+
+// ## What the claims mean
+
+// The words are in the book or were accepted, and any refusal of them was later overruled.
+spec fn is_approved(db: State, id: Str, words: Text) -> Bool {
+  count = db.rulings.count_under(id)
+  ((any row in db.book.entries() { row.1.entry.wordings().has(words) })
+      or (any at in 0..count { verdict_on(db, id, at + 1, words) == :accepted }))
+    and (every at in 0..count {
+      verdict_on(db, id, at + 1, words) != :refused
+        or (any later in at + 1..count { verdict_on(db, id, later + 1, words) == :accepted })
+    })
+}
+
+spec fn verdict_on(db: State, id: Str, number: Int, words: Text) -> Verdict? {
+  decision = (try db.stored_ruling(id, number)).decision
+  if decision.subject == :clause(words) { decision.verdict } else { none }
+}
+
+// A lawyer has accepted this entry's omission, or other words in its place.
+spec fn is_given_up(db: State, id: Str, entry_id: Str) -> Bool {
+  any at in 0..db.rulings.count_under(id) {
+    db.stored_ruling(id, at + 1)?.decision is some(decision)
+      and decision.verdict is :accepted
+      and (decision.in_place_of?.entry_id == entry_id
+        or (decision.subject is :omission(required) and required.entry_id == entry_id))
+  }
 }

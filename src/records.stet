@@ -80,11 +80,7 @@ pub fn Matter.facts(self, book: [Standard]) -> Facts {
   claim result.clauses == @reading.clauses.map(clause => clause.words)
   claim result.decisions == @rulings.map(ruling => ruling.decision)
 
-  Facts {
-    clauses: @wordings(),
-    book,
-    decisions: @rulings.map(ruling => ruling.decision),
-  }
+  Facts { clauses: @wordings(), book, decisions: @rulings.map(ruling => ruling.decision) }
 }
 
 pub fn Matter.check_is_unsigned(self) {

@@ -53,6 +53,21 @@ fn keeps_signed(before: State, after: State) -> Bool {
   after.contracts.all_old_rows(before.contracts, row => not is_signed(row))
 }
 
+// Otherwise a signed review could change, or an open one stop following the book.
+fn copies_book_on_signing(before: State, after: State) -> Bool {
+  State { contracts, signed_books, .. } = after
+  contracts.all_changes(
+    before.contracts,
+    (id, _, _) => signed_books.has(id) or not has_signed(after, id),
+  )
+    and signed_books.all_changes(
+      before.signed_books,
+      (id, _, _) => has_signed(after, id) and not has_signed(before, id),
+    )
+}
+
+fn has_signed(db: State, id: Str) -> Bool { db.contracts.get(id) is some(row) and is_signed(row) }
+
 fn splits_new_drafts(before: State, after: State) -> Bool {
   after.drafts.all_changes(before.drafts, (key, _, new_row) => {
     row = new_row else return true

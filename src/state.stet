@@ -180,6 +180,12 @@ pub State is saved_state.Stored {
     )
     proved require kept_subjects
 
+    kept_copy = tx.keeps_rule(
+      "a contract gets its copy of the book when it's signed, and only then",
+      copies_book_on_signing(before, after),
+    )
+    proved require kept_copy
+
     // `invariants` checks this one as the server runs.
     if not tx.skips_proof {
       proved require if before.is_numbered() { after.is_numbered() }
@@ -221,12 +227,21 @@ spec fn State.has_true_clauses(self) -> Bool {
   }
 }
 
+pub spec fn State.stored_matter(self, id: Str) -> Matter? {
+  @matter(id, reader_of(try @contracts.row(id)))
+}
+
+pub spec fn State.stored_draft(self, id: Str, number: Int) -> Draft? {
+  row = try @drafts.row((id, number))
+  row.read(reader_of(row))
+}
+
 pub spec fn State.stored_ruling(self, id: Str, number: Int) -> Ruling? {
   row = try @rulings.row((id, number))
   row.read(reader_of(row))
 }
 
-spec fn is_whole_book(standards: [Standard], rows: [(Text, SavedEntry)]) -> Bool {
+pub spec fn is_whole_book(standards: [Standard], rows: [(Text, SavedEntry)]) -> Bool {
   standards.size == rows.size
     and (every at, row in rows { entries.is_standard_for(standards[at], row.0, row.1.entry) })
 }

@@ -76,7 +76,8 @@ test "only a lawyer changes the book" {
 
 test "a salesperson only changes their own contracts" {
   expect is_allowed(each("sam", "lena"), db => db.drafts.put(("acme", 2), draft("New.")))
-  expect not is_allowed("tess", db => db.signed_books.put("acme", Private("sam", List<Standard>())))
+  expect rule_broken_by("tess", db => db.signed_books.put("acme", Private("sam", List<Standard>())))
+    == "a salesperson only changes their own contracts"
   expect not is_allowed("tess", db => db.drafts.put(("acme", 2), draft("New.")))
   expect not is_allowed("tess", db => db.contracts.put("acme", Private("tess", acme)))
   expect not is_allowed("tess", db => db.contracts.put("new", Private("sam", acme)))
@@ -103,13 +104,23 @@ test "only a lawyer decides, and in their own name" {
   )
 }
 
+fn sign(edit db: State, id: Str) {
+  db.contracts.put(id, Private("sam", signed))
+  db.signed_books.put(id, Private("sam", db.standards()))
+}
+
 test "a contract is only signed when nothing blocks it" {
-  expect is_allowed("sam", db => db.contracts.put("clear", Private("sam", signed)))
-  expect not is_allowed("lena", db => db.contracts.put(each("acme", "new"), Private("sam", signed)))
+  expect is_allowed("sam", db => sign(edit db, "clear"))
+  expect not is_allowed("lena", db => sign(edit db, each("acme", "new")))
   expect not is_allowed("sam", db => {
     db.drafts.put(("clear", 2), draft("Slipped in."))
-    db.contracts.put("clear", Private("sam", signed))
+    sign(edit db, "clear")
   })
+}
+
+test "a contract gets its copy of the book when it's signed, and only then" {
+  expect not is_allowed("sam", db => db.contracts.put("clear", Private("sam", signed)))
+  expect not is_allowed("sam", db => db.signed_books.put("clear", Private("sam", db.standards())))
 }
 
 test "a signed contract never changes, and gets no drafts or decisions" {
