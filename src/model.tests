@@ -1,0 +1,260 @@
+// Plays people's actions on the server and on a plain model, which is written from NOTES.md and
+// calls none of the server's code.
+import calls { Seen }
+import random
+import tasks
+import server/scenarios
+import ./closing
+import ./contracts
+import ./deciding { Answer }
+import ./drafts
+import ./entries { Alternative }
+import ./fixtures {
+  Office, audit, english_law, entry_called, numbered, open_office, paste, pay_in_30, pay_in_90,
+  publicity,
+}
+import ./main { play }
+
+with scenarios
+
+type Topic = press | payment | law  // in the order of the fixtures' book
+
+table Wording | words: Str  | topic: Topic? {
+  usual_terms | pay_in_30   | :payment
+  long_terms  | pay_in_90   | :payment
+  our_law     | english_law | :law
+  no_press    | publicity   | :press
+  visits      | audit       | none
+}
+
+type Point = clause(Wording) | omission(Topic)
+type Standing = standard | accepted | waiting | refused
+type Stage = open | signed | dropped
+data Ruling { point: Point, answer: Answer, draft: List<Wording> }
+
+// `decide` picks a point by its position on the screen.
+type Action =
+  | revise(List<Wording>)
+  | decide(Size, Answer)
+  | sign
+  | drop
+  | reopen
+  | toggle_press
+  | toggle_long_terms
+
+data Model {
+  draft: List<Wording>,
+  number: Int = 1,
+  stage: Stage = :open,
+  rulings: List<Ruling> = [],
+  is_press_mandatory: Bool = false,
+  has_long_terms: Bool = false,
+}
+
+fn Model.is_in_book(self, wording: Wording) -> Bool {
+  wording is :usual_terms | :our_law | :no_press or (wording is :long_terms and @has_long_terms)
+}
+
+fn Model.rulings_on(self, point: Point) -> List<Ruling> { @rulings.filter(it => it.point == point) }
+
+fn Model.is_replacement(self, wording: Wording) -> Bool {
+  @rulings_on(:clause(wording)).last()?.answer == :accept_in_place
+}
+
+fn Model.is_missing(self, topic: Topic) -> Bool {
+  (topic != :press or @is_press_mandatory)
+    and not @draft.any(it => it.topic == topic and (@is_in_book(it) or @is_replacement(it)))
+}
+
+fn Model.may_replace(self, point: Point) -> Bool {
+  point is :clause(wording)
+    and wording.topic is some(topic)
+    and (@is_missing(topic) or @is_replacement(wording))
+}
+
+fn Model.standing(self, point: Point) -> Standing {
+  rulings = @rulings_on(point)
+  if rulings.last()?.answer == :refuse { return :refused }
+  if point is :clause(wording) and @is_in_book(wording) { return :standard }
+  last = rulings.last() else return :waiting
+  has_same_words = last.draft.map(it => Int(it)).sorted() == @draft.map(it => Int(it)).sorted()
+  if point is :clause(_) or has_same_words { :accepted } else { :waiting }
+}
+
+fn Model.blocks(self, point: Point) -> Bool { @standing(point) is :waiting | :refused }
+
+fn Model.points(self) -> List<Point> {
+  var points = @draft.map(it => Point.clause(it))
+  for topic in Topic.all {
+    is_argued =
+      @blocks(:omission(topic)) and @draft.any(it => it.topic == topic and @blocks(:clause(it)))
+    if @is_missing(topic) and not is_argued { points.push(:omission(topic)) }
+  }
+
+  points
+}
+
+fn Model.may_sign(self) -> Bool { @stage is :open and not @points().any(it => @blocks(it)) }
+
+// Returns whether the action succeeds. `seen` is how things stood on the screen that it came from.
+fn Model.apply(edit self, action: Action, seen: Model) -> Bool {
+  is_current = @stage is :open and @number == seen.number
+  match action {
+    :revise(draft) if is_current and draft != @draft => (@draft, @number) = (draft, @number + 1)
+    :decide(at, answer) if is_current => {
+      point = copy seen.points()[at]
+      is_as_seen = @points().has(point)
+        and @rulings_on(point) == seen.rulings_on(point)
+        and @may_replace(point) == seen.may_replace(point)
+      if not is_as_seen or @standing(point) is :standard { return false }
+      if answer is :accept_in_place and not @may_replace(point) { return false }
+      @rulings.push(Ruling { point, answer, draft: @draft })
+    }
+    :sign if is_current and @may_sign() => @stage = :signed
+    :drop if is_current => @stage = :dropped
+    :reopen if @stage != :signed => @stage = :open
+    // A signed contract keeps the book that it had.
+    :toggle_press => if @stage != :signed { @is_press_mandatory = not @is_press_mandatory }
+    :toggle_long_terms => if @stage != :signed { @has_long_terms = not @has_long_terms }
+    else => return false
+  }
+
+  true
+}
+
+data Screen { points: List<Text>, number: Int, stage: Stage, may_sign: Bool }
+
+fn Model.screen(self) -> Screen {
+  points = @points().map(point => match point {
+    :clause(wording) => "{wording.words} {@standing(point).name}"
+    :omission(topic) =>
+      "No {[publicity, pay_in_30, english_law][Int(topic)]} {@standing(point).name}"
+  })
+
+  Screen { points, number: @number, stage: @stage, may_sign: @may_sign() }
+}
+
+// ## Playing it on the server
+
+fn screen_of(shown: contracts.Reviewed) -> Screen {
+  points = shown.points.map(point => match point.question.subject {
+    :clause(words) => "{words} {point.standing.name}"
+    :omission(required) => "No {required.words} {point.standing.name}"
+  })
+
+  stage = shown.ending.map(it => if it.is_signed { Stage.signed } else { Stage.dropped }) else :open
+  Screen { points, number: shown.draft_number, stage, may_sign: shown.may_sign }
+}
+
+// One contract, on the server and in the model.
+data Deal { office: Office, id: Text, model: Model, shown: contracts.Reviewed }
+
+fn Deal.new(office: Office, draft: List<Wording>) -> Deal {
+  id = paste(office.sam, draft.map(it => it.words))
+  model = Model {
+    draft,
+    is_press_mandatory: entry_called(office.sam, "Publicity").entry.is_mandatory,
+    has_long_terms: entry_called(office.sam, "Payment").entry.alternatives.size == 2,
+  }
+
+  Deal { office, id, model, shown: office.sam.send(Server.contracts.get(id)) }
+}
+
+// Returns whether it succeeded. A refusal has to be an orderly one, and not a broken rule's 500.
+fn Deal.send(self, action: Action) -> Bool {
+  (Office { lena, sam }, number) = (@office, @shown.draft_number)
+  reply = match action {
+    :revise(draft) => sam.post_call(
+      Server.drafts.add(@id, Seen.of(number), numbered(draft.map(it => it.words)), "")
+    )
+    :decide(at, answer) => lena.post_call(
+      Server.deciding.decide(@id, number, Seen.of(@shown.points[at].question), answer, "Why.")
+    )
+    :sign => sam.post_call(Server.closing.sign(@id, number))
+    :drop => sam.post_call(Server.closing.drop(@id, number))
+    :reopen => lena.post_call(Server.closing.reopen(@id))
+    :toggle_press => {
+      fixtures.edit_entry(lena, "Publicity", it => { it.is_mandatory = not it.is_mandatory })
+      return true
+    }
+    :toggle_long_terms => {
+      fixtures.edit_entry(lena, "Payment", it => {
+        if it.alternatives.size == 2 {
+          it.alternatives.truncate(1)
+        } else {
+          it.alternatives.push(Alternative { id: 2, text: pay_in_90 })
+        }
+      })
+
+      return true
+    }
+  }
+
+  expect reply.status() is 200 | 400 | 409
+  reply.status() == 200
+}
+
+// Sends the actions at once, all from the same screen. Taking them in some order has to explain
+// every reply, and the review that's left.
+fn Deal.act_at_once(edit self, actions: [Action]) {
+  before = copy self
+  succeeded = tasks.map_index(actions.size, at => before.send(actions[at]))
+  @shown = @office.sam.send(Server.contracts.get(@id))
+  outcomes = orders_of(actions.size).filter_map(order => {
+    var model = copy before.model
+    for at in order {
+      if model.apply(actions[at], before.model) != succeeded[at] { return none }
+    }
+
+    some(model)
+  })
+
+  expect outcomes.map(it => it.screen()).has(screen_of(@shown))
+  @model = outcomes.first_where(it => it.screen() == screen_of(@shown)) else panic("it's there")
+}
+
+fn orders_of(count: Int) -> List<List<Int>> {
+  if count == 0 { return [[]] }
+  orders_of(count - 1)
+    .flat_map(order => List.filled_by(count, at => order[..at] + [count - 1] + order[at..]))
+}
+
+fn drawn_draft(edit rng: random.Rng) -> List<Wording> {
+  List.filled_by(1 + rng.below(4), _ => Wording.all[rng.below(Wording.all.size)])
+}
+
+// Half are decisions, so that contracts often come clear.
+fn drawn_action(edit rng: random.Rng, model: Model) -> Action {
+  match rng.below(18) {
+    0 => :revise(drawn_draft(edit rng))
+    1 => :revise(model.draft.reversed())
+    2 => :revise(model.draft + [Wording.all[rng.below(Wording.all.size)]])
+    3 | 4 => :sign
+    5 => :drop
+    6 => :reopen
+    7 => :toggle_press
+    8 => :toggle_long_terms
+    9..=12 if model.stage is :dropped => :reopen
+    else => :decide(rng.below(model.points().size), Answer.all[rng.below(3)])
+  }
+}
+
+test "the server agrees with the model, when up to three people act at once" (seed: u32) {
+  set_time_limit(5m)
+  play(() => {
+    office = open_office()
+    var rng = random.new(seed)
+    for _ in 0..2 {
+      var deal = Deal(office, drawn_draft(edit rng))
+      for _ in 0..25 {
+        var actions = List<Action>()
+        for _ in 0..=rng.below(3) {
+          action = drawn_action(edit rng, deal.model)
+          if not actions.has(action) { actions.push(action) }
+        }
+
+        deal.act_at_once(actions)
+      }
+    }
+  })
+}
