@@ -91,18 +91,22 @@ test "a mandatory clause isn't given up if its wording has changed since the law
 }
 
 test "of two lawyers who decide at once, one succeeds and the other is told" {
+  set_time_limit(2m)
   play(() => {
+    Office { lena, sam } = open_office()
+    lawyers = [lena, invited("omar", :lawyer).0]
     simulate(only: [], () => {
-      Office { lena, sam } = open_office()
-      (lawyers, id) = ([lena, invited("omar", :lawyer).0], paste(sam, [audit]))
-      answers = [
-        decision_call(sam, id, "Clause 1", :accept),
-        decision_call(sam, id, "Clause 1", :refuse),
-      ]
-      replies = tasks.map_index(2, i => lawyers[i].post_call(answers[i]))
-      told = replies.map(reply => reply.contains("Someone has just decided this point"))
-      expect told[0] != told[1]
-      expect standings(sam, id)[0].ends_with(if told[0] { "refused" } else { "accepted" })
+      for _ in 0..fixtures.races_per_run {
+        id = paste(sam, [audit])
+        answers = [
+          decision_call(sam, id, "Clause 1", :accept),
+          decision_call(sam, id, "Clause 1", :refuse),
+        ]
+        replies = tasks.map_index(2, i => lawyers[i].post_call(answers[i]))
+        told = replies.map(reply => reply.contains("Someone has just decided this point"))
+        expect told[0] != told[1]
+        expect standings(sam, id)[0].ends_with(if told[0] { "refused" } else { "accepted" })
+      }
     })
   })
 }

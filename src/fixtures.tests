@@ -15,6 +15,9 @@ pub const english_law = "This Agreement is governed by English law."
 pub const audit = "The Customer may inspect the Supplier's premises at any time."
 pub const publicity = "Neither party may issue a press release without consent."
 
+// Stet only plays a scene in about ten orders, so a race is run this often in each of them.
+pub const races_per_run = 30
+
 // Lena is a lawyer, and Sam is a salesperson.
 pub data Office { lena: TestClient, sam: TestClient }
 

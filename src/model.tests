@@ -258,3 +258,32 @@ test "the server agrees with the model, when up to three people act at once" (se
     }
   })
 }
+
+// On a clear contract of long terms and our law, each of these can spoil some of the others.
+const rivals: List<Action> = [
+  :sign,
+  :drop,
+  :decide(0, :refuse),
+  :decide(0, :accept),
+  :revise([:long_terms, :our_law, :visits]),
+  :revise([:our_law, :long_terms]),
+  :toggle_press,
+]
+
+test "any two rival actions end as if one of them came first" {
+  set_time_limit(5m)
+  first = each(0..rivals.size)
+  play(() => {
+    office = open_office()
+    simulate(only: [], () => {
+      for second, rival in rivals {
+        if second == first { continue }
+        var deal = Deal(office, [:long_terms, :our_law])
+        if deal.model.is_press_mandatory { deal.act_at_once([:toggle_press]) }
+        deal.act_at_once([:decide(0, :accept_in_place)])
+        expect deal.shown.may_sign
+        deal.act_at_once([rivals[first], rival])
+      }
+    })
+  })
+}
