@@ -163,7 +163,12 @@ test "respacing a line never changes its words" (choices: List<(u8, u8)>) {
 
 // A fingerprint relies on this, since it puts each clause on a line.
 test "every clause of any text has words, and no line break" (text: Text) {
-  expect wordings(text).all(words => not words.is_blank() and not words.has('\n'))
+  expect wordings(text).all(words => not unicode.trim(words).is_empty() and not words.has('\n'))
+}
+
+test "an invisible character is wording, even when it's alone" {
+  hidden = each("\u{200b}", "\u{200c}", "\u{200d}", "\u{2060}")
+  expect wordings(hidden) == [hidden]
 }
 
 // Saved drafts and wordings have to pass `count` each time that they're read back.
