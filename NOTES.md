@@ -32,7 +32,7 @@ Nobody joins without an invitation, and someone who isn't signed in sees nothing
 ### Reading a contract
 - A line with nothing but spaces counts as blank. Titles, headings and signature blocks are clauses like any other.
 - Spacing is how much white space there is between words, so "not able" still differs from "notable". Capitals, punctuation and the style of quotation marks all count as wording.
-- Invisible characters are wording too, and a review spells them out, as in ⟨U+200B⟩.
+- Invisible characters are wording too, and a review spells them out, as in ⟨U+200B⟩. A byte order mark (U+FEFF) is wording inside a word, and spacing anywhere else.
 
 ### Numbering
 - A closed label at the start of a clause is always numbering: "4.", "4.2.", "4)", "Section 4:" or "Section 2.01.". So is a letter or a Roman numeral, as in "(a)" or "iv)".

@@ -118,7 +118,7 @@ pub fn words_of(text: Str) -> Text {
 
 // The open number that such a text starts with, as it's written.
 pub fn number_in_wording(text: Str) -> Text? {
-  number = try numbering.opening_number(unicode.words(text))
+  number = try numbering.opening_number(words_in(text))
   if numbering.is_wording([some(number)], 0) { number.written } else { none }
 }
 
@@ -130,23 +130,33 @@ fn lines_of(text: Str) -> List<Text> {
 
 fn ends_a_line(c: Char) -> Bool { c is '\n'..='\r' | '\u{85}' | '\u{2028}' | '\u{2029}' }
 
+// A byte order mark has no width, so "not", that mark and "able" read as "notable", and are one
+// word. At either end of a word it's only left over from a file, and is dropped.
+fn words_in(line: Str) -> List<Str> {
+  from line
+
+  if not line.contains("\u{feff}") { return unicode.words(line) }
+  spaced = unicode.split_where(line, c => c.is_space())
+  spaced.map(piece => unicode.trim(piece)).filter(word => not word.is_empty())
+}
+
 // A clause before its numbering is taken out. `line_starts` are positions among its words.
 data Paragraph { words: List<Str> = [], line_starts: Set<Int> = Set() }
 
 fn paragraphs_of(lines: [Text]) -> List<Paragraph> {
   from lines
 
-  claim result.map(paragraph => paragraph.words) == runs_in(lines.map(line => unicode.words(line)))
+  claim result.map(paragraph => paragraph.words) == runs_in(lines.map(line => words_in(line)))
 
   var paragraphs = List<Paragraph>(), current = Paragraph {}
-  spec all_words = lines.map(line => unicode.words(line))
+  spec all_words = lines.map(line => words_in(line))
   for at, line in lines {
     invariant current.words.is_empty() == (at == 0 or all_words[at - 1].is_empty())
     invariant runs_in(all_words[..at])
       == paragraphs.map(paragraph => paragraph.words)
         + (if current.words.is_empty() { [] } else { [current.words] })
 
-    words = unicode.words(line)
+    words = words_in(line)
     if not words.is_empty() {
       _ = current.line_starts.add(current.words.size)
       current.words.extend(words)
@@ -237,7 +247,7 @@ pub spec fn are_clauses_of(clauses: [Clause], contract: Str) -> Bool {
 
 // Each paragraph, number included, with one space between each word and the next.
 pub spec fn paragraph_texts(contract: Str) -> [[u8]] {
-  runs_in(lines_of(contract).map(line => unicode.words(line))).map(words => words.join(" "))
+  runs_in(lines_of(contract).map(line => words_in(line))).map(words => words.join(" "))
 }
 
 // The words of each run of lines that aren't blank.

@@ -13,6 +13,11 @@ test "the amount of space makes no difference, but where words end does" {
   expect words_of("We are not able.") != words_of("We are notable.")
 }
 
+test "a byte order mark can't pass for the space between two words" {
+  expect words_of("We are not\u{feff}able.") == "We are not\u{feff}able."
+  expect words_of("\u{feff}4. We are\u{feff} not \u{feff} able.\n\u{feff}") == "We are not able."
+}
+
 test "a label is kept apart from the words" {
   label = each(
     "4.",
@@ -191,15 +196,23 @@ const inks: Str = "q%é“語😀\u{0}\u{1f}\u{ad}\u{200b}\u{202e}\u{2060}"
 // The proofs start from a text's lines and words, so this finds them again, a character at a time.
 test "nothing but spacing is lost in finding lines and words" (picks: List<u8>) {
   alphabet = (line_ends + spaces + inks).chars.list()
-  var text = "", expected = List<Text>(), breaks = 2, is_spaced = false
+  var text = "", expected = List<Text>(), breaks = 2, gap = ""
   for pick in picks {
     c = alphabet[pick % alphabet.size]
     if inks.contains("{c}") {
       if breaks >= 2 { expected.push("") }
-      expected[expected.size - 1].add(if is_spaced and breaks < 2 { " {c}" } else { "{c}" })
-      (breaks, is_spaced) = (0, false)
+      between = if breaks >= 2 {
+        ""
+      } else if gap.replace("\u{feff}", "").is_empty() {
+        copy gap
+      } else {
+        " "
+      }
+
+      expected[expected.size - 1].add("{between}{c}")
+      (breaks, gap) = (0, "")
     } else {
-      is_spaced = true
+      gap.push_char(c)
       if line_ends.contains("{c}") and not (c == '\n' and text.ends_with("\r")) { breaks += 1 }
     }
 
