@@ -100,6 +100,8 @@ fn entries_used_by(matter: Matter, book: [Standard]) -> List<Standard> {
 
 // The words are in the book or were accepted, and any refusal of them was later overruled.
 spec fn is_approved(db: State, id: Str, words: Text) -> Bool {
+  opaque
+
   count = db.rulings.count_under(id)
   ((any row in db.book.entries() { row.1.entry.wordings().has(words) })
       or (any at in 0..count { verdict_on(db, id, at + 1, words) == :accepted }))
@@ -116,6 +118,8 @@ spec fn verdict_on(db: State, id: Str, number: Int, words: Text) -> Verdict? {
 
 // A lawyer has accepted this entry's omission, or other words in its place.
 spec fn is_given_up(db: State, id: Str, entry_id: Str) -> Bool {
+  opaque
+
   any at in 0..db.rulings.count_under(id) {
     db.stored_ruling(id, at + 1)?.decision is some(decision)
       and decision.verdict is :accepted

@@ -68,6 +68,20 @@ fn copies_book_on_signing(before: State, after: State) -> Bool {
 
 fn has_signed(db: State, id: Str) -> Bool { db.contracts.get(id) is some(row) and is_signed(row) }
 
+fn keeps_parties(before: State, after: State, is_lawyer: Bool) -> Bool {
+  after.contracts.all_changes(before.contracts, (id, old_row, new_row) => {
+    was = old_row else return true
+    now = new_row else return false
+    now.owner == was.owner
+      and (heading_of(now) == heading_of(was) or is_lawyer or before.rulings.count_under(id) == 0)
+  })
+}
+
+fn heading_of(row: Private<Contract>) -> (Text, Text)? {
+  contract = try row.read(reader_of(row))
+  (contract.customer, contract.title)
+}
+
 fn splits_new_drafts(before: State, after: State) -> Bool {
   after.drafts.all_changes(before.drafts, (key, _, new_row) => {
     row = new_row else return true

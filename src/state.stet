@@ -186,6 +186,12 @@ pub State is saved_state.Stored {
     )
     proved require kept_copy
 
+    kept_parties = tx.keeps_rule(
+      "a contract keeps its owner, and only a lawyer renames it after a decision",
+      keeps_parties(before, after, is_lawyer),
+    )
+    proved require kept_parties
+
     // `invariants` checks this one as the server runs.
     if not tx.skips_proof {
       proved require if before.is_numbered() { after.is_numbered() }

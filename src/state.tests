@@ -79,7 +79,8 @@ test "a salesperson only changes their own contracts" {
   expect rule_broken_by("tess", db => db.signed_books.put("acme", Private("sam", List<Standard>())))
     == "a salesperson only changes their own contracts"
   expect not is_allowed("tess", db => db.drafts.put(("acme", 2), draft("New.")))
-  expect not is_allowed("tess", db => db.contracts.put("acme", Private("tess", acme)))
+  expect rule_broken_by("tess", db => db.contracts.put("acme", Private("tess", acme)))
+    == "a salesperson only changes their own contracts"
   expect not is_allowed("tess", db => db.contracts.put("new", Private("sam", acme)))
 }
 
@@ -125,7 +126,8 @@ test "a contract gets its copy of the book when it's signed, and only then" {
 
 test "a signed contract never changes, and gets no drafts or decisions" {
   expect not is_allowed("lena", db => db.contracts.put("signed", Private("sam", acme)))
-  expect not is_allowed("lena", db => db.contracts.remove("signed"))
+  expect rule_broken_by("lena", db => db.contracts.remove("signed"))
+    == "a signed contract never changes"
   expect not is_allowed("lena", db => db.drafts.put(("signed", 2), draft("New.")))
   late = Private("sam", acceptance_of("Pay in 30 days.", "lena"))
   expect is_allowed("lena", db => db.rulings.put(("clear", 1), late))
@@ -182,4 +184,16 @@ test "a decision is about the latest draft and its words" {
   expect not may_save_decision(it => {
     it.decision.fingerprint = verdicts.fingerprint_of(["Odd."])
   })
+}
+
+test "a contract keeps its owner, and only a lawyer renames it after a decision" {
+  renamed = Private(
+    "sam",
+    each(Contract { ..acme, customer: "Zenith" }, Contract { ..acme, title: "Lease" }),
+  )
+  expect is_allowed("sam", db => db.contracts.put("clear", renamed))
+  expect is_allowed("lena", db => db.contracts.put("acme", renamed))
+  expect not is_allowed("sam", db => db.contracts.put("acme", renamed))
+  expect not is_allowed("lena", db => db.contracts.put("clear", Private("tess", acme)))
+  expect not is_allowed("lena", db => db.contracts.remove("clear"))
 }
