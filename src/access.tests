@@ -54,6 +54,22 @@ test "a salesperson can't tell what's in another's contract" with scenarios {
   })
 }
 
+test "a salesperson can't tell that another has a contract, or what became of it" with scenarios {
+  set_time_limit(5m)
+  two_worlds.run(play, worlds => {
+    (office, tess) = (open_office(), joined("tess"))
+    _ = paste(tess, [pay_in_90])
+    _ = worlds.secretly(owner: office.sam, outsiders: [tess, anonymous()], () => {
+      id = paste(office.sam, [pay_in_90])
+      settle(office.lena, id, "Clause 1", :accept_in_place)
+      settle(office.lena, id, "Missing", :accept)
+      office.sam.post_call(Server.closing.sign(id, 1))
+    })
+
+    for outsider in [tess, anonymous()] { _ = outsider.post_call(Server.sample.load()) }
+  })
+}
+
 // List what a lower role may use after `except`, so that a route that's added later is refused too.
 const only_for_admins = """
   /_calls/people/* except /_calls/people/list /_calls/people/invite /_calls/people/withdraw
