@@ -106,6 +106,7 @@ test "an amount, a reference or an initial is never taken for numbering" {
     "Section 4.2 does not apply.",
     "Article 28 GDPR applies.",
     "Article 28.3 GDPR applies.",
+    "Schedule 4. The fees are there.",
     "J. Smith signs for us.",
     "No. The fee stays.",
     "This is subject to clause 4.2. The rest stands.",

@@ -210,8 +210,10 @@ fn is_among(word: Str, known: Str) -> Bool { known.words().any(it => it == word)
 spec fn are_in_sequence(numbers: [Number?], above: Int, below: Int) -> Bool {
   numbers.get(above) is some(some(earlier))
     and numbers.get(below) is some(some(later))
-    and is_same_kind(numbers[above], later)
-    and (every between in above + 1..below { not is_same_kind(numbers[between], later) })
+    and (earlier.form is :bracketed) == (later.form is :bracketed)
+    and (every between in above + 1..below {
+      if numbers[between] is some(other) { (other.form is :bracketed) != (later.form is :bracketed) }
+    })
     and is_next(earlier.parts, later.parts)
 }
 
