@@ -194,7 +194,7 @@ fn read_clauses(paragraphs: [Paragraph]) -> List<Clause> {
   spec openings = paragraphs.map(paragraph => numbering.opening_number(paragraph.words))
   claim every at, paragraph in paragraphs {
     if numbering.is_wording(openings, at) {
-      result[at] == Clause { label: "", words: paragraph.words.join(" ") }
+      result[at].label == "" and result[at].words == paragraph.words.join(" ")
     } else {
       result[at].label == paragraph.words[..numbering.label_size(paragraph.words)].join(" ")
     }
@@ -203,11 +203,23 @@ fn read_clauses(paragraphs: [Paragraph]) -> List<Clause> {
   numbers = paragraphs.map(paragraph => numbering.opening_number(paragraph.words))
   List.filled_by(paragraphs.size, at => {
     if numbering.is_wording(numbers, at) {
-      Clause { label: "", words: paragraphs[at].words.join(" ") }
+      as_wording(paragraphs[at])
     } else {
       without_numbering(paragraphs[at])
     }
   })
+}
+
+fn as_wording(paragraph: Paragraph) -> Clause {
+  claim is_reading_of(result, paragraph)
+  claim result.label == "" and result.words == paragraph.words.join(" ")
+
+  // By induction on `end`.
+  prove every end in 0..=paragraph.words.size {
+    is_left_of(paragraph.words[..end], paragraph, 0, end)
+  }
+
+  Clause { label: "", words: paragraph.words.join(" ") }
 }
 
 fn without_numbering(paragraph: Paragraph) -> Clause {

@@ -212,7 +212,9 @@ spec fn are_in_sequence(numbers: [Number?], above: Int, below: Int) -> Bool {
     and numbers.get(below) is some(some(later))
     and (earlier.form is :bracketed) == (later.form is :bracketed)
     and (every between in above + 1..below {
-      if numbers[between] is some(other) { (other.form is :bracketed) != (later.form is :bracketed) }
+      if numbers[between] is some(other) {
+        (other.form is :bracketed) != (later.form is :bracketed)
+      }
     })
     and is_next(earlier.parts, later.parts)
 }

@@ -98,10 +98,6 @@ fn is_read_in_turn(before: State, key: (Text, Int), draft: Draft, reader: Reader
 
   if key.1 == 1 { return draft.clauses == clauses.split(draft.text) }
   matter = before.matter(key.0, reader) else return false
-  prove if before.has_true_clauses() {
-    clauses.are_clauses_of(matter.reading.clauses, matter.reading.text)
-  }
-
   key.1 == matter.draft_number + 1
     and draft.clauses == clauses.split_revision(draft.text, matter.reading)
 }

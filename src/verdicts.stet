@@ -159,10 +159,7 @@ proof fn lines_read_back(lines: [Text]) {
   require are_lines(lines)
   claim lines.join("\n").parts('\n') == lines
 
-  if lines.size > 1 {
-    lines_read_back(lines[..lines.size - 1])
-    parts_join(lines[..lines.size - 1].join("\n"), '\n', lines[lines.size - 1])
-  }
+  if lines.size > 1 { lines_read_back(lines[..lines.size - 1]) }
 }
 
 // ## What the claims mean

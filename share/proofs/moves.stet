@@ -27,9 +27,7 @@ proof fn clauses_move_with_texts(
         }
       }
     } by {
-      permutation_count_of(texts, earlier_texts, text)
       copies_are_told_apart(earlier_texts)
-      prove is_carried_over(clauses[at], at, texts, before, earlier_texts)
     }
 
     matching_copies_permute(clauses, texts, before, earlier_texts)
@@ -43,7 +41,6 @@ proof fn copies_are_told_apart(texts: [[u8]]) {
     }
   } by {
     count_of_concat(texts[..above + 1], texts[above + 1..below], text)
-    prove texts[..below] == texts[..above + 1] + texts[above + 1..below]
   }
 }
 
@@ -69,15 +66,13 @@ proof fn matching_copies_permute(
 
   if texts.last() is some(moved) {
     last = texts.size - 1
-    permutation_count_of(texts, earlier_texts, moved)
-    prove earlier_texts.has(moved)
     if earlier_texts.find_last_where(earlier => earlier == moved) is some(origin) {
       rest = earlier_texts.without(origin)
       prove earlier_texts[origin + 1..].count_of(moved) == 0
+
+      // Each is the last of as many copies, so they were read alike.
       prove copies_above(texts, last) == copies_above(earlier_texts, origin)
       prove clauses[last] == before[origin]
-      prove is_permutation(texts[..last], rest)
-      prove every at in 0..last { copies_above(texts[..last], at) == copies_above(texts, at) }
       prove every at in 0..rest.size {
         copies_above(rest, at) == copies_above(earlier_texts, if at < origin { at } else { at + 1 })
       } by {

@@ -10,10 +10,6 @@ proof fn passing_words_are_approved(db: State, id: Str, facts: Facts, words: Tex
     verdict_on(db, id, at + 1, words)
       == (if decision.subject == :clause(words) { some(decision.verdict) } else { none })
   }
-
-  prove if facts.find_latest(:clause(words)) is some(at) {
-    verdict_on(db, id, at + 1, words) == :accepted
-  }
 }
 
 proof fn settled_entry_is_given_up(db: State, id: Str, facts: Facts, entry: Standard) {
