@@ -20,7 +20,9 @@ export mutation sign(user: User, edit db: State, edit tx: Tx, id: Text, draft_nu
       and stored.draft_number == draft_number
       and (old db).may_sign(stored))
 
-  // These read the tables themselves, and share nothing with the code that fetches or judges.
+  claim if succeeds { db.stored_contract(id)?.stage is some(:signed(_)) }
+
+  // These read the tables themselves, and not through `State.matter` or verdicts.stet.
   claim if succeeds and (old db).is_numbered() {
     every number: Int {
       number <= draft_number or (old db).drafts.row((id, number)) is none
@@ -59,6 +61,10 @@ export mutation sign(user: User, edit db: State, edit tx: Tx, id: Text, draft_nu
 
   db.signed_books.insert(id, Private(matter.owner_id, entries_used_by(matter, db.standards())))
   set_stage(edit db, matter, :signed(Stamp { user_id: user.id, at: tx.now }))
+
+  // Signing leaves the parties alone, as `State.rules` asks.
+  prove db.contracts.differs_only_at((old db).contracts, id)
+    and state.has_same_parties(old db, db, id)
 }
 
 export mutation drop(user: User, edit db: State, edit tx: Tx, id: Text, draft_number: Int) {

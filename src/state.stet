@@ -237,6 +237,17 @@ pub spec fn State.stored_matter(self, id: Str) -> Matter? {
   @matter(id, reader_of(try @contracts.row(id)))
 }
 
+pub spec fn State.stored_contract(self, id: Str) -> Contract? {
+  row = try @contracts.row(id)
+  row.read(reader_of(row))
+}
+
+pub spec fn has_same_parties(before: State, after: State, id: Str) -> Bool {
+  was = before.contracts.row(id) else return false
+  now = after.contracts.row(id) else return false
+  now.owner == was.owner and heading_of(now) == heading_of(was)
+}
+
 pub spec fn State.stored_draft(self, id: Str, number: Int) -> Draft? {
   row = try @drafts.row((id, number))
   row.read(reader_of(row))
