@@ -1,6 +1,7 @@
 # Notes
 
 ## Open questions for the owner
+- **Is a letter after a word such as "Clause" numbering?** It is today, since letters were to be read as before. So an accepted "Clause (b) does not apply." stays accepted as "Clause (c) does not apply.", and could be signed unseen. Taking it for wording would stop that, but would send clauses that are headed "Paragraph (a)" to a lawyer.
 - **Is a paragraph that's only a number, such as the heading "Article 4", numbering?** That would leave a lawyer no words to decide on, so we take it as wording. The cost is that renumbering such a heading changes the draft's words, so it's asked again, along with any accepted omission.
 
 ## Rules that must always hold

@@ -5,11 +5,12 @@ Clausebook compares a customer's contract with the company's approved clauses, a
 - **Lawyers** keep a book of approved wordings, and mark some entries as mandatory. Their queue has each unfamiliar clause beside the closest entry, with the differing words marked, and each omission. They accept or refuse it, and can add what they've accepted to the book.
 - **Salespeople** paste in a contract, and see what blocks signing as the lawyers decide. They can draft a reply to the customer, paste in revised drafts, compare those, and mark a clear contract as signed.
 
-NOTES.md has the rules, and a question for the owner.
+NOTES.md has the rules, and the questions for the owner.
 
 ## Clause numbers, and their limits
 Numbering is ignored when clauses are compared. A closed label such as "4." or "Section 4:" is always numbering. An open number such as 4, 4.2 or (4) is numbering only if it's in sequence with the nearest numbered clause above or below. So:
-- **An amount that happens to fall in sequence is taken for a clause number.** Below clause 2, "3 Users are included." is read as "Users are included."
+- **An amount that happens to fall in sequence is taken for a clause number.** Below clause 2, "3 Users are included." is read as "Users are included." The same goes for "4.1 Credits" at the start of a later line of clause 4.
+- **An opening reference that looks like a closed label is taken for one.** "Clause (b) does not apply." is read as "does not apply."
 - **A clause number out of sequence goes to a lawyer,** as 4.2 and 9.7 do in a contract that has only those two. A paragraph that a revision leaves unchanged is read as before, so correcting its neighbor doesn't clear it. Writing "4.2." does.
 
 A wording in the book has no neighbors, so an open number at its start is wording.
@@ -21,30 +22,53 @@ A wording in the book has no neighbors, so an open number at its start is wordin
 That needs Node 22.15 or later. Sign in at http://127.0.0.1:8081, open the clause book, and load the sample to try it. Everyone else joins by an invitation from the People screen, and `stet run` prints that mail. Any admin can demote or disable the others. The app sends no mail about reviews.
 
 ## What's proved
-`stet prove --thorough` shows these, given the words that a draft and the book were split into (src/verdicts.stet):
+`stet prove --thorough` shows these, for calls that don't panic. It takes the store's word for what's in its tables.
+
+**Splitting,** given a text's lines and the words on each (share/clauses.stet and share/numbering.stet):
+- There's one clause for each paragraph, in order, with all of its words in order. All that can be left out is a label of up to two words at its start, and numbers under that label's, such as 4.2 in clause 4. A label is a number, a closed letter or a closed Roman numeral, perhaps after a number or a word like "Section".
+- In a new or changed paragraph, an open number at the start stays in the words exactly when it's in sequence with neither its nearest neighbor of the same kind above nor the one below. Which number may follow which is as NOTES.md says. A paragraph that's only a number may stay whole either way.
+- A paragraph that a revision leaves unchanged is read as it was before. If the paragraphs were only moved or respaced, the draft has the same clauses.
+
+**Judging,** given those clauses (src/verdicts.stet and src/review.stet):
 - A clause passes by itself exactly when its words are in the book and no refusal of them stands.
 - Any other clause passes exactly when the last decision on those very words accepted them, wherever it is in the draft.
-- A draft may be signed exactly when it has clauses, they all pass, and each mandatory entry is there word for word, has been replaced by a lawyer, or has had its omission accepted.
+- A draft may be signed exactly when it has clauses, they all pass, and each mandatory entry is there word for word, has been replaced by a lawyer, or has had its omission accepted. Their order makes no difference.
+- An accepted omission only covers drafts with the same fingerprint. Those have the same clauses, each as often, unless SHA-256 collides or a clause holds a line break.
+- No revision undoes a refused omission.
+- A review lists every clause with its standing, and has a point that blocks exactly when the draft may not be signed.
 
-Given the number that each clause starts with, an open one counts as wording exactly when it's in sequence with neither its nearest neighbor of the same kind above nor the one below (share/numbering.stet). Which number may follow which is only tested.
+**Fetching, deciding and signing** (src/state.stet, src/deciding.stet and src/closing.stet):
+- Signing and deciding go by the contract's latest draft, all of its decisions in order, and the whole book.
+- A decision is saved with the answer, the words and the draft number that the lawyer's page sent, and only if that draft is the latest. It can't overrule a decision that the page didn't know of, and a refusal has a reason.
+- Signing succeeds exactly when the owner or a lawyer asks it of an open contract's latest draft, and that draft may be signed.
+- Read straight from the tables, each saved clause of that draft is then in the book or accepted, with no refusal standing. Each mandatory entry is there, or a lawyer has accepted doing without it.
 
-It also shows that no mutation can break these, which are checked on every save as well (src/state.stet):
-- A contract is only marked as signed if its latest draft may be signed. After that it doesn't change, and gets no drafts or decisions.
+**No mutation can break these,** which are checked on every save as well (src/state.stet):
+- A new draft is saved with the clauses that splitting gives for its text, in the light of the draft before. So it loses no words, provided that the earlier drafts lost none.
+- A decision is for the latest draft, and is about one of its clauses or a mandatory entry.
+- A contract is only marked as signed if its latest draft may be signed, and it then gets a copy of the book's entries. After that it doesn't change, and gets no drafts or decisions.
 - Only a lawyer changes the book or decides, and each decision is in their own name.
-- A salesperson changes only their own contracts.
-- No draft or decision is edited or removed.
+- A salesperson changes only their own contracts, and can't rename one after a decision. A contract keeps its owner.
+- No draft or decision is edited or removed, and they're numbered with no gaps.
 
-A query or a mutation can only look inside a contract for its owner or a lawyer (src/access.stet). Which rank counts as a lawyer's is only tested.
+A query or a mutation can only look inside a contract for its owner or a lawyer (src/access.stet).
+
+## What's only checked as it runs
+- Only a lawyer can set someone else's name.
+- A release won't start on older data whose drafts or decisions have a gap in their numbers. Nothing else about older rows is checked, so the clauses that an earlier release saved are taken as they are.
 
 ## What's only tested
-`stet test --thorough --scripts` covers the rest:
-- Splitting a contract, finding its numbers, taking out numbering and spacing, and saving those clauses with the draft. The proofs above rely on this.
-- Reading an unchanged paragraph as it was in the draft before.
-- Telling that a draft's clauses have only moved, so that an accepted omission still holds.
-- Fetching a contract's latest draft, its decisions and the book for a review, and keeping a signed one's book.
-- That a decision is saved for the words and the draft that were on the lawyer's screen.
-- Finding the closest entry, marking the differences, and all that the page shows.
-- Screens that are out of date, people acting at once, lost replies, crashes and the largest draft.
+`stet test --thorough --scripts` covers the rest. The proofs above rely on the first three.
+- Finding a text's lines and words, that no word holds a line break, and counting paragraphs for the limits.
+- Which words are like "Section", and that "4)" and "Section 4:" count as neighbors.
+- Signing in, and which rank counts as a lawyer's.
+- That every kind of label is taken off, and just which letters, Roman numerals and numbers on later lines are. So it's only tested that renumbering undoes no decision.
+- That a valid decision or revision is accepted, and that the page sends back the question that it showed.
+- That a signed contract's review stays as it was, and that no two entries share a title or a wording.
+- That no reply tells a salesperson anything of another's contract, even that it exists.
+- Finding the closest entry, marking the differences, and all that the queries send and the page shows.
+- People acting at once. src/model.tests compares the server with a plain model, on drawn actions of up to three at a time, and races each pair of seven rival actions. Stet plays a scene in only about ten orders, so the two races that matter most run 30 times in each.
+- Screens that are out of date, lost replies, crashes and the largest draft.
 
 ## The code
 Start at src/verdicts.stet. share/clauses.stet splits a contract for it, and src/review.stet lays out its answers for the screens in site/src/. A draft's clauses are saved with it, and its review is worked out for each request. Listing 100 open contracts, each with five drafts of 70 clauses, took 0.07 seconds.
