@@ -67,7 +67,7 @@ A query or a mutation can only look inside a contract for its owner or a lawyer 
 - That a signed contract's review stays as it was, and that no two entries share a title or a wording.
 - That no reply tells a salesperson anything of another's contract, even that it exists.
 - Finding the closest entry, marking the differences, and all that the queries send and the page shows.
-- People acting at once. src/model.tests compares the server with a plain model, on drawn actions of up to three at a time, and races each pair of seven rival actions. Stet plays a scene in only about ten orders, so the two races that matter most run 30 times in each.
+- People acting at once. src/model.tests compares the server with a plain model, on drawn actions of up to three at a time, and races each pair of seven rival actions. Two lawyers deciding, and a signing against a refusal, each race about 2,000 times with drawn delays.
 - Screens that are out of date, lost replies, crashes and the largest draft.
 
 ## The code

@@ -35,19 +35,23 @@ test "a contract isn't signed by an outsider, or from a screen with an earlier d
   })
 }
 
-test "if a signing and a refusal race, only one of them happens" {
+test "if a signing and a refusal race, only one of them happens" (races: fixtures.Races) {
   set_time_limit(2m)
   play(() => {
     Office { lena, sam } = open_office()
     simulate(only: [], () => {
-      for _ in 0..fixtures.races_per_run {
+      for delays in races {
         id = paste(sam, [pay_in_90, english_law])
         settle(lena, id, "Clause 1", :accept_in_place)
         racing = [
           (sam, Server.closing.sign(id, 1)),
           (lena, decision_call(lena, id, "Clause 1", :refuse)),
         ]
-        replies = tasks.map_index(2, i => racing[i].0.post_call(racing[i].1))
+        replies = tasks.map_index(2, i => {
+          scenarios.wait(1ms * delays[i])
+          racing[i].0.post_call(racing[i].1)
+        })
+
         expect replies.count(reply => reply.status() == 400) == 1
         shown = lena.send(Server.contracts.get(id))
         expect (shown.ending is none) == (shown.points[0].standing is :refused)

@@ -90,19 +90,25 @@ test "a mandatory clause isn't given up if its wording has changed since the law
   })
 }
 
-test "of two lawyers who decide at once, one succeeds and the other is told" {
+test "of two lawyers who decide at once, one succeeds and the other is told" (
+  races: fixtures.Races,
+) {
   set_time_limit(2m)
   play(() => {
     Office { lena, sam } = open_office()
     lawyers = [lena, invited("omar", :lawyer).0]
     simulate(only: [], () => {
-      for _ in 0..fixtures.races_per_run {
+      for delays in races {
         id = paste(sam, [audit])
         answers = [
           decision_call(sam, id, "Clause 1", :accept),
           decision_call(sam, id, "Clause 1", :refuse),
         ]
-        replies = tasks.map_index(2, i => lawyers[i].post_call(answers[i]))
+        replies = tasks.map_index(2, i => {
+          scenarios.wait(1ms * delays[i])
+          lawyers[i].post_call(answers[i])
+        })
+
         told = replies.map(reply => reply.contains("Someone has just decided this point"))
         expect told[0] != told[1]
         expect standings(sam, id)[0].ends_with(if told[0] { "refused" } else { "accepted" })

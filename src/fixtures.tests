@@ -15,8 +15,10 @@ pub const english_law = "This Agreement is governed by English law."
 pub const audit = "The Customer may inspect the Supplier's premises at any time."
 pub const publicity = "Neither party may issue a press release without consent."
 
-// Stet only plays a scene in about ten orders, so a race is run this often in each of them.
-pub const races_per_run = 30
+// Stet only plays a scene in a few orders, so each one has several races. This says how long each
+// of a race's two callers waits before they start.
+pub type Milliseconds = Int where 0 <= it <= 2
+pub type Races = [[Milliseconds; 2]; 10]
 
 // Lena is a lawyer, and Sam is a salesperson.
 pub data Office { lena: TestClient, sam: TestClient }
