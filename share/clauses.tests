@@ -35,6 +35,7 @@ test "a label is kept apart from the words" {
     "Section 2.01.",
     "ARTICLE IV:",
     "Clause 12:",
+    "Paragraph 7.",
     "§ 3.",
   )
   expect split("{label}\tThe fee is due.") == [Clause { label, words: "The fee is due." }]
@@ -66,7 +67,14 @@ test "only the next number is in sequence, and only down the page" {
 }
 
 test "a sequence skips what isn't a number of its kind, but not an amount that is" {
-  between = each("(7) Users", "(a) Fees", "II. Fees", "2027. That is the year.", "1.5% is added.")
+  between = each(
+    "(7) Users",
+    "(a) Fees",
+    "II. Fees",
+    "2027. That is the year.",
+    "1.5% is added.",
+    "7: Fees",
+  )
   expect split("1.1 One\n\n{between}\n\n1.2 Two")[2].label == "1.2"
   expect wordings("1.1 One\n\n30 days\n\n1.2 Two") == ["1.1 One", "30 days", "1.2 Two"]
   expect wordings("2026 One\n\n2027 Two") == ["2026 One", "2027 Two"]
@@ -107,6 +115,7 @@ test "an amount, a reference or an initial is never taken for numbering" {
     "Article 28 GDPR applies.",
     "Article 28.3 GDPR applies.",
     "Schedule 4. The fees are there.",
+    "XXXX. The name is withheld.",
     "J. Smith signs for us.",
     "No. The fee stays.",
     "This is subject to clause 4.2. The rest stands.",
@@ -142,6 +151,23 @@ test "a number that has only wrapped onto a new line is wording" {
   expect words_after("4.", "4.1 See clause\n4.7. It prevails.") == "See clause 4.7. It prevails."
   expect words_after("4.", "4.1 See clause\n4.2. It prevails.") == "See clause 4.2. It prevails."
   expect words_after("4.", "4.1 The rate is\n4.2 percent.") == "The rate is 4.2 percent."
+}
+
+test "the next number is wording anywhere but at the start of a line" {
+  (above, before) = ("word ".repeat(each(0..6)), "word ".repeat(each(1..6)))
+  expect words_of("4. {above}\n{before}4.1 Credits") == "{above}{before}4.1 Credits"
+  expect words_of("4. {above}4.1 Credits") == "{above}4.1 Credits"
+}
+
+test "the next number is wording before a unit or a small letter, unless it's closed" {
+  after = each("GB", "Days", "Million", "credits")
+  expect words_of("4. We give\n4.1 {after}") == "We give 4.1 {after}"
+  expect words_of("4. We give\n4.1. {after}") == "We give {after}"
+}
+
+test "an amount or an initial that comes right after a label is wording" {
+  words = each("(5) Users are included.", "5 Users are included.", "A. The party signs.")
+  expect words_of("4. {words}") == words
 }
 
 const pieces: List<Text> = [
