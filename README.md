@@ -26,7 +26,7 @@ That needs Node 22.15 or later. Sign in at http://127.0.0.1:8081, open the claus
 
 **Splitting,** given a text's lines and the words on each (share/clauses.stet and share/numbering.stet):
 - There's one clause for each paragraph, in order, with all of its words in order. All that can be left out is a label of up to two words at its start, and numbers under that label's, such as 4.2 in clause 4. A label is a number, a closed letter or a closed Roman numeral, perhaps after a number or a word like "Section".
-- In a new or changed paragraph, an open number at the start stays in the words exactly when it's in sequence with neither its nearest neighbor of the same kind above nor the one below. Which number may follow which is as NOTES.md says. A paragraph that's only a number may stay whole either way.
+- In a new or changed paragraph, an open number at the start stays in the words if it's in sequence with neither its nearest neighbor of the same kind above nor the one below. Otherwise a bare one such as 4.2 is taken off, if any word follows it. Which number may follow which is as NOTES.md says.
 - A paragraph that a revision leaves unchanged is read as it was before. If the paragraphs were only moved or respaced, the draft has the same clauses.
 
 **Judging,** given those clauses (src/verdicts.stet and src/review.stet):
@@ -62,7 +62,7 @@ A query or a mutation can only look inside a contract for its owner or a lawyer 
 - Finding a text's lines and words, that no word holds a line break, and counting paragraphs for the limits.
 - Which words are like "Section", and that "4)" and "Section 4:" count as neighbors.
 - Signing in, and which rank counts as a lawyer's.
-- That every kind of label is taken off, and just which letters, Roman numerals and numbers on later lines are. So it's only tested that renumbering undoes no decision.
+- That every kind of label is taken off, and just which letters, Roman numerals and numbers under a label are, such as that those have to begin a line. So it's only tested that renumbering undoes no decision.
 - That a valid decision or revision is accepted, and that the page sends back the question that it showed.
 - That a signed contract's review stays as it was, and that no two entries share a title or a wording.
 - That no reply tells a salesperson anything of another's contract, even that it exists.
