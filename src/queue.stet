@@ -17,12 +17,16 @@ pub data Request {
   point_names: List<Text>,
 }
 
-// The draft that has waited longest comes first.
 export query list(lawyer: Staff, db: State) -> List<Request> {
+  requests_seen_by(User.of_staff(lawyer), db)
+}
+
+// The draft that has waited longest comes first.
+pub fn requests_seen_by(user: User, db: State) -> List<Request> {
   book = db.standards()
   index = Index(book)
   var requests = List<Request>()
-  for matter in access.matters(db, User.of_staff(lawyer)) {
+  for matter in access.matters(db, user) {
     if matter.contract.stage is not :open { continue }
     points = review.points(db, matter, matter.facts(book), index)
     waiting = points.filter(point => point.standing is :waiting)

@@ -1,0 +1,38 @@
+// Nothing is ever deleted, so the saved contracts will outgrow the memory that one request may use.
+// These tests call the queries directly, with a limit that takes little data to reach.
+import tasks
+import server/backend
+import server/private_rows { Private }
+import ../share/clauses { Clause }
+import ./overview
+import ./queue
+import ./records { Contract, Draft, Stage, Stamp }
+import ./state { State }
+
+const little_memory = tasks.Limits { memory: 1 << 20 }
+const stamp = Stamp { user_id: "sam", at: Moment.epoch() }
+
+// Each draft takes 80 KB, as text and as a clause.
+fn add_contract(edit db: State, id: Str, stage: Stage, draft_count: Int = 1) {
+  db.contracts.insert(id, Private("sam", Contract { customer: "Acme", title: "Order", stage }))
+  text = "x".repeat(40_000)
+  draft = Draft { text, note: "", pasted: stamp, clauses: [Clause { label: "", words: text }] }
+  for number in 1..=draft_count { db.drafts.insert((id, number), Private("sam", draft)) }
+}
+
+fn listed_count(db: State) -> Int {
+  tasks.isolated(limits: little_memory, () => overview.list(backend.fake_user("sam"), db).size)
+}
+
+fn queued_count(db: State) -> Int {
+  tasks.isolated(limits: little_memory, () => {
+    queue.requests_seen_by(backend.fake_user("sam"), db).size
+  })
+}
+
+test "the lists still open after many contracts have been dropped" {
+  var db = State {}
+  count = each(1, 40)
+  for number in 0..count { add_contract(edit db, "{number}", :dropped(stamp)) }
+  expect listed_count(db) == count and queued_count(db) == 0
+}
