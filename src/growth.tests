@@ -4,6 +4,8 @@ import tasks
 import server/backend
 import server/private_rows { Private }
 import ../share/clauses { Clause }
+import ./contracts
+import ./history
 import ./overview
 import ./queue
 import ./records { Contract, Draft, Stage, Stamp }
@@ -35,4 +37,28 @@ test "the lists still open after many contracts have been dropped" {
   count = each(1, 40)
   for number in 0..count { add_contract(edit db, "{number}", :dropped(stamp)) }
   expect listed_count(db) == count and queued_count(db) == 0
+}
+
+type DrawnStage = open | signed | dropped
+
+test "no query holds many drafts at once, whatever has become of them" (stages: [DrawnStage; 30]) {
+  set_time_limit(2m)
+  var db = State {}
+  add_contract(edit db, "haggled", :open, draft_count: 30)
+  for number, stage in stages {
+    add_contract(edit db, "{number}", match stage {
+      :open => :open
+      :signed => :signed(stamp)
+      :dropped => :dropped(stamp)
+    })
+  }
+
+  (round_count, latest) = tasks.isolated(limits: little_memory, () => {
+    sam = backend.fake_user("sam")
+    (history.rounds(sam, db, "haggled").size, contracts.get(sam, db, "haggled").draft_number)
+  })
+
+  expect round_count == 30 and latest == 30
+  expect queued_count(db) == 1 + stages.count(stage => stage is :open)
+  expect listed_count(db) == 31
 }
