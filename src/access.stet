@@ -5,7 +5,7 @@ import server/backend { User }
 import server/private_rows { Reader }
 import ../share/clauses { Reading }
 import ./entries { Standard }
-import ./records { Draft, Matter }
+import ./records { Draft, Matter, Stage }
 import ./roles { Role }
 import ./state { State }
 
@@ -41,9 +41,19 @@ pub fn matter(db: State, user: User, id: Str) -> Matter {
   find_matter(db, user, id) else fail no_such_contract()
 }
 
-// Every contract that the user may see, oldest first.
-pub fn matters(db: State, user: User) -> List<Matter> {
-  db.contracts.all().keys().filter_map(id => find_matter(db, user, id))
+// Every contract that the user may see, oldest first. Fetch their matters one at a time, since
+// together they can outgrow a request's memory.
+pub fn contract_ids(db: State, user: User) -> List<Text> {
+  db.contracts.all().keys().filter(id => find_stage(db, user, id) is not none)
+}
+
+pub fn open_contract_ids(db: State, user: User) -> List<Text> {
+  db.contracts.all().keys().filter(id => find_stage(db, user, id) is some(:open))
+}
+
+fn find_stage(db: State, user: User, id: Str) -> Stage? {
+  row = try db.contracts.get(id)
+  row.read(try reader_for(user, row.owner))?.stage
 }
 
 pub fn draft(db: State, user: User, id: Str, number: Int) -> Draft {

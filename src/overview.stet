@@ -27,12 +27,15 @@ pub Summary is fields.Fields
 export query list(user: User, db: State) -> List<Summary> {
   book = db.standards()
   index = Index(book)
-  access.matters(db, user).map(matter => match matter.contract.stage {
-    :signed(_) => Summary(db, matter, :signed, [])
-    :dropped(_) => Summary(db, matter, :dropped, [])
-    :open => {
-      points = review.points(db, matter, matter.facts(book), index)
-      Summary(db, matter, status_of(points), points)
+  access.contract_ids(db, user).map(id => {
+    matter = access.matter(db, user, id)
+    match matter.contract.stage {
+      :signed(_) => Summary(db, matter, :signed, [])
+      :dropped(_) => Summary(db, matter, :dropped, [])
+      :open => {
+        points = review.points(db, matter, matter.facts(book), index)
+        Summary(db, matter, status_of(points), points)
+      }
     }
   })
 }

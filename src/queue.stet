@@ -26,8 +26,8 @@ pub fn requests_seen_by(user: User, db: State) -> List<Request> {
   book = db.standards()
   index = Index(book)
   var requests = List<Request>()
-  for matter in access.matters(db, user) {
-    if matter.contract.stage is not :open { continue }
+  for id in access.open_contract_ids(db, user) {
+    matter = access.matter(db, user, id)
     points = review.points(db, matter, matter.facts(book), index)
     waiting = points.filter(point => point.standing is :waiting)
     if waiting.is_empty() { continue }
