@@ -1,6 +1,6 @@
 #!/usr/bin/env python3
 """Runs the built server with a large book, a busy team's contracts and the largest draft allowed."""
-import http.cookiejar, json, os, random, subprocess, tempfile, time, urllib.error, urllib.request, uuid
+import http.cookiejar, json, os, random, subprocess, tempfile, time, timeit, urllib.error, urllib.request, uuid
 
 URL = os.environ["URL"].rstrip("/")
 browser = urllib.request.build_opener(urllib.request.HTTPCookieProcessor(http.cookiejar.CookieJar()))
@@ -52,13 +52,15 @@ def wait_for_server():
     raise SystemExit("The server didn't start.")
 
 
-def check():
-    call("account/sign_in", email="admin@example.com", password="a-long-test-password")
+def fill_book():
     wordings = [clause(80) for _ in range(200)]
     for at, words in enumerate(wordings):
         entry = dict(title=f"Entry {at}", is_mandatory=at < 20, preferred=words, alternatives=[], guidance="")
         call("book/add", entry=entry)
+    return wordings
 
+
+def check_sizes(wordings):
     for _ in range(100):
         paste(numbered(wordings[:40] + [clause(80) for _ in range(30)]))
     assert [row["waiting"] for row in timed("overview/list")] == [30] * 100
@@ -75,12 +77,38 @@ def check():
     assert is_refused(largest + "x") and is_refused(numbered(["Short."] * 1001))
 
 
+def review_time(contract_id):
+    return min(timeit.repeat(lambda: call("contracts/get", id=contract_id), number=1, repeat=5))
+
+
+def lookalikes(wordings):
+    """A thousand different clauses, each of which is paired with one of these wordings."""
+    return [f"{wordings[at % len(wordings)][:270]} {at}." for at in range(1000)]
+
+
+def paste_and_decide(clauses, answer):
+    contract_id = paste(numbered(clauses))
+    for point in call("contracts/get", id=contract_id)["points"][:100]:
+        call("deciding/decide", id=contract_id, draft_number=1, seen=point["question"], answer=answer, note="Why.")
+    return contract_id
+
+
+def check_review_times(wordings):
+    """Times are compared with that of an ordinary draft of the same size, so any machine will do."""
+    usual = review_time(paste(numbered([clause(40) for _ in range(1000)])))
+    taken = review_time(paste_and_decide(lookalikes(wordings[:1]), "accept"))
+    assert taken < 5 * usual, f"The review took {taken:.3f} s, and an ordinary one {usual:.3f} s."
+
+
 with tempfile.TemporaryDirectory() as folder:
     settings = dict(DATA=f"{folder}/data", ADMIN_EMAIL="admin@example.com", ADMIN_PASSWORD="a-long-test-password")
     server = subprocess.Popen([os.environ["PROGRAM"]], env=os.environ | settings, stderr=subprocess.DEVNULL)
     try:
         wait_for_server()
-        check()
+        call("account/sign_in", email="admin@example.com", password="a-long-test-password")
+        book = fill_book()
+        check_sizes(book)
+        check_review_times(book)
     finally:
         server.terminate()
         server.wait()
