@@ -58,6 +58,7 @@ pub fn points(db: State, matter: Matter, facts: Facts, index: Index) -> List<Poi
   claim facts.clauses.is_empty()
     or facts.may_sign() == (every point in result { point.standing is :standard | :accepted })
 
+  missing = facts.book.filter(entry => facts.is_missing(entry)).map(entry => entry.id)
   var found = List<Point>()
   for at, clause in matter.reading.clauses {
     invariant found.size == at
@@ -65,7 +66,7 @@ pub fn points(db: State, matter: Matter, facts: Facts, index: Index) -> List<Poi
         is_point_at(point, i, facts) and point.question.last_ruling is none
       })
 
-    found.push(clause_point(facts, clause, at + 1, index.closest(clause.words)))
+    found.push(clause_point(facts, missing, clause, at + 1, index.closest(clause.words)))
   }
 
   for done, entry in facts.book {
@@ -102,10 +103,17 @@ fn is_argued_elsewhere(omission: Point, others: [Point]) -> Bool {
 
 fn blocks(point: Point) -> Bool { point.standing is :waiting | :refused }
 
-fn clause_point(facts: Facts, clause: Clause, position: Int, closest: Pairing?) -> Point {
+// `missing` has the ids of the entries that the draft lacks.
+fn clause_point(
+  facts: Facts,
+  missing: [Text],
+  clause: Clause,
+  position: Int,
+  closest: Pairing?,
+) -> Point {
   var question = Question { subject: :clause(clause.words) }
   if closest is some(Pairing { entry, .. })
-      and (facts.is_missing(entry) or facts.replaces(clause.words, entry)) {
+      and (missing.has(entry.id) or facts.replaces(clause.words, entry)) {
     question.may_replace = entry.requirement()
   }
 

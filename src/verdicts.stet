@@ -64,7 +64,17 @@ pub fn Facts.is_missing(self, entry: Standard) -> Bool {
 
   entry.is_mandatory
     and not @clauses.any(words => entry.wordings.has(words))
-    and not @clauses.any(words => @replaces(words, entry))
+    and not @is_replaced(entry)
+}
+
+// This starts from the few decisions that name the entry, since looking one up is a search.
+fn Facts.is_replaced(self, entry: Standard) -> Bool {
+  @decisions.any(decision => {
+    decision.in_place_of?.entry_id == entry.id
+      and decision.subject is :clause(words)
+      and @clauses.has(words)
+      and @replaces(words, entry)
+  })
 }
 
 // Whether a lawyer has accepted these words in place of this entry's.
