@@ -2,6 +2,7 @@ import tasks
 import test_tabs { css }
 import server/scenarios { becomes_true, kill, start, wait }
 import ./contracts
+import ./entries
 import ./fixtures {
   Office, audit, decision_call, edit_entry, english_law, open_office, paste, pay_in_30, pay_in_90,
   publicity, settle, standings,
@@ -183,5 +184,36 @@ test "a decision is made once, whatever the network does" with test_tabs {
     wait(45s)
     expect tab.texts(css(".opinion strong")) == ["Accepted by lena"]
     expect sam.send(Server.contracts.get(id)).points[0].question.last_ruling == 0
+  })
+}
+
+test "a replacement stays beside the clause that it replaces, whatever the book gains"
+    with test_tabs {
+  play(() => {
+    Office { lena, sam } = open_office()
+    id = paste(sam, [pay_in_90, english_law])
+    settle(lena, id, "Clause 1", :accept_in_place)
+    closer: entries.WordingText = each(pay_in_90, pay_in_90.replace("shall", "may"))
+    edit_entry(lena, "Publicity", it => { it.preferred = closer })
+
+    tab = lena.open_tab("/contracts/{id}")
+    expect tab.texts(css(".point h3, .opinion strong"))
+      == ["Clause 1 Payment", "Accepted in place of ours by lena"]
+    tab.click("Change the decision on Clause 1: Payment")
+    tab.click("Accept, but still require ours: Clause 1: Payment")
+    expect tab.texts(css(".blockers button")) == ["Missing: Payment"]
+  })
+}
+
+test "a clause isn't said to replace ours once that has been reworded" with test_tabs {
+  play(() => {
+    Office { lena, sam } = open_office()
+    id = paste(sam, [pay_in_90, english_law])
+    settle(lena, id, "Clause 1", :accept_in_place)
+    edit_entry(lena, "Payment", it => { it.preferred = pay_in_30.replace("30", "7") })
+
+    tab = sam.open_tab("/contracts/{id}")
+    expect tab.texts(css(".blockers button")) == ["Missing: Payment"]
+    expect tab.texts(css(".opinion strong")) == ["Accepted by lena"]
   })
 }
