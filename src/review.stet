@@ -58,6 +58,9 @@ pub fn points(db: State, matter: Matter, facts: Facts, index: Index) -> List<Poi
   claim facts.clauses.is_empty()
     or facts.may_sign() == (every point in result { point.standing is :standard | :accepted })
 
+  // A mandatory clause that isn't there word for word is always in front of the lawyers.
+  claim every entry in facts.book { not is_absent(facts, entry) or is_raised(result, entry) }
+
   missing = facts.book.filter(entry => facts.is_missing(entry)).map(entry => entry.id)
   var found = List<Point>()
   for at, clause in matter.reading.clauses {
@@ -178,5 +181,16 @@ spec fn is_point_at(point: Point, at: Int, facts: Facts) -> Bool {
     facts.is_missing(entry)
       and point.question.subject == :omission(entry.requirement())
       and point.standing == facts.omission_standing(entry)
+  }
+}
+
+spec fn is_absent(facts: Facts, entry: Standard) -> Bool {
+  entry.is_mandatory and (every words in facts.clauses { not entry.wordings.has(words) })
+}
+
+// A standard point is left off the screen for review, and can't be decided.
+spec fn is_raised(shown: [Point], entry: Standard) -> Bool {
+  any point in shown {
+    point.ours?.entry_id == entry.id and point.standing is not :standard
   }
 }
