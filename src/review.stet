@@ -69,6 +69,13 @@ pub fn points(db: State, matter: Matter, facts: Facts, index: Index) -> List<Poi
         is_point_at(point, i, facts) and point.question.last_ruling is none
       })
 
+    invariant every entry in facts.book {
+      every i in 0..at {
+        not verdicts.stands_in_for(facts, facts.clauses[i], entry)
+          or found[i].ours?.entry_id == entry.id
+      }
+    }
+
     found.push(clause_point(facts, missing, clause, at + 1, index.closest(clause.words)))
   }
 
@@ -77,6 +84,12 @@ pub fn points(db: State, matter: Matter, facts: Facts, index: Index) -> List<Poi
       if facts.is_missing(facts.book[i])
           and facts.omission_standing(facts.book[i]) is not :accepted {
         found.any(blocks)
+      }
+    }
+
+    invariant every i, other in facts.book {
+      if is_absent(facts, other) and (i < done or not facts.is_missing(other)) {
+        is_raised(found, other)
       }
     }
 
@@ -91,7 +104,7 @@ pub fn points(db: State, matter: Matter, facts: Facts, index: Index) -> List<Poi
   for edit point in found {
     at = facts.find_latest(point.question.subject) else continue
     point.question.last_ruling = at
-    point.opinion = Opinion(db, matter.rulings[at])
+    point.opinion = opinion_on(db, point.question, matter.rulings[at])
   }
 
   found
@@ -112,10 +125,20 @@ fn clause_point(
   missing: [Text],
   clause: Clause,
   position: Int,
-  closest: Pairing?,
+  take closest: Pairing?,
 ) -> Point {
+  var paired = closest, standing = facts.clause_standing(clause.words)
+
+  // Signing rests on a replacement, so it stays beside what it replaces, whatever the book gains.
+  if facts.entry_replaced_by(clause.words) is some(replaced) {
+    if standing is :standard { standing = :accepted }
+    if paired?.entry.id != replaced.id {
+      paired = Pairing { entry: replaced, wording: replaced.wordings[0] }
+    }
+  }
+
   var question = Question { subject: :clause(clause.words) }
-  if closest is some(Pairing { entry, .. })
+  if paired is some(Pairing { entry, .. })
       and (missing.has(entry.id) or facts.replaces(clause.words, entry)) {
     question.may_replace = entry.requirement()
   }
@@ -123,9 +146,9 @@ fn clause_point(
   Point {
     anchor: "clause-{position}",
     name: clause_name(clause.label, position),
-    topic: closest?.entry.title else "Not in the book",
-    ours: closest.map(it => Ours(it.entry, it.wording)),
-    standing: facts.clause_standing(clause.words),
+    topic: paired?.entry.title else "Not in the book",
+    ours: paired.map(it => Ours(it.entry, it.wording)),
+    standing,
     question,
   }
 }
@@ -138,6 +161,15 @@ fn omission_point(facts: Facts, entry: Standard) -> Point {
     ours: Ours(entry, entry.wordings[0]),
     standing: facts.omission_standing(entry),
     question: Question { subject: :omission(entry.requirement()) },
+  }
+}
+
+// A replacement lapses if the entry is reworded or removed.
+fn opinion_on(db: State, question: Question, ruling: Ruling) -> Opinion {
+  replaced = ruling.decision.in_place_of
+  Opinion {
+    ..Opinion(db, ruling),
+    is_replacement: replaced is not none and replaced == question.may_replace,
   }
 }
 
@@ -174,7 +206,12 @@ spec fn are_points_of(shown: [Point], facts: Facts) -> Bool {
 spec fn is_point_at(point: Point, at: Int, facts: Facts) -> Bool {
   if facts.clauses.get(at) is some(words) {
     return point.question.subject == :clause(words)
-      and point.standing == facts.clause_standing(words)
+      and point.standing
+        == (if any entry in facts.book { verdicts.stands_in_for(facts, words, entry) } {
+          Standing.accepted
+        } else {
+          facts.clause_standing(words)
+        })
   }
 
   any entry in facts.book {

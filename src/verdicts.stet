@@ -85,6 +85,22 @@ pub fn Facts.replaces(self, words: Text, entry: Standard) -> Bool {
   decision.verdict is :accepted and decision.in_place_of == entry.requirement()
 }
 
+// The mandatory entry that a lawyer has let these words stand for, though they aren't its own.
+pub fn Facts.entry_replaced_by(self, words: Text) -> Standard? {
+  claim if result is some(entry) { @book.has(entry) and stands_in_for(self, words, entry) }
+  claim every entry in @book {
+    not stands_in_for(self, words, entry) or result?.id == entry.id
+  }
+
+  required = try (try @latest(:clause(words))).in_place_of
+  @book.first_where(entry => {
+    entry.id == required.entry_id
+      and entry.is_mandatory
+      and not entry.wordings.has(words)
+      and @replaces(words, entry)
+  })
+}
+
 // A refusal lasts through revisions. An acceptance doesn't, since the lawyer may have let the
 // clause go because of something else that the draft said.
 pub fn Facts.omission_standing(self, entry: Standard) -> Standing {
@@ -211,6 +227,10 @@ spec fn is_replacement(facts: Facts, words: Text, entry: Standard) -> Bool {
       and decision.verdict is :accepted
       and decision.in_place_of == entry.requirement()
   }
+}
+
+pub spec fn stands_in_for(facts: Facts, words: Text, entry: Standard) -> Bool {
+  entry.is_mandatory and not entry.wordings.has(words) and is_replacement(facts, words, entry)
 }
 
 spec fn is_supplied(facts: Facts, entry: Standard) -> Bool {
