@@ -1,7 +1,7 @@
 import tasks
 import test_tabs { css }
 import server/scenarios { becomes_true, kill, start, wait }
-import ./contracts
+import ./contracts { Heading }
 import ./entries
 import ./fixtures {
   Office, audit, decision_call, edit_entry, english_law, open_office, paste, pay_in_30, pay_in_90,
@@ -88,6 +88,22 @@ test "a mandatory clause isn't given up if its wording has changed since the law
     expect lena.send(replacing) fails e and e.message.contains("changed its entry in the book")
     expect lena.send(waiving) fails e and e.message.contains("That point has changed")
     expect standings(sam, id) == ["Clause 1, Payment: waiting", "Missing, Governing law: waiting"]
+  })
+}
+
+test "a decision is refused if the contract was renamed since the lawyer saw it" {
+  play(() => {
+    Office { lena, sam } = open_office()
+    id = paste(sam, [audit], customer: "Acme")
+    late = decision_call(lena, id, each("Clause 1", "Missing"), :accept)
+    heading = sam.send(Server.contracts.get(id)).heading
+    renamed =
+      each(Heading { ..heading, customer: "Zenith" }, Heading { ..heading, title: "Resale" })
+    _ = sam.send(Server.contracts.rename(id, calls.Edit.of(heading, renamed)))
+    expect lena.send(late) fails e and e.code == "changed_elsewhere"
+
+    settle(lena, id, "Clause 1", :accept)
+    expect standings(sam, id)[0] == "Clause 1, new: accepted"
   })
 }
 
