@@ -38,6 +38,13 @@ export mutation decide(
         == (if answer is :accept_in_place { seen.value.may_replace } else { none })
   }
 
+  // A concession only goes to the customer and the deal that the lawyer was looking at.
+  claim if succeeds {
+    db.stored_contract(id) is some(contract)
+      and contract.customer == seen.value.customer
+      and contract.title == seen.value.contract_title
+  }
+
   // Nobody overrules a decision that they haven't seen.
   claim if succeeds {
     every at in 0..count {

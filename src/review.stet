@@ -22,6 +22,8 @@ pub data Ours {
 // All that a lawyer's answer depends on. The page sends it back with that answer.
 pub data Question {
   subject: Subject,
+  customer: Text = "",
+  contract_title: Text = "",
   may_replace: Requirement? = none,  // the mandatory clause that this one could stand for
   last_ruling: Size? = none,         // its position among the contract's rulings
 }
