@@ -67,7 +67,7 @@ export mutation decide(
   ) else fail calls.invalid("That point has changed, or no longer needs a decision.")
   seen.check_unchanged(
     point.question,
-    message: "Someone has just decided this point, or changed its entry in the book. Look at it again.",
+    message: "Someone has just decided this point, changed its entry in the book or renamed the contract. Look at it again.",
   )
 
   if answer is :refuse and note.is_blank() {

@@ -54,6 +54,8 @@ pub fn points(db: State, matter: Matter, facts: Facts, index: Index) -> List<Poi
   claim are_points_of(result, facts)
   claim every point in result {
     point.question.last_ruling == facts.find_latest(point.question.subject)
+      and point.question.customer == matter.contract.customer
+      and point.question.contract_title == matter.contract.title
   }
 
   // The screens show something that blocks signing exactly when something does.
@@ -104,6 +106,8 @@ pub fn points(db: State, matter: Matter, facts: Facts, index: Index) -> List<Poi
   }
 
   for edit point in found {
+    point.question.customer = matter.contract.customer
+    point.question.contract_title = matter.contract.title
     at = facts.find_latest(point.question.subject) else continue
     point.question.last_ruling = at
     point.opinion = opinion_on(db, point.question, matter.rulings[at])
