@@ -53,6 +53,24 @@ test "an acceptance lapses when an opening amount or reference changes" {
   })
 }
 
+test "an acceptance lapses when a cross-reference changes" {
+  (accepted, changed) = each(
+    ("Clause (b) does not apply.", "Clause (c) does not apply."),
+    (
+      "3.1 We pay, save under sub-clause\n3.1.1 below.",
+      "3.1 We pay, save under sub-clause\n3.2. below.",
+    ),
+  )
+  play(() => {
+    Office { lena, sam } = open_office()
+    (a, b) = ("1. {pay_in_30}", "2. {english_law}")
+    id = paste_as_written(sam, [a, b, accepted])
+    accept_all(lena, id)
+    revise_as_written(sam, id, [a, b, changed])
+    expect not is_ready(sam, id)
+  })
+}
+
 test "open numbers that are out of sequence are marked as differences" with test_tabs {
   play(() => {
     sam = open_office().sam
