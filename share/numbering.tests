@@ -125,3 +125,53 @@ test "an open number is numbering exactly when it's in sequence with a neighbor 
 
   expect read_all(paragraphs) == expected
 }
+
+// ## Cross-references
+
+table Noun  | word: Str {
+  article   | "Article"
+  clause    | "clause"
+  paragraph | "PARAGRAPH"
+  section   | "Section"
+}
+
+test "a sentence that opens with a lettered reference keeps it, and a heading doesn't" (
+  noun: Noun,
+) {
+  reference = "{noun.word} {each("(b)", "b)", "(B)", "(iv)", "(X)")}"
+  for rest in ["does not apply.", "of Schedule 2 is void.", "(Liability) is void.", "échoue."] {
+    expect clauses.words_of("{reference} {rest}") == "{reference} {rest}"
+  }
+
+  for words in ["The fee is due.", "“Fee” means the price.", "– Fees", "30 Users are included."] {
+    expect clauses.words_of("{noun.word} (b) {words}") == words
+  }
+}
+
+// Each number here could carry on from 4.1.
+table Citation   | pattern: Str {
+  plain          | "@ # (Fees) only."
+  before_capital | "@ # The rest stands."
+  bracketed      | "the cap (@ # aside)."
+  quoted         | "“@ # Fees”."
+  hyphenated     | "Sub-@ # Fees."
+  joined         | "sub@ # below."
+  several        | "@s # and 9."
+  several_parts  | "sub-@s # to 9."
+  signs          | "§§ # and 9."
+}
+
+test "a cross-reference is wording wherever its line wraps" (noun: Noun, citation: Citation) {
+  cited = citation.pattern.replace("@", noun.word).replace("#", each("4.1.1", "4.2.", "4.2"))
+  sentence = "We pay under {cited}"
+  words = sentence.words().list()
+  for at in 1..words.size {
+    wrapped = "4.1. {words[..at].join(" ")}\n{words[at..].join(" ")}"
+    expect clauses.words_of(wrapped) == sentence
+  }
+}
+
+test "a heading that ends like a cross-reference doesn't stop the numbering below it" {
+  heading = each("Standard Contractual Clauses", "Other sections", "Intersection")
+  expect clauses.words_of("4. {heading}\n4.1 The fee is due.") == "{heading} The fee is due."
+}
