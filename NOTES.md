@@ -36,13 +36,15 @@ Nobody joins without an invitation, and someone who isn't signed in sees nothing
 - Invisible characters are wording too, and a review spells them out, as in ⟨U+200B⟩. A byte order mark (U+FEFF) is wording inside a word, and spacing anywhere else.
 
 ### Numbering
-- A closed label at the start of a clause is always numbering: "4.", "4.2.", "4)", "Section 4:" or "Section 2.01.". So is a letter or a Roman numeral, as in "(a)" or "iv)".
+- A closed label at the start of a clause is always numbering: "4.", "4.2.", "4)", "Section 4:" or "Section 2.01.". So is a letter or a Roman numeral, as in "(a)", "iv)" or "Paragraph (a)".
+- "Clause (b)" or "Section iv)" is a cross-reference, and so is wording, if a small letter or a bracket comes next, as in "Clause (b) does not apply."
 - An open number is one like 4, 4.2, 1.0, 2.01, 3.1.2 or (4), with or without "Article", "Clause", "Paragraph", "Section" or "§" before it. At the start of a clause, it's numbering only if it's in sequence with the nearest clause above or below that starts with a number, open or closed. The word after it makes no difference.
 - A sequence runs down the page. Its next number raises one part by one and drops those after it, or adds parts of 0 or 1, or does both. 2.01 counts as 2.1.
 - Numbers in brackets form a sequence of their own, and each kind skips the other. "4)" isn't in brackets.
 - A number has up to three digits in its first part and two in each other, so a year or "1.000" is wording. A sequence skips those, and letters and Roman numerals too.
 - A paragraph that's only a number, such as "Article 4", is wording, but counts as a neighbor.
 - A number at the start of a later line is numbering if it carries on from the clause's label, as 4.1 and 4.2 do in clause 4. An open one with two parts is still wording before a unit or a small letter ("4.2 GB", "4.2 times").
+- Such a number is a cross-reference if the line above ends with a word like "clause", "(Section" or "sub-paragraph". After a plural, it's only one if no capital follows it.
 - A paragraph that a revised draft leaves unchanged apart from spacing, number included, is read as it was in the draft before, wherever it now stands. If copies of it were read differently, they keep their readings in order. If a copy has been added or removed, they all get the reading that leaves out least.
 - These are wording: an initial ("J. Smith"), a cross-reference inside a clause, and the letters of a list inside a clause.
 

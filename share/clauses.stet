@@ -235,8 +235,8 @@ fn without_numbering(paragraph: Paragraph) -> Clause {
       or (label.last() is some(number) and numbering.is_under(number, last_number))
 
     if line_starts.has(at)
-        and not numbering.names_a_clause(kept.last() else "")
         and words.get(at + 1) is some(next)
+        and not numbering.is_cited(kept.last() else "", next)
         and numbering.continues(last_number, words[at], next) {
       last_number = words[at]
     } else {

@@ -115,6 +115,17 @@ pub fn continues(previous: Str, word: Str, next: Str) -> Bool {
     and (later.size >= 3 or word.ends_with(".") or (is_capitalized(next) and not is_unit(next)))
 }
 
+// Whether the number between these two words is a cross-reference, as in "(sub-clause 4.2 aside)".
+pub fn is_cited(previous: Str, next: Str) -> Bool {
+  lower = unicode.trim_where(previous, c => c is '(' | '[' | '"' | '\'' | '“' | '‘').lower_ascii()
+  noun = lower.strip_prefix("sub-") else lower.strip_prefix("sub") else lower
+  if names_a_clause(noun) { return true }
+
+  // Before a capital, a plural is the end of a heading such as "General Clauses".
+  singular = noun.strip_suffix("s") else noun.strip_suffix("§") else return false
+  names_a_clause(singular) and not is_capitalized(next)
+}
+
 // Whether a number after this word is that of a clause, in a label or in a cross-reference.
 pub fn names_a_clause(word: Str) -> Bool {
   word.lower_ascii() is "article" | "clause" | "paragraph" | "section" | "§"
@@ -122,6 +133,7 @@ pub fn names_a_clause(word: Str) -> Bool {
 
 fn is_two_word_label(first: Str, second: Str, next: Str) -> Bool {
   if names_a_clause(first) {
+    if is_lettered_reference(second, next) { return false }
     is_label(second, next) or (second.strip_suffix(":") is some(number) and is_number(number))
   } else {
     levels(first) is not none
@@ -129,6 +141,14 @@ fn is_two_word_label(first: Str, second: Str, next: Str) -> Bool {
       and is_label(second, next)
       and not second.bytes.any(c => c.is_digit())
   }
+}
+
+// The sentence runs on from it, as in "Clause (b) does not apply" or "Clause (b) (Fees) is void".
+fn is_lettered_reference(word: Str, next: Str) -> Bool {
+  word.ends_with(")")
+    and not word.bytes.any(c => c.is_digit())
+    and (next.starts_with("(")
+      or not unicode.split_prefix_where(next, unicode.is_lower).0.is_empty())
 }
 
 fn is_label(word: Str, next: Str) -> Bool {
