@@ -132,3 +132,21 @@ test "an accepted clause that's added to the book passes in other contracts" wit
       == ["Clause 1, Audit: standard", "Clause 2, Payment: standard"]
   })
 }
+
+test "adding a clause to the book approves all of its words, and no others" with test_tabs {
+  play(() => {
+    Office { lena, sam } = open_office()
+    words = "Section 9. does not apply."
+    (id, same) = (paste(sam, [words]), paste(sam, [words]))
+    other = fixtures.paste_as_written(sam, ["Section 2. does not apply."])
+    settle(lena, id, "Clause 1", :accept)
+
+    tab = lena.open_tab("/contracts/{id}")
+    tab.click("Add to the book: Clause 1: Not in the book")
+    tab.click("As a new entry")
+    tab.type("Title", "Exclusion")
+    tab.click("Save")
+    expect standings(sam, other)[0].ends_with("waiting")
+    expect standings(sam, same)[0] == "Clause 1, Exclusion: standard"
+  })
+}
