@@ -116,7 +116,10 @@ pub fn words_of(text: Str) -> Text {
   split(text).map(clause => clause.words).join(" ")
 }
 
-// The open number that such a text starts with, as it's written.
+// A text for the book that `words_of` reads as just these words, which are a clause's.
+pub fn text_with_words(words: Str) -> Text { words }
+
+// The open number that a wording starts with, as it's written.
 pub fn number_in_wording(text: Str) -> Text? {
   number = try numbering.opening_number(words_in(text))
   if numbering.is_wording([some(number)], 0) { number.written } else { none }

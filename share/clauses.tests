@@ -193,6 +193,12 @@ test "respacing a line never changes its words" (choices: List<(u8, u8)>) {
   expect words_of(written(choices, 4)) == words_of(written(choices, 1))
 }
 
+test "any clause can be written for the book, and is read back the same" (choices: List<(u8, u8)>) {
+  for words in wordings(written(choices, gaps.size)) {
+    expect wordings(text_with_words(words)) == [words]
+  }
+}
+
 // A fingerprint relies on this, since it puts each clause on a line.
 test "every clause of any text has words, and no line break" (text: Text) {
   expect wordings(text).all(words => not unicode.trim(words).is_empty() and not words.has('\n'))

@@ -1,6 +1,7 @@
 // Lets a lawyer put a clause that they've accepted in the book, so that it passes next time.
 import icons { Icon }
 import widgets/menus { Menu, MenuItem }
+import ../../share/clauses
 import ../../src/book
 import ../../src/review { Point }
 import ./entry_forms { EditEntryDialog, NewEntryDialog }
@@ -10,6 +11,7 @@ type Target = new_entry | alternative(entry_id: Text)
 
 pub view AddToBook(point: Point, words: Text) {
   var target: Target? = none
+  live wording = clauses.text_with_words(words)
 
   <Menu class="ghost small" aria-label="Add to the book: {standings.full_name(point)}">
     view label() { <Icon name={icons.book_plus}/>"Add to the book" }
@@ -21,8 +23,8 @@ pub view AddToBook(point: Point, words: Text) {
     <MenuItem on.click={@target = :new_entry}>"As a new entry"</MenuItem>
   </Menu>
   match @target {
-    some(:new_entry) => <NewEntryDialog wording={words} on.close={@target = none}/>
-    some(:alternative(id)) => <AlternativeDialog id={id} wording={words} on.close={@target = none}/>
+    some(:new_entry) => <NewEntryDialog wording={@wording} on.close={@target = none}/>
+    some(:alternative(id)) => <AlternativeDialog id={id} wording={@wording} on.close={@target = none}/>
     none => {}
   }
 }
