@@ -53,6 +53,15 @@ test "the differing words are marked, and each side can be read alone" with scen
   })
 }
 
+test "a changed amount is marked whole, wherever it stands" with scenarios, test_tabs {
+  play(() => {
+    Office { lena, sam } = open_office()
+    edit_entry(lena, "Publicity", it => { it.preferred = "Liability is capped at £1,000,000." })
+    tab = sam.open_tab("/contracts/{paste(sam, ["Liability is capped at £5,000,000."])}")
+    expect tab.texts(css(".point del, .point ins")) == ["1,000,000", "5,000,000"]
+  })
+}
+
 test "a hidden character stops a match, and is spelled out" with scenarios, test_tabs {
   play(() => {
     sam = open_office().sam
