@@ -3,7 +3,6 @@ import diff
 import unicode
 import extra/diff_view
 import extra/prose_diff { Piece, Row }
-import ../../share/numbering
 
 // Spells out the characters that can't be seen, such as one that reverses the text after it.
 // Otherwise a lawyer could accept words that differ from those that they read.
@@ -30,25 +29,58 @@ pub view Redline(ours: Str, theirs: Str) {
   <diff_view.ProseRows class="wording redline" rows={@rows} whole_text={true}/>
 }
 
-// A changed opening amount is marked whole. `diff.words` would show 1.5 becoming 7.5 as "17.5".
+// A changed amount is marked whole. `diff.words` alone would show 1.5 becoming 7.5 as "17.5".
 fn pieces(ours: Str, theirs: Str) -> List<Piece> {
-  (removed, added) = (ours.cut(' ').0, theirs.cut(' ').0)
-  if removed == added or [removed, added].any(word => numbering.opening_number([word]) is none) {
-    return word_pieces(ours, theirs)
+  (before, after) = (spelled_out(ours), spelled_out(theirs))
+  var marked = List<Piece>(), before_done = 0, after_done = 0
+  for run in shared_runs(before, after) {
+    marked.push(Piece { text: before[before_done..run.before_at], change: :removed })
+    marked.push(Piece { text: after[after_done..run.after_at], change: :added })
+    (before_done, after_done) = (run.before_at + run.size, run.after_at + run.size)
+    marked.push(Piece { text: after[run.after_at..after_done], change: :same })
   }
 
-  [Piece { text: removed, change: :removed }, Piece { text: added, change: :added }]
-    + word_pieces(ours[removed.size..], theirs[added.size..])
+  marked.push(Piece { text: before[before_done..], change: :removed })
+  marked.push(Piece { text: after[after_done..], change: :added })
+  marked.filter(piece => not piece.text.is_empty())
 }
 
-fn word_pieces(ours: Str, theirs: Str) -> List<Piece> {
-  (before, after) = (spelled_out(ours), spelled_out(theirs))
-  diff.words(before, after).map(segment => Piece {
-    text: segment.text,
-    change: match segment.kind {
-      :removed => :removed
-      :added => :added
-      :same | :collapsed => :same
-    },
-  })
+// Text that both sides have, and where it starts in each. These count bytes.
+data SharedRun { before_at: Int, after_at: Int, size: Int }
+
+// What `diff.words` finds unchanged, less any part of an amount at either end.
+fn shared_runs(before: Str, after: Str) -> List<SharedRun> {
+  var runs = List<SharedRun>(), before_at = 0, after_at = 0
+  for segment in diff.words(before, after) {
+    size = segment.text.size
+    if segment.kind is :same {
+      cuts = List.filled_by(size + 1, at => at).filter(at => {
+        not is_inside_amount(before, before_at + at) and not is_inside_amount(after, after_at + at)
+      })
+
+      if cuts is [start, .., end] {
+        runs.push(SharedRun {
+          before_at: before_at + start,
+          after_at: after_at + start,
+          size: end - start,
+        })
+      }
+    }
+
+    if segment.kind is not :added { before_at += size }
+    if segment.kind is not :removed { after_at += size }
+  }
+
+  runs
 }
+
+fn is_inside_amount(text: Str, at: Int) -> Bool {
+  is_part_of_amount(text, at - 1) and is_part_of_amount(text, at)
+}
+
+fn is_part_of_amount(text: [u8], at: Int) -> Bool {
+  is_digit_at(text, at)
+    or (text.get(at) is some('.' | ',') and is_digit_at(text, at - 1) and is_digit_at(text, at + 1))
+}
+
+fn is_digit_at(text: [u8], at: Int) -> Bool { text.get(at) is some('0'..='9') }
