@@ -24,7 +24,11 @@ pub view AddToBook(point: Point, words: Text) {
   </Menu>
   match @target {
     some(:new_entry) => <NewEntryDialog wording={@wording} on.close={@target = none}/>
-    some(:alternative(id)) => <AlternativeDialog id={id} wording={@wording} on.close={@target = none}/>
+    some(:alternative(id)) => <AlternativeDialog
+      id={id}
+      wording={@wording}
+      on.close={@target = none}
+    />
     none => {}
   }
 }
