@@ -95,13 +95,14 @@ def paste_and_decide(clauses, answer):
 
 def check_review_times(wordings):
     """Times are compared with that of an ordinary draft of the same size, so any machine will do."""
-    usual = review_time(paste(numbered([clause(40) for _ in range(1000)])))
+    ordinary_id = paste(numbered([clause(40) for _ in range(1000)]))
     for shape, resembled, answer in [
         ("every mandatory entry", wordings[:20], "refuse"),
         ("one mandatory entry", wordings[:1], "accept"),
         ("the optional entries", wordings[20:], "accept"),
     ]:
         taken = review_time(paste_and_decide(lookalikes(resembled), answer))
+        usual = review_time(ordinary_id)
         assert taken < 5 * usual, f"A draft like {shape} took {taken:.3f} s, and an ordinary one {usual:.3f} s."
 
 
