@@ -1,8 +1,15 @@
 # Notes
 
 ## Open questions for the owner
-- **Is a letter after a word such as "Clause" numbering?** It is today, since letters were to be read as before. So an accepted "Clause (b) does not apply." stays accepted as "Clause (c) does not apply.", and could be signed unseen. Taking it for wording would stop that, but would send clauses that are headed "Paragraph (a)" to a lawyer.
+The first five can each let a changed term be signed unseen, so please answer them before a release.
+- **Should a move undo an acceptance when it changes what a clause means?** It doesn't today, as the spec says. But an accepted "Clause 2 does not apply." stays accepted when the liability cap becomes clause 2, and so does "(a) sell the data;" when it moves from below "We shall not:" to below "We shall:". Such clauses could be asked again whenever the order changes.
+- **Should letters and Roman numerals need a sequence, as open numbers do?** You asked for them to be read as before, and they are, except that "Clause (b) does not apply." is a cross-reference. So "Clause (b) Liability does not apply." stays accepted with (c), and "V. Patel signs." as "I. Patel signs." A sequence would stop most of that, but would send a lone "(a)" to a lawyer.
+- **Is one neighbor enough to make a sequence?** It is by your rule. So an accepted "(2) Users are included." stays accepted as "(500) Users are included." if the clause above goes from (1) to (499), and even if that clause then goes. A sequence could have to start from 1.
+- **Should a later line's number be numbering only after the end of a sentence or a heading?** Today the 4.1.1 in "clauses 9 and / 4.1.1 below" is lost if the line wraps there in clause 4.1, and the review doesn't show it. A stricter rule would send some lists to a lawyer.
+- **Should open contracts be read again when the rules of reading are corrected?** Today a saved paragraph keeps its reading until it's edited. So one that an earlier release read too loosely, as by taking U+FEFF inside a word for a space, still passes. Reading it again would undo some decisions, refusals included.
+- **Should later lines carry on from "Section 4:", "4)" or "4.1 (a)"?** They don't, since you asked for them to be read as before. So renumbering such a clause and its lines sends it back to a lawyer, which is an exception to rule 4.
 - **Is a paragraph that's only a number, such as the heading "Article 4", numbering?** That would leave a lawyer no words to decide on, so we take it as wording. The cost is that renumbering such a heading changes the draft's words, so it's asked again, along with any accepted omission.
+- **Should there be a limit on how much one person can paste in?** There's none, and nothing is deleted, so anyone who has been invited could fill the server's memory.
 
 ## Rules that must always hold
 
@@ -43,18 +50,21 @@ Nobody joins without an invitation, and someone who isn't signed in sees nothing
 - Numbers in brackets form a sequence of their own, and each kind skips the other. "4)" isn't in brackets.
 - A number has up to three digits in its first part and two in each other, so a year or "1.000" is wording. A sequence skips those, and letters and Roman numerals too.
 - A paragraph that's only a number, such as "Article 4", is wording, but counts as a neighbor.
-- A number at the start of a later line is numbering if it carries on from the clause's label, as 4.1 and 4.2 do in clause 4. An open one with two parts is still wording before a unit or a small letter ("4.2 GB", "4.2 times").
+- A number at the start of a later line is numbering if it carries on from the clause's label, as 4.1 and 4.2 do from "4." or "Section 4". The label has to end with its number or a stop. An open one with two parts is still wording before a unit or a small letter ("4.2 GB", "4.2 times").
 - Such a number is a cross-reference if the line above ends with a word like "clause", "(Section" or "sub-paragraph". After a plural, it's only one if no capital follows it.
 - A paragraph that a revised draft leaves unchanged apart from spacing, number included, is read as it was in the draft before, wherever it now stands. If copies of it were read differently, they keep their readings in order. If a copy has been added or removed, they all get the reading that leaves out least.
-- These are wording: an initial ("J. Smith"), a cross-reference inside a clause, and the letters of a list inside a clause.
+- These are wording: an initial other than I, V or X ("J. Smith"), a cross-reference inside a clause, and the letters of a list inside a clause.
 
 ### The book
 - An entry has a preferred wording and up to 30 alternatives, all equally approved. Each is one clause of up to 10,000 characters.
 - A wording has no neighbors, so an open number at its start is wording. The form says so before it's saved, and says to remove the number if it's only a clause number.
+- If a clause's own words start like a label, "Add to the book" puts "Clause 1:" before them, so that they're all kept.
 - No two entries share a title or a wording.
 
 ### Decisions
-- A lawyer can change a decision until the contract is signed, and the last one stands.
+- A lawyer can change a decision until the contract is signed, and the last one stands. Accepted words that are then added to the book simply pass, with no decision to change.
+- A clause that was accepted in place of a mandatory one stays in the review beside that entry, even if its words are added to another.
+- A decision is refused if the contract was renamed after the lawyer's screen was drawn.
 - A lawyer may decide on a contract that they pasted in.
 - An accepted omission carries over to a revised draft if its clauses only moved or were renumbered. It's asked again when the draft's words change.
 - A decision still stands if its lawyer leaves or changes roles.

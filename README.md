@@ -10,7 +10,7 @@ NOTES.md has the rules, and the questions for the owner.
 ## Clause numbers, and their limits
 Numbering is ignored when clauses are compared. A closed label such as "4." or "Section 4:" is always numbering. An open number such as 4, 4.2 or (4) is numbering only if it's in sequence with the nearest numbered clause above or below. So:
 - **An amount that happens to fall in sequence is taken for a clause number.** Below clause 2, "3 Users are included." is read as "Users are included." The same goes for "4.1 Credits" at the start of a later line of clause 4.
-- **An opening reference that looks like a closed label is taken for one.** "Clause (b) does not apply." is read as "does not apply."
+- **An opening reference that looks like a closed label is taken for one.** "Clause (b) Liability does not apply." is read as "Liability does not apply." The initials I, V and X are taken for Roman numerals.
 - **A clause number out of sequence goes to a lawyer,** as 4.2 and 9.7 do in a contract that has only those two. A paragraph that a revision leaves unchanged is read as before, so correcting its neighbor doesn't clear it. Writing "4.2." does.
 
 A wording in the book has no neighbors, so an open number at its start is wording.
@@ -36,17 +36,18 @@ That needs Node 22.15 or later. Sign in at http://127.0.0.1:8081, open the claus
 - An accepted omission only covers drafts with the same fingerprint. Those have the same clauses, each as often, unless SHA-256 collides or a clause holds a line break.
 - No revision undoes a refused omission.
 - A review lists every clause with its standing, and has a point that blocks exactly when the draft may not be signed.
+- Each mandatory entry that isn't there word for word is shown with a point that's waiting, accepted or refused.
 
 **Fetching, deciding and signing** (src/state.stet, src/deciding.stet and src/closing.stet):
 - Signing and deciding go by the contract's latest draft, all of its decisions in order, and the whole book.
-- A decision is saved with the answer, the words and the draft number that the lawyer's page sent, and only if that draft is the latest. It can't overrule a decision that the page didn't know of, and a refusal has a reason.
+- A decision is saved with the answer, the words and the draft number that the lawyer's page sent, and only if that draft is the latest, and the customer and the title are those that the page sent. It can't overrule a decision that the page didn't know of, and a refusal has a reason.
 - Signing succeeds exactly when the owner or a lawyer asks it of an open contract's latest draft, and that draft may be signed.
-- Read straight from the tables, each saved clause of that draft is then in the book or accepted, with no refusal standing. Each mandatory entry is there, or a lawyer has accepted doing without it.
+- Read straight from the tables, each saved clause of that draft is then in the book or accepted, with no refusal standing. Each mandatory entry is there, or a lawyer has at some time accepted doing without it.
 
 **No mutation can break these,** which are checked on every save as well (src/state.stet):
 - A new draft is saved with the clauses that splitting gives for its text, in the light of the draft before. So it loses no words, provided that the earlier drafts lost none.
 - A decision is for the latest draft, and is about one of its clauses or a mandatory entry.
-- A contract is only marked as signed if its latest draft may be signed, and it then gets a copy of the book's entries. After that it doesn't change, and gets no drafts or decisions.
+- A contract is only marked as signed if its latest draft may be signed, and it then gets a saved list of entries. That those are the book's is only tested. After that it doesn't change, and gets no drafts or decisions.
 - Only a lawyer changes the book or decides, and each decision is in their own name.
 - A salesperson changes only their own contracts, and can't rename one after a decision. A contract keeps its owner.
 - No draft or decision is edited or removed, and they're numbered with no gaps.
@@ -60,7 +61,7 @@ A query or a mutation can only look inside a contract for its owner or a lawyer 
 ## What's only tested
 `stet test --thorough --scripts` covers the rest. The proofs above rely on the first three.
 - Finding a text's lines and words, that no word holds a line break, and counting paragraphs for the limits.
-- Which words are like "Section", and that "4)" and "Section 4:" count as neighbors.
+- Which words are like "Section", which numbers and letters are cross-references, and that "4)" and "Section 4:" count as neighbors.
 - Signing in, and which rank counts as a lawyer's.
 - That every kind of label is taken off, and just which letters, Roman numerals and numbers under a label are, such as that those have to begin a line. So it's only tested that renumbering undoes no decision.
 - That a valid decision or revision is accepted, and that the page sends back the question that it showed.
@@ -69,6 +70,7 @@ A query or a mutation can only look inside a contract for its owner or a lawyer 
 - Finding the closest entry, marking the differences, and all that the queries send and the page shows.
 - People acting at once. src/model.tests compares the server with a plain model, on drawn actions of up to three at a time, and races each pair of seven rival actions. Two lawyers deciding, and a signing against a refusal, each race about 2,000 times with drawn delays.
 - Screens that are out of date, lost replies, crashes and the largest draft.
+- That a list holds only a few drafts in memory at once, and that a review takes about as long whatever its clauses resemble.
 
 ## The code
 Start at src/verdicts.stet. share/clauses.stet splits a contract for it, and src/review.stet lays out its answers for the screens in site/src/. A draft's clauses are saved with it, and its review is worked out for each request. Listing 100 open contracts, each with five drafts of 70 clauses, took 0.07 seconds.
