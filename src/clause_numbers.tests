@@ -1,9 +1,11 @@
 // What passes, and which decisions last, when a clause starts with a number.
+import calls { Seen }
 import test_tabs { css }
 import server/scenarios { TestClient }
 import ./book
 import ./closing
 import ./contracts
+import ./deciding
 import ./entries { Entry }
 import ./fixtures {
   Office, english_law, open_office, paste_as_written, pay_in_30, publicity, revise_as_written,
@@ -17,9 +19,21 @@ with scenarios
 
 fn is_ready(reader: TestClient, id: Str) -> Bool { reader.send(Server.contracts.get(id)).may_sign }
 
+// The words of each clause or omission that waits for a lawyer.
+fn waiting_words(reader: TestClient, id: Str) -> List<Text> {
+  waiting = reader.send(Server.contracts.get(id)).points.filter(it => it.standing is :waiting)
+  waiting.map(point => match point.question.subject {
+    :clause(words) => words
+    :omission(required) => required.words
+  })
+}
+
 fn accept_all(lawyer: TestClient, id: Str) {
-  for point in lawyer.send(Server.contracts.get(id)).points {
-    if point.standing is :waiting { settle(lawyer, id, point.name, :accept) }
+  shown = lawyer.send(Server.contracts.get(id))
+  for point in shown.points.filter(it => it.standing is :waiting) {
+    lawyer.send(
+      Server.deciding.decide(id, shown.draft_number, Seen.of(point.question), :accept, "")
+    )
   }
 
   expect is_ready(lawyer, id)
@@ -68,6 +82,58 @@ test "an acceptance lapses when a cross-reference changes" {
     accept_all(lena, id)
     revise_as_written(sam, id, [a, b, changed])
     expect not is_ready(sam, id)
+  })
+}
+
+test "an acceptance lapses when a cross-reference changes, even if both fit the sequence" {
+  reference = each("Clause #", "Clause # (Liability)", "Clause #.")
+  play(() => {
+    Office { lena, sam } = open_office()
+    exception = "{reference} does not apply to a data breach."
+    paragraphs: List<Text> = [
+      "1.1 {pay_in_30}",
+      "2.1 Our liability is limited to the fees paid.",
+      "2.2 We are not liable for lost profits.",
+      exception,
+      "3.1 {english_law}",
+    ]
+    draft = paragraphs.join("\n\n")
+    id = paste_as_written(sam, [draft.replace("#", "2.2")])
+    accept_all(lena, id)
+    revise_as_written(sam, id, [draft.replace("#", "2.1")])
+    expect waiting_words(sam, id) == [exception.replace("#", "2.1")]
+    expect sam.send(Server.closing.sign(id, 2)) fails e
+      and e.message.starts_with("Something blocks signing")
+  })
+}
+
+test "a cross-reference doesn't break the sequence around it" {
+  play(() => {
+    sam = open_office().sam
+    id = paste_as_written(sam, ["1.1 {pay_in_30}", "Clause 7 does not apply.", "1.2 {english_law}"])
+    expect standings(sam, id) == [
+      "Clause 1.1, Payment: standard",
+      "Paragraph 2, new: waiting",
+      "Clause 1.2, Governing law: standard",
+    ]
+  })
+}
+
+test "a cross-reference is wording in the book too, and a label with a colon never is" {
+  play(() => {
+    Office { lena, sam } = open_office()
+    (provide, exception) = ("provide the Services;", "Clause 9.2. does not apply.")
+    for entry in [
+      Entry { title: "Services", is_mandatory: false, preferred: provide },
+      Entry { title: "Exception", is_mandatory: false, preferred: exception },
+    ] {
+      _ = lena.send(Server.book.add(entry))
+    }
+
+    (a, b) = ("Section 1 {pay_in_30}", "Section 2 {english_law}")
+    expect is_ready(sam, paste_as_written(sam, [a, b, "Section 3: {provide}", exception]))
+    id = paste_as_written(sam, [a, b, "Section 3 {provide}", "Clause 11.1. does not apply."])
+    expect waiting_words(sam, id) == ["Section 3 {provide}", "Clause 11.1. does not apply."]
   })
 }
 
