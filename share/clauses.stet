@@ -206,6 +206,11 @@ fn read_clauses(paragraphs: [Paragraph]) -> List<Clause> {
     }
   }
 
+  // A cross-reference can't be changed unseen, whatever stands around it.
+  claim every at, paragraph in paragraphs {
+    if numbering.cites_a_clause(paragraph.words) { result[at].words == paragraph.words.join(" ") }
+  }
+
   numbers = paragraphs.map(paragraph => numbering.opening_number(paragraph.words))
   List.filled_by(paragraphs.size, at => {
     if numbering.is_wording(numbers, at) {

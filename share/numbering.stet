@@ -270,6 +270,14 @@ spec fn opening_word(words: [Str]) -> Str? {
   words.get(if names_a_clause(try words.first()) { 1 } else { 0 })
 }
 
+// The words open with a cross-reference. Of the small letters, this only knows a to z.
+pub spec fn cites_a_clause(words: [Str]) -> Bool {
+  words is [noun, marker, next, ..]
+    and names_a_clause(noun)
+    and marker.bytes.last() != ':'
+    and next.bytes.first() is some('a'..='z' | '(' | '[' | '{')
+}
+
 // A numeral, or else a number, a letter or a Roman numeral that's closed, as in "(a)" or "IV:".
 spec fn is_marker(word: [u8]) -> Bool {
   is_numeral(word)

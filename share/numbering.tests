@@ -2,26 +2,32 @@
 // number from its parts, and share no helper with the code that reads it.
 import ./clauses { Clause }
 
-// Words that look as if they follow an amount, and words that don't. It must make no difference.
-table Body | words: Str {
-  sentence | "The fee is due."
-  term     | "Service Credits are due."
-  unit     | "Days are counted."
-  quoted   | "“Business Day” means a weekday."
-  small    | "provide the Services;"
-  initials | "VAT is due."
-  amount   | "30 Users are included."
+// Words that look as if they follow an amount, and words that don't. That must make no difference.
+// `runs_on` says that they could be the rest of a sentence that opens with a cross-reference.
+table Body | words: Str                        | runs_on: Bool {
+  sentence | "The fee is due."                 | false
+  term     | "Service Credits are due."        | false
+  unit     | "Days are counted."               | false
+  quoted   | "“Business Day” means a weekday." | false
+  small    | "provide the Services;"           | true
+  accented | "échoue."                         | true
+  aside    | "(Liability) is void."            | true
+  square   | "[Liability] is void."            | true
+  initials | "VAT is due."                     | false
+  amount   | "30 Users are included."          | false
 }
 
-table Style   | pattern: Str | is_closed: Bool {
-  bare        | "#"          | false
-  named       | "Section #"  | false
-  sign        | "§ #"        | false
-  bracketed   | "(#)"        | false
-  stop        | "#."         | true
-  half        | "#)"         | true
-  named_stop  | "Article #." | true
-  named_colon | "SECTION #:" | true
+table Style       | pattern: Str   | is_closed: Bool | can_refer: Bool {
+  bare            | "#"            | false           | false
+  named           | "Section #"    | false           | true
+  sign            | "§ #"          | false           | true
+  bracketed       | "(#)"          | false           | false
+  named_bracketed | "Clause (#)"   | false           | true
+  stop            | "#."           | true            | false
+  half            | "#)"           | true            | false
+  named_stop      | "Article #."   | true            | true
+  named_half      | "paragraph #)" | true            | true
+  named_colon     | "SECTION #:"   | true            | false
 }
 
 data Paragraph { parts: List<Int>, style: Style, is_padded: Bool, body: Body }
@@ -34,6 +40,7 @@ fn Paragraph.label(self) -> Text {
 fn Paragraph.text(self) -> Text { "{@label()} {@body.words}" }
 fn Paragraph.as_numbered(self) -> Clause { Clause { label: @label(), words: @body.words } }
 fn Paragraph.as_wording(self) -> Clause { Clause { label: "", words: @text() } }
+fn Paragraph.is_reference(self) -> Bool { @style.can_refer and @body.runs_on }
 
 // A clause with no number stands after each paragraph, and is left out of the result.
 fn read_all(paragraphs: [Paragraph]) -> List<Clause> {
@@ -60,12 +67,18 @@ fn extended(parts: [Int]) -> List<List<Int>> {
 
 type Steps = List<(u8, Body)> where 2 <= it.size <= 30
 
+// A label that would be read as a cross-reference gets another style of the same kind.
 fn sequence(steps: Steps, style: Style, is_padded: Bool) -> List<Paragraph> {
   var paragraphs = List<Paragraph>(), parts: List<Int> = [1]
   for (pick, body) in steps {
     choices = next_numbers(parts)
     parts = choices[pick % choices.size]
-    paragraphs.push(Paragraph { parts, style, is_padded, body })
+    var paragraph = Paragraph { parts, style, is_padded, body }
+    if paragraph.is_reference() {
+      paragraph.style = if style is :named_bracketed { :bracketed } else { :named_colon }
+    }
+
+    paragraphs.push(paragraph)
   }
 
   paragraphs
@@ -113,7 +126,12 @@ test "an open number is numbering exactly when it's in sequence with a neighbor 
     paragraphs.map(it => if it.style.is_closed { it.as_numbered() } else { it.as_wording() })
   var last_of_kind = Map<Bool, Size>()
   for at, paragraph in paragraphs {
-    kind = paragraph.style is :bracketed
+    if paragraph.is_reference() {
+      expected[at] = paragraph.as_wording()
+      continue
+    }
+
+    kind = paragraph.style is :bracketed | :named_bracketed
     if last_of_kind.get(kind) is some(above)
         and next_numbers(paragraphs[above].parts).has(paragraph.parts) {
       expected[above] = paragraphs[above].as_numbered()
@@ -145,6 +163,28 @@ test "a sentence that opens with a lettered reference keeps it, and a heading do
 
   for words in ["The fee is due.", "“Fee” means the price.", "– Fees", "30 Users are included."] {
     expect clauses.words_of("{noun.word} (b) {words}") == words
+  }
+}
+
+test "wherever a cross-reference is put, it keeps its words, and no other clause changes" (
+  drawn: List<(SmallNumber, Style, Body)>,
+  noun: Noun,
+  cited: SmallNumber,
+  place: u8,
+) {
+  texts = drawn.map(((parts, style, body)) => {
+    Paragraph { parts: parts.map(it => Int(it)), style, is_padded: false, body }.text()
+  })
+
+  others = clauses.split(texts.join("\n\n"))
+  at = place % (texts.size + 1)
+  number = cited.map(part => "{part}").join(".")
+  for marker in ["#", "#.", "#)", "(#)", "b", "b.", "b)", "(B)", "IV", "IV.", "iv)", "(iv)"] {
+    for body in Body.all.filter(it => it.runs_on) {
+      words = "{noun.word} {marker.replace("#", number)} {body.words}"
+      contract = (texts[..at] + [words] + texts[at..]).join("\n\n")
+      expect clauses.split(contract) == others[..at] + [Clause { label: "", words }] + others[at..]
+    }
   }
 }
 
