@@ -29,7 +29,7 @@ Nobody joins without an invitation, and someone who isn't signed in sees nothing
 ### The review
 1. A clause passes without a lawyer only if it has exactly the words of a wording in the book, apart from spacing and numbering as they're defined below.
 2. A mandatory clause that's missing blocks signing until a lawyer accepts that. A clause that merely resembles it doesn't count, unless a lawyer accepted it in its place.
-3. An acceptance covers only the words that the lawyer saw, an opening amount included, in that one contract.
+3. An acceptance covers only the words that the lawyer saw, an opening amount or cross-reference included, in that one contract.
 4. Moving or respacing clauses without changing their text, or renumbering a sequence, undoes no decision.
 5. A contract is marked as signed only when nothing blocks its latest draft.
 6. Every decision is in the name of the lawyer who made it. Nobody overrules a decision that they haven't seen.
@@ -43,9 +43,9 @@ Nobody joins without an invitation, and someone who isn't signed in sees nothing
 - Invisible characters are wording too, and a review spells them out, as in ⟨U+200B⟩. A byte order mark (U+FEFF) is wording inside a word, and spacing anywhere else.
 
 ### Numbering
-- A closed label at the start of a clause is always numbering: "4.", "4.2.", "4)", "Section 4:" or "Section 2.01.". So is a letter or a Roman numeral, as in "(a)", "iv)" or "Paragraph (a)".
-- "Clause (b)" or "Section iv)" is a cross-reference, and so is wording, if a small letter or a bracket comes next, as in "Clause (b) does not apply."
-- An open number is one like 4, 4.2, 1.0, 2.01, 3.1.2 or (4), with or without "Article", "Clause", "Paragraph", "Section" or "§" before it. At the start of a clause, it's numbering only if it's in sequence with the nearest clause above or below that starts with a number, open or closed. The word after it makes no difference.
+- At the start of a clause, "Article", "Clause", "Paragraph", "Section" or "§" with a number, a letter or a Roman numeral is a cross-reference if a small letter, "(", "[" or "{" comes next, as in "Clause 2.2 does not apply." It's wording, open or closed, in a draft and in the book, and a sequence skips it. A label that ends with a colon is never one.
+- Any other closed label at the start of a clause is numbering: "4.", "4.2.", "4)", "Section 4:" or "Section 2.01.". So is a letter or a Roman numeral, as in "(a)", "iv)" or "Paragraph (a)".
+- An open number is one like 4, 4.2, 1.0, 2.01, 3.1.2 or (4), with or without a word like "Section" before it. At the start of a clause, it's numbering only if it's in sequence with the nearest clause above or below that starts with a number, open or closed. Unless it's a cross-reference, the word after it makes no difference.
 - A sequence runs down the page. Its next number raises one part by one and drops those after it, or adds parts of 0 or 1, or does both. 2.01 counts as 2.1.
 - Numbers in brackets form a sequence of their own, and each kind skips the other. "4)" isn't in brackets.
 - A number has up to three digits in its first part and two in each other, so a year or "1.000" is wording. A sequence skips those, and letters and Roman numerals too.
@@ -57,7 +57,7 @@ Nobody joins without an invitation, and someone who isn't signed in sees nothing
 
 ### The book
 - An entry has a preferred wording and up to 30 alternatives, all equally approved. Each is one clause of up to 10,000 characters.
-- A wording has no neighbors, so an open number at its start is wording. The form says so before it's saved, and says to remove the number if it's only a clause number.
+- A wording has no neighbors, so an open number at its start is wording. The form says so before it's saved, as it does for a numbered cross-reference, and says to remove the number if it's only a clause number.
 - If a clause's own words start like a label, "Add to the book" puts "Clause 1:" before them, so that they're all kept.
 - No two entries share a title or a wording.
 

@@ -122,7 +122,7 @@ pub fn text_with_words(words: Str) -> Text {
   if words_of(words) == words { words } else { "Clause 1: {words}" }
 }
 
-// The open number that a wording starts with, as it's written.
+// The open number or the numbered cross-reference that a wording starts with, as it's written.
 pub fn number_in_wording(text: Str) -> Text? {
   number = try numbering.opening_number(words_in(text))
   if numbering.is_wording([some(number)], 0) { number.written } else { none }
@@ -236,12 +236,14 @@ fn as_wording(paragraph: Paragraph) -> Clause {
 fn without_numbering(paragraph: Paragraph) -> Clause {
   claim is_reading_of(result, paragraph)
   claim result.label == paragraph.words[..numbering.label_size(paragraph.words)].join(" ")
+  claim if numbering.label_size(paragraph.words) == 0 { result.words == paragraph.words.join(" ") }
 
   Paragraph { words, line_starts } = paragraph
   label = words[..numbering.label_size(words)]
   var kept = List<Str>(), last_number = label.last() else ""
   for at in label.size..words.size {
     invariant is_left_of(kept, paragraph, label.size, at)
+    invariant if label.is_empty() { kept == words[..at] }
     invariant last_number == (label.last() else "")
       or (label.last() is some(number) and numbering.is_under(number, last_number))
 

@@ -298,3 +298,11 @@ test "an amount doesn't take the reading of a copy that was in sequence" {
   expect revised_wordings(first, "7. Two\n\n2 Users\n\n2 Users") == ["Two", "Users", "2 Users"]
   expect revised_wordings(first, "7. Two\n\n2 Users") == ["Two", "2 Users"]
 }
+
+test "a paragraph that an earlier release read differently keeps its reading until it's edited" {
+  saved = Clause { label: "Clause 2.2.", words: "does not apply." }
+  before = Reading { text: "Clause 2.2. does not apply.", clauses: [saved] }
+  expect split_revision("1. Fees\n\nClause 2.2. does\nnot apply.", before)[1] == saved
+  expect split_revision("Clause 2.1. does not apply.", before)
+    == [Clause { label: "", words: "Clause 2.1. does not apply." }]
+}

@@ -3,8 +3,9 @@
 // number such as "1.5" is an amount, so that's left to its neighbors.
 import unicode
 
-// As in "4.", "4" and "(4)". A bracketed number is open too, but is in a sequence of its own.
-pub type Form = closed | open | bracketed
+// As in "4.", "4", "(4)" and "Clause 4 applies". A bracketed number is open too, but is in a
+// sequence of its own. A cited one is in none.
+pub type Form = closed | open | bracketed | cited
 
 pub data Number { written: Text, parts: List<Size>, form: Form }
 
@@ -15,14 +16,19 @@ pub fn opening_number(words: [Str]) -> Number? {
   claim if opening_word(words) is some(first) and is_numeral(first) {
     result is some(number)
       and number.parts == parts_of(first)
-      and number.form == (if first.ends_with(".") { Form.closed } else { Form.open })
+      and (number.form is :cited
+        or number.form == (if first.ends_with(".") { Form.closed } else { Form.open }))
   }
 
   claim if opening_word(words) is some(first)
       and in_brackets(first) is some(inner)
       and is_numeral(inner) {
-    result is some(number) and number.parts == parts_of(inner) and number.form is :bracketed
+    result is some(number)
+      and number.parts == parts_of(inner)
+      and number.form is :bracketed | :cited
   }
+
+  claim if result is some(number) { (number.form is :cited) == opens_with_reference(words) }
 
   is_named = names_a_clause(try words.first())
   at = if is_named { 1 } else { 0 }
@@ -39,7 +45,26 @@ pub fn opening_number(words: [Str]) -> Number? {
     (word, if word.ends_with(".") { Form.closed } else { Form.open })
   }
 
-  Number { written: words[..at + 1].join(" "), parts: try levels(digits), form }
+  Number {
+    written: words[..at + 1].join(" "),
+    parts: try levels(digits),
+    form: if opens_with_reference(words) { :cited } else { form },
+  }
+}
+
+// A sentence runs on from a cross-reference, as in "Clause 2.2 applies" or "Clause (b) (Fees) is
+// void".
+fn opens_with_reference(words: [Str]) -> Bool {
+  claim if cites_a_clause(words) { result }
+  claim if result {
+    words is [noun, marker, ..] and names_a_clause(noun) and marker.bytes.last() != ':'
+  }
+
+  [noun, marker, next, ..] = words else return false
+  names_a_clause(noun)
+    and not marker.ends_with(":")
+    and (next.bytes.first() is some('(' | '[' | '{')
+      or not unicode.split_prefix_where(next, unicode.is_lower).0.is_empty())
 }
 
 // Whether the clause at `at` starts with a number that's part of its wording. `numbers` has each
@@ -54,6 +79,7 @@ pub fn is_wording(numbers: [Number?], at: Size) -> Bool {
 
   number = numbers[at] else return false
   if number.form is :closed { return false }
+  if number.form is :cited { return true }
   if numbers[..at].find_last_where(it => is_same_kind(it, number)) is some(above)
       and numbers[above] is some(earlier)
       and follows(earlier.parts, number.parts) {
@@ -65,7 +91,9 @@ pub fn is_wording(numbers: [Number?], at: Size) -> Bool {
 }
 
 fn is_same_kind(other: Number?, number: Number) -> Bool {
-  other is some(it) and (it.form is :bracketed) == (number.form is :bracketed)
+  other is some(it)
+    and it.form is not :cited
+    and (it.form is :bracketed) == (number.form is :bracketed)
 }
 
 fn follows(earlier: [Size], later: [Size]) -> Bool {
@@ -92,6 +120,7 @@ pub fn label_size(words: [Str]) -> Size {
   claim looks_like_a_label(words[..result])
   claim if words.size > 1 and is_numeral(words[0]) { result > 0 }
 
+  if opens_with_reference(words) { return 0 }
   match words {
     [first, second, third, ..] if is_two_word_label(first, second, third) => 2
     [first, second, ..] if is_label(first, second) => 1
@@ -133,7 +162,6 @@ pub fn names_a_clause(word: Str) -> Bool {
 
 fn is_two_word_label(first: Str, second: Str, next: Str) -> Bool {
   if names_a_clause(first) {
-    if is_lettered_reference(second, next) { return false }
     is_label(second, next) or (second.strip_suffix(":") is some(number) and is_number(number))
   } else {
     levels(first) is not none
@@ -141,14 +169,6 @@ fn is_two_word_label(first: Str, second: Str, next: Str) -> Bool {
       and is_label(second, next)
       and not second.bytes.any(c => c.is_digit())
   }
-}
-
-// The sentence runs on from it, as in "Clause (b) does not apply" or "Clause (b) (Fees) is void".
-fn is_lettered_reference(word: Str, next: Str) -> Bool {
-  word.ends_with(")")
-    and not word.bytes.any(c => c.is_digit())
-    and (next.starts_with("(")
-      or not unicode.split_prefix_where(next, unicode.is_lower).0.is_empty())
 }
 
 fn is_label(word: Str, next: Str) -> Bool {
@@ -227,13 +247,16 @@ fn is_among(word: Str, known: Str) -> Bool { known.words().any(it => it == word)
 // ## What the claims mean
 
 // Two numbers of one kind, with no other of that kind between them, and the lower one comes next.
+// A cross-reference is nobody's neighbor.
 spec fn are_in_sequence(numbers: [Number?], above: Int, below: Int) -> Bool {
   numbers.get(above) is some(some(earlier))
     and numbers.get(below) is some(some(later))
+    and earlier.form is not :cited
+    and later.form is not :cited
     and (earlier.form is :bracketed) == (later.form is :bracketed)
     and (every between in above + 1..below {
       if numbers[between] is some(other) {
-        (other.form is :bracketed) != (later.form is :bracketed)
+        other.form is :cited or (other.form is :bracketed) != (later.form is :bracketed)
       }
     })
     and is_next(earlier.parts, later.parts)

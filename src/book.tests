@@ -58,6 +58,11 @@ test "the form says when a wording's opening number will count as wording" with 
       expect tab.count(css("dialog .warning")) == 0
     }
 
+    for reference in ["Clause 9.2", "Clause 9.2."] {
+      tab.type("Preferred wording", "{reference} does not apply.")
+      expect tab.texts(css("dialog .warning")) == ["{reference} {advice}"]
+    }
+
     for number in ["(4)", "Section 4", "4.2"] {
       tab.type("Preferred wording", "{number} The fee is due.")
       expect tab.texts(css("dialog .warning")) == ["{number} {advice}"]
@@ -134,11 +139,12 @@ test "an accepted clause that's added to the book passes in other contracts" wit
 }
 
 test "adding a clause to the book approves all of its words, and no others" with test_tabs {
+  rest = each("does not apply.", "Liability does not apply.")
   play(() => {
     Office { lena, sam } = open_office()
-    words = "Section 9. does not apply."
+    words = "Section 9. {rest}"
     (id, same) = (paste(sam, [words]), paste(sam, [words]))
-    other = fixtures.paste_as_written(sam, ["Section 2. does not apply."])
+    other = fixtures.paste_as_written(sam, ["Section 2. {rest}"])
     settle(lena, id, "Clause 1", :accept)
 
     tab = lena.open_tab("/contracts/{id}")
