@@ -1,0 +1,85 @@
+// What a lawyer is shown of a clause whose words leave out some of its numbers.
+import test_tabs { BrowserTab, css }
+import server/scenarios { TestClient }
+import ./fixtures {
+  Office, edit_entry, english_law, open_office, paste_as_written, pay_in_30, revise_as_written,
+  settle,
+}
+import ./main { play }
+
+with scenarios, test_tabs
+
+const first_two = "1. {pay_in_30}\n\n2. {english_law}"
+
+const exclusions: List<Text> = [
+  "3.1 We are not liable for:",
+  "3.1.1 lost profits; or",
+  "3.1.2 lost data.",
+  "3.2 The exclusion in 3.1.2 does not apply to personal data.",
+]
+
+fn paste_as_third(owner: TestClient, paragraph: Str) -> Text {
+  paste_as_written(owner, [first_two, paragraph])
+}
+
+// Each line of wording on the cards, apart from the marked differences.
+fn plain_lines(tab: BrowserTab) -> List<Text> {
+  tab.texts(css(".point p.wording, .point .pasted > p"))
+}
+
+test "a card has each line with its number, and the differences from the book as well" {
+  play(() => {
+    Office { lena, sam } = open_office()
+    tab = lena.open_tab("/contracts/{paste_as_third(sam, exclusions.join("\n"))}")
+    expect plain_lines(tab) == exclusions
+
+    ours = "We are not liable for lost profits or lost data."
+    edit_entry(lena, "Publicity", it => { it.preferred = ours })
+    tab.reload()
+    expect plain_lines(tab) == exclusions
+    expect tab.texts(css(".point ins"))
+      == [":", ";", "The exclusion in 3.1.2 does not apply to personal data."]
+    tab.click("Theirs")
+    expect plain_lines(tab) == exclusions and tab.count(css(".point ins")) == 0
+    tab.click("Ours")
+    expect plain_lines(tab) == [ours]
+  })
+}
+
+test "a card keeps a reference that has wrapped, and spells out what's hidden but not spacing" {
+  (cap, shown) = each(("cap", "cap"), ("c\u{200b}ap", "c⟨U+200B⟩ap"))
+  play(() => {
+    Office { lena, sam } = open_office()
+    id = paste_as_third(sam, "3.1\tThe {cap} does not apply to clauses\u{a0}9 and\r\n3.1.1 below.")
+    expect plain_lines(lena.open_tab("/contracts/{id}"))
+      == ["3.1 The {shown} does not apply to clauses 9 and", "3.1.1 below."]
+  })
+}
+
+test "a card has the lines and the numbers of the latest draft" {
+  play(() => {
+    Office { lena, sam } = open_office()
+    id = paste_as_third(sam, "3. Fees\n3.1 Fees are fixed.")
+    settle(lena, id, "Clause 3", :accept)
+    revisions: List<List<Text>> = [
+      ["3. Fees 3.1 Fees are fixed."],
+      ["7. Fees", "7.1 Fees are", "fixed."],
+    ]
+    for lines in revisions {
+      revise_as_written(sam, id, [lines.join("\n"), first_two])
+      tab = lena.open_tab("/contracts/{id}")
+      expect tab.is_visible("Ready to sign")
+      expect plain_lines(tab) == lines
+    }
+  })
+}
+
+test "an approved clause is shown with its numbers too, if it has any after its label" {
+  play(() => {
+    Office { lena, sam } = open_office()
+    edit_entry(lena, "Publicity", it => { it.preferred = "9. Fees\n9.1 Fees are fixed." })
+    id = paste_as_third(sam, "3. Fees\n3.1 Fees are fixed.")
+    expect plain_lines(sam.open_tab("/contracts/{id}?part=whole"))
+      == [pay_in_30, english_law, "3. Fees", "3.1 Fees are fixed."]
+  })
+}
