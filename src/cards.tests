@@ -83,3 +83,49 @@ test "an approved clause is shown with its numbers too, if it has any after its 
       == [pay_in_30, english_law, "3. Fees", "3.1 Fees are fixed."]
   })
 }
+
+// ## Drawn contracts
+
+// A line's number may carry on from the label, or may miss and be wording.
+const labels: List<Text> = ["3.", "3.1.", "3.1", "3)", "Section 3:", "3.1. (a)", "(a)", ""]
+const numbers: List<Text> = ["3.1", "3.1.1", "3.1.2", "3.2", "3.2.", "9.9", "(b)"]
+const phrases: List<Text> = ["Hosting is extra.", "below;", "See clause", "Items 9 and", "GB"]
+const line_ends: List<Text> = ["\n", "\r\n\t", "\u{2028}", " "]
+
+type DrawnLines = List<(u8, u8)> where it.size <= 6
+data DrawnParagraph { label: u8, lines: DrawnLines }
+
+fn DrawnParagraph.after_label(self, line_end: Str) -> Text {
+  later =
+    @lines.map(it => "{line_end}{numbers[it.0 % numbers.size]} {phrases[it.1 % phrases.size]}")
+  "Extras{later.join("")}"
+}
+
+fn DrawnParagraph.text(self, line_end: u8) -> Text {
+  "{labels[@label % labels.size]} {@after_label(line_ends[line_end % line_ends.size])}"
+}
+
+fn expect_whole_cards(tab: BrowserTab, paragraphs: [DrawnParagraph]) {
+  for at, paragraph in paragraphs {
+    expect tab.has_text(css("#point-clause-{at + 1}"), paragraph.after_label(" "))
+  }
+}
+
+test "all that follows a paragraph's label is on its card, even once it's moved and rewrapped" (
+  paragraphs: [DrawnParagraph; 8],
+  line_end: u8,
+  revised_line_end: u8,
+) {
+  set_time_limit(2m)
+  play(() => {
+    Office { lena, sam } = open_office()
+    id = paste_as_written(sam, [paragraphs.map(it => it.text(line_end)).join("\n\n")])
+    tab = lena.open_tab("/contracts/{id}")
+    expect_whole_cards(tab, paragraphs)
+
+    moved = paragraphs.reversed()
+    revise_as_written(sam, id, [moved.map(it => it.text(revised_line_end)).join("\n \n")])
+    tab.reload()
+    expect_whole_cards(tab, moved)
+  })
+}
