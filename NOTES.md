@@ -34,6 +34,7 @@ Nobody joins without an invitation, and someone who isn't signed in sees nothing
 5. A contract is marked as signed only when nothing blocks its latest draft.
 6. Every decision is in the name of the lawyer who made it. Nobody overrules a decision that they haven't seen.
 7. No draft or decision is ever edited or removed, and a signed contract never changes.
+8. Every word and number after a pasted paragraph's label is on the card where a lawyer decides it.
 
 ## Other rules that a user would notice
 
@@ -62,6 +63,7 @@ Nobody joins without an invitation, and someone who isn't signed in sees nothing
 - No two entries share a title or a wording.
 
 ### Decisions
+- If a clause's words leave out anything after its label, its card has the paragraph as it was pasted in the latest draft, in place of the plain words and above any marked differences. The tabs for changes and history show the words that are compared.
 - A lawyer can change a decision until the contract is signed, and the last one stands. Accepted words that are then added to the book simply pass, with no decision to change.
 - A clause that was accepted in place of a mandatory one stays in the review beside that entry, even if its words are added to another.
 - A decision is refused if the contract was renamed after the lawyer's screen was drawn.

@@ -11,6 +11,22 @@ pub data Clause { label: Text, words: Text }
 // A draft's text, and the clause that each of its paragraphs was read as.
 pub data Reading { text: Text = "", clauses: List<Clause> = [] }
 
+// For each clause, its paragraph's lines as they were pasted, or none if its label and its words are
+// the whole of that paragraph. This goes by the clause, which an earlier draft may have given.
+pub fn Reading.pasted_lines(self) -> List<List<Text>?> {
+  claim result.size == @clauses.size
+  claim every at, pasted in result { shows_whole_paragraph(self, at, pasted) }
+
+  lines = lines_of(@text)
+  paragraphs = paragraphs_of(lines)
+  List.filled_by(@clauses.size, at => {
+    (clause, paragraph) = (@clauses[at], paragraphs[at])
+    gap = if clause.label.is_empty() { "" } else { " " }
+    if paragraph.words.join(" ") == "{clause.label}{gap}{clause.words}" { return none }
+    some(paragraph.lines.map(line => Text(line)))
+  })
+}
+
 // Splits a first draft at its blank lines.
 pub fn split(contract: Str) -> List<Clause> {
   claim are_clauses_of(result, contract)
@@ -147,16 +163,18 @@ fn words_in(line: Str) -> List<Str> {
 }
 
 // A clause before its numbering is taken out. `line_starts` are positions among its words.
-data Paragraph { words: List<Str> = [], line_starts: Set<Int> = Set() }
+data Paragraph { lines: List<Str> = [], words: List<Str> = [], line_starts: Set<Int> = Set() }
 
 fn paragraphs_of(lines: [Text]) -> List<Paragraph> {
   from lines
 
   claim result.map(paragraph => paragraph.words) == runs_in(lines.map(line => words_in(line)))
+  claim every paragraph in result { has_its_lines(paragraph) }
 
   var paragraphs = List<Paragraph>(), current = Paragraph {}
   spec all_words = lines.map(line => words_in(line))
   for at, line in lines {
+    invariant has_its_lines(current) and (every paragraph in paragraphs { has_its_lines(paragraph) })
     invariant current.words.is_empty() == (at == 0 or all_words[at - 1].is_empty())
     invariant runs_in(all_words[..at])
       == paragraphs.map(paragraph => paragraph.words)
@@ -164,6 +182,7 @@ fn paragraphs_of(lines: [Text]) -> List<Paragraph> {
 
     words = words_in(line)
     if not words.is_empty() {
+      current.lines.push(line)
       _ = current.line_starts.add(current.words.size)
       current.words.extend(words)
     } else if not current.words.is_empty() {
@@ -238,7 +257,7 @@ fn without_numbering(paragraph: Paragraph) -> Clause {
   claim result.label == paragraph.words[..numbering.label_size(paragraph.words)].join(" ")
   claim if numbering.label_size(paragraph.words) == 0 { result.words == paragraph.words.join(" ") }
 
-  Paragraph { words, line_starts } = paragraph
+  Paragraph { words, line_starts, .. } = paragraph
   label = words[..numbering.label_size(words)]
   var kept = List<Str>(), last_number = label.last() else ""
   for at in label.size..words.size {
@@ -285,6 +304,19 @@ spec fn runs_in(lines: [[Str]]) -> [[Str]] {
   } else {
     runs + [last]
   }
+}
+
+spec fn has_its_lines(paragraph: Paragraph) -> Bool {
+  paragraph.words == paragraph.lines.flat_map(line => words_in(line))
+}
+
+// The pasted lines have just the words of the paragraph at `at`, in order. If there are no lines,
+// its clause's label and words do.
+pub spec fn shows_whole_paragraph(reading: Reading, at: Int, pasted: List<Text>?) -> Bool {
+  text = paragraph_texts(reading.text).get(at) else return false
+  clause = reading.clauses.get(at) else return false
+  if pasted is some(lines) { return text == lines.flat_map(line => words_in(line)).join(" ") }
+  text == clause.words or text == "{clause.label} {clause.words}"
 }
 
 // A revision may break a paragraph's lines elsewhere and keep its reading, so any breaks will do.

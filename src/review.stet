@@ -47,6 +47,25 @@ pub data Point {
   standing: Standing,
   question: Question,
   opinion: Opinion? = none,
+
+  // The paragraph, if the clause's words leave out any of it after the label. `cards` sets this.
+  pasted_lines: List<Text>? = none,
+}
+
+// The points as they're read and decided. This goes through the draft's text again, which a list of
+// many contracts has no need to do.
+pub fn cards(db: State, matter: Matter, facts: Facts, index: Index) -> List<Point> {
+  proved require facts.clauses == matter.reading.clauses.map(clause => clause.words)
+  claim are_points_of(result, facts)
+
+  // Nothing that was pasted is kept from the lawyer, however the paragraph was read.
+  claim every at in 0..facts.clauses.size {
+    clauses.shows_whole_paragraph(matter.reading, at, result[at].pasted_lines)
+  }
+
+  var shown = points(db, matter, facts, index)
+  for at, lines in matter.reading.pasted_lines() { shown[at].pasted_lines = lines }
+  shown
 }
 
 pub fn points(db: State, matter: Matter, facts: Facts, index: Index) -> List<Point> {

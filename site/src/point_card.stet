@@ -1,7 +1,7 @@
 // One clause or omission, beside the book's wording.
 import ../../src/review { Ours, Point }
 import ./standings
-import ./wording { Redline, Wording }
+import ./wording { PastedLines, Redline, Wording }
 
 pub view PointCard(point: Point, children: view()) {
   <article
@@ -20,9 +20,10 @@ pub view PointCard(point: Point, children: view()) {
     match (point.question.subject, point.ours) {
       (:clause(words), some(ours)) if words != ours.wording => <Comparison
         words={words}
+        pasted_lines={point.pasted_lines}
         ours={ours}
       />
-      (:clause(words), _) => <Wording words={words}/>
+      (:clause(words), _) => <Theirs words={words} pasted_lines={point.pasted_lines}/>
       (:omission(required), _) => <Omission words={required.words}/>
     }
     if point.standing is :waiting | :refused
@@ -34,18 +35,28 @@ pub view PointCard(point: Point, children: view()) {
   </article>
 }
 
+view Theirs(words: Str, pasted_lines: List<Text>?) {
+  if pasted_lines is some(lines) { <PastedLines lines={lines}/> } else { <Wording words={words}/> }
+}
+
 table Side | label: Str {
   both     | "Differences"
   theirs   | "Theirs"
   ours     | "Ours"
 }
 
-view Comparison(words: Str, ours: Ours) {
+view Comparison(words: Str, pasted_lines: List<Text>?, ours: Ours) {
   var shown = Side.both
 
   match @shown {
-    :both => <Redline ours={ours.wording} theirs={words}/>
-    :theirs => <Wording words={words}/>
+    :both => {
+      if pasted_lines is some(lines) {
+        <PastedLines lines={lines}/>
+        <p class="caption">"Compared with ours, without its numbering"</p>
+      }
+      <Redline ours={ours.wording} theirs={words}/>
+    }
+    :theirs => <Theirs words={words} pasted_lines={pasted_lines}/>
     :ours => <Wording words={ours.wording}/>
   }
   <div class="row">

@@ -5,11 +5,12 @@ import extra/diff_view
 import extra/prose_diff { Piece, Row }
 
 // Spells out the characters that can't be seen, such as one that reverses the text after it.
-// Otherwise a lawyer could accept words that differ from those that they read.
+// Otherwise a lawyer could accept words that differ from those that they read. White space is
+// only spacing, so it's left as it is.
 pub fn spelled_out(words: Str) -> Text {
   var shown = ""
   for c in words.chars {
-    if unicode.is_default_ignorable(c) or not unicode.is_printable(c) {
+    if unicode.is_default_ignorable(c) or not (unicode.is_printable(c) or c.is_space()) {
       shown.add("⟨U+{Int(c).hex(4).upper_ascii()}⟩")
     } else {
       shown.push_char(c)
@@ -20,6 +21,12 @@ pub fn spelled_out(words: Str) -> Text {
 }
 
 pub view Wording(words: Str) { <p class="wording">{spelled_out(words)}</p> }
+
+pub view PastedLines(lines: [Text]) {
+  <div class="wording pasted">
+    for i, line in lines key i { <p>{spelled_out(line)}</p> }
+  </div>
+}
 
 // Strikes out the words that only ours has, and underlines those that only theirs has. The two are
 // always compared word by word, however little they share.
