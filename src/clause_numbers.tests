@@ -202,6 +202,27 @@ test "an acceptance survives the renumbering of a clause's later lines" {
   })
 }
 
+test "a decision survives the renumbering of later lines, however the label ends" {
+  fees = each(
+    "Section #: Fees\n#.1 Fees are fixed.\n#.2 Expenses are extra.",
+    "#) Fees\n#.1 Fees are fixed.\n#.2 Expenses are extra.",
+    "#.1 (a) Fees are fixed.\n#.2 Expenses are extra.",
+  )
+  play(() => {
+    Office { lena, sam } = open_office()
+    for (answer, standing) in [
+      (deciding.Answer.accept, "accepted"),
+      (deciding.Answer.refuse, "refused"),
+    ] {
+      id = paste_as_written(sam, ["1. {pay_in_30}", "2. {english_law}", fees.replace("#", "3")])
+      settle(lena, id, sam.send(Server.contracts.get(id)).points[2].name, answer)
+      revise_as_written(sam, id, [fees.replace("#", "1"), "2. {pay_in_30}", "3. {english_law}"])
+      expect standings(sam, id)[0].ends_with("new: {standing}")
+      expect is_ready(sam, id) == (answer is :accept)
+    }
+  })
+}
+
 test "moving clauses out of sequence undoes no decision, in that draft or the next" {
   play(() => {
     Office { lena, sam } = open_office()
