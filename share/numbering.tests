@@ -42,6 +42,8 @@ fn Paragraph.as_numbered(self) -> Clause { Clause { label: @label(), words: @bod
 fn Paragraph.as_wording(self) -> Clause { Clause { label: "", words: @text() } }
 fn Paragraph.is_reference(self) -> Bool { @style.can_refer and @body.runs_on }
 
+fn dotted(parts: [Int]) -> Text { parts.map(part => "{part}").join(".") }
+
 // A clause with no number stands after each paragraph, and is left out of the result.
 fn read_all(paragraphs: [Paragraph]) -> List<Clause> {
   contract = paragraphs.map(it => "{it.text()}\n\n(a) Unnumbered.").join("\n\n")
@@ -144,6 +146,57 @@ test "an open number is numbering exactly when it's in sequence with a neighbor 
   expect read_all(paragraphs) == expected
 }
 
+// ## Later lines
+
+const lettered_patterns: List<Text> = ["# (a)", "#. (B)", "# (iv)"]
+
+// The words of a clause that has this label, and is in sequence with the one below it.
+fn words_under(pattern: Str, parts: [Int], rest: Str) -> Text {
+  label = pattern.replace("#", dotted(parts))
+  clauses.split("{label} {rest}\n\n{parts[0] + 1}. Next\n\n({parts[0] + 1}) Next")[0].words
+}
+
+test "however a clause and its lines are numbered, its words are the same" (
+  first: u8,
+  others: List<SmallPart>,
+  picks: [u8; 5],
+) {
+  label_parts = [Int(first)] + others[..min(others.size, 2)].map(it => Int(it))
+  var parts = copy label_parts, rest = "Fees"
+  for pick in picks {
+    depth = 1 + pick % parts.size
+    parts = parts[..depth] + [(parts.get(depth) else 0) + 1]
+    rest.add("\n{dotted(parts)} Pay us.")
+  }
+
+  for pattern in Style.all.map(it => Text(it.pattern)) + lettered_patterns {
+    // A number in brackets is in a sequence of its own, so nothing carries on from it.
+    expected = if pattern.contains("(#)") {
+      rest.replace("\n", " ")
+    } else {
+      "Fees" + " Pay us.".repeat(picks.size)
+    }
+
+    expect words_under(pattern, label_parts, rest) == expected
+  }
+}
+
+test "which later numbers are wording doesn't depend on how the label is written" (
+  number: SmallNumber,
+  lines: List<(SmallNumber, Bool, Body)>,
+) {
+  parts = number.map(it => Int(it))
+  var rest = "Fees"
+  for (later, is_closed, body) in lines {
+    stop = if is_closed { "." } else { "" }
+    rest.add("\n{dotted(parts[..1] + later.map(it => Int(it)))}{stop} {body.words}")
+  }
+
+  for pattern in lettered_patterns + ["Section #:", "#)", "Clause #)"] {
+    expect words_under(pattern, parts, rest) == words_under("#.", parts, rest)
+  }
+}
+
 // ## Cross-references
 
 table Noun  | word: Str {
@@ -178,7 +231,7 @@ test "wherever a cross-reference is put, it keeps its words, and no other clause
 
   others = clauses.split(texts.join("\n\n"))
   at = place % (texts.size + 1)
-  number = cited.map(part => "{part}").join(".")
+  number = dotted(cited.map(it => Int(it)))
   for marker in ["#", "#.", "#)", "(#)", "b", "b.", "b)", "(B)", "IV", "IV.", "iv)", "(iv)"] {
     for body in Body.all.filter(it => it.runs_on) {
       words = "{noun.word} {marker.replace("#", number)} {body.words}"
