@@ -51,7 +51,7 @@ Nobody joins without an invitation, and someone who isn't signed in sees nothing
 - Numbers in brackets form a sequence of their own, and each kind skips the other. "4)" isn't in brackets.
 - A number has up to three digits in its first part and two in each other, so a year or "1.000" is wording. A sequence skips those, and letters and Roman numerals too.
 - A paragraph that's only a number, such as "Article 4", is wording, but counts as a neighbor.
-- A number at the start of a later line is numbering if it carries on from the clause's label, as 4.1 and 4.2 do from "4." or "Section 4". The label has to end with its number or a stop. An open one with two parts is still wording before a unit or a small letter ("4.2 GB", "4.2 times").
+- A number at the start of a later line is numbering if it carries on from the clause's label, as 4.1 and 4.2 do from "4.", "4)", "Section 4" or "Section 4:", and 4.2 does from "4.1 (a)". Nothing carries on from "(4)". An open number with two parts is still wording before a unit or a small letter ("4.2 GB", "4.2 times").
 - Such a number is a cross-reference if the line above ends with a word like "clause", "(Section" or "sub-paragraph". After a plural, it's only one if no capital follows it.
 - A paragraph that a revised draft leaves unchanged apart from spacing, number included, is read as it was in the draft before, wherever it now stands. If copies of it were read differently, they keep their readings in order. If a copy has been added or removed, they all get the reading that leaves out least.
 - These are wording: an initial other than I, V or X ("J. Smith"), a cross-reference inside a clause, and the letters of a list inside a clause.

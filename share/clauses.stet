@@ -11,8 +11,8 @@ pub data Clause { label: Text, words: Text }
 // A draft's text, and the clause that each of its paragraphs was read as.
 pub data Reading { text: Text = "", clauses: List<Clause> = [] }
 
-// For each clause, its paragraph's lines as they were pasted, or none if its label and its words are
-// the whole of that paragraph. This goes by the clause, which an earlier draft may have given.
+// For each clause, its paragraph's lines as they were pasted, or none if its label and its words
+// are the whole of that paragraph. This goes by the clause, which an earlier draft may have given.
 pub fn Reading.pasted_lines(self) -> List<List<Text>?> {
   claim result.size == @clauses.size
   claim every at, pasted in result { shows_whole_paragraph(self, at, pasted) }
@@ -174,7 +174,8 @@ fn paragraphs_of(lines: [Text]) -> List<Paragraph> {
   var paragraphs = List<Paragraph>(), current = Paragraph {}
   spec all_words = lines.map(line => words_in(line))
   for at, line in lines {
-    invariant has_its_lines(current) and (every paragraph in paragraphs { has_its_lines(paragraph) })
+    invariant has_its_lines(current)
+      and (every paragraph in paragraphs { has_its_lines(paragraph) })
     invariant current.words.is_empty() == (at == 0 or all_words[at - 1].is_empty())
     invariant runs_in(all_words[..at])
       == paragraphs.map(paragraph => paragraph.words)
@@ -259,12 +260,13 @@ fn without_numbering(paragraph: Paragraph) -> Clause {
 
   Paragraph { words, line_starts, .. } = paragraph
   label = words[..numbering.label_size(words)]
-  var kept = List<Str>(), last_number = label.last() else ""
+  first_number = numbering.number_in_label(label)
+  var kept = List<Str>(), last_number = first_number else ""
   for at in label.size..words.size {
     invariant is_left_of(kept, paragraph, label.size, at)
     invariant if label.is_empty() { kept == words[..at] }
-    invariant last_number == (label.last() else "")
-      or (label.last() is some(number) and numbering.is_under(number, last_number))
+    invariant last_number == (first_number else "")
+      or (first_number is some(number) and numbering.is_under(number, last_number))
 
     if line_starts.has(at)
         and words.get(at + 1) is some(next)
@@ -315,7 +317,10 @@ spec fn has_its_lines(paragraph: Paragraph) -> Bool {
 pub spec fn shows_whole_paragraph(reading: Reading, at: Int, pasted: List<Text>?) -> Bool {
   text = paragraph_texts(reading.text).get(at) else return false
   clause = reading.clauses.get(at) else return false
-  if pasted is some(lines) { return text == lines.flat_map(line => words_in(line)).join(" ") }
+  if pasted is some(lines) {
+    return text == lines.flat_map(line => words_in(line)).join(" ")
+  }
+
   text == clause.words or text == "{clause.label} {clause.words}"
 }
 
@@ -346,7 +351,8 @@ spec fn is_left_of(kept: [Str], paragraph: Paragraph, label_size: Int, end: Int)
   word = paragraph.words.get(end - 1) else return false
   (kept.last() == word and is_left_of(kept[..kept.size - 1], paragraph, label_size, end - 1))
     or (paragraph.line_starts.has(end - 1)
-      and paragraph.words.get(label_size - 1) is some(number)
+      and label_size > 0
+      and numbering.number_in_label(paragraph.words[..label_size]) is some(number)
       and numbering.is_under(number, word)
       and is_left_of(kept, paragraph, label_size, end - 1))
 }

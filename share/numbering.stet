@@ -128,6 +128,21 @@ pub fn label_size(words: [Str]) -> Size {
   }
 }
 
+// The number that a clause's later lines carry on from, as 4 is in "Section 4:", "4)" and "4 (a)".
+// One in brackets gives none.
+pub fn number_in_label(label: [Str]) -> Str? {
+  from label
+
+  claim if result is some(number) {
+    opening_word(label) is some(marker)
+      and (marker == number or marker == "{number}:" or marker == "{number})")
+  }
+
+  word = try label.get(if names_a_clause(try label.first()) { 1 } else { 0 })
+  digits = word.strip_suffix(":") else word.strip_suffix(")") else word
+  if levels(digits) is none { none } else { digits }
+}
+
 // Whether a later line that begins with `word` and `next` carries on the numbering from `previous`,
 // as 4.1 does from 4, and 4.2 does from 4.1 or 4.1.3.
 pub fn continues(previous: Str, word: Str, next: Str) -> Bool {
