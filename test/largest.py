@@ -77,6 +77,16 @@ def check_sizes(wordings):
     assert is_refused(largest + "x") and is_refused(numbered(["Short."] * 1001))
 
 
+def check_pasted_lines():
+    """Each card has all of its lines, with the most clauses and with the most lines."""
+    many = [[f"{n}) Fees"] + [f"{n}.{line} Pay." for line in range(1, 25)] for n in range(1000)]
+    tall = [["Section 3: Fees", "3.1 Pay."] + ["x"] * 149_988]
+    for paragraphs in [many, tall]:
+        contract_id = paste("\n\n".join("\n".join(lines) for lines in paragraphs))
+        points = timed("contracts/get", id=contract_id)["points"]
+        assert [point["pasted_lines"] for point in points[: len(paragraphs)]] == paragraphs
+
+
 def review_time(contract_id):
     return min(timeit.repeat(lambda: call("contracts/get", id=contract_id), number=1, repeat=5))
 
@@ -114,6 +124,7 @@ with tempfile.TemporaryDirectory() as folder:
         call("account/sign_in", email="admin@example.com", password="a-long-test-password")
         book = fill_book()
         check_sizes(book)
+        check_pasted_lines()
         check_review_times(book)
     finally:
         server.terminate()
