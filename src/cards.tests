@@ -1,5 +1,6 @@
 // What a lawyer is shown of a clause whose words leave out some of its numbers.
 import test_tabs { BrowserTab, css }
+import unicode
 import server/scenarios { TestClient }
 import ./fixtures {
   Office, edit_entry, english_law, open_office, paste_as_written, pay_in_30, revise_as_written,
@@ -22,27 +23,29 @@ fn paste_as_third(owner: TestClient, paragraph: Str) -> Text {
   paste_as_written(owner, [first_two, paragraph])
 }
 
-// Each line of wording on the cards, apart from the marked differences.
-fn plain_lines(tab: BrowserTab) -> List<Text> {
-  tab.texts(css(".point p.wording, .point .pasted > p"))
+// Apart from any marked differences, the cards have just these lines.
+fn expect_lines(tab: BrowserTab, lines: [Text]) {
+  expect tab.texts(css(".point p.wording")) == [unicode.words(lines.join(" ")).join(" ")]
+  expect tab.has_text(css(".point p.wording"), lines.join("\n"))
 }
 
 test "a card has each line with its number, and the differences from the book as well" {
   play(() => {
     Office { lena, sam } = open_office()
     tab = lena.open_tab("/contracts/{paste_as_third(sam, exclusions.join("\n"))}")
-    expect plain_lines(tab) == exclusions
+    expect_lines(tab, exclusions)
 
     ours = "We are not liable for lost profits or lost data."
     edit_entry(lena, "Publicity", it => { it.preferred = ours })
     tab.reload()
-    expect plain_lines(tab) == exclusions
+    expect_lines(tab, exclusions)
     expect tab.texts(css(".point ins"))
       == [":", ";", "data. The exclusion in 3.1.2 does not apply to personal"]
     tab.click("Theirs")
-    expect plain_lines(tab) == exclusions and tab.count(css(".point ins")) == 0
+    expect_lines(tab, exclusions)
+    expect tab.count(css(".point ins")) == 0
     tab.click("Ours")
-    expect plain_lines(tab) == [ours]
+    expect_lines(tab, [Text(ours)])
   })
 }
 
@@ -51,8 +54,8 @@ test "a card keeps a reference that has wrapped, and spells out what's hidden bu
   play(() => {
     Office { lena, sam } = open_office()
     id = paste_as_third(sam, "3.1\tThe {cap} does not apply to clauses\u{a0}9 and\r\n3.1.1 below.")
-    expect plain_lines(lena.open_tab("/contracts/{id}"))
-      == ["3.1 The {shown} does not apply to clauses 9 and", "3.1.1 below."]
+    tab = lena.open_tab("/contracts/{id}")
+    expect_lines(tab, ["3.1\tThe {shown} does not apply to clauses\u{a0}9 and", "3.1.1 below."])
   })
 }
 
@@ -69,7 +72,7 @@ test "a card has the lines and the numbers of the latest draft" {
       revise_as_written(sam, id, [lines.join("\n"), first_two])
       tab = lena.open_tab("/contracts/{id}")
       expect tab.is_visible("Ready to sign")
-      expect plain_lines(tab) == lines
+      expect_lines(tab, lines)
     }
   })
 }
@@ -79,8 +82,10 @@ test "an approved clause is shown with its numbers too, if it has any after its 
     Office { lena, sam } = open_office()
     edit_entry(lena, "Publicity", it => { it.preferred = "9. Fees\n9.1 Fees are fixed." })
     id = paste_as_third(sam, "3. Fees\n3.1 Fees are fixed.")
-    expect plain_lines(sam.open_tab("/contracts/{id}?part=whole"))
-      == [pay_in_30, english_law, "3. Fees", "3.1 Fees are fixed."]
+    tab = sam.open_tab("/contracts/{id}?part=whole")
+    expect tab.texts(css(".point p.wording"))
+      == [pay_in_30, english_law, "3. Fees 3.1 Fees are fixed."]
+    expect tab.has_text(css("#point-clause-3"), "3. Fees\n3.1 Fees are fixed.")
   })
 }
 

@@ -1,1 +1,1 @@
-.pasted > p { max-width: none; margin-block: 0; white-space: pre-wrap }
+.pasted { white-space: pre-wrap }

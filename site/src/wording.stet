@@ -23,9 +23,7 @@ pub fn spelled_out(words: Str) -> Text {
 pub view Wording(words: Str) { <p class="wording">{spelled_out(words)}</p> }
 
 pub view PastedLines(lines: [Text]) {
-  <div class="wording pasted">
-    for i, line in lines key i { <p>{spelled_out(line)}</p> }
-  </div>
+  <p class="wording pasted">{spelled_out(lines.join("\n"))}</p>
 }
 
 // Strikes out the words that only ours has, and underlines those that only theirs has. The two are
