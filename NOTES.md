@@ -1,15 +1,7 @@
 # Notes
 
 ## Open questions for the owner
-The first five can each let a changed term be signed unseen, so please answer them before a release.
-- **Should a move undo an acceptance when it changes what a clause means?** It doesn't today, as the spec says. But an accepted "Clause 2 does not apply." stays accepted when the liability cap becomes clause 2, and so does "(a) sell the data;" when it moves from below "We shall not:" to below "We shall:". Such clauses could be asked again whenever the order changes.
-- **Should letters and Roman numerals need a sequence, as open numbers do?** You asked for them to be read as before, and they are, except that "Clause (b) does not apply." is a cross-reference. So "Clause (b) Liability does not apply." stays accepted with (c), and "V. Patel signs." as "I. Patel signs." A sequence would stop most of that, but would send a lone "(a)" to a lawyer.
-- **Is one neighbor enough to make a sequence?** It is by your rule. So an accepted "(2) Users are included." stays accepted as "(500) Users are included." if the clause above goes from (1) to (499), and even if that clause then goes. A sequence could have to start from 1.
-- **Should a later line's number be numbering only after the end of a sentence or a heading?** Today the 4.1.1 in "clauses 9 and / 4.1.1 below" is lost if the line wraps there in clause 4.1, and the review doesn't show it. A stricter rule would send some lists to a lawyer.
-- **Should open contracts be read again when the rules of reading are corrected?** Today a saved paragraph keeps its reading until it's edited. So one that an earlier release read too loosely, as by taking U+FEFF inside a word for a space, still passes. Reading it again would undo some decisions, refusals included.
-- **Should later lines carry on from "Section 4:", "4)" or "4.1 (a)"?** They don't, since you asked for them to be read as before. So renumbering such a clause and its lines sends it back to a lawyer, which is an exception to rule 4.
-- **Is a paragraph that's only a number, such as the heading "Article 4", numbering?** That would leave a lawyer no words to decide on, so we take it as wording. The cost is that renumbering such a heading changes the draft's words, so it's asked again, along with any accepted omission.
-- **Should there be a limit on how much one person can paste in?** There's none, and nothing is deleted, so anyone who has been invited could fill the server's memory.
+There are none. README.md gives the limits that the owner has accepted.
 
 ## Rules that must always hold
 

@@ -5,15 +5,33 @@ Clausebook compares a customer's contract with the company's approved clauses, a
 - **Lawyers** keep a book of approved wordings, and mark some entries as mandatory. Their queue has each unfamiliar clause beside the closest entry, with the differing words marked, and each omission. They accept or refuse it, and can add what they've accepted to the book.
 - **Salespeople** paste in a contract, and see what blocks signing as the lawyers decide. They can draft a reply to the customer, paste in revised drafts, compare those, and mark a clear contract as signed.
 
-NOTES.md has the rules, and the questions for the owner.
+NOTES.md has the rules.
 
 ## Clause numbers, and their limits
-Numbering is ignored when clauses are compared. A closed label such as "4." or "Section 4:" is always numbering. An open number such as 4, 4.2 or (4) is numbering only if it's in sequence with the nearest numbered clause above or below. So:
-- **An amount that happens to fall in sequence is taken for a clause number.** Below clause 2, "3 Users are included." is read as "Users are included." The same goes for "4.1 Credits" at the start of a later line of clause 4.
-- **An opening reference that looks like a closed label is taken for one.** "Clause (b) Liability does not apply." is read as "Liability does not apply." The initials I, V and X are taken for Roman numerals.
-- **A clause number out of sequence goes to a lawyer,** as 4.2 and 9.7 do in a contract that has only those two. A paragraph that a revision leaves unchanged is read as before, so correcting its neighbor doesn't clear it. Writing "4.2." does.
+Numbering is ignored when clauses are compared. At the start of a clause:
+- A word such as "Clause" with a number, a letter or a Roman numeral is a cross-reference if a small letter or an opening bracket comes next. That's wording, and a sequence skips it. A label with a colon, such as "Section 4:", is always numbering.
+- Any other closed label, such as "4." or "(a)", is numbering.
+- An open number such as 4, 4.2 or (4) is numbering only if it's in sequence with the nearest numbered clause above or below. A wording in the book has no neighbors, so there it's wording.
 
-A wording in the book has no neighbors, so an open number at its start is wording.
+A number that starts a later line is numbering if it carries on from the label. The clause's card then shows the paragraph as it was pasted, with every number.
+
+These can let a change pass without a lawyer:
+- **An acceptance survives a move, even one that changes what the clause refers to or stands under.** "Clause 2 does not apply." stays accepted when the liability cap becomes clause 2, and so does "(a) sell the data;" when it moves from below "We shall not:" to below "We shall:". So when a draft has been reordered, a lawyer should read its Changes tab.
+- **An amount that happens to fall in sequence is taken for a clause number, and one neighbor is enough to make a sequence.** Below clause 2, "3 Users are included." is read as "Users are included." So is "(500) Users are included." below "(499)".
+- **Letters and Roman numerals need no sequence.** The initials I, V and X are taken for numerals, so "V. Patel signs." stays accepted as "I. Patel signs."
+- **An opening reference is read as a label unless a small letter or a bracket follows it.** "Clause (b) Liability does not apply." stays accepted with (c). The same goes for a number that's closed or in sequence.
+- **A later line's number needs no end of a sentence before it.** If "clauses 9 and 4.1.1 below" wraps before 4.1.1 in clause 4.1, that number is on the card, but isn't compared. Nor is the amount in a line of clause 4 that starts "4.1 Credits".
+
+These can ask a lawyer about what's only numbering:
+- **A real label counts as wording if it looks like a cross-reference,** as "Section 4.2 (a)" and "Section 3 provide the Services;" do. A sequence skips it, so its neighbors may fall out of sequence too. A colon after the number makes it a label.
+- **A clause number out of sequence is wording,** as 4.2 and 9.7 are in a contract that has only those two. A paragraph that a revision leaves unchanged is read as before, so correcting its neighbor doesn't clear it. Writing "4.2." does.
+- **A paragraph that's only a number is wording.** So renumbering the heading "Article 4" asks about it again, and about any accepted omission.
+- **A later line's number is wording under a label in brackets,** such as "(4)". So is one like 4.2 before a unit, a small letter or a bracket.
+
+## Saved contracts, and their limits
+- **A saved paragraph keeps its reading until it's edited, even after a release changes the rules.** One that was read too loosely, as by taking an opening "Clause 2.2" for its label, keeps its acceptance. Once it's edited, even just renumbered, it's read by today's rules, and is asked again if those give other words.
+- **The book is always read by today's rules,** so a saved clause that used to match it may now wait. A signed contract stays signed.
+- **There's no limit on how much an invited person may store.** Nothing is deleted, so they could fill the server's memory.
 
 ## Starting it
 
@@ -26,7 +44,8 @@ That needs Node 22.15 or later. Sign in at http://127.0.0.1:8081, open the claus
 
 **Splitting,** given a text's lines and the words on each (share/clauses.stet and share/numbering.stet):
 - There's one clause for each paragraph, in order, with all of its words in order. All that can be left out is a label of up to two words at its start, and numbers under that label's, such as 4.2 in clause 4. A label is a number, a closed letter or a closed Roman numeral, perhaps after a number or a word like "Section".
-- In a new or changed paragraph, an open number at the start stays in the words if it's in sequence with neither its nearest neighbor of the same kind above nor the one below. Otherwise a bare one such as 4.2 is taken off, if any word follows it. Which number may follow which is as NOTES.md says.
+- A new or changed paragraph keeps all of its words if it opens with a word like "Clause", then one that doesn't end with a colon, and then one that starts with a letter from a to z or an opening bracket. Its number is nobody's neighbor.
+- In any other new or changed paragraph, an open number at the start stays in the words if it's in sequence with neither its nearest neighbor of the same kind above nor the one below. Otherwise a bare one such as 4.2 is taken off, if any word follows it. Which number may follow which is as NOTES.md says.
 - A paragraph that a revision leaves unchanged is read as it was before. If the paragraphs were only moved or respaced, the draft has the same clauses.
 
 **Judging,** given those clauses (src/verdicts.stet and src/review.stet):
@@ -36,6 +55,7 @@ That needs Node 22.15 or later. Sign in at http://127.0.0.1:8081, open the claus
 - An accepted omission only covers drafts with the same fingerprint. Those have the same clauses, each as often, unless SHA-256 collides or a clause holds a line break.
 - No revision undoes a refused omission.
 - A review lists every clause with its standing, and has a point that blocks exactly when the draft may not be signed.
+- Each clause's card is given every word and number of its paragraph, in order, either as its label and words or as the pasted lines. That holds however the paragraph was read. That the page draws them is only tested.
 - Each mandatory entry that isn't there word for word is shown with a point that's waiting, accepted or refused.
 
 **Fetching, deciding and signing** (src/state.stet, src/deciding.stet and src/closing.stet):
@@ -61,7 +81,7 @@ A query or a mutation can only look inside a contract for its owner or a lawyer 
 ## What's only tested
 `stet test --thorough --scripts` covers the rest. The proofs above rely on the first three.
 - Finding a text's lines and words, that no word holds a line break, and counting paragraphs for the limits.
-- Which words are like "Section", which numbers and letters are cross-references, and that "4)" and "Section 4:" count as neighbors.
+- Which words are like "Section", that other small letters such as é make a cross-reference and nothing else does, which numbers on later lines are cross-references, and that "4)" and "Section 4:" count as neighbors.
 - Signing in, and which rank counts as a lawyer's.
 - That every kind of label is taken off, and just which letters, Roman numerals and numbers under a label are, such as that those have to begin a line. So it's only tested that renumbering undoes no decision.
 - That a valid decision or revision is accepted, and that the page sends back the question that it showed.
