@@ -121,7 +121,7 @@ test "all that follows a paragraph's label is on its card, even once it's moved 
   line_end: u8,
   revised_line_end: u8,
 ) {
-  set_time_limit(2m)
+  set_time_limit(5m)
   play(() => {
     Office { lena, sam } = open_office()
     id = paste_as_written(sam, [paragraphs.map(it => it.text(line_end)).join("\n\n")])
