@@ -1,7 +1,10 @@
 # Notes
 
 ## Open questions for the owner
-There are none. README.md gives the limits that the owner has accepted.
+1. **Does refusing a wording under a heading refuse the wording itself?** Say that a lawyer refuses "Payment. Pay in 60 days.", and "Pay in 60 days." is later added to that entry. A decision covers the heading too, so the bare wording passes in that contract, as it always has. But a heading is no way round a refusal, so under the entry's other headings, or in capitals, it waits. Should the bare wording wait too?
+2. **Should a heading that was accepted in place of a mandatory clause still stand for it, once it's approved as a heading?** A lone heading supplies no mandatory clause, so for now it doesn't, and the entry is listed as missing again.
+
+README.md gives the limits that the owner has accepted.
 
 ## Rules that must always hold
 
@@ -19,19 +22,20 @@ There are none. README.md gives the limits that the owner has accepted.
 Nobody joins without an invitation, and someone who isn't signed in sees nothing. A salesperson is shown nothing of another's contracts.
 
 ### The review
-1. A clause passes without a lawyer only if it has exactly the words of a wording in the book, apart from spacing and numbering as they're defined below.
+1. A clause passes without a lawyer only if it has exactly the words of a wording in the book, of an approved heading, or of one entry's heading and then its wording, apart from spacing and numbering as they're defined below.
 2. A mandatory clause that's missing blocks signing until a lawyer accepts that. A clause that merely resembles it doesn't count, unless a lawyer accepted it in its place.
-3. An acceptance covers only the words that the lawyer saw, an opening amount or cross-reference included, in that one contract.
+3. An acceptance covers only the words that the lawyer saw, a heading or an opening amount or cross-reference included, in that one contract.
 4. Moving or respacing clauses without changing their text, or renumbering a sequence, undoes no decision.
 5. A contract is marked as signed only when nothing blocks its latest draft.
 6. Every decision is in the name of the lawyer who made it. Nobody overrules a decision that they haven't seen.
 7. No draft or decision is ever edited or removed, and a signed contract never changes.
 8. Every word and number after a pasted paragraph's label is on the card where a lawyer decides it.
+9. A heading never lets a missing mandatory clause or a refused wording through unreviewed.
 
 ## Other rules that a user would notice
 
 ### Reading a contract
-- A line with nothing but spaces counts as blank. Titles, headings and signature blocks are clauses like any other.
+- A line with nothing but spaces counts as blank. Titles, signature blocks and headings that aren't approved are clauses like any other.
 - Spacing is how much white space there is between words, so "not able" still differs from "notable". Capitals, punctuation and the style of quotation marks all count as wording.
 - Invisible characters are wording too, and a review spells them out, as in ⟨U+200B⟩. A byte order mark (U+FEFF) is wording inside a word, and spacing anywhere else.
 
@@ -54,6 +58,17 @@ Nobody joins without an invitation, and someone who isn't signed in sees nothing
 - If a clause's own words start like a label, "Add to the book" puts "Clause 1:" before them, so that they're all kept.
 - No two entries share a title or a wording.
 
+### Headings
+- An entry has up to 20 approved headings, and entries may share one. A title isn't a heading, though the sample's entries have theirs as headings.
+- A heading is one line of up to 80 characters, as it's typed. It's read as a wording is, less one closing full stop or colon and any space before that, and can't then be empty.
+- It's approved as written or all in capitals, with or without one closing full stop or colon. A line break after it is only spacing.
+- A paragraph that's only an approved heading passes wherever it stands, unless it was refused. It's shown as a heading, is paired with no entry, and supplies no mandatory clause, even if it was accepted in place of one. If the same words are also an approved wording, they count as that.
+- A longer clause opens with a heading if its first words are one. A heading with no closing mark doesn't count before a small letter, as in "Payment is due", even if an approved wording follows.
+- A heading and then a wording, both of one entry, count as an approved wording of that entry.
+- While a wording stands refused in a contract, bare or under one of its entry's headings, it doesn't pass there by itself under a heading. That clause waits for its own decision, and no omission is listed as well.
+- If a clause opens with headings of the entry that it's paired with, its card shows the longest apart and unmarked, and marks the differences in the rest. "As an alternative" leaves that heading off.
+- "As a heading" is offered for an accepted clause that could be a heading, and the lawyer chooses the entry. If the clause is one followed by exactly an entry's wording, it opens that entry's form with just the heading. The longest such wording wins.
+
 ### Decisions
 - If a clause's words leave out anything after its label, its card has the paragraph as it was pasted in the latest draft, in place of the plain words and above any marked differences. The tabs for changes and history show the words that are compared.
 - A lawyer can change a decision until the contract is signed, and the last one stands. Accepted words that are then added to the book simply pass, with no decision to change.
@@ -68,7 +83,7 @@ Nobody joins without an invitation, and someone who isn't signed in sees nothing
 
 ### Contracts
 - A draft can have up to 1,000 clauses and 300,000 characters.
-- Until it's signed, a contract is checked against the book as it is now.
-- A clause is paired with the wording that shares the most keywords with it, or with none if that's under 30%.
+- Until it's signed, a contract is checked against the book as it is now. After that it keeps the wordings and headings that it was signed under.
+- A clause that isn't approved is paired with the wording that shares the most keywords with it. If that's under 30%, it's paired with the preferred wording of the entry whose heading it opens with, or else with none. The longest heading wins, and then the entry that the book lists first, which is by title.
 - A dropped contract takes no drafts or decisions until it's reopened. Nothing is ever deleted.
 - Once a lawyer has decided anything in a contract, only a lawyer can rename it, so that its acceptances aren't reused for another customer.
