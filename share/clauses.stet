@@ -124,6 +124,8 @@ pub fn count(contract: Str) -> Int {
   found
 }
 
+pub fn is_one_line(text: Str) -> Bool { lines_of(text).size <= 1 }
+
 // The words of a text that's a single clause, such as a wording in the book. It has no neighbors,
 // so an open number at its start is wording.
 pub fn words_of(text: Str) -> Text {

@@ -4,6 +4,7 @@ import unicode
 import server/backend { Staff, Tx, User }
 import ./account
 import ./entries { Entry }
+import ./headings
 import ./state { SavedEntry, State }
 
 pub data ListedEntry { key id: Text, entry: Entry, editor: Text, edited_at: Moment }
@@ -50,6 +51,10 @@ fn save(edit db: State, tx: Tx, id: Str, entry: Entry) {
   wordings = entry.wordings()
   if Set.of(wordings).size < wordings.size {
     fail calls.invalid("Two of these wordings are the same.")
+  }
+
+  if entry.headings.any(it => headings.words_of(it.text).is_empty()) {
+    fail calls.invalid("A heading needs some words, besides a closing full stop or colon.")
   }
 
   for row in db.book.all() {

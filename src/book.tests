@@ -1,8 +1,8 @@
 import test_tabs { css }
 import server/scenarios
 import ./fixtures {
-  Office, edit_entry, english_law, entry_called, audit, open_office, paste, settle, standings,
-  pay_in_30, pay_in_45, pay_in_90,
+  Office, open_office_with_headings, set_headings, edit_entry, english_law, entry_called, audit,
+  open_office, paste, settle, standings, pay_in_30, pay_in_45, pay_in_90,
 }
 import ./main { play }
 
@@ -154,5 +154,68 @@ test "adding a clause to the book approves all of its words, and no others" with
     tab.click("Save")
     expect standings(sam, other)[0].ends_with("waiting")
     expect standings(sam, same)[0] == "Clause 1, Exclusion: standard"
+  })
+}
+
+// ## Headings
+
+test "a salesperson sees the headings, and can't change them" with test_tabs {
+  play(() => {
+    sam = open_office_with_headings().sam
+    tab = sam.open_tab("/book")
+    expect tab.texts(css(".headings li")) == ["Governing Law", "Payment", "Fees and Payment"]
+    expect tab.count(css("main button")) == 0
+    tab.type("Search the book", "fees")
+    expect tab.texts(css(".entry h2")) == ["Payment"]
+    expect set_headings(sam, "Payment", ["Charges"]) fails e and e.kind is :forbidden
+  })
+}
+
+test "a lawyer adds and removes headings, and two entries may share one" with test_tabs {
+  play(() => {
+    tab = open_office_with_headings().lena.open_tab("/book")
+    tab.click("Edit Payment")
+    tab.click("Remove heading 1")
+    tab.click("Add a heading")
+    tab.type("Heading 2", "4.2 Governing Law")
+    expect tab.has_text(css("dialog .warning"), "4.2 will count as wording.")
+    tab.type("Heading 2", "Governing Law")
+    tab.click("Save")
+    expect tab.texts(css(".headings li")) == ["Governing Law", "Fees and Payment", "Governing Law"]
+  })
+}
+
+test "a heading that's too long or has no words is refused, and so is a 21st" with test_tabs {
+  play(() => {
+    lena = open_office().lena
+    set_headings(lena, "Payment", ["Fees"; 19])
+    tab = lena.open_tab("/book")
+    tab.click("Edit Payment")
+    tab.click("Add a heading")
+    tab.type("Heading 20", "é".repeat(81))
+    tab.click("Save")
+    expect tab.has_text(css("dialog"), "Enter a heading of up to 80 characters, on one line.")
+    tab.type("Heading 20", ":")
+    tab.click("Save")
+    expect tab.has_text(css("dialog"), "A heading needs some words")
+    tab.type("Heading 20", "é".repeat(80))
+    tab.click("Save")
+
+    tab.click("Edit Payment")
+    tab.click("Add a heading")
+    tab.type("Heading 21", "Charges")
+    tab.click("Save")
+    expect tab.has_text(css("dialog"), "An entry can have 20 headings.")
+    expect entry_called(lena, "Payment").entry.headings.size == 20
+  })
+}
+
+test "a heading is one line, with words after its label" {
+  expect entries.HeadingText.of(each("Fees\nand Payment", "Fees\u{2028}and Payment")) is none
+  play(() => {
+    lena = open_office().lena
+    for empty in ["", " ", ".", " : ", "1. :", "\u{feff}"] {
+      expect set_headings(lena, "Payment", [empty]) fails e and e.kind is :invalid
+    }
   })
 }

@@ -18,6 +18,15 @@ pub data Alternative { key id: Int, text: WordingText }
 
 pub type Alternatives = List<Alternative> where it.size <= 30, "An entry can have 30 alternatives."
 
+// book.stet refuses an empty one. A saved type can't, since the rules for reading it may change.
+pub type HeadingText = Text
+  where it.char_count() <= 80 and clauses.is_one_line(it),
+    "Enter a heading of up to 80 characters, on one line."
+
+pub data ApprovedHeading { key id: Int, text: HeadingText }
+
+pub type Headings = List<ApprovedHeading> where it.size <= 20, "An entry can have 20 headings."
+
 // One subject, such as payment, as a lawyer typed it. `preferred` is the wording that the company
 // would like, and the alternatives are just as acceptable.
 pub data Entry {
@@ -26,6 +35,7 @@ pub data Entry {
   preferred: WordingText,
   alternatives: Alternatives = [],
   guidance: Guidance = "",
+  headings: Headings = [],
 }
 
 pub Entry is Json

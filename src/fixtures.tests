@@ -5,11 +5,12 @@ import ./book
 import ./contracts
 import ./deciding { Answer }
 import ./drafts
-import ./entries { Alternative, Entry }
+import ./entries { Alternative, ApprovedHeading, Entry }
 import ./people { invited }
 
 pub const pay_in_30 = "The Customer shall pay each invoice within 30 days."
 pub const pay_in_45 = "The Customer shall pay each invoice within 45 days."
+pub const pay_in_60 = "The Customer shall pay each invoice within 60 days."
 pub const pay_in_90 = "The Customer shall pay each invoice within 90 days."
 pub const english_law = "This Agreement is governed by English law."
 pub const audit = "The Customer may inspect the Supplier's premises at any time."
@@ -36,6 +37,21 @@ pub fn open_office() -> Office {
   }
 
   Office { lena, sam: invited("sam").0 }
+}
+
+// Only payment and governing law are in this book, and they have headings.
+pub fn open_office_with_headings() -> Office {
+  Office { lena, sam } = open_office()
+  press = entry_called(lena, "Publicity")
+  lena.send(Server.book.remove(press.id, calls.Seen.of(press.entry)))
+  set_headings(lena, "Payment", ["Payment", "Fees and Payment"])
+  set_headings(lena, "Governing law", ["Governing Law"])
+  Office { lena, sam }
+}
+
+pub fn set_headings(lawyer: TestClient, title: Str, texts: [Str]) {
+  rows = List.filled_by(texts.size, at => ApprovedHeading { id: at, text: texts[at] })
+  edit_entry(lawyer, title, it => { it.headings = rows })
 }
 
 pub fn entry_called(reader: TestClient, title: Str) -> book.ListedEntry {

@@ -15,6 +15,8 @@ test "only a lawyer loads the sample, and only into an empty book" with scenario
       "Clause 6: Not in the book",
       "Missing: Data protection",
     ]
+    entries = admin.send(Server.book.list()).map(it => it.entry)
+    expect entries.size == 8 and entries.all(it => it.headings.map(row => row.text) == [it.title])
     expect admin.send(Server.sample.load()) fails e and e.kind is :invalid
   })
 }

@@ -63,7 +63,8 @@ view BookScreen(edit search: Text = "") at "/book" in Shell {
 fn searched_text(listed: ListedEntry) -> Text {
   entry = listed.entry
   alternatives = entry.alternatives.map(it => it.text).join(" ")
-  "{entry.title} {entry.preferred} {alternatives} {entry.guidance}"
+  headings = entry.headings.map(it => it.text).join(" ")
+  "{entry.title} {entry.preferred} {alternatives} {headings} {entry.guidance}"
 }
 
 view EntryRow(listed: ListedEntry, may_edit: Bool) {
@@ -86,6 +87,14 @@ view EntryRow(listed: ListedEntry, may_edit: Bool) {
           <p class="wording note">{alternative.text}</p>
         </div>
       }
+      if not @entry.headings.is_empty() {
+        <div>
+          <p class="caption">"Approved headings"</p>
+          <ul class="headings">
+            for heading in @entry.headings { <li>{heading.text}</li> }
+          </ul>
+        </div>
+      }
       if not @entry.guidance.is_blank() { <p class="guidance note">{@entry.guidance}</p> }
     </div>
   </article>
@@ -103,7 +112,7 @@ view EntryButtons(listed: ListedEntry) {
       aria-label="Remove {@title}"
       on.click={
         detail =
-          "Its wordings will stop passing by themselves, even in contracts that are under review."
+          "Its wordings and headings will stop passing by themselves, even in contracts that are under review."
         if await dialog.confirm(
           "Remove “{@title}”?",
           detail: detail,

@@ -61,6 +61,12 @@ fn add_alternative(edit entry: Draft<Entry>, id: Int, wording: Str) {
   editing.enter(edit added.text, wording)
 }
 
+fn add_heading(edit entry: Draft<Entry>, id: Int, heading: Str) {
+  edit added = entry.headings.add()
+  added.id.set(id)
+  editing.enter(edit added.text, heading)
+}
+
 view EntryFields(edit entry: Draft<Entry>, on.cancel) {
   <Field label="Title" value={edit @entry.title} placeholder="Limit of liability" required/>
   <label>
@@ -91,6 +97,7 @@ view EntryFields(edit entry: Draft<Entry>, on.cancel) {
       <Icon name={icons.plus}/>"Add an alternative"
     </button>
   </div>
+  <HeadingFields entry={edit @entry}/>
   <div>
     <label>
       "Guidance for negotiators"
@@ -104,6 +111,24 @@ view EntryFields(edit entry: Draft<Entry>, on.cancel) {
     <button type="button" on.click={on.cancel()}>"Cancel"</button>
     <button class="primary">"Save"</button>
   </footer>
+}
+
+view HeadingFields(edit entry: Draft<Entry>) {
+  for i, heading in @entry.headings {
+    <div>
+      <Field label="Heading {i + 1}" value={edit @entry.headings[i].text} required/>
+      <NumberWarning wording={heading.text.text()}/>
+      <button type="button" class="link small" on.click={_ = @entry.headings.remove(i)}>
+        "Remove heading {i + 1}"
+      </button>
+    </div>
+  }
+  <div class="row">
+    <button type="button" class="small" on.click={add_heading(edit @entry, random_id(), "")}>
+      <Icon name={icons.plus}/>"Add a heading"
+    </button>
+    <small class="muted">"It's also approved in capitals, and with a full stop or a colon."</small>
+  </div>
 }
 
 view NumberWarning(wording: Str) {
