@@ -5,7 +5,7 @@ import calls
 import server/backend { Tx, User }
 import server/private_rows { Private }
 import ./access
-import ./entries { Standard }
+import ./entries { Entry, Standard }
 import ./pairing { Index }
 import ./records { Contract, Matter, Stage, Stamp }
 import ./state { State }
@@ -35,7 +35,7 @@ export mutation sign(user: User, edit db: State, edit tx: Tx, id: Text, draft_nu
     (every clause in saved { is_approved(old db, id, clause.words) })
       and (every row in (old db).book.entries() {
         not row.1.entry.is_mandatory
-          or (any clause in saved { row.1.entry.wordings().has(clause.words) })
+          or (any clause in saved { is_wording_of(row.1.entry, clause.words) })
           or is_given_up(old db, id, row.0)
       })
   }
@@ -53,7 +53,7 @@ export mutation sign(user: User, edit db: State, edit tx: Tx, id: Text, draft_nu
 
   prove every entry in facts.book {
     not entry.is_mandatory
-      or (any words in facts.clauses { entry.wordings.has(words) })
+      or (any words in facts.clauses { entry.approves(words) })
       or is_given_up(db, id, entry.id)
   } by {
     settled_entry_is_given_up(db, id, facts, entry)
@@ -94,11 +94,10 @@ fn entries_used_by(matter: Matter, book: [Standard]) -> List<Standard> {
 
   (index, wordings) = (Index(book), matter.wordings())
   paired = wordings.filter_map(words => index.closest(words)?.entry.id)
-  used = Set.of(wordings)
   book.filter(
     entry => entry.is_mandatory
       or paired.has(entry.id)
-      or entry.wordings.any(words => used.has(words))
+      or wordings.any(words => entry.approves(words))
   )
 }
 
@@ -109,12 +108,28 @@ spec fn is_approved(db: State, id: Str, words: Text) -> Bool {
   opaque
 
   count = db.rulings.count_under(id)
-  ((any row in db.book.entries() { row.1.entry.wordings().has(words) })
+  ((any row in db.book.entries() { is_wording_of(row.1.entry, words) })
       or (any at in 0..count { verdict_on(db, id, at + 1, words) == :accepted }))
     and (every at in 0..count {
       verdict_on(db, id, at + 1, words) != :refused
         or (any later in at + 1..count { verdict_on(db, id, later + 1, words) == :accepted })
     })
+}
+
+// The words are one of this entry's wordings, perhaps after one of its headings.
+spec fn is_wording_of(entry: Entry, words: Text) -> Bool {
+  any wording in entry.wordings() {
+    words == wording
+      or (any heading: Text {
+        words == "{heading} {wording}" and is_heading_of(entry, heading)
+      })
+  }
+}
+
+spec fn is_heading_of(entry: Entry, text: Text) -> Bool {
+  any heading in entry.heading_spellings() {
+    text == heading or text == "{heading}." or text == "{heading}:"
+  }
 }
 
 spec fn verdict_on(db: State, id: Str, number: Int, words: Text) -> Verdict? {

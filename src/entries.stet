@@ -1,6 +1,8 @@
 // What the clause book holds.
 import json { Json }
+import unicode
 import ../share/clauses
+import ./headings
 
 // A form shows the message that follows each `where`.
 pub type Title = Text
@@ -48,6 +50,12 @@ pub fn Entry.wordings(self) -> List<Text> {
   [clauses.words_of(@preferred)] + @alternatives.map(it => clauses.words_of(it.text))
 }
 
+// Each heading as it's written and in capitals, with no closing mark.
+pub fn Entry.heading_spellings(self) -> List<Text> {
+  written = @headings.map(it => headings.words_of(it.text))
+  written + written.map(it => unicode.upper(it))
+}
+
 // An entry as contracts are compared with it, with the numbering and spacing taken out.
 pub data Standard {
   id: Text,
@@ -55,19 +63,46 @@ pub data Standard {
   is_mandatory: Bool,
   wordings: List<Text>,
   guidance: Text = "",
+  headings: List<Text> = [],  // from `Entry.heading_spellings`
 } where not wordings.is_empty()
 
 pub fn Standard.new(id: Str, entry: Entry) -> Standard {
   claim is_standard_for(result, id, entry)
 
   Entry { title, is_mandatory, guidance, .. } = entry
-  Standard { id, title, is_mandatory, wordings: entry.wordings(), guidance }
+  Standard { id, title, is_mandatory, wordings: entry.wordings(), guidance, headings: entry.heading_spellings() }
+}
+
+pub fn Standard.has_heading(self, text: Str) -> Bool {
+  claim result == (any heading in @headings {
+    text == heading or text == "{heading}." or text == "{heading}:"
+  })
+
+  bare = headings.without_mark(text)
+  @headings.any(heading => heading == text or heading == bare)
+}
+
+// Whether a clause's words are just one of this entry's headings and then `wording`.
+pub fn Standard.is_headed(self, words: Str, wording: Str) -> Bool {
+  claim result == (any heading: Text {
+    words == "{heading} {wording}" and @has_heading(heading) and headings.may_precede(heading, wording)
+  })
+
+  headings.before(words, wording) is some(heading) and @has_heading(heading)
+}
+
+// Whether a clause is one of this entry's wordings, bare or under one of its headings.
+pub fn Standard.approves(self, words: Str) -> Bool {
+  claim result == (any wording in @wordings { words == wording or @is_headed(words, wording) })
+
+  @wordings.any(wording => wording == words or @is_headed(words, wording))
 }
 
 pub spec fn is_standard_for(standard: Standard, id: Str, entry: Entry) -> Bool {
   standard.id == id
     and standard.is_mandatory == entry.is_mandatory
     and standard.wordings == entry.wordings()
+    and standard.headings == entry.heading_spellings()
 }
 
 // A mandatory entry, with the preferred wording that a lawyer is shown when it's missing. If that

@@ -11,3 +11,34 @@ pub fn without_mark(heading: Str) -> Str {
 
   heading.strip_suffix(".") else heading.strip_suffix(":") else heading
 }
+
+// A heading with no closing mark is only the start of a sentence if a small letter comes next, as
+// in "Payment is due".
+pub fn may_precede(heading: Str, rest: Str) -> Bool {
+  claim if is_closed(heading) { result }
+  claim if not is_closed(heading) and rest.bytes.first() is some('a'..='z') { not result }
+
+  heading.ends_with(".")
+    or heading.ends_with(":")
+    or unicode.split_prefix_where(rest, unicode.is_lower).0.is_empty()
+}
+
+// What stands before this wording in a clause that ends with it, if that could be its heading.
+pub fn before(words: Str, wording: Str) -> Str? {
+  from words
+
+  claim if result is some(heading) {
+    words == "{heading} {wording}" and may_precede(heading, wording)
+  }
+
+  claim every heading: Text {
+    if words == "{heading} {wording}" and may_precede(heading, wording) { result == heading }
+  }
+
+  heading = try (try words.strip_suffix(wording)).strip_suffix(" ")
+  if may_precede(heading, wording) { heading } else { none }
+}
+
+// ## What the claims mean
+
+spec fn is_closed(heading: Str) -> Bool { heading.bytes.last() is some('.' | ':') }

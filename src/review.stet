@@ -210,7 +210,7 @@ pub fn Opinion.new(db: State, ruling: Ruling) -> Opinion {
 }
 
 fn Ours.new(entry: Standard, wording: Str) -> Ours {
-  Standard { id, title, is_mandatory, wordings, guidance } = entry
+  Standard { id, title, is_mandatory, wordings, guidance, .. } = entry
   Ours { entry_id: id, title, is_mandatory, wording, preferred: wordings[0], guidance }
 }
 
@@ -247,7 +247,7 @@ spec fn is_point_at(point: Point, at: Int, facts: Facts) -> Bool {
 }
 
 spec fn is_absent(facts: Facts, entry: Standard) -> Bool {
-  entry.is_mandatory and (every words in facts.clauses { not entry.wordings.has(words) })
+  entry.is_mandatory and (every words in facts.clauses { not entry.approves(words) })
 }
 
 // A standard point is left off the screen for review, and can't be decided.

@@ -48,22 +48,42 @@ fn Facts.latest(self, subject: Subject) -> read Decision? {
 
 pub fn Facts.clause_standing(self, words: Text) -> Standing {
   spec is_refused = has_verdict(self, :clause(words), :refused)
-  spec is_listed = is_in_book(self, words)
+  spec is_listed = is_in_book(self, words) and not has_refused_wording(self, words)
   claim (result is :refused) == is_refused
   claim (result is :standard) == (is_listed and not is_refused)
   claim (result is :accepted) == (not is_listed and has_verdict(self, :clause(words), :accepted))
 
   verdict = @latest(:clause(words))?.verdict
   if verdict == :refused { return :refused }
-  if @book.any(entry => entry.wordings.has(words)) { return :standard }
+  if @book.any(entry => entry.approves(words)) and not @hides_a_refusal(words) { return :standard }
   if verdict == :accepted { :accepted } else { :waiting }
+}
+
+// Whether these words put a heading over a wording that stands refused, bare or under a heading.
+fn Facts.hides_a_refusal(self, words: Text) -> Bool {
+  claim result == has_refused_wording(self, words)
+
+  @decisions.any(decision => decision.verdict is :refused) and @book.any(entry => {
+    entry.wordings.any(wording => entry.is_headed(words, wording) and @refuses(entry, wording))
+  })
+}
+
+fn Facts.refuses(self, entry: Standard, wording: Text) -> Bool {
+  claim result == is_wording_refused(self, entry, wording)
+
+  @decisions.any(decision => {
+    decision.verdict is :refused
+      and decision.subject is :clause(refused)
+      and (refused == wording or entry.is_headed(refused, wording))
+      and @latest(decision.subject)?.verdict == :refused
+  })
 }
 
 pub fn Facts.is_missing(self, entry: Standard) -> Bool {
   claim result == (entry.is_mandatory and not is_supplied(self, entry))
 
   entry.is_mandatory
-    and not @clauses.any(words => entry.wordings.has(words))
+    and not @clauses.any(words => entry.approves(words))
     and not @is_replaced(entry)
 }
 
@@ -96,7 +116,7 @@ pub fn Facts.entry_replaced_by(self, words: Text) -> Standard? {
   @book.first_where(entry => {
     entry.id == required.entry_id
       and entry.is_mandatory
-      and not entry.wordings.has(words)
+      and not entry.approves(words)
       and @replaces(words, entry)
   })
 }
@@ -131,11 +151,24 @@ pub fn Facts.may_sign(self) -> Bool {
     }
   }
 
+  // No heading gets a refused wording signed, unless a lawyer has accepted the two together.
+  claim if result {
+    every entry in @book {
+      every wording in entry.wordings {
+        every words in @clauses {
+          if entry.is_headed(words, wording) and has_verdict(self, :clause(wording), :refused) {
+            has_verdict(self, :clause(words), :accepted)
+          }
+        }
+      }
+    }
+  }
+
   // Until a lawyer has decided something, each mandatory clause has to be there word for word.
   claim if result and @decisions.is_empty() {
     every entry in @book {
       if entry.is_mandatory {
-        any words in @clauses { entry.wordings.has(words) }
+        any words in @clauses { entry.approves(words) }
       }
     }
   }
@@ -212,13 +245,30 @@ spec fn has_verdict(facts: Facts, subject: Subject, verdict: Verdict) -> Bool {
 
 spec fn is_in_book(facts: Facts, words: Text) -> Bool {
   any entry in facts.book {
-    any wording in entry.wordings { wording == words }
+    any wording in entry.wordings { wording == words or entry.is_headed(words, wording) }
+  }
+}
+
+spec fn has_refused_wording(facts: Facts, words: Text) -> Bool {
+  any entry in facts.book {
+    any wording in entry.wordings {
+      entry.is_headed(words, wording) and is_wording_refused(facts, entry, wording)
+    }
+  }
+}
+
+spec fn is_wording_refused(facts: Facts, entry: Standard, wording: Text) -> Bool {
+  any refused: Text {
+    has_verdict(facts, :clause(refused), :refused)
+      and (refused == wording or entry.is_headed(refused, wording))
   }
 }
 
 spec fn is_cleared(facts: Facts, words: Text) -> Bool {
   has_verdict(facts, :clause(words), :accepted)
-    or (is_in_book(facts, words) and not has_verdict(facts, :clause(words), :refused))
+    or (is_in_book(facts, words)
+      and not has_verdict(facts, :clause(words), :refused)
+      and not has_refused_wording(facts, words))
 }
 
 spec fn is_replacement(facts: Facts, words: Text, entry: Standard) -> Bool {
@@ -230,13 +280,11 @@ spec fn is_replacement(facts: Facts, words: Text, entry: Standard) -> Bool {
 }
 
 pub spec fn stands_in_for(facts: Facts, words: Text, entry: Standard) -> Bool {
-  entry.is_mandatory and not entry.wordings.has(words) and is_replacement(facts, words, entry)
+  entry.is_mandatory and not entry.approves(words) and is_replacement(facts, words, entry)
 }
 
 spec fn is_supplied(facts: Facts, entry: Standard) -> Bool {
-  any words in facts.clauses {
-    entry.wordings.has(words) or is_replacement(facts, words, entry)
-  }
+  any words in facts.clauses { entry.approves(words) or is_replacement(facts, words, entry) }
 }
 
 spec fn is_waived(facts: Facts, entry: Standard) -> Bool {

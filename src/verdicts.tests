@@ -3,9 +3,17 @@ const payment = Standard {
   title: "Payment",
   is_mandatory: true,
   wordings: ["Pay in 30.", "Pay in 45."],
+  headings: ["Fees", "FEES"],
 }
 
-const press = Standard { id: "press", title: "Press", is_mandatory: false, wordings: ["No press."] }
+const press = Standard {
+  id: "press",
+  title: "Press",
+  is_mandatory: false,
+  wordings: ["No press."],
+  headings: ["Media", "MEDIA"],
+}
+
 const book: List<Standard> = [payment, press]
 
 fn facts(clauses: List<Text>, decisions: List<Decision> = []) -> Facts {
@@ -72,4 +80,42 @@ test "rewording a mandatory entry brings its omission back for review" {
 
 test "an empty draft can't be signed, even with an empty book" {
   expect not Facts { clauses: [], book: [], decisions: [] }.may_sign()
+}
+
+// ## Headings
+
+test "a wording passes under a heading of its own entry, and under nothing else" {
+  expect facts([each("Fees Pay in 30.", "Fees. Pay in 45.", "FEES: Pay in 30.")]).may_sign()
+  near = each(
+    "fees. Pay in 30.",
+    "Fees.Pay in 30.",
+    "Fees.. Pay in 30.",
+    "Fees; Pay in 30.",
+    "Fees . Pay in 30.",
+    "Media. Pay in 30.",
+    "Payment. Pay in 30.",
+    "FEES. PAY IN 30.",
+  )
+  expect facts([near]).clause_standing(near) is :waiting and facts([near]).is_missing(payment)
+}
+
+test "a heading with no closing mark doesn't count before a small letter" {
+  wording = each("are due.", "éventuels.")
+  fees = Standard { ..payment, wordings: [wording] }
+  expect fees.approves("Fees: {wording}") and not fees.approves("Fees {wording}")
+}
+
+test "a refused wording waits under a heading, until either one is accepted" {
+  (headed, refused) = ("Fees. Pay in 45.", each("Pay in 45.", "FEES: Pay in 45."))
+  refusal = on_clause(refused, :refused)
+  judged = facts([headed], decisions: [refusal])
+  expect judged.clause_standing(headed) is :waiting and not judged.is_missing(payment)
+  expect judged.clause_standing("Fees. Pay in 30.") is :standard
+  expect facts([headed], decisions: [refusal, on_clause(each(headed, refused), :accepted)])
+    .may_sign()
+}
+
+test "refusing a wording under the wrong heading doesn't hold it up under the right one" {
+  decisions: List<Decision> = [on_clause("Media. Pay in 30.", :refused)]
+  expect facts(["Fees. Pay in 30."], decisions: decisions).may_sign()
 }

@@ -16,7 +16,7 @@ proof fn settled_entry_is_given_up(db: State, id: Str, facts: Facts, entry: Stan
   require are_stored(facts.decisions, db, id)
   require not facts.is_missing(entry) or facts.omission_standing(entry) is :accepted
   claim not entry.is_mandatory
-    or (any words in facts.clauses { entry.wordings.has(words) })
+    or (any words in facts.clauses { entry.approves(words) })
     or is_given_up(db, id, entry.id)
 }
 

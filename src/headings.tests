@@ -1,0 +1,74 @@
+// Contracts that have headings, from pasting to signing.
+import server/scenarios { TestClient }
+import ./closing
+import ./contracts
+import ./entries { Alternative }
+import ./fixtures {
+  Office, edit_entry, english_law, open_office_with_headings, paste, paste_as_written, pay_in_30,
+  pay_in_45, pay_in_60, revise, set_headings, settle, standings,
+}
+import ./main { play }
+
+with scenarios
+
+fn is_ready(reader: TestClient, id: Str) -> Bool { reader.send(Server.contracts.get(id)).may_sign }
+
+fn expect_unsignable(owner: TestClient, id: Str) {
+  signing = Server.closing.sign(id, owner.send(Server.contracts.get(id)).draft_number)
+  expect owner.send(signing) fails e and e.message.starts_with("Something blocks signing")
+}
+
+fn approve_60_days(lawyer: TestClient) {
+  edit_entry(lawyer, "Payment", it => {
+    it.alternatives.push(Alternative { id: 2, text: pay_in_60 })
+  })
+}
+
+test "a heading is read as a wording is, less its closing mark" {
+  expect words_of(each("Fees due", "4. Fees  due.", "Section 4: Fees\u{a0}due:", " Fees due : "))
+    == "Fees due"
+  expect words_of("4.2 Fees") == "4.2 Fees" and words_of("Fees etc.:") == "Fees etc."
+}
+
+test "anything more or other than an entry's heading and its wording waits" {
+  play(() => {
+    sam = open_office_with_headings().sam
+    for words in [
+      "payment. {pay_in_30}", "No Payment. {pay_in_30}", "Governing Law. {pay_in_30}",
+      "Payment. Payment. {pay_in_30}", "Payment. {pay_in_30} Unless disputed.",
+    ] {
+      id = paste(sam, [words, english_law])
+      expect standings(sam, id)
+        == ["Clause 1, Payment: waiting", "Clause 2, Governing law: standard"]
+      expect_unsignable(sam, id)
+    }
+  })
+}
+
+test "a heading is no way round a refusal" {
+  refused = each(pay_in_60, "FEES AND PAYMENT: {pay_in_60}")
+  play(() => {
+    Office { lena, sam } = open_office_with_headings()
+    id = paste(sam, [refused, english_law])
+    settle(lena, id, "Clause 1", :refuse)
+    approve_60_days(lena)
+    revise(sam, id, ["Payment. {pay_in_60}", english_law])
+    expect standings(sam, id) == ["Clause 1, Payment: waiting", "Clause 2, Governing law: standard"]
+    expect_unsignable(sam, id)
+    expect is_ready(sam, paste(sam, ["Payment. {pay_in_60}", english_law]))
+
+    settle(lena, id, "Clause 1", :accept)
+    sam.send(Server.closing.sign(id, 2))
+    expect standings(sam, id)[0] == "Clause 1, Payment: accepted"
+  })
+}
+
+test "a clause that was waiting passes once its heading is approved, and a title isn't one" {
+  play(() => {
+    Office { lena, sam } = fixtures.open_office()
+    id = paste(sam, ["Payment. {pay_in_30}", english_law])
+    expect standings(sam, id)[0] == "Clause 1, Payment: waiting"
+    set_headings(lena, "Payment", ["Payment"])
+    expect is_ready(sam, id)
+  })
+}
