@@ -4,7 +4,7 @@ import calls
 import server/backend { User }
 import server/private_rows { Reader }
 import ../share/clauses { Reading }
-import ./entries { Standard }
+import ./entries { Book }
 import ./records { Draft, Matter, Stage }
 import ./roles { Role }
 import ./state { State }
@@ -68,8 +68,8 @@ pub fn reading(db: State, user: User, id: Str, number: Int) -> Reading {
 }
 
 // The book that a contract is judged by, which is today's until it's signed.
-pub fn book_for(db: State, user: User, id: Str) -> List<Standard> {
+pub fn book_for(db: State, user: User, id: Str) -> Book {
   reader = contract_reader(db, user, id) else fail no_such_contract()
-  row = db.signed_books.get(id) else return db.standards()
-  row.read(reader) else fail no_such_contract()
+  row = db.signed_books.get(id) else return Book(db.standards())
+  Book(row.read(reader) else fail no_such_contract())
 }

@@ -5,7 +5,7 @@ import calls
 import server/backend { Tx, User }
 import server/private_rows { Private }
 import ./access
-import ./entries { Entry, Standard }
+import ./entries { Book, Entry, Standard }
 import ./pairing { Index }
 import ./records { Contract, Matter, Stage, Stamp }
 import ./state { State }
@@ -46,12 +46,12 @@ export mutation sign(user: User, edit db: State, edit tx: Tx, id: Text, draft_nu
     fail calls.invalid("Something blocks signing now. The review shows what it is.")
   }
 
-  spec facts = matter.facts(db.standards())
+  spec facts = matter.facts(Book(db.standards()))
   prove every words in facts.clauses { is_approved(db, id, words) } by {
     passing_words_are_approved(db, id, facts, words)
   }
 
-  prove every entry in facts.book {
+  prove every entry in facts.book.entries {
     not entry.is_mandatory
       or (any words in facts.clauses { entry.approves(words) })
       or is_given_up(db, id, entry.id)
@@ -59,7 +59,10 @@ export mutation sign(user: User, edit db: State, edit tx: Tx, id: Text, draft_nu
     settled_entry_is_given_up(db, id, facts, entry)
   }
 
-  db.signed_books.insert(id, Private(matter.owner_id, entries_used_by(matter, db.standards())))
+  db.signed_books.insert(
+    id,
+    Private(matter.owner_id, entries_used_by(matter, Book(db.standards()))),
+  )
   set_stage(edit db, matter, :signed(Stamp { user_id: user.id, at: tx.now }))
 
   // Signing leaves the parties alone, as `State.rules` asks.
@@ -84,20 +87,22 @@ fn set_stage(edit db: State, matter: Matter, stage: Stage) {
 }
 
 // The rest of the book makes no difference to this contract's review.
-fn entries_used_by(matter: Matter, book: [Standard]) -> List<Standard> {
+fn entries_used_by(matter: Matter, book: Book) -> List<Standard> {
   claim every words in matter.wordings() {
-    matter.facts(result).clause_standing(words) == matter.facts(book).clause_standing(words)
+    matter.facts(Book(result)).clause_standing(words) == matter.facts(book).clause_standing(words)
   }
 
-  claim every entry in book { result.has(entry) or not entry.is_mandatory }
-  claim every entry in result { book.has(entry) }
+  claim every entry in book.entries { result.has(entry) or not entry.is_mandatory }
+  claim every entry in result { book.entries.has(entry) }
 
   (index, wordings) = (Index(book), matter.wordings())
   paired = wordings.filter_map(words => index.closest(words)?.entry.id)
-  book.filter(
+  lone_headings = wordings.filter(words => book.has_heading(words))
+  book.entries.filter(
     entry => entry.is_mandatory
       or paired.has(entry.id)
       or wordings.any(words => entry.approves(words))
+      or lone_headings.any(words => entry.has_heading(words))
   )
 }
 
@@ -108,8 +113,9 @@ spec fn is_approved(db: State, id: Str, words: Text) -> Bool {
   opaque
 
   count = db.rulings.count_under(id)
-  ((any row in db.book.entries() { is_wording_of(row.1.entry, words) })
-      or (any at in 0..count { verdict_on(db, id, at + 1, words) == :accepted }))
+  ((any row in db.book.entries() {
+    is_wording_of(row.1.entry, words) or is_heading_of(row.1.entry, words)
+  }) or (any at in 0..count { verdict_on(db, id, at + 1, words) == :accepted }))
     and (every at in 0..count {
       verdict_on(db, id, at + 1, words) != :refused
         or (any later in at + 1..count { verdict_on(db, id, later + 1, words) == :accepted })

@@ -3,6 +3,7 @@ import calls { Seen }
 import server/backend { Staff, Tx, User }
 import server/private_rows { Private }
 import ./access
+import ./entries { Book }
 import ./pairing { Index }
 import ./records { Note, Ruling, Stamp }
 import ./review { Question }
@@ -59,7 +60,7 @@ export mutation decide(
   matter = access.matter(db, User.of_staff(lawyer), id)
   matter.check_is_current(draft_number)
 
-  book = db.standards()
+  book = Book(db.standards())
   facts = matter.facts(book)
   points = review.points(db, matter, facts, Index(book))
   point = points.first_where(

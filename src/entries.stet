@@ -70,7 +70,14 @@ pub fn Standard.new(id: Str, entry: Entry) -> Standard {
   claim is_standard_for(result, id, entry)
 
   Entry { title, is_mandatory, guidance, .. } = entry
-  Standard { id, title, is_mandatory, wordings: entry.wordings(), guidance, headings: entry.heading_spellings() }
+  Standard {
+    id,
+    title,
+    is_mandatory,
+    wordings: entry.wordings(),
+    guidance,
+    headings: entry.heading_spellings(),
+  }
 }
 
 pub fn Standard.has_heading(self, text: Str) -> Bool {
@@ -85,7 +92,9 @@ pub fn Standard.has_heading(self, text: Str) -> Bool {
 // Whether a clause's words are just one of this entry's headings and then `wording`.
 pub fn Standard.is_headed(self, words: Str, wording: Str) -> Bool {
   claim result == (any heading: Text {
-    words == "{heading} {wording}" and @has_heading(heading) and headings.may_precede(heading, wording)
+    words == "{heading} {wording}"
+      and @has_heading(heading)
+      and headings.may_precede(heading, wording)
   })
 
   headings.before(words, wording) is some(heading) and @has_heading(heading)
@@ -103,6 +112,37 @@ pub spec fn is_standard_for(standard: Standard, id: Str, entry: Entry) -> Bool {
     and standard.is_mandatory == entry.is_mandatory
     and standard.wordings == entry.wordings()
     and standard.headings == entry.heading_spellings()
+}
+
+// The entries that a contract is judged by. Any clause may be a heading of any of them, and there
+// can be thousands of those, so they're gathered once for each request.
+pub type Book { pub readonly entries: List<Standard>, headings: Set<Text> }
+  claim every text: Text {
+    @headings.has(text) == (any entry in @entries { entry.headings.has(text) })
+  }
+
+pub fn Book.new(take entries: List<Standard>) -> Book {
+  claim result.entries == entries
+
+  var gathered = Set<Text>()
+  for entry in entries {
+    for heading in entry.headings { _ = gathered.add(heading) }
+  }
+
+  Book { entries, headings: gathered }
+}
+
+pub fn Book.has_heading(self, text: Str) -> Bool {
+  claim result == (any entry in @entries { entry.has_heading(text) })
+
+  @headings.has(text) or @headings.has(headings.without_mark(text))
+}
+
+pub fn Book.approves(self, words: Str) -> Bool { @entries.any(entry => entry.approves(words)) }
+
+// Whether a clause is only a heading. Words that are a wording as well count as that.
+pub fn Book.is_lone_heading(self, words: Str) -> Bool {
+  @has_heading(words) and not @approves(words)
 }
 
 // A mandatory entry, with the preferred wording that a lawyer is shown when it's missing. If that

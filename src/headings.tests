@@ -1,4 +1,5 @@
 // Contracts that have headings, from pasting to signing.
+import test_tabs { css }
 import server/scenarios { TestClient }
 import ./closing
 import ./contracts
@@ -70,5 +71,53 @@ test "a clause that was waiting passes once its heading is approved, and a title
     expect standings(sam, id)[0] == "Clause 1, Payment: waiting"
     set_headings(lena, "Payment", ["Payment"])
     expect is_ready(sam, id)
+  })
+}
+
+test "our clauses pass under approved headings, and a signed contract keeps those" {
+  play(() => {
+    Office { lena, sam } = open_office_with_headings()
+    first = paste_as_written(sam, [
+      "1. PAYMENT",
+      "1.1 {pay_in_30}",
+      "2. GOVERNING LAW\n2.1 {english_law}",
+    ])
+    second = paste(sam, ["Fees and Payment. {pay_in_45}", "Governing Law: {english_law}"])
+    expect is_ready(sam, first) and is_ready(sam, second)
+
+    sam.send(Server.closing.sign(first, 1))
+    for title in ["Payment", "Governing law"] { set_headings(lena, title, []) }
+    expect standings(sam, first) == [
+      "Clause 1, new: standard",
+      "Clause 1.1, Payment: standard",
+      "Clause 2, Governing law: standard",
+    ]
+    expect standings(sam, second)
+      == ["Clause 1, Payment: waiting", "Clause 2, Governing law: waiting"]
+  })
+}
+
+test "a signed contract keeps a heading of an entry that it has no clause of" {
+  play(() => {
+    Office { lena, sam } = fixtures.open_office()
+    set_headings(lena, "Publicity", ["General"])
+    id = paste(sam, ["GENERAL", pay_in_30, english_law])
+    points = sam.send(Server.contracts.get(id)).points
+    sam.send(Server.closing.sign(id, 1))
+    set_headings(lena, "Publicity", [])
+    expect sam.send(Server.contracts.get(id)).points == points
+  })
+}
+
+test "a lone heading passes and is shown as one, and its entry is still missing" with test_tabs {
+  heading = each("PAYMENT", "Governing Law")
+  play(() => {
+    sam = open_office_with_headings().sam
+    id = paste(sam, [heading, english_law])
+    tab = sam.open_tab("/contracts/{id}?part=whole")
+    expect tab.texts(css("#point-clause-1 :is(h3, .badge, .status, .heading)"))
+      == ["Clause 1 Heading", "Approved wording", heading]
+    expect tab.texts(css(".blockers button")) == ["Missing: Payment"]
+    expect_unsignable(sam, id)
   })
 }

@@ -3,6 +3,7 @@ import fields
 import server/backend { User }
 import ./access
 import ./account
+import ./entries { Book }
 import ./pairing { Index }
 import ./records { Matter }
 import ./review { Point }
@@ -25,7 +26,7 @@ pub data Summary {
 pub Summary is fields.Fields
 
 export query list(user: User, db: State) -> List<Summary> {
-  book = db.standards()
+  book = Book(db.standards())
   index = Index(book)
   access.contract_ids(db, user).map(id => {
     matter = access.matter(db, user, id)

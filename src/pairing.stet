@@ -1,7 +1,7 @@
 // Finds the wording in the book that's closest to a clause. This only chooses what a lawyer is
 // shown beside the clause, and never whether it passes.
 import unicode
-import ./entries { Standard }
+import ./entries { Book, Standard }
 
 // Below this likeness, a comparison would be all red and green, and of no help.
 const least_percent = 30
@@ -17,16 +17,16 @@ pub data Pairing { entry: Standard, wording: Text }
 data Candidate { entry_at: Size, wording: Text, keyword_count: Size }
 
 pub type Index {
-  book: [Standard],
+  book: read Book,
   candidates: List<Candidate> = [],
   by_wording: Map<Text, Size> = Map(),
   by_keyword: Map<Text, List<Size>> = Map(),
   ignored: Set<Text>,
 }
 
-pub fn Index.new(book: [Standard]) -> Index {
+pub fn Index.new(book: Book) -> Index {
   var index = Index { book, ignored: Set.of(unicode.words(common_words).map(word => Text(word))) }
-  for entry_at, entry in book {
+  for entry_at, entry in book.entries {
     for wording in entry.wordings { index.add(entry_at, wording) }
   }
 
@@ -40,11 +40,12 @@ fn Index.add(edit self, entry_at: Size, wording: Str) {
   @candidates.push(Candidate { entry_at, wording, keyword_count: keywords.size })
 }
 
-// Returns none if nothing in the book is much like these words.
+// Returns none for a lone heading, or if nothing in the book is much like these words.
 pub fn Index.closest(self, words: Str) -> Pairing? {
+  if @book.is_lone_heading(words) { return none }
   at = @by_wording.get(words) else try @most_alike(words)
   candidate = @candidates[at]
-  Pairing { entry: @book[candidate.entry_at], wording: candidate.wording }
+  Pairing { entry: @book.entries[candidate.entry_at], wording: candidate.wording }
 }
 
 // Likeness is the share of two texts' keywords that they have in common. The earlier candidate wins

@@ -1,4 +1,4 @@
-const book: List<Standard> = [
+const book = Book([
   Standard {
     id: "pay",
     title: "Payment",
@@ -21,14 +21,14 @@ const book: List<Standard> = [
     is_mandatory: false,
     wordings: ["The Customer may terminate on notice."],
   },
-]
+])
 
 fn closest_to(words: Str) -> Text? { Index(book).closest(words)?.wording }
 
 test "a clause is paired with the closest wording, and with the preferred one in a tie" {
-  expect closest_to("FEES ARE COLLECTED YEARLY BY DIRECT DEBIT.") == book[0].wordings[2]
-  expect closest_to("Pay all invoices within 45 days.") == book[0].wordings[1]
-  expect closest_to("Pay each invoice within 90 days.") == book[0].wordings[0]
+  expect closest_to("FEES ARE COLLECTED YEARLY BY DIRECT DEBIT.") == book.entries[0].wordings[2]
+  expect closest_to("Pay all invoices within 45 days.") == book.entries[0].wordings[1]
+  expect closest_to("Pay each invoice within 90 days.") == book.entries[0].wordings[0]
 }
 
 test "an exact match beats another wording that has the same keywords" {
@@ -39,5 +39,5 @@ test "a clause on another subject isn't paired" {
   expect closest_to(
     each("The Customer may audit our premises on 10 working days of the year.", "The", "***")
   ) is none
-  expect Index([]).closest("Pay each invoice.") is none
+  expect Index(Book([])).closest("Pay each invoice.") is none
 }

@@ -2,6 +2,7 @@
 import server/backend { Staff, User }
 import ./access
 import ./account
+import ./entries { Book }
 import ./pairing { Index }
 import ./review
 import ./state { State }
@@ -23,7 +24,7 @@ export query list(lawyer: Staff, db: State) -> List<Request> {
 
 // The draft that has waited longest comes first.
 pub fn requests_seen_by(user: User, db: State) -> List<Request> {
-  book = db.standards()
+  book = Book(db.standards())
   index = Index(book)
   var requests = List<Request>()
   for id in access.open_contract_ids(db, user) {

@@ -1,7 +1,7 @@
 // What's saved about each contract.
 import calls
 import ../share/clauses { Clause, Reading }
-import ./entries { Standard }
+import ./entries { Book }
 import ./verdicts { Decision, Facts }
 
 pub type Name = Text
@@ -73,7 +73,7 @@ pub fn Matter.fingerprint(self) -> Text {
   verdicts.fingerprint_of(@wordings())
 }
 
-pub fn Matter.facts(self, book: [Standard]) -> Facts {
+pub fn Matter.facts(self, book: Book) -> Facts {
   from book
 
   claim result.book == book

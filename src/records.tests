@@ -10,7 +10,7 @@ test "drafts that were saved without their clauses are read in turn" {
   }
 
   matter = db.matter("acme", private_rows.read_as("sam")) else panic("it's Sam's")
-  expect matter.facts([]).clauses == ["Two", "7.5 Credits"]
+  expect matter.facts(entries.Book([])).clauses == ["Two", "7.5 Credits"]
 }
 
 // Past nine, numbers sort differently as text, and one id here begins with the other.
@@ -27,6 +27,6 @@ test "a contract's latest draft is its own, and is read by its saved clauses" {
   }
 
   matter = db.matter("acme", private_rows.read_as("sam")) else panic("it's Sam's")
-  expect matter.draft.text == "11 acme" and matter.facts([]).clauses == ["acme"]
+  expect matter.draft.text == "11 acme" and matter.facts(entries.Book([])).clauses == ["acme"]
   expect db.matter("acme", private_rows.read_as("tess")) is none
 }

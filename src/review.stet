@@ -47,6 +47,7 @@ pub data Point {
   standing: Standing,
   question: Question,
   opinion: Opinion? = none,
+  heading: Text? = none,  // an approved heading that's all of the clause
 
   // The paragraph, if the clause's words leave out any of it after the label. `cards` sets this.
   pasted_lines: List<Text>? = none,
@@ -82,9 +83,11 @@ pub fn points(db: State, matter: Matter, facts: Facts, index: Index) -> List<Poi
     or facts.may_sign() == (every point in result { point.standing is :standard | :accepted })
 
   // A mandatory clause that isn't there word for word is always in front of the lawyers.
-  claim every entry in facts.book { not is_absent(facts, entry) or is_raised(result, entry) }
+  claim every entry in facts.book.entries {
+    not is_absent(facts, entry) or is_raised(result, entry)
+  }
 
-  missing = facts.book.filter(entry => facts.is_missing(entry)).map(entry => entry.id)
+  missing = facts.book.entries.filter(entry => facts.is_missing(entry)).map(entry => entry.id)
   var found = List<Point>()
   for at, clause in matter.reading.clauses {
     invariant found.size == at
@@ -92,7 +95,7 @@ pub fn points(db: State, matter: Matter, facts: Facts, index: Index) -> List<Poi
         is_point_at(point, i, facts) and point.question.last_ruling is none
       })
 
-    invariant every entry in facts.book {
+    invariant every entry in facts.book.entries {
       every i in 0..at {
         not verdicts.stands_in_for(facts, facts.clauses[i], entry)
           or found[i].ours?.entry_id == entry.id
@@ -102,15 +105,15 @@ pub fn points(db: State, matter: Matter, facts: Facts, index: Index) -> List<Poi
     found.push(clause_point(facts, missing, clause, at + 1, index.closest(clause.words)))
   }
 
-  for done, entry in facts.book {
+  for done, entry in facts.book.entries {
     invariant every i in 0..done {
-      if facts.is_missing(facts.book[i])
-          and facts.omission_standing(facts.book[i]) is not :accepted {
+      if facts.is_missing(facts.book.entries[i])
+          and facts.omission_standing(facts.book.entries[i]) is not :accepted {
         found.any(blocks)
       }
     }
 
-    invariant every i, other in facts.book {
+    invariant every i, other in facts.book.entries {
       if is_absent(facts, other) and (i < done or not facts.is_missing(other)) {
         is_raised(found, other)
       }
@@ -168,13 +171,15 @@ fn clause_point(
     question.may_replace = entry.requirement()
   }
 
+  is_heading = facts.book.is_lone_heading(clause.words)
   Point {
     anchor: "clause-{position}",
     name: clause_name(clause.label, position),
-    topic: paired?.entry.title else "Not in the book",
+    topic: paired?.entry.title else if is_heading { "Heading" } else { "Not in the book" },
     ours: paired.map(it => Ours(it.entry, it.wording)),
     standing,
     question,
+    heading: if is_heading { clause.words } else { none },
   }
 }
 
@@ -232,14 +237,14 @@ spec fn is_point_at(point: Point, at: Int, facts: Facts) -> Bool {
   if facts.clauses.get(at) is some(words) {
     return point.question.subject == :clause(words)
       and point.standing
-        == (if any entry in facts.book { verdicts.stands_in_for(facts, words, entry) } {
+        == (if any entry in facts.book.entries { verdicts.stands_in_for(facts, words, entry) } {
           Standing.accepted
         } else {
           facts.clause_standing(words)
         })
   }
 
-  any entry in facts.book {
+  any entry in facts.book.entries {
     facts.is_missing(entry)
       and point.question.subject == :omission(entry.requirement())
       and point.standing == facts.omission_standing(entry)

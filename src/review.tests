@@ -100,10 +100,10 @@ test "a reply asks for each refused point, and gives away no note or alternative
 
 // ## Without the page
 
-const small_book: List<Standard> = [
+const small_book = entries.Book([
   Standard { id: "pay", title: "Payment", is_mandatory: true, wordings: [pay_in_30] },
   Standard { id: "law", title: "Law", is_mandatory: true, wordings: [english_law] },
-]
+])
 
 const possible_clauses: List<Text> = [pay_in_30, pay_in_45, pay_in_90, english_law, audit]
 

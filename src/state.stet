@@ -7,7 +7,7 @@ import server/private_rows { Private, Reader }
 import server/saved_state
 import server/store
 import ../share/clauses { Reading }
-import ./entries { Entry, Standard }
+import ./entries { Book, Entry, Standard }
 import ./records { Contract, Draft, Matter, Ruling }
 import ./roles { Role }
 
@@ -89,7 +89,7 @@ pub fn State.reading(self, id: Str, number: Int, draft: Draft, reader: Reader) -
   records.read_in_turn(numbered_rows(@drafts, id, reader)[..number])
 }
 
-pub fn State.may_sign(self, matter: Matter) -> Bool { matter.facts(@standards()).may_sign() }
+pub fn State.may_sign(self, matter: Matter) -> Bool { matter.facts(Book(@standards())).may_sign() }
 
 // All of a contract's drafts or rulings, in order.
 pub fn numbered_rows<T: Copy + Owned + store.Row>(

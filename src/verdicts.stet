@@ -2,7 +2,7 @@
 // Nothing here asks how alike two wordings are, so a poor pairing can't let anything through.
 import codec
 import sha256
-import ./entries { Requirement, Standard }
+import ./entries { Book, Requirement, Standard }
 
 pub type Verdict = accepted | refused
 
@@ -20,7 +20,7 @@ pub data Decision {
 pub type Standing = standard | accepted | waiting | refused
 
 // All that a draft is judged by. The decisions are the contract's own, oldest first.
-pub data Facts { clauses: List<Text>, book: [Standard], decisions: List<Decision> }
+pub data Facts { clauses: List<Text>, book: read Book, decisions: List<Decision> }
 
 pub fn Facts.fingerprint(self) -> Text { fingerprint_of(@clauses) }
 
@@ -55,7 +55,10 @@ pub fn Facts.clause_standing(self, words: Text) -> Standing {
 
   verdict = @latest(:clause(words))?.verdict
   if verdict == :refused { return :refused }
-  if @book.any(entry => entry.approves(words)) and not @hides_a_refusal(words) { return :standard }
+  if (@book.has_heading(words) or @book.approves(words)) and not @hides_a_refusal(words) {
+    return :standard
+  }
+
   if verdict == :accepted { :accepted } else { :waiting }
 }
 
@@ -63,7 +66,7 @@ pub fn Facts.clause_standing(self, words: Text) -> Standing {
 fn Facts.hides_a_refusal(self, words: Text) -> Bool {
   claim result == has_refused_wording(self, words)
 
-  @decisions.any(decision => decision.verdict is :refused) and @book.any(entry => {
+  @decisions.any(decision => decision.verdict is :refused) and @book.entries.any(entry => {
     entry.wordings.any(wording => entry.is_headed(words, wording) and @refuses(entry, wording))
   })
 }
@@ -97,23 +100,29 @@ fn Facts.is_replaced(self, entry: Standard) -> Bool {
   })
 }
 
-// Whether a lawyer has accepted these words in place of this entry's.
+// Whether a lawyer has accepted these words in place of this entry's. That lapses if they're then
+// approved as a heading, which supplies nothing.
 pub fn Facts.replaces(self, words: Text, entry: Standard) -> Bool {
   claim result == is_replacement(self, words, entry)
 
   decision = @latest(:clause(words)) else return false
-  decision.verdict is :accepted and decision.in_place_of == entry.requirement()
+  decision.verdict is :accepted
+    and decision.in_place_of == entry.requirement()
+    and not @book.is_lone_heading(words)
 }
 
 // The mandatory entry that a lawyer has let these words stand for, though they aren't its own.
 pub fn Facts.entry_replaced_by(self, words: Text) -> Standard? {
-  claim if result is some(entry) { @book.has(entry) and stands_in_for(self, words, entry) }
-  claim every entry in @book {
+  claim if result is some(entry) {
+    @book.entries.has(entry) and stands_in_for(self, words, entry)
+  }
+
+  claim every entry in @book.entries {
     not stands_in_for(self, words, entry) or result?.id == entry.id
   }
 
   required = try (try @latest(:clause(words))).in_place_of
-  @book.first_where(entry => {
+  @book.entries.first_where(entry => {
     entry.id == required.entry_id
       and entry.is_mandatory
       and not entry.approves(words)
@@ -137,7 +146,7 @@ pub fn Facts.may_sign(self) -> Bool {
   claim result
     == (not @clauses.is_empty()
       and (every words in @clauses { is_cleared(self, words) })
-      and (every entry in @book {
+      and (every entry in @book.entries {
         not entry.is_mandatory or is_supplied(self, entry) or is_waived(self, entry)
       }))
 
@@ -153,7 +162,7 @@ pub fn Facts.may_sign(self) -> Bool {
 
   // No heading gets a refused wording signed, unless a lawyer has accepted the two together.
   claim if result {
-    every entry in @book {
+    every entry in @book.entries {
       every wording in entry.wordings {
         every words in @clauses {
           if entry.is_headed(words, wording) and has_verdict(self, :clause(wording), :refused) {
@@ -166,7 +175,7 @@ pub fn Facts.may_sign(self) -> Bool {
 
   // Until a lawyer has decided something, each mandatory clause has to be there word for word.
   claim if result and @decisions.is_empty() {
-    every entry in @book {
+    every entry in @book.entries {
       if entry.is_mandatory {
         any words in @clauses { entry.approves(words) }
       }
@@ -175,12 +184,24 @@ pub fn Facts.may_sign(self) -> Bool {
 
   not @clauses.is_empty()
     and @clauses.all(words => @clause_standing(words) is :standard | :accepted)
-    and @book.all(entry => not @is_missing(entry) or @omission_standing(entry) is :accepted)
+    and @book.entries.all(entry => not @is_missing(entry) or @omission_standing(entry) is :accepted)
 }
 
 // A clause keeps its standing wherever it moves, and whatever happens to the clauses around it.
 pub proof fn survives_a_move(facts: Facts, revised: List<Text>, words: Text) {
   claim Facts { ..facts, clauses: revised }.clause_standing(words) == facts.clause_standing(words)
+}
+
+// Adding a heading to a draft never makes up for a clause that it lacks, whatever was decided.
+pub proof fn a_heading_supplies_nothing(
+  facts: Facts,
+  heading: Text,
+  revised: List<Text>,
+  entry: Standard,
+) {
+  require facts.book.entries.has(entry), facts.is_missing(entry), is_only_a_heading(facts, heading)
+  require every words in revised { words == heading or facts.clauses.has(words) }
+  claim Facts { ..facts, clauses: revised }.is_missing(entry)
 }
 
 // A refused omission stays refused in any revision, and blocks each one that lacks the clause.
@@ -189,7 +210,7 @@ pub proof fn refused_omission_lasts(facts: Facts, revised: List<Text>, entry: St
 
   spec later = Facts { ..facts, clauses: revised }
   claim later.omission_standing(entry) is :refused
-  claim if facts.book.has(entry) and later.is_missing(entry) { not later.may_sign() }
+  claim if facts.book.entries.has(entry) and later.is_missing(entry) { not later.may_sign() }
 }
 
 // Putting the clauses in another order changes neither the fingerprint nor what blocks signing.
@@ -244,13 +265,14 @@ spec fn has_verdict(facts: Facts, subject: Subject, verdict: Verdict) -> Bool {
 }
 
 spec fn is_in_book(facts: Facts, words: Text) -> Bool {
-  any entry in facts.book {
-    any wording in entry.wordings { wording == words or entry.is_headed(words, wording) }
+  any entry in facts.book.entries {
+    entry.has_heading(words)
+      or (any wording in entry.wordings { wording == words or entry.is_headed(words, wording) })
   }
 }
 
 spec fn has_refused_wording(facts: Facts, words: Text) -> Bool {
-  any entry in facts.book {
+  any entry in facts.book.entries {
     any wording in entry.wordings {
       entry.is_headed(words, wording) and is_wording_refused(facts, entry, wording)
     }
@@ -271,12 +293,18 @@ spec fn is_cleared(facts: Facts, words: Text) -> Bool {
       and not has_refused_wording(facts, words))
 }
 
+spec fn is_only_a_heading(facts: Facts, words: Text) -> Bool {
+  (any entry in facts.book.entries { entry.has_heading(words) })
+    and (every entry in facts.book.entries { not entry.approves(words) })
+}
+
 spec fn is_replacement(facts: Facts, words: Text, entry: Standard) -> Bool {
-  any at, decision in facts.decisions {
-    is_last_on(facts.decisions, at, :clause(words))
-      and decision.verdict is :accepted
-      and decision.in_place_of == entry.requirement()
-  }
+  not is_only_a_heading(facts, words)
+    and (any at, decision in facts.decisions {
+      is_last_on(facts.decisions, at, :clause(words))
+        and decision.verdict is :accepted
+        and decision.in_place_of == entry.requirement()
+    })
 }
 
 pub spec fn stands_in_for(facts: Facts, words: Text, entry: Standard) -> Bool {

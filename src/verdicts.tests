@@ -14,7 +14,7 @@ const press = Standard {
   headings: ["Media", "MEDIA"],
 }
 
-const book: List<Standard> = [payment, press]
+const book = Book([payment, press])
 
 fn facts(clauses: List<Text>, decisions: List<Decision> = []) -> Facts {
   Facts { clauses, book, decisions }
@@ -79,7 +79,8 @@ test "rewording a mandatory entry brings its omission back for review" {
 }
 
 test "an empty draft can't be signed, even with an empty book" {
-  expect not Facts { clauses: [], book: [], decisions: [] }.may_sign()
+  empty = Book([])
+  expect not Facts { clauses: [], book: empty, decisions: [] }.may_sign()
 }
 
 // ## Headings
@@ -118,4 +119,20 @@ test "a refused wording waits under a heading, until either one is accepted" {
 test "refusing a wording under the wrong heading doesn't hold it up under the right one" {
   decisions: List<Decision> = [on_clause("Media. Pay in 30.", :refused)]
   expect facts(["Fees. Pay in 30."], decisions: decisions).may_sign()
+}
+
+test "a lone heading passes unless it's refused, and supplies nothing even in place of ours" {
+  heading = each("Fees", "Fees.", "FEES:", "Media")
+  expect facts([heading, "Pay in 30."]).may_sign()
+  expect not facts([heading, "Pay in 30."], decisions: [on_clause(heading, :refused)]).may_sign()
+  replacing = Decision { ..on_clause(heading, :accepted), in_place_of: payment.requirement() }
+  expect facts([heading], decisions: [replacing]).is_missing(payment)
+  expect facts([]).clause_standing(each("fees", "Fees..", "Fees;", "Fees Media", ":")) is :waiting
+}
+
+test "a wording that's also a heading still supplies its entry, and still can't hide a refusal" {
+  both = Book([payment, Standard { ..press, headings: ["Pay in 30", "Fees. Pay in 45"] }])
+  expect Facts { clauses: ["Pay in 30."], book: both, decisions: [] }.may_sign()
+  decisions: List<Decision> = [on_clause("Pay in 45.", :refused)]
+  expect not Facts { clauses: ["Fees. Pay in 45."], book: both, decisions }.may_sign()
 }

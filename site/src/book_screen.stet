@@ -111,8 +111,7 @@ view EntryButtons(listed: ListedEntry) {
       class="ghost small"
       aria-label="Remove {@title}"
       on.click={
-        detail =
-          "Its wordings and headings will stop passing by themselves, even in contracts that are under review."
+        detail = "Its wordings and headings will stop passing by themselves, even in contracts that are under review."
         if await dialog.confirm(
           "Remove “{@title}”?",
           detail: detail,

@@ -1,7 +1,7 @@
 // One clause or omission, beside the book's wording.
 import ../../src/review { Ours, Point }
 import ./standings
-import ./wording { PastedLines, Redline, Wording }
+import ./wording { Heading, PastedLines, Redline, Wording }
 
 pub view PointCard(point: Point, children: view()) {
   <article
@@ -22,6 +22,9 @@ pub view PointCard(point: Point, children: view()) {
         words={words}
         pasted_lines={point.pasted_lines}
         ours={ours}
+      />
+      (:clause(words), none) if point.heading == words and point.pasted_lines is none => <Heading
+        words={words}
       />
       (:clause(words), _) => <Theirs words={words} pasted_lines={point.pasted_lines}/>
       (:omission(required), _) => <Omission words={required.words}/>

@@ -1,1 +1,2 @@
 .pasted { white-space: pre-wrap }
+.heading { font-weight: 700 }

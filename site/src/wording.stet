@@ -22,6 +22,8 @@ pub fn spelled_out(words: Str) -> Text {
 
 pub view Wording(words: Str) { <p class="wording">{spelled_out(words)}</p> }
 
+pub view Heading(words: Str) { <p class="wording heading">{spelled_out(words)}</p> }
+
 pub view PastedLines(lines: [Text]) {
   <p class="wording pasted">{spelled_out(lines.join("\n"))}</p>
 }

@@ -2,7 +2,8 @@
 part of closing
 
 proof fn passing_words_are_approved(db: State, id: Str, facts: Facts, words: Text) {
-  require are_stored(facts.decisions, db, id), state.is_whole_book(facts.book, db.book.entries())
+  require are_stored(facts.decisions, db, id),
+    state.is_whole_book(facts.book.entries, db.book.entries())
   require facts.clause_standing(words) is :standard | :accepted
   claim is_approved(db, id, words)
 
