@@ -39,6 +39,25 @@ pub fn before(words: Str, wording: Str) -> Str? {
   if may_precede(heading, wording) { heading } else { none }
 }
 
+pub data Opening { heading: Str, rest: Str }
+
+// Each way to read a clause as a heading and then more words, with the longest heading first.
+// `longest` is the size of the longest heading that's of interest, without its mark.
+pub fn openings(words: Str, longest: Size) -> List<Opening> {
+  from words
+
+  claim every opening in result { words == "{opening.heading} {opening.rest}" }
+
+  var found = List<Opening>()
+  for at in reverse 0..min(words.size, longest + 2) {
+    if words[at] != ' ' { continue }
+    (heading, rest) = (words[..at], words[at + 1..])
+    if may_precede(heading, rest) { found.push(Opening { heading, rest }) }
+  }
+
+  found
+}
+
 // ## What the claims mean
 
 spec fn is_closed(heading: Str) -> Bool { heading.bytes.last() is some('.' | ':') }

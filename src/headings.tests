@@ -121,3 +121,21 @@ test "a lone heading passes and is shown as one, and its entry is still missing"
     expect_unsignable(sam, id)
   })
 }
+
+test "a rewritten clause is paired by its heading, like any other pairing" with test_tabs {
+  play(() => {
+    Office { lena, sam } = open_office_with_headings()
+    id = paste(sam, ["Payment. Sums fall due quarterly in arrears.", english_law])
+    expect standings(sam, id) == ["Clause 1, Payment: waiting", "Clause 2, Governing law: standard"]
+    settle(lena, id, "Clause 1", :accept_in_place)
+    expect is_ready(sam, id)
+    settle(lena, id, "Clause 1", :refuse)
+    tab = sam.open_tab("/contracts/{id}")
+    tab.click("Draft a reply")
+    expect tab.value("Message")
+      .ends_with("Clause 1: please use this wording instead.\n“{pay_in_30}”")
+
+    tab.visit("/contracts/{paste(sam, ["Payment falls due quarterly in arrears.", english_law])}")
+    expect tab.texts(css(".blockers button")) == ["Clause 1: Not in the book", "Missing: Payment"]
+  })
+}

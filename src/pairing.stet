@@ -2,6 +2,7 @@
 // shown beside the clause, and never whether it passes.
 import unicode
 import ./entries { Book, Standard }
+import ./headings
 
 // Below this likeness, a comparison would be all red and green, and of no help.
 const least_percent = 30
@@ -12,7 +13,7 @@ const common_words = """
   of on or other parties party s shall such supplier that the this to under will with
   """
 
-pub data Pairing { entry: Standard, wording: Text }
+pub data Pairing { entry: read Standard, wording: Str }
 
 data Candidate { entry_at: Size, wording: Text, keyword_count: Size }
 
@@ -21,6 +22,8 @@ pub type Index {
   candidates: List<Candidate> = [],
   by_wording: Map<Text, Size> = Map(),
   by_keyword: Map<Text, List<Size>> = Map(),
+  by_heading: Map<Str, Size> = Map(),  // the entry that the book lists first, of those that have it
+  longest_heading: Size = 0,
   ignored: Set<Text>,
 }
 
@@ -28,6 +31,14 @@ pub fn Index.new(book: Book) -> Index {
   var index = Index { book, ignored: Set.of(unicode.words(common_words).map(word => Text(word))) }
   for entry_at, entry in book.entries {
     for wording in entry.wordings { index.add(entry_at, wording) }
+  }
+
+  positions = List.filled_by(book.entries.size, at => at)
+  for entry_at in positions.sorted_by(at => unicode.name_key(book.entries[at].title)) {
+    for heading in book.entries[entry_at].headings {
+      _ = index.by_heading.get_or_insert(heading, entry_at)
+      index.longest_heading = max(index.longest_heading, heading.size)
+    }
   }
 
   index
@@ -40,10 +51,30 @@ fn Index.add(edit self, entry_at: Size, wording: Str) {
   @candidates.push(Candidate { entry_at, wording, keyword_count: keywords.size })
 }
 
-// Returns none for a lone heading, or if nothing in the book is much like these words.
+// Returns none for a lone heading, or if nothing in the book is much like these words and they open
+// with none of its headings.
 pub fn Index.closest(self, words: Str) -> Pairing? {
+  from self
+
+  if @by_wording.get(words) is some(at) { return @pairing(at) }
+  openings = headings.openings(words, @longest_heading).filter(it => @book.has_heading(it.heading))
+  for opening in openings {
+    paired = @pairing(@by_wording.get(opening.rest) else continue)
+    if paired.entry.has_heading(opening.heading) { return paired }
+  }
+
   if @book.is_lone_heading(words) { return none }
-  at = @by_wording.get(words) else try @most_alike(words)
+  if @most_alike(words) is some(at) { return @pairing(at) }
+  heading = (try openings.first()).heading
+  entry = @book.entries[
+    try (@by_heading.get(heading) else @by_heading.get(headings.without_mark(heading)))
+  ]
+  Pairing { entry, wording: entry.wordings[0] }
+}
+
+fn Index.pairing(self, at: Size) -> Pairing {
+  from self
+
   candidate = @candidates[at]
   Pairing { entry: @book.entries[candidate.entry_at], wording: candidate.wording }
 }

@@ -112,7 +112,9 @@ pub fn Facts.replaces(self, words: Text, entry: Standard) -> Bool {
 }
 
 // The mandatory entry that a lawyer has let these words stand for, though they aren't its own.
-pub fn Facts.entry_replaced_by(self, words: Text) -> Standard? {
+pub fn Facts.entry_replaced_by(self, words: Text) -> read Standard? {
+  from self
+
   claim if result is some(entry) {
     @book.entries.has(entry) and stands_in_for(self, words, entry)
   }
