@@ -100,6 +100,14 @@ pub fn Standard.is_headed(self, words: Str, wording: Str) -> Bool {
   headings.before(words, wording) is some(heading) and @has_heading(heading)
 }
 
+// The longest of this entry's headings that a longer clause opens with, as the clause has it.
+pub fn Standard.opening_heading(self, words: Str) -> Text? {
+  claim if result is some(heading) { @has_heading(heading) and words.starts_with("{heading} ") }
+
+  longest = try @headings.map(heading => heading.size).max()
+  headings.openings(words, longest).first_where(it => @has_heading(it.heading))?.heading
+}
+
 // Whether a clause is one of this entry's wordings, bare or under one of its headings.
 pub fn Standard.approves(self, words: Str) -> Bool {
   claim result == (any wording in @wordings { words == wording or @is_headed(words, wording) })

@@ -47,7 +47,9 @@ pub data Point {
   standing: Standing,
   question: Question,
   opinion: Opinion? = none,
-  heading: Text? = none,  // an approved heading that's all of the clause
+
+  // An approved heading that's all of the clause, or one of `ours` that the clause opens with.
+  heading: Text? = none,
 
   // The paragraph, if the clause's words leave out any of it after the label. `cards` sets this.
   pasted_lines: List<Text>? = none,
@@ -179,7 +181,7 @@ fn clause_point(
     ours: paired.map(it => Ours(it.entry, it.wording)),
     standing,
     question,
-    heading: if is_heading { clause.words } else { none },
+    heading: if is_heading { clause.words } else { paired?.entry.opening_heading(clause.words) },
   }
 }
 

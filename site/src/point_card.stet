@@ -1,7 +1,7 @@
 // One clause or omission, beside the book's wording.
 import ../../src/review { Ours, Point }
 import ./standings
-import ./wording { Heading, PastedLines, Redline, Wording }
+import ./wording { Heading, PastedLines, Redline, Wording, after_heading }
 
 pub view PointCard(point: Point, children: view()) {
   <article
@@ -18,15 +18,13 @@ pub view PointCard(point: Point, children: view()) {
       </span>
     </div>
     match (point.question.subject, point.ours) {
-      (:clause(words), some(ours)) if words != ours.wording => <Comparison
-        words={words}
-        pasted_lines={point.pasted_lines}
-        ours={ours}
-      />
-      (:clause(words), none) if point.heading == words and point.pasted_lines is none => <Heading
-        words={words}
-      />
-      (:clause(words), _) => <Theirs words={words} pasted_lines={point.pasted_lines}/>
+      (:clause(words), some(ours)) if differs(point, words, ours) => <Comparison point={point} words={words} ours={ours}/>
+      (:clause(words), _) => {
+        <Theirs point={point} words={words}/>
+        if point.standing is :waiting and point.ours is not none {
+          <p class="muted">"This wording is in the book, but a lawyer has refused it in this contract."</p>
+        }
+      }
       (:omission(required), _) => <Omission words={required.words}/>
     }
     if point.standing is :waiting | :refused
@@ -38,8 +36,17 @@ pub view PointCard(point: Point, children: view()) {
   </article>
 }
 
-view Theirs(words: Str, pasted_lines: List<Text>?) {
-  if pasted_lines is some(lines) { <PastedLines lines={lines}/> } else { <Wording words={words}/> }
+fn differs(point: Point, words: Str, ours: Ours) -> Bool {
+  words != ours.wording and after_heading(point.heading, words) != ours.wording
+}
+
+view Theirs(point: Point, words: Str) {
+  if point.heading is some(heading) { <Heading words={heading}/> }
+  if point.pasted_lines is some(lines) {
+    <PastedLines lines={lines}/>
+  } else if point.heading != words {
+    <Wording words={after_heading(point.heading, words)}/>
+  }
 }
 
 table Side | label: Str {
@@ -48,18 +55,21 @@ table Side | label: Str {
   ours     | "Ours"
 }
 
-view Comparison(words: Str, pasted_lines: List<Text>?, ours: Ours) {
+view Comparison(point: Point, words: Str, ours: Ours) {
   var shown = Side.both
 
   match @shown {
     :both => {
-      if pasted_lines is some(lines) {
+      if point.pasted_lines is some(lines) {
         <PastedLines lines={lines}/>
         <p class="caption">"Compared with ours, without its numbering"</p>
       }
-      <Redline ours={ours.wording} theirs={words}/>
+      if point.heading is some(heading) { <Heading words={heading}/> }
+
+      // Our wording may have been saved with that heading in it.
+      <Redline ours={after_heading(point.heading, ours.wording)} theirs={after_heading(point.heading, words)}/>
     }
-    :theirs => <Theirs words={words} pasted_lines={pasted_lines}/>
+    :theirs => <Theirs point={point} words={words}/>
     :ours => <Wording words={ours.wording}/>
   }
   <div class="row">
