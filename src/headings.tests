@@ -5,14 +5,12 @@ import ./closing
 import ./contracts
 import ./entries { Alternative }
 import ./fixtures {
-  Office, edit_entry, english_law, open_office_with_headings, paste, paste_as_written, pay_in_30,
+  Office, edit_entry, english_law, is_ready, open_office_with_headings, paste, paste_as_written, pay_in_30,
   pay_in_45, pay_in_60, revise, set_headings, settle, standings,
 }
 import ./main { play }
 
 with scenarios
-
-fn is_ready(reader: TestClient, id: Str) -> Bool { reader.send(Server.contracts.get(id)).may_sign }
 
 fn expect_unsignable(owner: TestClient, id: Str) {
   signing = Server.closing.sign(id, owner.send(Server.contracts.get(id)).draft_number)

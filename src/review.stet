@@ -4,6 +4,7 @@ import ../share/clauses { Clause }
 import ../share/numbering
 import ./account
 import ./entries { Requirement, Standard }
+import ./new_headings { NewHeading }
 import ./pairing { Index, Pairing }
 import ./records { Matter, Ruling }
 import ./state { State }
@@ -53,6 +54,9 @@ pub data Point {
 
   // The paragraph, if the clause's words leave out any of it after the label. `cards` sets this.
   pasted_lines: List<Text>? = none,
+
+  // What "As a heading" would add to the book, if the clause is accepted. `cards` sets this too.
+  new_heading: NewHeading? = none,
 }
 
 // The points as they're read and decided. This goes through the draft's text again, which a list of
@@ -67,7 +71,13 @@ pub fn cards(db: State, matter: Matter, facts: Facts, index: Index) -> List<Poin
   }
 
   var shown = points(db, matter, facts, index)
-  for at, lines in matter.reading.pasted_lines() { shown[at].pasted_lines = lines }
+  for at, lines in matter.reading.pasted_lines() {
+    shown[at].pasted_lines = lines
+    if shown[at].standing is :accepted {
+      shown[at].new_heading = new_headings.find(facts.book, facts.clauses[at])
+    }
+  }
+
   shown
 }
 

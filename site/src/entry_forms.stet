@@ -29,10 +29,13 @@ pub view NewEntryDialog(wording: Str = "", on.close) {
   </dialog.AlertDialog>
 }
 
-pub view EditEntryDialog(listed: ListedEntry, new_wording: Text? = none, on.close) {
+pub view EditEntryDialog(listed: ListedEntry, new_wording: Text? = none, new_heading: Text? = none, on.close) {
   var new_id = random_id()
   var draft = Draft.of(listed.entry).preset((edit entry) => {
     if new_wording is some(wording) { add_alternative(edit entry, @new_id, wording) }
+    if new_heading is some(heading) and not listed.entry.headings.any(it => it.text == heading) {
+      add_heading(edit entry, @new_id, heading)
+    }
   })
 
   <dialog.AlertDialog aria-label="Edit an entry" class="roomy" on.close={on.close()}>
