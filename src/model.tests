@@ -19,12 +19,17 @@ with scenarios
 
 type Topic = press | payment | law  // in the order of the fixtures' book
 
-table Wording | words: Str  | topic: Topic? {
-  usual_terms | pay_in_30   | :payment
-  long_terms  | pay_in_90   | :payment
-  our_law     | english_law | :law
-  no_press    | publicity   | :press
-  visits      | audit       | none
+table Wording        | words: Str                          | topic: Topic? {
+  usual_terms        | pay_in_30                           | :payment
+  long_terms         | pay_in_90                           | :payment
+  our_law            | english_law                         | :law
+  no_press           | publicity                           | :press
+  visits             | audit                               | none
+  headed_usual_terms | "Payment. {pay_in_30}"              | :payment
+  headed_long_terms  | "Payment. {pay_in_90}"              | :payment
+  shouted_long_terms | "PAYMENT: {pay_in_90}"              | :payment
+  rewritten_terms    | "Payment. Sums fall due quarterly." | :payment
+  lone_heading       | "INVOICE DAYS"                      | :payment
 }
 
 type Point = clause(Wording) | omission(Topic)
@@ -41,6 +46,7 @@ type Action =
   | reopen
   | toggle_press
   | toggle_long_terms
+  | toggle_headings
 
 data Model {
   draft: List<Wording>,
@@ -49,10 +55,40 @@ data Model {
   rulings: List<Ruling> = [],
   is_press_mandatory: Bool = false,
   has_long_terms: Bool = false,
+  has_headings: Bool = false,
 }
 
 fn Model.is_in_book(self, wording: Wording) -> Bool {
-  wording is :usual_terms | :our_law | :no_press or (wording is :long_terms and @has_long_terms)
+  match wording {
+    :usual_terms | :our_law | :no_press => true
+    :long_terms => @has_long_terms
+    :headed_usual_terms | :lone_heading => @has_headings
+    :headed_long_terms | :shouted_long_terms => @has_headings and @has_long_terms
+    :visits | :rewritten_terms => false
+  }
+}
+
+// The entry that a clause stands beside. Only its heading says what the rewritten terms are about.
+fn Model.topic_of(self, wording: Wording) -> Topic? {
+  if wording is :lone_heading and @has_headings { return none }
+  if wording is :rewritten_terms and not @has_headings and not @is_replacement(wording) {
+    return none
+  }
+
+  wording.topic
+}
+
+fn Model.is_refused(self, wording: Wording) -> Bool {
+  @rulings_on(:clause(wording)).last()?.answer == :refuse
+}
+
+fn Model.hides_a_refusal(self, wording: Wording) -> Bool {
+  match wording {
+    :headed_usual_terms => @is_refused(:usual_terms)
+    :headed_long_terms => @is_refused(:long_terms) or @is_refused(:shouted_long_terms)
+    :shouted_long_terms => @is_refused(:long_terms) or @is_refused(:headed_long_terms)
+    else => false
+  }
 }
 
 fn Model.rulings_on(self, point: Point) -> List<Ruling> { @rulings.filter(it => it.point == point) }
@@ -63,19 +99,22 @@ fn Model.is_replacement(self, wording: Wording) -> Bool {
 
 fn Model.is_missing(self, topic: Topic) -> Bool {
   (topic != :press or @is_press_mandatory)
-    and not @draft.any(it => it.topic == topic and (@is_in_book(it) or @is_replacement(it)))
+    and not @draft.any(it => @topic_of(it) == topic and (@is_in_book(it) or @is_replacement(it)))
 }
 
 fn Model.may_replace(self, point: Point) -> Bool {
   point is :clause(wording)
-    and wording.topic is some(topic)
+    and @topic_of(wording) is some(topic)
     and (@is_missing(topic) or @is_replacement(wording))
 }
 
 fn Model.standing(self, point: Point) -> Standing {
   rulings = @rulings_on(point)
   if rulings.last()?.answer == :refuse { return :refused }
-  if point is :clause(wording) and @is_in_book(wording) { return :standard }
+  if point is :clause(wording) and @is_in_book(wording) and not @hides_a_refusal(wording) {
+    return :standard
+  }
+
   last = rulings.last() else return :waiting
   has_same_words = last.draft.map(it => Int(it)).sorted() == @draft.map(it => Int(it)).sorted()
   if point is :clause(_) or has_same_words { :accepted } else { :waiting }
@@ -86,8 +125,8 @@ fn Model.blocks(self, point: Point) -> Bool { @standing(point) is :waiting | :re
 fn Model.points(self) -> List<Point> {
   var points = @draft.map(it => Point.clause(it))
   for topic in Topic.all {
-    is_argued =
-      @blocks(:omission(topic)) and @draft.any(it => it.topic == topic and @blocks(:clause(it)))
+    is_argued = @blocks(:omission(topic))
+      and @draft.any(it => @topic_of(it) == topic and @blocks(:clause(it)))
     if @is_missing(topic) and not is_argued { points.push(:omission(topic)) }
   }
 
@@ -116,6 +155,7 @@ fn Model.apply(edit self, action: Action, seen: Model) -> Bool {
     // A signed contract keeps the book that it had.
     :toggle_press => if @stage != :signed { @is_press_mandatory = not @is_press_mandatory }
     :toggle_long_terms => if @stage != :signed { @has_long_terms = not @has_long_terms }
+    :toggle_headings => if @stage != :signed { @has_headings = not @has_headings }
     else => return false
   }
 
@@ -149,12 +189,17 @@ fn screen_of(shown: contracts.Reviewed) -> Screen {
 // One contract, on the server and in the model.
 data Deal { office: Office, id: Text, model: Model, shown: contracts.Reviewed }
 
+fn has_headings(office: Office) -> Bool {
+  not entry_called(office.sam, "Payment").entry.headings.is_empty()
+}
+
 fn Deal.new(office: Office, draft: List<Wording>) -> Deal {
   id = paste(office.sam, draft.map(it => it.words))
   model = Model {
     draft,
     is_press_mandatory: entry_called(office.sam, "Publicity").entry.is_mandatory,
     has_long_terms: entry_called(office.sam, "Payment").entry.alternatives.size == 2,
+    has_headings: has_headings(office),
   }
 
   Deal { office, id, model, shown: office.sam.send(Server.contracts.get(id)) }
@@ -175,6 +220,14 @@ fn Deal.send(self, action: Action) -> Bool {
     :reopen => lena.post_call(Server.closing.reopen(@id))
     :toggle_press => {
       fixtures.edit_entry(lena, "Publicity", it => { it.is_mandatory = not it.is_mandatory })
+      return true
+    }
+    :toggle_headings => {
+      fixtures.set_headings(
+        lena,
+        "Payment",
+        if has_headings(@office) { [] } else { ["Payment", "Invoice Days"] },
+      )
       return true
     }
     :toggle_long_terms => {
@@ -225,7 +278,7 @@ fn drawn_draft(edit rng: random.Rng) -> List<Wording> {
 
 // Half are decisions, so that contracts often come clear.
 fn drawn_action(edit rng: random.Rng, model: Model) -> Action {
-  match rng.below(18) {
+  match rng.below(20) {
     0 => :revise(drawn_draft(edit rng))
     1 => :revise(model.draft.reversed())
     2 => :revise(model.draft + [Wording.all[rng.below(Wording.all.size)]])
@@ -234,10 +287,14 @@ fn drawn_action(edit rng: random.Rng, model: Model) -> Action {
     6 => :reopen
     7 => :toggle_press
     8 => :toggle_long_terms
-    9..=12 if model.stage is :dropped => :reopen
+    9 => :toggle_headings
+    10..=13 if model.stage is :dropped => :reopen
     else => :decide(rng.below(model.points().size), Answer.all[rng.below(3)])
   }
 }
+
+// Of two such edits at once, the book refuses one. book.tests covers that.
+fn edits_payment(action: Action) -> Bool { action is :toggle_long_terms | :toggle_headings }
 
 test "the server agrees with the model, when up to three people act at once" (seed: u32) {
   set_time_limit(5m)
@@ -246,11 +303,14 @@ test "the server agrees with the model, when up to three people act at once" (se
     var rng = random.new(seed)
     for _ in 0..2 {
       var deal = Deal(office, drawn_draft(edit rng))
+      if rng.below(2) == 0 { deal.act_at_once([:toggle_headings]) }
       for _ in 0..25 {
         var actions = List<Action>()
         for _ in 0..=rng.below(3) {
           action = drawn_action(edit rng, deal.model)
-          if not actions.has(action) { actions.push(action) }
+          if not actions.any(it => it == action or (edits_payment(it) and edits_payment(action))) {
+            actions.push(action)
+          }
         }
 
         deal.act_at_once(actions)
@@ -284,6 +344,20 @@ test "any two rival actions end as if one of them came first" {
         expect deal.shown.may_sign
         deal.act_at_once([rivals[first], rival])
       }
+    })
+  })
+}
+
+test "a signing or a decision that races the removal of its heading goes by one book" {
+  set_time_limit(5m)
+  rival = each(Action.sign, Action.decide(0, :refuse))
+  play(() => {
+    office = open_office()
+    simulate(only: [], () => {
+      var deal = Deal(office, [:headed_usual_terms, :our_law, :lone_heading])
+      if not deal.model.has_headings { deal.act_at_once([:toggle_headings]) }
+      expect deal.shown.may_sign
+      deal.act_at_once([rival, :toggle_headings])
     })
   })
 }
