@@ -27,6 +27,10 @@ def clause(word_count):
     return "The " + " ".join(rng.choices(VOCABULARY, FREQUENCIES, k=word_count)) + "."
 
 
+def heading():
+    return " ".join(rng.choices(VOCABULARY, k=rng.randint(1, 4))).title()
+
+
 def numbered(clauses):
     return "\n\n".join(f"{at // 10 + 1}.{at % 10 + 1} {words}" for at, words in enumerate(clauses))
 
@@ -103,6 +107,14 @@ def paste_and_decide(clauses, answer):
     return contract_id
 
 
+def set_headings(headings):
+    """Gives each entry its row of headings, or none if there are no rows."""
+    for listed in call("book/list"):
+        row = headings[int(listed["entry"]["title"].split()[1])] if headings else []
+        entry = listed["entry"] | dict(headings=[dict(id=at, text=text) for at, text in enumerate(row)])
+        call("book/update", id=listed["id"], change=dict(was=listed["entry"], now=entry))
+
+
 def check_review_times(wordings):
     """Times are compared with that of an ordinary draft of the same size, so any machine will do."""
     ordinary_id = paste(numbered([clause(40) for _ in range(1000)]))
@@ -116,6 +128,29 @@ def check_review_times(wordings):
         assert taken < 5 * usual, f"A draft like {shape} took {taken:.3f} s, and an ordinary one {usual:.3f} s."
 
 
+def check_headings(wordings):
+    """Every entry gets 20 headings. Times are compared with those just before and just after."""
+    headings = [[heading() for _ in range(19)] + [clause(80)[:79] + "x"] for _ in wordings]
+    lone = [row[at].upper() for row in headings for at in range(4)]
+    headed = [f"{row[19]}: {words}" for row, words in zip(headings, wordings)]
+    contract_id = paste("\n\n".join(f"{at}. {words}" for at, words in enumerate(lone + headed)))
+
+    def times():
+        lists = [min(timeit.repeat(lambda: call(f"{name}/list"), number=1, repeat=3)) for name in ["overview", "queue"]]
+        return lists + [review_time(contract_id)]
+
+    before = times()
+    set_headings(headings)
+    taken = times()
+    points = timed("contracts/get", id=contract_id)["points"]
+    assert [point["heading"] for point in points] == lone + [f"{row[19]}:" for row in headings]
+    timed("closing/sign", id=contract_id, draft_number=1)
+    set_headings([])
+    for first, middle, last in zip(before, taken, times()):
+        assert middle < 3 * max(first, last), f"With headings it took {middle:.3f} s, and without {first:.3f} s."
+    assert call("contracts/get", id=contract_id)["points"] == points
+
+
 with tempfile.TemporaryDirectory() as folder:
     settings = dict(DATA=f"{folder}/data", ADMIN_EMAIL="admin@example.com", ADMIN_PASSWORD="a-long-test-password")
     server = subprocess.Popen([os.environ["PROGRAM"]], env=os.environ | settings, stderr=subprocess.DEVNULL)
@@ -126,6 +161,7 @@ with tempfile.TemporaryDirectory() as folder:
         check_sizes(book)
         check_pasted_lines()
         check_review_times(book)
+        check_headings(book)
     finally:
         server.terminate()
         server.wait()
