@@ -95,7 +95,9 @@ pub fn standings(reader: TestClient, id: Str) -> List<Text> {
   points.map(point => "{point.name}, {point.ours?.title else "new"}: {point.standing.name}")
 }
 
-pub fn is_ready(reader: TestClient, id: Str) -> Bool { reader.send(Server.contracts.get(id)).may_sign }
+pub fn is_ready(reader: TestClient, id: Str) -> Bool {
+  reader.send(Server.contracts.get(id)).may_sign
+}
 
 // The call that a page would make now, for the first point that has this name.
 pub fn decision_call(

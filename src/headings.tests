@@ -5,8 +5,8 @@ import ./closing
 import ./contracts
 import ./entries { Alternative }
 import ./fixtures {
-  Office, edit_entry, english_law, is_ready, open_office_with_headings, paste, paste_as_written, pay_in_30,
-  pay_in_45, pay_in_60, revise, set_headings, settle, standings,
+  Office, edit_entry, english_law, is_ready, open_office_with_headings, paste, paste_as_written,
+  pay_in_30, pay_in_45, pay_in_60, revise, set_headings, settle, standings,
 }
 import ./main { play }
 

@@ -30,7 +30,10 @@ pub view AddToBook(point: Point, words: Text) {
     <MenuItem on.click={@target = :new_entry}>"As a new entry"</MenuItem>
   </Menu>
   match @target {
-    some(:new_entry) => <NewEntryDialog wording={clauses.text_with_words(words)} on.close={@target = none}/>
+    some(:new_entry) => <NewEntryDialog
+      wording={clauses.text_with_words(words)}
+      on.close={@target = none}
+    />
     some(:alternative(id)) => <AdditionDialog
       id={id}
       wording={clauses.text_with_words(after_heading(point.heading, words))}
@@ -53,7 +56,12 @@ view AdditionDialog(id: Text, wording: Text? = none, heading: Text? = none, on.c
   live entries = Server.book.list()
 
   if (@entries else []).first_where(it => it.id == id) is some(listed) {
-    <EditEntryDialog listed={listed} new_wording={wording} new_heading={heading} on.close={on.close()}/>
+    <EditEntryDialog
+      listed={listed}
+      new_wording={wording}
+      new_heading={heading}
+      on.close={on.close()}
+    />
   }
 }
 

@@ -29,7 +29,12 @@ pub view NewEntryDialog(wording: Str = "", on.close) {
   </dialog.AlertDialog>
 }
 
-pub view EditEntryDialog(listed: ListedEntry, new_wording: Text? = none, new_heading: Text? = none, on.close) {
+pub view EditEntryDialog(
+  listed: ListedEntry,
+  new_wording: Text? = none,
+  new_heading: Text? = none,
+  on.close,
+) {
   var new_id = random_id()
   var draft = Draft.of(listed.entry).preset((edit entry) => {
     if new_wording is some(wording) { add_alternative(edit entry, @new_id, wording) }

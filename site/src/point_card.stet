@@ -18,11 +18,17 @@ pub view PointCard(point: Point, children: view()) {
       </span>
     </div>
     match (point.question.subject, point.ours) {
-      (:clause(words), some(ours)) if differs(point, words, ours) => <Comparison point={point} words={words} ours={ours}/>
+      (:clause(words), some(ours)) if differs(point, words, ours) => <Comparison
+        point={point}
+        words={words}
+        ours={ours}
+      />
       (:clause(words), _) => {
         <Theirs point={point} words={words}/>
         if point.standing is :waiting and point.ours is not none {
-          <p class="muted">"This wording is in the book, but a lawyer has refused it in this contract."</p>
+          <p class="muted">
+            "This wording is in the book, but a lawyer has refused it in this contract."
+          </p>
         }
       }
       (:omission(required), _) => <Omission words={required.words}/>
@@ -67,7 +73,10 @@ view Comparison(point: Point, words: Str, ours: Ours) {
       if point.heading is some(heading) { <Heading words={heading}/> }
 
       // Our wording may have been saved with that heading in it.
-      <Redline ours={after_heading(point.heading, ours.wording)} theirs={after_heading(point.heading, words)}/>
+      <Redline
+        ours={after_heading(point.heading, ours.wording)}
+        theirs={after_heading(point.heading, words)}
+      />
     }
     :theirs => <Theirs point={point} words={words}/>
     :ours => <Wording words={ours.wording}/>
