@@ -98,12 +98,20 @@ fn entries_used_by(matter: Matter, book: Book) -> List<Standard> {
   (index, wordings) = (Index(book), matter.wordings())
   paired = wordings.filter_map(words => index.closest(words)?.entry.id)
   lone_headings = wordings.filter(words => book.has_heading(words))
-  book.entries.filter(
+  used = book.entries.filter(
     entry => entry.is_mandatory
       or paired.has(entry.id)
       or wordings.any(words => entry.approves(words))
       or lone_headings.any(words => entry.has_heading(words))
   )
+
+  prove every words in wordings {
+    matter.facts(Book(used)).clause_standing(words) == matter.facts(book).clause_standing(words)
+  } by {
+    verdicts.other_entries_are_ignored(matter.facts(book), Book(used), words)
+  }
+
+  used
 }
 
 // ## What the claims mean

@@ -52,6 +52,13 @@ pub fn Entry.wordings(self) -> List<Text> {
 
 // Each heading as it's written and in capitals, with no closing mark.
 pub fn Entry.heading_spellings(self) -> List<Text> {
+  claim every text: Text {
+    result.has(text) == (any heading in @headings {
+      text == headings.words_of(heading.text)
+        or text == unicode.upper(headings.words_of(heading.text))
+    })
+  }
+
   written = @headings.map(it => headings.words_of(it.text))
   written + written.map(it => unicode.upper(it))
 }

@@ -224,6 +224,22 @@ pub proof fn order_is_ignored(facts: Facts, moved: List<Text>, entry: Standard) 
   claim later.is_missing(entry) == facts.is_missing(entry)
   claim later.omission_standing(entry) == facts.omission_standing(entry)
   claim later.may_sign() == facts.may_sign()
+
+  prove every words in facts.clauses { is_cleared(later, words) == is_cleared(facts, words) }
+  prove every other in facts.book.entries {
+    is_supplied(later, other) == is_supplied(facts, other)
+      and is_waived(later, other) == is_waived(facts, other)
+  }
+}
+
+// A clause's standing only depends on the entries that have it as a wording or as a heading.
+pub proof fn other_entries_are_ignored(facts: Facts, kept: Book, words: Text) {
+  require every entry in kept.entries { facts.book.entries.has(entry) }
+  require every entry in facts.book.entries {
+    kept.entries.has(entry) or not (entry.approves(words) or entry.has_heading(words))
+  }
+
+  claim Facts { ..facts, book: kept }.clause_standing(words) == facts.clause_standing(words)
 }
 
 // Two drafts with one fingerprint have the same clauses, each as often, unless SHA-256 collides.
