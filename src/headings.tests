@@ -186,5 +186,8 @@ test "a card with a heading still has its paragraph as it was pasted" with test_
     tab = sam.open_tab("/contracts/{id}")
     expect tab.texts(css(".point p.wording")) == ["1. PAYMENT 1.1 {pay_in_60}", "PAYMENT"]
     expect tab.texts(css(".point del, .point ins")) == ["30", "60"]
+    tab.click("Theirs")
+    expect tab.texts(css(".point :is(.wording, .caption)"))
+      == ["PAYMENT", "As it was pasted", "1. PAYMENT 1.1 {pay_in_60}"]
   })
 }

@@ -49,6 +49,7 @@ fn differs(point: Point, words: Str, ours: Ours) -> Bool {
 view Theirs(point: Point, words: Str) {
   if point.heading is some(heading) { <Heading words={heading}/> }
   if point.pasted_lines is some(lines) {
+    if point.heading is not none { <p class="caption">"As it was pasted"</p> }
     <PastedLines lines={lines}/>
   } else if point.heading != words {
     <Wording words={after_heading(point.heading, words)}/>
