@@ -1,6 +1,7 @@
 import test_tabs { css }
 import server/scenarios
 import ./account { joined, signed_in }
+import ./fixtures { is_ready, paste }
 import ./main { play }
 
 test "only a lawyer loads the sample, and only into an empty book" with scenarios, test_tabs {
@@ -18,5 +19,14 @@ test "only a lawyer loads the sample, and only into an empty book" with scenario
     entries = admin.send(Server.book.list()).map(it => it.entry)
     expect entries.size == 8 and entries.all(it => it.headings.map(row => row.text) == [it.title])
     expect admin.send(Server.sample.load()) fails e and e.kind is :invalid
+  })
+}
+
+test "the sample's wordings pass under their titles" with scenarios {
+  play(() => {
+    admin = signed_in("admin")
+    _ = admin.send(Server.sample.load())
+    headed = admin.send(Server.book.list()).map(it => "{it.entry.title}. {it.entry.preferred}")
+    expect is_ready(admin, paste(admin, headed.map(it => it[..])))
   })
 }
