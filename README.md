@@ -2,7 +2,7 @@
 
 Clausebook compares a customer's contract with the company's approved clauses, and sends only the unfamiliar or missing parts to a lawyer.
 
-- **Lawyers** keep a book of approved wordings, and mark some entries as mandatory. Their queue has each unfamiliar clause beside the closest entry, with the differing words marked, and each omission. They accept or refuse it, and can add what they've accepted to the book.
+- **Lawyers** keep a book of approved wordings and headings, and mark some entries as mandatory. Their queue has each unfamiliar clause beside the closest entry, with the differing words marked, and each omission. They accept or refuse it, and can add what they've accepted to the book.
 - **Salespeople** paste in a contract, and see what blocks signing as the lawyers decide. They can draft a reply to the customer, paste in revised drafts, compare those, and mark a clear contract as signed.
 
 NOTES.md has the rules.
@@ -28,6 +28,11 @@ These can ask a lawyer about what's only numbering:
 - **A paragraph that's only a number is wording.** So renumbering the heading "Article 4" asks about it again, and about any accepted omission.
 - **A later line's number is wording under a label in brackets,** such as "(4)". So is one like 4.2 before a unit, a small letter or a bracket.
 
+## Headings, and their limits
+An entry can have up to 20 approved headings. Each counts as written or all in capitals, with or without a closing full stop or colon. A paragraph passes if it's only a heading, or an entry's heading and then its wording. Entries from before headings have none until a lawyer adds some.
+- **A lone heading isn't checked against what stands under it.** "PAYMENT" passes above the clause on governing law, or above nothing. It never counts as the payment clause.
+- **A heading with no closing mark may read as the start of its sentence.** If "Late" is a heading of the wording "Fees are waived.", then "Late Fees are waived." passes. Only a small letter after the heading stops that.
+
 ## Saved contracts, and their limits
 - **A saved paragraph keeps its reading until it's edited, even after a release changes the rules.** One that was read too loosely, as by taking an opening "Clause 2.2" for its label, keeps its acceptance. Once it's edited, even just renumbered, it's read by today's rules, and is asked again if those give other words.
 - **The book is always read by today's rules,** so a saved clause that used to match it may now wait. A signed contract stays signed.
@@ -48,21 +53,24 @@ That needs Node 22.15 or later. Sign in at http://127.0.0.1:8081, open the claus
 - In any other new or changed paragraph, an open number at the start stays in the words if it's in sequence with neither its nearest neighbor of the same kind above nor the one below. Otherwise a bare one such as 4.2 is taken off, if any word follows it. Which number may follow which is as NOTES.md says.
 - A paragraph that a revision leaves unchanged is read as it was before. If the paragraphs were only moved or respaced, the draft has the same clauses.
 
-**Judging,** given those clauses (src/verdicts.stet and src/review.stet):
-- A clause passes by itself exactly when its words are in the book and no refusal of them stands.
-- Any other clause passes exactly when the last decision on those very words accepted them, wherever it is in the draft.
-- A draft may be signed exactly when it has clauses, they all pass, and each mandatory entry is there word for word, has been replaced by a lawyer, or has had its omission accepted. Their order makes no difference.
+**Judging,** given those clauses and the words of the book's wordings and headings (src/entries.stet, src/verdicts.stet and src/review.stet):
+- A heading counts as written or in capitals, with or without one closing full stop or colon, and in no other way. With no mark, it doesn't count before a letter from a to z.
+- A clause passes by itself exactly when it's a wording, a heading, or one entry's heading and then its wording, and no refusal stands in the way. That's a refusal of those very words, or for a wording under a heading, of that wording, bare or under any of its entry's headings.
+- A wording that stands refused is never signed under its entry's heading unless a lawyer has accepted the two together.
+- A paragraph that's only a heading never makes up for a missing entry, whatever was decided.
+- Any other clause passes exactly when the last decision on those very words, heading included, accepted them, wherever it is in the draft.
+- A draft may be signed exactly when it has clauses, they all pass, and each mandatory entry is there word for word (bare or under its own heading), has been replaced by a lawyer, or has had its omission accepted. Their order makes no difference.
 - An accepted omission only covers drafts with the same fingerprint. Those have the same clauses, each as often, unless SHA-256 collides or a clause holds a line break.
 - No revision undoes a refused omission.
 - A review lists every clause with its standing, and has a point that blocks exactly when the draft may not be signed.
 - Each clause's card is given every word and number of its paragraph, in order, either as its label and words or as the pasted lines. That holds however the paragraph was read. That the page draws them is only tested.
-- Each mandatory entry that isn't there word for word is shown with a point that's waiting, accepted or refused.
+- Each mandatory entry that isn't there word for word, bare or under its own heading, is shown with a point that's waiting, accepted or refused.
 
 **Fetching, deciding and signing** (src/state.stet, src/deciding.stet and src/closing.stet):
 - Signing and deciding go by the contract's latest draft, all of its decisions in order, and the whole book.
 - A decision is saved with the answer, the words and the draft number that the lawyer's page sent, and only if that draft is the latest, and the customer and the title are those that the page sent. It can't overrule a decision that the page didn't know of, and a refusal has a reason.
 - Signing succeeds exactly when the owner or a lawyer asks it of an open contract's latest draft, and that draft may be signed.
-- Read straight from the tables, each saved clause of that draft is then in the book or accepted, with no refusal standing. Each mandatory entry is there, or a lawyer has at some time accepted doing without it.
+- Read straight from the tables, each saved clause of that draft is then a wording, a heading, one entry's heading and wording, or accepted, with no refusal of those very words standing. Each mandatory entry is there, or a lawyer has at some time accepted doing without it.
 
 **No mutation can break these,** which are checked on every save as well (src/state.stet):
 - A new draft is saved with the clauses that splitting gives for its text, in the light of the draft before. So it loses no words, provided that the earlier drafts lost none.
@@ -79,29 +87,31 @@ A query or a mutation can only look inside a contract for its owner or a lawyer 
 - A release won't start on older data whose drafts or decisions have a gap in their numbers. Nothing else about older rows is checked, so the clauses that an earlier release saved are taken as they are.
 
 ## What's only tested
-`stet test --thorough --scripts` covers the rest. The proofs above rely on the first three.
+`stet test --thorough --scripts` covers the rest. The proofs above rely on the first four.
 - Finding a text's lines and words, that no word holds a line break, and counting paragraphs for the limits.
 - Which words are like "Section", that other small letters such as é make a cross-reference and nothing else does, which numbers on later lines are cross-references, and that "4)" and "Section 4:" count as neighbors.
+- Reading a heading that a lawyer has typed, refusing an empty one, and that other small letters such as é stop one with no closing mark, and nothing else does.
 - Signing in, and which rank counts as a lawyer's.
 - That every kind of label is taken off, and just which letters, Roman numerals and numbers under a label are, such as that those have to begin a line. So it's only tested that renumbering undoes no decision.
 - That a valid decision or revision is accepted, and that the page sends back the question that it showed.
 - That a signed contract's review stays as it was, and that no two entries share a title or a wording.
 - That no reply tells a salesperson anything of another's contract, even that it exists.
-- Finding the closest entry, marking the differences, and all that the queries send and the page shows.
-- People acting at once. src/model.tests compares the server with a plain model, on drawn actions of up to three at a time, and races each pair of seven rival actions. Two lawyers deciding, and a signing against a refusal, each race about 2,000 times with drawn delays.
+- Finding the closest entry, the heading that a card shows apart and the one that "As a heading" offers, marking the differences, and all that the queries send and the page shows.
+- People acting at once. src/model.tests compares the server with a plain model, on drawn actions of up to three at a time, and races each pair of seven rival actions, and a heading's removal against a signing or a refusal. Two lawyers deciding, and a signing against a refusal, each race about 2,000 times with drawn delays.
 - Screens that are out of date, lost replies, crashes and the largest draft.
-- That a list holds only a few drafts in memory at once, and that a review takes about as long whatever its clauses resemble.
+- That a list holds only a few drafts in memory at once, and that a review takes about as long whatever its clauses resemble, and however many headings the book has.
 
 ## The code
-Start at src/verdicts.stet. share/clauses.stet splits a contract for it, and src/review.stet lays out its answers for the screens in site/src/. A draft's clauses are saved with it, and its review is worked out for each request. Listing 100 open contracts, each with five drafts of 70 clauses, took 0.07 seconds.
+Start at src/verdicts.stet. share/clauses.stet splits a contract for it, and src/review.stet lays out its answers for the screens in site/src/. A draft's clauses are saved with it, and its review is worked out for each request. Listing 100 open contracts, each with five drafts of 70 clauses, took 0.07 seconds. Giving each of 200 entries 20 headings added about 0.004 seconds to a request.
 
 Drafts from before clauses were saved are read in turn by today's rules on each request, which made that list take 0.35 seconds. A signed one stays signed, even if its review now shows a point that needs a lawyer.
 
-The page uses Stet's look, data tables, diff view, dialogs, tabs, menus, toasts and icons. It leaves out these parts:
+The page uses Stet's look, data tables, diff view, dialogs, tabs, menus, combobox, toasts and icons. It leaves out these parts:
 - uploads, since a contract is pasted, and nothing here reads Word files or PDFs.
 - panes, since each clause shows its differences in place, which also suits a phone.
 - shortcuts, since accepting a clause shouldn't be one stray key away.
-- tooltips and combobox, since the controls have words on them, and no list of choices is long.
+- tooltips, since the controls have words on them.
+- the combobox's MultiSelect for an entry's headings, since it would cut "Fees, Taxes and Payment" at the comma.
 
 ## Putting it online
 Stet's pages are experimental. Run `stet accept` whenever the saved types change.

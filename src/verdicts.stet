@@ -175,7 +175,8 @@ pub fn Facts.may_sign(self) -> Bool {
     }
   }
 
-  // Until a lawyer has decided something, each mandatory clause has to be there word for word.
+  // Until a lawyer has decided something, each mandatory clause has to be there word for word,
+  // bare or under a heading of its own.
   claim if result and @decisions.is_empty() {
     every entry in @book.entries {
       if entry.is_mandatory {
