@@ -1,8 +1,7 @@
 # Notes
 
 ## Open questions for the owner
-1. **Does refusing a wording under a heading refuse the wording itself?** Say that a lawyer refuses "Payment. Pay in 60 days.", and "Pay in 60 days." is later added to that entry. A decision covers the heading too, so the bare wording passes in that contract, as it always has. But a heading is no way round a refusal, so under the entry's other headings, or in capitals, it waits. Should the bare wording wait too?
-2. **Should a heading that was accepted in place of a mandatory clause still stand for it, once it's approved as a heading?** A lone heading supplies no mandatory clause, so for now it doesn't, and the entry is listed as missing again.
+1. **Should "Decided before" tell a salesperson about a colleague's contracts?** The ticket lists "other contracts", but a salesperson is shown nothing of another's, and that rule comes first. So a salesperson's list and its count have only their own contracts, and a lawyer's have everyone's.
 
 README.md gives the limits that the owner has accepted.
 
@@ -31,6 +30,8 @@ Nobody joins without an invitation, and someone who isn't signed in sees nothing
 7. No draft or decision is ever edited or removed, and a signed contract never changes.
 8. Every word and number after a pasted paragraph's label is on the card where a lawyer decides it.
 9. A heading never lets a missing mandatory clause or a refused wording through unreviewed.
+10. Each line of "Decided before" is its contract's last decision on exactly the card's words.
+11. That list only informs. It changes no standing, and nothing about what may be signed.
 
 ## Other rules that a user would notice
 
@@ -80,6 +81,13 @@ Nobody joins without an invitation, and someone who isn't signed in sees nothing
 - A refusal needs a reason. It lasts through revised drafts, and outranks the book if the same words are added to it later.
 - If a mandatory entry's preferred wording changes, its omission or replacement is reviewed again.
 - While the customer's version of a mandatory clause is waiting or refused, the omission isn't listed as well.
+
+### Decided before
+- A waiting clause's card lists the other contracts in which its words were decided, of those that the reader may see. Words are compared as for a decision. Omissions and other clauses have no list, and an empty one isn't shown.
+- Open, signed and dropped contracts all count, even if a later draft lost the clause.
+- A contract has one line, for its last decision on those words: accepted, accepted in place of ours, or refused. That's the answer as it was given, even if a replacement has since lapsed.
+- A line gives the lawyer, the date and time, and any note. It links to the contract by its customer and title as they are now, and says if it's signed or dropped.
+- The newest decision comes first, and of two in the same millisecond, the newer contract's. After three lines the rest are only counted, as in "and 2 more".
 
 ### Contracts
 - A draft can have up to 1,000 clauses and 300,000 characters.

@@ -32,6 +32,7 @@ These can ask a lawyer about what's only numbering:
 An entry can have up to 20 approved headings. Each counts as written or all in capitals, with or without a closing full stop or colon. A paragraph passes if it's only a heading, or an entry's heading and then its wording. Entries from before headings have none until a lawyer adds some.
 - **A lone heading isn't checked against what stands under it.** "PAYMENT" passes above the clause on governing law, or above nothing. It never counts as the payment clause.
 - **A heading with no closing mark may read as the start of its sentence.** If "Late" is a heading of the wording "Fees are waived.", then "Late Fees are waived." passes. Only a small letter after the heading stops that.
+- **Refusing a wording under a heading doesn't refuse the bare wording.** If "Payment. Pay in 60 days." is refused and "Pay in 60 days." is then added to that entry, the bare wording passes in that contract. Under the entry's other headings, or with that one in capitals, it waits.
 
 ## Saved contracts, and their limits
 - **A saved paragraph keeps its reading until it's edited, even after a release changes the rules.** One that was read too loosely, as by taking an opening "Clause 2.2" for its label, keeps its acceptance. Once it's edited, even just renumbered, it's read by today's rules, and is asked again if those give other words.
