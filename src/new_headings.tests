@@ -108,3 +108,36 @@ test "a long clause isn't offered as a heading" with scenarios, test_tabs {
       == ["As an alternative for “Payment”", "As a new entry"]
   })
 }
+
+type Ending = click | enter | cancel | escape
+
+test "searching for a heading's entry leaves no message about unsaved text"
+    with scenarios, test_tabs {
+  ending = each(Ending.click, :enter, :cancel, :escape)
+  play(() => {
+    Office { lena, sam } = open_office_with_headings()
+    id = paste(sam, ["DISPUTES"])
+    settle(lena, id, "Clause 1", :accept)
+    tab = lena.open_tab("/contracts/{id}")
+    tab.click("Add to the book: Clause 1: Not in the book")
+    tab.click("As a heading")
+    tab.type("Search the entries", "zebra")
+    tab.press("enter")
+    expect tab.value("Search the entries") == "zebra" and tab.is_visible("No entry was found.")
+    tab.type("Search the entries", "pay")
+    match ending {
+      :click => tab.click(css("[role=option]", text: "Payment"))
+      :enter => tab.press("enter")
+      :escape => tab.press("escape")
+      :cancel => tab.click("Cancel")
+    }
+
+    if ending is :click | :enter {
+      expect tab.value("Title") == "Payment" and tab.value("Heading 3") == "DISPUTES"
+    } else {
+      expect tab.count(css("dialog[open]")) == 0
+    }
+
+    expect not tab.screen().contains("may not have been saved")
+  })
+}

@@ -73,7 +73,8 @@ view EntryPicker(heading: Text, on.pick: Text, on.close) {
     .filter(it => text_search.contains(it.label, @search))
 
   <dialog.AlertDialog aria-label="Choose an entry" on.close={on.close()}>
-    <div class="stack">
+    // Outside a form, the page would take the search for text that was meant to be saved.
+    <form class="stack" on.submit={}>
       <hgroup>
         <h2>"Choose an entry"</h2>
         <p>"Which one is “{spelled_out(heading)}” a heading of?"</p>
@@ -91,6 +92,6 @@ view EntryPicker(heading: Text, on.pick: Text, on.close) {
         view row(option) { {option.label} }
       </Combobox>
       <footer><button type="button" on.click={on.close()}>"Cancel"</button></footer>
-    </div>
+    </form>
   </dialog.AlertDialog>
 }
