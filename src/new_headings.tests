@@ -109,11 +109,11 @@ test "a long clause isn't offered as a heading" with scenarios, test_tabs {
   })
 }
 
-type Ending = click | enter | cancel | escape
+type Ending = click | enter | cancel | escape | reload
 
 test "searching for a heading's entry leaves no message about unsaved text"
     with scenarios, test_tabs {
-  ending = each(Ending.click, :enter, :cancel, :escape)
+  ending = each(Ending.click, :enter, :cancel, :escape, :reload)
   play(() => {
     Office { lena, sam } = open_office_with_headings()
     id = paste(sam, ["DISPUTES"])
@@ -130,6 +130,7 @@ test "searching for a heading's entry leaves no message about unsaved text"
       :enter => tab.press("enter")
       :escape => tab.press("escape")
       :cancel => tab.click("Cancel")
+      :reload => tab.reload()
     }
 
     if ending is :click | :enter {
@@ -139,5 +140,6 @@ test "searching for a heading's entry leaves no message about unsaved text"
     }
 
     expect not tab.screen().contains("may not have been saved")
+      and not tab.screen().contains("You had typed")
   })
 }

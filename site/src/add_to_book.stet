@@ -74,7 +74,7 @@ view EntryPicker(heading: Text, on.pick: Text, on.close) {
 
   <dialog.AlertDialog aria-label="Choose an entry" on.close={on.close()}>
     // Outside a form, the page would take the search for text that was meant to be saved.
-    <form class="stack" on.submit={}>
+    <form class="stack" data-never-store="" on.submit={}>
       <hgroup>
         <h2>"Choose an entry"</h2>
         <p>"Which one is “{spelled_out(heading)}” a heading of?"</p>
