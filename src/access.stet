@@ -5,7 +5,7 @@ import server/backend { User }
 import server/private_rows { Reader }
 import ../share/clauses { Reading }
 import ./entries { Book }
-import ./records { Draft, Matter, Stage }
+import ./records { Contract, Draft, Matter, Ruling }
 import ./roles { Role }
 import ./state { State }
 
@@ -44,16 +44,21 @@ pub fn matter(db: State, user: User, id: Str) -> Matter {
 // Every contract that the user may see, oldest first. Fetch their matters one at a time, since
 // together they can outgrow a request's memory.
 pub fn contract_ids(db: State, user: User) -> List<Text> {
-  db.contracts.all().keys().filter(id => find_stage(db, user, id) is not none)
+  db.contracts.all().keys().filter(id => find_contract(db, user, id) is not none)
 }
 
 pub fn open_contract_ids(db: State, user: User) -> List<Text> {
-  db.contracts.all().keys().filter(id => find_stage(db, user, id) is some(:open))
+  db.contracts.all().keys().filter(id => find_contract(db, user, id)?.stage is some(:open))
 }
 
-fn find_stage(db: State, user: User, id: Str) -> Stage? {
+pub fn find_contract(db: State, user: User, id: Str) -> Contract? {
   row = try db.contracts.get(id)
-  row.read(try reader_for(user, row.owner))?.stage
+  row.read(try reader_for(user, row.owner))
+}
+
+pub fn find_ruling(db: State, user: User, id: Str, number: Int) -> Ruling? {
+  row = try db.rulings.get((id, number))
+  row.read(try reader_for(user, row.owner))
 }
 
 pub fn draft(db: State, user: User, id: Str, number: Int) -> Draft {

@@ -70,6 +70,26 @@ test "a salesperson can't tell that another has a contract, or what became of it
   })
 }
 
+test "a salesperson can't tell that their clause was decided in another's contract" with scenarios {
+  set_time_limit(5m)
+  two_worlds.run(play, worlds => {
+    (office, tess) = (open_office(), joined("tess"))
+    for _ in 0..3 {
+      settle(office.lena, paste(tess, [pay_in_90]), "Clause 1", :refuse)
+    }
+
+    (_, id) = (paste(tess, [pay_in_90]), paste(office.sam, [pay_in_90]))
+    _ = worlds.secretly(owner: office.sam, outsiders: [tess, anonymous()], () => {
+      office.lena.post_call(decision_call(office.lena, id, "Clause 1", :refuse))
+    })
+
+    for outsider in [tess, anonymous()] {
+      _ = outsider.post_call(Server.sample.load())
+      _ = outsider.post_call(Server.closing.sign(id, 1))
+    }
+  })
+}
+
 // List what a lower role may use after `except`, so that a route that's added later is refused too.
 const only_for_admins = """
   /_calls/people/* except /_calls/people/list /_calls/people/invite /_calls/people/withdraw
@@ -87,7 +107,7 @@ fn set_up_users(name: Str) -> Customer {
   add_contracts(name, user, leaver)
   Customer {
     people: [user],
-    staff: [copy admin, copy clerk],  // They may see every user's data.
+    staff: [copy admin, copy clerk, copy leaver],  // They may see every user's data.
     staff_only: [
       "/_calls/people/*", "/_calls/book/add", "/_calls/book/update", "/_calls/book/remove",
       "/_calls/deciding/*", "/_calls/queue/*", "/_calls/sample/*",

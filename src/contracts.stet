@@ -44,7 +44,7 @@ export query get(user: User, db: State, id: Text) -> Reviewed {
     pasted_by: account.name_of(db, matter.draft.pasted.user_id),
     pasted_at: matter.draft.pasted.at,
     note: matter.draft.note,
-    points: review.cards(db, matter, facts, Index(book)),
+    points: review.cards(db, user, matter, facts, Index(book)),
     ending: ending_of(db, stage),
     may_sign: stage is :open and facts.may_sign(),
     may_decide: stage is :open and access.is_lawyer(user),

@@ -1,11 +1,13 @@
 // Lays a draft out for people to read: each clause beside the closest wording in the book, and then
 // the mandatory clauses that are missing. verdicts.stet says where each of them stands.
+import server/backend { User }
 import ../share/clauses { Clause }
 import ../share/numbering
 import ./account
 import ./entries { Requirement, Standard }
 import ./new_headings { NewHeading }
 import ./pairing { Index, Pairing }
+import ./precedents { Precedents }
 import ./records { Matter, Ruling }
 import ./state { State }
 import ./verdicts { Facts, Standing, Subject, Verdict }
@@ -57,11 +59,15 @@ pub data Point {
 
   // What "As a heading" would add to the book, if the clause is accepted. `cards` sets this too.
   new_heading: NewHeading? = none,
+
+  // How other contracts' clauses with these words were decided, if this one is waiting. It's kept
+  // out of `question`, so that a decision elsewhere doesn't stop one here. `cards` sets it.
+  decided_before: Precedents = Precedents {},
 }
 
 // The points as they're read and decided. This goes through the draft's text again, which a list of
 // many contracts has no need to do.
-pub fn cards(db: State, matter: Matter, facts: Facts, index: Index) -> List<Point> {
+pub fn cards(db: State, user: User, matter: Matter, facts: Facts, index: Index) -> List<Point> {
   proved require facts.clauses == matter.reading.clauses.map(clause => clause.words)
   claim are_points_of(result, facts)
 
@@ -75,6 +81,8 @@ pub fn cards(db: State, matter: Matter, facts: Facts, index: Index) -> List<Poin
     shown[at].pasted_lines = lines
     if shown[at].standing is :accepted {
       shown[at].new_heading = new_headings.find(facts.book, facts.clauses[at])
+    } else if shown[at].standing is :waiting {
+      shown[at].decided_before = precedents.find(db, user, matter.id, facts.clauses[at])
     }
   }
 

@@ -116,9 +116,9 @@ fn decides_on_latest(before: State, after: State) -> Bool {
   })
 }
 
-fn has_no_gaps<T: Copy + Owned + Equal + store.Row>(
-  before: store.Table<(Text, Int), Private<T>>,
-  after: store.Table<(Text, Int), Private<T>>,
+fn has_no_gaps<T: Copy + Owned + Equal + store.Row, By: store.Indexes<(Text, Int), Private<T>>>(
+  before: store.Table<(Text, Int), Private<T>, store.InMemory, By>,
+  after: store.Table<(Text, Int), Private<T>, store.InMemory, By>,
 ) -> Bool {
   after.all_changes(
     before,

@@ -2,6 +2,7 @@
 // synced to a log on disk before the reply is sent.
 part rules
 
+import sha256
 import server/members
 import server/private_rows { Private, Reader }
 import server/saved_state
@@ -26,13 +27,28 @@ pub type State {
   // and any number after that counts from 1.
   pub contracts: store.Table<Text, Private<Contract>> = store.Table(),
   pub drafts: store.Table<(Text, Int), Private<Draft>> = store.Table(),
-  pub rulings: store.Table<(Text, Int), Private<Ruling>> = store.Table(),
+  pub rulings: store.Table<(Text, Int), Private<Ruling>, store.InMemory, RulingIndexes> =
+    store.Table(),
 
   // The entries that a signed contract was judged by, so that its review outlasts the book.
   pub signed_books: store.Table<Text, Private<List<Standard>>> = store.Table(),
 }
 
 pub State is store.Tables
+
+// Finds the rulings on a clause's words, in every contract.
+pub data RulingIndexes { words: store.Index<[u8; 32]> }
+
+pub RulingIndexes is store.Indexes<(Text, Int), Private<Ruling>> {
+  fn add_keys(edit self, _key: (Text, Int), row: Private<Ruling>) {
+    if row.read_for_index(@words).decision.subject is :clause(words) {
+      @words.add(words_key(words))
+    }
+  }
+}
+
+// A clause can be too long for a key, and an index's keys aren't private.
+pub fn words_key(words: Str) -> [u8; 32] { sha256.sha256(words) }
 
 pub fn State.standards(self) -> List<Standard> {
   claim is_whole_book(result, @book.entries())
@@ -92,8 +108,8 @@ pub fn State.reading(self, id: Str, number: Int, draft: Draft, reader: Reader) -
 pub fn State.may_sign(self, matter: Matter) -> Bool { matter.facts(Book(@standards())).may_sign() }
 
 // All of a contract's drafts or rulings, in order.
-pub fn numbered_rows<T: Copy + Owned + store.Row>(
-  rows: store.Table<(Text, Int), Private<T>>,
+pub fn numbered_rows<T: Copy + Owned + store.Row, By: store.Indexes<(Text, Int), Private<T>>>(
+  rows: store.Table<(Text, Int), Private<T>, store.InMemory, By>,
   id: Str,
   reader: Reader,
 ) -> List<T> {
@@ -214,8 +230,8 @@ pub proof fn new_state_is_valid() { claim State {}.is_numbered() and State {}.ha
 // No draft or decision is numbered past its contract's count, so `matter` overlooks none.
 pub spec fn State.is_numbered(self) -> Bool { are_numbered(@drafts) and are_numbered(@rulings) }
 
-spec fn are_numbered<T: Copy + Owned + store.Row>(
-  rows: store.Table<(Text, Int), Private<T>>,
+spec fn are_numbered<T: Copy + Owned + store.Row, By: store.Indexes<(Text, Int), Private<T>>>(
+  rows: store.Table<(Text, Int), Private<T>, store.InMemory, By>,
 ) -> Bool {
   every key: (Text, Int) {
     rows.row(key) is none or 1 <= key.1 <= rows.count_in(:under(key.0))
@@ -272,9 +288,9 @@ spec fn is_reading_of(reading: Reading, draft: Draft) -> Bool {
     })
 }
 
-spec fn are_all_rows<T: Copy + Owned + store.Row>(
+spec fn are_all_rows<T: Copy + Owned + store.Row, By: store.Indexes<(Text, Int), Private<T>>>(
   found: [T],
-  rows: store.Table<(Text, Int), Private<T>>,
+  rows: store.Table<(Text, Int), Private<T>, store.InMemory, By>,
   id: Str,
   reader: Reader,
 ) -> Bool {
@@ -282,8 +298,8 @@ spec fn are_all_rows<T: Copy + Owned + store.Row>(
     and (every at, item in found { identical(row_of(rows, id, at + 1, reader), some(item)) })
 }
 
-spec fn row_of<T: Copy + Owned + store.Row>(
-  rows: store.Table<(Text, Int), Private<T>>,
+spec fn row_of<T: Copy + Owned + store.Row, By: store.Indexes<(Text, Int), Private<T>>>(
+  rows: store.Table<(Text, Int), Private<T>, store.InMemory, By>,
   id: Str,
   number: Int,
   reader: Reader,
