@@ -46,11 +46,15 @@ view OpinionText(point: Point, opinion: Opinion) {
 }
 
 fn headline(point: Point, opinion: Opinion) -> Text {
-  if opinion.verdict is :refused { return "Refused by {opinion.lawyer}" }
-  if point.standing is :waiting {
+  if opinion.verdict is :accepted and point.standing is :waiting {
     return "The contract has changed since {opinion.lawyer} accepted this in draft {opinion.draft_number}"
   }
 
+  answer_of(opinion)
+}
+
+pub fn answer_of(opinion: Opinion) -> Text {
+  if opinion.verdict is :refused { return "Refused by {opinion.lawyer}" }
   if opinion.is_replacement {
     "Accepted in place of ours by {opinion.lawyer}"
   } else {

@@ -1,5 +1,6 @@
 // One clause or omission, beside the book's wording.
 import ../../src/review { Ours, Point }
+import ./decided_before { DecidedBefore }
 import ./standings
 import ./wording { Heading, PastedLines, Redline, Wording, after_heading }
 
@@ -38,6 +39,7 @@ pub view PointCard(point: Point, children: view()) {
         and not ours.guidance.is_blank() {
       <p class="muted note"><strong>"Guidance: "</strong> {ours.guidance}</p>
     }
+    <DecidedBefore precedents={point.decided_before}/>
     children()
   </article>
 }
