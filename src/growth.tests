@@ -8,8 +8,9 @@ import ./contracts
 import ./history
 import ./overview
 import ./queue
-import ./records { Contract, Draft, Stage, Stamp }
+import ./records { Contract, Draft, Ruling, Stage, Stamp }
 import ./state { State }
+import ./verdicts { Decision }
 
 const little_memory = tasks.Limits { memory: 1 << 20 }
 const stamp = Stamp { user_id: "sam", at: Moment.epoch() }
@@ -61,4 +62,21 @@ test "no query holds many drafts at once, whatever has become of them" (stages: 
   expect round_count == 30 and latest == 30
   expect queued_count(db) == 1 + stages.count(stage => stage is :open)
   expect listed_count(db) == 31
+}
+
+test "a review holds few of the decisions that other contracts have on its words" {
+  var db = State {}
+  add_contract(edit db, "renewal", :open)
+  decision = Decision { subject: :clause("x".repeat(40_000)), verdict: :refused }
+  ruling = Ruling { decision, point_name: "", draft_number: 1, note: "No.", made: stamp }
+  for number in 0..40 {
+    add_contract(edit db, "{number}", :dropped(stamp))
+    db.rulings.insert(("{number}", 1), Private("sam", ruling))
+  }
+
+  shown = tasks.isolated(limits: little_memory, () => {
+    copy contracts.get(backend.fake_user("sam"), db, "renewal").points[0].decided_before
+  })
+
+  expect shown.lines.size == 3 and shown.more == 37
 }

@@ -162,6 +162,19 @@ fn Model.apply(edit self, action: Action, seen: Model) -> Bool {
   true
 }
 
+// What each point's card lists, given the office's other contract.
+fn Model.decided_before(self, other: Model?) -> List<List<(Answer, Text)>> {
+  @points().map(point => {
+    earlier = other else return []
+    last = copy (earlier.rulings_on(point).last() else return [])
+    if point is :clause(_) and @standing(point) is :waiting {
+      [(last.answer, earlier.stage.name)]
+    } else {
+      []
+    }
+  })
+}
+
 data Screen { points: List<Text>, number: Int, stage: Stage, may_sign: Bool }
 
 fn Model.screen(self) -> Screen {
@@ -184,6 +197,13 @@ fn screen_of(shown: contracts.Reviewed) -> Screen {
 
   stage = shown.ending.map(it => if it.is_signed { Stage.signed } else { Stage.dropped }) else :open
   Screen { points, number: shown.draft_number, stage, may_sign: shown.may_sign }
+}
+
+fn lists_of(shown: contracts.Reviewed) -> List<List<(Answer, Text)>> {
+  shown.points.map(point => point.decided_before.lines.map(line => {
+    accepted = if line.opinion.is_replacement { Answer.accept_in_place } else { Answer.accept }
+    (if line.opinion.verdict is :refused { Answer.refuse } else { accepted }, "{line.outcome.name}")
+  }))
 }
 
 // One contract, on the server and in the model.
@@ -300,7 +320,7 @@ test "the server agrees with the model, when up to three people act at once" (se
   set_time_limit(5m)
   play(() => {
     office = open_office()
-    var rng = random.new(seed)
+    var rng = random.new(seed), earlier: Model? = none
     for _ in 0..2 {
       var deal = Deal(office, drawn_draft(edit rng))
       if rng.below(2) == 0 { deal.act_at_once([:toggle_headings]) }
@@ -314,7 +334,10 @@ test "the server agrees with the model, when up to three people act at once" (se
         }
 
         deal.act_at_once(actions)
+        expect lists_of(deal.shown) == deal.model.decided_before(earlier)
       }
+
+      earlier = deal.model
     }
   })
 }
