@@ -77,12 +77,15 @@ pub fn cards(db: State, user: User, matter: Matter, facts: Facts, index: Index) 
   }
 
   var shown = points(db, matter, facts, index)
+  var searched = Map<Text, Precedents>()  // A draft may repeat a paragraph many times.
   for at, lines in matter.reading.pasted_lines() {
+    words = facts.clauses[at]
     shown[at].pasted_lines = lines
     if shown[at].standing is :accepted {
-      shown[at].new_heading = new_headings.find(facts.book, facts.clauses[at])
+      shown[at].new_heading = new_headings.find(facts.book, words)
     } else if shown[at].standing is :waiting {
-      shown[at].decided_before = precedents.find(db, user, matter.id, facts.clauses[at])
+      if not searched.has(words) { searched[words] = precedents.find(db, user, matter.id, words) }
+      shown[at].decided_before = searched.get(words) else panic("it was just added")
     }
   }
 

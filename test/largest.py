@@ -151,6 +151,25 @@ def check_headings(wordings):
     assert call("contracts/get", id=contract_id)["points"] == points
 
 
+def check_decided_before(wordings):
+    """A thousand contracts have a decision on one clause, which then comes back."""
+    returning = clause(80)
+    ids = [paste(returning) for _ in range(1000)]
+    question = call("contracts/get", id=ids[0])["points"][0]["question"]
+    for contract_id in ids:
+        call("deciding/decide", id=contract_id, draft_number=1, seen=question, answer="refuse", note="Why.")
+
+    ordinary = wordings[:40] + [returning] + [clause(80) for _ in range(29)]
+    for clauses in [ordinary, [returning] * 500]:
+        contract_id = paste(numbered(clauses))
+        for words, point in zip(clauses, timed("contracts/get", id=contract_id)["points"]):
+            listed = point["decided_before"]
+            expected = (ids[:-4:-1], 997) if words == returning else ([], 0)
+            assert ([line["contract_id"] for line in listed["lines"]], listed["more"]) == expected
+        taken = review_time(contract_id)
+        assert taken < 0.5, f"A review of {len(clauses)} clauses took {taken:.3f} s."
+
+
 with tempfile.TemporaryDirectory() as folder:
     settings = dict(DATA=f"{folder}/data", ADMIN_EMAIL="admin@example.com", ADMIN_PASSWORD="a-long-test-password")
     server = subprocess.Popen([os.environ["PROGRAM"]], env=os.environ | settings, stderr=subprocess.DEVNULL)
@@ -162,6 +181,7 @@ with tempfile.TemporaryDirectory() as folder:
         check_pasted_lines()
         check_review_times(book)
         check_headings(book)
+        check_decided_before(book)
     finally:
         server.terminate()
         server.wait()
