@@ -57,8 +57,9 @@ pub fn find_contract(db: State, user: User, id: Str) -> Contract? {
 }
 
 pub fn find_ruling(db: State, user: User, id: Str, number: Int) -> Ruling? {
+  reader = try contract_reader(db, user, id)
   row = try db.rulings.get((id, number))
-  row.read(try reader_for(user, row.owner))
+  copy (row.read(reader) else panic("a contract's rows all have its owner"))
 }
 
 pub fn draft(db: State, user: User, id: Str, number: Int) -> Draft {

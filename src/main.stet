@@ -13,12 +13,17 @@ import server/http
 import server/private_rows
 import server/saved_state
 import ./access
+import ./contracts
 import ./people
+import ./precedents
 import ./routes
 import ./state { database }
 
 // A contract's rows are only read for its owner or a lawyer, or by the rules, which show nothing.
 claim never uses private_rows.read_as except [access.reader_for, state.State.rules]
+
+// Other contracts' decisions are only fetched to be shown, so no mutation or rule depends on them.
+claim never uses precedents.find except [contracts.get]
 
 fn main() {
   system.private_file_modes()  // so that this machine's other users can't read what it saves

@@ -76,15 +76,39 @@ pub fn cards(db: State, user: User, matter: Matter, facts: Facts, index: Index) 
     clauses.shows_whole_paragraph(matter.reading, at, result[at].pasted_lines)
   }
 
+  // Only a waiting clause has a list of other contracts' decisions, which is for its own words.
+  claim every point in result {
+    if point.standing is :waiting and point.question.subject is :clause(words) {
+      precedents.is_list_for(point.decided_before, db, user, matter.id, words)
+    } else {
+      point.decided_before == Precedents {}
+    }
+  }
+
   var shown = points(db, matter, facts, index)
   var searched = Map<Text, Precedents>()  // A draft may repeat a paragraph many times.
   for at, lines in matter.reading.pasted_lines() {
+    invariant every words, list in searched {
+      precedents.is_list_for(list, db, user, matter.id, words)
+    }
+
+    invariant every i, point in shown {
+      if i < at and point.standing is :waiting {
+        precedents.is_list_for(point.decided_before, db, user, matter.id, facts.clauses[i])
+      } else {
+        point.decided_before == Precedents {}
+      }
+    }
+
     words = facts.clauses[at]
     shown[at].pasted_lines = lines
     if shown[at].standing is :accepted {
       shown[at].new_heading = new_headings.find(facts.book, words)
     } else if shown[at].standing is :waiting {
-      if not searched.has(words) { searched[words] = precedents.find(db, user, matter.id, words) }
+      if not searched.has(words) {
+        searched[words] = precedents.find(db, user, matter.id, words)
+      }
+
       shown[at].decided_before = searched.get(words) else panic("it was just added")
     }
   }
@@ -99,6 +123,7 @@ pub fn points(db: State, matter: Matter, facts: Facts, index: Index) -> List<Poi
     point.question.last_ruling == facts.find_latest(point.question.subject)
       and point.question.customer == matter.contract.customer
       and point.question.contract_title == matter.contract.title
+      and point.decided_before == Precedents {}
   }
 
   // The screens show something that blocks signing exactly when something does.

@@ -10,7 +10,9 @@ pub view DecidedBefore(precedents: Precedents) {
     <ul>
       for line in precedents.lines { <PrecedentLine line={line}/> }
     </ul>
-    if precedents.more > 0 { <p class="muted">"and {precedents.more.with_commas()} more"</p> }
+    if precedents.more > 0 {
+      <p class="muted">"and {precedents.more.with_commas()} more"</p>
+    }
   </div>
 }
 
