@@ -30,7 +30,14 @@ data Found { id: Text, number: Int, at: Moment }
 pub fn find(db: State, user: User, own_id: Str, words: Text) -> Precedents {
   claim is_list_for(result, db, user, own_id, words)
 
+  // Each contract that could be listed is counted once, and no other is.
+  claim any ids: List<Text> {
+    ids.size == result.lines.size + result.more and are_all_deciders(ids, db, user, own_id, words)
+  }
+
   found = newest_first(last_rulings(db, user, own_id, words))
+  prove are_all_deciders(found.map(it => it.id), db, user, own_id, words)
+
   count = min(found.size, most_lines)
   Precedents { lines: found[..count].map(it => Precedent(db, user, it)), more: found.size - count }
 }
@@ -147,6 +154,18 @@ spec fn is_true(line: Precedent, db: State, user: User, words: Text) -> Bool {
         and opinion.lawyer == (db.names.row(ruling.made.user_id) else "")
         and opinion.at == ruling.made.at
         and opinion.note == ruling.note
+    })
+}
+
+spec fn are_all_deciders(ids: [Text], db: State, user: User, own_id: Str, words: Text) -> Bool {
+  (every at, id in ids {
+    every later in at + 1..ids.size { ids[later] != id }
+  })
+    and (every id: Text {
+      ids.has(id)
+        == (id != own_id
+          and may_see(db, user, id)
+          and (any number: Int { is_on(db, id, number, words) }))
     })
 }
 

@@ -123,8 +123,9 @@ pub fn points(db: State, matter: Matter, facts: Facts, index: Index) -> List<Poi
     point.question.last_ruling == facts.find_latest(point.question.subject)
       and point.question.customer == matter.contract.customer
       and point.question.contract_title == matter.contract.title
-      and point.decided_before == Precedents {}
   }
+
+  claim every point in result { point.decided_before == Precedents {} }
 
   // The screens show something that blocks signing exactly when something does.
   claim facts.clauses.is_empty()
