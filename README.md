@@ -5,6 +5,8 @@ Clausebook compares a customer's contract with the company's approved clauses, a
 - **Lawyers** keep a book of approved wordings and headings, and mark some entries as mandatory. Their queue has each unfamiliar clause beside the closest entry, with the differing words marked, and each omission. They accept or refuse it, and can add what they've accepted to the book.
 - **Salespeople** paste in a contract, and see what blocks signing as the lawyers decide. They can draft a reply to the customer, paste in revised drafts, compare those, and mark a clear contract as signed.
 
+A waiting clause's card lists how the same words were decided in other contracts. A salesperson's list has only their own contracts.
+
 NOTES.md has the rules.
 
 ## Clause numbers, and their limits
@@ -33,6 +35,10 @@ An entry can have up to 20 approved headings. Each counts as written or all in c
 - **A lone heading isn't checked against what stands under it.** "PAYMENT" passes above the clause on governing law, or above nothing. It never counts as the payment clause.
 - **A heading with no closing mark may read as the start of its sentence.** If "Late" is a heading of the wording "Fees are waived.", then "Late Fees are waived." passes. Only a small letter after the heading stops that.
 - **Refusing a wording under a heading doesn't refuse the bare wording.** If "Payment. Pay in 60 days." is refused and "Pay in 60 days." is then added to that entry, the bare wording passes in that contract. Under the entry's other headings, or with that one in capitals, it waits.
+
+## "Decided before", and its limits
+- **Only exactly the same words are found.** A decision on a clause with another heading, or one more comma, isn't listed. Nor is one whose words an earlier release read differently.
+- **The order goes by the server's clock.** If that's set back, a later decision can be listed below an earlier one. Each line is still its contract's last.
 
 ## Saved contracts, and their limits
 - **A saved paragraph keeps its reading until it's edited, even after a release changes the rules.** One that was read too loosely, as by taking an opening "Clause 2.2" for its label, keeps its acceptance. Once it's edited, even just renumbered, it's read by today's rules, and is asked again if those give other words.
@@ -73,6 +79,12 @@ That needs Node 22.15 or later. Sign in at http://127.0.0.1:8081, open the claus
 - Signing succeeds exactly when the owner or a lawyer asks it of an open contract's latest draft, and that draft may be signed.
 - Read straight from the tables, each saved clause of that draft is then a wording, a heading, one entry's heading and wording, or accepted, with no refusal of those very words standing. Each mandatory entry is there, or a lawyer has at some time accepted doing without it.
 
+**"Decided before"** (src/precedents.stet, src/review.stet and src/main.stet):
+- Only a waiting clause's card is given a list. Each line is another contract's last decision on exactly the card's words, with its answer, lawyer, time and note, and that contract's customer, title and stage as they are now.
+- The lines are the three newest, or all if there are fewer, with the newest first and no contract twice. The rest are counted exactly.
+- A contract is only listed or counted for its owner or a lawyer.
+- Only the query for a review looks the list up, and each card has the standing that the rules above give it.
+
 **No mutation can break these,** which are checked on every save as well (src/state.stet):
 - A new draft is saved with the clauses that splitting gives for its text, in the light of the draft before. So it loses no words, provided that the earlier drafts lost none.
 - A decision is for the latest draft, and is about one of its clauses or a mandatory entry.
@@ -98,12 +110,16 @@ A query or a mutation can only look inside a contract for its owner or a lawyer 
 - That a signed contract's review stays as it was, and that no two entries share a title or a wording.
 - That no reply tells a salesperson anything of another's contract, even that it exists.
 - Finding the closest entry, the heading that a card shows apart and the one that "As a heading" offers, marking the differences, and all that the queries send and the page shows.
+- Which of two decisions in the same millisecond is listed first.
 - People acting at once. src/model.tests compares the server with a plain model, on drawn actions of up to three at a time, and races each pair of seven rival actions, and a heading's removal against a signing or a refusal. Two lawyers deciding, and a signing against a refusal, each race about 2,000 times with drawn delays.
 - Screens that are out of date, lost replies, crashes and the largest draft.
 - That a list holds only a few drafts in memory at once, and that a review takes about as long whatever its clauses resemble, and however many headings the book has.
+- That a review takes under half a second when 1,000 contracts have a decision on one of its clauses.
 
 ## The code
 Start at src/verdicts.stet. share/clauses.stet splits a contract for it, and src/review.stet lays out its answers for the screens in site/src/. A draft's clauses are saved with it, and its review is worked out for each request. Listing 100 open contracts, each with five drafts of 70 clauses, took 0.07 seconds. Giving each of 200 entries 20 headings added about 0.004 seconds to a request.
+
+Decisions are found by an index of their words' hashes, which is built at each start. With 1,000 contracts of 30 decisions each, a review of 70 clauses took 0.01 seconds if its words were new, and 0.05 if all 30,000 decisions were on them.
 
 Drafts from before clauses were saved are read in turn by today's rules on each request, which made that list take 0.35 seconds. A signed one stays signed, even if its review now shows a point that needs a lawyer.
 

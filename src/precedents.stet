@@ -23,7 +23,7 @@ pub data Precedent {
 // `lines` has the newest decisions first, and `more` counts the contracts that it leaves out.
 pub data Precedents { lines: List<Precedent> = [], more: Int = 0 }
 
-// Where a ruling is saved, and when it was made. Only the few that are shown are read in full.
+// Where a ruling is saved, and when it was made. A ruling can be long, so it isn't held.
 data Found { id: Text, number: Int, at: Moment }
 
 // A contract that the user may not see is neither listed nor counted.
@@ -51,6 +51,7 @@ fn last_rulings(db: State, user: User, own_id: Str, words: Text) -> Map<Text, Fo
     }
   }
 
+  // These are in order, so a contract's later ruling takes the place of its earlier one.
   keys = db.rulings.all_with_key(it => it.words, state.words_key(words)).keys()
   prove every key: (Text, Int) { not is_on(db, key.0, key.1, words) or keys.has(key) }
 
@@ -70,7 +71,7 @@ fn last_rulings(db: State, user: User, own_id: Str, words: Text) -> Map<Text, Fo
       }
     }
 
-    if id == own_id or (last.get(id) is some(later) and later.number > number) { continue }
+    if id == own_id { continue }
     ruling = access.find_ruling(db, user, id, number) else continue
     if ruling.decision.subject is :clause(decided) and decided == words {
       last[id] = Found { id, number, at: ruling.made.at }
@@ -80,7 +81,7 @@ fn last_rulings(db: State, user: User, own_id: Str, words: Text) -> Map<Text, Fo
   last
 }
 
-// A contract's id sorts after those of older ones.
+// A tie goes to the newer contract, whose id sorts later.
 fn newest_first(by_id: Map<Text, Found>) -> List<Found> {
   proved require every id, found in by_id { found.id == id }
   claim result.size == by_id.size
