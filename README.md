@@ -54,46 +54,47 @@ That needs Node 22.15 or later. Sign in at http://127.0.0.1:8081, open the claus
 ## What's proved
 `stet prove --thorough` shows these, for calls that don't panic. It takes the store's word for what's in its tables.
 
+The proofs stop short of the screen. That the page is sent these answers, and draws them, is only tested.
+
 **Splitting,** given a text's lines and the words on each (share/clauses.stet and share/numbering.stet):
-- There's one clause for each paragraph, in order, with all of its words in order. All that can be left out is a label of up to two words at its start, and numbers under that label's, such as 4.2 in clause 4. A label is a number, a closed letter or a closed Roman numeral, perhaps after a number or a word like "Section".
-- A new or changed paragraph keeps all of its words if it opens with a word like "Clause", then one that doesn't end with a colon, and then one that starts with a letter from a to z or an opening bracket. Its number is nobody's neighbor.
-- In any other new or changed paragraph, an open number at the start stays in the words if it's in sequence with neither its nearest neighbor of the same kind above nor the one below. Otherwise a bare one such as 4.2 is taken off, if any word follows it. Which number may follow which is as NOTES.md says.
+- There's one clause for each paragraph, in order, with all of its words in order. All that can be left out is a label of up to two words at its start, and that label's sub-numbers, such as 4.2 in clause 4. A label is a number, a closed letter or a closed Roman numeral, perhaps after a number or a word like "Section".
+- A new or changed paragraph keeps all of its words if it opens with a cross-reference, as "Clause 2.2 applies" does, and a sequence skips it. Here that means a word like "Clause", a word with no closing colon, and then a letter from a to z or an opening bracket.
+- In any other new or changed paragraph, an open number at the start is kept as wording unless it's in sequence with its nearest neighbor above or below, as NOTES.md defines that. If it is in sequence, a bare one such as 4.2 is taken off, provided that a word follows it.
 - A paragraph that a revision leaves unchanged is read as it was before. If the paragraphs were only moved or respaced, the draft has the same clauses.
 
-**Judging,** given those clauses and the words of the book's wordings and headings (src/entries.stet, src/verdicts.stet and src/review.stet):
+**Judging,** given those clauses, that one contract's decisions, and the words of the book's wordings and headings (src/entries.stet, src/verdicts.stet and src/review.stet):
 - A heading counts as written or in capitals, with or without one closing full stop or colon, and in no other way. With no mark, it doesn't count before a letter from a to z.
 - A clause passes by itself exactly when it's a wording, a heading, or one entry's heading and then its wording, and no refusal stands in the way. That's a refusal of those very words, or for a wording under a heading, of that wording, bare or under any of its entry's headings.
+- Any other clause passes exactly when the last decision on those very words, heading included, accepted them, wherever it is in the draft.
 - A wording that stands refused is never signed under its entry's heading unless a lawyer has accepted the two together.
 - A paragraph that's only a heading never makes up for a missing entry, whatever was decided.
-- Any other clause passes exactly when the last decision on those very words, heading included, accepted them, wherever it is in the draft.
 - A draft may be signed exactly when it has clauses, they all pass, and each mandatory entry is there word for word (bare or under its own heading), has been replaced by a lawyer, or has had its omission accepted. Their order makes no difference.
-- An accepted omission only covers drafts with the same fingerprint. Those have the same clauses, each as often, unless SHA-256 collides or a clause holds a line break.
+- An accepted omission only covers drafts with the same clauses, in any order. Drafts are compared by a SHA-256 hash, so this assumes that two never collide.
 - No revision undoes a refused omission.
-- A review lists every clause with its standing, and has a point that blocks exactly when the draft may not be signed.
-- Each clause's card is given every word and number of its paragraph, in order, either as its label and words or as the pasted lines. That holds however the paragraph was read. That the page draws them is only tested.
-- Each mandatory entry that isn't there word for word, bare or under its own heading, is shown with a point that's waiting, accepted or refused.
+- Every clause gets a card, with its standing and every word and number after its label, in order. That the card's name has the label is only tested.
+- A review finds something waiting or refused exactly when the draft may not be signed. For each mandatory entry that isn't there word for word, it finds an omission, or a clause paired with that entry, that's waiting, accepted or refused. That those omissions then get cards is only tested.
 
 **Fetching, deciding and signing** (src/state.stet, src/deciding.stet and src/closing.stet):
-- Signing and deciding go by the contract's latest draft, all of its decisions in order, and the whole book.
-- A decision is saved with the answer, the words and the draft number that the lawyer's page sent, and only if that draft is the latest, and the customer and the title are those that the page sent. It can't overrule a decision that the page didn't know of, and a refusal has a reason.
+- Signing goes by the contract's latest draft, all of its decisions in order, and the whole book.
+- A decision is saved with the answer and the words that the lawyer's page sent, and a refusal has a reason. It isn't saved if the page had an earlier draft, another customer or title, or didn't know of the last decision on that point.
 - Signing succeeds exactly when the owner or a lawyer asks it of an open contract's latest draft, and that draft may be signed.
-- Read straight from the tables, each saved clause of that draft is then a wording, a heading, one entry's heading and wording, or accepted, with no refusal of those very words standing. Each mandatory entry is there, or a lawyer has at some time accepted doing without it.
+- At signing, each of the draft's saved clauses is approved by the book or was accepted, and none stands refused. Each mandatory entry is there, or a lawyer has at some time accepted doing without it. This is proved separately, from the saved rows.
 
 **"Decided before"** (src/precedents.stet, src/review.stet and src/main.stet):
 - Only a waiting clause's card is given a list. Each line is another contract's last decision on exactly the card's words, with its answer, lawyer, time and note, and that contract's customer, title and stage as they are now.
-- The lines are the three newest, or all if there are fewer, with the newest first and no contract twice. The rest are counted exactly.
+- The lines are the three newest, or all if there are fewer, with the newest first and no contract twice. The search counts the rest exactly, but that the card gets that count is only tested.
 - A contract is only listed or counted for its owner or a lawyer.
-- Only the query for a review looks the list up, and each card has the standing that the rules above give it.
+- The list changes no card's standing, and deciding and signing never look it up.
 
-**No mutation can break these,** which are checked on every save as well (src/state.stet):
-- A new draft is saved with the clauses that splitting gives for its text, in the light of the draft before. So it loses no words, provided that the earlier drafts lost none.
+**Nothing done in the app can break these,** which are checked on every save as well (src/state.stet):
+- A new draft is saved with the clauses that splitting gives for its text, in the light of the draft before. So it loses no words, provided that the earlier drafts lost none. That the saved text is what was pasted is only tested.
 - A decision is for the latest draft, and is about one of its clauses or a mandatory entry.
-- A contract is only marked as signed if its latest draft may be signed, and it then gets a saved list of entries. That those are the book's is only tested. After that it doesn't change, and gets no drafts or decisions.
+- A contract is only marked as signed if its latest draft may be signed, and after that it doesn't change, and gets no drafts or decisions. A list of entries is saved with it, but that those are the book's is only tested.
 - Only a lawyer changes the book or decides, and each decision is in their own name.
 - A salesperson changes only their own contracts, and can't rename one after a decision. A contract keeps its owner.
 - No draft or decision is edited or removed, and they're numbered with no gaps.
 
-A query or a mutation can only look inside a contract for its owner or a lawyer (src/access.stet).
+A contract's names, drafts and decisions are only read for its owner or a lawyer (src/access.stet). That doesn't cover whether it exists, whose it is, or the index of which words were decided in it. That a salesperson learns none of those about another's contract is only tested.
 
 ## What's only checked as it runs
 - Only a lawyer can set someone else's name.
@@ -108,7 +109,7 @@ A query or a mutation can only look inside a contract for its owner or a lawyer 
 - That every kind of label is taken off, and just which letters, Roman numerals and numbers under a label are, such as that those have to begin a line. So it's only tested that renumbering undoes no decision.
 - That a valid decision or revision is accepted, and that the page sends back the question that it showed.
 - That a signed contract's review stays as it was, and that no two entries share a title or a wording.
-- That no reply tells a salesperson anything of another's contract, even that it exists.
+- That nothing the server sends tells a salesperson of another's contract, even that it exists.
 - Finding the closest entry, the heading that a card shows apart and the one that "As a heading" offers, marking the differences, and all that the queries send and the page shows.
 - Which of two decisions in the same millisecond is listed first.
 - People acting at once. src/model.tests compares the server with a plain model, on drawn actions of up to three at a time, and races each pair of seven rival actions, and a heading's removal against a signing or a refusal. Two lawyers deciding, and a signing against a refusal, each race about 2,000 times with drawn delays.
