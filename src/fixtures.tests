@@ -39,6 +39,17 @@ pub fn open_office() -> Office {
   Office { lena, sam: invited("sam").0 }
 }
 
+// This book has only payment in 30 days, which is mandatory.
+pub fn open_small_office() -> Office {
+  lena = invited("lena", :lawyer).0
+  require_clause(lena, "Payment", pay_in_30)
+  Office { lena, sam: invited("sam").0 }
+}
+
+pub fn require_clause(lawyer: TestClient, title: Str, wording: Str) {
+  _ = lawyer.send(Server.book.add(Entry { title, is_mandatory: true, preferred: wording }))
+}
+
 // Only payment and governing law are in this book, and they have headings.
 pub fn open_office_with_headings() -> Office {
   Office { lena, sam } = open_office()
