@@ -1,7 +1,10 @@
 // What the reply to a customer quotes.
+import calls { Seen }
 import test_tabs { BrowserTab, css }
-import server/scenarios
+import server/scenarios { TestClient }
 import ./closing
+import ./contracts
+import ./deciding
 import ./fixtures {
   Office, edit_entry, is_ready, open_small_office, paste, paste_as_written, pay_in_30,
   require_clause, revise_as_written, settle,
@@ -18,6 +21,14 @@ const exclusions = """
   """
 
 const cap = "(a) We cap our liability at the fees.\n(b) Paragraph (a) does not apply to fraud."
+
+fn refuse_all(lawyer: TestClient, id: Str) {
+  shown = lawyer.send(Server.contracts.get(id))
+  for point in shown.points.filter(it => it.standing is :waiting) {
+    seen = Seen.of(point.question)
+    lawyer.send(Server.deciding.decide(id, shown.draft_number, seen, :refuse, "Finance says no."))
+  }
+}
 
 fn expect_reply(tab: BrowserTab, requests: [Text]) {
   tab.click("Draft a reply")
@@ -50,5 +61,51 @@ test "a signed contract's missing clause stays as it was written at signing" {
     sam.send(Server.closing.sign(id, 1))
     edit_entry(lena, "Liability", it => { it.preferred = cap })
     expect sam.open_tab("/contracts/{id}").has_text(css(".absent"), exclusions)
+  })
+}
+
+// ## Drawn wordings
+
+// A later line's number may carry on from the label, or may miss and be wording.
+const labels: List<Text> = ["3. ", "3.1.\t", "3.1 ", "3) ", "Section 3: ", "3. (a) ", "(a) ", ""]
+const numbers: List<Text> = ["3.1", "3.1.1", "  3.2.", "9.9", "(b)", "and"]
+const phrases: List<Text> = ["Hosting is  extra.", "below;", "See clause", "“GB”"]
+const line_ends: List<Text> = ["\n", "\r\n", "\u{2028}"]
+
+type DrawnLines = List<(u8, u8)> where it.size <= 4
+data Drawn { label: u8, later: DrawnLines, line_end: u8 }
+
+fn Drawn.lines(self, opening: Str) -> List<Text> {
+  later = @later.map(it => "{numbers[it.0 % numbers.size]} {phrases[it.1 % phrases.size]}")
+  ["{labels[@label % labels.size]}{opening}"] + later
+}
+
+// This has blank lines around it, which are no part of it.
+fn Drawn.typed(self, opening: Str) -> Text {
+  line_end = line_ends[@line_end % line_ends.size]
+  " {line_end}{@lines(opening).join(line_end)}{line_end}"
+}
+
+fn Drawn.shown(self, opening: Str) -> Text { @lines(opening).join("\n") }
+
+test "however a wording is numbered, its card and the reply have each of its lines" (
+  wordings: [Drawn; 3],
+) {
+  set_time_limit(5m)
+  play(() => {
+    Office { lena, sam } = open_small_office()
+    for at, wording in wordings { require_clause(lena, "Term {at}", wording.typed("Term{at}")) }
+    id = paste(sam, [pay_in_30])
+    refuse_all(lena, id)
+
+    tab = sam.open_tab("/contracts/{id}")
+    var requests = List<Text>()
+    for at, wording in wordings {
+      shown = wording.shown("Term{at}")
+      expect tab.has_text(css("[aria-label='Missing: Term {at}'] .absent"), shown)
+      requests.push("Term {at}: please add this clause.\n“{shown}”")
+    }
+
+    expect_reply(tab, requests)
   })
 }
