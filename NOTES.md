@@ -32,6 +32,7 @@ Nobody joins without an invitation, and someone who isn't signed in sees nothing
 9. A heading never lets a missing mandatory clause or a refused wording through unreviewed.
 10. Each line of "Decided before" is its contract's last decision on exactly the card's words.
 11. That list only informs. It changes no standing, and nothing about what may be signed.
+12. The reply has every word and number of each wording that it quotes, and gives away no note or alternative.
 
 ## Other rules that a user would notice
 
@@ -81,6 +82,9 @@ Nobody joins without an invitation, and someone who isn't signed in sees nothing
 - A refusal needs a reason. It lasts through revised drafts, and outranks the book if the same words are added to it later.
 - If a mandatory entry's preferred wording changes, its omission or replacement is reviewed again.
 - While the customer's version of a mandatory clause is waiting or refused, the omission isn't listed as well.
+
+### The reply
+- It quotes an entry's preferred wording as the lawyer wrote it, with its label and its lines. So does the card for a missing clause.
 
 ### Decided before
 - A waiting clause's card lists the other contracts in which its words were decided, of those that the reader may see. Words are compared as for a decision. Omissions and other clauses have no list, and an empty one isn't shown.

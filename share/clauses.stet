@@ -126,6 +126,11 @@ pub fn count(contract: Str) -> Int {
 
 pub fn is_one_line(text: Str) -> Bool { lines_of(text).size <= 1 }
 
+// The lines of a wording as they were typed, without any blank ones around it.
+pub fn written_lines(wording: Str) -> List<Text> {
+  lines_of(wording).filter(line => not words_in(line).is_empty())
+}
+
 // The words of a text that's a single clause, such as a wording in the book. It has no neighbors,
 // so an open number at its start is wording.
 pub fn words_of(text: Str) -> Text {

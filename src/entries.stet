@@ -71,6 +71,9 @@ pub data Standard {
   wordings: List<Text>,
   guidance: Text = "",
   headings: List<Text> = [],  // from `Entry.heading_spellings`
+
+  // The preferred wording as it was typed, to be quoted. Early releases signed without it.
+  written: Text? = none,
 } where not wordings.is_empty()
 
 pub fn Standard.new(id: Str, entry: Entry) -> Standard {
@@ -84,6 +87,7 @@ pub fn Standard.new(id: Str, entry: Entry) -> Standard {
     wordings: entry.wordings(),
     guidance,
     headings: entry.heading_spellings(),
+    written: entry.preferred,
   }
 }
 
@@ -127,6 +131,7 @@ pub spec fn is_standard_for(standard: Standard, id: Str, entry: Entry) -> Bool {
     and standard.is_mandatory == entry.is_mandatory
     and standard.wordings == entry.wordings()
     and standard.headings == entry.heading_spellings()
+    and standard.written == entry.preferred
 }
 
 // The entries that a contract is judged by. Any clause may be a heading of any of them, and there

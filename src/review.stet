@@ -18,7 +18,7 @@ pub data Ours {
   title: Text,
   is_mandatory: Bool,
   wording: Text,
-  preferred: Text,
+  preferred: Text,  // as the lawyer wrote it
   guidance: Text,
 }
 
@@ -264,8 +264,8 @@ pub fn Opinion.new(db: State, ruling: Ruling) -> Opinion {
 }
 
 fn Ours.new(entry: Standard, wording: Str) -> Ours {
-  Standard { id, title, is_mandatory, wordings, guidance, .. } = entry
-  Ours { entry_id: id, title, is_mandatory, wording, preferred: wordings[0], guidance }
+  Standard { id, title, is_mandatory, wordings, guidance, written, .. } = entry
+  Ours { entry_id: id, title, is_mandatory, wording, preferred: written else wordings[0], guidance }
 }
 
 // A clause goes by the customer's own number if it has one, so that both sides can talk about it.

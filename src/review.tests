@@ -85,7 +85,7 @@ test "a reply asks for each refused point, and gives away no note or alternative
       Thank you for your draft. We need these changes before we can sign.
 
       Clause 1: please use this wording instead.
-      “{pay_in_30}”
+      “3. {pay_in_30}”
 
       Clause 2: please remove this.
 

@@ -1,4 +1,5 @@
 // One clause or omission, beside the book's wording.
+import ../../share/clauses
 import ../../src/review { Ours, Point }
 import ./decided_before { DecidedBefore }
 import ./standings
@@ -32,7 +33,7 @@ pub view PointCard(point: Point, children: view()) {
           </p>
         }
       }
-      (:omission(required), _) => <Omission words={required.words}/>
+      (:omission(required), ours) => <Omission wording={ours?.preferred else required.words}/>
     }
     if point.standing is :waiting | :refused
         and point.ours is some(ours)
@@ -98,9 +99,9 @@ view Comparison(point: Point, words: Str, ours: Ours) {
   </div>
 }
 
-view Omission(words: Str) {
+view Omission(wording: Str) {
   <p class="muted">
     "No clause in this draft has this wording, or has been accepted in its place."
   </p>
-  <div class="absent"><Wording words={words}/></div>
+  <div class="absent"><PastedLines lines={clauses.written_lines(wording)}/></div>
 }

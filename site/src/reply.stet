@@ -2,6 +2,7 @@
 import icons { Icon }
 import widgets/dialog
 import widgets/toasts
+import ../../share/clauses
 import ../../src/review { Point }
 
 pub view ReplyButton(refused: [Point]) {
@@ -47,8 +48,11 @@ fn reply_to(refused: [Point]) -> Text {
 
 fn request_for(point: Point) -> Text {
   ours = point.ours else return "{point.name}: please remove this."
+  wording = quoted(clauses.written_lines(ours.preferred))
   match point.question.subject {
-    :clause(_) => "{point.name}: please use this wording instead.\n“{ours.preferred}”"
-    :omission(_) => "{ours.title}: please add this clause.\n“{ours.preferred}”"
+    :clause(_) => "{point.name}: please use this wording instead.\n{wording}"
+    :omission(_) => "{ours.title}: please add this clause.\n{wording}"
   }
 }
+
+fn quoted(lines: [Text]) -> Text { "“{lines.join("\n")}”" }
