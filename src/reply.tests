@@ -6,7 +6,7 @@ import ./closing
 import ./contracts
 import ./deciding
 import ./fixtures {
-  Office, edit_entry, is_ready, open_small_office, paste, paste_as_written, pay_in_30,
+  Office, edit_entry, is_ready, open_small_office, paste, paste_as_written, pay_in_30, pay_in_60,
   require_clause, revise_as_written, settle,
 }
 import ./main { play }
@@ -61,6 +61,37 @@ test "a signed contract's missing clause stays as it was written at signing" {
     sam.send(Server.closing.sign(id, 1))
     edit_entry(lena, "Liability", it => { it.preferred = cap })
     expect sam.open_tab("/contracts/{id}").has_text(css(".absent"), exclusions)
+  })
+}
+
+test "a request to remove a schedule's paragraph doesn't point at the contract's clause 1" {
+  play(() => {
+    Office { lena, sam } = open_small_office()
+    resale = "1. The Customer may resell the service."
+    id = paste_as_written(sam, ["1. {pay_in_30}", "SCHEDULE 1", resale])
+    tab = lena.open_tab("/contracts/{id}")
+    tab.type("Note on Clause 1: Not in the book", "No resale.")
+    tab.click("Refuse: Clause 1: Not in the book")
+    expect_reply(tab, ["Please remove this:\n“{resale}”"])
+  })
+}
+
+test "each request quotes the customer's paragraph, with its label and its lines" {
+  play(() => {
+    Office { lena, sam } = open_small_office()
+    id = paste_as_written(sam, [
+      "1. {pay_in_60}",
+      "2. The Customer may:",
+      "(a) resell\nthe service;",
+      "Zebras may graze.",
+    ])
+    settle(lena, id, "Clause 2", :accept)
+    refuse_all(lena, id)
+    expect_reply(sam.open_tab("/contracts/{id}"), [
+      "Please replace this:\n“1. {pay_in_60}”\nwith this:\n“{pay_in_30}”",
+      "Please remove this:\n“(a) resell\nthe service;”",
+      "Please remove this:\n“Zebras may graze.”",
+    ])
   })
 }
 
