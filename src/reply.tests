@@ -95,7 +95,7 @@ test "each request quotes the customer's paragraph, with its label and its lines
   })
 }
 
-// ## Drawn wordings
+// ## Drawn wordings and paragraphs
 
 // A later line's number may carry on from the label, or may miss and be wording.
 const labels: List<Text> = ["3. ", "3.1.\t", "3.1 ", "3) ", "Section 3: ", "3. (a) ", "(a) ", ""]
@@ -138,5 +138,35 @@ test "however a wording is numbered, its card and the reply have each of its lin
     }
 
     expect_reply(tab, requests)
+  })
+}
+
+// Labels repeat here, so nothing but its words tells one paragraph from another.
+test "the reply has each refused paragraph as it was pasted in the latest draft" (
+  paragraphs: [Drawn; 4],
+  is_rewrapped: Bool,
+) {
+  set_time_limit(5m)
+  play(() => {
+    Office { lena, sam } = open_small_office()
+    openings: List<Text> = ["Zebras", pay_in_60, "Cows", "Goats"]
+    id = paste_as_written(sam, [
+      List.filled_by(4, at => paragraphs[at].typed(openings[at])).join("\n\n"),
+    ])
+    refuse_all(lena, id)
+
+    gap = if is_rewrapped { " " } else { "\n" }
+    moved = List.filled_by(4, at => paragraphs[at].lines(openings[at]).join(gap)).reversed()
+    revise_as_written(sam, id, [moved.join("\n\n")])
+    expect_reply(
+      sam.open_tab("/contracts/{id}"),
+      moved.map(pasted => {
+        if pasted.contains(pay_in_60) {
+          "Please replace this:\n“{pasted}”\nwith this:\n“{pay_in_30}”"
+        } else {
+          "Please remove this:\n“{pasted}”"
+        }
+      }),
+    )
   })
 }
