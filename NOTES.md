@@ -32,7 +32,7 @@ Nobody joins without an invitation, and someone who isn't signed in sees nothing
 9. A heading never lets a missing mandatory clause or a refused wording through unreviewed.
 10. Each line of "Decided before" is its contract's last decision on exactly the card's words.
 11. That list only informs. It changes no standing, and nothing about what may be signed.
-12. The reply has every word and number of each wording that it quotes, and gives away no note or alternative.
+12. The reply has every word and number of each wording and paragraph that it quotes, and gives away no note or alternative.
 
 ## Other rules that a user would notice
 
@@ -85,6 +85,7 @@ Nobody joins without an invitation, and someone who isn't signed in sees nothing
 
 ### The reply
 - It quotes an entry's preferred wording as the lawyer wrote it, with its label and its lines. So does the card for a missing clause.
+- It quotes each refused clause's paragraph as it was pasted in the latest draft, with its label and its lines, and doesn't name it. It asks for our preferred wording in its place if it's paired with an entry, and otherwise for its removal.
 
 ### Decided before
 - A waiting clause's card lists the other contracts in which its words were decided, of those that the reader may see. Words are compared as for a decision. Omissions and other clauses have no list, and an empty one isn't shown.

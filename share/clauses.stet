@@ -11,9 +11,13 @@ pub data Clause { label: Text, words: Text }
 // A draft's text, and the clause that each of its paragraphs was read as.
 pub data Reading { text: Text = "", clauses: List<Clause> = [] }
 
-// For each clause, its paragraph's lines as they were pasted, or none if its label and its words
-// are the whole of that paragraph. This goes by the clause, which an earlier draft may have given.
-pub fn Reading.pasted_lines(self) -> List<List<Text>?> {
+// A paragraph as it was pasted. `has_inner_numbers` says that its clause's words leave out some of
+// it after the label.
+pub data Pasted { lines: List<Text> = [], has_inner_numbers: Bool = false }
+
+// Each clause's paragraph. What's left out goes by the clause, which an earlier draft may have
+// given.
+pub fn Reading.pasted(self) -> List<Pasted> {
   claim result.size == @clauses.size
   claim every at, pasted in result { shows_whole_paragraph(self, at, pasted) }
 
@@ -22,8 +26,10 @@ pub fn Reading.pasted_lines(self) -> List<List<Text>?> {
   List.filled_by(@clauses.size, at => {
     (clause, paragraph) = (@clauses[at], paragraphs[at])
     gap = if clause.label.is_empty() { "" } else { " " }
-    if paragraph.words.join(" ") == "{clause.label}{gap}{clause.words}" { return none }
-    some(paragraph.lines.map(line => Text(line)))
+    Pasted {
+      lines: paragraph.lines.map(line => Text(line)),
+      has_inner_numbers: paragraph.words.join(" ") != "{clause.label}{gap}{clause.words}",
+    }
   })
 }
 
@@ -319,16 +325,13 @@ spec fn has_its_lines(paragraph: Paragraph) -> Bool {
   paragraph.words == paragraph.lines.flat_map(line => words_in(line))
 }
 
-// The pasted lines have just the words of the paragraph at `at`, in order. If there are no lines,
-// its clause's label and words do.
-pub spec fn shows_whole_paragraph(reading: Reading, at: Int, pasted: List<Text>?) -> Bool {
+// The pasted lines have just the words of the paragraph at `at`, in order. Unless it's said to
+// have inner numbers, so do its clause's label and words.
+pub spec fn shows_whole_paragraph(reading: Reading, at: Int, pasted: Pasted) -> Bool {
   text = paragraph_texts(reading.text).get(at) else return false
   clause = reading.clauses.get(at) else return false
-  if pasted is some(lines) {
-    return text == lines.flat_map(line => words_in(line)).join(" ")
-  }
-
-  text == clause.words or text == "{clause.label} {clause.words}"
+  text == pasted.lines.flat_map(line => words_in(line)).join(" ")
+    and (pasted.has_inner_numbers or text == clause.words or text == "{clause.label} {clause.words}")
 }
 
 // A revision may break a paragraph's lines elsewhere and keep its reading, so any breaks will do.

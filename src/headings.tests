@@ -132,7 +132,7 @@ test "a rewritten clause is paired by its heading, like any other pairing" with 
     tab = sam.open_tab("/contracts/{id}")
     tab.click("Draft a reply")
     expect tab.value("Message")
-      .ends_with("Clause 1: please use this wording instead.\n“3. {pay_in_30}”")
+      .ends_with("“1. Payment. Sums fall due quarterly in arrears.”\nwith this:\n“3. {pay_in_30}”")
 
     tab.visit("/contracts/{paste(sam, ["Payment falls due quarterly in arrears.", english_law])}")
     expect tab.texts(css(".blockers button")) == ["Clause 1: Not in the book", "Missing: Payment"]

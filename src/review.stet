@@ -1,7 +1,7 @@
 // Lays a draft out for people to read: each clause beside the closest wording in the book, and then
 // the mandatory clauses that are missing. verdicts.stet says where each of them stands.
 import server/backend { User }
-import ../share/clauses { Clause }
+import ../share/clauses { Clause, Pasted }
 import ../share/numbering
 import ./account
 import ./entries { Requirement, Standard }
@@ -54,8 +54,8 @@ pub data Point {
   // An approved heading that's all of the clause, or one of `ours` that the clause opens with.
   heading: Text? = none,
 
-  // The paragraph, if the clause's words leave out any of it after the label. `cards` sets this.
-  pasted_lines: List<Text>? = none,
+  // A clause's paragraph in the latest draft. `cards` sets this.
+  pasted: Pasted = Pasted {},
 
   // What "As a heading" would add to the book, if the clause is accepted. `cards` sets this too.
   new_heading: NewHeading? = none,
@@ -71,9 +71,9 @@ pub fn cards(db: State, user: User, matter: Matter, facts: Facts, index: Index) 
   proved require facts.clauses == matter.reading.clauses.map(clause => clause.words)
   claim are_points_of(result, facts)
 
-  // Nothing that was pasted is kept from the lawyer, however the paragraph was read.
+  // Nothing that was pasted is kept from the lawyer or the reply, however the paragraph was read.
   claim every at in 0..facts.clauses.size {
-    clauses.shows_whole_paragraph(matter.reading, at, result[at].pasted_lines)
+    clauses.shows_whole_paragraph(matter.reading, at, result[at].pasted)
   }
 
   // Only a waiting clause has a list of other contracts' decisions, which is for its own words.
@@ -87,7 +87,7 @@ pub fn cards(db: State, user: User, matter: Matter, facts: Facts, index: Index) 
 
   var shown = points(db, matter, facts, index)
   var searched = Map<Text, Precedents>()  // A draft may repeat a paragraph many times.
-  for at, lines in matter.reading.pasted_lines() {
+  for at, pasted in matter.reading.pasted() {
     invariant every words, list in searched {
       precedents.is_list_for(list, db, user, matter.id, words)
     }
@@ -101,7 +101,7 @@ pub fn cards(db: State, user: User, matter: Matter, facts: Facts, index: Index) 
     }
 
     words = facts.clauses[at]
-    shown[at].pasted_lines = lines
+    shown[at].pasted = pasted
     if shown[at].standing is :accepted {
       shown[at].new_heading = new_headings.find(facts.book, words)
     } else if shown[at].standing is :waiting {
@@ -268,7 +268,7 @@ fn Ours.new(entry: Standard, wording: Str) -> Ours {
   Ours { entry_id: id, title, is_mandatory, wording, preferred: written else wordings[0], guidance }
 }
 
-// A clause goes by the customer's own number if it has one, so that both sides can talk about it.
+// A clause goes by the customer's own number if it has one. Two clauses can have the same name.
 fn clause_name(label: Str, position: Int) -> Text {
   if label.is_empty() { return "Paragraph {position}" }
   bare = label.strip_suffix(".") else label.strip_suffix(":") else label

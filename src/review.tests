@@ -84,10 +84,13 @@ test "a reply asks for each refused point, and gives away no note or alternative
     expected = """
       Thank you for your draft. We need these changes before we can sign.
 
-      Clause 1: please use this wording instead.
+      Please replace this:
+      “1. {pay_in_45.replace("shall", "may")}”
+      with this:
       “3. {pay_in_30}”
 
-      Clause 2: please remove this.
+      Please remove this:
+      “2. {audit}”
 
       Governing law: please add this clause.
       “{english_law}”

@@ -88,7 +88,7 @@ def check_pasted_lines():
     for paragraphs in [many, tall]:
         contract_id = paste("\n\n".join("\n".join(lines) for lines in paragraphs))
         points = timed("contracts/get", id=contract_id)["points"]
-        assert [point["pasted_lines"] for point in points[: len(paragraphs)]] == paragraphs
+        assert [point["pasted"]["lines"] for point in points[: len(paragraphs)]] == paragraphs
 
 
 def review_time(contract_id):

@@ -51,9 +51,9 @@ fn differs(point: Point, words: Str, ours: Ours) -> Bool {
 
 view Theirs(point: Point, words: Str) {
   if point.heading is some(heading) { <Heading words={heading}/> }
-  if point.pasted_lines is some(lines) {
+  if point.pasted.has_inner_numbers {
     if point.heading is not none { <p class="caption">"As it was pasted"</p> }
-    <PastedLines lines={lines}/>
+    <PastedLines lines={point.pasted.lines}/>
   } else if point.heading != words {
     <Wording words={after_heading(point.heading, words)}/>
   }
@@ -70,8 +70,8 @@ view Comparison(point: Point, words: Str, ours: Ours) {
 
   match @shown {
     :both => {
-      if point.pasted_lines is some(lines) {
-        <PastedLines lines={lines}/>
+      if point.pasted.has_inner_numbers {
+        <PastedLines lines={point.pasted.lines}/>
         <p class="caption">"Compared with ours, without its numbering"</p>
       }
       if point.heading is some(heading) { <Heading words={heading}/> }

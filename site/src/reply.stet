@@ -46,11 +46,13 @@ fn reply_to(refused: [Point]) -> Text {
   "Thank you for your draft. We need these changes before we can sign.\n\n{requests}"
 }
 
+// A customer's clause is quoted, since its label may be another's too.
 fn request_for(point: Point) -> Text {
-  ours = point.ours else return "{point.name}: please remove this."
+  theirs = quoted(point.pasted.lines)
+  ours = point.ours else return "Please remove this:\n{theirs}"
   wording = quoted(clauses.written_lines(ours.preferred))
   match point.question.subject {
-    :clause(_) => "{point.name}: please use this wording instead.\n{wording}"
+    :clause(_) => "Please replace this:\n{theirs}\nwith this:\n{wording}"
     :omission(_) => "{ours.title}: please add this clause.\n{wording}"
   }
 }
