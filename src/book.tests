@@ -2,7 +2,8 @@ import test_tabs { css }
 import server/scenarios
 import ./fixtures {
   Office, open_office_with_headings, set_headings, edit_entry, english_law, entry_called, audit,
-  open_office, paste, settle, standings, pay_in_30, pay_in_45, pay_in_90,
+  open_office, paste, settle, standings, pay_in_30, pay_in_45, pay_in_90, is_ready,
+  paste_as_written,
 }
 import ./main { play }
 
@@ -144,7 +145,7 @@ test "adding a clause to the book approves all of its words, and no others" with
     Office { lena, sam } = open_office()
     words = "Section 9. {rest}"
     (id, same) = (paste(sam, [words]), paste(sam, [words]))
-    other = fixtures.paste_as_written(sam, ["Section 2. {rest}"])
+    other = paste_as_written(sam, ["Section 2. {rest}"])
     settle(lena, id, "Clause 1", :accept)
 
     tab = lena.open_tab("/contracts/{id}")
@@ -154,6 +155,42 @@ test "adding a clause to the book approves all of its words, and no others" with
     tab.click("Save")
     expect standings(sam, other)[0].ends_with("waiting")
     expect standings(sam, same)[0] == "Clause 1, Exclusion: standard"
+  })
+}
+
+test "a new entry keeps the numbers in the customer's clause" with test_tabs {
+  items = "We are not liable for:\n2.1.1 lost profits; or\n2.1.2 lost data."
+  cap = "(a) We cap our liability.\n(b) Paragraph (a) does not apply to fraud."
+  (pasted, name, wording) =
+    each(("2.1 {items}", "Clause 2.1", "2.1. {items}"), (cap, "Clause (a)", cap))
+  play(() => {
+    Office { lena, sam } = fixtures.open_small_office()
+    id = paste_as_written(sam, ["1. {pay_in_30}", pasted])
+    settle(lena, id, name, :accept)
+
+    tab = lena.open_tab("/contracts/{id}")
+    tab.click("Add to the book: {name}: Not in the book")
+    tab.click("As a new entry")
+    expect tab.value("Preferred wording") == wording
+    tab.type("Title", "Liability")
+    tab.click("Save")
+    expect is_ready(sam, paste_as_written(sam, ["1. {pay_in_30}", pasted]))
+  })
+}
+
+test "an alternative keeps them too, and still leaves its heading off" with test_tabs {
+  play(() => {
+    Office { lena, sam } = open_office_with_headings()
+    items = "1.1 {pay_in_90}\n1.2 Clause 1.1 applies to fees."
+    id = paste(sam, ["PAYMENT\n{items}", english_law])
+    settle(lena, id, "Clause 1", :accept_in_place)
+
+    tab = lena.open_tab("/contracts/{id}")
+    tab.click("Add to the book: Clause 1: Payment")
+    tab.click("As an alternative for “Payment”")
+    expect tab.value("Alternative 2") == "1.\n{items}"
+    tab.click("Save")
+    expect is_ready(sam, paste(sam, ["Fees and Payment\n{items}", english_law]))
   })
 }
 
