@@ -4,13 +4,13 @@ import text_search
 import widgets/combobox { Combobox, Option }
 import widgets/dialog
 import widgets/menus { Menu, MenuItem }
-import ../../share/clauses
 import ../../src/book
 import ../../src/new_headings { NewHeading }
 import ../../src/review { Point }
+import ./book_wording { wording_for }
 import ./entry_forms { EditEntryDialog, NewEntryDialog }
 import ./standings
-import ./wording { after_heading, spelled_out }
+import ./wording { spelled_out }
 
 type Target = new_entry | alternative(entry_id: Text) | heading(NewHeading)
 
@@ -31,12 +31,12 @@ pub view AddToBook(point: Point, words: Text) {
   </Menu>
   match @target {
     some(:new_entry) => <NewEntryDialog
-      wording={clauses.text_with_words(words)}
+      wording={wording_for(point.pasted, words)}
       on.close={@target = none}
     />
     some(:alternative(id)) => <AdditionDialog
       id={id}
-      wording={clauses.text_with_words(after_heading(point.heading, words))}
+      wording={wording_for(point.pasted, words, heading: point.heading)}
       on.close={@target = none}
     />
     some(:heading(heading)) => if heading.entry_id is some(id) {
