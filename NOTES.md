@@ -57,6 +57,7 @@ Nobody joins without an invitation, and someone who isn't signed in sees nothing
 ### The book
 - An entry has a preferred wording and up to 30 alternatives, all equally approved. Each is one clause of up to 10,000 characters.
 - A wording has no neighbors, so an open number at its start is wording. The form says so before it's saved, as it does for a numbered cross-reference, and says to remove the number if it's only a clause number.
+- "Add to the book" keeps a clause's label and lines if its words leave out a later number, or if it has a label and a later line starts with a closed one. An open label is closed, as "2.1." or else "Clause 2.1:", so that the same words are approved. Any other clause is filled in as just its words.
 - If a clause's own words start like a label, "Add to the book" puts "Clause 1:" before them, so that they're all kept.
 - No two entries share a title or a wording.
 

@@ -11,9 +11,9 @@ pub data Clause { label: Text, words: Text }
 // A draft's text, and the clause that each of its paragraphs was read as.
 pub data Reading { text: Text = "", clauses: List<Clause> = [] }
 
-// A paragraph as it was pasted. `has_inner_numbers` says that its clause's words leave out some of
-// it after the label.
-pub data Pasted { lines: List<Text> = [], has_inner_numbers: Bool = false }
+// A paragraph as it was pasted, and the label that it starts with. `has_inner_numbers` says that
+// its clause's words leave out some of it after that.
+pub data Pasted { label: Text = "", lines: List<Text> = [], has_inner_numbers: Bool = false }
 
 // Each clause's paragraph. What's left out goes by the clause, which an earlier draft may have
 // given.
@@ -27,6 +27,7 @@ pub fn Reading.pasted(self) -> List<Pasted> {
     (clause, paragraph) = (@clauses[at], paragraphs[at])
     gap = if clause.label.is_empty() { "" } else { " " }
     Pasted {
+      label: clause.label,
       lines: paragraph.lines.map(line => Text(line)),
       has_inner_numbers: paragraph.words.join(" ") != "{clause.label}{gap}{clause.words}",
     }
@@ -167,7 +168,7 @@ fn ends_a_line(c: Char) -> Bool { c is '\n'..='\r' | '\u{85}' | '\u{2028}' | '\u
 
 // A byte order mark has no width, so "not", that mark and "able" read as "notable", and are one
 // word. At either end of a word it's only left over from a file, and is dropped.
-fn words_in(line: Str) -> List<Str> {
+pub fn words_in(line: Str) -> List<Str> {
   from line
 
   if not line.contains("\u{feff}") { return unicode.words(line) }
