@@ -1,7 +1,9 @@
 // Where a lawyer's unsent note is, once they've left a review and come back.
 import test_tabs { BrowserTab, css }
 import server/scenarios { wait }
-import ./fixtures { Office, open_small_office, paste, pay_in_30, revise }
+import ./fixtures {
+  Office, edit_entry, open_small_office, paste, pay_in_30, require_clause, revise,
+}
 import ./main { play }
 
 with scenarios, test_tabs
@@ -51,5 +53,62 @@ test "with no new draft, an unsent note is put back" {
     tab.click("Clause book")
     come_back(tab, way, id)
     expect tab.value(note_on(2)) == "No zebras" and tab.value(note_on(3)) == ""
+  })
+}
+
+const herd: List<Text> = [zebras, cows, goats, "Zebras may not graze.", pay_in_30]
+
+type Picks = List<u8> where it.size <= 4
+type Return = link(Way) | reload | new_tab
+
+// Each card's words, and the field for its note. Every note here quotes the words that it's for.
+fn note_fields(tab: BrowserTab) -> List<(Text, Text)> {
+  cards = List.filled_by(tab.count(css(".point")), at => ".point:nth-of-type({at + 1})")
+  cards.map(card => (copy tab.texts(css("{card} .wording"))[0], css("{card} textarea")))
+}
+
+test "whatever has changed, a note is on the words that it was typed for, or else is quoted" (
+  first: Picks,
+  second: Picks?,
+  is_reworded: Bool,
+  how: Return,
+) {
+  set_time_limit(5m)
+  play(() => {
+    Office { lena, sam } = open_small_office()
+    require_clause(lena, "Law", "English law applies.")
+    id = paste(sam, [pay_in_30] + first.map(pick => herd[pick % herd.size][..]))
+    var tab = lena.open_tab("/contracts/{id}")
+    typed = note_fields(tab)
+    for (words, field) in typed { tab.type(field, "Not “{words}”") }
+    match how {
+      :link(_) => tab.click("Clause book")
+      :reload => tab.set_network(:offline)
+      :new_tab => tab.close()
+    }
+
+    if second is some(picks) {
+      revise(sam, id, picks.map(pick => herd[pick % herd.size][..]) + ["Last.", pay_in_30])
+    }
+
+    if is_reworded {
+      edit_entry(lena, "Law", it => { it.preferred = "Irish law applies." })
+    }
+
+    match how {
+      :link(way) => come_back(tab, way, id)
+      :reload => {
+        tab.set_network(:ok)
+        tab.reload()
+      }
+      :new_tab => tab = lena.open_tab("/contracts/{id}")
+    }
+
+    shown = note_fields(tab).map(((words, field)) => (words, tab.value(field)))
+    expect shown.all(((words, note)) => note.is_empty() or note == "Not “{words}”")
+    for (words, _) in typed {
+      note = "Not “{words}”"
+      expect shown.has((words, note)) or tab.screen().contains(note)
+    }
   })
 }
