@@ -33,6 +33,7 @@ Nobody joins without an invitation, and someone who isn't signed in sees nothing
 10. Each line of "Decided before" is its contract's last decision on exactly the card's words.
 11. That list only informs. It changes no standing, and nothing about what may be signed.
 12. The reply has every word and number of each wording and paragraph that it quotes, and gives away no note or alternative.
+13. An unsent note never comes back on words that it wasn't typed for.
 
 ## Other rules that a user would notice
 
@@ -77,6 +78,7 @@ Nobody joins without an invitation, and someone who isn't signed in sees nothing
 - A lawyer can change a decision until the contract is signed, and the last one stands. Accepted words that are then added to the book simply pass, with no decision to change.
 - A clause that was accepted in place of a mandatory one stays in the review beside that entry, even if its words are added to another.
 - A decision is refused if the contract was renamed after the lawyer's screen was drawn.
+- An unsent note is put back if its point has the same place and the same words when the lawyer returns. Otherwise it's quoted in a notice. An omission's words are the entry's preferred wording.
 - A lawyer may decide on a contract that they pasted in.
 - An accepted omission carries over to a revised draft if its clauses only moved or were renumbered. It's asked again when the draft's words change.
 - A decision still stands if its lawyer leaves or changes roles.

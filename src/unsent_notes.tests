@@ -12,13 +12,17 @@ const zebras = "Zebras may graze."
 const cows = "Cows may graze."
 const goats = "Goats may graze."
 
-type Way = back | queue | address
+type Way = back | queue | address | reload_and_back
 
 fn come_back(tab: BrowserTab, way: Way, id: Str) {
   wait(5s)
   match way {
     :back => tab.back()
     :address => tab.visit("/contracts/{id}")
+    :reload_and_back => {
+      tab.reload()
+      tab.back()
+    }
     :queue => {
       tab.click(css("nav a[href='/queue']"))
       tab.click("Review Acme")
@@ -59,7 +63,7 @@ test "with no new draft, an unsent note is put back" {
 const herd: List<Text> = [zebras, cows, goats, "Zebras may not graze.", pay_in_30]
 
 type Picks = List<u8> where it.size <= 4
-type Return = link(Way) | reload | new_tab
+type Return = link(Way) | new_tab | never_left
 
 // Each card's words, and the field for its note. Every note here quotes the words that it's for.
 fn note_fields(tab: BrowserTab) -> List<(Text, Text)> {
@@ -83,8 +87,8 @@ test "whatever has changed, a note is on the words that it was typed for, or els
     for (words, field) in typed { tab.type(field, "Not “{words}”") }
     match how {
       :link(_) => tab.click("Clause book")
-      :reload => tab.set_network(:offline)
       :new_tab => tab.close()
+      :never_left => {}
     }
 
     if second is some(picks) {
@@ -97,11 +101,11 @@ test "whatever has changed, a note is on the words that it was typed for, or els
 
     match how {
       :link(way) => come_back(tab, way, id)
-      :reload => {
-        tab.set_network(:ok)
-        tab.reload()
-      }
       :new_tab => tab = lena.open_tab("/contracts/{id}")
+      :never_left => {
+        wait(5s)
+        if second is not none { tab.click("Open draft 2") }
+      }
     }
 
     shown = note_fields(tab).map(((words, field)) => (words, tab.value(field)))

@@ -66,8 +66,9 @@ view DecisionForm(point: Point, shown: Shown, on.done) {
   live decision = calls.deciding_on(point.question)
   live name = standings.full_name(point)
 
+  // The page puts an unsent note back by its form's key. An anchor can pass to other words.
   <form
-    key={point.anchor}
+    key={point.question.subject}
     on.submit={
       await Server.deciding.decide(shown.contract_id, shown.draft_number, @decision.seen, form)
       await on.done()
