@@ -8,8 +8,8 @@ import ./contracts
 import ./deciding
 import ./entries { Entry }
 import ./fixtures {
-  Office, english_law, open_office, paste_as_written, pay_in_30, publicity, revise_as_written,
-  settle, standings,
+  Office, english_law, open_office, open_small_office, paste_as_written, pay_in_30, publicity,
+  revise_as_written, settle, standings,
 }
 import ./main { play }
 import ./people { invited }
@@ -220,6 +220,26 @@ test "a decision survives the renumbering of later lines, however the label ends
       expect standings(sam, id)[0].ends_with("new: {standing}")
       expect is_ready(sam, id) == (answer is :accept)
     }
+  })
+}
+
+test "a decision survives renumbering a Roman numeral, whatever word follows it" {
+  play(() => {
+    Office { lena, sam } = open_small_office()
+    (a, vat, fees) = ("1. {pay_in_30}", "VAT is payable in addition.", "The fees are fixed.")
+    day = "“Business Day” means a weekday."
+    id = paste_as_written(sam, [a, "(i) {vat}", "(ii) {fees}", "(iii) {day}"])
+    for at, answer in [deciding.Answer.accept, :accept, :refuse] {
+      settle(lena, id, sam.send(Server.contracts.get(id)).points[at + 1].name, answer)
+    }
+
+    revise_as_written(sam, id, [a, "(i) {fees}", "(ii) {day}", "(iii) {vat}"])
+    expect standings(sam, id)[1..]
+      == ["Clause (i), new: accepted", "Clause (ii), new: refused", "Clause (iii), new: accepted"]
+
+    other = sam.send(Server.contracts.get(paste_as_written(sam, [a, "iv) {day}"])))
+    expect other.points[1].decided_before.lines.map(it => (it.contract_id, it.opinion.verdict))
+      == [(id, :refused)]
   })
 }
 
