@@ -128,6 +128,13 @@ pub fn label_size(words: [Str]) -> Size {
   }
 }
 
+// Whether a word that ends with a bracket is a label doesn't depend on the words after it. If it
+// did, renumbering a list could change how one of its items is read.
+pub proof fn a_bracket_settles_a_label(one: [Str], other: [Str]) {
+  require one.size > 1, other.size > 1, one[0] == other[0], one[0].ends_with(")")
+  claim label_size(one) == label_size(other)
+}
+
 // The number that a clause's later lines carry on from, as 4 is in "Section 4:", "4)" and "4 (a)".
 // One in brackets gives none.
 pub fn number_in_label(label: [Str]) -> Str? {

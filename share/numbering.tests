@@ -146,6 +146,45 @@ test "an open number is numbering exactly when it's in sequence with a neighbor 
   expect read_all(paragraphs) == expected
 }
 
+// ## Letters and Roman numerals
+
+// These start with i, and end with xxxix.
+fn roman_numerals() -> List<Text> {
+  ones = ["", "i", "ii", "iii", "iv", "v", "vi", "vii", "viii", "ix"]
+  List.filled_by(39, at => "x".repeat((at + 1) / 10) + ones[(at + 1) % 10])
+}
+
+// The rule for cross-references comes first. The label stands between 1.1 and 1.2, whose sequence
+// has to skip it.
+fn expect_closed_label(marker: Str) {
+  for body in Body.all {
+    for label in [Text(marker), "Clause {marker}"] {
+      text = "{label} {body.words}"
+      expected = if label != marker and body.runs_on {
+        Clause { label: "", words: text }
+      } else {
+        Clause { label, words: body.words }
+      }
+
+      read = clauses.split("1.1 One\n\n{text}\n\n1.2 Two")
+      expect read[1] == expected and read[0].label == "1.1" and read[2].label == "1.2"
+      expect clauses.words_of(text) == expected.words
+    }
+
+    if marker.starts_with("(") {
+      expect clauses.words_of("4. {marker} {body.words}") == body.words
+    }
+  }
+}
+
+test "a closed Roman numeral is a label, whatever word comes next" {
+  pattern = each("(#)", "#)", "#.")
+  for numeral in roman_numerals() {
+    expect_closed_label(pattern.replace("#", numeral))
+    expect_closed_label(pattern.replace("#", numeral.upper_ascii()))
+  }
+}
+
 // ## Later lines
 
 const lettered_patterns: List<Text> = ["# (a)", "#. (B)", "# (iv)"]
