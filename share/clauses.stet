@@ -332,7 +332,9 @@ pub spec fn shows_whole_paragraph(reading: Reading, at: Int, pasted: Pasted) -> 
   text = paragraph_texts(reading.text).get(at) else return false
   clause = reading.clauses.get(at) else return false
   text == pasted.lines.flat_map(line => words_in(line)).join(" ")
-    and (pasted.has_inner_numbers or text == clause.words or text == "{clause.label} {clause.words}")
+    and (pasted.has_inner_numbers
+      or text == clause.words
+      or text == "{clause.label} {clause.words}")
 }
 
 // A revision may break a paragraph's lines elsewhere and keep its reading, so any breaks will do.

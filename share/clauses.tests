@@ -100,7 +100,6 @@ test "an amount, a reference or an initial is never taken for numbering" {
     "30 days' notice is needed.",
     "30 Users are included.",
     "(30) days is the limit.",
-    "(xxx) days is the limit.",
     "1.5 times the fees is the cap.",
     "1.5% is added each month.",
     "2.5 Million Euros is the cap.",

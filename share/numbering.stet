@@ -198,7 +198,7 @@ fn is_label(word: Str, next: Str) -> Bool {
 
   if word.strip_suffix(")") is some(opened) {
     mark = opened.strip_prefix("(") else opened
-    is_letter(mark) or levels(mark) is not none or (is_roman(mark) and not is_unit(next))
+    is_letter(mark) or is_number(mark)
   } else if word.strip_suffix(".") is some(mark) {
     // A capital may be someone's initial.
     is_number(mark) or (is_letter(mark) and (not is_capitalized(mark) or is_opener(next)))
