@@ -9,7 +9,7 @@ import ./deciding
 import ./entries { Entry }
 import ./fixtures {
   Office, english_law, open_office, open_small_office, paste_as_written, pay_in_30, publicity,
-  revise_as_written, settle, standings,
+  require_clause, revise_as_written, settle, standings,
 }
 import ./main { play }
 import ./people { invited }
@@ -240,6 +240,47 @@ test "a decision survives renumbering a Roman numeral, whatever word follows it"
     other = sam.send(Server.contracts.get(paste_as_written(sam, [a, "iv) {day}"])))
     expect other.points[1].decided_before.lines.map(it => (it.contract_id, it.opinion.verdict))
       == [(id, :refused)]
+  })
+}
+
+test "a decision survives renumbering a doubled letter or a joined label" {
+  (first, second) = each(("2.1(a)", "2.1(b)"), ("(z)", "(aa)"), ("(a)(i)", "(a)(ii)"))
+  play(() => {
+    Office { lena, sam } = open_small_office()
+    (a, zebras, cows) = ("1. {pay_in_30}", "Zebras may graze.", "Cows may graze.")
+    id = paste_as_written(sam, [a, "{first} {zebras}", "{second} {cows}"])
+    for at, answer in [deciding.Answer.accept, :refuse] {
+      settle(lena, id, sam.send(Server.contracts.get(id)).points[at + 1].name, answer)
+    }
+
+    revise_as_written(sam, id, [a, "{first} {cows}", "{second} {zebras}"])
+    expect standings(sam, id)[1..]
+      == ["Clause {first}, new: refused", "Clause {second}, new: accepted"]
+  })
+}
+
+test "those labels and Roman numerals are numbering before a wording, and in the book" {
+  label = each("2.1(a)(ii)", "(bb)", "(ii)")
+  play(() => {
+    Office { lena, sam } = open_small_office()
+    expect is_ready(sam, paste_as_written(sam, ["{label} {pay_in_30}"]))
+    require_clause(lena, "Tax", "{label} VAT is extra.")
+    expect is_ready(sam, paste_as_written(sam, ["1. {pay_in_30}", "2. VAT is extra."]))
+  })
+}
+
+test "an acceptance lapses when something that only looks like such a label changes" {
+  play(() => {
+    Office { lena, sam } = open_small_office()
+    a = "1. {pay_in_30}"
+    (plan, void, rated) = ("contributions are matched.", "does not apply.", "ratings are required.")
+    id = paste_as_written(sam, [a, "401(k) {plan}", "Clause 2.1(a) {void}", "(AA) {rated}"])
+    accept_all(lena, id)
+    changed: List<Text> = ["403(b) {plan}", "Clause 2.1(b) {void}", "(BB) {rated}"]
+    revise_as_written(sam, id, [a, changed.join("\n\n")])
+    expect waiting_words(sam, id) == changed
+    expect sam.send(Server.closing.sign(id, 2)) fails e
+      and e.message.starts_with("Something blocks signing")
   })
 }
 
