@@ -185,6 +185,48 @@ test "a closed Roman numeral is a label, whatever word comes next" {
   }
 }
 
+type Mark = letter(u8) | doubled(u8) | numeral(u8) | capital_numeral(u8)
+type Marks = List<Mark> where 1 <= it.size <= 4
+
+fn Mark.bracketed(self) -> Text {
+  numerals = roman_numerals()
+  match self {
+    :letter(pick) => "({Char('a' + pick % 26)})"
+    :doubled(pick) => "({Char('a' + pick % 26)}{Char('a' + pick % 26)})"
+    :numeral(pick) => "({numerals[pick % numerals.size]})"
+    :capital_numeral(pick) => "({numerals[pick % numerals.size].upper_ascii()})"
+  }
+}
+
+fn joined(marks: Marks) -> Text { marks.map(mark => mark.bracketed()).join("") }
+
+test "bracketed letters and numerals are a label, alone or joined to a number of several parts" (
+  first: u8,
+  others: SmallNumber,
+  marks: Marks,
+) {
+  number = dotted([Int(first)] + others.map(it => Int(it)))
+  expect_closed_label(joined(marks))
+  expect_closed_label("{number}{joined(marks)}")
+
+  later = "Fees\n{number}.1 Pay us.\n{first}.{others[0] + 1}. Pay soon."
+  expect clauses.words_of("{number}{joined(marks)} {later}") == later.replace("\n", " ")
+}
+
+// Each # stands for some marks.
+const near_misses: List<Text> = [
+  "4#", "401#", "4.#", "2027.1#", "1.000#", "a#", "§2.1#", "#2.1", "#s", "#,", "#(A)", "(A)#",
+  "#(1)", "(1)#", "#(ab)", "#()", "#(a", "#a)", "(#)", "2.1(A)", "2.1(1)", "2.1(aaa)", "2.1()",
+  "(AA)", "(ab)", "(aA)", "(aaa)", "aa)", "aa.", "(xl)", "§4.", "4.The",
+]
+
+test "what only looks like such a label is wording" (marks: Marks, body: Body) {
+  for pattern in near_misses {
+    text = "{pattern.replace("#", joined(marks))} {body.words}"
+    expect clauses.split("2. One\n\n{text}")[1] == Clause { label: "", words: text }
+  }
+}
+
 // ## Later lines
 
 const lettered_patterns: List<Text> = ["# (a)", "#. (B)", "# (iv)"]
