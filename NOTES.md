@@ -45,6 +45,7 @@ Nobody joins without an invitation, and someone who isn't signed in sees nothing
 ### Numbering
 - At the start of a clause, "Article", "Clause", "Paragraph", "Section" or "§" with a number, a letter or a Roman numeral is a cross-reference if a small letter, "(", "[" or "{" comes next, as in "Clause 2.2 does not apply." It's wording, open or closed, in a draft and in the book, and a sequence skips it. A label that ends with a colon is never one.
 - Any other closed label at the start of a clause is numbering: "4.", "4.2.", "4)", "Section 4:" or "Section 2.01.". So is a letter or a Roman numeral up to xxxix, as in "(a)", "iv)" or "Paragraph (a)". The word after a bracketed letter or a closed Roman numeral makes no difference.
+- A doubled small letter in brackets is a closed label, as in "(aa)". So are any small letters, single or doubled, and Roman numerals in either case, that are bracketed and joined to each other or to a number of two or more parts, as in "(a)(i)" and "2.1(a)(ii)". A sequence skips these, no later line carries on from them, and the rule for cross-references comes first.
 - An open number is one like 4, 4.2, 1.0, 2.01, 3.1.2 or (4), with or without a word like "Section" before it. At the start of a clause, it's numbering only if it's in sequence with the nearest clause above or below that starts with a number, open or closed. Unless it's a cross-reference, the word after it makes no difference.
 - A sequence runs down the page. Its next number raises one part by one and drops those after it, or adds parts of 0 or 1, or does both. 2.01 counts as 2.1.
 - Numbers in brackets form a sequence of their own, and each kind skips the other. "4)" isn't in brackets.

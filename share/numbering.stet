@@ -198,13 +198,30 @@ fn is_label(word: Str, next: Str) -> Bool {
 
   if word.strip_suffix(")") is some(opened) {
     mark = opened.strip_prefix("(") else opened
-    is_letter(mark) or is_number(mark)
+    is_letter(mark) or is_number(mark) or is_item_label(word)
   } else if word.strip_suffix(".") is some(mark) {
     // A capital may be someone's initial.
     is_number(mark) or (is_letter(mark) and (not is_capitalized(mark) or is_opener(next)))
   } else {
     levels(word) is not none
   }
+}
+
+// As in "(aa)", "(a)(i)" or "2.1(a)(ii)". The number needs two parts, since "4(a)" can't be told
+// from "401(k)".
+fn is_item_label(word: Str) -> Bool {
+  claim if result { is_item_marker(word) }
+
+  pieces = word.split('(').list()
+  pieces.size > 1
+    and (pieces[0].is_empty() or (levels(pieces[0]) is some(parts) and parts.size > 1))
+    and pieces[1..].all(piece => piece.strip_suffix(")") is some(mark) and is_item(mark))
+}
+
+// A small letter, which may be doubled, or a Roman numeral.
+fn is_item(mark: Str) -> Bool {
+  (1 <= mark.size <= 2 and mark[0] is 'a'..='z' and mark[mark.size - 1] == mark[0])
+    or is_roman(mark)
 }
 
 // Reads "4.2", "4.02" or "4.2." as [4, 2]. A year, or an amount such as "1.000", gives none.
@@ -228,7 +245,7 @@ const roman_ones: List<Text> = ["", "i", "ii", "iii", "iv", "v", "vi", "vii", "v
 
 // Knows the numerals from i to xxxix.
 fn is_roman(mark: Str) -> Bool {
-  claim if result { is_mark(mark) }
+  claim if result { looks_roman(mark) }
 
   lower = mark.lower_ascii()
   (tens, ones) = unicode.split_prefix_where(lower, c => c == 'x')
@@ -323,17 +340,34 @@ pub spec fn cites_a_clause(words: [Str]) -> Bool {
     and next.bytes.first() is some('a'..='z' | '(' | '[' | '{')
 }
 
-// A numeral, or else a number, a letter or a Roman numeral that's closed, as in "(a)" or "IV:".
+// A numeral, or else a number, a letter or a Roman numeral that's closed, as in "(a)" or "IV:",
+// or an item's label.
 spec fn is_marker(word: [u8]) -> Bool {
   is_numeral(word)
+    or is_item_marker(word)
     or (in_brackets(word) is some(mark) and is_mark(mark))
     or (word.last() is some(')' | '.' | ':') and is_mark(word[..word.size - 1]))
 }
 
 spec fn is_mark(mark: [u8]) -> Bool {
-  is_numeral(mark)
-    or (mark.size == 1 and mark[0] is 'a'..='z' | 'A'..='Z')
-    or (mark.size > 0 and (every c in mark { c is 'i' | 'v' | 'x' | 'I' | 'V' | 'X' }))
+  is_numeral(mark) or (mark.size == 1 and mark[0] is 'a'..='z' | 'A'..='Z') or looks_roman(mark)
+}
+
+spec fn looks_roman(mark: [u8]) -> Bool {
+  mark.size > 0 and (every c in mark { c is 'i' | 'v' | 'x' | 'I' | 'V' | 'X' })
+}
+
+// Small letters or Roman numerals, each in its brackets, with nothing before them but a numeral of
+// several parts. A letter may be doubled.
+spec fn is_item_marker(word: [u8]) -> Bool {
+  pieces = word.parts('(')
+  pieces.size > 1
+    and (pieces[0].is_empty() or (is_numeral(pieces[0]) and parts_of(pieces[0]).size >= 2))
+    and (every piece in pieces[1..] {
+      piece.strip_suffix(")") is some(mark)
+        and (looks_roman(mark)
+          or (any c in mark { c is 'a'..='z' and (mark == [c] or mark == [c, c]) }))
+    })
 }
 
 pub spec fn looks_like_a_label(words: [Str]) -> Bool {
