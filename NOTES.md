@@ -1,9 +1,7 @@
 # Notes
 
 ## Open questions for the owner
-1. **Should "Decided before" tell a salesperson about a colleague's contracts?** The ticket lists "other contracts", but a salesperson is shown nothing of another's, and that rule comes first. So a salesperson's list and its count have only their own contracts, and a lawyer's have everyone's.
-
-README.md gives the limits that the owner has accepted.
+There are none. README.md gives the limits that the owner has accepted.
 
 ## Rules that must always hold
 
@@ -92,7 +90,7 @@ Nobody joins without an invitation, and someone who isn't signed in sees nothing
 - It quotes each refused clause's paragraph as it was pasted in the latest draft, with its label and its lines, and doesn't name it. It asks for our preferred wording in its place if it's paired with an entry, and otherwise for its removal.
 
 ### Decided before
-- A waiting clause's card lists the other contracts in which its words were decided, of those that the reader may see. Words are compared as for a decision. Omissions and other clauses have no list, and an empty one isn't shown.
+- A waiting clause's card lists the other contracts in which its words were decided, of those that the reader may see. Words are compared as for a decision. So a salesperson's list and its count have only their own contracts. Omissions and other clauses have no list, and an empty one isn't shown.
 - Open, signed and dropped contracts all count, even if a later draft lost the clause.
 - A contract has one line, for its last decision on those words: accepted, accepted in place of ours, or refused. That's the answer as it was given, even if a replacement has since lapsed.
 - A line gives the lawyer, the date and time, and any note. It links to the contract by its customer and title as they are now, and says if it's signed or dropped.

@@ -3,7 +3,7 @@
 Clausebook compares a customer's contract with the company's approved clauses, and sends only the unfamiliar or missing parts to a lawyer.
 
 - **Lawyers** keep a book of approved wordings and headings, and mark some entries as mandatory. Their queue has each unfamiliar clause beside the closest entry, with the differing words marked, and each omission. They accept or refuse it, and can add what they've accepted to the book.
-- **Salespeople** paste in a contract, and see what blocks signing as the lawyers decide. They can draft a reply to the customer, paste in revised drafts, compare those, and mark a clear contract as signed.
+- **Salespeople** paste in a contract, and see what blocks signing as the lawyers decide. They can draft a reply to the customer, which quotes each refused paragraph and our wording in full, paste in revised drafts, compare those, and mark a clear contract as signed.
 
 A waiting clause's card lists how the same words were decided in other contracts. A salesperson's list has only their own contracts.
 
@@ -11,8 +11,8 @@ NOTES.md has the rules.
 
 ## Clause numbers, and their limits
 Numbering is ignored when clauses are compared. At the start of a clause:
-- A word such as "Clause" with a number, a letter or a Roman numeral is a cross-reference if a small letter or an opening bracket comes next. That's wording, and a sequence skips it. A label with a colon, such as "Section 4:", is always numbering.
-- Any other closed label, such as "4." or "(a)", is numbering.
+- A word such as "Clause" with a number, a letter or a Roman numeral is a cross-reference if a small letter or an opening bracket comes next. That's wording, and a sequence skips it. A number or a Roman numeral with a colon, such as "Section 4:", is always numbering.
+- Any other closed label, such as "4.", "(a)", "(ii)", "(aa)", "(a)(i)" or "2.1(a)", is numbering.
 - An open number such as 4, 4.2 or (4) is numbering only if it's in sequence with the nearest numbered clause above or below. A wording in the book has no neighbors, so there it's wording.
 
 A number that starts a later line is numbering if it carries on from the label. The clause's card then shows the paragraph as it was pasted, with every number.
@@ -20,12 +20,13 @@ A number that starts a later line is numbering if it carries on from the label. 
 These can let a change pass without a lawyer:
 - **An acceptance survives a move, even one that changes what the clause refers to or stands under.** "Clause 2 does not apply." stays accepted when the liability cap becomes clause 2, and so does "(a) sell the data;" when it moves from below "We shall not:" to below "We shall:". So when a draft has been reordered, a lawyer should read its Changes tab.
 - **An amount that happens to fall in sequence is taken for a clause number, and one neighbor is enough to make a sequence.** Below clause 2, "3 Users are included." is read as "Users are included." So is "(500) Users are included." below "(499)".
-- **Letters and Roman numerals need no sequence.** The initials I, V and X are taken for numerals, so "V. Patel signs." stays accepted as "I. Patel signs."
+- **Letters and Roman numerals need no sequence.** The initials I, V and X are taken for numerals, so "V. Patel signs." stays accepted as "I. Patel signs." Likewise "(xx) days is the limit." stays accepted with (xxx), and "2.1(a) does not apply." with 2.1(b).
 - **An opening reference is read as a label unless a small letter or a bracket follows it.** "Clause (b) Liability does not apply." stays accepted with (c). The same goes for a number that's closed or in sequence.
 - **A later line's number needs no end of a sentence before it.** If "clauses 9 and 4.1.1 below" wraps before 4.1.1 in clause 4.1, that number is on the card, but isn't compared. Nor is the amount in a line of clause 4 that starts "4.1 Credits".
 
 These can ask a lawyer about what's only numbering:
 - **A real label counts as wording if it looks like a cross-reference,** as "Section 4.2 (a)" and "Section 3 provide the Services;" do. A sequence skips it, so its neighbors may fall out of sequence too. A colon after the number makes it a label.
+- **Some labels are always wording.** "4(a)" is, since it can't be told from "401(k)". So are "(AA)", numerals from "(xl)" up, "§4." and "4.The" with no space, and a letter or a bracket before a colon, as in "Clause (a):".
 - **A clause number out of sequence is wording,** as 4.2 and 9.7 are in a contract that has only those two. A paragraph that a revision leaves unchanged is read as before, so correcting its neighbor doesn't clear it. Writing "4.2." does.
 - **A paragraph that's only a number is wording.** So renumbering the heading "Article 4" asks about it again, and about any accepted omission.
 - **A later line's number is wording under a label in brackets,** such as "(4)". So is one like 4.2 before a unit, a small letter or a bracket.
@@ -34,6 +35,7 @@ These can ask a lawyer about what's only numbering:
 An entry can have up to 20 approved headings. Each counts as written or all in capitals, with or without a closing full stop or colon. A paragraph passes if it's only a heading, or an entry's heading and then its wording. Entries from before headings have none until a lawyer adds some.
 - **A lone heading isn't checked against what stands under it.** "PAYMENT" passes above the clause on governing law, or above nothing. It never counts as the payment clause.
 - **A heading with no closing mark may read as the start of its sentence.** If "Late" is a heading of the wording "Fees are waived.", then "Late Fees are waived." passes. Only a small letter after the heading stops that.
+- **A label after a heading is wording.** So a wording that starts with "(a)" waits under its own heading, unless the "(a)" is left out.
 - **Refusing a wording under a heading doesn't refuse the bare wording.** If "Payment. Pay in 60 days." is refused and "Pay in 60 days." is then added to that entry, the bare wording passes in that contract. Under the entry's other headings, or with that one in capitals, it waits.
 
 ## "Decided before", and its limits
@@ -42,7 +44,8 @@ An entry can have up to 20 approved headings. Each counts as written or all in c
 
 ## Saved contracts, and their limits
 - **A saved paragraph keeps its reading until it's edited, even after a release changes the rules.** One that was read too loosely, as by taking an opening "Clause 2.2" for its label, keeps its acceptance. Once it's edited, even just renumbered, it's read by today's rules, and is asked again if those give other words.
-- **The book is always read by today's rules,** so a saved clause that used to match it may now wait. A signed contract stays signed.
+- **The book is always read by today's rules,** so a saved clause that used to match it may now wait, and so may a decision to do without an entry whose words have changed. If two wordings now read the same, one has to go before its entry can be saved again. A signed contract stays signed.
+- **Earlier releases didn't keep a wording's numbers in two places.** A contract that one of them signed shows only the words of a missing clause. And a wording that "Add to the book" saved without its inner numbers is quoted that way until a lawyer puts them back.
 - **There's no limit on how much an invited person may store.** Nothing is deleted, so they could fill the server's memory.
 
 ## Starting it
@@ -57,7 +60,8 @@ That needs Node 22.15 or later. Sign in at http://127.0.0.1:8081, open the claus
 The proofs stop short of the screen. That the page is sent these answers, and draws them, is only tested.
 
 **Splitting,** given a text's lines and the words on each (share/clauses.stet and share/numbering.stet):
-- There's one clause for each paragraph, in order, with all of its words in order. All that can be left out is a label of up to two words at its start, and that label's sub-numbers, such as 4.2 in clause 4. A label is a number, a closed letter or a closed Roman numeral, perhaps after a number or a word like "Section".
+- There's one clause for each paragraph, in order, with all of its words in order. All that can be left out is a label of up to two words at its start, and that label's sub-numbers, such as 4.2 in clause 4. A label is a number, a closed letter, a closed Roman numeral or one like "(aa)" or "2.1(a)(ii)", perhaps after a number or a word like "Section". "401(k)" and "(AA)" aren't labels.
+- Whether an opening word that ends with a bracket, such as "(ii)", has the form of a label doesn't depend on the words after it.
 - A new or changed paragraph keeps all of its words if it opens with a cross-reference, as "Clause 2.2 applies" does, and a sequence skips it. Here that means a word like "Clause", a word with no closing colon, and then a letter from a to z or an opening bracket.
 - In any other new or changed paragraph, an open number at the start is kept as wording unless it's in sequence with its nearest neighbor above or below, as NOTES.md defines that. If it is in sequence, a bare one such as 4.2 is taken off, provided that a word follows it.
 - A paragraph that a revision leaves unchanged is read as it was before. If the paragraphs were only moved or respaced, the draft has the same clauses.
@@ -72,6 +76,7 @@ The proofs stop short of the screen. That the page is sent these answers, and dr
 - An accepted omission only covers drafts with the same clauses, in any order. Drafts are compared by a SHA-256 hash, so this assumes that two never collide.
 - No revision undoes a refused omission.
 - Every clause gets a card, with its standing and every word and number after its label, in order. That the card's name has the label is only tested.
+- Each clause's card is also given lines that have every word and number of its paragraph in the latest draft, label included, in order. That they break where the pasted ones did, and that the reply quotes them, is only tested.
 - A review finds something waiting or refused exactly when the draft may not be signed. For each mandatory entry that isn't there word for word, it finds an omission, or a clause paired with that entry, that's waiting, accepted or refused. That those omissions then get cards is only tested.
 
 **Fetching, deciding and signing** (src/state.stet, src/deciding.stet and src/closing.stet):
@@ -111,6 +116,9 @@ A contract's names, drafts and decisions are only read for its owner or a lawyer
 - That a signed contract's review stays as it was, and that no two entries share a title or a wording.
 - That nothing the server sends tells a salesperson of another's contract, even that it exists.
 - Finding the closest entry, the heading that a card shows apart and the one that "As a heading" offers, marking the differences, and all that the queries send and the page shows.
+- That the reply and a missing clause's card have our wording as it was written, and that the reply has no note or alternative.
+- That "Add to the book" keeps a clause's inner numbers, and approves just its words. If no layout with the numbers would be read as those words, it fills in the words alone.
+- That an unsent note only comes back on the words that it was typed for, and is otherwise quoted.
 - Which of two decisions in the same millisecond is listed first.
 - People acting at once. src/model.tests compares the server with a plain model, on drawn actions of up to three at a time, and races each pair of seven rival actions, and a heading's removal against a signing or a refusal. Two lawyers deciding, and a signing against a refusal, each race about 2,000 times with drawn delays.
 - Screens that are out of date, lost replies, crashes and the largest draft.
