@@ -1,7 +1,7 @@
 # Notes
 
 ## Open questions for the owner
-There are none. README.md gives the limits that the owner has accepted.
+There are none. README.md gives the known limits.
 
 ## Rules that must always hold
 
@@ -77,7 +77,7 @@ Nobody joins without an invitation, and someone who isn't signed in sees nothing
 - A lawyer can change a decision until the contract is signed, and the last one stands. Accepted words that are then added to the book simply pass, with no decision to change.
 - A clause that was accepted in place of a mandatory one stays in the review beside that entry, even if its words are added to another.
 - A decision is refused if the contract was renamed after the lawyer's screen was drawn.
-- An unsent note is put back if its point has the same place and the same words when the lawyer returns. Otherwise it's quoted in a notice. An omission's words are the entry's preferred wording.
+- An unsent note is put back if its point has the same place and the same words when the lawyer returns. Otherwise it's quoted in a notice. An omission's words are the entry's preferred wording. Until it's sent, the browser keeps the note and those words on the device.
 - A lawyer may decide on a contract that they pasted in.
 - An accepted omission carries over to a revised draft if its clauses only moved or were renumbered. It's asked again when the draft's words change.
 - A decision still stands if its lawyer leaves or changes roles.
@@ -90,7 +90,7 @@ Nobody joins without an invitation, and someone who isn't signed in sees nothing
 - It quotes each refused clause's paragraph as it was pasted in the latest draft, with its label and its lines, and doesn't name it. It asks for our preferred wording in its place if it's paired with an entry, and otherwise for its removal.
 
 ### Decided before
-- A waiting clause's card lists the other contracts in which its words were decided, of those that the reader may see. Words are compared as for a decision. So a salesperson's list and its count have only their own contracts. Omissions and other clauses have no list, and an empty one isn't shown.
+- A waiting clause's card lists the other contracts in which its words were decided, of those that the reader may see. So a salesperson's list and its count have only their own contracts. Words are compared as for a decision. Omissions and other clauses have no list, and an empty one isn't shown.
 - Open, signed and dropped contracts all count, even if a later draft lost the clause.
 - A contract has one line, for its last decision on those words: accepted, accepted in place of ours, or refused. That's the answer as it was given, even if a replacement has since lapsed.
 - A line gives the lawyer, the date and time, and any note. It links to the contract by its customer and title as they are now, and says if it's signed or dropped.
