@@ -1,9 +1,9 @@
 import test_tabs { css }
 import server/scenarios
 import ./fixtures {
-  Office, open_office_with_headings, set_headings, edit_entry, english_law, entry_called, audit,
-  open_office, paste, settle, standings, pay_in_30, pay_in_45, pay_in_90, is_ready,
-  paste_as_written,
+  Office, audit, edit_entry, english_law, entry_called, is_ready, open_office,
+  open_office_with_headings, open_small_office, paste, paste_as_written, pay_in_30, pay_in_45,
+  pay_in_90, set_headings, settle, standings,
 }
 import ./main { play }
 
@@ -164,7 +164,7 @@ test "a new entry keeps the numbers in the customer's clause" with test_tabs {
   (pasted, name, wording) =
     each(("2.1 {items}", "Clause 2.1", "2.1. {items}"), (cap, "Clause (a)", cap))
   play(() => {
-    Office { lena, sam } = fixtures.open_small_office()
+    Office { lena, sam } = open_small_office()
     id = paste_as_written(sam, ["1. {pay_in_30}", pasted])
     settle(lena, id, name, :accept)
 

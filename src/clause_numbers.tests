@@ -1,5 +1,4 @@
 // What passes, and which decisions last, when a clause starts with a number.
-import calls { Seen }
 import test_tabs { css }
 import server/scenarios { TestClient }
 import ./book
@@ -8,16 +7,15 @@ import ./contracts
 import ./deciding
 import ./entries { Entry }
 import ./fixtures {
-  Office, english_law, open_office, open_small_office, paste_as_written, pay_in_30, publicity,
-  require_clause, revise_as_written, settle, standings,
+  Office, cows, english_law, expect_unsignable, is_ready, open_office, open_small_office,
+  paste_as_written, pay_in_30, publicity, require_clause, revise, revise_as_written, settle,
+  settle_all, standings, zebras,
 }
 import ./main { play }
 import ./people { invited }
 import ./sample
 
 with scenarios
-
-fn is_ready(reader: TestClient, id: Str) -> Bool { reader.send(Server.contracts.get(id)).may_sign }
 
 // The words of each clause or omission that waits for a lawyer.
 fn waiting_words(reader: TestClient, id: Str) -> List<Text> {
@@ -26,17 +24,6 @@ fn waiting_words(reader: TestClient, id: Str) -> List<Text> {
     :clause(words) => words
     :omission(required) => required.words
   })
-}
-
-fn accept_all(lawyer: TestClient, id: Str) {
-  shown = lawyer.send(Server.contracts.get(id))
-  for point in shown.points.filter(it => it.standing is :waiting) {
-    lawyer.send(
-      Server.deciding.decide(id, shown.draft_number, Seen.of(point.question), :accept, "")
-    )
-  }
-
-  expect is_ready(lawyer, id)
 }
 
 test "an approved wording waits if its opening amount has changed" with test_tabs {
@@ -61,7 +48,7 @@ test "an acceptance lapses when an opening amount or reference changes" {
     (a, b) = ("1. {pay_in_30}", "2. {english_law}")
     (users, limit) = ("Users are included.", "Limitation of Liability does not apply to fees.")
     id = paste_as_written(sam, [a, b, "(5) {users}", "Section 9.2 {limit}"])
-    accept_all(lena, id)
+    settle_all(lena, id, :accept)
     revise_as_written(sam, id, [a, b, "(500) {users}", "Section 9.3 {limit}"])
     expect standings(sam, id)[2..] == ["Paragraph 3, new: waiting", "Paragraph 4, new: waiting"]
   })
@@ -79,7 +66,7 @@ test "an acceptance lapses when a cross-reference changes" {
     Office { lena, sam } = open_office()
     (a, b) = ("1. {pay_in_30}", "2. {english_law}")
     id = paste_as_written(sam, [a, b, accepted])
-    accept_all(lena, id)
+    settle_all(lena, id, :accept)
     revise_as_written(sam, id, [a, b, changed])
     expect not is_ready(sam, id)
   })
@@ -99,11 +86,10 @@ test "an acceptance lapses when a cross-reference changes, even if both fit the 
     ]
     draft = paragraphs.join("\n\n")
     id = paste_as_written(sam, [draft.replace("#", "2.2")])
-    accept_all(lena, id)
+    settle_all(lena, id, :accept)
     revise_as_written(sam, id, [draft.replace("#", "2.1")])
     expect waiting_words(sam, id) == [exception.replace("#", "2.1")]
-    expect sam.send(Server.closing.sign(id, 2)) fails e
-      and e.message.starts_with("Something blocks signing")
+    expect_unsignable(sam, id)
   })
 }
 
@@ -183,7 +169,7 @@ test "an acceptance survives renumbering, whatever word follows the number" {
     day = "“Business Day” means a weekday."
     (plan, provide) = ("Business Continuity. We keep a plan.", "provide the Services;")
     id = paste_as_written(sam, [a, "1.2 {day}", "1.3 {plan}", "1.3.1 {provide}", b])
-    accept_all(lena, id)
+    settle_all(lena, id, :accept)
     revise_as_written(sam, id, [a, b, "2.2 {day}", "2.3 {plan}", "2.3.1 {provide}"])
     expect standings(sam, id)[2..]
       == ["Clause 2.2, new: accepted", "Clause 2.3, new: accepted", "Clause 2.3.1, new: accepted"]
@@ -196,7 +182,7 @@ test "an acceptance survives the renumbering of a clause's later lines" {
     Office { lena, sam } = open_office()
     duties = "#.1 The Supplier shall:\n#.1.1 host it;\n#.1.2 back it up."
     id = paste_as_written(sam, ["1. {pay_in_30}", "2. {english_law}", duties.replace("#", "3")])
-    accept_all(lena, id)
+    settle_all(lena, id, :accept)
     revise_as_written(sam, id, [duties.replace("#", "1"), "2. {pay_in_30}", "3. {english_law}"])
     expect standings(sam, id)[0] == "Clause 1.1, new: accepted" and is_ready(sam, id)
   })
@@ -247,7 +233,7 @@ test "a decision survives renumbering a doubled letter or a joined label" {
   (first, second) = each(("2.1(a)", "2.1(b)"), ("(z)", "(aa)"), ("(a)(i)", "(a)(ii)"))
   play(() => {
     Office { lena, sam } = open_small_office()
-    (a, zebras, cows) = ("1. {pay_in_30}", "Zebras may graze.", "Cows may graze.")
+    a = "1. {pay_in_30}"
     id = paste_as_written(sam, [a, "{first} {zebras}", "{second} {cows}"])
     for at, answer in [deciding.Answer.accept, :refuse] {
       settle(lena, id, sam.send(Server.contracts.get(id)).points[at + 1].name, answer)
@@ -275,12 +261,11 @@ test "an acceptance lapses when something that only looks like such a label chan
     a = "1. {pay_in_30}"
     (plan, void, rated) = ("contributions are matched.", "does not apply.", "ratings are required.")
     id = paste_as_written(sam, [a, "401(k) {plan}", "Clause 2.1(a) {void}", "(AA) {rated}"])
-    accept_all(lena, id)
+    settle_all(lena, id, :accept)
     changed: List<Text> = ["403(b) {plan}", "Clause 2.1(b) {void}", "(BB) {rated}"]
     revise_as_written(sam, id, [a, changed.join("\n\n")])
     expect waiting_words(sam, id) == changed
-    expect sam.send(Server.closing.sign(id, 2)) fails e
-      and e.message.starts_with("Something blocks signing")
+    expect_unsignable(sam, id)
   })
 }
 
@@ -289,7 +274,7 @@ test "moving clauses out of sequence undoes no decision, in that draft or the ne
     Office { lena, sam } = open_office()
     (a, audit, b) = ("1.1 {pay_in_30}", "1.2 The Customer may audit us.", "1.3 {english_law}")
     id = paste_as_written(sam, [a, audit, b])
-    accept_all(lena, id)
+    settle_all(lena, id, :accept)
     revise_as_written(sam, id, [a, b, audit])
     expect is_ready(sam, id)
 
@@ -305,7 +290,7 @@ test "an accepted omission survives a move out of sequence, and renumbering" {
   play(() => {
     Office { lena, sam } = open_office()
     id = paste_as_written(sam, ["1 {pay_in_30}", "2 {publicity}"])
-    accept_all(lena, id)
+    settle_all(lena, id, :accept)
     revise_as_written(sam, id, ["2 {publicity}", "1 {pay_in_30}"])
     expect is_ready(sam, id)
     revise_as_written(sam, id, ["1.01 {publicity}", "1.02 {pay_in_30}"])

@@ -4,8 +4,8 @@ import server/scenarios { becomes_true }
 import ./account { joined }
 import ./contracts
 import ./fixtures {
-  Office, audit, decision_call, edit_entry, english_law, open_office, paste, pay_in_30, pay_in_45,
-  pay_in_90, publicity, revise, settle, standings,
+  Office, Races, audit, decision_call, edit_entry, english_law, expect_unsignable, open_office,
+  paste, pay_in_30, pay_in_45, pay_in_90, publicity, revise, settle, standings,
 }
 import ./main { play }
 
@@ -18,9 +18,8 @@ test "a contract isn't signed while a point is waiting, refused or missing" {
       (paste(sam, [pay_in_90, english_law]), paste(sam, [pay_in_90, english_law]))
     settle(lena, refused, "Clause 1", :refuse)
     for id in [waiting, refused, paste(sam, [pay_in_30])] {
-      signing = Server.closing.sign(id, 1)
-      expect sam.send(signing) fails e and e.message.starts_with("Something blocks signing")
-      expect lena.send(signing) fails e and e.message.starts_with("Something blocks signing")
+      expect_unsignable(sam, id)
+      expect_unsignable(lena, id)
     }
   })
 }
@@ -35,7 +34,7 @@ test "a contract isn't signed by an outsider, or from a screen with an earlier d
   })
 }
 
-test "if a signing and a refusal race, only one of them happens" (races: fixtures.Races) {
+test "if a signing and a refusal race, only one of them happens" (races: Races) {
   set_time_limit(2m)
   play(() => {
     Office { lena, sam } = open_office()

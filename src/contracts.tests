@@ -2,8 +2,8 @@ import test_tabs { css }
 import server/scenarios { anonymous, kill, start }
 import ./account { joined }
 import ./fixtures {
-  Office, audit, edit_entry, english_law, open_office, paste, pay_in_30, pay_in_45, pay_in_90,
-  settle, standings,
+  Office, audit, edit_entry, english_law, is_ready, open_office, paste, pay_in_30, pay_in_45,
+  pay_in_90, settle, standings,
 }
 import ./main { play }
 
@@ -18,7 +18,7 @@ test "only the unfamiliar and the missing parts wait for a lawyer" {
       "Clause 2, Payment: standard",
       "Missing, Governing law: waiting",
     ]
-    expect not sam.send(Server.contracts.get(id)).may_sign
+    expect not is_ready(sam, id)
   })
 }
 
@@ -45,7 +45,7 @@ test "a change to the book applies to a contract that's already there" {
   play(() => {
     Office { lena, sam } = open_office()
     id = paste(sam, [english_law, pay_in_45])
-    expect sam.send(Server.contracts.get(id)).may_sign
+    expect is_ready(sam, id)
     edit_entry(lena, "Payment", it => { it.alternatives = [] })
     edit_entry(lena, "Publicity", it => { it.is_mandatory = true })
     expect standings(sam, id)[1..] == ["Clause 2, Payment: waiting", "Missing, Publicity: waiting"]

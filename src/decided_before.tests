@@ -3,40 +3,22 @@ import calls
 import tasks
 import test_tabs { BrowserTab, css }
 import server/scenarios { TestClient, wait }
-import ./book
 import ./closing
 import ./contracts { Heading }
 import ./deciding
-import ./entries { Entry }
 import ./fixtures {
-  Office, decision_call, edit_entry, is_ready, pay_in_30, pay_in_60, revise, set_headings, settle,
-  standings,
+  Office, decision_call, edit_entry, expect_unsignable, is_ready, open_small_office, paste,
+  paste_as_written, pay_in_30, pay_in_45, pay_in_60, revise, set_headings, settle, standings,
+  zebras,
 }
 import ./main { play }
 import ./people { invited }
 
 with scenarios, test_tabs
 
-// The book has only Payment, which is mandatory and has its title as a heading.
-fn open_small_office() -> Office {
-  lena = invited("lena", :lawyer).0
-  _ = lena.send(Server.book.add(Entry {
-    title: "Payment",
-    is_mandatory: true,
-    preferred: pay_in_30,
-  }))
-
-  set_headings(lena, "Payment", ["Payment"])
-  Office { lena, sam: invited("sam").0 }
-}
-
-fn paste_for(owner: TestClient, customer: Str, text: Str = "1. {pay_in_60}") -> Text {
-  owner.send(Server.contracts.add(customer, "MSA", text, ""))
-}
-
 // Returns the id of a new contract whose one clause has been refused.
 fn refused_for(owner: TestClient, lawyer: TestClient, customer: Str) -> Text {
-  id = paste_for(owner, customer)
+  id = paste(owner, [pay_in_60], customer: customer)
   settle(lawyer, id, "Clause 1", :refuse)
   id
 }
@@ -57,12 +39,13 @@ const refusal = "Refused by lena on Mar 1, 2027, 9:00 AM"
 test "a card lists a refusal of the same words, however they're numbered and spaced" {
   play(() => {
     Office { lena, sam } = open_small_office()
-    acme = paste_for(sam, "Acme")
+    acme = paste(sam, [pay_in_60])
     wait(90m)
     seen = calls.Seen.of(lena.send(Server.contracts.get(acme)).points[0].question)
     lena.send(Server.deciding.decide(acme, 1, seen, :refuse, "Finance says no."))
     wait(1h)
-    birch = paste_for(sam, "Birch", text: "7. {pay_in_60.replace("invoice ", "invoice\n")}")
+    birch =
+      paste_as_written(sam, ["7. {pay_in_60.replace("invoice ", "invoice\n")}"], customer: "Birch")
     for reader in [lena, sam] {
       expect listed(reader, birch) == [
         "Decided before",
@@ -82,12 +65,12 @@ test "a card lists a refusal of the same words, however they're numbered and spa
 test "an acceptance in a signed contract is listed, and settles nothing in another" {
   play(() => {
     Office { lena, sam } = open_small_office()
-    acme = paste_for(sam, "Acme")
+    acme = paste(sam, [pay_in_60])
     settle(lena, acme, "Clause 1", :accept_in_place)
     sam.send(Server.closing.sign(acme, 1))
     signed = lena.send(Server.contracts.get(acme))
 
-    birch = paste_for(sam, "Birch")
+    birch = paste(sam, [pay_in_60], customer: "Birch")
     expect listed(lena, birch) == [
       "Decided before",
       "Acme: MSA",
@@ -95,8 +78,7 @@ test "an acceptance in a signed contract is listed, and settles nothing in anoth
       "Accepted in place of ours by lena on Mar 1, 2027, 9:00 AM",
     ]
     expect standings(lena, birch) == ["Clause 1, Payment: waiting"]
-    expect sam.send(Server.closing.sign(birch, 1)) fails e
-      and e.message.starts_with("Something blocks")
+    expect_unsignable(sam, birch)
 
     settle(lena, birch, "Clause 1", :accept_in_place)
     expect listed(lena, birch).is_empty() and is_ready(sam, birch)
@@ -107,11 +89,11 @@ test "an acceptance in a signed contract is listed, and settles nothing in anoth
 test "a contract has one line, for its last decision, under the name that it has now" {
   play(() => {
     Office { lena, sam } = open_small_office()
-    acme = paste_for(sam, "Acme")
+    acme = paste(sam, [pay_in_60])
     settle(lena, acme, "Clause 1", :accept_in_place)
     cedar = refused_for(sam, lena, "Cedar")
     settle(lena, acme, "Clause 1", :refuse)
-    birch = paste_for(sam, "Birch")
+    birch = paste(sam, [pay_in_60], customer: "Birch")
     expect listed(lena, birch) == [
       "Decided before",
       "Acme: MSA",
@@ -136,11 +118,12 @@ test "a dropped contract that lost the clause is listed, but only for exactly it
     acme = refused_for(sam, lena, "Acme")
     revise(sam, acme, [pay_in_30])
     sam.send(Server.closing.drop(acme, 2))
-    birch = paste_for(sam, "Birch")
+    birch = paste(sam, [pay_in_60], customer: "Birch")
     expect listed(lena, birch)
       == ["Decided before", "Acme: MSA", "Dropped", refusal, "“Too risky.”"]
-    for text in ["1. Payment. {pay_in_60}", "1. {pay_in_60.replace(".", "")}"] {
-      expect listed(lena, paste_for(sam, "Birch", text: text)).is_empty()
+    set_headings(lena, "Payment", ["Payment"])
+    for words in ["Payment. {pay_in_60}", pay_in_60.replace(".", "")] {
+      expect listed(lena, paste(sam, [words], customer: "Birch")).is_empty()
     }
 
     tab = lena.open_tab("/contracts/{birch}")
@@ -152,8 +135,9 @@ test "a dropped contract that lost the clause is listed, but only for exactly it
 test "the newest three decisions are listed, and the rest are counted" {
   play(() => {
     Office { lena, sam } = open_small_office()
-    ids = List.filled_by(5, at => paste_for(sam, "C{at + 1}"))
-    tab = lena.open_tab("/contracts/{paste_for(sam, "Birch")}")
+    ids = List.filled_by(5, at => paste(sam, [pay_in_60], customer: "C{at + 1}"))
+    birch = paste(sam, [pay_in_60], customer: "Birch")
+    tab = lena.open_tab("/contracts/{birch}")
     for number in [2, 5, 1] { settle(lena, ids[number - 1], "Clause 1", :refuse) }
     tab.reload()
     expect named(tab) == ["C1: MSA", "C5: MSA", "C2: MSA"]
@@ -166,8 +150,7 @@ test "the newest three decisions are listed, and the rest are counted" {
 test "a clause that isn't in the book has a list, and an omission has none" {
   play(() => {
     Office { lena, sam } = open_small_office()
-    zebras = "1. Zebras may graze on the premises."
-    (acme, birch) = (paste_for(sam, "Acme", text: zebras), paste_for(sam, "Birch", text: zebras))
+    (acme, birch) = (paste(sam, [zebras]), paste(sam, [zebras], customer: "Birch"))
     for name in ["Clause 1", "Missing"] { settle(lena, acme, name, :accept) }
     expect listed(lena, birch)
       == ["Decided before", "Acme: MSA", "Accepted by lena on Mar 1, 2027, 9:00 AM"]
@@ -179,7 +162,7 @@ test "a clause that isn't in the book has a list, and an omission has none" {
 test "a salesperson's list and count leave out a colleague's contracts" {
   play(() => {
     (Office { lena, sam }, tess) = (open_small_office(), invited("tess").0)
-    birch = paste_for(sam, "Birch")
+    birch = paste(sam, [pay_in_60], customer: "Birch")
     for number in 1..=4 { _ = refused_for(tess, lena, "T{number}") }
     expect listed(sam, birch).is_empty()
     _ = refused_for(sam, lena, "Acme")
@@ -193,9 +176,9 @@ test "a salesperson's list and count leave out a colleague's contracts" {
 test "a line outlasts a restart and a lapsed replacement, and goes once its words pass" {
   play(() => {
     Office { lena, sam } = open_small_office()
-    (acme, birch) = (paste_for(sam, "Acme"), paste_for(sam, "Birch"))
+    (acme, birch) = (paste(sam, [pay_in_60]), paste(sam, [pay_in_60], customer: "Birch"))
     settle(lena, acme, "Clause 1", :accept_in_place)
-    edit_entry(lena, "Payment", it => { it.preferred = fixtures.pay_in_45 })
+    edit_entry(lena, "Payment", it => { it.preferred = pay_in_45 })
     scenarios.kill()
     scenarios.start([])
     expect listed(lena, birch)[2].starts_with("Accepted in place of ours by lena")
@@ -207,8 +190,9 @@ test "a line outlasts a restart and a lapsed replacement, and goes once its word
 test "lawyers who decide the same words at once in two contracts both succeed" {
   play(() => {
     (Office { lena, sam }, omar) = (open_small_office(), invited("omar", :lawyer).0)
-    (acme, cedar, birch) =
-      (paste_for(sam, "Acme"), paste_for(sam, "Cedar"), paste_for(sam, "Birch"))
+    acme = paste(sam, [pay_in_60])
+    cedar = paste(sam, [pay_in_60], customer: "Cedar")
+    birch = paste(sam, [pay_in_60], customer: "Birch")
     late = decision_call(lena, birch, "Clause 1", :accept_in_place)
     racing = [
       decision_call(lena, acme, "Clause 1", :refuse),

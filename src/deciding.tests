@@ -4,8 +4,8 @@ import server/scenarios { becomes_true, kill, start, wait }
 import ./contracts { Heading }
 import ./entries
 import ./fixtures {
-  Office, audit, decision_call, edit_entry, english_law, open_office, paste, pay_in_30, pay_in_90,
-  publicity, settle, standings,
+  Office, Races, audit, decision_call, edit_entry, english_law, is_ready, open_office, paste,
+  pay_in_30, pay_in_90, publicity, settle, standings,
 }
 import ./main { play }
 import ./people { invited }
@@ -18,13 +18,13 @@ test "a contract may be signed once every point is accepted, even after a restar
     id = paste(sam, [pay_in_90, audit])
     settle(lena, id, "Clause 1", :accept_in_place)
     settle(lena, id, "Clause 2", :accept)
-    expect not sam.send(Server.contracts.get(id)).may_sign
+    expect not is_ready(sam, id)
     settle(lena, id, "Missing", :accept)
     kill()
     start([])
-    expect sam.send(Server.contracts.get(id)).may_sign
+    expect is_ready(sam, id)
     settle(lena, id, "Clause 2", :refuse)
-    expect not sam.send(Server.contracts.get(id)).may_sign
+    expect not is_ready(sam, id)
   })
 }
 
@@ -107,9 +107,7 @@ test "a decision is refused if the contract was renamed since the lawyer saw it"
   })
 }
 
-test "of two lawyers who decide at once, one succeeds and the other is told" (
-  races: fixtures.Races,
-) {
+test "of two lawyers who decide at once, one succeeds and the other is told" (races: Races) {
   set_time_limit(2m)
   play(() => {
     Office { lena, sam } = open_office()

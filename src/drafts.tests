@@ -1,10 +1,9 @@
 import test_tabs { css }
 import server/scenarios { becomes_true, wait }
 import ./account { joined }
-import ./contracts
 import ./fixtures {
-  Office, audit, decision_call, english_law, numbered, open_office, paste, pay_in_30, pay_in_90,
-  publicity, revise, settle, standings,
+  Office, audit, decision_call, english_law, is_ready, numbered, open_office, paste, pay_in_30,
+  pay_in_90, publicity, revise, settle, standings,
 }
 import ./main { play }
 
@@ -18,7 +17,7 @@ test "an acceptance survives a move, and lapses when a word changes" {
 
     revise(sam, id, [english_law, publicity, pay_in_90.replace(" each ", "\n  each\t")])
     expect standings(sam, id)[2..] == ["Clause 3, Payment: accepted"]
-    expect sam.send(Server.contracts.get(id)).may_sign
+    expect is_ready(sam, id)
 
     revise(sam, id, [english_law, publicity, pay_in_90.replace("shall", "may")])
     expect standings(sam, id)[2..] == ["Clause 3, Payment: waiting"]
@@ -34,7 +33,7 @@ test "a refusal can't be shaken off by taking the clause out and putting it back
     id = paste(sam, [audit, pay_in_30, english_law])
     settle(lena, id, "Clause 1", :refuse)
     revise(sam, id, [pay_in_30, english_law])
-    expect sam.send(Server.contracts.get(id)).may_sign
+    expect is_ready(sam, id)
     revise(sam, id, [pay_in_30, english_law, audit])
     expect standings(sam, id)[2..] == ["Clause 3, new: refused"]
   })
@@ -106,7 +105,7 @@ test "an accepted omission survives a move, and is asked again after a change" w
     id = paste(sam, [pay_in_30, publicity])
     settle(lena, id, "Missing", :accept)
     revise(sam, id, [publicity, pay_in_30])
-    expect sam.send(Server.contracts.get(id)).may_sign
+    expect is_ready(sam, id)
 
     revise(sam, id, [pay_in_30])
     tab = lena.open_tab("/contracts/{id}")

@@ -2,11 +2,13 @@
 import calls
 import server/scenarios { TestClient }
 import ./book
-import ./contracts
+import ./closing
+import ./contracts { Reviewed }
 import ./deciding { Answer }
 import ./drafts
 import ./entries { Alternative, ApprovedHeading, Entry }
 import ./people { invited }
+import ./review { Question }
 
 pub const pay_in_30 = "The Customer shall pay each invoice within 30 days."
 pub const pay_in_45 = "The Customer shall pay each invoice within 45 days."
@@ -15,6 +17,9 @@ pub const pay_in_90 = "The Customer shall pay each invoice within 90 days."
 pub const english_law = "This Agreement is governed by English law."
 pub const audit = "The Customer may inspect the Supplier's premises at any time."
 pub const publicity = "Neither party may issue a press release without consent."
+pub const zebras = "Zebras may graze."
+pub const cows = "Cows may graze."
+pub const goats = "Goats may graze."
 
 // Stet only plays a scene in a few orders, so each one has several races. This says how long each
 // of a race's two callers waits before they start.
@@ -83,7 +88,7 @@ pub fn numbered(clauses: [Str]) -> Text {
 
 // Returns the new contract's id.
 pub fn paste(owner: TestClient, clauses: [Str], customer: Str = "Acme") -> Text {
-  owner.send(Server.contracts.add(customer, "Services agreement", numbered(clauses), ""))
+  paste_as_written(owner, [numbered(clauses)], customer: customer)
 }
 
 pub fn revise(owner: TestClient, id: Str, clauses: [Str]) {
@@ -91,8 +96,8 @@ pub fn revise(owner: TestClient, id: Str, clauses: [Str]) {
 }
 
 // These two add no numbers of their own.
-pub fn paste_as_written(owner: TestClient, paragraphs: [Str]) -> Text {
-  owner.send(Server.contracts.add("Acme", "Services agreement", paragraphs.join("\n\n"), ""))
+pub fn paste_as_written(owner: TestClient, paragraphs: [Str], customer: Str = "Acme") -> Text {
+  owner.send(Server.contracts.add(customer, "MSA", paragraphs.join("\n\n"), ""))
 }
 
 pub fn revise_as_written(owner: TestClient, id: Str, paragraphs: [Str]) {
@@ -110,6 +115,11 @@ pub fn is_ready(reader: TestClient, id: Str) -> Bool {
   reader.send(Server.contracts.get(id)).may_sign
 }
 
+pub fn expect_unsignable(signer: TestClient, id: Str) {
+  signing = Server.closing.sign(id, signer.send(Server.contracts.get(id)).draft_number)
+  expect signer.send(signing) fails e and e.message.starts_with("Something blocks signing")
+}
+
 // The call that a page would make now, for the first point that has this name.
 pub fn decision_call(
   reader: TestClient,
@@ -119,10 +129,24 @@ pub fn decision_call(
 ) -> calls.ExportCall<()> {
   shown = reader.send(Server.contracts.get(id))
   point = shown.points.first_where(it => it.name == name) else panic("there's no such point")
+  answer_call(shown, point.question, answer)
+}
+
+fn answer_call(shown: Reviewed, question: Question, answer: Answer) -> calls.ExportCall<()> {
   note = if answer is :refuse { "Too risky." } else { "" }
-  Server.deciding.decide(id, shown.draft_number, calls.Seen.of(point.question), answer, note)
+  Server.deciding.decide(shown.id, shown.draft_number, calls.Seen.of(question), answer, note)
 }
 
 pub fn settle(lawyer: TestClient, id: Str, name: Str, answer: Answer) {
   lawyer.send(decision_call(lawyer, id, name, answer))
+}
+
+// Gives this answer to each waiting point. The contract is then ready, unless those were refused.
+pub fn settle_all(lawyer: TestClient, id: Str, answer: Answer) {
+  shown = lawyer.send(Server.contracts.get(id))
+  for point in shown.points.filter(it => it.standing is :waiting) {
+    lawyer.send(answer_call(shown, point.question, answer))
+  }
+
+  expect is_ready(lawyer, id) == (answer is not :refuse)
 }

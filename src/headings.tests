@@ -5,17 +5,13 @@ import ./closing
 import ./contracts
 import ./entries { Alternative }
 import ./fixtures {
-  Office, edit_entry, english_law, is_ready, open_office_with_headings, paste, paste_as_written,
-  pay_in_30, pay_in_45, pay_in_60, revise, set_headings, settle, standings,
+  Office, edit_entry, english_law, expect_unsignable, is_ready, open_office,
+  open_office_with_headings, paste, paste_as_written, pay_in_30, pay_in_45, pay_in_60, revise,
+  set_headings, settle, standings,
 }
 import ./main { play }
 
 with scenarios
-
-fn expect_unsignable(owner: TestClient, id: Str) {
-  signing = Server.closing.sign(id, owner.send(Server.contracts.get(id)).draft_number)
-  expect owner.send(signing) fails e and e.message.starts_with("Something blocks signing")
-}
 
 fn approve_60_days(lawyer: TestClient) {
   edit_entry(lawyer, "Payment", it => {
@@ -65,7 +61,7 @@ test "a heading is no way round a refusal" with test_tabs {
 
 test "a clause that was waiting passes once its heading is approved, and a title isn't one" {
   play(() => {
-    Office { lena, sam } = fixtures.open_office()
+    Office { lena, sam } = open_office()
     id = paste(sam, ["Payment. {pay_in_30}", english_law])
     expect standings(sam, id)[0] == "Clause 1, Payment: waiting"
     set_headings(lena, "Payment", ["Payment"])
@@ -98,7 +94,7 @@ test "our clauses pass under approved headings, and a signed contract keeps thos
 
 test "a signed contract keeps a heading of an entry that it has no clause of" {
   play(() => {
-    Office { lena, sam } = fixtures.open_office()
+    Office { lena, sam } = open_office()
     set_headings(lena, "Publicity", ["General"])
     id = paste(sam, ["GENERAL", pay_in_30, english_law])
     points = sam.send(Server.contracts.get(id)).points

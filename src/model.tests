@@ -10,8 +10,8 @@ import ./deciding { Answer }
 import ./drafts
 import ./entries { Alternative }
 import ./fixtures {
-  Office, audit, english_law, entry_called, numbered, open_office, paste, pay_in_30, pay_in_90,
-  publicity,
+  Office, audit, edit_entry, english_law, entry_called, numbered, open_office, paste, pay_in_30,
+  pay_in_90, publicity, revise, set_headings,
 }
 import ./main { play }
 
@@ -239,11 +239,11 @@ fn Deal.send(self, action: Action) -> Bool {
     :drop => sam.post_call(Server.closing.drop(@id, number))
     :reopen => lena.post_call(Server.closing.reopen(@id))
     :toggle_press => {
-      fixtures.edit_entry(lena, "Publicity", it => { it.is_mandatory = not it.is_mandatory })
+      edit_entry(lena, "Publicity", it => { it.is_mandatory = not it.is_mandatory })
       return true
     }
     :toggle_headings => {
-      fixtures.set_headings(
+      set_headings(
         lena,
         "Payment",
         if has_headings(@office) { [] } else { ["Payment", "Invoice Days"] },
@@ -251,7 +251,7 @@ fn Deal.send(self, action: Action) -> Bool {
       return true
     }
     :toggle_long_terms => {
-      fixtures.edit_entry(lena, "Payment", it => {
+      edit_entry(lena, "Payment", it => {
         if it.alternatives.size == 2 {
           it.alternatives.truncate(1)
         } else {

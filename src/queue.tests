@@ -28,7 +28,7 @@ test "the queue has just the waiting points, with the oldest draft first" with t
       "Acme",
       "Clause 3: Not in the book",
     ]
-    expect tab.is_visible("Services agreement · sam · Draft 2, pasted now")
+    expect tab.is_visible("MSA · sam · Draft 2, pasted now")
     tab.click("Review Acme")
     expect tab.address() == "/contracts/{acme}"
   })

@@ -1,13 +1,10 @@
 // What the reply to a customer quotes.
-import calls { Seen }
 import test_tabs { BrowserTab, css }
 import server/scenarios { TestClient }
 import ./closing
-import ./contracts
-import ./deciding
 import ./fixtures {
   Office, edit_entry, is_ready, open_small_office, paste, paste_as_written, pay_in_30, pay_in_60,
-  require_clause, revise_as_written, settle,
+  require_clause, revise_as_written, settle, settle_all, zebras,
 }
 import ./main { play }
 
@@ -21,14 +18,6 @@ const exclusions = """
   """
 
 const cap = "(a) We cap our liability at the fees.\n(b) Paragraph (a) does not apply to fraud."
-
-fn refuse_all(lawyer: TestClient, id: Str) {
-  shown = lawyer.send(Server.contracts.get(id))
-  for point in shown.points.filter(it => it.standing is :waiting) {
-    seen = Seen.of(point.question)
-    lawyer.send(Server.deciding.decide(id, shown.draft_number, seen, :refuse, "Finance says no."))
-  }
-}
 
 fn expect_reply(tab: BrowserTab, requests: [Text]) {
   tab.click("Draft a reply")
@@ -83,14 +72,14 @@ test "each request quotes the customer's paragraph, with its label and its lines
       "1. {pay_in_60}",
       "2. The Customer may:",
       "(a) resell\nthe service;",
-      "Zebras may graze.",
+      zebras,
     ])
     settle(lena, id, "Clause 2", :accept)
-    refuse_all(lena, id)
+    settle_all(lena, id, :refuse)
     expect_reply(sam.open_tab("/contracts/{id}"), [
       "Please replace this:\n“1. {pay_in_60}”\nwith this:\n“{pay_in_30}”",
       "Please remove this:\n“(a) resell\nthe service;”",
-      "Please remove this:\n“Zebras may graze.”",
+      "Please remove this:\n“{zebras}”",
     ])
   })
 }
@@ -127,7 +116,7 @@ test "however a wording is numbered, its card and the reply have each of its lin
     Office { lena, sam } = open_small_office()
     for at, wording in wordings { require_clause(lena, "Term {at}", wording.typed("Term{at}")) }
     id = paste(sam, [pay_in_30])
-    refuse_all(lena, id)
+    settle_all(lena, id, :refuse)
 
     tab = sam.open_tab("/contracts/{id}")
     var requests = List<Text>()
@@ -153,7 +142,7 @@ test "the reply has each refused paragraph as it was pasted in the latest draft"
     id = paste_as_written(sam, [
       List.filled_by(4, at => paragraphs[at].typed(openings[at])).join("\n\n"),
     ])
-    refuse_all(lena, id)
+    settle_all(lena, id, :refuse)
 
     gap = if is_rewrapped { " " } else { "\n" }
     moved = List.filled_by(4, at => paragraphs[at].lines(openings[at]).join(gap)).reversed()

@@ -2,15 +2,12 @@
 import test_tabs { BrowserTab, css }
 import server/scenarios { wait }
 import ./fixtures {
-  Office, edit_entry, open_small_office, paste, pay_in_30, require_clause, revise,
+  Office, cows, edit_entry, goats, open_small_office, paste, pay_in_30, require_clause, revise,
+  zebras,
 }
 import ./main { play }
 
 with scenarios, test_tabs
-
-const zebras = "Zebras may graze."
-const cows = "Cows may graze."
-const goats = "Goats may graze."
 
 type Way = back | queue | address | reload_and_back
 
