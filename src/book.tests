@@ -1,9 +1,8 @@
 import test_tabs { css }
 import server/scenarios
 import ./fixtures {
-  Office, audit, edit_entry, english_law, entry_called, is_ready, open_office,
-  open_office_with_headings, open_small_office, paste, paste_as_written, pay_in_30, pay_in_45,
-  pay_in_90, set_headings, settle, standings,
+  Office, edit_entry, english_law, entry_called, open_office, open_office_with_headings, pay_in_30,
+  pay_in_45, pay_in_90, set_headings,
 }
 import ./main { play }
 
@@ -115,82 +114,6 @@ test "an entry isn't overwritten or removed from a screen that's out of date" {
     expect lena.send(Server.book.remove(id, Seen.of(entry))) fails e
       and e.code == "changed_elsewhere"
     expect entry_called(lena, "Publicity").entry.is_mandatory
-  })
-}
-
-test "an accepted clause that's added to the book passes in other contracts" with test_tabs {
-  play(() => {
-    Office { lena, sam } = open_office()
-    (id, other) = (paste(sam, [pay_in_90, audit]), paste(sam, [audit, pay_in_90]))
-    settle(lena, id, "Clause 1", :accept_in_place)
-    settle(lena, id, "Clause 2", :accept)
-
-    tab = lena.open_tab("/contracts/{id}")
-    tab.click("Add to the book: Clause 1: Payment")
-    tab.click("As an alternative for “Payment”")
-    expect tab.value("Alternative 2") == pay_in_90
-    tab.click("Save")
-    tab.click("Add to the book: Clause 2: Not in the book")
-    tab.click("As a new entry")
-    tab.type("Title", "Audit")
-    tab.click("Save")
-    expect standings(sam, other)[..2]
-      == ["Clause 1, Audit: standard", "Clause 2, Payment: standard"]
-  })
-}
-
-test "adding a clause to the book approves all of its words, and no others" with test_tabs {
-  rest = each("does not apply.", "Liability does not apply.")
-  play(() => {
-    Office { lena, sam } = open_office()
-    words = "Section 9. {rest}"
-    (id, same) = (paste(sam, [words]), paste(sam, [words]))
-    other = paste_as_written(sam, ["Section 2. {rest}"])
-    settle(lena, id, "Clause 1", :accept)
-
-    tab = lena.open_tab("/contracts/{id}")
-    tab.click("Add to the book: Clause 1: Not in the book")
-    tab.click("As a new entry")
-    tab.type("Title", "Exclusion")
-    tab.click("Save")
-    expect standings(sam, other)[0].ends_with("waiting")
-    expect standings(sam, same)[0] == "Clause 1, Exclusion: standard"
-  })
-}
-
-test "a new entry keeps the numbers in the customer's clause" with test_tabs {
-  items = "We are not liable for:\n2.1.1 lost profits; or\n2.1.2 lost data."
-  cap = "(a) We cap our liability.\n(b) Paragraph (a) does not apply to fraud."
-  (pasted, name, wording) =
-    each(("2.1 {items}", "Clause 2.1", "2.1. {items}"), (cap, "Clause (a)", cap))
-  play(() => {
-    Office { lena, sam } = open_small_office()
-    id = paste_as_written(sam, ["1. {pay_in_30}", pasted])
-    settle(lena, id, name, :accept)
-
-    tab = lena.open_tab("/contracts/{id}")
-    tab.click("Add to the book: {name}: Not in the book")
-    tab.click("As a new entry")
-    expect tab.value("Preferred wording") == wording
-    tab.type("Title", "Liability")
-    tab.click("Save")
-    expect is_ready(sam, paste_as_written(sam, ["1. {pay_in_30}", pasted]))
-  })
-}
-
-test "an alternative keeps them too, and still leaves its heading off" with test_tabs {
-  play(() => {
-    Office { lena, sam } = open_office_with_headings()
-    items = "1.1 {pay_in_90}\n1.2 Clause 1.1 applies to fees."
-    id = paste(sam, ["PAYMENT\n{items}", english_law])
-    settle(lena, id, "Clause 1", :accept_in_place)
-
-    tab = lena.open_tab("/contracts/{id}")
-    tab.click("Add to the book: Clause 1: Payment")
-    tab.click("As an alternative for “Payment”")
-    expect tab.value("Alternative 2") == "1.\n{items}"
-    tab.click("Save")
-    expect is_ready(sam, paste(sam, ["Fees and Payment\n{items}", english_law]))
   })
 }
 

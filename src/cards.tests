@@ -1,14 +1,81 @@
-// What a lawyer is shown of a clause whose words leave out some of its numbers.
+// What a card shows of a clause or an omission.
 import test_tabs { BrowserTab, css }
 import unicode
 import server/scenarios { TestClient }
+import ./closing
+import ./contracts
 import ./fixtures {
-  Office, edit_entry, english_law, open_office, paste_as_written, pay_in_30, revise_as_written,
-  settle,
+  Office, audit, edit_entry, english_law, open_office, open_office_with_headings, open_small_office,
+  our_cap, our_exclusions, paste, paste_as_written, pay_in_30, pay_in_60, pay_in_90, publicity,
+  require_clause, revise_as_written, set_headings, settle,
 }
 import ./main { play }
 
 with scenarios, test_tabs
+
+test "each card has its point's standing, words and guidance" {
+  play(() => {
+    Office { lena, sam } = open_office()
+    edit_entry(lena, "Governing law", it => { it.guidance = "Never Texas." })
+    id = paste(sam, [publicity, pay_in_90, audit])
+    settle(lena, id, "Clause 2", :accept_in_place)
+    settle(lena, id, "Clause 3", :refuse)
+
+    tab = sam.open_tab("/contracts/{id}?part=whole")
+    expect tab.texts(css(".point h3, .point .badge, .point .status")) == [
+      "Clause 1 Publicity", "Approved wording", "Clause 2 Payment", "Mandatory", "Accepted",
+      "Clause 3 Not in the book", "Refused", "Missing Governing law", "Mandatory", "Needs a lawyer",
+    ]
+    expect tab.texts(css(".point p.wording")) == [publicity, audit, english_law]
+    expect tab.is_visible("Guidance: Never Texas.")
+  })
+}
+
+test "the differing words are marked, and each side can be read alone" {
+  play(() => {
+    sam = open_office().sam
+    tab = sam.open_tab("/contracts/{paste(sam, [english_law, pay_in_90])}")
+    expect tab.texts(css(".point del")) == ["30"] and tab.texts(css(".point ins")) == ["90"]
+    tab.click("Theirs")
+    expect tab.texts(css(".point .wording")) == [pay_in_90]
+    tab.click("Ours")
+    expect tab.texts(css(".point .wording")) == [pay_in_30]
+  })
+}
+
+test "a changed amount is marked whole, wherever it stands" {
+  play(() => {
+    Office { lena, sam } = open_office()
+    edit_entry(lena, "Publicity", it => { it.preferred = "Liability is capped at £1,000,000." })
+    tab = sam.open_tab("/contracts/{paste(sam, ["Liability is capped at £5,000,000."])}")
+    expect tab.texts(css(".point del, .point ins")) == ["1,000,000", "5,000,000"]
+  })
+}
+
+test "a hidden character stops a match, and is spelled out" {
+  play(() => {
+    sam = open_office().sam
+    tab = sam.open_tab(
+      "/contracts/{paste(sam, [english_law, pay_in_30.replace("30", "\u{202e}30")])}"
+    )
+    expect tab.is_visible("1 point blocks signing")
+    expect tab.has_text(css(".point ins"), "⟨U+202E⟩")
+  })
+}
+
+test "a signed contract's missing clause stays as it was written at signing" {
+  play(() => {
+    Office { lena, sam } = open_small_office()
+    require_clause(lena, "Liability", our_exclusions)
+    id = paste(sam, [pay_in_30])
+    settle(lena, id, "Missing", :accept)
+    sam.send(Server.closing.sign(id, 1))
+    edit_entry(lena, "Liability", it => { it.preferred = our_cap })
+    expect sam.open_tab("/contracts/{id}").has_text(css(".absent"), our_exclusions)
+  })
+}
+
+// ## Numbers that the words leave out
 
 const first_two = "1. {pay_in_30}\n\n2. {english_law}"
 
@@ -86,6 +153,59 @@ test "an approved clause is shown with its numbers too, if it has any after its 
     expect tab.texts(css(".point p.wording"))
       == [pay_in_30, english_law, "3. Fees 3.1 Fees are fixed."]
     expect tab.has_text(css("#point-clause-3"), "3. Fees\n3.1 Fees are fixed.")
+  })
+}
+
+// ## Headings
+
+test "a card shows the heading apart, and marks the differences in the rest" {
+  play(() => {
+    sam = open_office_with_headings().sam
+    id = paste(sam, ["Payment. {pay_in_60}", "GOVERNING LAW: {english_law}"])
+    tab = sam.open_tab("/contracts/{id}?part=whole")
+    expect tab.texts(css(".point p.wording")) == ["Payment.", "GOVERNING LAW:", english_law]
+    expect tab.texts(css(".point .heading")) == ["Payment.", "GOVERNING LAW:"]
+    expect tab.texts(css(".point del")) == ["30"] and tab.texts(css(".point ins")) == ["60"]
+    tab.click("Theirs")
+    expect tab.texts(css("#point-clause-1 .wording")) == ["Payment.", pay_in_60]
+    tab.click("Ours")
+    expect tab.texts(css("#point-clause-1 .wording")) == [pay_in_30]
+  })
+}
+
+test "only the longest heading of the paired entry is shown apart" {
+  play(() => {
+    Office { lena, sam } = open_office_with_headings()
+    set_headings(lena, "Payment", ["Payment", "Payment Terms"])
+    openings = [
+      "Payment Terms:", "Payment Dates:", "Payment. Payment.", "Payment terms:", "Governing Law.",
+    ]
+    id = paste(sam, openings.map(it => "{it} {pay_in_60}").map(it => it[..]))
+    expect sam.send(Server.contracts.get(id)).points[..5].map(it => it.heading else "")
+      == ["Payment Terms:", "Payment", "Payment.", "", ""]
+  })
+}
+
+test "a heading isn't marked when our wording was saved with it" {
+  play(() => {
+    Office { lena, sam } = open_office_with_headings()
+    edit_entry(lena, "Payment", it => { it.preferred = "Payment. {pay_in_30}" })
+    id = paste(sam, ["Payment. {pay_in_30}", "Payment. {pay_in_30} Or not.", english_law])
+    tab = sam.open_tab("/contracts/{id}?part=whole")
+    expect tab.texts(css(".point del, .point ins")) == ["Or not."]
+  })
+}
+
+test "a card with a heading still has its paragraph as it was pasted" {
+  play(() => {
+    sam = open_office_with_headings().sam
+    id = paste(sam, ["PAYMENT\n1.1 {pay_in_60}", english_law])
+    tab = sam.open_tab("/contracts/{id}")
+    expect tab.texts(css(".point p.wording")) == ["1. PAYMENT 1.1 {pay_in_60}", "PAYMENT"]
+    expect tab.texts(css(".point del, .point ins")) == ["30", "60"]
+    tab.click("Theirs")
+    expect tab.texts(css(".point :is(.wording, .caption)"))
+      == ["PAYMENT", "As it was pasted", "1. PAYMENT 1.1 {pay_in_60}"]
   })
 }
 

@@ -21,6 +21,17 @@ pub const zebras = "Zebras may graze."
 pub const cows = "Cows may graze."
 pub const goats = "Goats may graze."
 
+// Two wordings whose inner numbers are needed to make sense of them.
+pub const our_exclusions = """
+  3. We are not liable for:
+  3.1. lost profits; or
+  3.2. lost data.
+  The exclusion in 3.2 does not apply to personal data.
+  """
+
+pub const our_cap =
+  "(a) We cap our liability at the fees.\n(b) Paragraph (a) does not apply to fraud."
+
 // Stet only plays a scene in a few orders, so each one has several races. This says how long each
 // of a race's two callers waits before they start.
 pub type Milliseconds = Int where 0 <= it <= 2

@@ -134,56 +134,3 @@ test "a rewritten clause is paired by its heading, like any other pairing" with 
     expect tab.texts(css(".blockers button")) == ["Clause 1: Not in the book", "Missing: Payment"]
   })
 }
-
-// ## Cards
-
-test "a card shows the heading apart, and marks the differences in the rest" with test_tabs {
-  play(() => {
-    sam = open_office_with_headings().sam
-    id = paste(sam, ["Payment. {pay_in_60}", "GOVERNING LAW: {english_law}"])
-    tab = sam.open_tab("/contracts/{id}?part=whole")
-    expect tab.texts(css(".point p.wording")) == ["Payment.", "GOVERNING LAW:", english_law]
-    expect tab.texts(css(".point .heading")) == ["Payment.", "GOVERNING LAW:"]
-    expect tab.texts(css(".point del")) == ["30"] and tab.texts(css(".point ins")) == ["60"]
-    tab.click("Theirs")
-    expect tab.texts(css("#point-clause-1 .wording")) == ["Payment.", pay_in_60]
-    tab.click("Ours")
-    expect tab.texts(css("#point-clause-1 .wording")) == [pay_in_30]
-  })
-}
-
-test "only the longest heading of the paired entry is shown apart" {
-  play(() => {
-    Office { lena, sam } = open_office_with_headings()
-    set_headings(lena, "Payment", ["Payment", "Payment Terms"])
-    openings = [
-      "Payment Terms:", "Payment Dates:", "Payment. Payment.", "Payment terms:", "Governing Law.",
-    ]
-    id = paste(sam, openings.map(it => "{it} {pay_in_60}").map(it => it[..]))
-    expect sam.send(Server.contracts.get(id)).points[..5].map(it => it.heading else "")
-      == ["Payment Terms:", "Payment", "Payment.", "", ""]
-  })
-}
-
-test "a heading isn't marked when our wording was saved with it" with test_tabs {
-  play(() => {
-    Office { lena, sam } = open_office_with_headings()
-    edit_entry(lena, "Payment", it => { it.preferred = "Payment. {pay_in_30}" })
-    id = paste(sam, ["Payment. {pay_in_30}", "Payment. {pay_in_30} Or not.", english_law])
-    tab = sam.open_tab("/contracts/{id}?part=whole")
-    expect tab.texts(css(".point del, .point ins")) == ["Or not."]
-  })
-}
-
-test "a card with a heading still has its paragraph as it was pasted" with test_tabs {
-  play(() => {
-    sam = open_office_with_headings().sam
-    id = paste(sam, ["PAYMENT\n1.1 {pay_in_60}", english_law])
-    tab = sam.open_tab("/contracts/{id}")
-    expect tab.texts(css(".point p.wording")) == ["1. PAYMENT 1.1 {pay_in_60}", "PAYMENT"]
-    expect tab.texts(css(".point del, .point ins")) == ["30", "60"]
-    tab.click("Theirs")
-    expect tab.texts(css(".point :is(.wording, .caption)"))
-      == ["PAYMENT", "As it was pasted", "1. PAYMENT 1.1 {pay_in_60}"]
-  })
-}

@@ -1,23 +1,14 @@
 // What the reply to a customer quotes.
 import test_tabs { BrowserTab, css }
 import server/scenarios { TestClient }
-import ./closing
 import ./fixtures {
-  Office, edit_entry, is_ready, open_small_office, paste, paste_as_written, pay_in_30, pay_in_60,
-  require_clause, revise_as_written, settle, settle_all, zebras,
+  Office, audit, english_law, is_ready, open_office, open_small_office, our_cap, our_exclusions,
+  paste, paste_as_written, pay_in_30, pay_in_45, pay_in_60, require_clause, revise_as_written,
+  settle, settle_all, zebras,
 }
 import ./main { play }
 
 with scenarios, test_tabs
-
-const exclusions = """
-  3. We are not liable for:
-  3.1. lost profits; or
-  3.2. lost data.
-  The exclusion in 3.2 does not apply to personal data.
-  """
-
-const cap = "(a) We cap our liability at the fees.\n(b) Paragraph (a) does not apply to fraud."
 
 fn expect_reply(tab: BrowserTab, requests: [Text]) {
   tab.click("Draft a reply")
@@ -25,8 +16,35 @@ fn expect_reply(tab: BrowserTab, requests: [Text]) {
   expect tab.value("Message") == "{opening}\n\n{requests.join("\n\n")}"
 }
 
+test "a reply asks for each refused point, and gives away no note or alternative" {
+  play(() => {
+    Office { lena, sam } = open_office()
+    id = paste(sam, [pay_in_45.replace("shall", "may"), audit, "This is still waiting."])
+    for name in ["Clause 1", "Clause 2", "Missing"] { settle(lena, id, name, :refuse) }
+    tab = sam.open_tab("/contracts/{id}")
+    tab.click("Draft a reply")
+    expected = """
+      Thank you for your draft. We need these changes before we can sign.
+
+      Please replace this:
+      “1. {pay_in_45.replace("shall", "may")}”
+      with this:
+      “3. {pay_in_30}”
+
+      Please remove this:
+      “2. {audit}”
+
+      Governing law: please add this clause.
+      “{english_law}”
+      """
+    expect tab.value("Message") == expected
+    tab.click("Copy")
+    expect tab.is_visible("Copied. Paste it into your email.")
+  })
+}
+
 test "a missing clause is shown and asked for as the lawyer wrote it, and then passes" {
-  wording = each(exclusions, cap)
+  wording = each(our_exclusions, our_cap)
   play(() => {
     Office { lena, sam } = open_small_office()
     require_clause(lena, "Liability", wording)
@@ -38,18 +56,6 @@ test "a missing clause is shown and asked for as the lawyer wrote it, and then p
 
     revise_as_written(sam, id, ["1. {pay_in_30}", wording])
     expect is_ready(sam, id)
-  })
-}
-
-test "a signed contract's missing clause stays as it was written at signing" {
-  play(() => {
-    Office { lena, sam } = open_small_office()
-    require_clause(lena, "Liability", exclusions)
-    id = paste(sam, [pay_in_30])
-    settle(lena, id, "Missing", :accept)
-    sam.send(Server.closing.sign(id, 1))
-    edit_entry(lena, "Liability", it => { it.preferred = cap })
-    expect sam.open_tab("/contracts/{id}").has_text(css(".absent"), exclusions)
   })
 }
 

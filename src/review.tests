@@ -1,8 +1,7 @@
 import test_tabs { css }
 import server/scenarios
 import ./fixtures {
-  Office, audit, edit_entry, english_law, open_office, paste, pay_in_30, pay_in_45, pay_in_90,
-  publicity, settle,
+  audit, english_law, open_office, paste, pay_in_30, pay_in_45, pay_in_90, publicity,
 }
 import ./main { play }
 
@@ -20,84 +19,6 @@ test "the page counts and lists what blocks signing" with scenarios, test_tabs {
     expect tab.count(css(".point")) == 4 and tab.is_visible(publicity)
     tab.click(css(".blockers button", text: "Clause 3: Not in the book"))
     expect tab.is_focused(css("#point-clause-3"))
-  })
-}
-
-test "each card has its point's standing, words and guidance" with scenarios, test_tabs {
-  play(() => {
-    Office { lena, sam } = open_office()
-    edit_entry(lena, "Governing law", it => { it.guidance = "Never Texas." })
-    id = paste(sam, [publicity, pay_in_90, audit])
-    settle(lena, id, "Clause 2", :accept_in_place)
-    settle(lena, id, "Clause 3", :refuse)
-
-    tab = sam.open_tab("/contracts/{id}?part=whole")
-    expect tab.texts(css(".point h3, .point .badge, .point .status")) == [
-      "Clause 1 Publicity", "Approved wording", "Clause 2 Payment", "Mandatory", "Accepted",
-      "Clause 3 Not in the book", "Refused", "Missing Governing law", "Mandatory", "Needs a lawyer",
-    ]
-    expect tab.texts(css(".point p.wording")) == [publicity, audit, english_law]
-    expect tab.is_visible("Guidance: Never Texas.")
-  })
-}
-
-test "the differing words are marked, and each side can be read alone" with scenarios, test_tabs {
-  play(() => {
-    sam = open_office().sam
-    tab = sam.open_tab("/contracts/{paste(sam, [english_law, pay_in_90])}")
-    expect tab.texts(css(".point del")) == ["30"] and tab.texts(css(".point ins")) == ["90"]
-    tab.click("Theirs")
-    expect tab.texts(css(".point .wording")) == [pay_in_90]
-    tab.click("Ours")
-    expect tab.texts(css(".point .wording")) == [pay_in_30]
-  })
-}
-
-test "a changed amount is marked whole, wherever it stands" with scenarios, test_tabs {
-  play(() => {
-    Office { lena, sam } = open_office()
-    edit_entry(lena, "Publicity", it => { it.preferred = "Liability is capped at £1,000,000." })
-    tab = sam.open_tab("/contracts/{paste(sam, ["Liability is capped at £5,000,000."])}")
-    expect tab.texts(css(".point del, .point ins")) == ["1,000,000", "5,000,000"]
-  })
-}
-
-test "a hidden character stops a match, and is spelled out" with scenarios, test_tabs {
-  play(() => {
-    sam = open_office().sam
-    tab = sam.open_tab(
-      "/contracts/{paste(sam, [english_law, pay_in_30.replace("30", "\u{202e}30")])}"
-    )
-    expect tab.is_visible("1 point blocks signing")
-    expect tab.has_text(css(".point ins"), "⟨U+202E⟩")
-  })
-}
-
-test "a reply asks for each refused point, and gives away no note or alternative"
-    with scenarios, test_tabs {
-  play(() => {
-    Office { lena, sam } = open_office()
-    id = paste(sam, [pay_in_45.replace("shall", "may"), audit, "This is still waiting."])
-    for name in ["Clause 1", "Clause 2", "Missing"] { settle(lena, id, name, :refuse) }
-    tab = sam.open_tab("/contracts/{id}")
-    tab.click("Draft a reply")
-    expected = """
-      Thank you for your draft. We need these changes before we can sign.
-
-      Please replace this:
-      “1. {pay_in_45.replace("shall", "may")}”
-      with this:
-      “3. {pay_in_30}”
-
-      Please remove this:
-      “2. {audit}”
-
-      Governing law: please add this clause.
-      “{english_law}”
-      """
-    expect tab.value("Message") == expected
-    tab.click("Copy")
-    expect tab.is_visible("Copied. Paste it into your email.")
   })
 }
 
