@@ -1,7 +1,7 @@
 // What a card shows of a clause or an omission.
 import test_tabs { BrowserTab, css }
-import unicode
 import server/scenarios { TestClient }
+import ../share/drawn_paragraphs { Paragraph, spaced }
 import ./closing
 import ./contracts
 import ./fixtures {
@@ -92,7 +92,7 @@ fn paste_as_third(owner: TestClient, paragraph: Str) -> Text {
 
 // Apart from any marked differences, the cards have just these lines.
 fn expect_lines(tab: BrowserTab, lines: [Text]) {
-  expect tab.texts(css(".point p.wording")) == [unicode.words(lines.join(" ")).join(" ")]
+  expect tab.texts(css(".point p.wording")) == [spaced(lines.join(" "))]
   expect tab.has_text(css(".point p.wording"), lines.join("\n"))
 }
 
@@ -211,45 +211,30 @@ test "a card with a heading still has its paragraph as it was pasted" {
 
 // ## Drawn contracts
 
-// A line's number may carry on from the label, or may miss and be wording.
-const labels: List<Text> = ["3.", "3.1.", "3.1", "3)", "Section 3:", "3.1. (a)", "(a)", ""]
-const numbers: List<Text> = ["3.1", "3.1.1", "3.1.2", "3.2", "3.2.", "9.9", "(b)"]
-const phrases: List<Text> = ["Hosting is extra.", "below;", "See clause", "Items 9 and", "GB"]
-const line_ends: List<Text> = ["\n", "\r\n\t", "\u{2028}", " "]
-
-type DrawnLines = List<(u8, u8)> where it.size <= 6
-data DrawnParagraph { label: u8, lines: DrawnLines }
-
-fn DrawnParagraph.after_label(self, line_end: Str) -> Text {
-  later =
-    @lines.map(it => "{line_end}{numbers[it.0 % numbers.size]} {phrases[it.1 % phrases.size]}")
-  "Extras{later.join("")}"
-}
-
-fn DrawnParagraph.text(self, line_end: u8) -> Text {
-  "{labels[@label % labels.size]} {@after_label(line_ends[line_end % line_ends.size])}"
-}
-
-fn expect_whole_cards(tab: BrowserTab, paragraphs: [DrawnParagraph]) {
+fn expect_whole_cards(tab: BrowserTab, paragraphs: [Paragraph]) {
   for at, paragraph in paragraphs {
-    expect tab.texts(css("#point-clause-{at + 1}"))[0].contains(paragraph.after_label(" "))
+    after_label = "Extras {paragraph.items.map(item => item.text()).join(" ")}"
+    expect tab.texts(css("#point-clause-{at + 1}"))[0].contains(spaced(after_label))
   }
 }
 
+fn texts_of(paragraphs: [Paragraph], is_unwrapped: Bool) -> List<Text> {
+  paragraphs.map(it => if is_unwrapped { it.on_one_line("Extras") } else { it.typed("Extras") })
+}
+
 test "all that follows a paragraph's label is on its card, even once it's moved and rewrapped" (
-  paragraphs: [DrawnParagraph; 8],
-  line_end: u8,
-  revised_line_end: u8,
+  paragraphs: [Paragraph; 8],
+  is_unwrapped: [Bool; 2],
 ) {
   set_time_limit(5m)
   play(() => {
     Office { lena, sam } = open_office()
-    id = paste_as_written(sam, [paragraphs.map(it => it.text(line_end)).join("\n\n")])
+    id = paste_as_written(sam, [texts_of(paragraphs, is_unwrapped[0]).join("\n\n")])
     tab = lena.open_tab("/contracts/{id}")
     expect_whole_cards(tab, paragraphs)
 
     moved = paragraphs.reversed()
-    revise_as_written(sam, id, [moved.map(it => it.text(revised_line_end)).join("\n \n")])
+    revise_as_written(sam, id, [texts_of(moved, is_unwrapped[1]).join("\n \n")])
     tab.reload()
     expect_whole_cards(tab, moved)
   })

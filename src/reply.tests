@@ -1,6 +1,7 @@
 // What the reply to a customer quotes.
 import test_tabs { BrowserTab, css }
 import server/scenarios { TestClient }
+import ../share/drawn_paragraphs { Paragraph }
 import ./fixtures {
   Office, audit, english_law, is_ready, open_office, open_small_office, our_cap, our_exclusions,
   paste, paste_as_written, pay_in_30, pay_in_45, pay_in_60, require_clause, revise_as_written,
@@ -92,30 +93,8 @@ test "each request quotes the customer's paragraph, with its label and its lines
 
 // ## Drawn wordings and paragraphs
 
-// A later line's number may carry on from the label, or may miss and be wording.
-const labels: List<Text> = ["3. ", "3.1.\t", "3.1 ", "3) ", "Section 3: ", "3. (a) ", "(a) ", ""]
-const numbers: List<Text> = ["3.1", "3.1.1", "  3.2.", "9.9", "(b)", "and"]
-const phrases: List<Text> = ["Hosting is  extra.", "below;", "See clause", "“GB”"]
-const line_ends: List<Text> = ["\n", "\r\n", "\u{2028}"]
-
-type DrawnLines = List<(u8, u8)> where it.size <= 4
-data Drawn { label: u8, later: DrawnLines, line_end: u8 }
-
-fn Drawn.lines(self, opening: Str) -> List<Text> {
-  later = @later.map(it => "{numbers[it.0 % numbers.size]} {phrases[it.1 % phrases.size]}")
-  ["{labels[@label % labels.size]}{opening}"] + later
-}
-
-// This has blank lines around it, which are no part of it.
-fn Drawn.typed(self, opening: Str) -> Text {
-  line_end = line_ends[@line_end % line_ends.size]
-  " {line_end}{@lines(opening).join(line_end)}{line_end}"
-}
-
-fn Drawn.shown(self, opening: Str) -> Text { @lines(opening).join("\n") }
-
 test "however a wording is numbered, its card and the reply have each of its lines" (
-  wordings: [Drawn; 3],
+  wordings: [Paragraph; 3],
 ) {
   set_time_limit(5m)
   play(() => {
@@ -127,7 +106,7 @@ test "however a wording is numbered, its card and the reply have each of its lin
     tab = sam.open_tab("/contracts/{id}")
     var requests = List<Text>()
     for at, wording in wordings {
-      shown = wording.shown("Term{at}")
+      shown = wording.lines("Term{at}").join("\n")
       expect tab.has_text(css("[aria-label='Missing: Term {at}'] .absent"), shown)
       requests.push("Term {at}: please add this clause.\n“{shown}”")
     }
@@ -138,7 +117,7 @@ test "however a wording is numbered, its card and the reply have each of its lin
 
 // Labels repeat here, so nothing but its words tells one paragraph from another.
 test "the reply has each refused paragraph as it was pasted in the latest draft" (
-  paragraphs: [Drawn; 4],
+  paragraphs: [Paragraph; 4],
   is_rewrapped: Bool,
 ) {
   set_time_limit(5m)
