@@ -3,7 +3,8 @@ import test_tabs { css }
 import server/scenarios
 import ./fixtures {
   Office, audit, english_law, is_ready, open_office, open_office_with_headings, open_small_office,
-  paste, paste_as_written, pay_in_30, pay_in_45, pay_in_60, pay_in_90, revise, settle, standings,
+  paste, paste_as_written, pay_in_30, pay_in_45, pay_in_60, pay_in_90, revise, settle, settle_all,
+  standings,
 }
 import ./main { play }
 
@@ -66,6 +67,24 @@ test "a new entry keeps the numbers in the customer's clause" {
     tab.type("Title", "Liability")
     tab.click("Save")
     expect is_ready(sam, paste_as_written(sam, ["1. {pay_in_30}", pasted]))
+  })
+}
+
+test "a new entry gets a label only if its words or its numbers need one" {
+  items = "(a) Fees are fixed.\n2.2 Expenses are extra."
+  (pasted, wording) = each(
+    ("2. Section 9. Liability is capped.", "Clause 1: Section 9. Liability is capped."),
+    ("2.1 {items}", "2.1. {items}"),
+    ("2. Fees are\nfixed.", "Fees are fixed."),
+  )
+  play(() => {
+    Office { lena, sam } = open_small_office()
+    id = paste_as_written(sam, ["1. {pay_in_30}", pasted])
+    settle_all(lena, id, :accept)
+    tab = lena.open_tab("/contracts/{id}")
+    tab.click(css("[aria-label^='Add to the book']"))
+    tab.click("As a new entry")
+    expect tab.value("Preferred wording") == wording
   })
 }
 

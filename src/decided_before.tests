@@ -3,12 +3,13 @@ import calls
 import tasks
 import test_tabs { BrowserTab, css }
 import server/scenarios { TestClient, wait }
+import ./book
 import ./closing
 import ./contracts { Heading }
 import ./deciding
 import ./fixtures {
-  Office, decision_call, edit_entry, expect_unsignable, is_ready, open_small_office, paste,
-  paste_as_written, pay_in_30, pay_in_45, pay_in_60, revise, set_headings, settle, standings,
+  Office, decision_call, edit_entry, entry_called, expect_unsignable, is_ready, open_small_office,
+  paste, paste_as_written, pay_in_30, pay_in_45, pay_in_60, revise, set_headings, settle, standings,
   zebras,
 }
 import ./main { play }
@@ -184,6 +185,47 @@ test "a line outlasts a restart and a lapsed replacement, and goes once its word
     expect listed(lena, birch)[2].starts_with("Accepted in place of ours by lena")
     edit_entry(lena, "Payment", it => { it.preferred = pay_in_60 })
     expect listed(lena, birch).is_empty()
+  })
+}
+
+test "once its entry is removed, a replacement is only called one in the history and the list" {
+  play(() => {
+    Office { lena, sam } = open_small_office()
+    (acme, birch) = (paste(sam, [pay_in_60]), paste(sam, [pay_in_60], customer: "Birch"))
+    settle(lena, acme, "Clause 1", :accept_in_place)
+    payment = entry_called(lena, "Payment")
+    lena.send(Server.book.remove(payment.id, calls.Seen.of(payment.entry)))
+
+    tab = lena.open_tab("/contracts/{acme}")
+    expect tab.is_visible("Ready to sign")
+    expect tab.texts(css(".point h3, .opinion strong"))
+      == ["Clause 1 Not in the book", "Accepted by lena"]
+    tab.click("History")
+    expect tab.texts(css(".record strong, .verdict"))
+      == ["Clause 1: Payment", "lena accepted these words in place of ours"]
+    expect standings(sam, birch) == ["Clause 1, new: waiting"]
+    expect listed(lena, birch)[2] == "Accepted in place of ours by lena on Mar 1, 2027, 9:00 AM"
+  })
+}
+
+test "a dropped contract is marked on its screen and in both lists, until it's reopened" {
+  play(() => {
+    Office { lena, sam } = open_small_office()
+    (acme, birch) = (refused_for(sam, lena, "Acme"), paste(sam, [pay_in_60], customer: "Birch"))
+    wait(1h)
+    (tab, overview) = (lena.open_tab("/contracts/{acme}"), lena.open_tab("/"))
+    tab.click("Drop")
+    tab.click("Drop it")
+    expect tab.is_visible("This contract was dropped by lena on Mar 1, 2027, 10:00 AM.")
+    overview.reload()
+    expect overview.texts(css(".row-link, td .badge")) == ["Birch", "With legal", "Acme", "Dropped"]
+    expect listed(lena, birch)[1..4] == ["Acme: MSA", "Dropped", refusal]
+
+    tab.click("Reopen")
+    overview.reload()
+    expect overview.texts(css(".row-link, td .badge, .blocking"))[..3]
+      == ["Acme", "Changes needed", "1 refused"]
+    expect listed(lena, birch)[1..3] == ["Acme: MSA", refusal]
   })
 }
 

@@ -1,11 +1,12 @@
 import tasks
 import test_tabs { css }
 import server/scenarios { becomes_true, kill, start, wait }
+import ./account { signed_in }
 import ./contracts { Heading }
 import ./entries
 import ./fixtures {
-  Office, Races, audit, decision_call, edit_entry, english_law, is_ready, open_office, paste,
-  pay_in_30, pay_in_90, publicity, settle, standings,
+  Office, Races, audit, decision_call, edit_entry, english_law, is_ready, open_office,
+  open_small_office, paste, pay_in_30, pay_in_60, pay_in_90, publicity, settle, standings,
 }
 import ./main { play }
 import ./people { invited }
@@ -229,5 +230,27 @@ test "a clause isn't said to replace ours once that has been reworded" with test
     tab = sam.open_tab("/contracts/{id}")
     expect tab.texts(css(".blockers button")) == ["Missing: Payment"]
     expect tab.texts(css(".opinion strong")) == ["Accepted by lena"]
+  })
+}
+
+test "a decision stands after its lawyer is demoted or disabled" with test_tabs {
+  is_disabled = each(false, true)
+  play(() => {
+    (sam, (omar, omar_id)) = (open_small_office().sam, invited("omar", :lawyer))
+    id = paste(sam, [pay_in_60])
+    settle(omar, id, "Clause 1", :accept_in_place)
+    signed_in("admin").send(
+      if is_disabled {
+        Server.people.set_disabled(omar_id, true)
+      } else {
+        Server.people.set_role(omar_id, :salesperson)
+      }
+    )
+
+    tab = sam.open_tab("/contracts/{id}")
+    expect tab.texts(css(".opinion strong")) == ["Accepted in place of ours by omar"]
+    tab.click("Mark as signed")
+    tab.click("It's signed")
+    expect tab.has_text(css("aside"), "Draft 1 was marked as signed by sam")
   })
 }

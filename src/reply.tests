@@ -91,6 +91,18 @@ test "each request quotes the customer's paragraph, with its label and its lines
   })
 }
 
+test "one refusal is asked for in each paragraph that has its words" {
+  play(() => {
+    Office { lena, sam } = open_small_office()
+    id = paste_as_written(sam, ["1. {pay_in_30}", "2. {zebras}", "(a) Zebras may\ngraze."])
+    settle(lena, id, "Clause (a)", :refuse)
+    expect_reply(sam.open_tab("/contracts/{id}"), [
+      "Please remove this:\n“2. {zebras}”",
+      "Please remove this:\n“(a) Zebras may\ngraze.”",
+    ])
+  })
+}
+
 // ## Drawn wordings and paragraphs
 
 test "however a wording is numbered, its card and the reply have each of its lines" (

@@ -1,7 +1,8 @@
 import test_tabs { css }
 import server/scenarios
 import ./fixtures {
-  audit, english_law, open_office, paste, pay_in_30, pay_in_45, pay_in_90, publicity,
+  Office, audit, cows, english_law, goats, open_office, open_small_office, paste, paste_as_written,
+  pay_in_30, pay_in_45, pay_in_60, pay_in_90, publicity, zebras,
 }
 import ./main { play }
 
@@ -19,6 +20,32 @@ test "the page counts and lists what blocks signing" with scenarios, test_tabs {
     expect tab.count(css(".point")) == 4 and tab.is_visible(publicity)
     tab.click(css(".blockers button", text: "Clause 3: Not in the book"))
     expect tab.is_focused(css("#point-clause-3"))
+  })
+}
+
+test "a point has one name in the queue, on its buttons and in the history"
+    with scenarios, test_tabs {
+  play(() => {
+    Office { lena, sam } = open_small_office()
+    _ = paste_as_written(sam, [
+      "1) {pay_in_60}",
+      "§ 2. {zebras}",
+      "ARTICLE III: {cows}",
+      "4. (a) {goats}",
+    ])
+    names: List<Text> = [
+      "Clause 1): Payment",
+      "§ 2: Not in the book",
+      "ARTICLE III: Not in the book",
+      "Clause 4. (a): Not in the book",
+    ]
+    tab = lena.open_tab("/queue")
+    expect tab.texts(css(".request .badge")) == names
+    tab.click("Review Acme")
+    tab.click("Accept in place of ours: {names[0]}")
+    for name in names[1..] { tab.click("Accept: {name}") }
+    tab.click("History")
+    expect tab.texts(css(".record strong")) == names
   })
 }
 

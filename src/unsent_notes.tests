@@ -57,6 +57,23 @@ test "with no new draft, an unsent note is put back" {
   })
 }
 
+test "an unsent note stays with its contract, though another has the same clauses" {
+  play(() => {
+    Office { lena, sam } = open_small_office()
+    acme = paste(sam, [pay_in_30, zebras, cows])
+    _ = paste(sam, [pay_in_30, zebras, cows], customer: "Birch")
+    tab = lena.open_tab("/contracts/{acme}")
+    tab.type(note_on(2), "No zebras")
+    tab.click("Clause book")
+    tab.click("Contracts")
+    tab.click("Birch")
+    expect tab.value(note_on(2)) == "" and tab.value(note_on(3)) == ""
+    expect not tab.screen().contains("No zebras")
+    come_back(tab, :queue, acme)
+    expect tab.value(note_on(2)) == "No zebras" and tab.value(note_on(3)) == ""
+  })
+}
+
 const herd: List<Text> = [zebras, cows, goats, "Zebras may not graze.", pay_in_30]
 
 type Picks = List<u8> where it.size <= 4
