@@ -201,7 +201,7 @@ test "a decision survives the renumbering of later lines, however the label ends
       (deciding.Answer.refuse, "refused"),
     ] {
       id = paste_as_written(sam, ["1. {pay_in_30}", "2. {english_law}", fees.replace("#", "3")])
-      settle(lena, id, sam.send(Server.contracts.get(id)).points[2].name, answer)
+      settle(lena, id, sam.send(Server.contracts.get(id)).points[2].name.place, answer)
       revise_as_written(sam, id, [fees.replace("#", "1"), "2. {pay_in_30}", "3. {english_law}"])
       expect standings(sam, id)[0].ends_with("new: {standing}")
       expect is_ready(sam, id) == (answer is :accept)
@@ -216,7 +216,7 @@ test "a decision survives renumbering a Roman numeral, whatever word follows it"
     day = "“Business Day” means a weekday."
     id = paste_as_written(sam, [a, "(i) {vat}", "(ii) {fees}", "(iii) {day}"])
     for at, answer in [deciding.Answer.accept, :accept, :refuse] {
-      settle(lena, id, sam.send(Server.contracts.get(id)).points[at + 1].name, answer)
+      settle(lena, id, sam.send(Server.contracts.get(id)).points[at + 1].name.place, answer)
     }
 
     revise_as_written(sam, id, [a, "(i) {fees}", "(ii) {day}", "(iii) {vat}"])
@@ -236,7 +236,7 @@ test "a decision survives renumbering a doubled letter or a joined label" {
     a = "1. {pay_in_30}"
     id = paste_as_written(sam, [a, "{first} {zebras}", "{second} {cows}"])
     for at, answer in [deciding.Answer.accept, :refuse] {
-      settle(lena, id, sam.send(Server.contracts.get(id)).points[at + 1].name, answer)
+      settle(lena, id, sam.send(Server.contracts.get(id)).points[at + 1].name.place, answer)
     }
 
     revise_as_written(sam, id, [a, "{first} {cows}", "{second} {zebras}"])

@@ -77,7 +77,7 @@ export mutation decide(
 
   ruling = Ruling {
     decision: decision_on(point.question, answer, matter.fingerprint()),
-    point_name: "{point.name}: {point.topic}",
+    point_name: point.name.in_full(),
     draft_number,
     note,
     made: Stamp { user_id: tx.user_id, at: tx.now },

@@ -119,7 +119,7 @@ pub fn revise_as_written(owner: TestClient, id: Str, paragraphs: [Str]) {
 // Describes each point of a review, as in "Clause 2, Payment: waiting".
 pub fn standings(reader: TestClient, id: Str) -> List<Text> {
   points = reader.send(Server.contracts.get(id)).points
-  points.map(point => "{point.name}, {point.ours?.title else "new"}: {point.standing.name}")
+  points.map(point => "{point.name.place}, {point.ours?.title else "new"}: {point.standing.name}")
 }
 
 pub fn is_ready(reader: TestClient, id: Str) -> Bool {
@@ -139,7 +139,7 @@ pub fn decision_call(
   answer: Answer,
 ) -> calls.ExportCall<()> {
   shown = reader.send(Server.contracts.get(id))
-  point = shown.points.first_where(it => it.name == name) else panic("there's no such point")
+  point = shown.points.first_where(it => it.name.place == name) else panic("there's no such point")
   answer_call(shown, point.question, answer)
 }
 

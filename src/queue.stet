@@ -40,7 +40,7 @@ pub fn requests_seen_by(user: User, db: State) -> List<Request> {
       draft_number: matter.draft_number,
       pasted_at: matter.draft.pasted.at,
       note: matter.draft.note,
-      point_names: waiting.map(point => "{point.name}: {point.topic}"),
+      point_names: waiting.map(point => point.name.in_full()),
     })
   }
 

@@ -2,7 +2,7 @@
 // the mandatory clauses that are missing. verdicts.stet says where each of them stands.
 import server/backend { User }
 import ../share/clauses { Clause, Pasted }
-import ../share/numbering
+import ../share/point_names { PointName }
 import ./account
 import ./entries { Requirement, Standard }
 import ./new_headings { NewHeading }
@@ -44,8 +44,7 @@ pub data Opinion {
 // A clause or an omission, which a lawyer may have to decide.
 pub data Point {
   key anchor: Text,
-  name: Text,   // such as "Clause 4.2"
-  topic: Text,  // such as "Payment"
+  name: PointName,
   ours: Ours?,
   standing: Standing,
   question: Question,
@@ -221,10 +220,10 @@ fn clause_point(
   }
 
   is_heading = facts.book.is_lone_heading(clause.words)
+  topic = paired?.entry.title else if is_heading { "Heading" } else { "Not in the book" }
   Point {
     anchor: "clause-{position}",
-    name: clause_name(clause.label, position),
-    topic: paired?.entry.title else if is_heading { "Heading" } else { "Not in the book" },
+    name: point_names.of_clause(clause.label, position, topic),
     ours: paired.map(it => Ours(it.entry, it.wording)),
     standing,
     question,
@@ -235,8 +234,7 @@ fn clause_point(
 fn omission_point(facts: Facts, entry: Standard) -> Point {
   Point {
     anchor: "missing-{entry.id}",
-    name: "Missing",
-    topic: entry.title,
+    name: point_names.of_omission(entry.title),
     ours: Ours(entry, entry.wordings[0]),
     standing: facts.omission_standing(entry),
     question: Question { subject: :omission(entry.requirement()) },
@@ -266,13 +264,6 @@ pub fn Opinion.new(db: State, ruling: Ruling) -> Opinion {
 fn Ours.new(entry: Standard, wording: Str) -> Ours {
   Standard { id, title, is_mandatory, wordings, guidance, written, .. } = entry
   Ours { entry_id: id, title, is_mandatory, wording, preferred: written else wordings[0], guidance }
-}
-
-// A clause goes by the customer's own number if it has one. Two clauses can have the same name.
-fn clause_name(label: Str, position: Int) -> Text {
-  if label.is_empty() { return "Paragraph {position}" }
-  bare = label.strip_suffix(".") else label.strip_suffix(":") else label
-  if numbering.names_a_clause(bare.cut(' ').0) { bare } else { "Clause {bare}" }
 }
 
 // ## What the claims mean

@@ -17,7 +17,7 @@ type Target = new_entry | alternative(entry_id: Text) | heading(NewHeading)
 pub view AddToBook(point: Point, words: Text) {
   var target: Target? = none
 
-  <Menu class="ghost small" aria-label="Add to the book: {standings.full_name(point)}">
+  <Menu class="ghost small" aria-label="Add to the book: {point.name.in_full()}">
     view label() { <Icon name={icons.book_plus}/>"Add to the book" }
     if point.ours is some(ours) {
       <MenuItem on.click={@target = :alternative(ours.entry_id)}>

@@ -50,7 +50,7 @@ view BlockerList(title: Str, points: [Point], on.pick: Point) {
     <h3 class="caption">{title}</h3>
     for point in points {
       <button class="plain is-{point.standing.name}" on.click={on.pick(point)}>
-        {standings.full_name(point)}
+        {point.name.in_full()}
       </button>
     }
   </div>

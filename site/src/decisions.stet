@@ -21,7 +21,7 @@ pub view Decision(point: Point, shown: Shown, may_decide: Bool) {
       if may_decide and point.standing is not :waiting {
         <button
           class="ghost small"
-          aria-label="Change the decision on {standings.full_name(point)}"
+          aria-label="Change the decision on {point.name.in_full()}"
           aria-expanded={@is_changing}
           on.click={@is_changing = not @is_changing}
         >
@@ -64,7 +64,7 @@ pub fn answer_of(opinion: Opinion) -> Text {
 
 view DecisionForm(point: Point, shown: Shown, on.done) {
   live decision = calls.deciding_on(point.question)
-  live name = standings.full_name(point)
+  live name = point.name.in_full()
 
   // The page puts an unsent note back by its form's key. An anchor can pass to other words.
   <form

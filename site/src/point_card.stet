@@ -9,11 +9,11 @@ pub view PointCard(point: Point, children: view()) {
   <article
     id="point-{point.anchor}"
     class="point is-{point.standing.name}"
-    aria-label={standings.full_name(point)}
+    aria-label={point.name.in_full()}
     tabindex="-1"
   >
     <div class="row">
-      <h3><span class="muted">"{point.name} "</span> {point.topic}</h3>
+      <h3><span class="muted">"{point.name.place} "</span> {point.name.topic}</h3>
       if point.ours?.is_mandatory == true { <span class="badge">"Mandatory"</span> }
       <span class="end status {standings.tone(point.standing)}">
         {standings.label(point.standing)}

@@ -1,6 +1,5 @@
 // The words and colors for where a point or a contract stands.
 import ../../src/overview { Status }
-import ../../src/review { Point }
 import ../../src/verdicts { Standing }
 
 pub table label(standing: Standing) -> Str {
@@ -32,6 +31,3 @@ pub table status_tone(status: Status) -> Literal {
   :signed         => "primary"
   :dropped        => "muted"
 }
-
-// Tells a point from the others on its screen.
-pub fn full_name(point: Point) -> Text { "{point.name}: {point.topic}" }
