@@ -2,7 +2,7 @@
 import server/backend { User }
 import ./access
 import ./account
-import ./review { Opinion }
+import ./opinions { Opinion }
 import ./state { State }
 import ./verdicts { Subject }
 

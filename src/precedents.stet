@@ -2,9 +2,9 @@
 // decides or signs reads it.
 import server/backend { User }
 import ./access
+import ./opinions { Opinion }
 import ./records { Stage }
 import ./roles { Role }
-import ./review { Opinion }
 import ./state { State }
 
 const most_lines = 3

@@ -3,14 +3,14 @@
 import server/backend { User }
 import ../share/clauses { Clause, Pasted }
 import ../share/point_names { PointName }
-import ./account
 import ./entries { Requirement, Standard }
 import ./new_headings { NewHeading }
+import ./opinions { Opinion }
 import ./pairing { Index, Pairing }
 import ./precedents { Precedents }
 import ./records { Matter, Ruling }
 import ./state { State }
-import ./verdicts { Facts, Standing, Subject, Verdict }
+import ./verdicts { Facts, Standing, Subject }
 
 // The entry that a point is about. `wording` is the one of its wordings to compare with.
 pub data Ours {
@@ -29,16 +29,6 @@ pub data Question {
   contract_title: Text = "",
   may_replace: Requirement? = none,  // the mandatory clause that this one could stand for
   last_ruling: Size? = none,         // its position among the contract's rulings
-}
-
-// The last decision on a point.
-pub data Opinion {
-  verdict: Verdict,
-  is_replacement: Bool,
-  lawyer: Text,
-  at: Moment,
-  draft_number: Int,
-  note: Text,
 }
 
 // A clause or an omission, which a lawyer may have to decide.
@@ -247,17 +237,6 @@ fn opinion_on(db: State, question: Question, ruling: Ruling) -> Opinion {
   Opinion {
     ..Opinion(db, ruling),
     is_replacement: replaced is not none and replaced == question.may_replace,
-  }
-}
-
-pub fn Opinion.new(db: State, ruling: Ruling) -> Opinion {
-  Opinion {
-    verdict: ruling.decision.verdict,
-    is_replacement: ruling.decision.in_place_of is not none,
-    lawyer: account.name_of(db, ruling.made.user_id),
-    at: ruling.made.at,
-    draft_number: ruling.draft_number,
-    note: ruling.note,
   }
 }
 

@@ -62,7 +62,7 @@ const possible_clauses: List<Text> = [pay_in_30, pay_in_45, pay_in_90, english_l
 test "the points show a blocker exactly when signing would be refused" (
   first: u8,
   others: List<u8>,
-  answers: List<(u8, Verdict, Bool)>,
+  answers: List<(u8, verdicts.Verdict, Bool)>,
 ) {
   picks = [first] + others[..min(others.size, 3)]
   text = picks.map(pick => possible_clauses[pick % possible_clauses.size]).join("\n\n")

@@ -2,7 +2,8 @@
 import calls
 import widgets/relative_time { RelativeTime }
 import ../../src/deciding { Answer }
-import ../../src/review { Opinion, Point }
+import ../../src/opinions { Opinion }
+import ../../src/review { Point }
 import ./add_to_book { AddToBook }
 import ./standings
 
