@@ -13,7 +13,7 @@ pub data Reading { text: Text = "", clauses: List<Clause> = [] }
 
 // A paragraph as it was pasted, and the label that it starts with. `has_inner_numbers` says that
 // its clause's words leave out some of it after that.
-pub data Pasted { label: Text = "", lines: List<Text> = [], has_inner_numbers: Bool = false }
+pub data Pasted { label: Text, lines: List<Text>, has_inner_numbers: Bool }
 
 // Each clause's paragraph. What's left out goes by the clause, which an earlier draft may have
 // given.

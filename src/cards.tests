@@ -181,7 +181,7 @@ test "only the longest heading of the paired entry is shown apart" {
       "Payment Terms:", "Payment Dates:", "Payment. Payment.", "Payment terms:", "Governing Law.",
     ]
     id = paste(sam, openings.map(it => "{it} {pay_in_60}").map(it => it[..]))
-    expect sam.send(Server.contracts.get(id)).points[..5].map(it => it.heading else "")
+    expect sam.send(Server.contracts.get(id)).cards[..5].map(it => it.theirs?.heading else "")
       == ["Payment Terms:", "Payment", "Payment.", "", ""]
   })
 }

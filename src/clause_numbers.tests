@@ -7,9 +7,9 @@ import ./contracts
 import ./deciding
 import ./entries { Entry }
 import ./fixtures {
-  Office, cows, english_law, expect_unsignable, is_ready, open_office, open_small_office,
-  paste_as_written, pay_in_30, publicity, require_clause, revise, revise_as_written, settle,
-  settle_all, standings, zebras,
+  Office, cows, decided_before, english_law, expect_unsignable, is_ready, open_office,
+  open_small_office, paste_as_written, pay_in_30, publicity, require_clause, revise,
+  revise_as_written, settle, settle_all, standings, zebras,
 }
 import ./main { play }
 import ./people { invited }
@@ -19,8 +19,8 @@ with scenarios
 
 // The words of each clause or omission that waits for a lawyer.
 fn waiting_words(reader: TestClient, id: Str) -> List<Text> {
-  waiting = reader.send(Server.contracts.get(id)).points.filter(it => it.standing is :waiting)
-  waiting.map(point => match point.question.subject {
+  waiting = reader.send(Server.contracts.get(id)).cards.filter(it => it.standing is :waiting)
+  waiting.map(card => match card.question.subject {
     :clause(words) => words
     :omission(required) => required.words
   })
@@ -201,7 +201,7 @@ test "a decision survives the renumbering of later lines, however the label ends
       (deciding.Answer.refuse, "refused"),
     ] {
       id = paste_as_written(sam, ["1. {pay_in_30}", "2. {english_law}", fees.replace("#", "3")])
-      settle(lena, id, sam.send(Server.contracts.get(id)).points[2].name.place, answer)
+      settle(lena, id, sam.send(Server.contracts.get(id)).cards[2].name.place, answer)
       revise_as_written(sam, id, [fees.replace("#", "1"), "2. {pay_in_30}", "3. {english_law}"])
       expect standings(sam, id)[0].ends_with("new: {standing}")
       expect is_ready(sam, id) == (answer is :accept)
@@ -216,7 +216,7 @@ test "a decision survives renumbering a Roman numeral, whatever word follows it"
     day = "“Business Day” means a weekday."
     id = paste_as_written(sam, [a, "(i) {vat}", "(ii) {fees}", "(iii) {day}"])
     for at, answer in [deciding.Answer.accept, :accept, :refuse] {
-      settle(lena, id, sam.send(Server.contracts.get(id)).points[at + 1].name.place, answer)
+      settle(lena, id, sam.send(Server.contracts.get(id)).cards[at + 1].name.place, answer)
     }
 
     revise_as_written(sam, id, [a, "(i) {fees}", "(ii) {day}", "(iii) {vat}"])
@@ -224,7 +224,7 @@ test "a decision survives renumbering a Roman numeral, whatever word follows it"
       == ["Clause (i), new: accepted", "Clause (ii), new: refused", "Clause (iii), new: accepted"]
 
     other = sam.send(Server.contracts.get(paste_as_written(sam, [a, "iv) {day}"])))
-    expect other.points[1].decided_before.lines.map(it => (it.contract_id, it.opinion.verdict))
+    expect decided_before(other.cards[1]).map(it => (it.contract_id, it.opinion.verdict))
       == [(id, :refused)]
   })
 }
@@ -236,7 +236,7 @@ test "a decision survives renumbering a doubled letter or a joined label" {
     a = "1. {pay_in_30}"
     id = paste_as_written(sam, [a, "{first} {zebras}", "{second} {cows}"])
     for at, answer in [deciding.Answer.accept, :refuse] {
-      settle(lena, id, sam.send(Server.contracts.get(id)).points[at + 1].name.place, answer)
+      settle(lena, id, sam.send(Server.contracts.get(id)).cards[at + 1].name.place, answer)
     }
 
     revise_as_written(sam, id, [a, "{first} {cows}", "{second} {zebras}"])

@@ -53,7 +53,7 @@ test "if a signing and a refusal race, only one of them happens" (races: Races) 
 
         expect replies.count(reply => reply.status() == 400) == 1
         shown = lena.send(Server.contracts.get(id))
-        expect (shown.ending is none) == (shown.points[0].standing is :refused)
+        expect (shown.ending is none) == (shown.cards[0].standing is :refused)
       }
     })
   })
@@ -65,7 +65,7 @@ test "a signed contract never changes, even if the book does" {
     id = paste(sam, [pay_in_90, publicity])
     settle(lena, id, "Clause 1", :accept_in_place)
     settle(lena, id, "Missing", :accept)
-    points = sam.send(Server.contracts.get(id)).points
+    cards = sam.send(Server.contracts.get(id)).cards
     sam.send(Server.closing.sign(id, 1))
 
     frozen = "This contract has been signed, so it can't be changed."
@@ -77,7 +77,7 @@ test "a signed contract never changes, even if the book does" {
       edit_entry(lena, title, it => { it.preferred = "{title} is as we say." })
     }
 
-    expect sam.send(Server.contracts.get(id)).points == points
+    expect sam.send(Server.contracts.get(id)).cards == cards
   })
 }
 

@@ -5,9 +5,9 @@ import server/private_rows { Private }
 import ../share/clauses
 import ./access
 import ./account
+import ./cards { Card }
 import ./pairing { Index }
 import ./records { Contract, Draft, DraftText, Name, Note, Stage, Stamp }
-import ./review { Point }
 import ./state { State }
 
 pub data Heading { customer: Name, title: Name }
@@ -26,7 +26,7 @@ pub data Reviewed {
   pasted_by: Text,
   pasted_at: Moment,
   note: Text,
-  points: List<Point>,
+  cards: List<Card>,
   ending: Ending?,
   may_sign: Bool,
   may_decide: Bool,
@@ -44,7 +44,7 @@ export query get(user: User, db: State, id: Text) -> Reviewed {
     pasted_by: account.name_of(db, matter.draft.pasted.user_id),
     pasted_at: matter.draft.pasted.at,
     note: matter.draft.note,
-    points: review.cards(db, user, matter, facts, Index(book)),
+    cards: cards.list(db, user, matter, facts, Index(book)),
     ending: ending_of(db, stage),
     may_sign: stage is :open and facts.may_sign(),
     may_decide: stage is :open and access.is_lawyer(user),

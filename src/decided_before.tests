@@ -8,9 +8,9 @@ import ./closing
 import ./contracts { Heading }
 import ./deciding
 import ./fixtures {
-  Office, decision_call, edit_entry, entry_called, expect_unsignable, is_ready, open_small_office,
-  paste, paste_as_written, pay_in_30, pay_in_45, pay_in_60, revise, set_headings, settle, standings,
-  zebras,
+  Office, decided_before, decision_call, edit_entry, entry_called, expect_unsignable, is_ready,
+  open_small_office, paste, paste_as_written, pay_in_30, pay_in_45, pay_in_60, revise, set_headings,
+  settle, standings, zebras,
 }
 import ./main { play }
 import ./people { invited }
@@ -42,7 +42,7 @@ test "a card lists a refusal of the same words, however they're numbered and spa
     Office { lena, sam } = open_small_office()
     acme = paste(sam, [pay_in_60])
     wait(90m)
-    seen = calls.Seen.of(lena.send(Server.contracts.get(acme)).points[0].question)
+    seen = calls.Seen.of(lena.send(Server.contracts.get(acme)).cards[0].question)
     lena.send(Server.deciding.decide(acme, 1, seen, :refuse, "Finance says no."))
     wait(1h)
     birch =
@@ -241,7 +241,7 @@ test "lawyers who decide the same words at once in two contracts both succeed" {
       decision_call(omar, cedar, "Clause 1", :accept),
     ]
     _ = tasks.map_index(2, at => [lena, omar][at].send(racing[at]))
-    lines = sam.send(Server.contracts.get(birch)).points[0].decided_before.lines
+    lines = decided_before(sam.send(Server.contracts.get(birch)).cards[0])
     expect lines.map(it => "{it.customer} {it.opinion.verdict.name} {it.opinion.lawyer}").sorted()
       == ["Acme refused lena", "Cedar accepted omar"]
 

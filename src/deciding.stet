@@ -62,7 +62,7 @@ export mutation decide(
 
   book = Book(db.standards())
   facts = matter.facts(book)
-  points = review.points(db, matter, facts, Index(book))
+  points = review.points(matter, facts, Index(book))
   point = points.first_where(
     it => it.question.subject == seen.value.subject and it.standing is not :standard
   ) else fail calls.invalid("That point has changed, or no longer needs a decision.")

@@ -72,7 +72,8 @@ test "a lawyer can't decide on words that aren't in the draft, or that are in th
   play(() => {
     Office { lena, sam } = open_office()
     id = paste(sam, [pay_in_30])
-    question = Seen.of(Question { subject: :clause(each(pay_in_90, pay_in_30)) })
+    shown = lena.send(Server.contracts.get(id)).cards[0].question
+    question = Seen.of(Question { ..shown, subject: :clause(each(pay_in_90, pay_in_30)) })
     expect lena.send(Server.deciding.decide(id, 1, question, :accept, "")) fails e
       and e.message == "That point has changed, or no longer needs a decision."
   })
@@ -141,7 +142,7 @@ test "a decision is saved once, even if the server crashes or its disk fails" {
       (lena.with_header("idempotency-key", "k1"), decision_call(lena, id, "Clause 1", :accept))
     _ = simulate(() => same_call.post_call(accepting))
     same_call.send(accepting)
-    expect sam.send(Server.contracts.get(id)).points[0].question.last_ruling == 0
+    expect sam.send(Server.contracts.get(id)).cards[0].question.last_ruling == 0
   })
 }
 
@@ -198,7 +199,7 @@ test "a decision is made once, whatever the network does" with test_tabs {
     tab.click("Accept: Clause 1: Not in the book")
     wait(45s)
     expect tab.texts(css(".opinion strong")) == ["Accepted by lena"]
-    expect sam.send(Server.contracts.get(id)).points[0].question.last_ruling == 0
+    expect sam.send(Server.contracts.get(id)).cards[0].question.last_ruling == 0
   })
 }
 

@@ -2,12 +2,14 @@
 import calls
 import server/scenarios { TestClient }
 import ./book
+import ./cards { Card }
 import ./closing
 import ./contracts { Reviewed }
 import ./deciding { Answer }
 import ./drafts
 import ./entries { Alternative, ApprovedHeading, Entry }
 import ./people { invited }
+import ./precedents { Precedent }
 import ./review { Question }
 
 pub const pay_in_30 = "The Customer shall pay each invoice within 30 days."
@@ -118,9 +120,11 @@ pub fn revise_as_written(owner: TestClient, id: Str, paragraphs: [Str]) {
 
 // Describes each point of a review, as in "Clause 2, Payment: waiting".
 pub fn standings(reader: TestClient, id: Str) -> List<Text> {
-  points = reader.send(Server.contracts.get(id)).points
-  points.map(point => "{point.name.place}, {point.ours?.title else "new"}: {point.standing.name}")
+  cards = reader.send(Server.contracts.get(id)).cards
+  cards.map(card => "{card.name.place}, {card.ours?.title else "new"}: {card.standing.name}")
 }
+
+pub fn decided_before(card: Card) -> List<Precedent> { card.theirs?.decided_before?.lines else [] }
 
 pub fn is_ready(reader: TestClient, id: Str) -> Bool {
   reader.send(Server.contracts.get(id)).may_sign
@@ -139,8 +143,8 @@ pub fn decision_call(
   answer: Answer,
 ) -> calls.ExportCall<()> {
   shown = reader.send(Server.contracts.get(id))
-  point = shown.points.first_where(it => it.name.place == name) else panic("there's no such point")
-  answer_call(shown, point.question, answer)
+  card = shown.cards.first_where(it => it.name.place == name) else panic("there's no such point")
+  answer_call(shown, card.question, answer)
 }
 
 fn answer_call(shown: Reviewed, question: Question, answer: Answer) -> calls.ExportCall<()> {
@@ -155,8 +159,8 @@ pub fn settle(lawyer: TestClient, id: Str, name: Str, answer: Answer) {
 // Gives this answer to each waiting point. The contract is then ready, unless those were refused.
 pub fn settle_all(lawyer: TestClient, id: Str, answer: Answer) {
   shown = lawyer.send(Server.contracts.get(id))
-  for point in shown.points.filter(it => it.standing is :waiting) {
-    lawyer.send(answer_call(shown, point.question, answer))
+  for card in shown.cards.filter(it => it.standing is :waiting) {
+    lawyer.send(answer_call(shown, card.question, answer))
   }
 
   expect is_ready(lawyer, id) == (answer is not :refuse)

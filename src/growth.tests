@@ -75,8 +75,8 @@ test "a review holds few of the decisions that other contracts have on its words
   }
 
   shown = tasks.isolated(limits: little_memory, () => {
-    copy contracts.get(backend.fake_user("sam"), db, "renewal").points[0].decided_before
+    copy contracts.get(backend.fake_user("sam"), db, "renewal").cards[0].theirs?.decided_before
   })
 
-  expect shown.lines.size == 3 and shown.more == 37
+  expect shown?.lines.size == 3 and shown?.more == 37
 }

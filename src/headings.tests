@@ -97,10 +97,10 @@ test "a signed contract keeps a heading of an entry that it has no clause of" {
     Office { lena, sam } = open_office()
     set_headings(lena, "Publicity", ["General"])
     id = paste(sam, ["GENERAL", pay_in_30, english_law])
-    points = sam.send(Server.contracts.get(id)).points
+    cards = sam.send(Server.contracts.get(id)).cards
     sam.send(Server.closing.sign(id, 1))
     set_headings(lena, "Publicity", [])
-    expect sam.send(Server.contracts.get(id)).points == points
+    expect sam.send(Server.contracts.get(id)).cards == cards
   })
 }
 

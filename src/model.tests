@@ -10,8 +10,8 @@ import ./deciding { Answer }
 import ./drafts
 import ./entries { Alternative }
 import ./fixtures {
-  Office, audit, edit_entry, english_law, entry_called, numbered, open_office, paste, pay_in_30,
-  pay_in_90, publicity, revise, set_headings,
+  Office, audit, decided_before, edit_entry, english_law, entry_called, numbered, open_office,
+  paste, pay_in_30, pay_in_90, publicity, revise, set_headings,
 }
 import ./main { play }
 
@@ -190,9 +190,9 @@ fn Model.screen(self) -> Screen {
 // ## Playing it on the server
 
 fn screen_of(shown: contracts.Reviewed) -> Screen {
-  points = shown.points.map(point => match point.question.subject {
-    :clause(words) => "{words} {point.standing.name}"
-    :omission(required) => "No {required.words} {point.standing.name}"
+  points = shown.cards.map(card => match card.question.subject {
+    :clause(words) => "{words} {card.standing.name}"
+    :omission(required) => "No {required.words} {card.standing.name}"
   })
 
   stage = shown.ending.map(it => if it.is_signed { Stage.signed } else { Stage.dropped }) else :open
@@ -200,8 +200,13 @@ fn screen_of(shown: contracts.Reviewed) -> Screen {
 }
 
 fn lists_of(shown: contracts.Reviewed) -> List<List<(Answer, Text)>> {
-  shown.points.map(point => point.decided_before.lines.map(line => {
-    accepted = if line.opinion.is_replacement { Answer.accept_in_place } else { Answer.accept }
+  shown.cards.map(card => decided_before(card).map(line => {
+    accepted = if line.opinion.was_in_place_of_ours {
+      Answer.accept_in_place
+    } else {
+      Answer.accept
+    }
+
     (if line.opinion.verdict is :refused { Answer.refuse } else { accepted }, "{line.outcome.name}")
   }))
 }
@@ -233,7 +238,7 @@ fn Deal.send(self, action: Action) -> Bool {
       Server.drafts.add(@id, Seen.of(number), numbered(draft.map(it => it.words)), "")
     )
     :decide(at, answer) => lena.post_call(
-      Server.deciding.decide(@id, number, Seen.of(@shown.points[at].question), answer, "Why.")
+      Server.deciding.decide(@id, number, Seen.of(@shown.cards[at].question), answer, "Why.")
     )
     :sign => sam.post_call(Server.closing.sign(@id, number))
     :drop => sam.post_call(Server.closing.drop(@id, number))

@@ -6,7 +6,7 @@ import ./verdicts { Verdict }
 
 pub data Opinion {
   verdict: Verdict,
-  is_replacement: Bool,
+  was_in_place_of_ours: Bool,  // as it was given, whatever has become of that entry since
   lawyer: Text,
   at: Moment,
   draft_number: Int,
@@ -16,7 +16,7 @@ pub data Opinion {
 pub fn Opinion.new(db: State, ruling: Ruling) -> Opinion {
   Opinion {
     verdict: ruling.decision.verdict,
-    is_replacement: ruling.decision.in_place_of is not none,
+    was_in_place_of_ours: ruling.decision.in_place_of is not none,
     lawyer: account.name_of(db, ruling.made.user_id),
     at: ruling.made.at,
     draft_number: ruling.draft_number,

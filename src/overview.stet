@@ -34,7 +34,7 @@ export query list(user: User, db: State) -> List<Summary> {
       :signed(_) => Summary(db, matter, :signed, [])
       :dropped(_) => Summary(db, matter, :dropped, [])
       :open => {
-        points = review.points(db, matter, matter.facts(book), index)
+        points = review.points(matter, matter.facts(book), index)
         Summary(db, matter, status_of(points), points)
       }
     }

@@ -21,7 +21,7 @@ pub data Precedent {
 }
 
 // `lines` has the newest decisions first, and `more` counts the contracts that it leaves out.
-pub data Precedents { lines: List<Precedent> = [], more: Int = 0 }
+pub data Precedents { lines: List<Precedent>, more: Int }
 
 // Where a ruling is saved, and when it was made. A ruling can be long, so it isn't held.
 data Found { id: Text, number: Int, at: Moment }
@@ -151,7 +151,7 @@ spec fn is_true(line: Precedent, db: State, user: User, words: Text) -> Bool {
       is_last_on(db, id, number, words)
         and db.stored_ruling(id, number) is some(ruling)
         and opinion.verdict == ruling.decision.verdict
-        and opinion.is_replacement == (ruling.decision.in_place_of is not none)
+        and opinion.was_in_place_of_ours == (ruling.decision.in_place_of is not none)
         and opinion.lawyer == (db.names.row(ruling.made.user_id) else "")
         and opinion.at == ruling.made.at
         and opinion.note == ruling.note

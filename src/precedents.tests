@@ -46,7 +46,7 @@ fn state_after(steps: [Step]) -> State {
 
 fn answer_of(opinion: Opinion) -> Answer {
   if opinion.verdict is :refused { return :refuse }
-  if opinion.is_replacement { :accept_in_place } else { :accept }
+  if opinion.was_in_place_of_ours { :accept_in_place } else { :accept }
 }
 
 test "the list is what a search of every decision gives" (steps: [Step; 30], count: u8) {

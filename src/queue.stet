@@ -29,7 +29,7 @@ pub fn requests_seen_by(user: User, db: State) -> List<Request> {
   var requests = List<Request>()
   for id in access.open_contract_ids(db, user) {
     matter = access.matter(db, user, id)
-    points = review.points(db, matter, matter.facts(book), index)
+    points = review.points(matter, matter.facts(book), index)
     waiting = points.filter(point => point.standing is :waiting)
     if waiting.is_empty() { continue }
     requests.push(Request {

@@ -1,120 +1,36 @@
-// Lays a draft out for people to read: each clause beside the closest wording in the book, and then
-// the mandatory clauses that are missing. verdicts.stet says where each of them stands.
-import server/backend { User }
-import ../share/clauses { Clause, Pasted }
+// Lists a draft's points: each clause beside the closest wording in the book, and then the
+// mandatory clauses that are missing. verdicts.stet says where each of them stands.
+import ../share/clauses { Clause }
 import ../share/point_names { PointName }
 import ./entries { Requirement, Standard }
-import ./new_headings { NewHeading }
-import ./opinions { Opinion }
 import ./pairing { Index, Pairing }
-import ./precedents { Precedents }
-import ./records { Matter, Ruling }
-import ./state { State }
+import ./records { Matter }
 import ./verdicts { Facts, Standing, Subject }
-
-// The entry that a point is about. `wording` is the one of its wordings to compare with.
-pub data Ours {
-  entry_id: Text,
-  title: Text,
-  is_mandatory: Bool,
-  wording: Text,
-  preferred: Text,  // as the lawyer wrote it
-  guidance: Text,
-}
 
 // All that a lawyer's answer depends on. The page sends it back with that answer.
 pub data Question {
   subject: Subject,
-  customer: Text = "",
-  contract_title: Text = "",
-  may_replace: Requirement? = none,  // the mandatory clause that this one could stand for
-  last_ruling: Size? = none,         // its position among the contract's rulings
+  customer: Text,
+  contract_title: Text,
+  may_replace: Requirement?,  // the mandatory clause that this one could stand for
+  last_ruling: Size?,         // its position among the contract's rulings
 }
 
-// A clause or an omission, which a lawyer may have to decide.
+// A clause or an omission, which a lawyer may have to decide. This is all that listing and deciding
+// need, and cards.stet makes a card of it for the screen.
 pub data Point {
-  key anchor: Text,
   name: PointName,
-  ours: Ours?,
+  paired: Pairing?,  // An omission is paired with its entry's preferred wording.
   standing: Standing,
   question: Question,
-  opinion: Opinion? = none,
-
-  // An approved heading that's all of the clause, or one of `ours` that the clause opens with.
-  heading: Text? = none,
-
-  // A clause's paragraph in the latest draft. `cards` sets this.
-  pasted: Pasted = Pasted {},
-
-  // What "As a heading" would add to the book, if the clause is accepted. `cards` sets this too.
-  new_heading: NewHeading? = none,
-
-  // How other contracts' clauses with these words were decided, if this one is waiting. It's kept
-  // out of `question`, so that a decision elsewhere doesn't stop one here. `cards` sets it.
-  decided_before: Precedents = Precedents {},
 }
 
-// The points as they're read and decided. This goes through the draft's text again, which a list of
-// many contracts has no need to do.
-pub fn cards(db: State, user: User, matter: Matter, facts: Facts, index: Index) -> List<Point> {
+pub fn points(matter: Matter, facts: Facts, index: Index) -> List<Point> {
+  from facts, index
+
   proved require facts.clauses == matter.reading.clauses.map(clause => clause.words)
   claim are_points_of(result, facts)
-
-  // Nothing that was pasted is kept from the lawyer or the reply, however the paragraph was read.
-  claim every at in 0..facts.clauses.size {
-    clauses.shows_whole_paragraph(matter.reading, at, result[at].pasted)
-  }
-
-  // Only a waiting clause has a list of other contracts' decisions, which is for its own words.
-  claim every point in result {
-    if point.standing is :waiting and point.question.subject is :clause(words) {
-      precedents.is_list_for(point.decided_before, db, user, matter.id, words)
-    } else {
-      point.decided_before == Precedents {}
-    }
-  }
-
-  var shown = points(db, matter, facts, index)
-  var searched = Map<Text, Precedents>()  // A draft may repeat a paragraph many times.
-  for at, pasted in matter.reading.pasted() {
-    invariant every words, list in searched {
-      precedents.is_list_for(list, db, user, matter.id, words)
-    }
-
-    invariant every i, point in shown {
-      if i < at and point.standing is :waiting {
-        precedents.is_list_for(point.decided_before, db, user, matter.id, facts.clauses[i])
-      } else {
-        point.decided_before == Precedents {}
-      }
-    }
-
-    words = facts.clauses[at]
-    shown[at].pasted = pasted
-    if shown[at].standing is :accepted {
-      shown[at].new_heading = new_headings.find(facts.book, words)
-    } else if shown[at].standing is :waiting {
-      if not searched.has(words) {
-        searched[words] = precedents.find(db, user, matter.id, words)
-      }
-
-      shown[at].decided_before = searched.get(words) else panic("it was just added")
-    }
-  }
-
-  shown
-}
-
-pub fn points(db: State, matter: Matter, facts: Facts, index: Index) -> List<Point> {
-  proved require facts.clauses == matter.reading.clauses.map(clause => clause.words)
-  claim are_points_of(result, facts)
-  claim every point in result {
-    point.question.last_ruling == facts.find_latest(point.question.subject)
-      and point.question.customer == matter.contract.customer
-      and point.question.contract_title == matter.contract.title
-  }
-
-  claim every point in result { point.decided_before == Precedents {} }
+  claim every point in result { is_current(point.question, matter, facts) }
 
   // The screens show something that blocks signing exactly when something does.
   claim facts.clauses.is_empty()
@@ -128,19 +44,16 @@ pub fn points(db: State, matter: Matter, facts: Facts, index: Index) -> List<Poi
   missing = facts.book.entries.filter(entry => facts.is_missing(entry)).map(entry => entry.id)
   var found = List<Point>()
   for at, clause in matter.reading.clauses {
-    invariant found.size == at
-      and (every i, point in found {
-        is_point_at(point, i, facts) and point.question.last_ruling is none
-      })
-
+    invariant found.size == at and are_in_place(found, facts)
+    invariant every point in found { is_current(point.question, matter, facts) }
     invariant every entry in facts.book.entries {
       every i in 0..at {
         not verdicts.stands_in_for(facts, facts.clauses[i], entry)
-          or found[i].ours?.entry_id == entry.id
+          or found[i].paired?.entry.id == entry.id
       }
     }
 
-    found.push(clause_point(facts, missing, clause, at + 1, index.closest(clause.words)))
+    found.push(clause_point(matter, facts, missing, clause, at + 1, index.closest(clause.words)))
   }
 
   for done, entry in facts.book.entries {
@@ -158,19 +71,11 @@ pub fn points(db: State, matter: Matter, facts: Facts, index: Index) -> List<Poi
     }
 
     invariant are_points_of(found, facts)
-      and (every point in found { point.question.last_ruling is none })
+    invariant every point in found { is_current(point.question, matter, facts) }
 
     if not facts.is_missing(entry) { continue }
-    omission = omission_point(facts, entry)
+    omission = omission_point(matter, facts, entry)
     if not is_argued_elsewhere(omission, found) { found.push(omission) }
-  }
-
-  for edit point in found {
-    point.question.customer = matter.contract.customer
-    point.question.contract_title = matter.contract.title
-    at = facts.find_latest(point.question.subject) else continue
-    point.question.last_ruling = at
-    point.opinion = opinion_on(db, point.question, matter.rulings[at])
   }
 
   found
@@ -180,19 +85,22 @@ pub fn points(db: State, matter: Matter, facts: Facts, index: Index) -> List<Poi
 // so the omission isn't listed as well.
 fn is_argued_elsewhere(omission: Point, others: [Point]) -> Bool {
   blocks(omission)
-    and others.any(other => blocks(other) and other.ours?.entry_id == omission.ours?.entry_id)
+    and others.any(other => blocks(other) and other.paired?.entry.id == omission.paired?.entry.id)
 }
 
 fn blocks(point: Point) -> Bool { point.standing is :waiting | :refused }
 
 // `missing` has the ids of the entries that the draft lacks.
 fn clause_point(
+  matter: Matter,
   facts: Facts,
   missing: [Text],
   clause: Clause,
   position: Int,
   take closest: Pairing?,
 ) -> Point {
+  from facts, closest
+
   var paired = closest, standing = facts.clause_standing(clause.words)
 
   // Signing rests on a replacement, so it stays beside what it replaces, whatever the book gains.
@@ -203,59 +111,67 @@ fn clause_point(
     }
   }
 
-  var question = Question { subject: :clause(clause.words) }
-  if paired is some(Pairing { entry, .. })
+  may_replace: Requirement? = if paired is some(Pairing { entry, .. })
       and (missing.has(entry.id) or facts.replaces(clause.words, entry)) {
-    question.may_replace = entry.requirement()
+    entry.requirement()
+  } else {
+    none
   }
 
-  is_heading = facts.book.is_lone_heading(clause.words)
-  topic = paired?.entry.title else if is_heading { "Heading" } else { "Not in the book" }
+  topic = paired?.entry.title
+    else if facts.book.is_lone_heading(clause.words) { "Heading" } else { "Not in the book" }
   Point {
-    anchor: "clause-{position}",
     name: point_names.of_clause(clause.label, position, topic),
-    ours: paired.map(it => Ours(it.entry, it.wording)),
+    paired,
     standing,
-    question,
-    heading: if is_heading { clause.words } else { paired?.entry.opening_heading(clause.words) },
+    question: Question(matter, facts, :clause(clause.words), may_replace),
   }
 }
 
-fn omission_point(facts: Facts, entry: Standard) -> Point {
+fn omission_point(matter: Matter, facts: Facts, entry: Standard) -> Point {
+  from entry
+
   Point {
-    anchor: "missing-{entry.id}",
     name: point_names.of_omission(entry.title),
-    ours: Ours(entry, entry.wordings[0]),
+    paired: Pairing { entry, wording: entry.wordings[0] },
     standing: facts.omission_standing(entry),
-    question: Question { subject: :omission(entry.requirement()) },
+    question: Question(matter, facts, :omission(entry.requirement()), none),
   }
 }
 
-// A replacement lapses if the entry is reworded or removed.
-fn opinion_on(db: State, question: Question, ruling: Ruling) -> Opinion {
-  replaced = ruling.decision.in_place_of
-  Opinion {
-    ..Opinion(db, ruling),
-    is_replacement: replaced is not none and replaced == question.may_replace,
+fn Question.new(
+  matter: Matter,
+  facts: Facts,
+  take subject: Subject,
+  take may_replace: Requirement?,
+) -> Question {
+  last_ruling = facts.find_latest(subject)
+  Question {
+    subject,
+    customer: matter.contract.customer,
+    contract_title: matter.contract.title,
+    may_replace,
+    last_ruling,
   }
-}
-
-fn Ours.new(entry: Standard, wording: Str) -> Ours {
-  Standard { id, title, is_mandatory, wordings, guidance, written, .. } = entry
-  Ours { entry_id: id, title, is_mandatory, wording, preferred: written else wordings[0], guidance }
 }
 
 // ## What the claims mean
 
 // Each clause in order, and then only missing entries, each with the standing that it really has.
-spec fn are_points_of(shown: [Point], facts: Facts) -> Bool {
-  shown.size >= facts.clauses.size and (every at, point in shown { is_point_at(point, at, facts) })
+spec fn are_points_of(found: [Point], facts: Facts) -> Bool {
+  found.size >= facts.clauses.size and are_in_place(found, facts)
 }
 
-spec fn is_point_at(point: Point, at: Int, facts: Facts) -> Bool {
+spec fn are_in_place(found: [Point], facts: Facts) -> Bool {
+  every at, point in found {
+    is_point_at(point.question.subject, point.standing, at, facts)
+  }
+}
+
+pub spec fn is_point_at(subject: Subject, standing: Standing, at: Int, facts: Facts) -> Bool {
   if facts.clauses.get(at) is some(words) {
-    return point.question.subject == :clause(words)
-      and point.standing
+    return subject == :clause(words)
+      and standing
         == (if any entry in facts.book.entries { verdicts.stands_in_for(facts, words, entry) } {
           Standing.accepted
         } else {
@@ -265,9 +181,16 @@ spec fn is_point_at(point: Point, at: Int, facts: Facts) -> Bool {
 
   any entry in facts.book.entries {
     facts.is_missing(entry)
-      and point.question.subject == :omission(entry.requirement())
-      and point.standing == facts.omission_standing(entry)
+      and subject == :omission(entry.requirement())
+      and standing == facts.omission_standing(entry)
   }
+}
+
+// The question has the contract's customer and title, and the last decision on its subject.
+spec fn is_current(question: Question, matter: Matter, facts: Facts) -> Bool {
+  question.last_ruling == facts.find_latest(question.subject)
+    and question.customer == matter.contract.customer
+    and question.contract_title == matter.contract.title
 }
 
 spec fn is_absent(facts: Facts, entry: Standard) -> Bool {
@@ -275,8 +198,8 @@ spec fn is_absent(facts: Facts, entry: Standard) -> Bool {
 }
 
 // A standard point is left off the screen for review, and can't be decided.
-spec fn is_raised(shown: [Point], entry: Standard) -> Bool {
-  any point in shown {
-    point.ours?.entry_id == entry.id and point.standing is not :standard
+spec fn is_raised(found: [Point], entry: Standard) -> Bool {
+  any point in found {
+    point.paired?.entry.id == entry.id and point.standing is not :standard
   }
 }

@@ -77,9 +77,9 @@ test "the points show a blocker exactly when signing would be refused" (
     rulings: [],
   }
 
-  var shown = checked_points(matter)
+  var asked = checked_questions(matter)
   for (pick, verdict, is_replacing) in answers {
-    question = shown[pick % shown.size].question
+    question = asked[pick % asked.size]
     decision = verdicts.Decision {
       subject: question.subject,
       verdict,
@@ -87,14 +87,21 @@ test "the points show a blocker exactly when signing would be refused" (
       fingerprint: matter.facts(small_book).fingerprint(),
     }
 
-    matter.rulings.push(Ruling { decision, point_name: "", draft_number: 1, note: "", made: stamp })
-    shown = checked_points(matter)
+    matter.rulings.push(records.Ruling {
+      decision,
+      point_name: "",
+      draft_number: 1,
+      note: "",
+      made: stamp,
+    })
+
+    asked = checked_questions(matter)
   }
 }
 
-fn checked_points(matter: Matter) -> List<Point> {
-  facts = matter.facts(small_book)
-  shown = points(State {}, matter, facts, Index(small_book))
-  expect shown.any(blocks) != facts.may_sign()
-  shown
+fn checked_questions(matter: Matter) -> List<Question> {
+  (facts, index) = (matter.facts(small_book), Index(small_book))
+  found = points(matter, facts, index)
+  expect found.any(blocks) != facts.may_sign()
+  found.map(point => point.question)
 }

@@ -71,7 +71,7 @@ def check_sizes(wordings):
 
     largest = numbered([clause(40) for _ in range(1000)]).ljust(300_000, "x")
     largest_id = paste(largest)
-    assert len(timed("contracts/get", id=largest_id)["points"]) == 1000 + 20
+    assert len(timed("contracts/get", id=largest_id)["cards"]) == 1000 + 20
 
     # Upside down, no number is in sequence, so each clause has to keep its earlier reading.
     timed("drafts/add", id=largest_id, seen=1, text="\n\n".join(largest.split("\n\n")[::-1]), note="")
@@ -87,8 +87,8 @@ def check_pasted_lines():
     tall = [["Section 3: Fees", "3.1 Pay."] + ["x"] * 149_988]
     for paragraphs in [many, tall]:
         contract_id = paste("\n\n".join("\n".join(lines) for lines in paragraphs))
-        points = timed("contracts/get", id=contract_id)["points"]
-        assert [point["pasted"]["lines"] for point in points[: len(paragraphs)]] == paragraphs
+        cards = timed("contracts/get", id=contract_id)["cards"]
+        assert [card["theirs"]["pasted"]["lines"] for card in cards[: len(paragraphs)]] == paragraphs
 
 
 def review_time(contract_id):
@@ -102,8 +102,8 @@ def lookalikes(wordings):
 
 def paste_and_decide(clauses, answer):
     contract_id = paste(numbered(clauses))
-    for point in call("contracts/get", id=contract_id)["points"][:100]:
-        call("deciding/decide", id=contract_id, draft_number=1, seen=point["question"], answer=answer, note="Why.")
+    for card in call("contracts/get", id=contract_id)["cards"][:100]:
+        call("deciding/decide", id=contract_id, draft_number=1, seen=card["question"], answer=answer, note="Why.")
     return contract_id
 
 
@@ -142,28 +142,28 @@ def check_headings(wordings):
     before = times()
     set_headings(headings)
     taken = times()
-    points = timed("contracts/get", id=contract_id)["points"]
-    assert [point["heading"] for point in points] == lone + [f"{row[19]}:" for row in headings]
+    cards = timed("contracts/get", id=contract_id)["cards"]
+    assert [card["theirs"]["heading"] for card in cards] == lone + [f"{row[19]}:" for row in headings]
     timed("closing/sign", id=contract_id, draft_number=1)
     set_headings([])
     for first, middle, last in zip(before, taken, times()):
         assert middle < 3 * max(first, last), f"With headings it took {middle:.3f} s, and without {first:.3f} s."
-    assert call("contracts/get", id=contract_id)["points"] == points
+    assert call("contracts/get", id=contract_id)["cards"] == cards
 
 
 def check_decided_before(wordings):
     """A thousand contracts have a decision on one clause, which then comes back."""
     returning = clause(80)
     ids = [paste(returning) for _ in range(1000)]
-    question = call("contracts/get", id=ids[0])["points"][0]["question"]
+    question = call("contracts/get", id=ids[0])["cards"][0]["question"]
     for contract_id in ids:
         call("deciding/decide", id=contract_id, draft_number=1, seen=question, answer="refuse", note="Why.")
 
     ordinary = wordings[:40] + [returning] + [clause(80) for _ in range(29)]
     for clauses in [ordinary, [returning] * 500]:
         contract_id = paste(numbered(clauses))
-        for words, point in zip(clauses, timed("contracts/get", id=contract_id)["points"]):
-            listed = point["decided_before"]
+        for words, card in zip(clauses, timed("contracts/get", id=contract_id)["cards"]):
+            listed = card["theirs"].get("decided_before", dict(lines=[], more=0))
             expected = (ids[:-4:-1], 997) if words == returning else ([], 0)
             assert ([line["contract_id"] for line in listed["lines"]], listed["more"]) == expected
         taken = review_time(contract_id)

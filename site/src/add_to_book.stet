@@ -5,8 +5,8 @@ import widgets/combobox { Combobox, Option }
 import widgets/dialog
 import widgets/menus { Menu, MenuItem }
 import ../../src/book
+import ../../src/cards { Card, Theirs }
 import ../../src/new_headings { NewHeading }
-import ../../src/review { Point }
 import ./book_wording { wording_for }
 import ./entry_forms { EditEntryDialog, NewEntryDialog }
 import ./standings
@@ -14,29 +14,29 @@ import ./wording { spelled_out }
 
 type Target = new_entry | alternative(entry_id: Text) | heading(NewHeading)
 
-pub view AddToBook(point: Point, words: Text) {
+pub view AddToBook(card: Card, theirs: Theirs, words: Text) {
   var target: Target? = none
 
-  <Menu class="ghost small" aria-label="Add to the book: {point.name.in_full()}">
+  <Menu class="ghost small" aria-label="Add to the book: {card.name.in_full()}">
     view label() { <Icon name={icons.book_plus}/>"Add to the book" }
-    if point.ours is some(ours) {
+    if card.ours is some(ours) {
       <MenuItem on.click={@target = :alternative(ours.entry_id)}>
         "As an alternative for “{ours.title}”"
       </MenuItem>
     }
-    if point.new_heading is some(heading) {
+    if theirs.new_heading is some(heading) {
       <MenuItem on.click={@target = :heading(heading)}>"As a heading"</MenuItem>
     }
     <MenuItem on.click={@target = :new_entry}>"As a new entry"</MenuItem>
   </Menu>
   match @target {
     some(:new_entry) => <NewEntryDialog
-      wording={wording_for(point.pasted, words)}
+      wording={wording_for(theirs.pasted, words)}
       on.close={@target = none}
     />
     some(:alternative(id)) => <AdditionDialog
       id={id}
-      wording={wording_for(point.pasted, words, heading: point.heading)}
+      wording={wording_for(theirs.pasted, words, heading: theirs.heading)}
       on.close={@target = none}
     />
     some(:heading(heading)) => if heading.entry_id is some(id) {

@@ -2,8 +2,8 @@
 import icons { Icon }
 import widgets/relative_time { RelativeTime }
 import widgets/tabs
+import ../../src/cards { Card }
 import ../../src/contracts { Reviewed }
-import ../../src/review { Point }
 import ./blockers { Blockers }
 import ./decisions { Decision, Shown }
 import ./history { Changes, History }
@@ -43,9 +43,9 @@ view ContractScreen(id: Text, edit part: Part = :review) at "/contracts/{id}" in
 view Review(contract: Reviewed, edit part: Part) {
   live parts = Part.all.filter(it => it is not :changes or contract.draft_number > 1)
 
-  fn go_to(point: Point) {
+  fn go_to(card: Card) {
     if @part is not :whole { @part = :review }
-    Window.focus("point-{point.anchor}")
+    Window.focus("point-{card.anchor}")
   }
 
   <div class="review">
@@ -68,7 +68,7 @@ view Review(contract: Reviewed, edit part: Part) {
       </tabs.Tabs>
       <tabs.Panel id="parts" class="stack">
         match @part {
-          :review | :whole => <Points contract={contract} shows_standard={@part is :whole}/>
+          :review | :whole => <Cards contract={contract} shows_standard={@part is :whole}/>
           :changes => <Changes id={contract.id} latest={contract.draft_number}/>
           :history => <History id={contract.id}/>
         }
@@ -96,8 +96,8 @@ view ContractHeader(contract: Reviewed) {
   </header>
 }
 
-view Points(contract: Reviewed, shows_standard: Bool) {
-  live shown = contract.points.filter(point => shows_standard or point.standing is not :standard)
+view Cards(contract: Reviewed, shows_standard: Bool) {
+  live shown = contract.cards.filter(card => shows_standard or card.standing is not :standard)
 
   if not contract.note.is_blank() {
     <p class="cover-note note"><strong>"{contract.pasted_by}: "</strong> {contract.note}</p>
@@ -105,11 +105,11 @@ view Points(contract: Reviewed, shows_standard: Bool) {
   if @shown.is_empty() {
     <p class="empty">"Every clause has an approved wording, and nothing mandatory is missing."</p>
   }
-  for point in @shown {
-    <PointCard point={point}>
-      if point.standing is not :standard {
+  for card in @shown {
+    <PointCard card={card}>
+      if card.standing is not :standard {
         <Decision
-          point={point}
+          card={card}
           shown={Shown { contract_id: contract.id, draft_number: contract.draft_number }}
           may_decide={contract.may_decide}
         />

@@ -29,7 +29,7 @@ view PrecedentLine(line: Precedent) {
       }
     </p>
     <p>
-      "{decisions.answer_of(@opinion)} "
+      "{decisions.answer_of(@opinion, @opinion.was_in_place_of_ours)} "
       <span class="muted">"on {locale.date_time(@opinion.at)}"</span>
     </p>
     if not @opinion.note.is_blank() { <p class="note">"“{@opinion.note}”"</p> }

@@ -1,28 +1,31 @@
 // What a lawyer has decided about a point, and the form in which they decide.
 import calls
 import widgets/relative_time { RelativeTime }
+import ../../src/cards { Card }
 import ../../src/deciding { Answer }
 import ../../src/opinions { Opinion }
-import ../../src/review { Point }
 import ./add_to_book { AddToBook }
 import ./standings
 
 // The draft that's on the screen.
 pub data Shown { contract_id: Text, draft_number: Int }
 
-pub view Decision(point: Point, shown: Shown, may_decide: Bool) {
+pub view Decision(card: Card, shown: Shown, may_decide: Bool) {
   var is_changing = false
 
-  if point.opinion is some(opinion) {
+  if card.opinion is some(opinion) {
     <div class="opinion row">
-      <OpinionText point={point} opinion={opinion}/>
-      if may_decide and point.standing is :accepted and point.question.subject is :clause(words) {
-        <AddToBook point={point} words={words}/>
+      <OpinionText card={card} opinion={opinion}/>
+      if may_decide
+          and card.standing is :accepted
+          and card.theirs is some(theirs)
+          and card.question.subject is :clause(words) {
+        <AddToBook card={card} theirs={theirs} words={words}/>
       }
-      if may_decide and point.standing is not :waiting {
+      if may_decide and card.standing is not :waiting {
         <button
           class="ghost small"
-          aria-label="Change the decision on {point.name.in_full()}"
+          aria-label="Change the decision on {card.name.in_full()}"
           aria-expanded={@is_changing}
           on.click={@is_changing = not @is_changing}
         >
@@ -31,45 +34,45 @@ pub view Decision(point: Point, shown: Shown, may_decide: Bool) {
       }
     </div>
   }
-  if may_decide and (point.standing is :waiting or @is_changing) {
-    <DecisionForm point={point} shown={shown} on.done={@is_changing = false}/>
+  if may_decide and (card.standing is :waiting or @is_changing) {
+    <DecisionForm card={card} shown={shown} on.done={@is_changing = false}/>
   }
 }
 
-view OpinionText(point: Point, opinion: Opinion) {
+view OpinionText(card: Card, opinion: Opinion) {
   <div>
     <p>
-      <strong>"{headline(point, opinion)} "</strong>
+      <strong>"{headline(card, opinion)} "</strong>
       <RelativeTime class="muted" at={opinion.at} is_past={true}/>
     </p>
     if not opinion.note.is_blank() { <p class="note">{opinion.note}</p> }
   </div>
 }
 
-fn headline(point: Point, opinion: Opinion) -> Text {
-  if opinion.verdict is :accepted and point.standing is :waiting {
+fn headline(card: Card, opinion: Opinion) -> Text {
+  if opinion.verdict is :accepted and card.standing is :waiting {
     return "The contract has changed since {opinion.lawyer} accepted this in draft {opinion.draft_number}"
   }
 
-  answer_of(opinion)
+  answer_of(opinion, card.theirs?.replaces_ours == true)
 }
 
-pub fn answer_of(opinion: Opinion) -> Text {
+pub fn answer_of(opinion: Opinion, is_in_place_of_ours: Bool) -> Text {
   if opinion.verdict is :refused { return "Refused by {opinion.lawyer}" }
-  if opinion.is_replacement {
+  if is_in_place_of_ours {
     "Accepted in place of ours by {opinion.lawyer}"
   } else {
     "Accepted by {opinion.lawyer}"
   }
 }
 
-view DecisionForm(point: Point, shown: Shown, on.done) {
-  live decision = calls.deciding_on(point.question)
-  live name = point.name.in_full()
+view DecisionForm(card: Card, shown: Shown, on.done) {
+  live decision = calls.deciding_on(card.question)
+  live name = card.name.in_full()
 
   // The page puts an unsent note back by its form's key. An anchor can pass to other words.
   <form
-    key={point.question.subject}
+    key={card.question.subject}
     on.submit={
       await Server.deciding.decide(shown.contract_id, shown.draft_number, @decision.seen, form)
       await on.done()
@@ -84,7 +87,7 @@ view DecisionForm(point: Point, shown: Shown, on.done) {
       ></textarea>
     </div>
     <div class="row">
-      for (answer, label) in choices(point) key answer {
+      for (answer, label) in choices(card) key answer {
         <button
           name="answer"
           value={answer.name}
@@ -98,8 +101,8 @@ view DecisionForm(point: Point, shown: Shown, on.done) {
   </form>
 }
 
-fn choices(point: Point) -> List<(Answer, Text)> {
-  match (point.question.subject, point.question.may_replace) {
+fn choices(card: Card) -> List<(Answer, Text)> {
+  match (card.question.subject, card.question.may_replace) {
     (:omission(_), _) => [(:accept, "Accept without it"), (:refuse, "Refuse")]
     (:clause(_), none) => [(:accept, "Accept"), (:refuse, "Refuse")]
     (:clause(_), some(_)) => [

@@ -73,7 +73,7 @@ view DecisionRecord(decision: PastDecision) {
     <p class="verdict">
       "{@opinion.lawyer} {@opinion.verdict.name} "
       if decision.subject is :omission(_) { "the omission" } else { "these words" }
-      if @opinion.is_replacement { " in place of ours" }
+      if @opinion.was_in_place_of_ours { " in place of ours" }
     </p>
     if decision.subject is :clause(words) { <Wording words={words}/> }
     if not @opinion.note.is_blank() { <p class="note">"“{@opinion.note}”"</p> }

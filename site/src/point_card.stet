@@ -1,61 +1,63 @@
 // One clause or omission, beside the book's wording.
 import ../../share/clauses
-import ../../src/review { Ours, Point }
+import ../../src/cards { Card, Ours, Theirs }
 import ./decided_before { DecidedBefore }
 import ./standings
 import ./wording { Heading, PastedLines, Redline, Wording, after_heading }
 
-pub view PointCard(point: Point, children: view()) {
+pub view PointCard(card: Card, children: view()) {
   <article
-    id="point-{point.anchor}"
-    class="point is-{point.standing.name}"
-    aria-label={point.name.in_full()}
+    id="point-{card.anchor}"
+    class="point is-{card.standing.name}"
+    aria-label={card.name.in_full()}
     tabindex="-1"
   >
     <div class="row">
-      <h3><span class="muted">"{point.name.place} "</span> {point.name.topic}</h3>
-      if point.ours?.is_mandatory == true { <span class="badge">"Mandatory"</span> }
-      <span class="end status {standings.tone(point.standing)}">
-        {standings.label(point.standing)}
+      <h3><span class="muted">"{card.name.place} "</span> {card.name.topic}</h3>
+      if card.ours?.is_mandatory == true { <span class="badge">"Mandatory"</span> }
+      <span class="end status {standings.tone(card.standing)}">
+        {standings.label(card.standing)}
       </span>
     </div>
-    match (point.question.subject, point.ours) {
-      (:clause(words), some(ours)) if differs(point, words, ours) => <Comparison
-        point={point}
-        words={words}
-        ours={ours}
-      />
-      (:clause(words), _) => {
-        <Theirs point={point} words={words}/>
-        if point.standing is :waiting and point.ours is not none {
-          <p class="muted">
-            "This wording is in the book, but a lawyer has refused it in this contract."
-          </p>
-        }
-      }
-      (:omission(required), ours) => <Omission wording={ours?.preferred else required.words}/>
+    if card.theirs is some(theirs) and card.question.subject is :clause(words) {
+      <Clause card={card} theirs={theirs} words={words}/>
+    } else if card.ours is some(ours) {
+      <Omission wording={ours.preferred_as_typed}/>
     }
-    if point.standing is :waiting | :refused
-        and point.ours is some(ours)
+    if card.standing is :waiting | :refused
+        and card.ours is some(ours)
         and not ours.guidance.is_blank() {
       <p class="muted note"><strong>"Guidance: "</strong> {ours.guidance}</p>
     }
-    <DecidedBefore precedents={point.decided_before}/>
+    if card.theirs?.decided_before is some(precedents) { <DecidedBefore precedents={precedents}/> }
     children()
   </article>
 }
 
-fn differs(point: Point, words: Str, ours: Ours) -> Bool {
-  words != ours.wording and after_heading(point.heading, words) != ours.wording
+view Clause(card: Card, theirs: Theirs, words: Str) {
+  if card.ours is some(ours) and differs(theirs, words, ours) {
+    <Comparison theirs={theirs} words={words} ours={ours}/>
+  } else {
+    <TheirWords theirs={theirs} words={words}/>
+    if card.standing is :waiting and card.ours is not none {
+      <p class="muted">
+        "This wording is in the book, but a lawyer has refused it in this contract."
+      </p>
+    }
+  }
 }
 
-view Theirs(point: Point, words: Str) {
-  if point.heading is some(heading) { <Heading words={heading}/> }
-  if point.pasted.has_inner_numbers {
-    if point.heading is not none { <p class="caption">"As it was pasted"</p> }
-    <PastedLines lines={point.pasted.lines}/>
-  } else if point.heading != words {
-    <Wording words={after_heading(point.heading, words)}/>
+fn differs(theirs: Theirs, words: Str, ours: Ours) -> Bool {
+  words != ours.compared_words and after_heading(theirs.heading, words) != ours.compared_words
+}
+
+view TheirWords(theirs: Theirs, words: Str) {
+  if theirs.heading is some(heading) { <Heading words={heading}/> }
+  if theirs.pasted.has_inner_numbers {
+    if theirs.heading is not none { <p class="caption">"As it was pasted"</p> }
+    <PastedLines lines={theirs.pasted.lines}/>
+  } else if theirs.heading != words {
+    <Wording words={after_heading(theirs.heading, words)}/>
   }
 }
 
@@ -65,25 +67,25 @@ table Side | label: Str {
   ours     | "Ours"
 }
 
-view Comparison(point: Point, words: Str, ours: Ours) {
+view Comparison(theirs: Theirs, words: Str, ours: Ours) {
   var shown = Side.both
 
   match @shown {
     :both => {
-      if point.pasted.has_inner_numbers {
-        <PastedLines lines={point.pasted.lines}/>
+      if theirs.pasted.has_inner_numbers {
+        <PastedLines lines={theirs.pasted.lines}/>
         <p class="caption">"Compared with ours, without its numbering"</p>
       }
-      if point.heading is some(heading) { <Heading words={heading}/> }
+      if theirs.heading is some(heading) { <Heading words={heading}/> }
 
       // Our wording may have been saved with that heading in it.
       <Redline
-        ours={after_heading(point.heading, ours.wording)}
-        theirs={after_heading(point.heading, words)}
+        ours={after_heading(theirs.heading, ours.compared_words)}
+        theirs={after_heading(theirs.heading, words)}
       />
     }
-    :theirs => <Theirs point={point} words={words}/>
-    :ours => <Wording words={ours.wording}/>
+    :theirs => <TheirWords theirs={theirs} words={words}/>
+    :ours => <Wording words={ours.compared_words}/>
   }
   <div class="row">
     <div class="segmented" role="group" aria-label="Which wording to show">

@@ -3,9 +3,9 @@ import icons { Icon }
 import widgets/dialog
 import widgets/toasts
 import ../../share/clauses
-import ../../src/review { Point }
+import ../../src/cards { Card, Ours }
 
-pub view ReplyButton(refused: [Point]) {
+pub view ReplyButton(refused: [Card]) {
   var is_open = false
 
   <button on.click={@is_open = true}><Icon name={icons.mail}/>"Draft a reply"</button>
@@ -14,7 +14,7 @@ pub view ReplyButton(refused: [Point]) {
   }
 }
 
-view ReplyDialog(refused: [Point], on.close) {
+view ReplyDialog(refused: [Card], on.close) {
   var message = reply_to(refused)
 
   <dialog.AlertDialog aria-label="Reply to the customer" class="roomy" on.close={on.close()}>
@@ -41,20 +41,22 @@ view ReplyDialog(refused: [Point], on.close) {
   </dialog.AlertDialog>
 }
 
-fn reply_to(refused: [Point]) -> Text {
+fn reply_to(refused: [Card]) -> Text {
   requests = refused.map(request_for).join("\n\n")
   "Thank you for your draft. We need these changes before we can sign.\n\n{requests}"
 }
 
 // A customer's clause is quoted, since its label may be another's too.
-fn request_for(point: Point) -> Text {
-  theirs = quoted(point.pasted.lines)
-  ours = point.ours else return "Please remove this:\n{theirs}"
-  wording = quoted(clauses.written_lines(ours.preferred))
-  match point.question.subject {
-    :clause(_) => "Please replace this:\n{theirs}\nwith this:\n{wording}"
-    :omission(_) => "{ours.title}: please add this clause.\n{wording}"
+fn request_for(card: Card) -> Text {
+  match (card.theirs, card.ours) {
+    (some(theirs), some(ours)) =>
+      "Please replace this:\n{quoted(theirs.pasted.lines)}\nwith this:\n{our_wording(ours)}"
+    (some(theirs), none) => "Please remove this:\n{quoted(theirs.pasted.lines)}"
+    (none, some(ours)) => "{ours.title}: please add this clause.\n{our_wording(ours)}"
+    (none, none) => panic("an omission always has its entry")
   }
 }
+
+fn our_wording(ours: Ours) -> Text { quoted(clauses.written_lines(ours.preferred_as_typed)) }
 
 fn quoted(lines: [Text]) -> Text { "“{lines.join("\n")}”" }
