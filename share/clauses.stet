@@ -242,7 +242,9 @@ fn read_clauses(paragraphs: [Paragraph]) -> List<Clause> {
 
   // A cross-reference can't be changed unseen, whatever stands around it.
   claim every at, paragraph in paragraphs {
-    if numbering.cites_a_clause(paragraph.words) { result[at].words == paragraph.words.join(" ") }
+    if numbering.plainly_opens_with_reference(paragraph.words) {
+      result[at].words == paragraph.words.join(" ")
+    }
   }
 
   numbers = paragraphs.map(paragraph => numbering.opening_number(paragraph.words))
@@ -284,7 +286,7 @@ fn without_numbering(paragraph: Paragraph) -> Clause {
 
     if line_starts.has(at)
         and words.get(at + 1) is some(next)
-        and not numbering.is_cited(kept.last() else "", next)
+        and not numbering.is_wrapped_reference(kept.last() else "", next)
         and numbering.continues(last_number, words[at], next) {
       last_number = words[at]
     } else {

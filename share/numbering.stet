@@ -1,11 +1,12 @@
 // Tells a clause's numbering from its wording. Numbering is ignored when clauses are compared, so
 // taking an amount for it would let a changed amount pass. One clause can't settle whether an open
-// number such as "1.5" is an amount, so that's left to its neighbors.
+// number such as "1.5" is an amount, so that's left to its neighbors. `is_label_form` lists the
+// forms of a label.
 import unicode
 
 // As in "4.", "4", "(4)" and "Clause 4 applies". A bracketed number is open too, but is in a
-// sequence of its own. A cited one is in none.
-pub type Form = closed | open | bracketed | cited
+// sequence of its own. A cross-reference is in none.
+pub type Form = closed | open | bracketed | reference
 
 pub data Number { written: Text, parts: List<Size>, form: Form }
 
@@ -13,49 +14,49 @@ pub data Number { written: Text, parts: List<Size>, form: Form }
 // and years give none.
 pub fn opening_number(words: [Str]) -> Number? {
   // No open number is overlooked or taken for a closed one, which would skip the test of sequence.
-  claim if opening_word(words) is some(first) and is_numeral(first) {
+  claim if opening_word(words) is some(first) and is_number(first) {
     result is some(number)
       and number.parts == parts_of(first)
-      and (number.form is :cited
+      and (number.form is :reference
         or number.form == (if first.ends_with(".") { Form.closed } else { Form.open }))
   }
 
   claim if opening_word(words) is some(first)
       and in_brackets(first) is some(inner)
-      and is_numeral(inner) {
+      and is_number(inner) {
     result is some(number)
       and number.parts == parts_of(inner)
-      and number.form is :bracketed | :cited
+      and number.form is :bracketed | :reference
   }
 
-  claim if result is some(number) { (number.form is :cited) == opens_with_reference(words) }
+  claim if result is some(number) { (number.form is :reference) == opens_with_reference(words) }
 
-  is_named = names_a_clause(try words.first())
-  at = if is_named { 1 } else { 0 }
-  word = try words.get(at)
-  (digits, form) = if word.strip_suffix(")") is some(opened) {
-    if opened.strip_prefix("(") is some(mark) {
-      (mark, Form.bracketed)
-    } else {
-      (opened, Form.closed)
-    }
-  } else if is_named and word.strip_suffix(":") is some(mark) {
-    (mark, Form.closed)
-  } else {
-    (word, if word.ends_with(".") { Form.closed } else { Form.open })
-  }
-
+  at = try marker_position(words)
+  marker = Marker(words[at])
+  if marker.closing is :colon and at == 0 { return none }
   Number {
     written: words[..at + 1].join(" "),
-    parts: try levels(digits),
-    form: if opens_with_reference(words) { :cited } else { form },
+    parts: try levels(marker.digits()),
+    form: if opens_with_reference(words) { :reference } else { form_of(marker.closing) },
   }
+}
+
+table form_of(closing: Closing) -> Form {
+  :open                       => :open
+  :brackets                   => :bracketed
+  :stop or :colon or :bracket => :closed
+}
+
+// Where a clause's first marker would be, which is after any word such as "Section".
+fn marker_position(words: [Str]) -> Size? {
+  at = if names_a_clause(try words.first()) { 1 } else { 0 }
+  if at < words.size { at } else { none }
 }
 
 // A sentence runs on from a cross-reference, as in "Clause 2.2 applies" or "Clause (b) (Fees) is
 // void".
 fn opens_with_reference(words: [Str]) -> Bool {
-  claim if cites_a_clause(words) { result }
+  claim if plainly_opens_with_reference(words) { result }
   claim if result {
     words is [noun, marker, ..] and names_a_clause(noun) and marker.bytes.last() != ':'
   }
@@ -79,7 +80,7 @@ pub fn is_wording(numbers: [Number?], at: Size) -> Bool {
 
   number = numbers[at] else return false
   if number.form is :closed { return false }
-  if number.form is :cited { return true }
+  if number.form is :reference { return true }
   if numbers[..at].find_last_where(it => is_same_kind(it, number)) is some(above)
       and numbers[above] is some(earlier)
       and follows(earlier.parts, number.parts) {
@@ -92,7 +93,7 @@ pub fn is_wording(numbers: [Number?], at: Size) -> Bool {
 
 fn is_same_kind(other: Number?, number: Number) -> Bool {
   other is some(it)
-    and it.form is not :cited
+    and it.form is not :reference
     and (it.form is :bracketed) == (number.form is :bracketed)
 }
 
@@ -118,12 +119,14 @@ pub fn label_size(words: [Str]) -> Size {
   // A label is short, and is never the whole clause.
   claim result <= 2 and (result == 0 or result < words.size)
   claim looks_like_a_label(words[..result])
-  claim if words.size > 1 and is_numeral(words[0]) { result > 0 }
+  claim if words.size > 1 and is_number(words[0]) { result > 0 }
 
   if opens_with_reference(words) { return 0 }
   match words {
-    [first, second, third, ..] if is_two_word_label(first, second, third) => 2
-    [first, second, ..] if is_label(first, second) => 1
+    [noun, word, next, ..] if names_a_clause(noun) and is_label(word, :after_noun, next) => 2
+    [first, word, next, ..] if levels(first) is not none and is_label(word, :after_number, next) =>
+      2
+    [word, next, ..] if is_label(word, :first, next) => 1
     else => 0
   }
 }
@@ -145,9 +148,9 @@ pub fn number_in_label(label: [Str]) -> Str? {
       and (marker == number or marker == "{number}:" or marker == "{number})")
   }
 
-  word = try label.get(if names_a_clause(try label.first()) { 1 } else { 0 })
-  digits = word.strip_suffix(":") else word.strip_suffix(")") else word
-  if levels(digits) is none { none } else { digits }
+  marker = Marker(label[try marker_position(label)])
+  if marker.closing is :brackets or levels(marker.digits()) is none { return none }
+  marker.digits()
 }
 
 // Whether a later line that begins with `word` and `next` carries on the numbering from `previous`,
@@ -166,8 +169,9 @@ pub fn continues(previous: Str, word: Str, next: Str) -> Bool {
     and (later.size >= 3 or word.ends_with(".") or (is_capitalized(next) and not is_unit(next)))
 }
 
-// Whether the number between these two words is a cross-reference, as in "(sub-clause 4.2 aside)".
-pub fn is_cited(previous: Str, next: Str) -> Bool {
+// Whether a number that starts a later line, between these two words, is a cross-reference that has
+// wrapped, as in "(sub-clause 4.2 aside)".
+pub fn is_wrapped_reference(previous: Str, next: Str) -> Bool {
   lower = unicode.trim_where(previous, c => c is '(' | '[' | '"' | '\'' | '“' | '‘').lower_ascii()
   noun = lower.strip_prefix("sub-") else lower.strip_prefix("sub") else lower
   if names_a_clause(noun) { return true }
@@ -182,29 +186,70 @@ pub fn names_a_clause(word: Str) -> Bool {
   word.lower_ascii() is "article" | "clause" | "paragraph" | "section" | "§"
 }
 
-fn is_two_word_label(first: Str, second: Str, next: Str) -> Bool {
-  if names_a_clause(first) {
-    is_label(second, next) or (second.strip_suffix(":") is some(number) and is_number(number))
-  } else {
-    levels(first) is not none
-      and second.starts_with("(")
-      and is_label(second, next)
-      and not second.bytes.any(c => c.is_digit())
-  }
-}
+// ## The forms of a label
 
-fn is_label(word: Str, next: Str) -> Bool {
-  claim if result { is_marker(word) }
+// A word that may be a label, taken apart. "(a)" is the mark "a", closed by brackets.
+data Marker { word: Str, mark: Str, closing: Closing }
+
+// As in "4", "4.", "4:", "4)" and "(4)".
+type Closing = open | stop | colon | bracket | brackets
+
+fn Marker.new(word: Str) -> Marker {
+  from word
 
   if word.strip_suffix(")") is some(opened) {
-    mark = opened.strip_prefix("(") else opened
-    is_letter(mark) or is_number(mark) or is_item_label(word)
-  } else if word.strip_suffix(".") is some(mark) {
-    // A capital may be someone's initial.
-    is_number(mark) or (is_letter(mark) and (not is_capitalized(mark) or is_opener(next)))
-  } else {
-    levels(word) is not none
+    mark = opened.strip_prefix("(") else return Marker { word, mark: opened, closing: :bracket }
+    return Marker { word, mark, closing: :brackets }
   }
+
+  if word.strip_suffix(":") is some(mark) { return Marker { word, mark, closing: :colon } }
+  if word.strip_suffix(".") is some(mark) { return Marker { word, mark, closing: :stop } }
+  Marker { word, mark: word, closing: :open }
+}
+
+// The part to read as a number, which may end with a full stop.
+fn Marker.digits(self) -> Str {
+  from self
+
+  if @closing is :stop { @word } else { @mark }
+}
+
+// `initial` is a capital that may be someone's, as in "J. Smith". `items` is as in "2.1(a)(ii)".
+type Kind = number | roman | letter | initial | items | other
+
+fn Marker.kind(self, next: Str) -> Kind {
+  if levels(@mark) is not none { return :number }
+  if @closing is :open { return :other }  // Without a closing, "A" and "I" are ordinary words.
+  if is_roman(@mark) { return :roman }
+  if is_letter(@mark) {
+    return if is_capitalized(@mark) and not is_opener(next) { :initial } else { :letter }
+  }
+
+  if is_item_label(@word) { :items } else { :other }
+}
+
+// A marker is a clause's first word, or follows a word like "Section", or a number as in "4.2 (a)".
+type Place = first | after_noun | after_number
+
+// Every form that a label can take. The first row that fits applies.
+table is_label_form(place: Place, closing: Closing, kind: Kind) -> Bool {
+  _             | _                     | :other            => false
+  :after_number | :brackets             | :number           => false  // 4. (5) Users
+  :after_number | :brackets             | _                 => true   // 4.2 (a)
+  :after_number | _                     | _                 => false
+  _             | :bracket or :brackets | _                 => true   // 4) (A) (iv) (aa)
+  _             | :stop                 | :initial          => false  // J. Smith
+  _             | :stop                 | _                 => true   // 4. a. IV.
+  :after_noun   | :colon                | :number or :roman => true   // Article IV:
+  _             | :open                 | :number           => true   // 4.2
+  _             | _                     | _                 => false
+}
+
+fn is_label(word: Str, place: Place, next: Str) -> Bool {
+  claim if result { is_marker(word) }
+
+  marker = Marker(word)
+  is_label_form(place, marker.closing, marker.kind(next))
 }
 
 // As in "(aa)", "(a)(i)" or "2.1(a)(ii)". The number needs two parts, since "4(a)" can't be told
@@ -224,9 +269,11 @@ fn is_item(mark: Str) -> Bool {
     or is_roman(mark)
 }
 
+// ## Numbers, letters and words
+
 // Reads "4.2", "4.02" or "4.2." as [4, 2]. A year, or an amount such as "1.000", gives none.
 fn levels(word: Str) -> List<Size>? {
-  claim (result is not none) == is_numeral(word)
+  claim (result is not none) == is_number(word)
   claim if result is some(parts) { parts == parts_of(word) }
 
   var found = List<Size>()
@@ -238,7 +285,6 @@ fn levels(word: Str) -> List<Size>? {
   found
 }
 
-fn is_number(mark: Str) -> Bool { levels(mark) is not none or is_roman(mark) }
 fn is_letter(mark: Str) -> Bool { mark.size == 1 and mark[0] is 'a'..='z' | 'A'..='Z' }
 
 const roman_ones: List<Text> = ["", "i", "ii", "iii", "iv", "v", "vi", "vii", "viii", "ix"]
@@ -290,12 +336,12 @@ fn is_among(word: Str, known: Str) -> Bool { known.words().any(it => it == word)
 spec fn are_in_sequence(numbers: [Number?], above: Int, below: Int) -> Bool {
   numbers.get(above) is some(some(earlier))
     and numbers.get(below) is some(some(later))
-    and earlier.form is not :cited
-    and later.form is not :cited
+    and earlier.form is not :reference
+    and later.form is not :reference
     and (earlier.form is :bracketed) == (later.form is :bracketed)
     and (every between in above + 1..below {
       if numbers[between] is some(other) {
-        other.form is :cited or (other.form is :bracketed) != (later.form is :bracketed)
+        other.form is :reference or (other.form is :bracketed) != (later.form is :bracketed)
       }
     })
     and is_next(earlier.parts, later.parts)
@@ -317,7 +363,7 @@ spec fn are_added(parts: [Int]) -> Bool {
 }
 
 // Digits and stops alone, with up to three digits in the first part and two in each other.
-spec fn is_numeral(word: [u8]) -> Bool {
+spec fn is_number(word: [u8]) -> Bool {
   every at, digits in groups_of(word) {
     1 <= digits.size <= (if at == 0 { 3 } else { 2 }) and (every c in digits { c is '0'..='9' })
   }
@@ -333,36 +379,36 @@ spec fn opening_word(words: [Str]) -> Str? {
 }
 
 // The words open with a cross-reference. Of the small letters, this only knows a to z.
-pub spec fn cites_a_clause(words: [Str]) -> Bool {
+pub spec fn plainly_opens_with_reference(words: [Str]) -> Bool {
   words is [noun, marker, next, ..]
     and names_a_clause(noun)
     and marker.bytes.last() != ':'
     and next.bytes.first() is some('a'..='z' | '(' | '[' | '{')
 }
 
-// A numeral, or else a number, a letter or a Roman numeral that's closed, as in "(a)" or "IV:",
-// or an item's label.
+// An open number, or a number, a letter or a Roman numeral that's closed, as in "(a)" or "IV:", or
+// an item's label.
 spec fn is_marker(word: [u8]) -> Bool {
-  is_numeral(word)
+  is_number(word)
     or is_item_marker(word)
     or (in_brackets(word) is some(mark) and is_mark(mark))
     or (word.last() is some(')' | '.' | ':') and is_mark(word[..word.size - 1]))
 }
 
 spec fn is_mark(mark: [u8]) -> Bool {
-  is_numeral(mark) or (mark.size == 1 and mark[0] is 'a'..='z' | 'A'..='Z') or looks_roman(mark)
+  is_number(mark) or (mark.size == 1 and mark[0] is 'a'..='z' | 'A'..='Z') or looks_roman(mark)
 }
 
 spec fn looks_roman(mark: [u8]) -> Bool {
   mark.size > 0 and (every c in mark { c is 'i' | 'v' | 'x' | 'I' | 'V' | 'X' })
 }
 
-// Small letters or Roman numerals, each in its brackets, with nothing before them but a numeral of
+// Small letters or Roman numerals, each in its brackets, with nothing before them but a number of
 // several parts. A letter may be doubled.
 spec fn is_item_marker(word: [u8]) -> Bool {
   pieces = word.parts('(')
   pieces.size > 1
-    and (pieces[0].is_empty() or (is_numeral(pieces[0]) and parts_of(pieces[0]).size >= 2))
+    and (pieces[0].is_empty() or (is_number(pieces[0]) and parts_of(pieces[0]).size >= 2))
     and (every piece in pieces[1..] {
       piece.strip_suffix(")") is some(mark)
         and (looks_roman(mark)
@@ -374,15 +420,15 @@ pub spec fn looks_like_a_label(words: [Str]) -> Bool {
   match words {
     [] => true
     [marker] => is_marker(marker)
-    [first, marker] => (names_a_clause(first) or is_numeral(first)) and is_marker(marker)
+    [first, marker] => (names_a_clause(first) or is_number(first)) and is_marker(marker)
     else => false
   }
 }
 
 // Whether `word` numbers a part of the same clause as `label` does, as 4.2 does for 4 or 4.1.
 pub spec fn is_under(label: Str, word: Str) -> Bool {
-  is_numeral(label)
-    and is_numeral(word)
+  is_number(label)
+    and is_number(word)
     and parts_of(word).size >= 2
     and parts_of(word)[0] == parts_of(label)[0]
 }
