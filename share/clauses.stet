@@ -146,12 +146,6 @@ pub fn words_of(text: Str) -> Text {
   split(text).map(clause => clause.words).join(" ")
 }
 
-// A text for the book that `words_of` reads as just these words, which are a clause's. If they
-// start like a label, they get one of full length, to be taken off instead.
-pub fn text_with_words(words: Str) -> Text {
-  if words_of(words) == words { words } else { "Clause 1: {words}" }
-}
-
 // The open number or the numbered cross-reference that a wording starts with, as it's written.
 pub fn number_in_wording(text: Str) -> Text? {
   number = try numbering.opening_number(words_in(text))

@@ -173,9 +173,9 @@ const pieces: List<Text> = [
   "4.", "4.1", "4.2", "(a)", "30", "Section", "The", "fee.", "not", "Days", "é",
 ]
 
-const gaps: List<Text> = [" ", "  ", "\t", "\u{a0}", "\n", "\n\n"]
+pub const gaps: List<Text> = [" ", "  ", "\t", "\u{a0}", "\n", "\n\n"]
 
-fn written(choices: [(u8, u8)], gap_count: Int) -> Text {
+pub fn written(choices: [(u8, u8)], gap_count: Int) -> Text {
   choices.map(((piece, gap)) => pieces[piece % pieces.size] + gaps[gap % gap_count]).join("")
 }
 
@@ -190,12 +190,6 @@ fn ordinary_words(text: Str) -> List<Str> {
 
 test "respacing a line never changes its words" (choices: List<(u8, u8)>) {
   expect words_of(written(choices, 4)) == words_of(written(choices, 1))
-}
-
-test "any clause can be written for the book, and is read back the same" (choices: List<(u8, u8)>) {
-  for words in wordings(written(choices, gaps.size)) {
-    expect wordings(text_with_words(words)) == [words]
-  }
 }
 
 // A fingerprint relies on this, since it puts each clause on a line.

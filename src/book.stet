@@ -2,9 +2,9 @@
 import calls { Edit, Seen }
 import unicode
 import server/backend { Staff, Tx, User }
+import ../share/headings
 import ./account
 import ./entries { Entry }
-import ./headings
 import ./state { SavedEntry, State }
 
 pub data ListedEntry { key id: Text, entry: Entry, editor: Text, edited_at: Moment }

@@ -2,7 +2,7 @@
 import json { Json }
 import unicode
 import ../share/clauses
-import ./headings
+import ../share/headings
 
 // A form shows the message that follows each `where`.
 pub type Title = Text

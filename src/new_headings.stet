@@ -1,7 +1,7 @@
 // Finds the heading that a lawyer could add to the book from a clause that they've accepted.
-import ../share/clauses
+import ../share/book_text
+import ../share/headings
 import ./entries { Book, HeadingText }
-import ./headings
 
 // With no `entry_id`, the heading is all of the clause, and the lawyer chooses its entry.
 pub data NewHeading { text: Text, entry_id: Text? = none }
@@ -13,20 +13,16 @@ pub fn find(book: Book, words: Str) -> NewHeading? {
   for entry in book.entries {
     for wording in entry.wordings {
       heading = headings.before(words, wording) else continue
-      text = text_for(heading) else continue
+      text = fitting_text(heading) else continue
       found.push((heading.size, NewHeading { text, entry_id: entry.id }))
     }
   }
 
-  found.min_by(it => it.0)?.1 else NewHeading { text: try text_for(words) }
+  found.min_by(it => it.0)?.1 else NewHeading { text: try fitting_text(words) }
 }
 
-// What to enter in the book to approve these words as a heading, if anything would.
-fn text_for(heading: Str) -> Text? {
-  bare = headings.without_mark(heading)
-  if bare.is_empty() or HeadingText.of(bare) is none { return none }
-
-  // "Fees etc.:" has to keep its colon, or it would lose its full stop instead.
-  texts = [bare, heading].map(it => clauses.text_with_words(it))
-  texts.first_where(text => HeadingText.of(text) is not none and headings.words_of(text) == bare)
+// The first test spares the work of reading a clause that's far too long.
+fn fitting_text(heading: Str) -> Text? {
+  if HeadingText.of(headings.without_mark(heading)) is none { return none }
+  HeadingText.of(try book_text.for_heading(heading))
 }

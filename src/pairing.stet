@@ -1,8 +1,8 @@
 // Finds the wording in the book that's closest to a clause. This only chooses what a lawyer is
 // shown beside the clause, and never whether it passes.
 import unicode
+import ../share/headings
 import ./entries { Book, Standard }
-import ./headings
 
 // Below this likeness, a comparison would be all red and green, and of no help.
 const least_percent = 30

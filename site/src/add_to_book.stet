@@ -4,10 +4,10 @@ import text_search
 import widgets/combobox { Combobox, Option }
 import widgets/dialog
 import widgets/menus { Menu, MenuItem }
+import ../../share/book_text
 import ../../src/book
 import ../../src/cards { Card, Theirs }
 import ../../src/new_headings { NewHeading }
-import ./book_wording { wording_for }
 import ./entry_forms { EditEntryDialog, NewEntryDialog }
 import ./standings
 import ./wording { spelled_out }
@@ -31,12 +31,12 @@ pub view AddToBook(card: Card, theirs: Theirs, words: Text) {
   </Menu>
   match @target {
     some(:new_entry) => <NewEntryDialog
-      wording={wording_for(theirs.pasted, words)}
+      wording={book_text.for_wording(theirs.pasted, words)}
       on.close={@target = none}
     />
     some(:alternative(id)) => <AdditionDialog
       id={id}
-      wording={wording_for(theirs.pasted, words, heading: theirs.heading)}
+      wording={book_text.for_wording(theirs.pasted, words, heading: theirs.heading)}
       on.close={@target = none}
     />
     some(:heading(heading)) => if heading.entry_id is some(id) {

@@ -1,9 +1,10 @@
 // One clause or omission, beside the book's wording.
 import ../../share/clauses
+import ../../share/headings
 import ../../src/cards { Card, Ours, Theirs }
 import ./decided_before { DecidedBefore }
 import ./standings
-import ./wording { Heading, PastedLines, Redline, Wording, after_heading }
+import ./wording { Heading, PastedLines, Redline, Wording }
 
 pub view PointCard(card: Card, children: view()) {
   <article
@@ -48,7 +49,7 @@ view Clause(card: Card, theirs: Theirs, words: Str) {
 }
 
 fn differs(theirs: Theirs, words: Str, ours: Ours) -> Bool {
-  words != ours.compared_words and after_heading(theirs.heading, words) != ours.compared_words
+  words != ours.compared_words and headings.after(theirs.heading, words) != ours.compared_words
 }
 
 view TheirWords(theirs: Theirs, words: Str) {
@@ -57,7 +58,7 @@ view TheirWords(theirs: Theirs, words: Str) {
     if theirs.heading is not none { <p class="caption">"As it was pasted"</p> }
     <PastedLines lines={theirs.pasted.lines}/>
   } else if theirs.heading != words {
-    <Wording words={after_heading(theirs.heading, words)}/>
+    <Wording words={headings.after(theirs.heading, words)}/>
   }
 }
 
@@ -80,8 +81,8 @@ view Comparison(theirs: Theirs, words: Str, ours: Ours) {
 
       // Our wording may have been saved with that heading in it.
       <Redline
-        ours={after_heading(theirs.heading, ours.compared_words)}
-        theirs={after_heading(theirs.heading, words)}
+        ours={headings.after(theirs.heading, ours.compared_words)}
+        theirs={headings.after(theirs.heading, words)}
       />
     }
     :theirs => <TheirWords theirs={theirs} words={words}/>

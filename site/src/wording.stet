@@ -22,14 +22,6 @@ pub fn spelled_out(words: Str) -> Text {
 
 pub view Wording(words: Str) { <p class="wording">{spelled_out(words)}</p> }
 
-// All of the words, unless they open with this heading.
-pub fn after_heading(heading: Text?, words: Str) -> Str {
-  from words
-
-  shown = heading else return words
-  words.strip_prefix("{shown} ") else words
-}
-
 pub view Heading(words: Str) { <p class="wording heading">{spelled_out(words)}</p> }
 
 pub view PastedLines(lines: [Text]) {

@@ -1,5 +1,5 @@
-import ../../share/clauses { Reading }
-import ../../share/drawn_paragraphs { Item, labels, spaced }
+import ./clauses { Clause, Reading, gaps, written }
+import ./drawn_paragraphs { Item, labels, spaced }
 
 const openings: List<Text> = ["Fees", "(b) Fees", "fees", "Section 9. Fees", "Clause"]
 
@@ -25,13 +25,20 @@ test "a wording approves just its clause's words, and has every number after the
       text = draft_of(start, items, draft)
       reading = Reading { text, clauses: clauses.split_revision(text, reading) }
       (clause, pasted) = (copy reading.clauses[2], copy reading.pasted()[2])
-      wording = wording_for(pasted, clause.words, heading)
-      approved = after_heading(heading, clause.words)
+      wording = for_wording(pasted, clause.words, heading)
+      approved = headings.after(heading, clause.words)
       expect clauses.count(wording) == 1 and clauses.words_of(wording) == approved
 
       whole = spaced(pasted.lines.join(" "))
       rest = spaced(whole[clause.label.size..])
-      expect spaced(wording).ends_with(after_heading(heading, rest))
+      expect spaced(wording).ends_with(headings.after(heading, rest))
     }
+  }
+}
+
+test "any clause can be written for the book, and is read back the same" (choices: List<(u8, u8)>) {
+  for Clause { words, .. } in clauses.split(written(choices, gaps.size)) {
+    pasted = Pasted { label: "", lines: [words], has_inner_numbers: false }
+    expect clauses.split(for_wording(pasted, words)).map(it => it.words) == [words]
   }
 }

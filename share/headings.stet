@@ -1,6 +1,6 @@
 // How a heading is read, in the book and at the start of a clause.
 import unicode
-import ../share/clauses
+import ./clauses
 
 // The words of a heading that a lawyer typed, without its closing mark.
 pub fn words_of(text: Str) -> Text { unicode.trim(without_mark(clauses.words_of(text))) }
@@ -37,6 +37,14 @@ pub fn before(words: Str, wording: Str) -> Str? {
 
   heading = try (try words.strip_suffix(wording)).strip_suffix(" ")
   if may_precede(heading, wording) { heading } else { none }
+}
+
+// All of the words, less this heading if they open with it.
+pub fn after(heading: Text?, words: Str) -> Str {
+  from words
+
+  opening = heading else return words
+  words.strip_prefix("{opening} ") else words
 }
 
 pub data Opening { heading: Str, rest: Str }
