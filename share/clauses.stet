@@ -131,12 +131,8 @@ pub fn count(contract: Str) -> Int {
   found
 }
 
+// A saved type uses this too, so it stays beside `count`.
 pub fn is_one_line(text: Str) -> Bool { lines_of(text).size <= 1 }
-
-// The lines of a wording as they were typed, without any blank ones around it.
-pub fn written_lines(wording: Str) -> List<Text> {
-  lines_of(wording).filter(line => not words_in(line).is_empty())
-}
 
 // The words of a text that's a single clause, such as a wording in the book. It has no neighbors,
 // so an open number at its start is wording.
@@ -146,10 +142,8 @@ pub fn words_of(text: Str) -> Text {
   split(text).map(clause => clause.words).join(" ")
 }
 
-// The open number or the numbered cross-reference that a wording starts with, as it's written.
-pub fn number_in_wording(text: Str) -> Text? {
-  number = try numbering.opening_number(words_in(text))
-  if numbering.is_wording([some(number)], 0) { number.written } else { none }
+pub fn nonblank_lines(text: Str) -> List<Text> {
+  lines_of(text).filter(line => not words_in(line).is_empty())
 }
 
 // Word processors and PDF readers each end their lines in their own way.

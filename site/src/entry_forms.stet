@@ -3,6 +3,7 @@ import editing { Draft }
 import icons { Icon }
 import widgets/dialog
 import ../../share/clauses
+import ../../share/numbering
 import ../../src/book { ListedEntry }
 import ../../src/entries { Entry }
 import ./layout { Field }
@@ -140,9 +141,15 @@ view HeadingFields(edit entry: Draft<Entry>) {
 }
 
 view NumberWarning(wording: Str) {
-  number = clauses.number_in_wording(wording) else return
+  number = number_in_wording(wording) else return
 
   <p class="alert warning" role="status">
     "{number} will count as wording. Remove it if it's only a clause number."
   </p>
+}
+
+// The open number or the numbered cross-reference that a wording starts with, as it's written.
+fn number_in_wording(text: Str) -> Text? {
+  number = try numbering.opening_number(clauses.words_in(text))
+  if numbering.is_wording([some(number)], 0) { number.written } else { none }
 }

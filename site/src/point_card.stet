@@ -106,5 +106,5 @@ view Omission(wording: Str) {
   <p class="muted">
     "No clause in this draft has this wording, or has been accepted in its place."
   </p>
-  <div class="absent"><PastedLines lines={clauses.written_lines(wording)}/></div>
+  <div class="absent"><PastedLines lines={clauses.nonblank_lines(wording)}/></div>
 }

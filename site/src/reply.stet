@@ -57,6 +57,6 @@ fn request_for(card: Card) -> Text {
   }
 }
 
-fn our_wording(ours: Ours) -> Text { quoted(clauses.written_lines(ours.preferred_as_typed)) }
+fn our_wording(ours: Ours) -> Text { quoted(clauses.nonblank_lines(ours.preferred_as_typed)) }
 
 fn quoted(lines: [Text]) -> Text { "“{lines.join("\n")}”" }
