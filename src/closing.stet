@@ -82,7 +82,7 @@ export mutation reopen(user: User, edit db: State, id: Text) {
   set_stage(edit db, matter, :open)
 }
 
-fn set_stage(edit db: State, matter: Matter, stage: Stage) {
+fn set_stage(edit db: State, matter: Matter, stage: Stage<Stamp>) {
   db.contracts.put(matter.id, Private(matter.owner_id, Contract { ..matter.contract, stage }))
 }
 

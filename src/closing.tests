@@ -53,7 +53,7 @@ test "if a signing and a refusal race, only one of them happens" (races: Races) 
 
         expect replies.count(reply => reply.status() == 400) == 1
         shown = lena.send(Server.contracts.get(id))
-        expect (shown.ending is none) == (shown.cards[0].standing is :refused)
+        expect (shown.stage is :open) == (shown.cards[0].standing is :refused)
       }
     })
   })

@@ -16,7 +16,8 @@ fn Heading.new(contract: Contract) -> Heading {
   Heading { customer: contract.customer, title: contract.title }
 }
 
-pub data Ending { is_signed: Bool, person: Text, at: Moment }
+// A Stamp as it's shown, with the person's name.
+pub data Byline { person: Text, at: Moment }
 
 pub data Reviewed {
   id: Text,
@@ -27,7 +28,7 @@ pub data Reviewed {
   pasted_at: Moment,
   note: Text,
   cards: List<Card>,
-  ending: Ending?,
+  stage: Stage<Byline>,
   may_sign: Bool,
   may_decide: Bool,
   may_rename: Bool,
@@ -45,21 +46,10 @@ export query get(user: User, db: State, id: Text) -> Reviewed {
     pasted_at: matter.draft.pasted.at,
     note: matter.draft.note,
     cards: cards.list(db, user, matter, facts, Index(book)),
-    ending: ending_of(db, stage),
+    stage: stage.map(stamp => Byline { person: account.name_of(db, stamp.user_id), at: stamp.at }),
     may_sign: stage is :open and facts.may_sign(),
     may_decide: stage is :open and access.is_lawyer(user),
     may_rename: access.may_rename(user, matter),
-  }
-}
-
-fn ending_of(db: State, stage: Stage) -> Ending? {
-  match stage {
-    :open => none
-    :signed(stamp) | :dropped(stamp) => Ending {
-      is_signed: stage is :signed(_),
-      person: account.name_of(db, stamp.user_id),
-      at: stamp.at,
-    }
   }
 }
 

@@ -16,7 +16,7 @@ const little_memory = tasks.Limits { memory: 1 << 20 }
 const stamp = Stamp { user_id: "sam", at: Moment.epoch() }
 
 // Each draft takes 80 KB, as text and as a clause.
-fn add_contract(edit db: State, id: Str, stage: Stage, draft_count: Int = 1) {
+fn add_contract(edit db: State, id: Str, stage: Stage<Stamp>, draft_count: Int = 1) {
   db.contracts.insert(id, Private("sam", Contract { customer: "Acme", title: "Order", stage }))
   text = "x".repeat(40_000)
   draft = Draft { text, note: "", pasted: stamp, clauses: [Clause { label: "", words: text }] }

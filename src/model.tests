@@ -14,6 +14,7 @@ import ./fixtures {
   paste, pay_in_30, pay_in_90, publicity, revise, set_headings,
 }
 import ./main { play }
+import ./records
 
 with scenarios
 
@@ -163,12 +164,12 @@ fn Model.apply(edit self, action: Action, seen: Model) -> Bool {
 }
 
 // What each point's card lists, given the office's other contract.
-fn Model.decided_before(self, other: Model?) -> List<List<(Answer, Text)>> {
+fn Model.decided_before(self, other: Model?) -> List<List<(Answer, Stage)>> {
   @points().map(point => {
     earlier = other else return []
     last = copy (earlier.rulings_on(point).last() else return [])
     if point is :clause(_) and @standing(point) is :waiting {
-      [(last.answer, earlier.stage.name)]
+      [(last.answer, earlier.stage)]
     } else {
       []
     }
@@ -189,17 +190,29 @@ fn Model.screen(self) -> Screen {
 
 // ## Playing it on the server
 
+fn stage_of<By>(sent: records.Stage<By>) -> Stage {
+  match sent {
+    :open => :open
+    :signed(_) => :signed
+    :dropped(_) => :dropped
+  }
+}
+
 fn screen_of(shown: contracts.Reviewed) -> Screen {
   points = shown.cards.map(card => match card.question.subject {
     :clause(words) => "{words} {card.standing.name}"
     :omission(required) => "No {required.words} {card.standing.name}"
   })
 
-  stage = shown.ending.map(it => if it.is_signed { Stage.signed } else { Stage.dropped }) else :open
-  Screen { points, number: shown.draft_number, stage, may_sign: shown.may_sign }
+  Screen {
+    points,
+    number: shown.draft_number,
+    stage: stage_of(shown.stage),
+    may_sign: shown.may_sign,
+  }
 }
 
-fn lists_of(shown: contracts.Reviewed) -> List<List<(Answer, Text)>> {
+fn lists_of(shown: contracts.Reviewed) -> List<List<(Answer, Stage)>> {
   shown.cards.map(card => decided_before(card).map(line => {
     accepted = if line.opinion.was_in_place_of_ours {
       Answer.accept_in_place
@@ -207,7 +220,7 @@ fn lists_of(shown: contracts.Reviewed) -> List<List<(Answer, Text)>> {
       Answer.accept
     }
 
-    (if line.opinion.verdict is :refused { Answer.refuse } else { accepted }, "{line.outcome.name}")
+    (if line.opinion.verdict is :refused { Answer.refuse } else { accepted }, stage_of(line.stage))
   }))
 }
 

@@ -9,14 +9,12 @@ import ./state { State }
 
 const most_lines = 3
 
-pub type Outcome = open | signed | dropped
-
 // A contract as it is now, with its last decision on the words.
 pub data Precedent {
   key contract_id: Text,
   customer: Text,
   title: Text,
-  outcome: Outcome,
+  stage: Stage<()>,
   opinion: Opinion,
 }
 
@@ -103,15 +101,9 @@ fn Precedent.new(db: State, user: User, found: Found) -> Precedent {
     contract_id: found.id,
     customer: contract.customer,
     title: contract.title,
-    outcome: outcome_of(contract.stage),
+    stage: contract.stage.map(_ => ()),
     opinion: Opinion(db, ruling),
   }
-}
-
-table outcome_of(stage: Stage) -> Outcome {
-  :open       => :open
-  :signed(_)  => :signed
-  :dropped(_) => :dropped
 }
 
 // ## What the claims mean
@@ -145,8 +137,8 @@ spec fn is_true(line: Precedent, db: State, user: User, words: Text) -> Bool {
     and db.stored_contract(id) is some(contract)
     and line.customer == contract.customer
     and line.title == contract.title
-    and (line.outcome is :signed) == (contract.stage is :signed(_))
-    and (line.outcome is :dropped) == (contract.stage is :dropped(_))
+    and (line.stage is :signed(_)) == (contract.stage is :signed(_))
+    and (line.stage is :dropped(_)) == (contract.stage is :dropped(_))
     and (any number: Int {
       is_last_on(db, id, number, words)
         and db.stored_ruling(id, number) is some(ruling)

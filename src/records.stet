@@ -16,9 +16,18 @@ pub type DraftText = Text
 // Who did something, and when.
 pub data Stamp { user_id: Text, at: Moment }
 
-pub type Stage = open | signed(Stamp) | dropped(Stamp)
+// `By` says who ended the contract. It's saved as a Stamp, and a screen gets only what it shows.
+pub type Stage<By> = open | signed(By) | dropped(By)
 
-pub data Contract { customer: Name, title: Name, stage: Stage = :open }
+pub fn Stage.map<By, Other>(self, show: fn(By) -> Other) -> Stage<Other> {
+  match self {
+    :open => :open
+    :signed(ending) => :signed(show(ending))
+    :dropped(ending) => :dropped(show(ending))
+  }
+}
+
+pub data Contract { customer: Name, title: Name, stage: Stage<Stamp> = :open }
 
 // `text` is just as it was pasted, and `note` is for the lawyers.
 pub data Draft {

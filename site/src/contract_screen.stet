@@ -10,7 +10,7 @@ import ./history { Changes, History }
 import ./layout { Shell }
 import ./point_card { PointCard }
 import ./rename { RenameButton }
-import ./stages { DropButton, EndingCard }
+import ./stages { DropButton, DroppedNotice, SignedNotice }
 
 table Part | label: Str {
   review   | "For review"
@@ -50,10 +50,10 @@ view Review(contract: Reviewed, edit part: Part) {
 
   <div class="review">
     <div class="summary">
-      if contract.ending is some(ending) {
-        <EndingCard contract={contract} ending={ending}/>
-      } else {
-        <Blockers contract={contract} on.pick={go_to(value)}/>
+      match contract.stage {
+        :open => <Blockers contract={contract} on.pick={go_to(value)}/>
+        :signed(byline) => <SignedNotice contract={contract} byline={byline}/>
+        :dropped(byline) => <DroppedNotice contract={contract} byline={byline}/>
       }
     </div>
     <div class="stack">
@@ -86,7 +86,7 @@ view ContractHeader(contract: Reviewed) {
         <RelativeTime at={contract.pasted_at} is_past={true}/>
       </p>
     </hgroup>
-    if contract.ending is none {
+    if contract.stage is :open {
       if contract.may_rename { <RenameButton contract={contract}/> }
       <DropButton contract={contract}/>
       <a class="button" href="/contracts/{contract.id}/revise">

@@ -22,10 +22,10 @@ view PrecedentLine(line: Precedent) {
   <li class="is-{@opinion.verdict.name}">
     <p>
       <a href="/contracts/{line.contract_id}">"{line.customer}: {line.title}"</a>
-      match line.outcome {
+      match line.stage {
         :open => {}
-        :signed => <span class="badge primary">"Signed"</span>
-        :dropped => <span class="badge">"Dropped"</span>
+        :signed(_) => <span class="badge primary">"Signed"</span>
+        :dropped(_) => <span class="badge">"Dropped"</span>
       }
     </p>
     <p>

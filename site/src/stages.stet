@@ -3,7 +3,7 @@ import icons { Icon }
 import locale
 import widgets/dialog
 import ../../src/closing
-import ../../src/contracts { Ending, Reviewed }
+import ../../src/contracts { Byline, Reviewed }
 
 pub view SignButton(contract: Reviewed) {
   <button
@@ -39,18 +39,20 @@ pub view DropButton(contract: Reviewed) {
   </button>
 }
 
-pub view EndingCard(contract: Reviewed, ending: Ending) {
-  live stamp = "{ending.person} on {locale.date_time(ending.at)}"
-
+pub view SignedNotice(contract: Reviewed, byline: Byline) {
   <aside class="card stack">
-    if ending.is_signed {
-      <h2 class="row success"><Icon name={icons.signature}/>"Signed"</h2>
-      <p>"Draft {contract.draft_number} was marked as signed by {@stamp}."</p>
-      <p class="muted">"This review shows the clause book as it was then."</p>
-    } else {
-      <h2>"Dropped"</h2>
-      <p>"This contract was dropped by {@stamp}."</p>
-      <button on.click={await Server.closing.reopen(contract.id)}>"Reopen"</button>
-    }
+    <h2 class="row success"><Icon name={icons.signature}/>"Signed"</h2>
+    <p>"Draft {contract.draft_number} was marked as signed by {who_and_when(byline)}."</p>
+    <p class="muted">"This review shows the clause book as it was then."</p>
   </aside>
 }
+
+pub view DroppedNotice(contract: Reviewed, byline: Byline) {
+  <aside class="card stack">
+    <h2>"Dropped"</h2>
+    <p>"This contract was dropped by {who_and_when(byline)}."</p>
+    <button on.click={await Server.closing.reopen(contract.id)}>"Reopen"</button>
+  </aside>
+}
+
+fn who_and_when(byline: Byline) -> Text { "{byline.person} on {locale.date_time(byline.at)}" }
