@@ -1,11 +1,11 @@
 import random
 
-fn wordings(contract: Str) -> List<Text> { split(contract).map(clause => clause.words) }
+fn clause_words(contract: Str) -> List<Text> { split(contract).map(clause => clause.words) }
 
 test "a contract is split at blank lines, however they're written" {
   gap = each("\n\n", "\r\n\r\n", "\r\r", "\n \t\n\n\n", "\n\u{a0}\n", "\u{2029}\u{2029}")
-  expect wordings("{gap}One\r\ntwo.{gap}Three.{gap}") == ["One two.", "Three."]
-  expect wordings(gap).is_empty() and wordings("").is_empty()
+  expect clause_words("{gap}One\r\ntwo.{gap}Three.{gap}") == ["One two.", "Three."]
+  expect clause_words(gap).is_empty() and clause_words("").is_empty()
 }
 
 test "the amount of space makes no difference, but where words end does" {
@@ -58,11 +58,11 @@ test "an open number is a label beside its neighbor, and wording when it's alone
 
 test "only the next number is in sequence, and only down the page" {
   for next in ["4.3", "4.2.1", "5", "5.0", "5.1", "4.03"] {
-    expect wordings("4.2 One\n\n{next} Two") == ["One", "Two"]
+    expect clause_words("4.2 One\n\n{next} Two") == ["One", "Two"]
   }
 
   for other in ["4.2", "4.02", "4.1", "4", "4.4", "4.2.2", "5.2", "6", "(5)", "4.30", "5.000"] {
-    expect wordings("4.2 One\n\n{other} Two") == ["4.2 One", "{other} Two"]
+    expect clause_words("4.2 One\n\n{other} Two") == ["4.2 One", "{other} Two"]
   }
 }
 
@@ -76,12 +76,12 @@ test "a sequence skips what isn't a number of its kind, but not an amount that i
     "7: Fees",
   )
   expect split("1.1 One\n\n{between}\n\n1.2 Two")[2].label == "1.2"
-  expect wordings("1.1 One\n\n30 days\n\n1.2 Two") == ["1.1 One", "30 days", "1.2 Two"]
-  expect wordings("2026 One\n\n2027 Two") == ["2026 One", "2027 Two"]
+  expect clause_words("1.1 One\n\n30 days\n\n1.2 Two") == ["1.1 One", "30 days", "1.2 Two"]
+  expect clause_words("2026 One\n\n2027 Two") == ["2026 One", "2027 Two"]
 }
 
 test "a heading that's only a number is wording, and still counts as a neighbor" {
-  expect wordings("Article 4\n\n4.1 Pay us.") == ["Article 4", "Pay us."]
+  expect clause_words("Article 4\n\n4.1 Pay us.") == ["Article 4", "Pay us."]
 }
 
 test "a decimal is a label before capitals or a defined term too" {
@@ -92,7 +92,7 @@ test "a decimal is a label before capitals or a defined term too" {
     "Échéance",
     "Time is of the essence.",
   )
-  expect wordings("9.1 Fees\n\n9.2 {words}") == ["Fees", words]
+  expect clause_words("9.1 Fees\n\n9.2 {words}") == ["Fees", words]
 }
 
 test "an amount, a reference or an initial is never taken for numbering" {
@@ -130,7 +130,7 @@ test "numbers that carry on from the label are numbering too" {
 }
 
 // The words of a clause that stands below one with this label.
-fn words_after(label: Str, clause: Str) -> Text { wordings("{label} Fees\n\n{clause}")[1] }
+fn words_after(label: Str, clause: Str) -> Text { clause_words("{label} Fees\n\n{clause}")[1] }
 
 test "a later line's number carries on with a leading zero, or with three parts before any word" {
   expect words_after("1.", "2.01 Pay us.\n2.02 Pay on time.") == "Pay us. Pay on time."
@@ -181,7 +181,7 @@ pub fn written(choices: [(u8, u8)], gap_count: Int) -> Text {
 
 test "no ordinary word is ever lost, added or moved" (choices: List<(u8, u8)>) {
   text = written(choices, gaps.size)
-  expect ordinary_words(wordings(text).join(" ")) == ordinary_words(text)
+  expect ordinary_words(clause_words(text).join(" ")) == ordinary_words(text)
 }
 
 fn ordinary_words(text: Str) -> List<Str> {
@@ -194,12 +194,12 @@ test "respacing a line never changes its words" (choices: List<(u8, u8)>) {
 
 // A fingerprint relies on this, since it puts each clause on a line.
 test "every clause of any text has words, and no line break" (text: Text) {
-  expect wordings(text).all(words => not unicode.trim(words).is_empty() and not words.has('\n'))
+  expect clause_words(text).all(words => not unicode.trim(words).is_empty() and not words.has('\n'))
 }
 
 test "an invisible character is wording, even when it's alone" {
   hidden = each("\u{200b}", "\u{200c}", "\u{200d}", "\u{2060}")
-  expect wordings(hidden) == [hidden]
+  expect clause_words(hidden) == [hidden]
 }
 
 // Saved drafts and wordings have to pass `count` each time that they're read back.
@@ -245,12 +245,12 @@ test "nothing but spacing is lost in finding lines and words" (picks: List<u8>) 
     text.push_char(c)
   }
 
-  expect wordings(text) == expected and count(text) == expected.size
+  expect clause_words(text) == expected and count(text) == expected.size
 }
 
 // ## Revised drafts
 
-fn revised_wordings(first: Str, second: Str) -> List<Text> {
+fn revised_clause_words(first: Str, second: Str) -> List<Text> {
   split_revision(second, Reading { text: first, clauses: split(first) }).map(clause => clause.words)
 }
 
@@ -266,7 +266,7 @@ test "moving and respacing paragraphs changes no clause, draft after draft" (
     rng.shuffle(edit paragraphs)
     moved = paragraphs.map(it => unicode.words(it).join(gaps[seed % 5])).join("\n\n")
     before = Reading { text: moved, clauses: split_revision(moved, before) }
-    expect before.clauses.map(clause => clause.words).sorted() == wordings(text).sorted()
+    expect before.clauses.map(clause => clause.words).sorted() == clause_words(text).sorted()
   }
 }
 
@@ -277,19 +277,19 @@ test "a revised draft's clauses have its own ordinary words" (
 ) {
   at = place % (first.size + 1)
   second = written(first[at..] + added + first[..at], gaps.size)
-  revised = revised_wordings(written(first, gaps.size), second)
+  revised = revised_clause_words(written(first, gaps.size), second)
   expect ordinary_words(revised.join(" ")) == ordinary_words(second)
 }
 
 test "an unchanged paragraph keeps its reading when its neighbor changes, and is still a neighbor" {
-  expect revised_wordings("4.2 One\n\n4.3 Two", "4.2 One\n\n9.7 Two") == ["One", "9.7 Two"]
-  expect revised_wordings("4.2 One\n\n9.7 Two", "4.2 One\n\n4.3 Two") == ["4.2 One", "Two"]
+  expect revised_clause_words("4.2 One\n\n4.3 Two", "4.2 One\n\n9.7 Two") == ["One", "9.7 Two"]
+  expect revised_clause_words("4.2 One\n\n9.7 Two", "4.2 One\n\n4.3 Two") == ["4.2 One", "Two"]
 }
 
 test "an amount doesn't take the reading of a copy that was in sequence" {
   first = "1. One\n\n2 Users\n\n7. Two\n\n2 Users"
-  expect revised_wordings(first, "7. Two\n\n2 Users\n\n2 Users") == ["Two", "Users", "2 Users"]
-  expect revised_wordings(first, "7. Two\n\n2 Users") == ["Two", "2 Users"]
+  expect revised_clause_words(first, "7. Two\n\n2 Users\n\n2 Users") == ["Two", "Users", "2 Users"]
+  expect revised_clause_words(first, "7. Two\n\n2 Users") == ["Two", "2 Users"]
 }
 
 test "a paragraph that an earlier release read differently keeps its reading until it's edited" {

@@ -12,8 +12,7 @@ import ./closing
 import ./sample
 
 // This fails if a user can see or change what's another's, or use what's only for staff. It finds
-// each export by itself, so keep it when you replace the example. If the app is meant to share
-// something, list that here.
+// each export by itself, and the list below has those that are meant for everyone.
 test "each route keeps users apart" with scenarios {
   set_time_limit(5m)
   access_test.run(play_with_a_book, set_up_users, [
@@ -24,8 +23,8 @@ test "each route keeps users apart" with scenarios {
 }
 
 // The test above lets a `:shared` route send anything. This one plays a scene twice, changing only
-// a secret, and fails if any route then sends an outsider something different. Copy it for each
-// thing that your app hides, such as a private title or a bid.
+// a secret, and fails if any route then sends an outsider something different. So do the next
+// three, each for another secret.
 test "only staff can tell what a member's email address is" with scenarios {
   set_time_limit(5m)
   two_worlds.run(play, worlds => {

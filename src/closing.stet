@@ -88,24 +88,24 @@ fn set_stage(edit db: State, matter: Matter, stage: Stage<Stamp>) {
 
 // The rest of the book makes no difference to this contract's review.
 fn entries_used_by(matter: Matter, book: Book) -> List<Standard> {
-  claim every words in matter.wordings() {
+  claim every words in matter.clause_words() {
     matter.facts(Book(result)).clause_standing(words) == matter.facts(book).clause_standing(words)
   }
 
   claim every entry in book.entries { result.has(entry) or not entry.is_mandatory }
   claim every entry in result { book.entries.has(entry) }
 
-  (index, wordings) = (Index(book), matter.wordings())
-  paired = wordings.filter_map(words => index.closest(words)?.entry.id)
-  lone_headings = wordings.filter(words => book.has_heading(words))
+  (index, clause_words) = (Index(book), matter.clause_words())
+  paired = clause_words.filter_map(words => index.closest(words)?.entry.id)
+  lone_headings = clause_words.filter(words => book.has_heading(words))
   used = book.entries.filter(
     entry => entry.is_mandatory
       or paired.has(entry.id)
-      or wordings.any(words => entry.approves(words))
+      or clause_words.any(words => entry.approves(words))
       or lone_headings.any(words => entry.has_heading(words))
   )
 
-  prove every words in wordings {
+  prove every words in clause_words {
     matter.facts(Book(used)).clause_standing(words) == matter.facts(book).clause_standing(words)
   } by {
     verdicts.other_entries_are_ignored(matter.facts(book), Book(used), words)

@@ -10,10 +10,11 @@ import ./pairing { Index }
 import ./records { Contract, Draft, DraftText, Name, Note, Stage, Stamp }
 import ./state { State }
 
-pub data Heading { customer: Name, title: Name }
+// What "Rename" changes.
+pub data ContractName { customer: Name, title: Name }
 
-fn Heading.new(contract: Contract) -> Heading {
-  Heading { customer: contract.customer, title: contract.title }
+fn ContractName.new(contract: Contract) -> ContractName {
+  ContractName { customer: contract.customer, title: contract.title }
 }
 
 // A Stamp as it's shown, with the person's name.
@@ -21,7 +22,7 @@ pub data Byline { person: Text, at: Moment }
 
 pub data Reviewed {
   id: Text,
-  heading: Heading,
+  name: ContractName,
   owner: Text,
   draft_number: Int,
   pasted_by: Text,
@@ -39,7 +40,7 @@ export query get(user: User, db: State, id: Text) -> Reviewed {
   (facts, stage) = (matter.facts(book), matter.contract.stage)
   Reviewed {
     id,
-    heading: Heading(matter.contract),
+    name: ContractName(matter.contract),
     owner: account.name_of(db, matter.owner_id),
     draft_number: matter.draft_number,
     pasted_by: account.name_of(db, matter.draft.pasted.user_id),
@@ -70,7 +71,12 @@ export mutation add(
   id
 }
 
-export mutation rename(user: User, edit db: State, id: Text, change: Edit<Heading>) -> Heading {
+export mutation rename(
+  user: User,
+  edit db: State,
+  id: Text,
+  change: Edit<ContractName>,
+) -> ContractName {
   matter = access.matter(db, user, id)
   matter.check_is_unsigned()
   if not access.may_rename(user, matter) {
@@ -79,8 +85,8 @@ export mutation rename(user: User, edit db: State, id: Text, change: Edit<Headin
     )
   }
 
-  heading = change.over(Heading(matter.contract))
-  renamed = Contract { ..matter.contract, customer: heading.customer, title: heading.title }
+  name = change.over(ContractName(matter.contract))
+  renamed = Contract { ..matter.contract, customer: name.customer, title: name.title }
   db.contracts.put(id, Private(matter.owner_id, renamed))
-  heading
+  name
 }

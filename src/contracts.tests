@@ -85,9 +85,10 @@ test "a salesperson can rename a contract until a lawyer has decided something" 
     settle(lena, id, "Clause 1", :accept)
     tab.reload()
     expect not tab.is_visible("Rename")
-    heading = sam.send(Server.contracts.get(id)).heading
+    name = sam.send(Server.contracts.get(id)).name
     renaming =
-      Server.contracts.rename(id, Edit.of(heading, Heading { ..heading, customer: "Zenith" }))
+      Server.contracts.rename(id, Edit.of(name, ContractName { ..name, customer: "Zenith" }))
+
     expect sam.send(renaming) fails e and e.kind is :forbidden
     expect lena.send(renaming).customer == "Zenith"
   })

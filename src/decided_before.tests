@@ -5,7 +5,7 @@ import test_tabs { BrowserTab, css }
 import server/scenarios { TestClient, wait }
 import ./book
 import ./closing
-import ./contracts { Heading }
+import ./contracts { ContractName }
 import ./deciding
 import ./fixtures {
   Office, decided_before, decision_call, edit_entry, entry_called, expect_unsignable, is_ready,
@@ -106,8 +106,8 @@ test "a contract has one line, for its last decision, under the name that it has
     ]
     expect listed(lena, cedar).is_empty()
 
-    heading = Heading { customer: "Acme", title: "MSA" }
-    renaming = calls.Edit.of(heading, Heading { ..heading, customer: "Acme Group" })
+    name = ContractName { customer: "Acme", title: "MSA" }
+    renaming = calls.Edit.of(name, ContractName { ..name, customer: "Acme Group" })
     _ = lena.send(Server.contracts.rename(acme, renaming))
     expect named(lena.open_tab("/contracts/{birch}")) == ["Acme Group: MSA", "Cedar: MSA"]
   })

@@ -84,7 +84,7 @@ export mutation decide(
   }
 
   prove match ruling.decision.subject {
-    :clause(words) => matter.wordings().has(words)
+    :clause(words) => matter.clause_words().has(words)
     :omission(required) => db.book.row(required.entry_id)?.entry.is_mandatory == true
   }
 

@@ -2,7 +2,7 @@ import tasks
 import test_tabs { css }
 import server/scenarios { becomes_true, kill, start, wait }
 import ./account { signed_in }
-import ./contracts { Heading }
+import ./contracts { ContractName }
 import ./entries
 import ./fixtures {
   Office, Races, audit, decision_call, edit_entry, english_law, is_ready, open_office,
@@ -98,10 +98,10 @@ test "a decision is refused if the contract was renamed since the lawyer saw it"
     Office { lena, sam } = open_office()
     id = paste(sam, [audit], customer: "Acme")
     late = decision_call(lena, id, each("Clause 1", "Missing"), :accept)
-    heading = sam.send(Server.contracts.get(id)).heading
+    name = sam.send(Server.contracts.get(id)).name
     renamed =
-      each(Heading { ..heading, customer: "Zenith" }, Heading { ..heading, title: "Resale" })
-    _ = sam.send(Server.contracts.rename(id, calls.Edit.of(heading, renamed)))
+      each(ContractName { ..name, customer: "Zenith" }, ContractName { ..name, title: "Resale" })
+    _ = sam.send(Server.contracts.rename(id, calls.Edit.of(name, renamed)))
     expect lena.send(late) fails e and e.code == "changed_elsewhere"
 
     settle(lena, id, "Clause 1", :accept)

@@ -73,13 +73,13 @@ pub data Matter {
   rulings: List<Ruling>,
 }
 
-pub fn Matter.wordings(self) -> List<Text> { @reading.clauses.map(clause => clause.words) }
+pub fn Matter.clause_words(self) -> List<Text> { @reading.clauses.map(clause => clause.words) }
 
 pub fn Matter.fingerprint(self) -> Text {
   // This lets a proof tell that two calls agree. verdicts.stet says what a fingerprint means.
-  claim result == verdicts.fingerprint_of(@wordings())
+  claim result == verdicts.fingerprint_of(@clause_words())
 
-  verdicts.fingerprint_of(@wordings())
+  verdicts.fingerprint_of(@clause_words())
 }
 
 pub fn Matter.facts(self, book: Book) -> Facts {
@@ -89,7 +89,7 @@ pub fn Matter.facts(self, book: Book) -> Facts {
   claim result.clauses == @reading.clauses.map(clause => clause.words)
   claim result.decisions == @rulings.map(ruling => ruling.decision)
 
-  Facts { clauses: @wordings(), book, decisions: @rulings.map(ruling => ruling.decision) }
+  Facts { clauses: @clause_words(), book, decisions: @rulings.map(ruling => ruling.decision) }
 }
 
 pub fn Matter.check_is_unsigned(self) {

@@ -4,7 +4,7 @@ import calls
 
 pub type Role = salesperson | lawyer | admin
 
-// The gap is for roles that you add later, since a saved rank can't change its meaning.
+// The gap is for roles that are added later, since a saved rank can't change its meaning.
 pub table Role.rank(self) -> Int {
   :salesperson => 0
   :lawyer      => 1

@@ -73,11 +73,13 @@ fn keeps_parties(before: State, after: State, is_lawyer: Bool) -> Bool {
     was = old_row else return true
     now = new_row else return false
     now.owner == was.owner
-      and (heading_of(now) == heading_of(was) or is_lawyer or before.rulings.count_under(id) == 0)
+      and (customer_and_title(now) == customer_and_title(was)
+        or is_lawyer
+        or before.rulings.count_under(id) == 0)
   })
 }
 
-fn heading_of(row: Private<Contract>) -> (Text, Text)? {
+fn customer_and_title(row: Private<Contract>) -> (Text, Text)? {
   contract = try row.read(reader_of(row))
   (contract.customer, contract.title)
 }
@@ -110,7 +112,7 @@ fn decides_on_latest(before: State, after: State) -> Bool {
     ruling.draft_number == matter.draft_number
       and ruling.decision.fingerprint == matter.fingerprint()
       and match ruling.decision.subject {
-        :clause(words) => matter.wordings().has(words)
+        :clause(words) => matter.clause_words().has(words)
         :omission(required) => before.book.get(required.entry_id)?.entry.is_mandatory == true
       }
   })

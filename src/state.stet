@@ -129,7 +129,7 @@ pub const store_options: saved_state.Options = saved_state.Options {
     token_transport: :cookie,
     names: :confirmed_emails,
     // So that an admin who leaves can be removed by another. Any admin can then demote or disable
-    // the rest, so say that in your README.
+    // the rest.
     top_role: Role.admin.rank(),
   },
 }
@@ -261,7 +261,7 @@ pub spec fn State.stored_contract(self, id: Str) -> Contract? {
 pub spec fn has_same_parties(before: State, after: State, id: Str) -> Bool {
   was = before.contracts.row(id) else return false
   now = after.contracts.row(id) else return false
-  now.owner == was.owner and heading_of(now) == heading_of(was)
+  now.owner == was.owner and customer_and_title(now) == customer_and_title(was)
 }
 
 pub spec fn State.stored_draft(self, id: Str, number: Int) -> Draft? {

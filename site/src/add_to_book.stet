@@ -9,7 +9,6 @@ import ../../src/book
 import ../../src/cards { Card, Theirs }
 import ../../src/new_headings { NewHeading }
 import ./entry_forms { EditEntryDialog, NewEntryDialog }
-import ./standings
 import ./wording { spelled_out }
 
 type Target = new_entry | alternative(entry_id: Text) | heading(NewHeading)

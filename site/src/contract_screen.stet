@@ -25,12 +25,12 @@ view ContractScreen(id: Text, edit part: Part = :review) at "/contracts/{id}" in
   // A new draft waits to be asked for, so that no words change under someone who is deciding.
   var opened_draft = @contract.draft_number
 
-  <title>"{@contract.heading.customer}: {@contract.heading.title}"</title>
+  <title>"{@contract.name.customer}: {@contract.name.title}"</title>
   if @opened_draft == @contract.draft_number {
     <ContractHeader contract={@contract}/>
     <Review contract={@contract} part={edit @part}/>
   } else {
-    <h1>{@contract.heading.customer}</h1>
+    <h1>{@contract.name.customer}</h1>
     <div class="empty" role="status">
       <p>"{@contract.pasted_by} pasted in a new draft while you were reading."</p>
       <button class="primary" on.click={@opened_draft = @contract.draft_number}>
@@ -80,9 +80,9 @@ view Review(contract: Reviewed, edit part: Part) {
 view ContractHeader(contract: Reviewed) {
   <header>
     <hgroup>
-      <h1>{contract.heading.customer}</h1>
+      <h1>{contract.name.customer}</h1>
       <p>
-        "{contract.heading.title} · {contract.owner} · Draft {contract.draft_number}, pasted "
+        "{contract.name.title} · {contract.owner} · Draft {contract.draft_number}, pasted "
         <RelativeTime at={contract.pasted_at} is_past={true}/>
       </p>
     </hgroup>

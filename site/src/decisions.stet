@@ -5,7 +5,6 @@ import ../../src/cards { Card }
 import ../../src/deciding { Answer }
 import ../../src/opinions { Opinion }
 import ./add_to_book { AddToBook }
-import ./standings
 
 // The draft that's on the screen.
 pub data Shown { contract_id: Text, draft_number: Int }

@@ -40,10 +40,10 @@ view ReviseScreen(id: Text) at "/contracts/{id}/revise" in Shell {
   live before = Server.drafts.reading_of(id, @latest)
   var text = ""
 
-  <title>"Revise the contract with {@contract.heading.customer}"</title>
+  <title>"Revise the contract with {@contract.name.customer}"</title>
   <header>
     <hgroup>
-      <h1>"Draft {@latest + 1} for {@contract.heading.customer}"</h1>
+      <h1>"Draft {@latest + 1} for {@contract.name.customer}"</h1>
       <p>
         "A clause that has only moved keeps its decision. One whose words have changed is checked afresh."
       </p>

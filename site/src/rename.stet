@@ -14,7 +14,7 @@ pub view RenameButton(contract: Reviewed) {
 }
 
 view RenameDialog(contract: Reviewed, on.close) {
-  var draft = Draft.of(contract.heading)
+  var draft = Draft.of(contract.name)
 
   <dialog.Dialog aria-label="Rename this contract" on.close={on.close()}>
     <form
