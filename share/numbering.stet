@@ -136,6 +136,10 @@ pub fn label_size(words: [Str]) -> Size {
 pub proof fn a_bracket_settles_a_label(one: [Str], other: [Str]) {
   require one.size > 1, other.size > 1, one[0] == other[0], one[0].ends_with(")")
   claim label_size(one) == label_size(other)
+
+  // Such a word can't start a label of two words, so it's a label by itself or not at all.
+  prove not names_a_clause(one[0]) and not is_number(one[0])
+  prove is_label(one[0], :first, one[1]) == is_label(other[0], :first, other[1])
 }
 
 // The number that a clause's later lines carry on from, as 4 is in "Section 4:", "4)" and "4 (a)".
