@@ -66,26 +66,15 @@ pub fn list(db: State, user: User, matter: Matter, facts: Facts, index: Index) -
   claim every card in result { has_its_list(card, db, user, matter.id) }
 
   points = review.points(matter, facts, index)
-  paragraphs = matter.reading.pasted()
   lists = lists_by_words(db, user, matter.id, points)
-  List.filled_by(points.size, at => {
-    point = points[at]
-    (anchor, theirs) = match point.question.subject {
-      :clause(words) =>
-        ("clause-{at + 1}", some(Theirs(facts, point, words, paragraphs[at], lists)))
-      :omission(required) => ("missing-{required.entry_id}", none)
-    }
+  var cards = List<Card>()
+  for at, pasted in take matter.reading.pasted() {
+    theirs = Theirs(facts, points[at], facts.clauses[at], pasted, lists)
+    cards.push(Card(db, matter, points[at], at, theirs))
+  }
 
-    Card {
-      anchor,
-      name: point.name,
-      standing: point.standing,
-      question: point.question,
-      ours: point.paired.map(it => Ours(it)),
-      opinion: point.question.last_ruling.map(it => Opinion(db, matter.rulings[it])),
-      theirs,
-    }
-  })
+  for at in facts.clauses.size..points.size { cards.push(Card(db, matter, points[at], at, none)) }
+  cards
 }
 
 // "Decided before" for each waiting clause. A draft may repeat a paragraph many times.
@@ -107,6 +96,22 @@ fn lists_by_words(db: State, user: User, own_id: Str, points: [Point]) -> Map<Te
   lists
 }
 
+fn Card.new(db: State, matter: Matter, point: Point, at: Size, take theirs: Theirs?) -> Card {
+  Point { name, paired, standing, question } = point
+  Card {
+    anchor: match question.subject {
+      :clause(_) => "clause-{at + 1}"
+      :omission(required) => "missing-{required.entry_id}"
+    },
+    name,
+    standing,
+    question,
+    ours: paired.map(it => Ours(it)),
+    opinion: question.last_ruling.map(last => Opinion(db, matter.rulings[last])),
+    theirs,
+  }
+}
+
 fn Ours.new(paired: Pairing) -> Ours {
   entry = paired.entry
   Ours {
@@ -123,7 +128,7 @@ fn Theirs.new(
   facts: Facts,
   point: Point,
   words: Text,
-  pasted: Pasted,
+  take pasted: Pasted,
   lists: Map<Text, Precedents>,
 ) -> Theirs {
   Point { paired, standing, question, .. } = point
