@@ -70,7 +70,7 @@ For a larger example, start with an empty book, and click **Load a sample book a
 - No revision undoes a refused omission.
 
 **A review hides no clause** (src/review.stet and src/cards.stet).
-- Every clause gets a card, with its standing. The card is given lines that have every word and number of its paragraph in the latest draft, label included, in order. It's only tested that they break where the pasted ones did, and that the card's name has the label.
+- Every clause gets a card, with its standing and every word and number after its label. The card is also given lines that have every word and number of its paragraph in the latest draft, label included, in order. It's only tested that they break where the pasted ones did, and that the card's name has the label.
 - A review finds something waiting or refused exactly when the draft may not be signed. For each mandatory entry that isn't there word for word, it finds an omission, or a clause paired with that entry, that's waiting, accepted or refused. It's only tested that those omissions then get cards.
 
 **Deciding and signing go by what's saved** (src/state.stet, src/deciding.stet and src/closing.stet).
