@@ -97,5 +97,11 @@ fn without_heading(body: [Word], heading: Str) -> List<Word> {
 
 // Each word follows a line break or a space.
 fn laid_out(body: [Word], follows_break: fn(Word) -> Bool) -> Text {
-  body.map(word => if follows_break(word) { "\n{word.text}" } else { " {word.text}" }).join("")
+  var text = ""
+  for word in body {
+    text.push(if follows_break(word) { '\n' } else { ' ' })
+    text.add(word.text)
+  }
+
+  text
 }
